@@ -1,0 +1,98 @@
+// Which components are in a build, and for whom each of their features is switched on.
+import json { Json }
+import ./audience { Audience }
+import ./catalog { Component, Feature }
+import ./practice { Practice }
+
+pub type Status = absent | off | on
+
+// What the studio has found out about a feature that the catalog has no record of.
+pub data Statement { source: Text, practices: List<Practice> }
+  where source.size > 0 and practices.size > 0
+
+// A component that's removed keeps its settings, so adding it again brings them back.
+pub data Setup {
+  statuses: Map<Component, Status> = Map(),
+  audiences: Map<Feature, List<Audience>> = Map(),
+  statements: Map<Feature, Statement> = Map(),
+}
+
+pub Setup is Json
+
+pub fn Setup.status(self, component: Component) -> Status { @statuses.get(component) else :absent }
+
+pub fn Setup.listed(self) -> List<Component> { Component.all.filter(it => @status(it) != :absent) }
+
+// Until it's set, a core is switched on for everyone, and an option for nobody.
+pub fn Setup.is_set(self, feature: Feature, audience: Audience) -> Bool {
+  chosen = @audiences.get(feature) else return feature.is_core()
+  chosen.has(audience)
+}
+
+// An option only runs where its component's core does.
+pub fn Setup.runs(self, feature: Feature, audience: Audience) -> Bool {
+  component = feature.component
+  @status(component) == :on and @is_set(component.core, audience) and @is_set(feature, audience)
+}
+
+pub fn Setup.reach(self, feature: Feature) -> List<Audience> {
+  claim every audience: Audience { result.has(audience) == @runs(feature, audience) }
+
+  Audience.all.filter(audience => @runs(feature, audience))
+}
+
+pub fn Setup.is_known(self, feature: Feature) -> Bool {
+  feature.record() is not none or @statements.has(feature)
+}
+
+pub fn Setup.practices(self, feature: Feature) -> List<Practice> {
+  // A statement can fill a gap in the catalog, but can never overrule it.
+  claim if feature.record() is some(recorded) { result == recorded }
+
+  feature.record() else @statements.get(feature)?.practices else []
+}
+
+// What really happens in this build. The other rules are all claimed against this.
+pub spec fn Setup.does(self, feature: Feature, practice: Practice, audience: Audience) -> Bool {
+  @runs(feature, audience) and @practices(feature).has(practice)
+}
+
+// An unknown component counts even while it's off, since nobody knows what its switch does either.
+// An unknown option counts while it runs for anyone.
+pub fn Setup.unknowns(self) -> List<Feature> {
+  Feature.all.filter(feature => not @is_known(feature) and @may_run(feature))
+}
+
+fn Setup.may_run(self, feature: Feature) -> Bool {
+  if feature.is_core() { return @status(feature.component) != :absent }
+  Audience.all.any(audience => @runs(feature, audience))
+}
+
+pub fn Setup.set_status(edit self, component: Component, status: Status) {
+  claim @status(component) == status
+  claim leaves_others_alone(old self, self, component)
+
+  @statuses[component] = status
+}
+
+// Switches a feature on or off for some audiences, and leaves it as it was for the rest.
+pub fn Setup.switch(edit self, feature: Feature, audiences: [Audience], is_on: Bool) {
+  claim every audience: Audience {
+    @is_set(feature, audience)
+      == if audiences.has(audience) { is_on } else { (old self).is_set(feature, audience) }
+  }
+
+  claim leaves_others_alone(old self, self, feature.component)
+
+  chosen = Audience.all.filter(it => if audiences.has(it) { is_on } else { @is_set(feature, it) })
+  @audiences[feature] = chosen
+}
+
+// Every component but `changed` does just what it did before.
+pub spec fn leaves_others_alone(before: Setup, after: Setup, changed: Component) -> Bool {
+  every feature: Feature, practice: Practice, audience: Audience {
+    if feature.component != changed {
+      after.does(feature, practice, audience) == before.does(feature, practice, audience)
+    }
+  }
+}
