@@ -1,0 +1,112 @@
+// Derives what's collected, why, from whom and with whom it's shared.
+import json { Json }
+import ./audience { Audience }
+import ./catalog { Component, Feature }
+import ./practice { Kind, Practice }
+import ./setup { Setup, leaves_others_alone }
+
+// One thing that one feature does, and the players that it does it to.
+pub data Flow { feature: Feature, practice: Practice, audiences: List<Audience> }
+
+pub Flow is Json
+
+pub spec fn traces(
+  flows: [Flow],
+  feature: Feature,
+  practice: Practice,
+  audience: Audience,
+) -> Bool {
+  any flow in flows {
+    flow.feature == feature and flow.practice == practice and flow.audiences.has(audience)
+  }
+}
+
+pub fn derive(setup: Setup) -> List<Flow> {
+  // Nothing that happens is left out, and nothing is made up.
+  claim every feature: Feature, practice: Practice, audience: Audience {
+    traces(result, feature, practice, audience) == setup.does(feature, practice, audience)
+  }
+
+  claim every flow in result { not flow.audiences.is_empty() }
+
+  var flows = List<Flow>()
+  for at, next in Feature.all {
+    invariant every feature: Feature, practice: Practice, audience: Audience {
+      traces(flows, feature, practice, audience)
+        == (Int(feature) < at and setup.does(feature, practice, audience))
+    }
+
+    flows.append(flows_of(setup, next))
+  }
+
+  flows
+}
+
+fn flows_of(setup: Setup, feature: Feature) -> List<Flow> {
+  claim every practice: Practice, audience: Audience {
+    traces(result, feature, practice, audience) == setup.does(feature, practice, audience)
+  }
+
+  claim every flow in result { flow.feature == feature and not flow.audiences.is_empty() }
+
+  audiences = setup.reach(feature)
+  if audiences.is_empty() { return [] }
+  setup.practices(feature).map(practice => Flow { feature, practice, audiences })
+}
+
+// Whether a practice has to be declared for an audience, whichever component is behind it.
+pub fn requires(flows: [Flow], practice: Practice, audience: Audience) -> Bool {
+  flows.any(flow => flow.practice == practice and flow.audiences.has(audience))
+}
+
+pub fn components_in(flows: [Flow]) -> List<Component> {
+  Component.all.filter(component => flows.any(flow => flow.feature.component == component))
+}
+
+pub fn kinds_in(flows: [Flow]) -> List<Kind> {
+  Kind.all.filter(kind => flows.any(flow => flow.practice.kind == kind))
+}
+
+pub fn of_kind(flows: [Flow], kind: Kind) -> List<Flow> {
+  flows.filter(flow => flow.practice.kind == kind)
+}
+
+// A line of the declaration: a practice, with everyone that any component applies it to.
+pub data Disclosure { practice: Practice, audiences: List<Audience> }
+
+pub spec fn discloses(lines: [Disclosure], practice: Practice, audience: Audience) -> Bool {
+  any line in lines { line.practice == practice and line.audiences.has(audience) }
+}
+
+pub fn disclosures(flows: [Flow]) -> List<Disclosure> {
+  claim every practice: Practice, audience: Audience {
+    discloses(result, practice, audience) == requires(flows, practice, audience)
+  }
+
+  practices_in(flows).map(practice => Disclosure {
+    practice,
+    audiences: Audience.all.filter(audience => requires(flows, practice, audience)),
+  })
+}
+
+fn practices_in(flows: [Flow]) -> List<Practice> {
+  claim every flow in flows { result.has(flow.practice) }
+
+  var practices = List<Practice>()
+  for flow in flows {
+    if not practices.has(flow.practice) { practices.push(flow.practice) }
+  }
+
+  practices.sorted_by(practice => (Int(practice.kind), Int(practice.purpose)))
+}
+
+// Turning off or removing one component never removes a disclosure that another still requires.
+// Nor does changing its audiences, since `set_status` and `switch` both claim what's required here.
+pub proof fn other_disclosures_stay(before: Setup, after: Setup, changed: Component) {
+  require leaves_others_alone(before, after, changed)
+  claim every feature: Feature, practice: Practice, audience: Audience {
+    if feature.component != changed and before.does(feature, practice, audience) {
+      discloses(disclosures(derive(after)), practice, audience)
+    }
+  }
+}

@@ -1,0 +1,33 @@
+import ./audience { Age, Region }
+
+fn location_lines(setup: Setup) -> List<List<Audience>> {
+  disclosures(of_kind(derive(setup), :rough_location)).map(line => line.audiences)
+}
+
+expect derive(Setup {}) == []
+
+test "two components that do the same thing share a line, until both are off" {
+  var setup = Setup {}
+  setup.set_status(:sen, :on)
+  setup.set_status(:cho_noi, :on)
+  setup.audiences[:sen] = Region.vietnam.audiences()
+  setup.audiences[:cho_noi] = Age.adult.audiences()
+  expect location_lines(setup)
+    == [[:vn_child, :vn_teen, :vn_adult, :eu_adult, :us_adult, :other_adult]]
+
+  setup.set_status(:sen, :off)
+  expect location_lines(setup) == [Age.adult.audiences()]
+
+  setup.set_status(:cho_noi, :off)
+  expect location_lines(setup) == []
+}
+
+test "a component that's on for nobody collects nothing" {
+  var setup = Setup {}
+  setup.set_status(:tre, :on)
+  setup.switch(:tre_revenue, Audience.all, true)
+  expect kinds_in(derive(setup)) == [:device_id, :gameplay, :purchases]
+  expect components_in(derive(setup)) == [:tre]
+  setup.switch(:tre, Audience.all, false)
+  expect derive(setup) == []
+}
