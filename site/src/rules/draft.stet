@@ -1,0 +1,73 @@
+// A release that's being prepared: its components, and the studio's answers about them.
+import json { Json }
+import ./audience { Audience }
+import ./catalog { Feature }
+import ./flows { Flow, derive }
+import ./practice { Practice }
+import ./questions { Question, all_questions }
+import ./setup { Setup }
+
+// Other files can't write `answers`, so every answer gets past the checks here.
+pub type Draft { pub version: Text, pub setup: Setup, pub readonly answers: Map<Question, Bool> }
+
+pub Draft is Json
+
+pub fn Draft.new(version: Str) -> Draft { Draft { version, setup: Setup {}, answers: Map() } }
+
+// Some feature does what the question asks about, to some audience.
+pub spec fn happens(question: Question, setup: Setup) -> Bool {
+  any feature: Feature, practice: Practice, audience: Audience {
+    setup.does(feature, practice, audience) and question.covers(practice, audience)
+  }
+}
+
+pub proof fn true_answer_is_true(question: Question, setup: Setup) {
+  claim question.true_answer(derive(setup)) == happens(question, setup)
+}
+
+// Returns false if the answer is refused.
+pub fn Draft.answer(edit self, question: Question, is_yes: Bool) -> Bool {
+  claim result == (is_yes or not happens(question, @setup))
+  claim if result { @answers.get(question) == is_yes } else { identical(self, old self) }
+  claim every other: Question {
+    other == question or @answers.get(other) == (old @answers).get(other)
+  }
+
+  proof true_answer_is_true(question, @setup)
+  if not is_yes and question.true_answer(derive(@setup)) { return false }
+  @answers[question] = is_yes
+  true
+}
+
+// Gives each unanswered question the answer that the components support.
+pub fn Draft.answer_the_rest(edit self) {
+  claim every question, is_yes in old @answers { @answers.get(question) == is_yes }
+
+  flows = derive(@setup)
+  for question in all_questions() {
+    if not @answers.has(question) { @answers[question] = question.true_answer(flows) }
+  }
+}
+
+// An answer that was accepted can still go wrong, when the components change afterward.
+pub type Verdict = unanswered | agrees | contradicted | unsupported
+
+table judge(given: Bool?, true_answer: Bool) -> Verdict {
+  none        | _     => :unanswered
+  some(false) | true  => :contradicted
+  some(true)  | false => :unsupported
+  _           | _     => :agrees
+}
+
+// One question, with how its answer stands and the flows that decide it.
+pub data Finding { question: Question, answer: Bool?, verdict: Verdict, evidence: List<Flow> }
+
+pub fn Draft.findings(self) -> List<Finding> {
+  flows = derive(@setup)
+  all_questions().map(question => Finding {
+    question,
+    answer: @answers.get(question),
+    verdict: judge(@answers.get(question), question.true_answer(flows)),
+    evidence: question.evidence(flows),
+  })
+}

@@ -1,0 +1,59 @@
+// The sample store's questionnaire. Each question asks whether something happens to any player.
+import json { Json }
+import ./audience { Audience }
+import ./catalog { Feature }
+import ./flows { Flow, traces }
+import ./practice { Kind, Practice }
+
+pub type Question =
+  | collects(Kind)
+  | shares(Kind)
+  | collects_from_children
+  | targets_minors
+  | targets_europe
+  | leaves_vietnam
+
+pub Question is Json
+
+pub const audience_questions: List<Question> = [
+  :collects_from_children, :targets_minors, :targets_europe, :leaves_vietnam,
+]
+
+pub fn all_questions() -> List<Question> {
+  claim every question: Question { result.has(question) }
+
+  Kind.all.map(kind => Question.collects(kind))
+    + Kind.all.map(kind => Question.shares(kind))
+    + audience_questions
+}
+
+// Whether doing this to this audience makes the true answer Yes.
+pub fn Question.covers(self, practice: Practice, audience: Audience) -> Bool {
+  match self {
+    :collects(kind) => practice.kind == kind
+    :shares(kind) => practice.kind == kind and practice.partner is not none
+    :collects_from_children => audience.age == :child
+    :targets_minors => practice.purpose == :targeting and audience.age != :adult
+    :targets_europe => practice.purpose == :targeting and audience.region == :europe
+    :leaves_vietnam => audience.region == :vietnam and (practice.partner?.is_abroad else false)
+  }
+}
+
+pub fn Question.true_answer(self, flows: [Flow]) -> Bool {
+  flows.any(flow => flow.audiences.any(audience => @covers(flow.practice, audience)))
+}
+
+// The flows that make the true answer Yes, each cut down to the audiences that were asked about.
+pub fn Question.evidence(self, flows: [Flow]) -> List<Flow> {
+  claim every feature: Feature, practice: Practice, audience: Audience {
+    traces(result, feature, practice, audience)
+      == (traces(flows, feature, practice, audience) and @covers(practice, audience))
+  }
+
+  narrowed = flows.map(flow => Flow {
+    ..flow,
+    audiences: flow.audiences.filter(audience => @covers(flow.practice, audience)),
+  })
+
+  narrowed.filter(flow => not flow.audiences.is_empty())
+}
