@@ -60,6 +60,14 @@ pub spec fn Setup.does(self, feature: Feature, practice: Practice, audience: Aud
 // An unknown component counts even while it's off, since nobody knows what its switch does either.
 // An unknown option counts while it runs for anyone.
 pub fn Setup.unknowns(self) -> List<Feature> {
+  claim every component: Component {
+    result.has(component.core) == (@status(component) != :absent and not @is_known(component.core))
+  }
+
+  claim every feature: Feature, audience: Audience {
+    if @runs(feature, audience) and not @is_known(feature) { result.has(feature) }
+  }
+
   Feature.all.filter(feature => not @is_known(feature) and @may_run(feature))
 }
 

@@ -1,0 +1,55 @@
+// A game: the releases that have been declared, oldest first, and the draft of the next.
+import json { Json }
+import time
+import ./draft { Draft }
+import ./release { Release, is_all_known, is_ready, is_truthful }
+
+pub type Game { pub name: Text, pub draft: Draft, pub readonly releases: List<Release> }
+
+pub Game is Json
+
+pub fn Game.new(name: Str) -> Game { Game { name, draft: Draft("1.0"), releases: [] } }
+
+pub type VersionProblem = blank | taken
+
+pub fn Game.version_problem(self) -> VersionProblem? {
+  version = @draft.version.trim()
+  if version.is_empty() { return :blank }
+  if @releases.any(release => release.version == version) { return :taken }
+  none
+}
+
+pub fn Game.can_finish(self) -> Bool { @version_problem() is none and is_ready(@draft) }
+
+// The draft lives on as the start of the next release, where its answers are checked afresh.
+pub fn Game.finish(edit self, date: time.Date) -> Bool {
+  spec before = old self
+  claim result
+    == (before.version_problem() is none
+      and is_all_known(before.draft.setup)
+      and is_truthful(before.draft))
+  claim if result { @releases.size == before.releases.size + 1 } else { identical(self, before) }
+  claim @releases[..before.releases.size] == before.releases
+
+  if @version_problem() is not none { return false }
+  release = Release.of(@draft, date) else return false
+  @draft.version = next_version(release.version)
+  @releases.push(release)
+  true
+}
+
+// Takes back the latest declaration, so that its version can be declared again.
+pub fn Game.withdraw_latest(edit self) {
+  if @releases.pop() is some(release) { @draft.version = release.version }
+}
+
+// Suggests a version by counting up its last part. If that isn't a number, there's no suggestion.
+fn next_version(version: Str) -> Text {
+  (start, last) = match version.cut_last('.') {
+    (before, some(after)) => ("{before}.", after)
+    (_, none) => ("", version)
+  }
+
+  next = last.parse_digits(10)?.checked_add(1) else return ""
+  "{start}{next.zero_pad(last.size)}"
+}

@@ -1,0 +1,55 @@
+fn today() -> time.Date { time.Date.parse("2027-01-08") else panic("not a date") }
+
+fn game_with_metrics() -> Game {
+  var game = Game("Kites")
+  game.draft.setup.set_status(:tre, :on)
+  game.draft.answer_the_rest()
+  game
+}
+
+expect next_version("1.9") == "1.10"
+expect next_version("7") == "8"
+expect next_version("2027.01") == "2027.02"
+expect next_version("2.0-beta") == ""
+expect next_version("1.9223372036854775807") == ""
+
+test "finishing twice declares two versions, and never the same one again" {
+  var game = game_with_metrics()
+  expect game.finish(today())
+  expect game.finish(today())
+  expect game.releases.map(it => it.version) == ["1.0", "1.1"]
+  game.draft.version = each(" 1.0 ", "", "  ")
+  expect not game.can_finish()
+  expect not game.finish(today())
+}
+
+test "a game that collects nothing still has to say so" {
+  var game = Game("Kites")
+  expect not game.finish(today())
+  game.draft.answer_the_rest()
+  expect game.finish(today())
+}
+
+test "an unknown component blocks a draft whose answers all agree" {
+  var game = game_with_metrics()
+  expect game.can_finish()
+  game.draft.setup.set_status(:sao_la, :on)
+  expect not game.can_finish()
+  expect not game.finish(today())
+}
+
+test "a withdrawn version can be declared again" {
+  var game = game_with_metrics()
+  expect game.finish(today())
+  game.withdraw_latest()
+  expect game == game_with_metrics()
+}
+
+test "a saved release whose answers were tampered with isn't loaded" {
+  var game = game_with_metrics()
+  expect game.finish(today())
+  saved = json.encode(game)
+  expect json.try_decode<Game>(saved) == game
+  forged = saved.replace(`["collects_from_children",true]`, `["collects_from_children",false]`)
+  expect json.try_decode<Game>(forged) is none
+}
