@@ -1,0 +1,39 @@
+import ./audience { Age }
+import ./flows { derive }
+
+fn setup_of(components: [Component]) -> Setup {
+  var setup = Setup {}
+  for component in components { setup.set_status(component, :on) }
+  setup
+}
+
+fn flows_with(components: [Component]) -> List<Flow> { derive(setup_of(components)) }
+
+test "a release doesn't differ from itself" (components: List<Component>) {
+  same = flows_with(components)
+  expect data_changes(same, same) == []
+  expect holdovers(same, same) == []
+  expect changed_questions(same, same) == []
+}
+
+test "swapping one analytics component for another keeps what both collect" {
+  (before, after) = (flows_with([:tre]), flows_with([:dom_dom]))
+  trends = data_changes(before, after).map(it => (it.kind, it.trend))
+  expect trends == [(:crashes, :started), (:gameplay, :stopped)]
+  expect holdovers(before, after)
+    == [Holdover { kind: :device_id, stopped: [:tre], remaining: [:dom_dom] }]
+  expect changed_questions(before, after) == [:collects(:gameplay), :collects(:crashes)]
+}
+
+test "leaving out an age group is a change, and not the end of collection" {
+  before = setup_of([:tre])
+  var after = copy before
+  children = Age.child.audiences()
+  after.switch(:tre, children, false)
+
+  found = data_changes(derive(before), derive(after))
+  expect found.map(it => (it.kind, it.trend)) == [(:device_id, :changed), (:gameplay, :changed)]
+  expect found[0].gained == [] and found[0].lost.map(it => it.audiences) == [children]
+  expect feature_changes(before, after)
+    == [FeatureChange { feature: :tre, gained: [], lost: children }]
+}
