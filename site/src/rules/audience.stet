@@ -5,7 +5,7 @@ pub table Region | label: Str {
   vietnam        | "Vietnam"
   europe         | "Europe"
   usa            | "USA"
-  elsewhere      | "Elsewhere"
+  elsewhere      | "Other"
 }
 
 pub table Age | label: Str | years: Str {
@@ -41,6 +41,20 @@ claim every region: Region {
 pub fn Region.audiences(self) -> List<Audience> { Audience.all.filter(it => it.region == self) }
 
 pub fn Age.audiences(self) -> List<Audience> { Audience.all.filter(it => it.age == self) }
+
+// Some age groups in some regions, which is how people speak of audiences.
+pub data Band { ages: List<Age>, regions: List<Region> }
+
+// Age groups that have the same regions go in one band.
+pub fn bands(audiences: [Audience]) -> List<Band> {
+  var ages_by_regions = Map<List<Region>, List<Age>>()
+  for age in Age.all {
+    regions = age.audiences().filter(it => audiences.has(it)).map(it => it.region)
+    if not regions.is_empty() { ages_by_regions.get_or_insert(regions, []).push(age) }
+  }
+
+  ages_by_regions.map((regions, ages) => Band { ages, regions })
+}
 
 expect Region.europe.audiences() == [:eu_child, :eu_teen, :eu_adult]
 expect Age.teen.audiences() == [:vn_teen, :eu_teen, :us_teen, :other_teen]

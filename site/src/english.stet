@@ -1,0 +1,77 @@
+// Puts audiences, practices and questions into words.
+import ./rules/audience { Age, Audience, Region, bands }
+import ./rules/catalog { Component, Feature }
+import ./rules/practice { Practice }
+import ./rules/questions { Question }
+
+pub fn list(items: [Text], conjunction: Str = "and") -> Text {
+  if items.size < 2 { return items.join("") }
+  last = items.size - 1
+  "{items[..last].join(", ")} {conjunction} {items[last]}"
+}
+
+// Only the first letter changes, so that "Advertising ID" keeps its "ID".
+pub fn mid_sentence(label: Str) -> Text {
+  first = label.first_bytes(1)
+  first.lower_ascii() + label[first.size..]
+}
+
+fn capitalized(text: Str) -> Text {
+  first = text.first_bytes(1)
+  first.upper_ascii() + text[first.size..]
+}
+
+table place(region: Region) -> Str {
+  :vietnam   => "Vietnam"
+  :europe    => "Europe"
+  :usa       => "the USA"
+  :elsewhere => "other regions"
+}
+
+fn places(regions: [Region]) -> Text {
+  match Region.all.filter(it => not regions.has(it)) {
+    [] => "everywhere"
+    [missing] if missing != :elsewhere => "outside {place(missing)}"
+    else => "in {list(regions.map(it => "{place(it)}"))}"
+  }
+}
+
+fn age_groups(ages: [Age]) -> Text {
+  if ages.size == Age.all.size { return "all ages" }
+  list(ages.map(age => mid_sentence(age.label)))
+}
+
+pub fn players(audiences: [Audience]) -> Text {
+  if audiences.is_empty() { return "Nobody" }
+  if Audience.all.all(it => audiences.has(it)) { return "Everyone" }
+  capitalized(
+    bands(audiences).map(band => "{age_groups(band.ages)} {places(band.regions)}").join("; ")
+  )
+}
+
+pub fn names(components: [Component]) -> Text { list(components.map(it => "{it.label}")) }
+
+pub fn feature_name(feature: Feature) -> Text {
+  if feature.is_core() { return feature.component.label }
+  "{feature.component.label} › {feature.label}"
+}
+
+pub fn sharing(practice: Practice) -> Text {
+  partner = practice.partner else return "not shared"
+  "shared with {partner.name}{if partner.is_abroad { " (outside Vietnam)" } else { "" }}"
+}
+
+pub fn usage(practice: Practice) -> Text {
+  "{practice.kind.label} for {mid_sentence(practice.purpose.label)}, {sharing(practice)}"
+}
+
+pub fn ask(question: Question) -> Text {
+  match question {
+    :collects(kind) => "Is {mid_sentence(kind.label)} collected?"
+    :shares(kind) => "Is {mid_sentence(kind.label)} shared?"
+    :collects_from_children => "Is any data collected from children under 13?"
+    :targets_minors => "Is data from anyone under 18 used to target ads?"
+    :targets_europe => "Is data from players in Europe used to target ads?"
+    :leaves_vietnam => "Is data from players in Vietnam shared with a company abroad?"
+  }
+}
