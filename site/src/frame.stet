@@ -1,0 +1,49 @@
+// What surrounds every screen.
+import icons { Drawing, Icon }
+import router
+import widgets/toasts
+import ./studio
+
+pub view Frame(children: view()) {
+  <div class="shell side">
+    <header class="dark">
+      <a class="brand" href="/"><Icon name={icons.stamp}/>"Game Privacy Declaration"</a>
+      <nav>
+        <Step
+          to="/components"
+          label="Components"
+          icon={icons.blocks}
+          problems={studio.unknowns.size}
+        />
+      </nav>
+    </header>
+    // A half-filled form or a refusal must never carry over to another game.
+    <main class="flow" key={studio.open_id}>children()</main>
+    <toasts.ToastList/>
+  </div>
+}
+
+view Step(to: Href, label: Str, icon: Drawing, problems: Int = 0) {
+  live is_here = "/{router.segments().first() else ""}" == "{to}"
+
+  <a href={to} aria-current={if @is_here { "page" }}>
+    <Icon name={icon}/>
+    {label}
+    if problems > 0 {
+      <span class="count">" {problems}" <span class="sr-only">" to settle"</span></span>
+    }
+  </a>
+}
+
+// A screen's title. Its children are the screen's buttons.
+pub view Heading(title: Str, lead: Str, children: view()) {
+  <title>"{title} · {studio.current.name}"</title>
+  <header>
+    <hgroup>
+      <p class="eyebrow">"{studio.current.name} · draft {studio.current.draft.version}"</p>
+      <h1>{title}</h1>
+      <p>{lead}</p>
+    </hgroup>
+    children()
+  </header>
+}

@@ -1,0 +1,57 @@
+// The checkboxes that switch a feature on, by age group and region.
+import ../english
+import ../rules/audience { Age, Audience, Region }
+import ../rules/catalog { Feature }
+import ../studio
+
+pub view AudienceGrid(feature: Feature) {
+  fn is_available(audience: Audience) -> Bool {
+    feature.is_core() or studio.build.is_set(feature.component.core, audience)
+  }
+
+  // A heading ticks its whole line, or clears it if there's nothing left to tick.
+  fn toggle(audiences: [Audience]) {
+    unticked = audiences.filter(it => is_available(it) and not studio.build.is_set(feature, it))
+    if unticked.is_empty() {
+      studio.switch(feature, audiences, false)
+    } else {
+      studio.switch(feature, unticked, true)
+    }
+  }
+
+  <div class="grid" role="group" aria-label="Who gets {feature.label}">
+    <button class="plain" aria-label="{feature.label}: All" on.click={toggle(Audience.all)}>
+      "All"
+    </button>
+    for region in Region.all {
+      <button
+        class="plain"
+        aria-label="{feature.label}: {region.label}"
+        on.click={toggle(region.audiences())}
+      >
+        {region.label}
+      </button>
+    }
+    for age in Age.all {
+      <button
+        class="plain"
+        title={age.years}
+        aria-label="{feature.label}: {age.label}"
+        on.click={toggle(age.audiences())}
+      >
+        {age.label}
+      </button>
+      for audience in age.audiences() {
+        <label>
+          <input
+            type="checkbox"
+            aria-label="{feature.label}: {english.players([audience])}"
+            checked={is_available(audience) and studio.build.is_set(feature, audience)}
+            disabled={not is_available(audience)}
+            on.change={studio.switch(feature, [audience], checked)}
+          />
+        </label>
+      }
+    }
+  </div>
+}

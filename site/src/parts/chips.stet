@@ -1,0 +1,18 @@
+// The small marks that stand for a component.
+import icons { Drawing, Icon }
+import ../rules/catalog { Category, Component }
+
+table icon_of(category: Category) -> Drawing {
+  :advertising => icons.megaphone
+  :analytics   => icons.chart_line
+  :sign_in     => icons.key_round
+  :studio      => icons.gamepad_2
+}
+
+pub view Emblem(category: Category) {
+  <span class="emblem" data-category={category}><Icon name={icon_of(category)}/></span>
+}
+
+pub view ComponentChip(component: Component) {
+  <span class="tag" data-category={component.category}>{component.label}</span>
+}

@@ -1,0 +1,72 @@
+// One of the game's components, which opens to show its features.
+import icons { Icon }
+import ../english
+import ../rules/catalog { Component, Feature }
+import ../studio
+import ./audience_grid { AudienceGrid }
+import ./chips { Emblem }
+
+pub view ComponentCard(component: Component, is_open: Bool, on.toggle, on.remove) {
+  live is_on = studio.build.status(component) == :on
+  live is_unknown = studio.unknowns.any(it => it.component == component)
+
+  <li class="card component" id="component-{component.name}" class.off={not @is_on}>
+    <div class="top">
+      <button
+        class="plain opener"
+        aria-label="Options of {component.label}"
+        aria-expanded={is_open}
+        on.click={on.toggle()}
+      >
+        <Icon name={if is_open { icons.chevron_down } else { icons.chevron_right }}/>
+        <Emblem category={component.category}/>
+        <span class="words">
+          <span class="name">
+            <strong>{component.label}</strong>
+            if @is_unknown { <span class="badge warning">"Unknown behavior"</span> }
+          </span>
+          <small class="muted reach">
+            "{component.category.label} · "
+            if @is_on {
+              {english.players(studio.build.reach(component.core))}
+            } else {
+              "Turned off"
+            }
+          </small>
+        </span>
+      </button>
+      <input
+        type="checkbox"
+        role="switch"
+        aria-label="Enable {component.label}"
+        checked={@is_on}
+        on.change={studio.set_status(studio.open_id, component, if checked { :on } else { :off })}
+      />
+      <button class="ghost icon" aria-label="Remove {component.label}" on.click={on.remove()}>
+        <Icon name={icons.trash_2}/>
+      </button>
+    </div>
+    if is_open {
+      if not @is_on {
+        <p class="paused muted">"These settings apply once it's turned on again."</p>
+      }
+      for feature in component.features() { <FeatureRow feature={feature}/> }
+    }
+  </li>
+}
+
+view FeatureRow(feature: Feature) {
+  <div class="feature" data-feature={feature}>
+    <div class="about">
+      <h3>
+        {feature.label} if not feature.is_core() { " " <span class="eyebrow">"Option"</span> }
+      </h3>
+      <ul class="practices">
+        for index, practice in studio.build.practices(feature) key index {
+          <li>{english.usage(practice)}</li>
+        }
+      </ul>
+    </div>
+    <AudienceGrid feature={feature}/>
+  </div>
+}

@@ -1,0 +1,74 @@
+// Where the producer lists the game's components, and sets who gets each of their features.
+import widgets/toasts
+import ../english
+import ../frame { Frame, Heading }
+import ../parts/chips { ComponentChip }
+import ../parts/component_card { ComponentCard }
+import ../rules/catalog { Component }
+import ../rules/flows { components_in, kinds_in, of_kind }
+import ../rules/questions { Question }
+import ../studio
+
+action remove(component: Component) {
+  overlap if running
+
+  // Another game may be open by the time that Undo is pressed.
+  (game_id, status) = (studio.open_id, studio.build.status(component))
+  studio.set_status(game_id, component, :absent)
+  if await toasts.show_with_button("Removed {component.label}.", "Undo") {
+    studio.set_status(game_id, component, status)
+  }
+}
+
+view Components(edit open: Component? = none) at "/components" in Frame {
+  task show_open_card {
+    restart on @open
+
+    if @open is some(component) { Window.scroll_into_view("component-{component.name}") }
+  }
+
+  <Heading title="Components" lead="List what's in the build, and set who gets each part of it."/>
+  <div class="beside">
+    <ul class="bare cards" tabindex="-1" aria-label="Components in the build">
+      for component in studio.build.listed() {
+        <ComponentCard
+          component={component}
+          is_open={@open == component}
+          on.toggle={@open = if @open == component { none } else { component }}
+          on.remove={remove(component)}
+        />
+      }
+      if studio.build.listed().is_empty() {
+        <li class="empty">
+          "No components yet. Add each advertising, analytics and sign-in component that the game ships with."
+        </li>
+      }
+    </ul>
+    <Collected/>
+  </div>
+}
+
+view Collected() {
+  <aside class="card">
+    <h2>"What this collects"</h2>
+    <ul class="bare">
+      for kind in kinds_in(studio.data_flows) {
+        <li class="kind" data-kind={kind}>
+          <strong>{kind.label}</strong>
+          if Question.shares(kind).true_answer(studio.data_flows) {
+            <span class="eyebrow">"Shared"</span>
+          }
+          <div class="sources">
+            for component in components_in(of_kind(studio.data_flows, kind)) {
+              <ComponentChip component={component}/>
+            }
+          </div>
+        </li>
+      }
+    </ul>
+    if studio.data_flows.is_empty() { <p class="muted">"Nothing is recorded as collected."</p> }
+    for feature in studio.unknowns {
+      <p class="gap">"Not known yet: {english.feature_name(feature)}"</p>
+    }
+  </aside>
+}

@@ -1,0 +1,57 @@
+import test_tabs { css, open_tab }
+
+with test_tabs
+
+test "data stays on the list until the last component that collects it is off" {
+  tab = open_tab("/components")
+  sources = css("[data-kind=device_id] .tag")
+  expect tab.texts(sources) == ["Sen Ads", "Tre Metrics", "Đom Đóm Crashes"]
+  tab.click("Enable Tre Metrics")
+  tab.click("Enable Sen Ads")
+  expect tab.texts(sources) == ["Đom Đóm Crashes"]
+  tab.click("Enable Đom Đóm Crashes")
+  expect tab.texts(css(".kind strong"))
+    == ["Email address", "Player ID", "Approximate location", "Precise location", "Advertising ID"]
+  expect tab.count(css(".kind .eyebrow")) == 3
+}
+
+test "one audience is enough to put data on the list, and it's still there after a reload" {
+  tab = open_tab("/components")
+  tab.click("Options of Tre Metrics")
+  expect tab.count(css("[data-kind=purchases]")) == 0
+  tab.click("Revenue reports: Teens in Europe")
+  tab.reload()
+  expect tab.is_checked("Revenue reports: Teens in Europe")
+  expect tab.texts(css("[data-kind=purchases] .tag")) == ["Tre Metrics"]
+}
+
+test "a heading switches its whole line, and an option can't outrun its core" {
+  tab = open_tab("/components?open=tre")
+  tab.click("Play statistics: Children")
+  tab.click("Play statistics: Europe")
+  expect tab.is_checked("Play statistics: Children in Europe")
+  tab.click("Play statistics: Europe")
+  expect tab.texts(css("#component-tre .reach")) == ["Analytics · Teens and adults outside Europe"]
+  expect tab.is_disabled("Revenue reports: Children in Vietnam")
+
+  tab.click("Revenue reports: All")
+  tab.click("Play statistics: All")
+  expect tab.is_checked("Revenue reports: Teens in Vietnam")
+  expect not tab.is_checked("Revenue reports: Children in Vietnam")
+}
+
+test "Undo brings a removed component back as it was" {
+  tab = open_tab("/components")
+  tab.click("Remove Cá Chép Video")
+  expect tab.count(css(".component")) == 6
+  tab.click("Undo")
+  expect tab.texts(css("#component-ca_chep .reach")) == ["Advertising · Turned off"]
+}
+
+test "two tabs keep each other's changes" {
+  (first, second) = (open_tab("/components"), open_tab("/components"))
+  first.click("Enable Tre Metrics")
+  second.click("Enable Sen Ads")
+  expect first.texts(css("[data-kind=device_id] .tag")) == ["Đom Đóm Crashes"]
+  expect second.texts(css("[data-kind=device_id] .tag")) == ["Đom Đóm Crashes"]
+}

@@ -1,0 +1,51 @@
+// The studio's games, which are saved in the browser. Every change goes through a function here.
+import json { Json }
+import storage
+import ./rules/audience { Audience }
+import ./rules/catalog { Component, Feature }
+import ./rules/flows { derive }
+import ./rules/game { Game }
+import ./rules/setup { Status }
+import ./sample { sample_game }
+
+data Saved { games: Map<Int, Game>, next_id: Int }
+Saved is Json
+
+live store = storage.slot("studio", first_visit())
+
+// Each tab has its own game open.
+live chosen_id = storage.slot("open-game", 0, area: :session)
+
+pub live games = @store.value.games
+
+pub live open_id = if @games.has(@chosen_id.value) {
+  @chosen_id.value
+} else {
+  @games.keys().first() else 0
+}
+
+pub live current = @games.get(@open_id) else Game("")
+pub live build = @current.draft.setup
+pub live data_flows = derive(@build)
+pub live unknowns = @build.unknowns()
+
+fn first_visit() -> Saved {
+  Saved { games: Map.of([sample_game()], it => (1, it)), next_id: 2 }
+}
+
+// Returns none if the game has gone, as when another tab has just deleted it.
+fn change<R: Owned>(id: Int, make_change: pure fn(edit Game) -> R) -> R? {
+  @store.change(saved => if edit saved.games.get(id) is some(found) {
+    some(make_change(edit found))
+  } else {
+    none
+  })
+}
+
+pub fn set_status(game_id: Int, component: Component, status: Status) {
+  _ = change(game_id, it => it.draft.setup.set_status(component, status))
+}
+
+pub fn switch(feature: Feature, audiences: [Audience], is_on: Bool) {
+  _ = change(@open_id, it => it.draft.setup.switch(feature, audiences, is_on))
+}
