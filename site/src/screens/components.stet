@@ -1,7 +1,9 @@
 // Where the producer lists the game's components, and sets who gets each of their features.
+import icons { Icon }
 import widgets/toasts
 import ../english
 import ../frame { Frame, Heading }
+import ../parts/catalog_dialog { CatalogDialog }
 import ../parts/chips { ComponentChip }
 import ../parts/component_card { ComponentCard }
 import ../rules/catalog { Component }
@@ -21,13 +23,20 @@ action remove(component: Component) {
 }
 
 view Components(edit open: Component? = none) at "/components" in Frame {
+  var is_browsing = false
+
   task show_open_card {
     restart on @open
 
     if @open is some(component) { Window.scroll_into_view("component-{component.name}") }
   }
 
-  <Heading title="Components" lead="List what's in the build, and set who gets each part of it."/>
+  <Heading title="Components" lead="List what's in the build, and set who gets each part of it.">
+    <button class="primary" on.click={@is_browsing = true}>
+      <Icon name={icons.plus}/>"Add components"
+    </button>
+  </Heading>
+  if @is_browsing { <CatalogDialog on.close={@is_browsing = false}/> }
   <div class="beside">
     <ul class="bare cards" tabindex="-1" aria-label="Components in the build">
       for component in studio.build.listed() {
