@@ -1,6 +1,7 @@
 // What surrounds every screen.
 import icons { Drawing, Icon }
 import router
+import widgets/dialog
 import widgets/toasts
 import ./studio
 
@@ -19,6 +20,7 @@ pub view Frame(children: view()) {
     </header>
     // A half-filled form or a refusal must never carry over to another game.
     <main class="flow" key={studio.open_id}>children()</main>
+    <dialog.ConfirmDialog/>
     <toasts.ToastList/>
   </div>
 }

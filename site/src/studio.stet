@@ -5,7 +5,7 @@ import ./rules/audience { Audience }
 import ./rules/catalog { Component, Feature }
 import ./rules/flows { derive }
 import ./rules/game { Game }
-import ./rules/setup { Status }
+import ./rules/setup { Statement, Status }
 import ./sample { sample_game }
 
 data Saved { games: Map<Int, Game>, next_id: Int }
@@ -48,4 +48,8 @@ pub fn set_status(game_id: Int, component: Component, status: Status) {
 
 pub fn switch(feature: Feature, audiences: [Audience], is_on: Bool) {
   _ = change(@open_id, it => it.draft.setup.switch(feature, audiences, is_on))
+}
+
+pub fn set_statement(feature: Feature, statement: Statement?) {
+  _ = change(@open_id, it => it.draft.setup.set_statement(feature, statement))
 }

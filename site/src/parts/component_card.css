@@ -11,3 +11,6 @@
 h3 { font: 600 1rem var(--font-sans); margin: 0 }
 h3 .eyebrow { margin-inline-start: 0.3rem }
 .practices { list-style: disc; margin: 0; padding-inline-start: 1.1rem; font-size: 0.87rem; color: var(--muted-foreground) }
+.record { display: grid; justify-items: start; gap: 0.5rem; padding: 0.6rem 0.75rem; border-radius: 0.5rem; font-size: 0.87rem; background: var(--desk) }
+.record p { margin: 0 }
+.unknown { color: var(--unsure); background: var(--unsure-wash) }

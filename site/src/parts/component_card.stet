@@ -5,6 +5,7 @@ import ../rules/catalog { Component, Feature }
 import ../studio
 import ./audience_grid { AudienceGrid }
 import ./chips { Emblem }
+import ./statement_dialog { StatementDialog }
 
 pub view ComponentCard(component: Component, is_open: Bool, on.toggle, on.remove) {
   live is_on = studio.build.status(component) == :on
@@ -66,7 +67,33 @@ view FeatureRow(feature: Feature) {
           <li>{english.usage(practice)}</li>
         }
       </ul>
+      if feature.record() is none { <OwnRecord feature={feature}/> }
     </div>
     <AudienceGrid feature={feature}/>
   </div>
+}
+
+// What stands in for the catalog's record, where it has none.
+view OwnRecord(feature: Feature) {
+  var is_editing = false
+  live statement = studio.build.statements.get(feature)
+  live verb = if @statement is none { "Record behavior" } else { "Edit record" }
+
+  <div class="record" class.unknown={@statement is none}>
+    <p>
+      if @statement is some(statement) {
+        "Recorded by the studio. Source: {statement.source}"
+      } else if feature.is_core() {
+        "Nobody has recorded what this collects, or whether turning it off stops that. Record it or remove it before you finish."
+      } else {
+        "Nobody has recorded what this option collects. You can't finish while it's on for anyone."
+      }
+    </p>
+    <button class="small" aria-label="{@verb} of {feature.label}" on.click={@is_editing = true}>
+      {@verb}
+    </button>
+  </div>
+  if @is_editing {
+    <StatementDialog feature={feature} on.close={@is_editing = false}/>
+  }
 }

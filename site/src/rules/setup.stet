@@ -96,6 +96,13 @@ pub fn Setup.switch(edit self, feature: Feature, audiences: [Audience], is_on: B
   @audiences[feature] = chosen
 }
 
+pub fn Setup.set_statement(edit self, feature: Feature, statement: Statement?) {
+  match statement {
+    some(given) => @statements[feature] = given
+    none => _ = @statements.swap_remove(feature)
+  }
+}
+
 // Every component but `changed` does just what it did before.
 pub spec fn leaves_others_alone(before: Setup, after: Setup, changed: Component) -> Bool {
   every feature: Feature, practice: Practice, audience: Audience {

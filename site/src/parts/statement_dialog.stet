@@ -1,0 +1,116 @@
+// Where the studio records what it has found out about a feature that the catalog doesn't know.
+import icons { Icon }
+import widgets/dialog
+import ../english
+import ../rules/catalog { Feature }
+import ../rules/practice { Kind, Purpose }
+import ../rules/statement_form { Line, Missing, Sharing, read_statement }
+import ../studio
+
+fn explain(missing: Missing) -> Text {
+  match missing {
+    :source => "Say how you know this."
+    :lines => "List at least one thing that it collects."
+    :choice(number) => "Line {number} needs its data, its purpose and whether it's shared."
+    :company(number) => "Line {number} needs the name of the company that it's shared with."
+  }
+}
+
+pub view StatementDialog(feature: Feature, on.close) {
+  live saved = studio.build.statements.get(feature)
+  var source = @saved?.source else ""
+  var lines: List<Line> = @saved.map(it => it.practices.map(Line.of)) else [Line {}]
+  var problem: Text? = none
+
+  fn save() {
+    statement = read_statement(@source, @lines) catch missing {
+      @problem = explain(missing)
+      return
+    }
+
+    studio.set_statement(feature, statement)
+    on.close()
+  }
+
+  fn forget() {
+    if await dialog.confirm(
+      "Forget this record?",
+      detail: "Its behavior will be unknown again.",
+      accept: "Forget it",
+      is_destructive: true,
+    ) {
+      studio.set_statement(feature, none)
+      await on.close()
+    }
+  }
+
+  <dialog.AlertDialog class="statement" aria-label="Record its behavior" on.close={on.close()}>
+    <form on.submit={save()} on.input={@problem = none}>
+      <h2>"What does {english.feature_name(feature)} collect?"</h2>
+      <p class="muted">
+        "List everything. Your answers will be checked against it, and it goes into the declaration."
+      </p>
+      <label>
+        "How you know"
+        <input
+          value={edit @source}
+          placeholder="The vendor's email of 6 January, or a code review"
+        />
+      </label>
+      for index, _ in @lines key index {
+        <LineFields
+          number={index + 1}
+          line={edit @lines[index]}
+          on.remove={_ = @lines.remove(index)}
+        />
+      }
+      <div>
+        <button type="button" class="small" on.click={@lines.push(Line {})}>
+          <Icon name={icons.plus}/>"Add a line"
+        </button>
+      </div>
+      if @problem is some(problem) { <p class="alert danger" role="alert">{problem}</p> }
+      <footer>
+        if @saved is not none {
+          <button type="button" class="ghost" on.click={await forget()}>
+            "Forget this record"
+          </button>
+        }
+        <button type="button" on.click={on.close()}>"Cancel"</button>
+        <button class="primary">"Save record"</button>
+      </footer>
+    </form>
+  </dialog.AlertDialog>
+}
+
+view LineFields(number: Int, edit line: Line, on.remove) {
+  <div class="line">
+    <select aria-label="Data on line {number}" value={edit @line.kind}>
+      <option value="">"Which data?"</option>
+      for kind in Kind.all { <option value={kind.name}>{kind.label}</option> }
+    </select>
+    <select aria-label="Purpose on line {number}" value={edit @line.purpose}>
+      <option value="">"What for?"</option>
+      for purpose in Purpose.all { <option value={purpose.name}>{purpose.label}</option> }
+    </select>
+    <select aria-label="Sharing on line {number}" value={edit @line.sharing}>
+      <option value="">"Is it shared?"</option>
+      for sharing in Sharing.all { <option value={sharing.name}>{sharing.label}</option> }
+    </select>
+    <button
+      type="button"
+      class="ghost icon"
+      aria-label="Remove line {number}"
+      on.click={on.remove()}
+    >
+      <Icon name={icons.x}/>
+    </button>
+    if @line.sharing is some(:at_home | :abroad) {
+      <input
+        aria-label="Company on line {number}"
+        placeholder="The company that gets it"
+        value={edit @line.company}
+      />
+    }
+  </div>
+}

@@ -1,0 +1,62 @@
+// Turns a form that may be half filled into a statement, or says what it lacks.
+import unicode
+import ./practice { Kind, Partner, Practice, Purpose }
+import ./setup { Statement }
+
+pub table Sharing | label: Str {
+  kept            | "Not shared"
+  at_home         | "Shared in Vietnam"
+  abroad          | "Shared abroad"
+}
+
+// No choice has a default, since a default would be a guess that ends up in a declaration.
+pub data Line {
+  kind: Kind? = none,
+  purpose: Purpose? = none,
+  sharing: Sharing? = none,
+  company: Text = "",
+}
+
+pub type Missing = source | lines | choice(line_number: Int) | company(line_number: Int)
+
+pub fn Line.of(practice: Practice) -> Line {
+  sharing: Sharing = match practice.partner {
+    none => :kept
+    some(partner) => if partner.is_abroad { :abroad } else { :at_home }
+  }
+
+  company = practice.partner?.name else ""
+  Line { kind: practice.kind, purpose: practice.purpose, sharing, company }
+}
+
+fn Line.practice(self, line_number: Int) -> Practice {
+  (some(kind), some(purpose), some(sharing)) =
+    (@kind, @purpose, @sharing) else fail Missing.choice(line_number)
+  if sharing == :kept { return Practice { kind, purpose, partner: none } }
+
+  name = unicode.trim(@company)
+  if name.is_empty() { fail Missing.company(line_number) }
+  Practice { kind, purpose, partner: Partner { name, is_abroad: sharing == :abroad } }
+}
+
+pub fn read_statement(typed_source: Str, lines: [Line]) -> Statement {
+  source = unicode.trim(typed_source)
+  if source.is_empty() { fail Missing.source }
+
+  var practices = List<Practice>()
+  for index, line in lines {
+    practice = line.practice(index + 1)
+    if not practices.has(practice) { practices.push(practice) }
+  }
+
+  if practices.is_empty() { fail Missing.lines }
+  Statement { source, practices }
+}
+
+expect read_statement("An email", []) fails :lines
+
+test "a statement that's opened and saved again is unchanged" (kind: Kind, is_abroad: Bool?) {
+  partner = is_abroad.map(it => Partner { name: "Fog Ltd", is_abroad: it })
+  practice = Practice { kind, purpose: :analytics, partner }
+  expect read_statement("An email", [Line.of(practice), Line.of(practice)]).practices == [practice]
+}
