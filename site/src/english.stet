@@ -75,3 +75,7 @@ pub fn ask(question: Question) -> Text {
     :leaves_vietnam => "Is data from players in Vietnam shared with a company abroad?"
   }
 }
+
+pub fn yes_or_no(is_yes: Bool) -> Str {
+  if is_yes { "Yes" } else { "No" }
+}

@@ -16,6 +16,12 @@ pub view Frame(children: view()) {
           icon={icons.blocks}
           problems={studio.unknowns.size}
         />
+        <Step
+          to="/questionnaire"
+          label="Questionnaire"
+          icon={icons.list_checks}
+          problems={studio.findings.count(it => it.verdict != :agrees)}
+        />
       </nav>
     </header>
     // A half-filled form or a refusal must never carry over to another game.

@@ -5,6 +5,7 @@ import ./rules/audience { Audience }
 import ./rules/catalog { Component, Feature }
 import ./rules/flows { derive }
 import ./rules/game { Game }
+import ./rules/questions { Question }
 import ./rules/setup { Statement, Status }
 import ./sample { sample_game }
 
@@ -28,6 +29,8 @@ pub live current = @games.get(@open_id) else Game("")
 pub live build = @current.draft.setup
 pub live data_flows = derive(@build)
 pub live unknowns = @build.unknowns()
+pub live findings = @current.draft.findings()
+pub live unanswered = @findings.count(it => it.verdict == :unanswered)
 
 fn first_visit() -> Saved {
   Saved { games: Map.of([sample_game()], it => (1, it)), next_id: 2 }
@@ -42,14 +45,22 @@ fn change<R: Owned>(id: Int, make_change: pure fn(edit Game) -> R) -> R? {
   })
 }
 
+// These two take a game, since an Undo may call them once another game is open.
 pub fn set_status(game_id: Int, component: Component, status: Status) {
   _ = change(game_id, it => it.draft.setup.set_status(component, status))
 }
 
-pub fn switch(feature: Feature, audiences: [Audience], is_on: Bool) {
-  _ = change(@open_id, it => it.draft.setup.switch(feature, audiences, is_on))
+pub fn switch(game_id: Int, feature: Feature, audiences: [Audience], is_on: Bool) {
+  _ = change(game_id, it => it.draft.setup.switch(feature, audiences, is_on))
 }
 
 pub fn set_statement(feature: Feature, statement: Statement?) {
   _ = change(@open_id, it => it.draft.setup.set_statement(feature, statement))
 }
+
+// Returns false if the answer is refused.
+pub fn answer(question: Question, is_yes: Bool) -> Bool {
+  change(@open_id, it => it.draft.answer(question, is_yes)) else false
+}
+
+pub fn answer_the_rest() { _ = change(@open_id, it => it.draft.answer_the_rest()) }

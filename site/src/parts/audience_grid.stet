@@ -13,9 +13,9 @@ pub view AudienceGrid(feature: Feature) {
   fn toggle(audiences: [Audience]) {
     unticked = audiences.filter(it => is_available(it) and not studio.build.is_set(feature, it))
     if unticked.is_empty() {
-      studio.switch(feature, audiences, false)
+      studio.switch(studio.open_id, feature, audiences, false)
     } else {
-      studio.switch(feature, unticked, true)
+      studio.switch(studio.open_id, feature, unticked, true)
     }
   }
 
@@ -48,7 +48,7 @@ pub view AudienceGrid(feature: Feature) {
             aria-label="{feature.label}: {english.players([audience])}"
             checked={is_available(audience) and studio.build.is_set(feature, audience)}
             disabled={not is_available(audience)}
-            on.change={studio.switch(feature, [audience], checked)}
+            on.change={studio.switch(studio.open_id, feature, [audience], checked)}
           />
         </label>
       }

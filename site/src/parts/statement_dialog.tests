@@ -36,7 +36,7 @@ test "removing a line keeps the others, and Cancel records nothing" {
   tab = open_tab("/components?open=suong_mu")
   tab.click("Record behavior of Session replays")
   tab.click("Add a line")
-  tab.type("Data on line 2", "Crash logs")
+  tab.type("Data on line 2", "Crash data")
   tab.click("Remove line 1")
   expect tab.value("Data on line 1") == "crashes"
   tab.click("Cancel")

@@ -1,7 +1,10 @@
 // A game: the releases that have been declared, oldest first, and the draft of the next.
 import json { Json }
 import time
+import ./catalog { Component }
 import ./draft { Draft }
+import ./flows { components_in, derive }
+import ./questions { Question }
 import ./release { Release, is_all_known, is_ready, is_truthful }
 
 pub type Game { pub name: Text, pub draft: Draft, pub readonly releases: List<Release> }
@@ -9,6 +12,16 @@ pub type Game { pub name: Text, pub draft: Draft, pub readonly releases: List<Re
 pub Game is Json
 
 pub fn Game.new(name: Str) -> Game { Game { name, draft: Draft("1.0"), releases: [] } }
+
+// Where a Yes that has lost its support came from: the previous release's components, and any that
+// have been turned off or removed.
+pub fn Game.former_sources(self, question: Question) -> List<Component> {
+  var all_on = copy @draft.setup
+  for component, _ in @draft.setup.statuses { all_on.set_status(component, :on) }
+
+  released = @releases.last()?.flows else []
+  components_in(question.evidence(released + derive(all_on)))
+}
 
 pub type VersionProblem = blank | taken
 

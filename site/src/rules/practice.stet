@@ -14,7 +14,7 @@ pub table Kind     | label: Str             | hint: Str {
   gameplay         | "Gameplay activity"    | "Levels, scores, taps and time played"
   ad_activity      | "Ad activity"          | "Which ads were seen, skipped or tapped"
   purchases        | "Purchase history"     | "What was bought in the game, and when"
-  crashes          | "Crash logs"           | "Stack traces, and the phone's state at a crash"
+  crashes          | "Crash data"           | "Stack traces, and the phone's state at a crash"
 }
 
 pub table Purpose | label: Str {
