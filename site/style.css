@@ -5,7 +5,7 @@
 
 :root {
   --radius: 10px;
-  --font-heading: Cambria, "Noto Serif", "Times New Roman", serif;
+  --font-heading: "Noto Serif", "Times New Roman", serif;
   --desk: light-dark(#f7f3ea, #151815);
   --paper: light-dark(#fffefb, #1e221f);
   --line: light-dark(#e3dccb, #363c37);
@@ -28,11 +28,12 @@
 }
 
 h1 { font-size: 2.1rem; letter-spacing: -0.01em }
-h2 { font: 700 1.4rem var(--font-heading) }
+h2 { font: 700 1.4rem var(--font-heading); scroll-margin-top: 4.5rem }
 h1, h2, h3, p, li { overflow-wrap: anywhere }
 main.flow { max-width: 78rem }
 
 .card { background: var(--paper); border: 1px solid var(--line); box-shadow: none }
+.alert, hgroup p { max-width: none }
 .bare { list-style: none; margin: 0; padding: 0 }
 
 .eyebrow {

@@ -2,6 +2,7 @@
 import calls { CallError }
 import ./frame { Frame }
 import ./screens/components
+import ./screens/overview
 import ./screens/questionnaire
 
 view NotFound(error: CallError) at else in Frame {

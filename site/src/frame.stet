@@ -10,6 +10,7 @@ pub view Frame(children: view()) {
     <header class="dark">
       <a class="brand" href="/"><Icon name={icons.stamp}/>"Game Privacy Declaration"</a>
       <nav>
+        <Step to="/" label="Overview" icon={icons.waypoints}/>
         <Step
           to="/components"
           label="Components"

@@ -37,7 +37,9 @@ view Cause(feature: Feature, flows: List<Flow>) {
       for index, flow in flows key index { <span>{english.usage(flow.practice)}</span> }
       <small class="muted">{english.players(@audiences)}</small>
     </div>
-    <button class="small" on.click={turn_off(feature, @audiences)}>"Turn off for them"</button>
+    <button class="small" on.click={turn_off(feature, @audiences)}>
+      "Turn off for these players"
+    </button>
   </li>
 }
 

@@ -14,7 +14,7 @@ view Questionnaire() at "/questionnaire" in Frame {
 
   <Heading
     title="Questionnaire"
-    lead="A sample store's questions. Answer Yes if it's true of any player, anywhere."
+    lead="A sample store's questions. Answer Yes if it's true of any player, anywhere. Data is shared if another company gets it for its own use."
   >
     if studio.unanswered > 0 {
       <button on.click={studio.answer_the_rest()}>
