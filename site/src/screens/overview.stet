@@ -1,6 +1,7 @@
 // The first screen: how the draft stands, and what's left to settle.
 import ../frame { Frame, Heading }
 import ../parts/blockers { BlockerList, Readiness }
+import ../parts/explorer { Explorer }
 import ../studio
 
 view Overview() at "/" in Frame {
@@ -17,6 +18,7 @@ view Overview() at "/" in Frame {
       <button class="primary" on.click={Window.scroll_to("to-settle")}>"See what to settle"</button>
     }
   </Readiness>
+  <Explorer/>
   if not blockers.summary.is_empty() {
     <h2 id="to-settle">"To settle"</h2>
     <BlockerList/>

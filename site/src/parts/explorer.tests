@@ -1,0 +1,31 @@
+import test_tabs { css, open_tab }
+
+with test_tabs
+
+test "the map shows one audience's data, and only the contradictions that concern it" {
+  tab = open_tab("/")
+  expect tab.texts(css(".node.disputed span")) == ["Precise location", "Email address", "Player ID"]
+  expect tab.count(css(".line.disputed")) == 6
+
+  tab.type("Age group", "Teens (13 to 17)")
+  tab.type("Region", "Europe")
+  expect tab.texts(css(".node.disputed span")) == ["Email address", "Player ID"]
+  expect tab.texts(css(".column:last-child span")) == ["Sen Media", "Floating Market", "Not shared"]
+
+  tab.type("Age group", "Children (under 13)")
+  expect tab.texts(css(".column:last-child span")) == ["Not shared"]
+  expect tab.count(css(".line")) == 7 + 5
+}
+
+test "picking a company follows only the data that reaches it" {
+  tab = open_tab("/")
+  tab.click(css(".node", text: "Floating Market"))
+  expect tab.texts(css(".node:not(.dim) span"))
+    == ["Chợ Nổi Exchange", "Advertising ID", "Floating Market"]
+  expect tab.count(css(".line:not(.dim)")) == 2
+  expect tab.texts(css("tbody td")) == [
+    "Chợ Nổi Exchange",
+    "Advertising ID for advertising, shared with Floating Market (outside Vietnam)",
+    "Teens and adults everywhere",
+  ]
+}
