@@ -2,8 +2,10 @@
 import calls { CallError }
 import ./frame { Frame }
 import ./screens/components
+import ./screens/declaration
 import ./screens/overview
 import ./screens/questionnaire
+import ./screens/releases
 
 view NotFound(error: CallError) at else in Frame {
   <title>"Not found"</title>

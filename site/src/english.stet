@@ -1,7 +1,7 @@
 // Puts audiences, practices and questions into words.
 import ./rules/audience { Age, Audience, Region, bands }
 import ./rules/catalog { Component, Feature }
-import ./rules/practice { Practice }
+import ./rules/practice { Partner, Practice }
 import ./rules/questions { Question }
 
 pub fn list(items: [Text], conjunction: Str = "and") -> Text {
@@ -56,13 +56,13 @@ pub fn feature_name(feature: Feature) -> Text {
   "{feature.component.label} › {feature.label}"
 }
 
-pub fn sharing(practice: Practice) -> Text {
-  partner = practice.partner else return "not shared"
-  "shared with {partner.name}{if partner.is_abroad { " (outside Vietnam)" } else { "" }}"
+pub fn company(partner: Partner) -> Text {
+  "{partner.name}{if partner.is_abroad { " (outside Vietnam)" } else { "" }}"
 }
 
 pub fn usage(practice: Practice) -> Text {
-  "{practice.kind.label} for {mid_sentence(practice.purpose.label)}, {sharing(practice)}"
+  sharing = practice.partner.map(it => "shared with {company(it)}") else "not shared"
+  "{practice.kind.label} for {mid_sentence(practice.purpose.label)}, {sharing}"
 }
 
 pub fn ask(question: Question) -> Text {

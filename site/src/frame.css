@@ -21,3 +21,7 @@ nav a:hover, nav a[aria-current] { color: #fff; background: #ffffff1c }
 @media (width < 48rem) {
   .count { position: absolute; top: 0.1rem; inset-inline-start: 58% }
 }
+
+@media print {
+  header { display: none }
+}

@@ -23,6 +23,8 @@ pub view Frame(children: view()) {
           icon={icons.list_checks}
           problems={studio.findings.count(it => it.verdict != :agrees)}
         />
+        <Step to="/declaration" label="Declaration" icon={icons.file_text}/>
+        <Step to="/releases" label="Releases" icon={icons.archive}/>
       </nav>
     </header>
     // A half-filled form or a refusal must never carry over to another game.

@@ -1,5 +1,6 @@
 // The studio's games, which are saved in the browser. Every change goes through a function here.
 import json { Json }
+import locale
 import storage
 import ./rules/audience { Audience }
 import ./rules/catalog { Component, Feature }
@@ -45,7 +46,7 @@ fn change<R: Owned>(id: Int, make_change: pure fn(edit Game) -> R) -> R? {
   })
 }
 
-// These two take a game, since an Undo may call them once another game is open.
+// A function takes a game if it can be called after a wait, when another game may be open.
 pub fn set_status(game_id: Int, component: Component, status: Status) {
   _ = change(game_id, it => it.draft.setup.set_status(component, status))
 }
@@ -64,3 +65,13 @@ pub fn answer(question: Question, is_yes: Bool) -> Bool {
 }
 
 pub fn answer_the_rest() { _ = change(@open_id, it => it.draft.answer_the_rest()) }
+
+pub fn set_version(version: Str) { _ = change(@open_id, it => it.draft.version = version) }
+
+// Returns false if something blocks it.
+pub fn finish() -> Bool {
+  today = locale.local_date(Clock.now()) else panic("the clock is outside the calendar")
+  change(@open_id, it => it.finish(today)) else false
+}
+
+pub fn withdraw(game_id: Int, version: Str) { _ = change(game_id, it => it.withdraw(version)) }

@@ -67,6 +67,16 @@ pub fn kinds_in(flows: [Flow]) -> List<Kind> {
   Kind.all.filter(kind => flows.any(flow => flow.practice.kind == kind))
 }
 
+// What a declaration lists as not collected.
+pub fn kinds_not_in(flows: [Flow]) -> List<Kind> {
+  claim every kind: Kind {
+    result.has(kind) == every flow in flows { flow.practice.kind != kind }
+  }
+
+  collected = kinds_in(flows)
+  Kind.all.filter(kind => not collected.has(kind))
+}
+
 pub fn of_kind(flows: [Flow], kind: Kind) -> List<Flow> {
   flows.filter(flow => flow.practice.kind == kind)
 }

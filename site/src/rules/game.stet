@@ -51,9 +51,12 @@ pub fn Game.finish(edit self, date: time.Date) -> Bool {
   true
 }
 
-// Takes back the latest declaration, so that its version can be declared again.
-pub fn Game.withdraw_latest(edit self) {
-  if @releases.pop() is some(release) { @draft.version = release.version }
+// Takes back the latest declaration, so that its version can be declared again. It's named, so that
+// asking twice can't take back two.
+pub fn Game.withdraw(edit self, version: Str) {
+  if @releases.last()?.version != version { return }
+  @releases.pop()
+  @draft.version = version
 }
 
 // Suggests a version by counting up its last part. If that isn't a number, there's no suggestion.

@@ -41,7 +41,7 @@ test "an unknown component blocks a draft whose answers all agree" {
 test "a withdrawn version can be declared again" {
   var game = game_with_metrics()
   expect game.finish(today())
-  game.withdraw_latest()
+  game.withdraw("1.0")
   expect game == game_with_metrics()
 }
 

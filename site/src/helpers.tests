@@ -1,0 +1,15 @@
+import test_tabs { BrowserTab, css, open_tab }
+
+// Opens the sample's declaration with nothing left to settle. Nearby offers are for adults only.
+pub fn settled_sample() -> BrowserTab {
+  tab = open_tab("/components")
+  tab.click("Remove Sương Mù Replay")
+  tab.visit("/")
+  tab.click("Answer Yes: Is email address collected?")
+  tab.click("Answer Yes: Is player ID collected?")
+  tab.click("Answer Yes: Is precise location collected?")
+  tab.click("Answer Yes: Is precise location shared?")
+  tab.click("Turn off for these players")
+  tab.click("Review and finish")
+  tab
+}

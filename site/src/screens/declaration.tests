@@ -1,0 +1,68 @@
+import test_tabs { css, open_tab }
+import ../helpers { settled_sample }
+
+with test_tabs
+
+test "an unknown component blocks finishing, even while it's off and every answer agrees" {
+  tab = settled_sample()
+  expect not tab.is_disabled("Finish declaration")
+  expect tab.is_visible("Not collected")
+
+  tab.visit("/components")
+  tab.click("Add components")
+  tab.click("Add Sao La Playables")
+  tab.click("Done")
+  if each(true, false) { tab.click("Enable Sao La Playables") }
+  tab.visit("/declaration")
+  expect tab.texts(css(".readiness span")) == ["1 unknown component to settle."]
+  expect tab.is_disabled("Finish declaration")
+  expect not tab.is_visible("Not collected")
+  tab.press_in("Version", "enter")
+  expect tab.address() == "/declaration"
+}
+
+test "a version has to be given, and new" {
+  tab = settled_sample()
+  tab.type("Version", " ")
+  expect tab.is_visible("Give this release a version.") and tab.is_disabled("Finish declaration")
+  tab.type("Version", "1.3 ")
+  expect tab.is_visible("That version has already been declared.")
+    and tab.is_disabled("Finish declaration")
+}
+
+test "finishing produces the declaration once, and later changes leave it alone" {
+  tab = settled_sample()
+  tab.double_click("Finish declaration")
+  expect tab.texts(css(".versions strong")) == ["1.5", "1.4", "1.3"]
+
+  tab.visit("/components")
+  tab.click("Enable Chợ Nổi Exchange")
+  tab.visit("/releases")
+  expect tab.texts(css(".summary"))
+    == ["This game collects 9 kinds of player data, and shares 4 with other companies."]
+  expect tab.texts(css(".section p"))[0] == "Name · Phone number · Friends list · Purchase history"
+  expect tab.texts(css("tbody td")).chunks(4).map(it => it.join(" | ")) == [
+    "Email address | Sign-in | Not shared | Everyone",
+    "Player ID | Sign-in | Not shared | Everyone",
+    "Approximate location | Advertising | Sen Media | Teens and adults everywhere",
+    "Precise location | Ad targeting | Paper Kite Data (outside Vietnam) | Adults in Vietnam",
+    "Advertising ID | Advertising | Floating Market (outside Vietnam) | Teens and adults everywhere",
+    "Advertising ID | Ad targeting | Sen Media | Adults outside Europe",
+    "Device ID | Analytics | Not shared | Everyone",
+    "Device ID | Fraud prevention | Not shared | Teens and adults everywhere",
+    "Gameplay activity | Analytics | Not shared | Everyone",
+    "Ad activity | Advertising | Sen Media | Teens and adults everywhere",
+    "Crash data | Analytics | Not shared | Everyone",
+  ]
+}
+
+test "two tabs that withdraw the same release withdraw only that one" {
+  (first, second) = (open_tab("/releases"), open_tab("/releases"))
+  first.click("Withdraw 1.4")
+  second.click("Withdraw 1.4")
+  first.click("Withdraw it")
+  second.click("Withdraw it")
+  expect second.texts(css(".versions strong")) == ["1.3"]
+  second.visit("/declaration")
+  expect second.value("Version") == "1.4"
+}

@@ -1,0 +1,62 @@
+// The declarations that have been finished. The latest is shown unless another is picked.
+import locale
+import widgets/dialog
+import ../document { Subject }
+import ../frame { Frame, Heading }
+import ../parts/paper { Paper }
+import ../studio
+
+action withdraw(version: Text) {
+  skip if running
+
+  game_id = copy studio.open_id
+  detail = "Its declaration is deleted, and the draft takes its version. The draft's components and answers stay as they are."
+  if await dialog.confirm(
+    "Withdraw {version}?",
+    detail: detail,
+    accept: "Withdraw it",
+    is_destructive: true,
+  ) {
+    studio.withdraw(game_id, version)
+  }
+}
+
+view Releases(edit version: Text = "") at "/releases" in Frame {
+  live releases = studio.current.releases
+  live position = @releases.find_where(it => it.version == @version) else (@releases.size - 1)
+
+  <Heading
+    title="Releases"
+    lead="A finished declaration stays as it is, whatever happens to the draft."
+  >
+    if @releases.last() is some(latest) and @position == @releases.size - 1 {
+      <button class="ghost" on.click={withdraw(latest.version)}>"Withdraw {latest.version}"</button>
+    }
+  </Heading>
+  if @releases.get(@position) is some(shown) {
+    <div class="versions" role="group" aria-label="Versions">
+      for index, release in reverse @releases key release.version {
+        <button
+          class="plain"
+          aria-pressed={index == @position}
+          on.click={@version = release.version}
+        >
+          <strong>{release.version}</strong>
+          <small>{locale.date(release.date)}</small>
+        </button>
+      }
+    </div>
+    subject = Subject {
+      game: studio.current.name,
+      version: shown.version,
+      stage: :declared(shown.date),
+      flows: shown.flows,
+    }
+    <Paper subject={subject}/>
+  } else {
+    <div class="empty">
+      <p>"Nothing has been declared for this game yet."</p>
+      <a class="button" href="/declaration">"See the draft"</a>
+    </div>
+  }
+}
