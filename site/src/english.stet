@@ -49,6 +49,8 @@ pub fn players(audiences: [Audience]) -> Text {
   )
 }
 
+pub fn for_players(audiences: [Audience]) -> Text { "for {mid_sentence(players(audiences))}" }
+
 pub fn names(components: [Component]) -> Text { list(components.map(it => "{it.label}")) }
 
 pub fn feature_name(feature: Feature) -> Text {

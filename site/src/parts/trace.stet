@@ -13,7 +13,7 @@ action turn_off(feature: Feature, audiences: List<Audience>) {
 
   game_id = copy studio.open_id
   studio.switch(game_id, feature, audiences, false)
-  notice = "{feature.label} is now off for {english.mid_sentence(english.players(audiences))}."
+  notice = "{feature.label} is now off {english.for_players(audiences)}."
   if await toasts.show_with_button(notice, "Undo") {
     studio.switch(game_id, feature, audiences, true)
   }

@@ -4,7 +4,7 @@ import router
 import ../document { Subject }
 import ../frame { Frame, Heading }
 import ../parts/blockers { Readiness }
-import ../parts/paper { Paper }
+import ../parts/dossier { Dossier }
 import ../studio
 
 view Declaration() at "/declaration" in Frame {
@@ -23,7 +23,7 @@ view Declaration() at "/declaration" in Frame {
     if not blockers.summary.is_empty() { <a href="/#to-settle">"See what to settle"</a> }
     <FinishForm/>
   </Readiness>
-  <Paper subject={@subject}/>
+  <Dossier subject={@subject} setup={studio.build} previous={studio.current.releases.last()}/>
 }
 
 view FinishForm() {

@@ -3,7 +3,7 @@ import locale
 import widgets/dialog
 import ../document { Subject }
 import ../frame { Frame, Heading }
-import ../parts/paper { Paper }
+import ../parts/dossier { Dossier }
 import ../studio
 
 action withdraw(version: Text) {
@@ -52,7 +52,7 @@ view Releases(edit version: Text = "") at "/releases" in Frame {
       stage: :declared(shown.date),
       flows: shown.flows,
     }
-    <Paper subject={subject}/>
+    <Dossier subject={subject} setup={shown.setup} previous={@releases.get(@position - 1)}/>
   } else {
     <div class="empty">
       <p>"Nothing has been declared for this game yet."</p>

@@ -1,0 +1,88 @@
+// The words of the list of changes. The screen and the downloaded file are both made from these.
+import ./english
+import ./rules/changes {
+  DataChange, FeatureChange, Holdover, Trend, changed_questions, data_changes, feature_changes,
+  holdovers,
+}
+import ./rules/flows { Flow }
+import ./rules/questions { Question }
+import ./rules/release { Release }
+import ./rules/setup { Setup }
+
+pub table Mark | sign: Str {
+  added        | "+"
+  removed      | "−"
+  kept         | "="
+}
+
+pub data Entry { mark: Mark, text: Text, note: Text }
+pub data Group { heading: Text, entries: List<Entry> }
+
+table heading(trend: Trend) -> Str {
+  :started => "Newly collected"
+  :changed => "Collected differently"
+  :stopped => "No longer collected"
+}
+
+// A group with nothing in it is left out.
+pub fn since(previous: Release, setup: Setup, flows: [Flow]) -> List<Group> {
+  by_kind = data_changes(previous.flows, flows)
+  trends = Trend.all.map(trend => Group {
+    heading: heading(trend),
+    entries: by_kind.filter(it => it.trend == trend).flat_map(data_entries),
+  })
+
+  kept = holdovers(previous.flows, flows).map(holdover_entry)
+  answers = changed_questions(previous.flows, flows).map(it => answer_entry(it, flows))
+  features = feature_changes(previous.setup, setup).flat_map(feature_entries)
+  others = [
+    Group { heading: "Still declared", entries: kept },
+    Group { heading: "Answers to change in the store", entries: answers },
+    Group { heading: "Components and options", entries: features },
+  ]
+
+  (trends + others).filter(group => not group.entries.is_empty())
+}
+
+fn data_entries(change: DataChange) -> List<Entry> {
+  change.gained.map(it => flow_entry(:added, it)) + change.lost.map(it => flow_entry(:removed, it))
+}
+
+fn flow_entry(mark: Mark, flow: Flow) -> Entry {
+  note = "{english.players(flow.audiences)} · {english.feature_name(flow.feature)}"
+  Entry { mark, text: english.usage(flow.practice), note }
+}
+
+fn holdover_entry(holdover: Holdover) -> Entry {
+  (stopped, remaining) = (english.names(holdover.stopped), english.names(holdover.remaining))
+  note = "No longer collected by {stopped}, but collected by {remaining}"
+  Entry { mark: :kept, text: holdover.kind.label, note }
+}
+
+fn answer_entry(question: Question, flows: [Flow]) -> Entry {
+  text = english.ask(question)
+  if question.true_answer(flows) { return Entry { mark: :added, text, note: "From No to Yes" } }
+  Entry { mark: :removed, text, note: "From Yes to No" }
+}
+
+fn feature_entries(change: FeatureChange) -> List<Entry> {
+  text = english.feature_name(change.feature)
+  var entries = List<Entry>()
+  if not change.gained.is_empty() {
+    entries.push(Entry {
+      mark: :added,
+      text,
+      note: "Turned on {english.for_players(change.gained)}",
+    })
+  }
+
+  if not change.lost.is_empty() {
+    entries.push(Entry {
+      mark: :removed,
+      text,
+      note: "Turned off {english.for_players(change.lost)}",
+    })
+  }
+
+  entries
+}

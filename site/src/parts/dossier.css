@@ -1,0 +1,16 @@
+.bar { display: flex; flex-wrap: wrap; justify-content: space-between; align-items: center; gap: 0.75rem }
+.changes { display: grid; gap: 1.25rem; padding: clamp(1rem, 3vw, 2rem) }
+.changes p, h2 { margin: 0 }
+.group { display: flex; flex-wrap: wrap; gap: 0.6rem 2rem }
+.group + .group { padding-top: 1.25rem; border-top: 1px solid var(--line) }
+.group h2 { flex: 0 1 13rem; font-size: 1.25rem }
+.group ul { display: grid; gap: 0.6rem; flex: 1 1 22rem }
+.group li { display: flex; align-items: start; gap: 0.7rem }
+.group small { display: block }
+.sign { flex: none; width: 1.5rem; border-radius: 0.35rem; font-weight: 700; line-height: 1.5rem; text-align: center; background: var(--desk) }
+[data-mark="added"] .sign { color: var(--unsure); background: var(--unsure-wash) }
+[data-mark="removed"] .sign { color: var(--good); background: var(--good-wash) }
+
+@media print {
+  .bar { display: none }
+}

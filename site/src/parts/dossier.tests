@@ -1,0 +1,56 @@
+import test_tabs { css, open_tab }
+import ../helpers { settled_sample }
+
+with test_tabs
+
+test "the changes say what's new, what has gone, and what another component keeps declared" {
+  tab = settled_sample()
+  if each(false, true) { tab.click("Finish declaration") }
+  tab.click("Changes since 1.4")
+  expect tab.texts(css(".group h2, .group li")) == [
+    "Newly collected",
+    "+ Email address for sign-in, not shared Everyone · Cổng Làng ID",
+    "+ Player ID for sign-in, not shared Everyone · Cổng Làng ID",
+    "+ Precise location for ad targeting, shared with Paper Kite Data (outside Vietnam) Adults in Vietnam · Chợ Nổi Exchange › Nearby offers",
+    "Collected differently",
+    "+ Advertising ID for advertising, shared with Floating Market (outside Vietnam) Teens and adults everywhere · Chợ Nổi Exchange",
+    "− Advertising ID for advertising, shared with Carp Networks (outside Vietnam) Teens and adults everywhere · Cá Chép Video",
+    "− Ad activity for advertising, shared with Carp Networks (outside Vietnam) Teens and adults everywhere · Cá Chép Video",
+    "Still declared",
+    "= Advertising ID No longer collected by Cá Chép Video, but collected by Sen Ads and Chợ Nổi Exchange",
+    "= Ad activity No longer collected by Cá Chép Video, but collected by Sen Ads",
+    "Answers to change in the store",
+    "+ Is email address collected? From No to Yes",
+    "+ Is player ID collected? From No to Yes",
+    "+ Is precise location collected? From No to Yes",
+    "+ Is precise location shared? From No to Yes",
+    "Components and options",
+    "− Cá Chép Video Turned off for teens and adults everywhere",
+    "+ Chợ Nổi Exchange Turned on for teens and adults everywhere",
+    "+ Chợ Nổi Exchange › Nearby offers Turned on for adults in Vietnam",
+    "+ Cổng Làng ID Turned on for everyone",
+  ]
+}
+
+test "the next draft has no changes until one is made" {
+  tab = settled_sample()
+  tab.click("Finish declaration")
+  tab.click("Declaration")
+  tab.click("Changes since 1.5")
+  expect tab.has_text(css(".changes"), "Nothing has changed.")
+
+  open_tab("/components").click("Enable Đom Đóm Crashes")
+  expect tab.texts(css(".group h2"))[0] == "No longer collected"
+  expect tab.texts(css(".group li")) == [
+    "− Crash data for analytics, not shared Everyone · Đom Đóm Crashes",
+    "= Device ID No longer collected by Đom Đóm Crashes, but collected by Sen Ads and Tre Metrics",
+    "− Is crash data collected? From Yes to No",
+    "− Đom Đóm Crashes Turned off for everyone",
+  ]
+}
+
+test "the first release has nothing to be compared with" {
+  tab = open_tab("/releases?version=1.3")
+  tab.click("Changes")
+  expect tab.has_text(css(".changes"), "This is the first release")
+}
