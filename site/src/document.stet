@@ -3,6 +3,17 @@ import fields
 import time
 import ./english
 import ./rules/flows { Disclosure, Flow, disclosures, kinds_in, kinds_not_in }
+import ./rules/practice { Kind }
+import ./vietnamese
+
+pub table Language | label: Str {
+  en               | "English"
+  vi               | "Tiếng Việt"
+}
+
+fn Language.pick(self, en: Str, vi: Str) -> Text {
+  if self == :en { en } else { vi }
+}
 
 // A draft's stage says whether it has an unknown component.
 pub type Stage = incomplete | draft | declared(time.Date)
@@ -23,51 +34,71 @@ pub data Document {
   sections: List<Section>,
 }
 
-pub fn Document.of(subject: Subject) -> Document {
+pub fn Document.of(subject: Subject, language: Language) -> Document {
+  terms = Section {
+    heading: language.pick("Terms", "Giải thích từ ngữ"),
+    text: language.pick(english.terms, vietnamese.terms),
+  }
+
+  version = "{language.pick("Version", "Phiên bản")} {subject.version}"
   Document {
-    title: "Privacy declaration",
-    edition: "Version {subject.version} · {status(subject.stage)}",
-    summary: summary(subject),
-    headings: Row {
-      kind: "Data",
-      purpose: "Why",
-      partner: "Shared with",
-      players: "Collected from",
-    },
-    rows: disclosures(subject.flows).map(row),
-    sections: not_collected(subject) + [Section { heading: "Terms", text: terms }],
+    title: language.pick("Privacy declaration", "Bản kê khai quyền riêng tư"),
+    edition: "{version} · {status(subject.stage, language)}",
+    summary: summary(subject, language),
+    headings: headings(language),
+    rows: disclosures(subject.flows).map(line => row(line, language)),
+    sections: not_collected(subject, language) + [terms],
   }
 }
 
-const terms = "Children are under 13, teens are 13 to 17, and adults are 18 and over. Other regions are all those outside Vietnam, Europe and the USA. Data is shared if another company gets it for its own use."
-
-fn status(stage: Stage) -> Text {
-  if stage is :declared(date) { "Declared on {date}" } else { "Draft, not for publication" }
+fn status(stage: Stage, language: Language) -> Text {
+  match stage {
+    :declared(day) =>
+      language.pick("Declared on {day}", "Kê khai ngày {day.day}/{day.month}/{day.year}")
+    else => language.pick("Draft, not for publication", "Bản nháp, không dùng để công bố")
+  }
 }
 
-fn summary(subject: Subject) -> Text {
+fn summary(subject: Subject, language: Language) -> Text {
   if subject.stage == :incomplete {
-    return "This list is incomplete, because a component's behavior is unknown."
+    return language.pick(
+      "This list is incomplete, because a component's behavior is unknown.",
+      "Danh sách này chưa đầy đủ vì có thành phần chưa rõ cách hoạt động.",
+    )
   }
 
   collected = kinds_in(subject.flows).size
   shared = kinds_in(subject.flows.filter(it => it.practice.partner is not none)).size
-  if collected == 0 { return "This game collects no player data." }
-  "This game collects {collected.with_noun("kind", "kinds")} of player data, and shares {if shared == 0 { "none" } else { "{shared}" }} with other companies."
+  language.pick(english.totals(collected, shared), vietnamese.totals(collected, shared))
 }
 
-fn row(line: Disclosure) -> Row {
+fn headings(language: Language) -> Row {
   Row {
-    kind: line.practice.kind.label,
-    purpose: line.practice.purpose.label,
-    partner: line.practice.partner.map(english.company) else "Not shared",
-    players: english.players(line.audiences),
+    kind: language.pick("Data", "Dữ liệu"),
+    purpose: language.pick("Why", "Mục đích"),
+    partner: language.pick("Shared with", "Chia sẻ với"),
+    players: language.pick("Collected from", "Thu thập từ"),
   }
 }
 
+fn row(line: Disclosure, language: Language) -> Row {
+  (purpose, partner) = (line.practice.purpose, line.practice.partner)
+  company = partner.map(it => language.pick(english.company(it), vietnamese.company(it)))
+  Row {
+    kind: kind_label(line.practice.kind, language),
+    purpose: language.pick(purpose.label, vietnamese.purpose_label(purpose)),
+    partner: company else language.pick("Not shared", "Không chia sẻ"),
+    players: language.pick(english.players(line.audiences), vietnamese.players(line.audiences)),
+  }
+}
+
+fn kind_label(kind: Kind, language: Language) -> Text {
+  language.pick(kind.label, vietnamese.kind_label(kind))
+}
+
 // While a component is unknown, not even a draft says that something isn't collected.
-fn not_collected(subject: Subject) -> List<Section> {
-  kinds = kinds_not_in(subject.flows)
-  if subject.stage == :incomplete or kinds.is_empty() { return [] }
-  [Section { heading: "Not collected", text: kinds.map(it => "{it.label}").join(" · ") }]
+fn not_collected(subject: Subject, language: Language) -> List<Section> {
+  labels = kinds_not_in(subject.flows).map(kind => kind_label(kind, language))
+  if subject.stage == :incomplete or labels.is_empty() { return [] }
+  [Section { heading: language.pick("Not collected", "Không thu thập"), text: labels.join(" · ") }]
 }

@@ -16,7 +16,7 @@ pub fn mid_sentence(label: Str) -> Text {
   first.lower_ascii() + label[first.size..]
 }
 
-fn capitalized(text: Str) -> Text {
+pub fn capitalized(text: Str) -> Text {
   first = text.first_bytes(1)
   first.upper_ascii() + text[first.size..]
 }
@@ -81,3 +81,14 @@ pub fn ask(question: Question) -> Text {
 pub fn yes_or_no(is_yes: Bool) -> Str {
   if is_yes { "Yes" } else { "No" }
 }
+
+pub fn totals(collected: Int, shared: Int) -> Text {
+  if collected == 0 { return "This game collects no player data." }
+  kinds = collected.with_noun("kind", "kinds")
+  sharing = if shared == 0 { "shares none" } else { "shares {shared}" }
+  "This game collects {kinds} of player data, and {sharing} with other companies."
+}
+
+pub const terms = "Children are under 13, teens are 13 to 17, and adults are 18 and over. "
+  + "Other regions are all those outside Vietnam, Europe and the USA. "
+  + "Data is shared if another company gets it for its own use."

@@ -1,7 +1,7 @@
 // All that's produced for one release, a tab for each part.
 import widgets/tabs
 import ../change_log { Group }
-import ../document { Subject }
+import ../document { Language, Subject }
 import ../rules/release { Release }
 import ../rules/setup { Setup }
 import ./paper { Paper }
@@ -10,6 +10,7 @@ type Part = declaration | changes
 
 pub view Dossier(subject: Subject, setup: Setup, previous: Release?) {
   var part = Part.declaration
+  var language = Language.en
   live groups = previous.map(it => change_log.since(it, setup, subject.flows)) else []
   live changes_title = previous.map(it => "Changes since {it.version}") else "Changes"
 
@@ -28,10 +29,19 @@ pub view Dossier(subject: Subject, setup: Setup, previous: Release?) {
         }
       }
     </tabs.Tabs>
+    if @part == :declaration {
+      <div class="segmented end" role="group" aria-label="Language">
+        for choice in Language.all {
+          <button aria-pressed={@language == choice} on.click={@language = choice}>
+            {choice.label}
+          </button>
+        }
+      </div>
+    }
   </div>
   <tabs.Panel id="dossier">
     match @part {
-      :declaration => <Paper subject={subject}/>
+      :declaration => <Paper subject={subject} language={@language}/>
       :changes => <ChangeList
         groups={@groups}
         is_first={previous is none}

@@ -54,3 +54,14 @@ test "the first release has nothing to be compared with" {
   tab.click("Changes")
   expect tab.has_text(css(".changes"), "This is the first release")
 }
+
+test "the declaration says the same in Vietnamese" {
+  tab = open_tab("/releases")
+  tab.click("Tiếng Việt")
+  expect tab.texts(css(".edition")) == ["Phiên bản 1.4 · Kê khai ngày 3/12/2026"]
+  expect tab.has_text(css(".summary"), "thu thập 6 loại dữ liệu người chơi và chia sẻ 3 loại")
+  expect tab.texts(css("th")) == ["Dữ liệu", "Mục đích", "Chia sẻ với", "Thu thập từ"]
+  rows = tab.texts(css("tbody td")).chunks(4).map(it => it.join(" | "))
+  expect rows.size == 9
+  expect rows[2] == "Mã quảng cáo | Cá nhân hóa quảng cáo | Sen Media | Người lớn ở ngoài châu Âu"
+}

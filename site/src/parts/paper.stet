@@ -1,13 +1,13 @@
 // A declaration, laid out as a sheet of paper with a seal.
 import icons { Icon }
 import extra/data_table { Query }
-import ../document { Document, Row, Subject }
+import ../document { Document, Language, Row, Subject }
 
-pub view Paper(subject: Subject) {
-  live text = Document.of(subject)
+pub view Paper(subject: Subject, language: Language) {
+  live text = Document.of(subject, language)
   live is_declared = subject.stage is :declared(_)
 
-  <article class="paper">
+  <article class="paper" lang={language.name}>
     <header>
       <div>
         <p class="eyebrow">{@text.title}</p>
