@@ -1,6 +1,6 @@
 .bar { display: flex; flex-wrap: wrap; justify-content: space-between; align-items: center; gap: 0.75rem }
-.changes { display: grid; gap: 1.25rem; padding: clamp(1rem, 3vw, 2rem) }
-.changes p, h2 { margin: 0 }
+.report { display: grid; gap: 1.25rem; padding: clamp(1rem, 3vw, 2rem) }
+.report p, h2 { margin: 0 }
 .group { display: flex; flex-wrap: wrap; gap: 0.6rem 2rem }
 .group + .group { padding-top: 1.25rem; border-top: 1px solid var(--line) }
 .group h2 { flex: 0 1 13rem; font-size: 1.25rem }
@@ -10,6 +10,9 @@
 .sign { flex: none; width: 1.5rem; border-radius: 0.35rem; font-weight: 700; line-height: 1.5rem; text-align: center; background: var(--desk) }
 [data-mark="added"] .sign { color: var(--unsure); background: var(--unsure-wash) }
 [data-mark="removed"] .sign { color: var(--good); background: var(--good-wash) }
+.answers { columns: 22rem; column-gap: 3rem }
+.answers li { display: flex; justify-content: space-between; gap: 1rem; padding: 0.45rem 0; border-bottom: 1px solid var(--line); break-inside: avoid }
+.answers strong { flex: none }
 
 @media print {
   .bar { display: none }

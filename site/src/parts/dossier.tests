@@ -37,7 +37,7 @@ test "the next draft has no changes until one is made" {
   tab.click("Finish declaration")
   tab.click("Declaration")
   tab.click("Changes since 1.5")
-  expect tab.has_text(css(".changes"), "Nothing has changed.")
+  expect tab.has_text(css(".report"), "Nothing has changed.")
 
   open_tab("/components").click("Enable Đom Đóm Crashes")
   expect tab.texts(css(".group h2"))[0] == "No longer collected"
@@ -52,7 +52,7 @@ test "the next draft has no changes until one is made" {
 test "the first release has nothing to be compared with" {
   tab = open_tab("/releases?version=1.3")
   tab.click("Changes")
-  expect tab.has_text(css(".changes"), "This is the first release")
+  expect tab.has_text(css(".report"), "This is the first release")
 }
 
 test "the declaration says the same in Vietnamese" {
@@ -64,4 +64,31 @@ test "the declaration says the same in Vietnamese" {
   rows = tab.texts(css("tbody td")).chunks(4).map(it => it.join(" | "))
   expect rows.size == 9
   expect rows[2] == "Mã quảng cáo | Cá nhân hóa quảng cáo | Sen Media | Người lớn ở ngoài châu Âu"
+}
+
+test "each part of a finished release is downloaded as it's shown" {
+  tab = open_tab("/releases")
+  tab.click("Download")
+  rows = tab.texts(css("tbody td"))
+    .chunks(4)
+    .map(it => "{it[0]}\n  Why: {it[1]}\n  Shared with: {it[2]}\n  Collected from: {it[3]}")
+  tab.click("Changes since 1.3")
+  tab.click("Download")
+  tab.click("Store answers")
+  tab.click("Copy")
+
+  [declaration, changes] = tab.downloads() else panic("two files were downloaded")
+  expect declaration.name == "Bánh Mì Dash 1.4 – For players (en).txt"
+  expect declaration.text()
+    .starts_with("Privacy declaration: Bánh Mì Dash\nVersion 1.4 · Declared on 2026-12-03")
+  expect rows.size == 9 and declaration.text().contains("{rows.join("\n\n")}\n\nNot collected")
+  expect changes.text().contains("  + Crash data for analytics, not shared\n    Everyone")
+
+  answers = tab.texts(css(".answers li"))
+  expect tab.copied() == "Bánh Mì Dash 1.4 – Store answers\n\n{answers.join("\n")}\n"
+  expect answers.size == 30 and answers.count(it => it.ends_with("Yes")) == 6 + 3 + 2
+  expect answers.has("Is device ID collected? Yes") and answers.has("Is device ID shared? No")
+
+  tab.click("Declaration")
+  expect not tab.is_visible("Download") and not tab.is_visible("Store answers")
 }

@@ -74,3 +74,8 @@ pub fn Release.of(draft: Draft, date: time.Date) -> Release? {
     answers: draft.answers,
   }
 }
+
+// In the questionnaire's order.
+pub fn Release.listed_answers(self) -> List<(Question, Bool)> {
+  all_questions().filter_map(question => @answers.get(question).map(is_yes => (question, is_yes)))
+}

@@ -52,7 +52,12 @@ view Releases(edit version: Text = "") at "/releases" in Frame {
       stage: :declared(shown.date),
       flows: shown.flows,
     }
-    <Dossier subject={subject} setup={shown.setup} previous={@releases.get(@position - 1)}/>
+    <Dossier
+      subject={subject}
+      setup={shown.setup}
+      answers={shown.listed_answers()}
+      previous={@releases.get(@position - 1)}
+    />
   } else {
     <div class="empty">
       <p>"Nothing has been declared for this game yet."</p>
