@@ -1,11 +1,17 @@
 // Checks a game studio's privacy answers against what its components are recorded as collecting.
 import calls { CallError }
+import widgets/dialog
 import ./frame { Frame }
 import ./screens/components
 import ./screens/declaration
 import ./screens/overview
 import ./screens/questionnaire
 import ./screens/releases
+import ./studio
+
+// Nothing that has been declared is deleted without asking.
+claim before studio.delete_game(_) { dialog.confirm returned true }
+claim before studio.withdraw(_, _) { dialog.confirm returned true }
 
 view NotFound(error: CallError) at else in Frame {
   <title>"Not found"</title>

@@ -4,6 +4,8 @@
 nav { margin-top: 0; background: #0e2b27 }
 nav a { position: relative; color: #c3d3cc }
 nav a:hover, nav a[aria-current] { color: #fff; background: #ffffff1c }
+nav a[aria-current] :global(svg) { color: #e9c46a }
+nav a, .brand { outline-color: #e9c46a }
 
 .count {
   margin-inline-start: auto;
@@ -19,6 +21,8 @@ nav a:hover, nav a[aria-current] { color: #fff; background: #ffffff1c }
 }
 
 @media (width < 48rem) {
+  .brand { flex: 1; font-size: 1rem }
+  nav a { font-size: 0.66rem; padding-inline: 0 }
   .count { position: absolute; top: 0.1rem; inset-inline-start: 58% }
 }
 

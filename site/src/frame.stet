@@ -3,11 +3,12 @@ import icons { Drawing, Icon }
 import router
 import widgets/dialog
 import widgets/toasts
+import ./parts/game_menu { GameMenu, NoGames }
 import ./studio
 
 pub view Frame(children: view()) {
   <div class="shell side">
-    <header class="dark">
+    <header>
       <a class="brand" href="/"><Icon name={icons.stamp}/>"Game Privacy Declaration"</a>
       <nav>
         <Step to="/" label="Overview" icon={icons.waypoints}/>
@@ -26,9 +27,12 @@ pub view Frame(children: view()) {
         <Step to="/declaration" label="Declaration" icon={icons.file_text}/>
         <Step to="/releases" label="Releases" icon={icons.archive}/>
       </nav>
+      <GameMenu/>
     </header>
     // A half-filled form or a refusal must never carry over to another game.
-    <main class="flow" key={studio.open_id}>children()</main>
+    <main class="flow" key={studio.open_id}>
+      if studio.games.is_empty() { <NoGames/> } else { children() }
+    </main>
     <dialog.ConfirmDialog/>
     <toasts.ToastList/>
   </div>

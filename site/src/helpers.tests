@@ -13,3 +13,10 @@ pub fn settled_sample() -> BrowserTab {
   tab.click("Review and finish")
   tab
 }
+
+pub fn add_game(tab: BrowserTab, name: Str) {
+  tab.click("Games")
+  tab.click("New game…")
+  tab.type("Name of the game", name)
+  tab.click("Save")
+}

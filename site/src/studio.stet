@@ -46,6 +46,22 @@ fn change<R: Owned>(id: Int, make_change: pure fn(edit Game) -> R) -> R? {
   })
 }
 
+pub fn open_game(id: Int) { @chosen_id.set(id) }
+
+pub fn add_game(added: Game) {
+  open_game(@store.change(saved => {
+    saved.games[saved.next_id] = added
+    saved.next_id += 1
+    saved.next_id - 1
+  }))
+}
+
+pub fn rename_game(id: Int, name: Str) { _ = change(id, it => it.name = name) }
+
+pub fn delete_game(id: Int) {
+  @store.change(saved => saved.games.retain((other, _) => other != id))
+}
+
 // A function takes a game if it can be called after a wait, when another game may be open.
 pub fn set_status(game_id: Int, component: Component, status: Status) {
   _ = change(game_id, it => it.draft.setup.set_status(component, status))

@@ -45,7 +45,7 @@ pub fn Game.finish(edit self, date: time.Date) -> Bool {
   claim @releases[..before.releases.size] == before.releases
 
   if @version_problem() is not none { return false }
-  release = Release.of(@draft, date) else return false
+  release = Release.of(@name, @draft, date) else return false
   @draft.version = next_version(release.version)
   @releases.push(release)
   true

@@ -11,6 +11,7 @@ import ./setup { Setup }
 
 // It keeps its own flows, so a later edition of the catalog can't rewrite what was declared.
 pub type Release {
+  pub readonly game_name: Text,
   pub readonly version: Text,
   pub readonly date: time.Date,
   pub readonly setup: Setup,
@@ -54,7 +55,7 @@ pub fn is_ready(draft: Draft) -> Bool {
     and all_questions().all(question => draft.answers.get(question) == question.true_answer(flows))
 }
 
-pub fn Release.of(draft: Draft, date: time.Date) -> Release? {
+pub fn Release.of(game_name: Str, draft: Draft, date: time.Date) -> Release? {
   claim (result is not none) == is_ready(draft)
   claim if result is some(release) { release.flows == derive(draft.setup) }
 
@@ -67,6 +68,7 @@ pub fn Release.of(draft: Draft, date: time.Date) -> Release? {
 
   if not is_ready(draft) { return none }
   Release {
+    game_name,
     version: draft.version.trim(),
     date,
     setup: draft.setup,

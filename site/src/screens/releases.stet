@@ -47,7 +47,7 @@ view Releases(edit version: Text = "") at "/releases" in Frame {
       }
     </div>
     subject = Subject {
-      game: studio.current.name,
+      game: shown.game_name,
       version: shown.version,
       stage: :declared(shown.date),
       flows: shown.flows,

@@ -1,0 +1,118 @@
+// Switches among the studio's games, and adds, renames and deletes them.
+import icons { Icon }
+import router
+import unicode
+import widgets/dialog
+import widgets/menus
+import ../rules/game { Game }
+import ../sample { sample_game }
+import ../studio
+
+action ask_to_delete(id: Int, name: Text) {
+  skip if running
+
+  detail = "Its draft and all of its declarations are deleted from this browser."
+  if await dialog.confirm(
+    "Delete {name}?",
+    detail: detail,
+    accept: "Delete it",
+    is_destructive: true,
+  ) {
+    studio.delete_game(id)
+  }
+}
+
+pub view GameMenu() {
+  var is_adding = false
+  var renamed_id: Int? = none
+
+  <div class="game-menu">
+    <menus.Menu aria-label="Games" class="opener">
+      view label() {
+        <Icon name={icons.gamepad_2}/>
+        <span>
+          if studio.games.is_empty() { "Games" } else { {studio.current.name} }
+        </span>
+        <Icon name={icons.chevrons_up_down}/>
+      }
+      for id in studio.games.keys() {
+        <menus.RadioItem checked={id == studio.open_id} on.click={studio.open_game(id)}>
+          {studio.games.get(id)?.name else ""}
+        </menus.RadioItem>
+      }
+      <hr/>
+      <menus.MenuItem on.click={@is_adding = true}>"New game…"</menus.MenuItem>
+      if not studio.games.is_empty() {
+        <menus.MenuItem on.click={@renamed_id = studio.open_id}>"Rename this game…"</menus.MenuItem>
+        <menus.MenuItem on.click={ask_to_delete(studio.open_id, studio.current.name)}>
+          "Delete this game…"
+        </menus.MenuItem>
+      }
+    </menus.Menu>
+    if @is_adding { <NewGameDialog on.close={@is_adding = false}/> }
+    if @renamed_id is some(id) {
+      <NameDialog
+        title="Rename this game"
+        first_name={studio.current.name}
+        on.save={studio.rename_game(id, value)}
+        on.close={@renamed_id = none}
+      />
+    }
+  </div>
+}
+
+pub view NoGames() {
+  var is_adding = false
+
+  <div class="empty">
+    <h1>"No games yet"</h1>
+    <p>"Add a game to declare what it collects, or look around the sample."</p>
+    <div class="row">
+      <button class="primary" on.click={@is_adding = true}>"Add a game"</button>
+      <button on.click={studio.add_game(sample_game())}>"Open the sample"</button>
+    </div>
+  </div>
+  if @is_adding { <NewGameDialog on.close={@is_adding = false}/> }
+}
+
+view NewGameDialog(on.close) {
+  var copies_setup = false
+
+  fn add(name: Str) {
+    var added = Game(name)
+    if @copies_setup { added.draft.setup = studio.build }
+    studio.add_game(added)
+    router.push("/components")
+  }
+
+  <NameDialog title="New game" first_name="" on.save={add(value)} on.close={on.close()}>
+    if not studio.build.listed().is_empty() {
+      <label>
+        <input type="checkbox" checked={edit @copies_setup}/>
+        "Start with the components of {studio.current.name}"
+      </label>
+    }
+  </NameDialog>
+}
+
+view NameDialog(title: Str, first_name: Text, children: view(), on.save: Text, on.close) {
+  var name = first_name
+  live trimmed: Text = unicode.trim(@name)
+
+  <dialog.Dialog aria-label={title} on.close={on.close()}>
+    <form
+      on.submit={
+        on.save(@trimmed)
+        on.close()
+      }
+    >
+      <h2>{title}</h2>
+      <label>"Name of the game" <input autofocus value={edit @name}/></label>
+      children()
+      <footer>
+        <button type="button" on.click={on.close()}>"Cancel"</button>
+        <button class="primary" disabled={@trimmed.is_empty()}>"Save"</button>
+      </footer>
+    </form>
+  </dialog.Dialog>
+}
