@@ -48,12 +48,20 @@ fn change<R: Owned>(id: Int, make_change: pure fn(edit Game) -> R) -> R? {
 
 pub fn open_game(id: Int) { @chosen_id.set(id) }
 
-pub fn add_game(added: Game) {
-  open_game(@store.change(saved => {
-    saved.games[saved.next_id] = added
-    saved.next_id += 1
-    saved.next_id - 1
-  }))
+pub fn add_game(added: Game) { open_game(@store.change(saved => saved.add(added))) }
+
+// Returns the game's id. If its name is taken, it's numbered, so that the menu tells them apart.
+fn Saved.add(edit self, take added: Game) -> Int {
+  wanted = copy added.name
+  var number = 1
+  while @games.any((_, other) => other.name == added.name) {
+    number += 1
+    added.name = "{wanted} ({number})"
+  }
+
+  @games[@next_id] = added
+  @next_id += 1
+  @next_id - 1
 }
 
 pub fn rename_game(id: Int, name: Str) { _ = change(id, it => it.name = name) }

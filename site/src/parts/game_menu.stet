@@ -7,6 +7,7 @@ import widgets/menus
 import ../rules/game { Game }
 import ../sample { sample_game }
 import ../studio
+import ./backup { RestoreDialog, save_backup }
 
 action ask_to_delete(id: Int, name: Text) {
   skip if running
@@ -24,6 +25,7 @@ action ask_to_delete(id: Int, name: Text) {
 
 pub view GameMenu() {
   var is_adding = false
+  var is_restoring = false
   var renamed_id: Int? = none
 
   <div class="game-menu">
@@ -42,7 +44,10 @@ pub view GameMenu() {
       }
       <hr/>
       <menus.MenuItem on.click={@is_adding = true}>"New game…"</menus.MenuItem>
+      <menus.MenuItem on.click={@is_restoring = true}>"Open a backup…"</menus.MenuItem>
       if not studio.games.is_empty() {
+        <hr/>
+        <menus.MenuItem on.click={save_backup()}>"Save a backup"</menus.MenuItem>
         <menus.MenuItem on.click={@renamed_id = studio.open_id}>"Rename this game…"</menus.MenuItem>
         <menus.MenuItem on.click={ask_to_delete(studio.open_id, studio.current.name)}>
           "Delete this game…"
@@ -50,6 +55,7 @@ pub view GameMenu() {
       }
     </menus.Menu>
     if @is_adding { <NewGameDialog on.close={@is_adding = false}/> }
+    if @is_restoring { <RestoreDialog on.close={@is_restoring = false}/> }
     if @renamed_id is some(id) {
       <NameDialog
         title="Rename this game"

@@ -73,8 +73,7 @@ pub fn kinds_not_in(flows: [Flow]) -> List<Kind> {
     result.has(kind) == every flow in flows { flow.practice.kind != kind }
   }
 
-  collected = kinds_in(flows)
-  Kind.all.filter(kind => not collected.has(kind))
+  Kind.all.filter(kind => of_kind(flows, kind).is_empty())
 }
 
 pub fn of_kind(flows: [Flow], kind: Kind) -> List<Flow> {

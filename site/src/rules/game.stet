@@ -8,6 +8,11 @@ import ./questions { Question }
 import ./release { Release, is_all_known, is_ready, is_truthful }
 
 pub type Game { pub name: Text, pub draft: Draft, pub readonly releases: List<Release> }
+  // No version is declared twice.
+  // allow(slow-guard): A browser's storage holds only some hundreds of releases.
+  claim every later in 0..@releases.size {
+    every earlier in 0..later { @releases[earlier].version != @releases[later].version }
+  }
 
 pub Game is Json
 

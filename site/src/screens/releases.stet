@@ -24,6 +24,7 @@ action withdraw(version: Text) {
 view Releases(edit version: Text = "") at "/releases" in Frame {
   live releases = studio.current.releases
   live position = @releases.find_where(it => it.version == @version) else (@releases.size - 1)
+  live previous = @releases.get(@position - 1)
 
   <Heading
     title="Releases"
@@ -56,7 +57,7 @@ view Releases(edit version: Text = "") at "/releases" in Frame {
       subject={subject}
       setup={shown.setup}
       answers={shown.listed_answers()}
-      previous={@releases.get(@position - 1)}
+      previous={@previous}
     />
   } else {
     <div class="empty">

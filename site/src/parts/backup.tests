@@ -1,0 +1,42 @@
+import test_tabs { BrowserTab, css, open_tab }
+
+with test_tabs
+
+fn backup_of(tab: BrowserTab) -> Text {
+  tab.click("Games")
+  tab.click("Save a backup")
+  tab.downloads()[0].text()
+}
+
+fn open_backup(tab: BrowserTab, text: Str) {
+  tab.click("Games")
+  tab.click("Open a backup…")
+  tab.add_file("game.json", "application/json", text.bytes)
+  tab.type(css("input[type=file]"), "game.json")
+}
+
+test "a backup opens in another browser, beside a game of the same name" {
+  tab = open_tab("/components")
+  tab.click("Remove Sen Ads")
+  other = open_tab("/components", browser: "other")
+  open_backup(other, backup_of(tab))
+  expect other.count(css(".component")) == 6
+  other.click("Releases")
+  expect other.texts(css(".versions strong")) == ["1.4", "1.3"]
+  other.click("Games")
+  expect other.texts(css("[role=menuitemradio]")) == ["Bánh Mì Dash", "Bánh Mì Dash (2)"]
+}
+
+test "a backup that's cut short, has a false answer or repeats a version is refused" {
+  tab = open_tab("/")
+  text = backup_of(tab)
+  open_backup(
+    tab,
+    each(
+      "{text.first_bytes(500)}",
+      text.replace(`["leaves_vietnam",true]`, `["leaves_vietnam",false]`),
+      text.replace(`"version":"1.3"`, `"version":"1.4"`),
+    ),
+  )
+  expect tab.is_visible("That file isn't a backup from this page, or it's damaged.")
+}
