@@ -31,11 +31,24 @@ pub view Frame(children: view()) {
     </header>
     // A half-filled form or a refusal must never carry over to another game.
     <main class="flow" key={studio.open_id}>
+      <StorageTrouble/>
       if studio.games.is_empty() { <NoGames/> } else { children() }
     </main>
     <dialog.ConfirmDialog/>
     <toasts.ToastList/>
   </div>
+}
+
+view StorageTrouble() {
+  if studio.has_save_failed {
+    <p class="alert danger" role="alert">
+      "This browser couldn't save your latest changes. Save a backup from the games menu before you leave."
+    </p>
+  } else if studio.is_unreadable {
+    <p class="alert danger" role="alert">
+      "The games saved in this browser couldn't be read, so this is the sample. Open a backup from the games menu."
+    </p>
+  }
 }
 
 view Step(to: Href, label: Str, icon: Drawing, problems: Int = 0) {

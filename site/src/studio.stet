@@ -13,11 +13,13 @@ import ./sample { sample_game }
 data Saved { games: Map<Int, Game>, next_id: Int }
 Saved is Json
 
-live store = storage.slot("studio", first_visit())
+live store = storage.slot("studio", first_visit(), shows_notice: false)
 
 // Each tab has its own game open.
 live chosen_id = storage.slot("open-game", 0, area: :session)
 
+pub live is_unreadable = @store.is_unreadable
+pub live has_save_failed = @store.has_failed
 pub live games = @store.value.games
 
 pub live open_id = if @games.has(@chosen_id.value) {

@@ -1,0 +1,80 @@
+import json
+import test_tabs { BrowserTab, css, open_blank_tab, open_tab }
+import ./helpers { settled_sample }
+import ./rules/audience { Audience }
+import ./rules/catalog { Feature }
+import ./rules/game { Game }
+import ./rules/practice { Kind, Partner, Practice }
+import ./rules/setup { Statement }
+
+with test_tabs
+
+// Everything is on for everyone, and each unknown feature shares all 13 kinds with its own company.
+fn largest_game() -> Game {
+  var largest = Game("AVeryLongNameWithNoSpaces".repeat(3))
+  for feature in Feature.all {
+    largest.draft.setup.set_status(feature.component, :on)
+    largest.draft.setup.switch(feature, Audience.all, true)
+    if feature.record() is not none { continue }
+
+    partner = Partner { name: "{feature.name.repeat(5)} Ltd", is_abroad: true }
+    practices = Kind.all.map(kind => Practice { kind, purpose: :targeting, partner })
+    largest.draft.setup.set_statement(feature, Statement { source: "A test", practices })
+  }
+
+  largest.draft.answer_the_rest()
+  largest
+}
+
+fn open_with_saved(text: Str, address: Str) -> BrowserTab {
+  tab = open_blank_tab()
+  tab.store(:local, "studio", text)
+  tab.visit(address)
+  tab
+}
+
+fn open_largest(address: Str) -> BrowserTab {
+  open_with_saved(`{"next_id":2,"games":[[1,` + json.encode(largest_game()) + `]]}`, address)
+}
+
+test "the longest declaration shows every one of its lines" {
+  set_time_limit(120s)
+  tab = open_largest("/declaration")
+
+  // The catalog records 30 practices, of which 4 repeat another's.
+  expect tab.count(css("tbody tr")) == 30 - 4 + 4 * 13
+  expect not tab.is_disabled("Finish declaration")
+}
+
+test "every screen fits a small phone" {
+  set_time_limit(120s)
+  tab = open_largest("/components?open=cho_noi")
+  tab.resize(360, 740)
+  expect not tab.overflows_horizontally(css("html"))
+  for step in ["Overview", "Questionnaire", "Declaration", "Finish declaration", "Store answers"] {
+    tab.click(step)
+    expect (step, tab.overflows_horizontally(css("html"))) == (step, false)
+  }
+}
+
+test "saved games that can't be read are reported, and aren't written over" {
+  tab = open_with_saved("\{ damaged", "/components")
+  expect tab.has_text(css("main [role=alert]"), "couldn't be read")
+  tab.click("Enable Sen Ads")
+  expect tab.stored(:local, "studio.unread") == "\{ damaged"
+}
+
+test "a declaration that couldn't be saved says so" {
+  set_time_limit(120s)
+  tab = settled_sample()
+  expect tab.count(css("main [role=alert]")) == 0
+  tab.set_storage_full(true)
+  tab.click("Finish declaration")
+  expect tab.has_text(css("main [role=alert]"), "couldn't save your latest changes")
+  expect tab.texts(css(".versions strong")) == ["1.5", "1.4", "1.3"]
+}
+
+test "nothing that's pressed or typed breaks the page" {
+  set_time_limit(120s)
+  open_tab(each("/", "/components?open=suong_mu", "/releases")).run_random_steps(40)
+}
