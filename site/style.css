@@ -34,6 +34,7 @@ main.flow { max-width: 78rem }
 
 .card { background: var(--paper); border: 1px solid var(--line); box-shadow: none }
 .alert, hgroup p { max-width: none }
+.shell :is(th, td) { background: var(--paper) }
 .bare { list-style: none; margin: 0; padding: 0 }
 
 .eyebrow {

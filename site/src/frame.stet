@@ -75,3 +75,9 @@ pub view Heading(title: Str, lead: Str, children: view()) {
     children()
   </header>
 }
+
+pub view NextStep(to: Href, label: Str) {
+  <div class="row">
+    <a class="button end" href={to}>"Next: {label}" <Icon name={icons.arrow_right}/></a>
+  </div>
+}

@@ -14,6 +14,10 @@
 .answers li { display: flex; justify-content: space-between; gap: 1rem; padding: 0.45rem 0; border-bottom: 1px solid var(--line); break-inside: avoid }
 .answers strong { flex: none }
 
+@media (width < 48rem) {
+  .segmented { margin: 0 }
+}
+
 @media print {
   .bar { display: none }
 }

@@ -1,4 +1,4 @@
-.map { --node: min(12rem, 28%); display: grid; grid-template-columns: var(--node) 1fr var(--node) 1fr var(--node); row-gap: 0.4rem }
+.map { --node: min(12rem, 27%); display: grid; grid-template-columns: var(--node) 1fr var(--node) 1fr var(--node); row-gap: 0.4rem }
 .eyebrow:nth-child(2) { grid-column: 3 }
 .eyebrow:nth-child(3) { grid-column: 5 }
 
@@ -35,7 +35,11 @@
 .line.dim { opacity: 0.07 }
 .node, .line { transition: opacity 150ms }
 
-@media (width < 48rem) {
+@media (width < 68rem) {
+  .node { padding-inline: 0.4rem; font-size: 0.76rem }
+}
+
+@media (width < 36rem) {
   .node { padding: 0.3rem; font-size: 0.68rem; font-weight: 500; line-height: 1.2 }
   .node :global(svg) { width: 0.7rem; height: 0.7rem }
 }

@@ -13,7 +13,7 @@ test "a new game goes from nothing to its first declaration" {
   expect tab.texts(css(".readiness span")) == ["30 unanswered questions to settle."]
   tab.click("Open the questionnaire")
   tab.click("Fill the blanks from the components")
-  tab.click("Declaration")
+  tab.click("Next: the declaration")
   tab.click("Finish declaration")
   expect tab.texts(css(".versions strong")) == ["1.0"]
   expect tab.is_visible("This game collects no player data.")

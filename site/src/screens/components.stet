@@ -2,7 +2,7 @@
 import icons { Icon }
 import widgets/toasts
 import ../english
-import ../frame { Frame, Heading }
+import ../frame { Frame, Heading, NextStep }
 import ../parts/catalog_dialog { CatalogDialog }
 import ../parts/chips { ComponentChip }
 import ../parts/component_card { ComponentCard }
@@ -55,6 +55,7 @@ view Components(edit open: Component? = none) at "/components" in Frame {
     </ul>
     <Collected/>
   </div>
+  <NextStep to="/questionnaire" label="the questionnaire"/>
 }
 
 view Collected() {

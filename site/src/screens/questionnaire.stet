@@ -1,7 +1,7 @@
 // The sample store's questionnaire, where each answer is checked as it's given.
 import icons { Icon }
 import ../english
-import ../frame { Frame, Heading }
+import ../frame { Frame, Heading, NextStep }
 import ../parts/trace { NoSource, Trace }
 import ../rules/draft { Finding }
 import ../rules/practice { Kind }
@@ -43,6 +43,7 @@ view Questionnaire() at "/questionnaire" in Frame {
       <Topic title={english.ask(question)} questions={[question]}/>
     }
   </div>
+  <NextStep to="/declaration" label="the declaration"/>
 }
 
 view Topic(title: Str, hint: Str = "", questions: List<Question>) {

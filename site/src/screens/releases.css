@@ -5,5 +5,5 @@
 .versions small { color: inherit }
 
 @media print {
-  .versions { display: none }
+  .versions, .withdrawal { display: none }
 }

@@ -29,11 +29,7 @@ view Releases(edit version: Text = "") at "/releases" in Frame {
   <Heading
     title="Releases"
     lead="A finished declaration stays as it is, whatever happens to the draft."
-  >
-    if @releases.last() is some(latest) and @position == @releases.size - 1 {
-      <button class="ghost" on.click={withdraw(latest.version)}>"Withdraw {latest.version}"</button>
-    }
-  </Heading>
+  />
   if @releases.get(@position) is some(shown) {
     <div class="versions" role="group" aria-label="Versions">
       for index, release in reverse @releases key release.version {
@@ -59,6 +55,12 @@ view Releases(edit version: Text = "") at "/releases" in Frame {
       answers={shown.listed_answers()}
       previous={@previous}
     />
+    if @position == @releases.size - 1 {
+      <div class="row withdrawal">
+        <span class="muted">"Finished by mistake?"</span>
+        <button class="small" on.click={withdraw(shown.version)}>"Withdraw {shown.version}"</button>
+      </div>
+    }
   } else {
     <div class="empty">
       <p>"Nothing has been declared for this game yet."</p>
