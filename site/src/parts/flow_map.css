@@ -1,9 +1,21 @@
-.map { --node: min(12rem, 27%); display: grid; grid-template-columns: var(--node) 1fr var(--node) 1fr var(--node); row-gap: 0.4rem }
+.map {
+  --node: min(12rem, 27%);
+  display: grid;
+  grid-template-columns: var(--node) 1fr var(--node) 1fr var(--node);
+  row-gap: 0.4rem;
+}
+
 .eyebrow:nth-child(2) { grid-column: 3 }
 .eyebrow:nth-child(3) { grid-column: 5 }
 
 /* The lines are drawn to the middles of equal rows, so a column has no gaps between them. */
-.column { display: grid; grid-template-columns: minmax(0, 1fr); grid-auto-rows: 1fr; align-items: center }
+
+.column {
+  display: grid;
+  grid-template-columns: minmax(0, 1fr);
+  grid-auto-rows: 1fr;
+  align-items: center;
+}
 
 .node {
   --edge: var(--tint, var(--muted-foreground));
@@ -27,7 +39,15 @@
 .node.dim { opacity: 0.35 }
 .lines { position: relative }
 .lines svg { position: absolute; width: 100%; height: 100% }
-.line { fill: none; stroke: var(--tint, var(--muted-foreground)); stroke-width: 2.5; opacity: 0.45; vector-effect: non-scaling-stroke }
+
+.line {
+  fill: none;
+  stroke: var(--tint, var(--muted-foreground));
+  stroke-width: 2.5;
+  opacity: 0.45;
+  vector-effect: non-scaling-stroke;
+}
+
 .map .disputed { --tint: var(--bad) }
 .map .unknown { --tint: var(--unsure); border-style: dashed }
 .line.disputed { stroke-width: 3.5; opacity: 0.9 }

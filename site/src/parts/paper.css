@@ -1,6 +1,22 @@
-.paper { padding: clamp(1.1rem, 4vw, 3rem); border: 1px solid var(--line); border-top: 5px solid var(--good); border-radius: 4px; background: var(--paper); box-shadow: 0 14px 30px -18px #0005 }
+.paper {
+  padding: clamp(1.1rem, 4vw, 3rem);
+  border: 1px solid var(--line);
+  border-top: 5px solid var(--good);
+  border-radius: 4px;
+  background: var(--paper);
+  box-shadow: 0 14px 30px -18px #0005;
+}
+
 .paper > :global(* + *) { margin-top: 1.4rem }
-header { display: flex; flex-wrap: nowrap; justify-content: space-between; align-items: center; gap: 1rem }
+
+header {
+  display: flex;
+  flex-wrap: nowrap;
+  justify-content: space-between;
+  align-items: center;
+  gap: 1rem;
+}
+
 h2 { margin: 0.2rem 0; font-size: clamp(1.7rem, 4vw, 2.6rem) }
 p, h3 { margin-bottom: 0; max-width: none }
 .summary { font: 1.3rem/1.35 var(--font-heading) }

@@ -1,7 +1,24 @@
 .versions { display: flex; gap: 0.5rem; padding: 3px; overflow-x: auto }
-.versions button { display: grid; gap: 0; flex: none; justify-items: start; padding: 0.5rem 1rem; border: 1px solid var(--line); border-radius: 0.6rem; background: var(--paper) }
+
+.versions button {
+  display: grid;
+  gap: 0;
+  flex: none;
+  justify-items: start;
+  padding: 0.5rem 1rem;
+  border: 1px solid var(--line);
+  border-radius: 0.6rem;
+  background: var(--paper);
+}
+
 .versions strong { font: 700 1.3rem var(--font-heading) }
-.versions [aria-pressed="true"] { color: var(--paper); background: var(--good); border-color: var(--good) }
+
+.versions [aria-pressed="true"] {
+  color: var(--paper);
+  background: var(--good);
+  border-color: var(--good);
+}
+
 .versions small { color: inherit }
 
 @media print {
