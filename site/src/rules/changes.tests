@@ -37,3 +37,10 @@ test "leaving out an age group is a change, and not the end of collection" {
   expect feature_changes(before, after)
     == [FeatureChange { feature: :tre, gained: [], lost: children }]
 }
+
+test "grouping by kind loses no change" (first: List<Component>, second: List<Component>) {
+  (before, after) = (flows_with(first), flows_with(second))
+  found = data_changes(before, after)
+  expect Set.of(found.flat_map(it => it.gained)) == Set.of(beyond(after, before))
+  expect Set.of(found.flat_map(it => it.lost)) == Set.of(beyond(before, after))
+}

@@ -29,8 +29,16 @@ pub proof fn true_answer_is_true(question: Question, setup: Setup) {
 pub fn Draft.answer(edit self, question: Question, is_yes: Bool) -> Bool {
   claim result == (is_yes or not happens(question, @setup))
   claim if result { @answers.get(question) == is_yes } else { identical(self, old self) }
+  claim identical(@setup, old @setup)
   claim every other: Question {
     other == question or @answers.get(other) == (old @answers).get(other)
+  }
+
+  // The studio never gets to deny collecting what even one player has had collected.
+  claim every feature: Feature, practice: Practice, audience: Audience {
+    if @setup.does(feature, practice, audience) and question == :collects(practice.kind) {
+      is_yes or not result
+    }
   }
 
   proof true_answer_is_true(question, @setup)
@@ -63,6 +71,17 @@ table judge(given: Bool?, true_answer: Bool) -> Verdict {
 pub data Finding { question: Question, answer: Bool?, verdict: Verdict, evidence: List<Flow> }
 
 pub fn Draft.findings(self) -> List<Finding> {
+  claim result.map(it => it.question) == all_questions()
+  claim every finding in result {
+    finding.evidence == finding.question.evidence(derive(@setup))
+  }
+
+  claim every finding in result {
+    is_denied = @answers.get(finding.question) == false
+    (finding.verdict == :contradicted)
+      == (is_denied and finding.question.true_answer(derive(@setup)))
+  }
+
   flows = derive(@setup)
   all_questions().map(question => Finding {
     question,

@@ -48,6 +48,7 @@ pub fn Game.finish(edit self, date: time.Date) -> Bool {
       and is_truthful(before.draft))
   claim if result { @releases.size == before.releases.size + 1 } else { identical(self, before) }
   claim @releases[..before.releases.size] == before.releases
+  claim if result { @releases.last() == Release.of(@name, before.draft, date) }
 
   if @version_problem() is not none { return false }
   release = Release.of(@name, @draft, date) else return false

@@ -57,7 +57,9 @@ pub fn is_ready(draft: Draft) -> Bool {
 
 pub fn Release.of(game_name: Str, draft: Draft, date: time.Date) -> Release? {
   claim (result is not none) == is_ready(draft)
-  claim if result is some(release) { release.flows == derive(draft.setup) }
+  claim if result is some(release) {
+    release.flows == derive(draft.setup) and identical(release.answers, draft.answers)
+  }
 
   // No player has anything done with their data that the declaration doesn't tell them about.
   claim every feature: Feature, practice: Practice, audience: Audience {
