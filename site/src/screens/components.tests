@@ -55,3 +55,9 @@ test "two tabs keep each other's changes" {
   expect first.texts(css("[data-kind=device_id] .tag")) == ["Đom Đóm Crashes"]
   expect second.texts(css("[data-kind=device_id] .tag")) == ["Đom Đóm Crashes"]
 }
+
+test "a double click doesn't also remove the component that moves up" {
+  tab = open_tab("/components")
+  tab.double_click("Remove Sen Ads")
+  expect tab.count(css(".component")) == 6
+}

@@ -29,3 +29,9 @@ test "the blockers are counted down as they're settled" {
   tab.click(css(".blocker:last-child .cause button"))
   expect tab.texts(summary) == ["Every answer agrees with the components."]
 }
+
+test "a double click doesn't also answer the question that moves up" {
+  tab = open_tab("/")
+  tab.double_click("Answer Yes: Is email address collected?")
+  expect tab.count(css(".blocker")) == 5
+}
