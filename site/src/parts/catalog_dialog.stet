@@ -62,6 +62,9 @@ view Entry(component: Component) {
         <small class="warning">"Not on record. You'll have to say what it collects."</small>
       } else {
         <small class="muted">"Can collect {english.list(@kinds)}."</small>
+        for option in component.features() if option.record() is none {
+          <small class="warning">"Its option “{option.label}” isn't on record."</small>
+        }
       }
     </div>
     if studio.build.status(component) == :absent {

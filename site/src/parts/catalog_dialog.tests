@@ -19,6 +19,7 @@ test "the catalog can be searched by the data that's collected" {
   tab.click("Add components")
   tab.type("Search the catalog", "location ")
   expect tab.texts(css(".entry strong")) == ["Sen Ads", "Chợ Nổi Exchange"]
+  expect tab.texts(css(".entry .warning")) == ["Its option “Open bidding” isn't on record."]
   tab.type("Search the catalog", "dom dom")
   expect tab.texts(css(".entry strong")) == ["Đom Đóm Crashes"]
   tab.type("Search the catalog", "zebra")

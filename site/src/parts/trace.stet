@@ -54,5 +54,8 @@ pub view NoSource(question: Question) {
     "Answer No, or if the game does this by itself, add “Our own code” in "
     <a href="/components">"Components"</a>
     " and record it there."
+    if not studio.unknowns.is_empty() {
+      " An unknown component may also account for it, once it's recorded."
+    }
   </p>
 }

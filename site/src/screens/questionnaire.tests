@@ -41,5 +41,6 @@ test "a Yes that nothing supports is kept, and flagged" {
   tab = open_tab("/questionnaire")
   tab.click("Is phone number collected? Yes")
   expect tab.is_visible("Is phone number collected? No component supports your “Yes”.")
+  expect tab.has_text(css(".no-source"), "An unknown component may also account for it")
   expect tab.texts(css("nav .count")) == ["1 to settle", "6 to settle"]
 }
