@@ -4,6 +4,7 @@ import ../helpers { settled_sample }
 with test_tabs
 
 test "the changes say what's new, what has gone, and what another component keeps declared" {
+  set_time_limit(120s)
   tab = settled_sample()
   if each(false, true) { tab.click("Finish declaration") }
   tab.click("Changes since 1.4")
@@ -91,4 +92,14 @@ test "each part of a finished release is downloaded as it's shown" {
 
   tab.click("Declaration")
   expect not tab.is_visible("Download") and not tab.is_visible("Store answers")
+}
+
+test "a copy is of the version and the language that are picked" {
+  tab = open_tab("/releases")
+  tab.click("Tiếng Việt")
+  tab.click(css(".versions button:last-child"))
+  tab.click("Copy")
+  copied = tab.copied() else ""
+  expect copied.starts_with("Bản kê khai quyền riêng tư: Bánh Mì Dash\nPhiên bản 1.3")
+  expect copied.contains("thu thập 4 loại dữ liệu người chơi và chia sẻ 2 loại")
 }

@@ -29,3 +29,15 @@ test "picking a company follows only the data that reaches it" {
     "Teens and adults everywhere",
   ]
 }
+
+test "a line is red only for the audiences that make an answer false" {
+  tab = open_tab("/")
+  tab.click("Answer Yes: Is precise location collected?")
+  tab.click("Answer Yes: Is precise location shared?")
+
+  // Targeting teens is still denied. That's from the 2nd of 6 components to the 4th of 10 kinds.
+  red_line = css(".line.disputed[data-category=advertising]")
+  expect tab.attribute(red_line, "d") == "M 0 25.00 C 50 25.00 50 35.00 100 35.00"
+  tab.type("Age group", "Adults (18 and over)")
+  expect tab.count(red_line) == 0 and tab.is_visible("Precise location")
+}

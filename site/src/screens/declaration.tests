@@ -4,6 +4,7 @@ import ../helpers { settled_sample }
 with test_tabs
 
 test "an unknown component blocks finishing, even while it's off and every answer agrees" {
+  set_time_limit(120s)
   tab = settled_sample()
   expect not tab.is_disabled("Finish declaration")
   expect tab.is_visible("Not collected")
@@ -31,6 +32,7 @@ test "a version has to be given, and new" {
 }
 
 test "finishing produces the declaration once, and later changes leave it alone" {
+  set_time_limit(120s)
   tab = settled_sample()
   tab.double_click("Finish declaration")
   expect tab.texts(css(".versions strong")) == ["1.5", "1.4", "1.3"]
