@@ -1,6 +1,6 @@
 import json
-import test_tabs { BrowserTab, css, open_blank_tab, open_tab }
-import ./helpers { settled_sample }
+import test_tabs { BrowserTab, css, open_tab }
+import ./helpers { open_with_saved, settled_sample }
 import ./rules/audience { Audience }
 import ./rules/catalog { Feature }
 import ./rules/game { Game }
@@ -24,13 +24,6 @@ fn largest_game() -> Game {
 
   largest.draft.answer_the_rest()
   largest
-}
-
-fn open_with_saved(text: Str, address: Str) -> BrowserTab {
-  tab = open_blank_tab()
-  tab.store(:local, "studio", text)
-  tab.visit(address)
-  tab
 }
 
 fn open_largest(address: Str) -> BrowserTab {

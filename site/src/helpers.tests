@@ -1,4 +1,4 @@
-import test_tabs { BrowserTab, css, open_tab }
+import test_tabs { BrowserTab, css, open_blank_tab, open_tab }
 
 // Opens the sample's declaration with nothing left to settle. Nearby offers are for adults only.
 pub fn settled_sample() -> BrowserTab {
@@ -19,4 +19,18 @@ pub fn add_game(tab: BrowserTab, name: Str) {
   tab.click("New game…")
   tab.type("Name of the game", name)
   tab.click("Save")
+}
+
+pub fn open_backup(tab: BrowserTab, text: Str) {
+  tab.click("Games")
+  tab.click("Open a backup…")
+  tab.add_file("game.json", "application/json", text.bytes)
+  tab.type(css("input[type=file]"), "game.json")
+}
+
+pub fn open_with_saved(text: Str, address: Str) -> BrowserTab {
+  tab = open_blank_tab()
+  tab.store(:local, "studio", text)
+  tab.visit(address)
+  tab
 }

@@ -1,4 +1,5 @@
 import test_tabs { BrowserTab, css, open_tab }
+import ../helpers { open_backup }
 
 with test_tabs
 
@@ -6,13 +7,6 @@ fn backup_of(tab: BrowserTab) -> Text {
   tab.click("Games")
   tab.click("Save a backup")
   tab.downloads()[0].text()
-}
-
-fn open_backup(tab: BrowserTab, text: Str) {
-  tab.click("Games")
-  tab.click("Open a backup…")
-  tab.add_file("game.json", "application/json", text.bytes)
-  tab.type(css("input[type=file]"), "game.json")
 }
 
 test "a backup opens in another browser, beside a game of the same name" {
