@@ -87,10 +87,45 @@ pub spec fn discloses(lines: [Disclosure], practice: Practice, audience: Audienc
   any line in lines { line.practice == practice and line.audiences.has(audience) }
 }
 
-pub fn disclosures(flows: [Flow]) -> List<Disclosure> {
-  claim every practice: Practice, audience: Audience {
-    discloses(result, practice, audience) == requires(flows, practice, audience)
+// Some line tells these players that this data is collected for this purpose. If the practice
+// shares it, that line names the company.
+pub spec fn tells_of(lines: [Disclosure], practice: Practice, audience: Audience) -> Bool {
+  any told: Practice {
+    discloses(lines, told, audience)
+      and is_same_use(told, practice)
+      and (practice.partner is none or told.partner == practice.partner)
   }
+}
+
+spec fn is_same_use(one: Practice, other: Practice) -> Bool {
+  one.kind == other.kind and one.purpose == other.purpose
+}
+
+pub fn disclosures(flows: [Flow]) -> List<Disclosure> {
+  // A company is named to just the players whose data it gets.
+  claim every shared: Practice, audience: Audience {
+    if shared.partner is not none {
+      discloses(result, shared, audience) == requires(flows, shared, audience)
+    }
+  }
+
+  // "Not shared" covers just the players from whom the data is collected for that purpose, and for
+  // whom nothing shares it for that purpose.
+  claim every kept: Practice, audience: Audience {
+    is_collected = any flow in flows {
+      is_same_use(flow.practice, kept) and flow.audiences.has(audience)
+    }
+
+    is_never_shared = every other: Practice {
+      if is_same_use(other, kept) and requires(flows, other, audience) { other.partner is none }
+    }
+
+    if kept.partner is none {
+      discloses(result, kept, audience) == (is_collected and is_never_shared)
+    }
+  }
+
+  claim every line in result { not line.audiences.is_empty() }
 
   practices_in(flows).map(practice => Disclosure {
     practice,
@@ -109,12 +144,34 @@ fn practices_in(flows: [Flow]) -> List<Practice> {
   practices.sorted_by(practice => (Int(practice.kind), Int(practice.purpose)))
 }
 
+// No player is told "Not shared" of data that any component shares for that purpose, and nothing
+// that's done with their data goes untold. It holds of any flows, and so of a saved release's too.
+pub proof fn no_player_is_misled(flows: [Flow], done: Practice, audience: Audience) {
+  require requires(flows, done, audience)
+  claim every told: Practice {
+    if done.partner is not none and told.partner is none and is_same_use(told, done) {
+      not discloses(disclosures(flows), told, audience)
+    }
+  }
+
+  claim tells_of(disclosures(flows), done, audience)
+}
+
 // Turning off or removing one component never removes a disclosure that another still requires.
 // Nor does changing its audiences, since `set_status` and `switch` both claim what's required here.
 pub proof fn other_disclosures_stay(before: Setup, after: Setup, changed: Component) {
   require leaves_others_alone(before, after, changed)
   claim every feature: Feature, practice: Practice, audience: Audience {
     if feature.component != changed and before.does(feature, practice, audience) {
+      tells_of(disclosures(derive(after)), practice, audience)
+    }
+  }
+
+  // Only new sharing can take a "Not shared" away, and a component that's off shares nothing.
+  claim every feature: Feature, practice: Practice, audience: Audience {
+    is_still_done = feature.component != changed and before.does(feature, practice, audience)
+    was_declared = discloses(disclosures(derive(before)), practice, audience)
+    if after.status(changed) != :on and is_still_done and was_declared {
       discloses(disclosures(derive(after)), practice, audience)
     }
   }

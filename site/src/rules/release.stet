@@ -4,7 +4,7 @@ import time
 import ./audience { Audience }
 import ./catalog { Component, Feature }
 import ./draft { Draft, happens, true_answer_is_true }
-import ./flows { Flow, derive, discloses, disclosures }
+import ./flows { Flow, derive, disclosures, tells_of }
 import ./practice { Practice }
 import ./questions { Question, all_questions }
 import ./setup { Setup }
@@ -64,7 +64,7 @@ pub fn Release.of(game_name: Str, draft: Draft, date: time.Date) -> Release? {
   // No player has anything done with their data that the declaration doesn't tell them about.
   claim every feature: Feature, practice: Practice, audience: Audience {
     if result is some(release) and draft.setup.does(feature, practice, audience) {
-      discloses(disclosures(release.flows), practice, audience)
+      tells_of(disclosures(release.flows), practice, audience)
     }
   }
 
