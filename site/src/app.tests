@@ -34,8 +34,9 @@ test "the longest declaration shows every one of its lines" {
   set_time_limit(120s)
   tab = open_largest("/declaration")
 
-  // The catalog records 30 practices, of which 4 repeat another's.
-  expect tab.count(css("tbody tr")) == 30 - 4 + 4 * 13
+  // The catalog records 30 practices, of which 4 repeat another's. Another 3 keep what's shared
+  // elsewhere: player ID for sign-in, and gameplay activity for analytics and for game features.
+  expect tab.count(css("tbody tr")) == 30 - 4 - 3 + 4 * 13
   expect not tab.is_disabled("Finish declaration")
 }
 

@@ -2,7 +2,7 @@
 import json { Json }
 import ./audience { Audience }
 import ./catalog { Component, Feature }
-import ./practice { Kind, Practice }
+import ./practice { Kind, Practice, Purpose }
 import ./setup { Setup, leaves_others_alone }
 
 // One thing that one feature does, and the players that it does it to.
@@ -54,7 +54,7 @@ fn flows_of(setup: Setup, feature: Feature) -> List<Flow> {
   setup.practices(feature).map(practice => Flow { feature, practice, audiences })
 }
 
-// Whether a practice has to be declared for an audience, whichever component is behind it.
+// Whether the declaration has to tell an audience of a practice, whichever component is behind it.
 pub fn requires(flows: [Flow], practice: Practice, audience: Audience) -> Bool {
   flows.any(flow => flow.practice == practice and flow.audiences.has(audience))
 }
@@ -80,7 +80,7 @@ pub fn of_kind(flows: [Flow], kind: Kind) -> List<Flow> {
   flows.filter(flow => flow.practice.kind == kind)
 }
 
-// A line of the declaration: a practice, with everyone that any component applies it to.
+// A line of the declaration: a practice, with the players for whom it's true of the whole game.
 pub data Disclosure { practice: Practice, audiences: List<Audience> }
 
 pub spec fn discloses(lines: [Disclosure], practice: Practice, audience: Audience) -> Bool {
@@ -127,9 +127,29 @@ pub fn disclosures(flows: [Flow]) -> List<Disclosure> {
 
   claim every line in result { not line.audiences.is_empty() }
 
-  practices_in(flows).map(practice => Disclosure {
+  lines = practices_in(flows).map(practice => Disclosure {
     practice,
-    audiences: Audience.all.filter(audience => requires(flows, practice, audience)),
+    audiences: Audience.all.filter(audience => is_declared(flows, practice, audience)),
+  })
+
+  prove every practice: Practice, audience: Audience {
+    discloses(lines, practice, audience) == is_declared(flows, practice, audience)
+  }
+
+  lines.filter(line => not line.audiences.is_empty())
+}
+
+// A practice with no partner speaks for one feature, but "Not shared" speaks for the whole game.
+fn is_declared(flows: [Flow], practice: Practice, audience: Audience) -> Bool {
+  requires(flows, practice, audience)
+    and (practice.partner is not none
+      or not shares(flows, practice.kind, practice.purpose, audience))
+}
+
+fn shares(flows: [Flow], kind: Kind, purpose: Purpose, audience: Audience) -> Bool {
+  flows.any(flow => {
+    is_that_use = flow.practice.kind == kind and flow.practice.purpose == purpose
+    is_that_use and flow.practice.partner is not none and flow.audiences.has(audience)
   })
 }
 
@@ -173,6 +193,18 @@ pub proof fn other_disclosures_stay(before: Setup, after: Setup, changed: Compon
     was_declared = discloses(disclosures(derive(before)), practice, audience)
     if after.status(changed) != :on and is_still_done and was_declared {
       discloses(disclosures(derive(after)), practice, audience)
+    }
+  }
+
+  prove every practice: Practice, audience: Audience {
+    if after.status(changed) != :on and requires(derive(after), practice, audience) {
+      requires(derive(before), practice, audience)
+    }
+  }
+
+  prove every feature: Feature, practice: Practice, audience: Audience {
+    if feature.component != changed and before.does(feature, practice, audience) {
+      requires(derive(after), practice, audience)
     }
   }
 }

@@ -29,7 +29,8 @@ pub table Purpose | label: Str {
 // A company that gets data for its own use. `is_abroad` means that it's outside Vietnam.
 pub data Partner { name: Text, is_abroad: Bool }
 
-// One kind of data, collected for one purpose. With no partner, it isn't shared.
+// One kind of data, collected for one purpose. With no partner, the feature that collects it
+// doesn't share it, though another may.
 pub data Practice { kind: Kind, purpose: Purpose, partner: Partner? }
 
 pub Practice is Json
