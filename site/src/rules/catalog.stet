@@ -78,6 +78,8 @@ fn shared(kind: Kind, purpose: Purpose, partner: Partner) -> Practice {
 
 // What a feature is recorded as doing. None means that nobody knows, and not that it does nothing.
 pub fn Feature.record(self) -> List<Practice>? {
+  claim if result is some(practices) { not practices.is_empty() }
+
   match self {
     :sen => [
       shared(:ad_activity, :advertising, sen_media),

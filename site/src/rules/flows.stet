@@ -59,6 +59,12 @@ pub fn requires(flows: [Flow], practice: Practice, audience: Audience) -> Bool {
   flows.any(flow => flow.practice == practice and flow.audiences.has(audience))
 }
 
+// The claims below share `requires` with the code, so this says what it has to mean.
+pub proof fn any_feature_can_require(flows: [Flow], practice: Practice, audience: Audience) {
+  claim requires(flows, practice, audience)
+    == any feature: Feature { traces(flows, feature, practice, audience) }
+}
+
 pub fn components_in(flows: [Flow]) -> List<Component> {
   Component.all.filter(component => flows.any(flow => flow.feature.component == component))
 }

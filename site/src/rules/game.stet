@@ -31,6 +31,11 @@ pub fn Game.former_sources(self, question: Question) -> List<Component> {
 pub type VersionProblem = blank | taken
 
 pub fn Game.version_problem(self) -> VersionProblem? {
+  spec wanted = @draft.version.trim()
+  claim (result == VersionProblem.blank) == wanted.is_empty()
+  claim (result is none)
+    == (not wanted.is_empty() and every release in @releases { release.version != wanted })
+
   version = @draft.version.trim()
   if version.is_empty() { return :blank }
   if @releases.any(release => release.version == version) { return :taken }

@@ -29,6 +29,28 @@ pub fn all_questions() -> List<Question> {
 
 // Whether doing this to this audience makes the true answer Yes.
 pub fn Question.covers(self, practice: Practice, audience: Audience) -> Bool {
+  claim every kind: Kind {
+    if self == :collects(kind) { result == (kind == practice.kind) }
+  }
+
+  claim every kind: Kind {
+    if self == :shares(kind) {
+      result == (kind == practice.kind and practice.partner is not none)
+    }
+  }
+
+  // These name each audience, so they also check the columns of the table that the code reads.
+  spec is_child = audience is :vn_child | :eu_child | :us_child | :other_child
+  spec is_teen = audience is :vn_teen | :eu_teen | :us_teen | :other_teen
+  spec is_in_europe = audience is :eu_child | :eu_teen | :eu_adult
+  spec is_in_vietnam = audience is :vn_child | :vn_teen | :vn_adult
+  spec is_targeted = practice.purpose is :targeting
+  spec goes_abroad = practice.partner is some(company) and company.is_abroad
+  claim if self == :collects_from_children { result == is_child }
+  claim if self == :targets_minors { result == (is_targeted and (is_child or is_teen)) }
+  claim if self == :targets_europe { result == (is_targeted and is_in_europe) }
+  claim if self == :leaves_vietnam { result == (goes_abroad and is_in_vietnam) }
+
   match self {
     :collects(kind) => practice.kind == kind
     :shares(kind) => practice.kind == kind and practice.partner is not none

@@ -19,18 +19,41 @@ pub data Setup {
 
 pub Setup is Json
 
-pub fn Setup.status(self, component: Component) -> Status { @statuses.get(component) else :absent }
+pub fn Setup.status(self, component: Component) -> Status {
+  claim if @statuses.get(component) is some(given) { result == given } else { result == :absent }
+
+  @statuses.get(component) else :absent
+}
 
 pub fn Setup.listed(self) -> List<Component> { Component.all.filter(it => @status(it) != :absent) }
 
 // Until it's set, a core is switched on for everyone, and an option for nobody.
 pub fn Setup.is_set(self, feature: Feature, audience: Audience) -> Bool {
+  claim if @audiences.get(feature) is some(ticked) { result == ticked.has(audience) }
+  claim if not @audiences.has(feature) {
+    result == any owner: Component { owner.core == feature }
+  }
+
   chosen = @audiences.get(feature) else return feature.is_core()
   chosen.has(audience)
 }
 
 // An option only runs where its component's core does.
 pub fn Setup.runs(self, feature: Feature, audience: Audience) -> Bool {
+  // Only three switches can stop a feature: its component's, its core's and its own.
+  claim every owner: Component {
+    is_stopped = @statuses.get(owner) != Status.on
+      or not @is_set(owner.core, audience)
+      or not @is_set(feature, audience)
+    if feature.component == owner { result == not is_stopped }
+  }
+
+  // A component that was enabled and left alone can't escape the checks, for any player.
+  claim every owner: Component {
+    is_untouched = @statuses.get(owner) == Status.on and not @audiences.has(owner.core)
+    if is_untouched and feature == owner.core { result }
+  }
+
   component = feature.component
   @status(component) == :on and @is_set(component.core, audience) and @is_set(feature, audience)
 }
@@ -42,12 +65,18 @@ pub fn Setup.reach(self, feature: Feature) -> List<Audience> {
 }
 
 pub fn Setup.is_known(self, feature: Feature) -> Bool {
+  // Nothing counts as known unless it gives the answers something to be checked against.
+  claim result == not @practices(feature).is_empty()
+
   feature.record() is not none or @statements.has(feature)
 }
 
 pub fn Setup.practices(self, feature: Feature) -> List<Practice> {
   // A statement can fill a gap in the catalog, but can never overrule it.
   claim if feature.record() is some(recorded) { result == recorded }
+  claim if feature.record() is none {
+    if @statements.get(feature) is some(own) { result == own.practices } else { result.is_empty() }
+  }
 
   feature.record() else @statements.get(feature)?.practices else []
 }
@@ -66,6 +95,11 @@ pub fn Setup.unknowns(self) -> List<Feature> {
 
   claim every feature: Feature, audience: Audience {
     if @runs(feature, audience) and not @is_known(feature) { result.has(feature) }
+  }
+
+  claim every option in result {
+    option == option.component.core
+      or (not @is_known(option) and any audience: Audience { @runs(option, audience) })
   }
 
   Feature.all.filter(feature => not @is_known(feature) and @may_run(feature))
