@@ -29,7 +29,7 @@ pub proof fn true_answer_is_true(question: Question, setup: Setup) {
 pub fn Draft.answer(edit self, question: Question, is_yes: Bool) -> Bool {
   claim result == (is_yes or not happens(question, @setup))
   claim if result { @answers.get(question) == is_yes } else { identical(self, old self) }
-  claim identical(@setup, old @setup)
+  claim identical(@setup, old @setup) and @version == old @version
   claim every other: Question {
     other == question or @answers.get(other) == (old @answers).get(other)
   }
@@ -50,9 +50,23 @@ pub fn Draft.answer(edit self, question: Question, is_yes: Bool) -> Bool {
 // Gives each unanswered question the answer that the components support.
 pub fn Draft.answer_the_rest(edit self) {
   claim every question, is_yes in old @answers { @answers.get(question) == is_yes }
+  claim every question: Question {
+    (old @answers).has(question) or @answers.get(question) == happens(question, @setup)
+  }
+
+  claim identical(@setup, old @setup) and @version == old @version
 
   flows = derive(@setup)
-  for question in all_questions() {
+  prove every question: Question { question.true_answer(flows) == happens(question, @setup) } by {
+    true_answer_is_true(question, @setup)
+  }
+
+  for at, question in all_questions() {
+    invariant every asked in all_questions()[..at] { @answers.has(asked) }
+    invariant every filled, is_yes in @answers {
+      (old @answers).has(filled) or is_yes == filled.true_answer(flows)
+    }
+
     if not @answers.has(question) { @answers[question] = question.true_answer(flows) }
   }
 }
@@ -80,6 +94,14 @@ pub fn Draft.findings(self) -> List<Finding> {
     is_denied = @answers.get(finding.question) == false
     (finding.verdict == :contradicted)
       == (is_denied and finding.question.true_answer(derive(@setup)))
+  }
+
+  // What's shown as settled is just what finishing accepts.
+  claim every finding in result {
+    given = @answers.get(finding.question)
+    finding.answer == given
+      and (finding.verdict == :unanswered) == (given is none)
+      and (finding.verdict == :agrees) == (given == finding.question.true_answer(derive(@setup)))
   }
 
   flows = derive(@setup)

@@ -42,7 +42,12 @@ pub fn Game.version_problem(self) -> VersionProblem? {
   none
 }
 
-pub fn Game.can_finish(self) -> Bool { @version_problem() is none and is_ready(@draft) }
+pub fn Game.can_finish(self) -> Bool {
+  claim result
+    == (@version_problem() is none and is_all_known(@draft.setup) and is_truthful(@draft))
+
+  @version_problem() is none and is_ready(@draft)
+}
 
 // The draft lives on as the start of the next release, where its answers are checked afresh.
 pub fn Game.finish(edit self, date: time.Date) -> Bool {
@@ -54,6 +59,7 @@ pub fn Game.finish(edit self, date: time.Date) -> Bool {
   claim if result { @releases.size == before.releases.size + 1 } else { identical(self, before) }
   claim @releases[..before.releases.size] == before.releases
   claim if result { @releases.last() == Release.of(@name, before.draft, date) }
+  claim keeps_the_work(before, self)
 
   if @version_problem() is not none { return false }
   release = Release.of(@name, @draft, date) else return false
@@ -65,9 +71,35 @@ pub fn Game.finish(edit self, date: time.Date) -> Bool {
 // Takes back the latest declaration, so that its version can be declared again. It's named, so that
 // asking twice can't take back two.
 pub fn Game.withdraw(edit self, version: Str) {
+  spec before = old self
+  spec is_latest = before.releases.last() is some(latest) and latest.version == version
+  claim if is_latest {
+    identical(@releases, before.releases[..before.releases.size - 1]) and @draft.version == version
+  } else {
+    identical(self, before)
+  }
+
+  claim keeps_the_work(before, self)
+
+  // No declaration is lost but the one that's named, and asking again finds nothing to take.
+  claim every at, release in before.releases {
+    release.version == version or (at < @releases.size and identical(@releases[at], release))
+  }
+
+  claim if is_latest {
+    every release in @releases { release.version != version }
+  }
+
   if @releases.last()?.version != version { return }
   @releases.pop()
   @draft.version = version
+}
+
+// The game has the same name, and its draft the same components and answers.
+pub spec fn keeps_the_work(before: Game, after: Game) -> Bool {
+  after.name == before.name
+    and identical(after.draft.setup, before.draft.setup)
+    and identical(after.draft.answers, before.draft.answers)
 }
 
 // Suggests a version by counting up its last part. If that isn't a number, there's no suggestion.

@@ -45,6 +45,15 @@ test "a withdrawn version can be declared again" {
   expect game == game_with_metrics()
 }
 
+test "only the latest release can be withdrawn" {
+  var game = game_with_metrics()
+  game.withdraw("1.0")
+  expect game.finish(today()) and game.finish(today())
+  before = copy game
+  game.withdraw(each("1.0", "1.2", ""))
+  expect game == before
+}
+
 test "a saved release whose answers were tampered with isn't loaded" {
   var game = game_with_metrics()
   expect game.finish(today())

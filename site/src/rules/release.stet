@@ -61,6 +61,13 @@ pub fn Release.of(game_name: Str, draft: Draft, date: time.Date) -> Release? {
     release.flows == derive(draft.setup) and identical(release.answers, draft.answers)
   }
 
+  claim if result is some(release) {
+    identical(release.setup, draft.setup)
+      and release.game_name == game_name
+      and release.version == draft.version.trim()
+      and release.date == date
+  }
+
   // No player has anything done with their data that the declaration doesn't tell them about.
   claim every feature: Feature, practice: Practice, audience: Audience {
     if result is some(release) and draft.setup.does(feature, practice, audience) {

@@ -114,6 +114,13 @@ pub fn Setup.set_status(edit self, component: Component, status: Status) {
   claim @status(component) == status
   claim leaves_others_alone(old self, self, component)
 
+  // No other component is listed or dropped, and this one keeps its settings and its records.
+  claim every other: Component {
+    other == component or @status(other) == (old self).status(other)
+  }
+
+  claim identical(self, Setup { ..old self, statuses: @statuses })
+
   @statuses[component] = status
 }
 
@@ -126,11 +133,35 @@ pub fn Setup.switch(edit self, feature: Feature, audiences: [Audience], is_on: B
 
   claim leaves_others_alone(old self, self, feature.component)
 
+  // Every other switch stays as it was, even in the same component.
+  claim identical(self, Setup { ..old self, audiences: @audiences })
+  claim every other: Feature, audience: Audience {
+    other == feature or @is_set(other, audience) == (old self).is_set(other, audience)
+  }
+
+  // So only a core's switch can start or stop another feature, and only one of its own options.
+  claim every other: Feature, audience: Audience {
+    if feature != other and feature != other.component.core {
+      @runs(other, audience) == (old self).runs(other, audience)
+    }
+  }
+
   chosen = Audience.all.filter(it => if audiences.has(it) { is_on } else { @is_set(feature, it) })
   @audiences[feature] = chosen
 }
 
 pub fn Setup.set_statement(edit self, feature: Feature, statement: Statement?) {
+  claim @statements.get(feature) == statement
+  claim identical(self, Setup { ..old self, statements: @statements })
+  claim every other: Feature {
+    other == feature or @statements.get(other) == (old @statements).get(other)
+  }
+
+  claim leaves_others_alone(old self, self, feature.component)
+
+  // Forgetting a record makes the feature unknown again, and not harmless.
+  claim if feature.record() is none { @is_known(feature) == (statement is not none) }
+
   match statement {
     some(given) => @statements[feature] = given
     none => _ = @statements.swap_remove(feature)
