@@ -21,6 +21,11 @@ pub spec fn traces(
   }
 }
 
+// It's one of its feature's practices, with all of that feature's players.
+pub spec fn is_whole_flow(flow: Flow, setup: Setup) -> Bool {
+  setup.practices(flow.feature).has(flow.practice) and flow.audiences == setup.reach(flow.feature)
+}
+
 pub fn derive(setup: Setup) -> List<Flow> {
   // Nothing that happens is left out, and nothing is made up.
   claim every feature: Feature, practice: Practice, audience: Audience {
@@ -28,6 +33,7 @@ pub fn derive(setup: Setup) -> List<Flow> {
   }
 
   claim every flow in result { not flow.audiences.is_empty() }
+  claim every flow in result { is_whole_flow(flow, setup) }
 
   var flows = List<Flow>()
   for at, next in Feature.all {
@@ -48,6 +54,7 @@ fn flows_of(setup: Setup, feature: Feature) -> List<Flow> {
   }
 
   claim every flow in result { flow.feature == feature and not flow.audiences.is_empty() }
+  claim every flow in result { is_whole_flow(flow, setup) }
 
   audiences = setup.reach(feature)
   if audiences.is_empty() { return [] }

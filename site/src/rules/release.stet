@@ -4,7 +4,7 @@ import time
 import ./audience { Audience }
 import ./catalog { Component, Feature }
 import ./draft { Draft, happens, true_answer_is_true }
-import ./flows { Flow, derive, disclosures, tells_of }
+import ./flows { Flow, derive, disclosures, no_player_is_misled, tells_of, traces }
 import ./practice { Practice }
 import ./questions { Question, all_questions }
 import ./setup { Setup }
@@ -18,10 +18,46 @@ pub type Release {
   pub readonly flows: List<Flow>,
   pub readonly answers: Map<Question, Bool>,
 }
-  // This is also checked whenever a release is loaded from storage or from a file.
+  // These are also checked whenever a release is loaded from storage or from a file.
   claim every question, is_yes in @answers { is_yes == question.true_answer(@flows) }
+  claim every question in all_questions() { @answers.has(question) }
+  claim @setup.unknowns().is_empty()
+  claim every flow in @flows { could_come_from(flow, @setup) }
+  claim every feature in Feature.all {
+    @flows.any(flow => flow.feature == feature) or @setup.reach(feature).is_empty()
+  }
+  // allow(slow-guard): A record is typed in line by line, and drawing it compares as many pairs.
+  claim every feature, statement in @setup.statements {
+    if feature.record() is none and not @setup.reach(feature).is_empty() {
+      every practice in statement.practices {
+        @flows.any(flow => flow.feature == feature and flow.practice == practice)
+      }
+    }
+  }
 
 pub Release is Json
+
+// What a feature in the catalog does isn't compared, since its record may have changed since.
+fn could_come_from(flow: Flow, setup: Setup) -> Bool {
+  not flow.audiences.is_empty()
+    and flow.audiences == setup.reach(flow.feature)
+    and (flow.feature.record() is not none or setup.practices(flow.feature).has(flow.practice))
+}
+
+// Wherever a release came from, a player for whom any of its features runs is on one of its lines.
+pub proof fn no_release_is_hollow(release: Release, feature: Feature, audience: Audience) {
+  require release.setup.runs(feature, audience)
+  claim release.setup.is_known(feature)
+  claim any line in disclosures(release.flows) { line.audiences.has(audience) }
+
+  prove release.setup.reach(feature).has(audience)
+  prove release.flows.any(flow => flow.feature == feature)
+
+  if release.flows.first_where(it => it.feature == feature) is some(found) {
+    prove found.audiences.has(audience)
+    no_player_is_misled(release.flows, found.practice, audience)
+  }
+}
 
 pub spec fn is_all_known(setup: Setup) -> Bool {
   components = every component: Component {
@@ -76,6 +112,19 @@ pub fn Release.of(game_name: Str, draft: Draft, date: time.Date) -> Release? {
   }
 
   if not is_ready(draft) { return none }
+  prove every question, is_yes in draft.answers {
+    is_yes == question.true_answer(derive(draft.setup))
+  } by {
+    true_answer_is_true(question, draft.setup)
+  }
+
+  prove every feature: Feature {
+    derive(draft.setup).any(flow => flow.feature == feature)
+      or draft.setup.reach(feature).is_empty()
+  } by {
+    known_feature_has_a_flow(draft.setup, feature)
+  }
+
   Release {
     game_name,
     version: draft.version.trim(),
@@ -86,7 +135,21 @@ pub fn Release.of(game_name: Str, draft: Draft, date: time.Date) -> Release? {
   }
 }
 
+proof fn known_feature_has_a_flow(setup: Setup, feature: Feature) {
+  require is_all_known(setup)
+  claim derive(setup).any(flow => flow.feature == feature) or setup.reach(feature).is_empty()
+
+  if setup.reach(feature).first() is some(audience) {
+    prove setup.runs(feature, audience)
+    prove traces(derive(setup), feature, setup.practices(feature)[0], audience)
+  }
+}
+
 // In the questionnaire's order.
 pub fn Release.listed_answers(self) -> List<(Question, Bool)> {
+  claim every question: Question, is_yes: Bool {
+    result.has((question, is_yes)) == (is_yes == question.true_answer(@flows))
+  }
+
   all_questions().filter_map(question => @answers.get(question).map(is_yes => (question, is_yes)))
 }
