@@ -3,7 +3,7 @@ import fields
 import time
 import ./english
 import ./rules/flows { Disclosure, Flow, disclosures, kinds_in, kinds_not_in }
-import ./rules/practice { Kind }
+import ./rules/practice { Kind, Practice }
 import ./vietnamese
 
 pub table Language | label: Str {
@@ -34,7 +34,44 @@ pub data Document {
   sections: List<Section>,
 }
 
+// The row has the line's data, purpose, company and players, each in its own column.
+pub spec fn gives(shown: Row, line: Disclosure, language: Language) -> Bool {
+  Practice { kind, purpose, partner } = line.practice
+  match language {
+    :en => shown.kind == kind.label
+      and shown.purpose == purpose.label
+      and shown.partner == (partner.map(it => english.company(it)) else "Not shared")
+      and shown.players == english.players(line.audiences)
+    :vi => shown.kind == vietnamese.kind_label(kind)
+      and shown.purpose == vietnamese.purpose_label(purpose)
+      and shown.partner == (partner.map(it => vietnamese.company(it)) else "Không chia sẻ")
+      and shown.players == vietnamese.players(line.audiences)
+  }
+}
+
+spec fn denies_all(sentence: Str) -> Bool {
+  sentence == "This game collects no player data."
+    or sentence == "Trò chơi này không thu thập dữ liệu người chơi."
+}
+
+spec fn is_denial(section: Section) -> Bool {
+  section.heading == "Not collected" or section.heading == "Không thu thập"
+}
+
 pub fn Document.of(subject: Subject, language: Language) -> Document {
+  // There's a row for each line of the declaration, and no other.
+  spec lines = disclosures(subject.flows)
+  claim result.rows.size == lines.size
+  claim every at, line in lines { gives(result.rows[at], line, language) }
+
+  // Nothing that has a flow is denied, and while a component is unknown, nothing at all is.
+  claim denies_all(result.summary) == (subject.flows.is_empty() and subject.stage != :incomplete)
+  spec absent = kinds_not_in(subject.flows).map(kind => kind_label(kind, language))
+  claim result.sections.any(is_denial) == (subject.stage != :incomplete and not absent.is_empty())
+  claim every section in result.sections {
+    if is_denial(section) { section.text == absent.join(" · ") }
+  }
+
   terms = Section {
     heading: language.pick("Terms", "Giải thích từ ngữ"),
     text: language.pick(english.terms, vietnamese.terms),
@@ -60,6 +97,8 @@ fn status(stage: Stage, language: Language) -> Text {
 }
 
 fn summary(subject: Subject, language: Language) -> Text {
+  claim denies_all(result) == (subject.flows.is_empty() and subject.stage != :incomplete)
+
   if subject.stage == :incomplete {
     return language.pick(
       "This list is incomplete, because a component's behavior is unknown.",
@@ -82,6 +121,8 @@ fn headings(language: Language) -> Row {
 }
 
 fn row(line: Disclosure, language: Language) -> Row {
+  claim gives(result, line, language)
+
   (purpose, partner) = (line.practice.purpose, line.practice.partner)
   company = partner.map(it => language.pick(english.company(it), vietnamese.company(it)))
   Row {
@@ -93,6 +134,8 @@ fn row(line: Disclosure, language: Language) -> Row {
 }
 
 fn kind_label(kind: Kind, language: Language) -> Text {
+  claim if language == :en { result == kind.label } else { result == vietnamese.kind_label(kind) }
+
   language.pick(kind.label, vietnamese.kind_label(kind))
 }
 

@@ -59,6 +59,8 @@ pub fn feature_name(feature: Feature) -> Text {
 }
 
 pub fn company(partner: Partner) -> Text {
+  claim result == if partner.is_abroad { partner.name + " (outside Vietnam)" } else { partner.name }
+
   "{partner.name}{if partner.is_abroad { " (outside Vietnam)" } else { "" }}"
 }
 

@@ -61,6 +61,8 @@ pub fn players(audiences: [Audience]) -> Text {
 }
 
 pub fn company(partner: Partner) -> Text {
+  claim result == partner.name + if partner.is_abroad { " (ngoài Việt Nam)" } else { "" }
+
   if partner.is_abroad { "{partner.name} (ngoài Việt Nam)" } else { partner.name }
 }
 

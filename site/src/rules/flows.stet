@@ -77,6 +77,10 @@ pub fn components_in(flows: [Flow]) -> List<Component> {
 }
 
 pub fn kinds_in(flows: [Flow]) -> List<Kind> {
+  claim every kind: Kind {
+    result.has(kind) == any flow in flows { flow.practice.kind == kind }
+  }
+
   Kind.all.filter(kind => flows.any(flow => flow.practice.kind == kind))
 }
 
