@@ -1,9 +1,10 @@
 // The words of a declaration. The screen and the downloaded file are both made from these.
 import fields
+import text_search
 import time
 import ./english
 import ./rules/flows { Disclosure, Flow, disclosures, kinds_in, kinds_not_in }
-import ./rules/practice { Kind, Practice }
+import ./rules/practice { Kind, Partner, Practice }
 import ./vietnamese
 
 pub table Language | label: Str {
@@ -37,17 +38,17 @@ pub data Document {
 // The row has the line's data, purpose, company and players, each in its own column.
 pub spec fn gives(shown: Row, line: Disclosure, language: Language) -> Bool {
   Practice { kind, purpose, partner } = line.practice
-  match language {
+  shown.partner == recipient(partner, language) and match language {
     :en => shown.kind == kind.label
       and shown.purpose == purpose.label
-      and shown.partner == (partner.map(it => english.company(it)) else "Not shared")
       and shown.players == english.players(line.audiences)
     :vi => shown.kind == vietnamese.kind_label(kind)
       and shown.purpose == vietnamese.purpose_label(purpose)
-      and shown.partner == (partner.map(it => vietnamese.company(it)) else "Không chia sẻ")
       and shown.players == vietnamese.players(line.audiences)
   }
 }
+
+spec fn denies_sharing(words: Str) -> Bool { words == "Not shared" or words == "Không chia sẻ" }
 
 spec fn denies_all(sentence: Str) -> Bool {
   sentence == "This game collects no player data."
@@ -63,6 +64,11 @@ pub fn Document.of(subject: Subject, language: Language) -> Document {
   spec lines = disclosures(subject.flows)
   claim result.rows.size == lines.size
   claim every at, line in lines { gives(result.rows[at], line, language) }
+
+  // No row says "Not shared" of data that a company gets, whatever that company is called.
+  claim every at, line in lines {
+    denies_sharing(result.rows[at].partner) == (line.practice.partner is none)
+  }
 
   // Nothing that has a flow is denied, and while a component is unknown, nothing at all is.
   claim denies_all(result.summary) == (subject.flows.is_empty() and subject.stage != :incomplete)
@@ -123,15 +129,41 @@ fn headings(language: Language) -> Row {
 fn row(line: Disclosure, language: Language) -> Row {
   claim gives(result, line, language)
 
-  (purpose, partner) = (line.practice.purpose, line.practice.partner)
-  company = partner.map(it => language.pick(english.company(it), vietnamese.company(it)))
+  purpose = line.practice.purpose
   Row {
     kind: kind_label(line.practice.kind, language),
     purpose: language.pick(purpose.label, vietnamese.purpose_label(purpose)),
-    partner: company else language.pick("Not shared", "Không chia sẻ"),
+    partner: recipient(line.practice.partner, language),
     players: language.pick(english.players(line.audiences), vietnamese.players(line.audiences)),
   }
 }
+
+fn recipient(partner: Partner?, language: Language) -> Text {
+  claim denies_sharing(result) == (partner is none)
+  claim match (partner, language) {
+    (none, :en) => result == "Not shared"
+    (none, :vi) => result == "Không chia sẻ"
+    (some(it), :en) =>
+      result == english.company(it) or result == "A company named “{english.company(it)}”"
+    (some(it), :vi) =>
+      result == vietnamese.company(it) or result == "Công ty có tên “{vietnamese.company(it)}”"
+  }
+
+  company = partner else return not_shared(language)
+  name = language.pick(english.company(company), vietnamese.company(company))
+
+  // The studio types its own companies' names, and none may pass for a denial.
+  if Language.all.any(it => reads_like(name, not_shared(it))) {
+    return language.pick("A company named “{name}”", "Công ty có tên “{name}”")
+  }
+
+  name
+}
+
+// The search ignores case and accents. The proof rests on the exact match alone.
+fn reads_like(name: Str, words: Str) -> Bool { name == words or text_search.contains(name, words) }
+
+fn not_shared(language: Language) -> Text { language.pick("Not shared", "Không chia sẻ") }
 
 fn kind_label(kind: Kind, language: Language) -> Text {
   claim if language == :en { result == kind.label } else { result == vietnamese.kind_label(kind) }

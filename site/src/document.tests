@@ -179,3 +179,22 @@ test "a release that an earlier edition saved has true lines, and keeps its date
     "Is any data collected from children under 13? Yes",
   ]
 }
+
+test "a company's name can't pass for Not shared, in either language" {
+  set_time_limit(120s)
+  name = each("Not shared", "NOT SHARED", "Không chia sẻ", "KHÔNG CHIA SẺ")
+  tab = new_game_with(["Our own code"])
+  tab.click("Options of Our own code")
+  tab.click("Record behavior of The game itself")
+  tab.type("How you know", "We wrote it")
+  tab.type("Data on line 1", "Player ID")
+  tab.type("Purpose on line 1", "Sign-in")
+  tab.type("Sharing on line 1", "Shared in Vietnam")
+  tab.type("Company on line 1", name)
+  tab.click("Save record")
+  tab.click("Declaration")
+  expect shown_lines(tab) == ["Player ID | Sign-in | A company named “{name}” | Everyone"]
+  tab.click("Tiếng Việt")
+  expect shown_lines(tab)
+    == ["Mã người chơi | Đăng nhập | Công ty có tên “{name}” | Mọi người chơi"]
+}
