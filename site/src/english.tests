@@ -1,3 +1,5 @@
+import ./helpers { Glossary, every_set_of_audiences }
+
 expect players([]) == "Nobody"
 expect players(Audience.all) == "Everyone"
 expect players([:us_teen]) == "Teens in the USA"
@@ -18,3 +20,31 @@ test "no two sets of audiences are described in the same words" {
 
   expect descriptions.size == 4096
 }
+
+const glossary = Glossary {
+  everyone: "Everyone",
+  all_ages: "all ages",
+  everywhere: "everywhere",
+  outside: "outside",
+  ages: [("child", "children"), ("teen", "teens"), ("adult", "adults")],
+  places: [("vn", "vietnam"), ("eu", "europe"), ("us", "the usa"), ("other", "other regions")],
+}
+
+test "every set of audiences is read back from its English, in whichever order it's given" {
+  for audiences in every_set_of_audiences() {
+    expect glossary.players_in(players(audiences)) == audiences
+    expect players(audiences.reversed() + audiences) == players(audiences)
+  }
+}
+
+// Which question is which decides what the studio is agreeing to.
+test ask {
+  :collects(:email)       => "Is email address collected?"
+  :collects_from_children => "Is any data collected from children under 13?"
+  :targets_minors         => "Is data from anyone under 18 used to target ads?"
+  :targets_europe         => "Is data from players in Europe used to target ads?"
+  :leaves_vietnam         => "Is data from players in Vietnam shared with a company abroad?"
+}
+
+expect totals(2, 0)
+  == "This game collects 2 kinds of player data, and shares none with other companies."
