@@ -1,7 +1,7 @@
 // What has changed from one release to the next.
 import ./audience { Audience }
 import ./catalog { Component, Feature }
-import ./flows { Flow, components_in, of_kind, requires }
+import ./flows { Flow, components_in, of_kind, of_kind_is_exact, requires, traces }
 import ./practice { Kind, Practice }
 import ./questions { Question, all_questions }
 import ./setup { Setup }
@@ -12,6 +12,12 @@ pub fn beyond(flows: [Flow], others: [Flow]) -> List<Flow> {
   claim every practice: Practice, audience: Audience {
     requires(result, practice, audience)
       == (requires(flows, practice, audience) and not requires(others, practice, audience))
+  }
+
+  // Each change is put down to just the features that are behind it.
+  claim every feature: Feature, practice: Practice, audience: Audience {
+    traces(result, feature, practice, audience)
+      == (traces(flows, feature, practice, audience) and not requires(others, practice, audience))
   }
 
   narrowed = flows.map(flow => Flow {
@@ -26,9 +32,39 @@ pub type Trend = started | changed | stopped
 
 pub data DataChange { kind: Kind, trend: Trend, gained: List<Flow>, lost: List<Flow> }
 
+// The change has just what's gained and lost of its kind. That kind isn't "No longer collected"
+// while any component collects it, nor "Newly collected" if one did.
+pub spec fn is_exact(change: DataChange, before: [Flow], after: [Flow]) -> Bool {
+  (was, now) = (of_kind(before, change.kind), of_kind(after, change.kind))
+  change.gained == beyond(now, was)
+    and change.lost == beyond(was, now)
+    and (change.trend == :stopped) == now.is_empty()
+    and (change.trend == :started) == was.is_empty()
+}
+
 pub fn data_changes(before: [Flow], after: [Flow]) -> List<DataChange> {
+  claim every change in result { is_exact(change, before, after) }
+  claim every practice: Practice, audience: Audience {
+    if requires(before, practice, audience) != requires(after, practice, audience) {
+      result.any(change => change.kind == practice.kind)
+    }
+  }
+
   found =
     Kind.all.filter_map(kind => data_change(kind, of_kind(before, kind), of_kind(after, kind)))
+  prove every change in found { is_exact(change, before, after) }
+  prove every practice: Practice, audience: Audience {
+    if requires(before, practice, audience) != requires(after, practice, audience) {
+      found.any(change => change.kind == practice.kind)
+    }
+  } by {
+    of_kind_is_exact(before, practice.kind, practice, audience)
+    of_kind_is_exact(after, practice.kind, practice, audience)
+    prove Kind.all[Int(practice.kind)] == practice.kind
+    prove data_change(practice.kind, of_kind(before, practice.kind), of_kind(after, practice.kind))
+      is not none
+  }
+
   found.sorted_by(change => Int(change.trend))
 }
 
@@ -61,16 +97,50 @@ pub fn holdovers(before: [Flow], after: [Flow]) -> List<Holdover> {
 pub data FeatureChange { feature: Feature, gained: List<Audience>, lost: List<Audience> }
 
 pub fn feature_changes(before: Setup, after: Setup) -> List<FeatureChange> {
+  claim every change in result {
+    every audience: Audience {
+      (ran, runs) = (before.runs(change.feature, audience), after.runs(change.feature, audience))
+      change.gained.has(audience) == (runs and not ran)
+        and change.lost.has(audience) == (ran and not runs)
+    }
+  }
+
+  claim every feature: Feature, audience: Audience {
+    if before.runs(feature, audience) != after.runs(feature, audience) {
+      result.any(change => change.feature == feature)
+    }
+  }
+
   compared = Feature.all.map(feature => FeatureChange {
     feature,
-    gained: after.reach(feature).filter(audience => not before.runs(feature, audience)),
-    lost: before.reach(feature).filter(audience => not after.runs(feature, audience)),
+    gained: reached_only_in(after, before, feature),
+    lost: reached_only_in(before, after, feature),
   })
+
+  prove every feature: Feature, audience: Audience {
+    change = compared[Int(feature)]
+    (ran, runs) = (before.runs(feature, audience), after.runs(feature, audience))
+    change.feature == feature
+      and change.gained.has(audience) == (runs and not ran)
+      and change.lost.has(audience) == (ran and not runs)
+  }
 
   compared.filter(change => not change.gained.is_empty() or not change.lost.is_empty())
 }
 
+fn reached_only_in(setup: Setup, other: Setup, feature: Feature) -> List<Audience> {
+  claim every audience: Audience {
+    result.has(audience) == (setup.runs(feature, audience) and not other.runs(feature, audience))
+  }
+
+  setup.reach(feature).filter(audience => not other.runs(feature, audience))
+}
+
 // The questions that the store needs a different answer to.
 pub fn changed_questions(before: [Flow], after: [Flow]) -> List<Question> {
+  claim every question: Question {
+    result.has(question) == (question.true_answer(before) != question.true_answer(after))
+  }
+
   all_questions().filter(question => question.true_answer(before) != question.true_answer(after))
 }

@@ -97,6 +97,11 @@ pub fn of_kind(flows: [Flow], kind: Kind) -> List<Flow> {
   flows.filter(flow => flow.practice.kind == kind)
 }
 
+pub proof fn of_kind_is_exact(flows: [Flow], kind: Kind, practice: Practice, audience: Audience) {
+  claim requires(of_kind(flows, kind), practice, audience)
+    == (practice.kind == kind and requires(flows, practice, audience))
+}
+
 // A line of the declaration: a practice, with the players for whom it's true of the whole game.
 pub data Disclosure { practice: Practice, audiences: List<Audience> }
 

@@ -29,7 +29,18 @@ pub fn Line.of(practice: Practice) -> Line {
   Line { kind: practice.kind, purpose: practice.purpose, sharing, company }
 }
 
+// The practice has each choice that was made on the line.
+pub spec fn Line.says(self, practice: Practice) -> Bool {
+  @kind == practice.kind and @purpose == practice.purpose and match practice.partner {
+    none => @sharing == Sharing.kept
+    some(partner) => partner.name == unicode.trim(@company)
+      and @sharing == if partner.is_abroad { Sharing.abroad } else { Sharing.at_home }
+  }
+}
+
 fn Line.practice(self, line_number: Int) -> Practice {
+  claim if succeeds { @says(result) }
+
   (some(kind), some(purpose), some(sharing)) =
     (@kind, @purpose, @sharing) else fail Missing.choice(line_number)
   if sharing == :kept { return Practice { kind, purpose, partner: none } }
@@ -40,6 +51,19 @@ fn Line.practice(self, line_number: Int) -> Practice {
 }
 
 pub fn read_statement(typed_source: Str, lines: [Line]) -> Statement {
+  // No line that was typed is dropped from the record, and none is made up.
+  claim if succeeds {
+    every line in lines {
+      any practice in result.practices { line.says(practice) }
+    }
+  }
+
+  claim if succeeds {
+    every practice in result.practices {
+      any line in lines { line.says(practice) }
+    }
+  }
+
   source = unicode.trim(typed_source)
   if source.is_empty() { fail Missing.source }
 
