@@ -2,6 +2,7 @@
 import calls { CallError }
 import widgets/dialog
 import ./frame { Frame }
+import ./rules/game { Game }
 import ./screens/components
 import ./screens/declaration
 import ./screens/overview
@@ -12,6 +13,7 @@ import ./studio
 // Nothing that has been declared is deleted without asking.
 claim before studio.delete_game(_) { dialog.confirm returned true }
 claim before studio.withdraw(_, _) { dialog.confirm returned true }
+claim never uses Game.withdraw except [studio.withdraw]
 
 view NotFound(error: CallError) at else in Frame {
   <title>"Not found"</title>

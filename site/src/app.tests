@@ -58,6 +58,14 @@ test "saved games that can't be read are reported, and aren't written over" {
   expect tab.stored(:local, "studio.unread") == "\{ damaged"
 }
 
+test "saved games aren't loaded if the next one added would replace one of them" {
+  tab = open_with_saved(
+    `{"next_id":1,"games":[[1,` + json.encode(Game("Kites")) + `]]}`,
+    "/releases",
+  )
+  expect tab.has_text(css("main [role=alert]"), "couldn't be read")
+}
+
 test "a declaration that couldn't be saved says so" {
   set_time_limit(120s)
   tab = settled_sample()

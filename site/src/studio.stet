@@ -10,7 +10,9 @@ import ./rules/questions { Question }
 import ./rules/setup { Statement, Status }
 import ./sample { sample_game }
 
-data Saved { games: Map<Int, Game>, next_id: Int }
+type Saved { games: Map<Int, Game>, next_id: Int }
+  claim every id, _ in @games { id < @next_id }
+
 Saved is Json
 
 live store = storage.slot("studio", first_visit(), shows_notice: false)
@@ -54,6 +56,12 @@ pub fn add_game(added: Game) { open_game(@store.change(saved => saved.add(added)
 
 // Returns the game's id. If its name is taken, it's numbered, so that the menu tells them apart.
 fn Saved.add(edit self, take added: Game) -> Int {
+  // A backup replaces nothing, and keeps its draft and its releases.
+  claim every id, other in old @games { id != result and identical(@games.get(id), some(other)) }
+  claim @games.get(result) is some(kept)
+    and identical(kept.draft, old added.draft)
+    and identical(kept.releases, old added.releases)
+
   wanted = copy added.name
   var number = 1
   while @games.any((_, other) => other.name == added.name) {
