@@ -40,6 +40,21 @@ test "a heading switches its whole line, and an option can't outrun its core" {
   expect not tab.is_checked("Revenue reports: Children in Vietnam")
 }
 
+test "each box in a grid is under its own region, and beside its own age group" {
+  tab = open_tab("/components?open=tre")
+  grid = "[data-feature=tre_revenue] .grid"
+  expect tab.texts(css("{grid} button"))
+    == ["All", "Vietnam", "Europe", "USA", "Other", "Children", "Teens", "Adults"]
+
+  // The grid is five cells wide, and its first box is the seventh cell.
+  for row, age in ["Children", "Teens", "Adults"] {
+    for column, place in ["Vietnam", "Europe", "the USA", "other regions"] {
+      box = css("{grid} label:nth-child({7 + row * 5 + column}) input")
+      expect tab.attribute(box, "aria-label") == "Revenue reports: {age} in {place}"
+    }
+  }
+}
+
 test "Undo brings a removed component back as it was" {
   tab = open_tab("/components")
   tab.click("Remove Cá Chép Video")

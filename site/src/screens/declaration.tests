@@ -22,6 +22,37 @@ test "an unknown component blocks finishing, even while it's off and every answe
   expect tab.address() == "/declaration"
 }
 
+test "an unknown option makes the draft incomplete, until it's off again" {
+  set_time_limit(120s)
+  tab = settled_sample()
+  options = open_tab("/components?open=cho_noi")
+  options.click("Open bidding: Adults in the USA")
+  expect tab.is_disabled("Finish declaration") and not tab.is_visible("Not collected")
+  expect tab.texts(css(".summary"))
+    == ["This list is incomplete, because a component's behavior is unknown."]
+  tab.click("Changes since 1.4")
+  warning = "A component's behavior is unknown, so this list may still change."
+  expect tab.is_visible(warning)
+
+  options.click("Open bidding: Adults in the USA")
+  expect not tab.is_disabled("Finish declaration") and not tab.is_visible(warning)
+}
+
+test "even a draft that's ready is marked as one, and can't be exported until it's finished" {
+  set_time_limit(120s)
+  tab = settled_sample()
+  exports = ["Copy", "Print", "Download", "Store answers"]
+  expect tab.texts(css(".edition")) == ["Version 1.5 · Draft, not for publication"]
+  expect tab.count(css(".seal.declared")) == 0
+  expect not exports.any(it => tab.is_visible(it))
+  tab.click("Tiếng Việt")
+  expect tab.texts(css(".edition")) == ["Phiên bản 1.5 · Bản nháp, không dùng để công bố"]
+
+  tab.click("Finish declaration")
+  expect tab.count(css(".seal.declared")) == 1
+  expect exports.all(it => tab.is_visible(it))
+}
+
 test "a version has to be given, and new" {
   tab = settled_sample()
   tab.type("Version", " ")

@@ -1,0 +1,33 @@
+import test_tabs { css, open_tab }
+
+with test_tabs
+
+test "an earlier release has its own answers, and can't be withdrawn" {
+  tab = open_tab("/releases?version=1.3")
+  tab.click("Store answers")
+  expect tab.texts(css(".answers li")).filter(it => not it.ends_with("No")) == [
+    "Is approximate location collected? Yes",
+    "Is device ID collected? Yes",
+    "Is gameplay activity collected? Yes",
+    "Is ad activity collected? Yes",
+    "Is approximate location shared? Yes",
+    "Is ad activity shared? Yes",
+    "Is any data collected from children under 13? Yes",
+  ]
+  expect tab.count(css(".withdrawal")) == 0
+}
+
+test "a release's changes are its own and not the draft's, and all of them are copied" {
+  tab = open_tab("/releases")
+  tab.click("Changes since 1.3")
+  expect tab.texts(css(".group:last-child li")) == [
+    "+ Sen Ads › Personalized ads Turned on for adults outside Europe",
+    "+ Cá Chép Video Turned on for teens and adults everywhere",
+    "+ Đom Đóm Crashes Turned on for everyone",
+  ]
+
+  tab.click("Copy")
+  copied = tab.copied() else ""
+  lines = copied.replace("\n    ", " ").replace("\n  ", "\n").replace("\n\n", "\n")
+  expect lines == tab.texts(css(".report .eyebrow, .group h2, .group li")).join("\n") + "\n"
+}
