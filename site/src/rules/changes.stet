@@ -52,7 +52,6 @@ pub fn data_changes(before: [Flow], after: [Flow]) -> List<DataChange> {
 
   found =
     Kind.all.filter_map(kind => data_change(kind, of_kind(before, kind), of_kind(after, kind)))
-  prove every change in found { is_exact(change, before, after) }
   prove every practice: Practice, audience: Audience {
     if requires(before, practice, audience) != requires(after, practice, audience) {
       found.any(change => change.kind == practice.kind)

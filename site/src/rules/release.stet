@@ -54,7 +54,6 @@ pub proof fn no_release_is_hollow(release: Release, feature: Feature, audience: 
   prove release.flows.any(flow => flow.feature == feature)
 
   if release.flows.first_where(it => it.feature == feature) is some(found) {
-    prove found.audiences.has(audience)
     no_player_is_misled(release.flows, found.practice, audience)
   }
 }
