@@ -29,11 +29,22 @@ pub fn open_backup(tab: BrowserTab, text: Str) {
   tab.type(css("input[type=file]"), "game.json")
 }
 
+// Its release has Sen Ads and the unknown Sao La Playables on, with no flows and no answers.
+pub const hollow_game = `{"name":"Hollow","draft":{"version":"1.1","setup":{},"answers":[]},`
+  + `"releases":[{"game_name":"Hollow","version":"1.0","date":"2027-01-08",`
+  + `"setup":{"statuses":[["sen","on"],["sao_la","on"]]},"flows":[],"answers":[]}]}`
+
 pub fn open_with_saved(text: Str, address: Str) -> BrowserTab {
   tab = open_blank_tab()
   tab.store(:local, "studio", text)
   tab.visit(address)
   tab
+}
+
+// Each game is given as its backup would have it. Their ids count from 1.
+pub fn open_with_games(games: [Text], address: Str) -> BrowserTab {
+  entries = List.filled_by(games.size, at => "[{at + 1},{games[at]}]").join(",")
+  open_with_saved("\{\"next_id\":{games.size + 1},\"games\":[{entries}]}", address)
 }
 
 pub fn every_set_of_audiences() -> List<List<Audience>> {

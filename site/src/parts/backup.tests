@@ -1,5 +1,5 @@
 import test_tabs { BrowserTab, css, open_tab }
-import ../helpers { open_backup, open_with_saved }
+import ../helpers { hollow_game, open_backup, open_with_saved }
 
 with test_tabs
 
@@ -34,11 +34,6 @@ test "a backup that's cut short, has a false answer or repeats a version is refu
   )
   expect tab.is_visible("That file isn't a backup from this page, or it's damaged.")
 }
-
-// Its release has Sen Ads and the unknown Sao La Playables on, with no flows and no answers.
-const hollow_game = `{"name":"Hollow","draft":{"version":"1.1","setup":{},"answers":[]},`
-  + `"releases":[{"game_name":"Hollow","version":"1.0","date":"2027-01-08",`
-  + `"setup":{"statuses":[["sen","on"],["sao_la","on"]]},"flows":[],"answers":[]}]}`
 
 test "a release that could never have been finished is refused, in a backup or in storage" {
   tab = open_tab("/releases")
