@@ -12,6 +12,7 @@ import ./studio
 
 // Nothing that has been declared is deleted without asking.
 claim before studio.delete_game(_) { dialog.confirm returned true }
+claim before studio.delete_unreadable(_) { dialog.confirm returned true }
 claim before studio.withdraw(_, _) { dialog.confirm returned true }
 claim never uses Game.withdraw except [studio.withdraw]
 

@@ -4,6 +4,7 @@ import router
 import widgets/dialog
 import widgets/toasts
 import ./parts/game_menu { GameMenu, NoGames }
+import ./parts/storage_trouble { StorageTrouble }
 import ./studio
 
 pub view Frame(children: view()) {
@@ -37,18 +38,6 @@ pub view Frame(children: view()) {
     <dialog.ConfirmDialog/>
     <toasts.ToastList/>
   </div>
-}
-
-view StorageTrouble() {
-  if studio.has_save_failed {
-    <p class="alert danger" role="alert">
-      "This browser couldn't save your latest changes. Save a backup from the games menu before you leave."
-    </p>
-  } else if studio.is_unreadable {
-    <p class="alert danger" role="alert">
-      "The games saved in this browser couldn't be read, so this is the sample. Open a backup from the games menu."
-    </p>
-  }
 }
 
 view Step(to: Href, label: Str, icon: Drawing, problems: Int = 0) {

@@ -1,5 +1,5 @@
 // The studio's games, which are saved in the browser. Every change goes through a function here.
-import json { Json }
+import json { Json, RawJson }
 import locale
 import storage
 import ./rules/audience { Audience }
@@ -10,12 +10,44 @@ import ./rules/questions { Question }
 import ./rules/setup { Statement, Status }
 import ./sample { sample_game }
 
-type Saved { games: Map<Int, Game>, next_id: Int }
+// A game that can't be read is set aside as it was written, and is tried again at each visit.
+type Saved { games: Map<Int, Game>, set_aside: Map<Int, RawJson> = Map(), next_id: Int }
   claim every id, _ in @games { id < @next_id }
 
-Saved is Json
+Saved is Json { is_saved = true }
 
-live store = storage.slot("studio", first_visit(), shows_notice: false)
+// What's saved, before any of its games is read.
+data Unread { games: Map<Int, RawJson>, set_aside: Map<Int, RawJson> = Map(), next_id: Int }
+
+Unread is Json
+
+fn read_saved(text: Str) -> Saved? {
+  if json.try_decode<Saved>(text) is some(whole) and whole.set_aside.is_empty() { return whole }
+
+  // Each game is read by itself, so that one that's damaged takes no other with it.
+  unread = try json.try_decode<Unread>(text)
+  var saved = Saved { games: Map(), next_id: unread.next_id }
+  for entries in [unread.games, unread.set_aside] {
+    for id, written in entries {
+      if id >= saved.next_id or saved.games.has(id) or saved.set_aside.has(id) { return none }
+      match json.try_decode<Game>(written.text()) {
+        some(game) => saved.games[id] = game
+        none => saved.set_aside[id] = written
+      }
+    }
+  }
+
+  saved
+}
+
+live store = storage.slot("studio", first_visit(), from_text: read_saved, shows_notice: false)
+
+// If the text as a whole can't be read, the slot above moves it here at the next save.
+live rescued = storage.slot("studio.unread", "", from_text: as_found, to_text: as_is)
+
+fn as_found(text: Str) -> Text? { text }
+
+fn as_is(text: Text) -> Text { text }
 
 // Each tab has its own game open.
 live chosen_id = storage.slot("open-game", 0, area: :session)
@@ -23,6 +55,10 @@ live chosen_id = storage.slot("open-game", 0, area: :session)
 pub live is_unreadable = @store.is_unreadable
 pub live has_save_failed = @store.has_failed
 pub live games = @store.value.games
+
+pub live unreadable: List<Text> = (
+  @store.value.set_aside.values().map(it => "{it.text()}") + [@rescued.value]
+).filter(it => it != "")
 
 pub live open_id = if @games.has(@chosen_id.value) {
   @chosen_id.value
@@ -78,6 +114,11 @@ pub fn rename_game(id: Int, name: Str) { _ = change(id, it => it.name = name) }
 
 pub fn delete_game(id: Int) {
   @store.change(saved => saved.games.retain((other, _) => other != id))
+}
+
+pub fn delete_unreadable(text: Str) {
+  @store.change(saved => saved.set_aside.retain((_, written) => written.text() != text))
+  if @rescued.value == text { @rescued.set("") }
 }
 
 // A function takes a game if it can be called after a wait, when another game may be open.

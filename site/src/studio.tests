@@ -29,20 +29,18 @@ fn download_unreadable(tab: BrowserTab) -> List<Text> {
   tab.downloads().map(it => it.text())
 }
 
-test "every saved game is either in the menu or there to download, even after more is saved" (
-  damages: [Damage; 3],
-) {
+test "every saved game is either in the menu or there to download, even after more is saved" {
   set_time_limit(120s)
-  names: List<Text> = ["Kites", "Boats", "Drums"]
-  texts = List.filled_by(3, at => saved_game(names[at], damages[at]))
-  intact = [0, 1, 2].filter(at => damages[at] == :intact)
-
-  tab = open_with_games(texts, "/releases")
+  saved = [("Kites", each(Damage.all)), ("Boats", each(Damage.all))]
+  tab = open_with_games(saved.map(((name, damage)) => saved_game(name, damage)), "/releases")
   helpers.add_game(tab, "Lanterns")
   tab.reload()
-  expect download_unreadable(tab) == [0, 1, 2].filter(at => not intact.has(at)).map(at => texts[at])
+
+  damaged = saved.filter(it => it.1 != :intact).map(((name, damage)) => saved_game(name, damage))
+  expect download_unreadable(tab) == damaged
   tab.click("Games")
-  expect tab.texts(css("[role=menuitemradio]")) == intact.map(at => names[at]) + ["Lanterns"]
+  intact = saved.filter(it => it.1 == :intact).map(it => "{it.0}")
+  expect tab.texts(css("[role=menuitemradio]")) == intact + ["Lanterns"]
 }
 
 test "saved text that has no games to be read is there to download, even after more is saved" {
@@ -51,4 +49,28 @@ test "saved text that has no games to be read is there to download, even after m
   helpers.add_game(tab, "Lanterns")
   tab.reload()
   expect download_unreadable(tab) == [damaged]
+}
+
+test "a game that was set aside comes back once it can be read" {
+  saved = `{"next_id":3,"games":[],"set_aside":[[2,` + json.encode(Game("Kites")) + `]]}`
+  tab = open_with_saved(saved, "/components")
+  expect tab.texts(css("hgroup .eyebrow")) == ["Kites · draft 1.0"]
+  expect tab.count(css(".unreadable")) == 0
+}
+
+test "what can't be read is deleted one item at a time, and only after asking" {
+  tab = open_with_games([hollow_game, json.encode(Game("Kites")), "7"], "/components")
+  tab.store(:local, "studio.unread", "\{ damaged")
+  tab.click("Delete unreadable item 1")
+  tab.click("Cancel")
+  expect tab.count(css(".unreadable")) == 3
+
+  for number in [3, 1] {
+    tab.click("Delete unreadable item {number}")
+    tab.click("Delete it")
+  }
+
+  tab.reload()
+  expect download_unreadable(tab) == ["7"]
+  expect tab.texts(css("hgroup .eyebrow")) == ["Kites · draft 1.0"]
 }

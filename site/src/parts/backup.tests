@@ -43,5 +43,5 @@ test "a release that could never have been finished is refused, in a backup or i
 
   reopened = open_with_saved(`{"next_id":2,"games":[[1,` + hollow_game + `]]}`, "/releases")
   expect reopened.has_text(css("main [role=alert]"), "couldn't be read")
-  expect reopened.texts(css(".paper h2")) == ["Bánh Mì Dash"]
+  expect reopened.is_visible("No games yet") and reopened.count(css(".paper")) == 0
 }

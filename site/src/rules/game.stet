@@ -14,7 +14,8 @@ pub type Game { pub name: Text, pub draft: Draft, pub readonly releases: List<Re
     every earlier in 0..later { @releases[earlier].version != @releases[later].version }
   }
 
-pub Game is Json
+// A game is also read by itself, from storage and from a backup, so upgrades have to apply there.
+pub Game is Json { is_saved = true }
 
 pub fn Game.new(name: Str) -> Game { Game { name, draft: Draft("1.0"), releases: [] } }
 

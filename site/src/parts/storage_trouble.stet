@@ -1,0 +1,54 @@
+// Says what couldn't be saved or read, and hands over whatever couldn't be read.
+import browser
+import widgets/dialog
+import ../studio
+
+action ask_to_delete(text: Text) {
+  skip if running
+
+  if await dialog.confirm(
+    "Delete what couldn't be read?",
+    detail: "Download it first, if you have no backup of it.",
+    accept: "Delete it",
+    is_destructive: true,
+  ) {
+    studio.delete_unreadable(text)
+  }
+}
+
+pub view StorageTrouble() {
+  if studio.has_save_failed {
+    <p class="alert danger" role="alert">
+      "This browser couldn't save your latest changes. Save a backup from the games menu before you leave."
+    </p>
+  } else if studio.is_unreadable {
+    <p class="alert danger" role="alert">
+      "The games saved in this browser couldn't be read, so this is the sample. Open a backup from the games menu."
+    </p>
+  }
+  for index, text in studio.unreadable key index { <Unreadable number={index + 1} text={text}/> }
+}
+
+view Unreadable(number: Int, text: Text) {
+  <div class="alert danger unreadable" role="alert">
+    <p>
+      "Something saved in this browser couldn't be read, so a game may be missing. It has been kept."
+    </p>
+    <div class="row">
+      <button
+        class="small"
+        aria-label="Download unreadable item {number}"
+        on.click={Files.download(File([text], "Unreadable {number}.json"))}
+      >
+        "Download"
+      </button>
+      <button
+        class="small"
+        aria-label="Delete unreadable item {number}"
+        on.click={ask_to_delete(text)}
+      >
+        "Delete"
+      </button>
+    </div>
+  </div>
+}
