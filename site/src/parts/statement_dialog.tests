@@ -1,4 +1,9 @@
-import test_tabs { css, open_tab }
+import json
+import test_tabs { BrowserTab, css, open_tab }
+import ../helpers { open_with_games }
+import ../rules/game { Game }
+import ../rules/practice { Practice }
+import ../rules/setup { Statement }
 
 with test_tabs
 
@@ -41,4 +46,55 @@ test "removing a line keeps the others, and Cancel records nothing" {
   expect tab.value("Data on line 1") == "crashes"
   tab.click("Cancel")
   expect tab.is_visible("Unknown behavior")
+}
+
+const own_code_address = "/components?open=own_code"
+const email_line = "Email address for sign-in, not shared"
+const phone_line = "Phone number for sign-in, not shared"
+
+// Two games have the same record, and the first one's is open in the form.
+fn editing_a_record() -> BrowserTab {
+  practices = [Practice { kind: :email, purpose: :accounts, partner: none }]
+  saved = ["Kites", "Boats"].map(name => {
+    var recorded = Game(name)
+    recorded.draft.setup.set_status(:own_code, :on)
+    recorded.draft.setup.set_statement(:own_code, Statement { source: "Ours", practices })
+    json.encode(recorded)
+  })
+
+  tab = open_with_games(saved, own_code_address)
+  tab.click("Edit record of The game itself")
+  tab
+}
+
+fn add_phone_line(tab: BrowserTab) {
+  tab.click("Add a line")
+  tab.type("Data on line 2", "Phone number")
+  tab.type("Purpose on line 2", "Sign-in")
+  tab.type("Sharing on line 2", "Not shared")
+}
+
+fn add_phone_line_in_another_tab() -> BrowserTab {
+  other = open_tab(own_code_address)
+  other.click("Edit record of The game itself")
+  add_phone_line(other)
+  other.click("Save record")
+  other
+}
+
+test "forgetting a record of a game that has been deleted meanwhile leaves the next game's alone" {
+  tab = editing_a_record()
+  tab.click("Forget this record")
+  other = open_tab(own_code_address)
+  for step in ["Games", "Delete this game…", "Delete it"] { other.click(step) }
+  tab.click("Forget it")
+  expect other.texts(css("hgroup .eyebrow, .practices li")) == ["Boats · draft 1.0", email_line]
+}
+
+test "saving a record doesn't drop a line that another tab has added meanwhile" {
+  tab = editing_a_record()
+  other = add_phone_line_in_another_tab()
+  tab.type("How you know", "A code review")
+  tab.click("Save record")
+  expect other.texts(css(".practices li")) == [email_line, phone_line]
 }

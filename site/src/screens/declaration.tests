@@ -99,3 +99,18 @@ test "two tabs that withdraw the same release withdraw only that one" {
   second.visit("/declaration")
   expect second.value("Version") == "1.4"
 }
+
+test "a withdrawal that was left waiting doesn't take the release that has corrected it" {
+  set_time_limit(120s)
+  tab = settled_sample()
+  tab.click("Finish declaration")
+  waiting = open_tab("/releases")
+  waiting.click("Withdraw 1.5")
+  for step in ["Withdraw 1.5", "Withdraw it", "Components", "Enable Cá Chép Video", "Declaration"] {
+    tab.click(step)
+  }
+
+  tab.click("Finish declaration")
+  waiting.click("Withdraw it")
+  expect tab.texts(css(".versions strong")) == ["1.5", "1.4", "1.3"]
+}
