@@ -3,6 +3,7 @@ import calls { CallError }
 import widgets/dialog
 import ./frame { Frame }
 import ./rules/game { Game }
+import ./rules/setup { Setup }
 import ./screens/components
 import ./screens/declaration
 import ./screens/overview
@@ -15,6 +16,9 @@ claim before studio.delete_game(_) { dialog.confirm returned true }
 claim before studio.delete_unreadable(_) { dialog.confirm returned true }
 claim before studio.withdraw(_, _) { dialog.confirm returned true }
 claim never uses Game.withdraw except [studio.withdraw]
+
+// No screen can change a record without saying which one it has shown.
+claim never uses Setup.set_statement except [Setup.replace_statement]
 
 view NotFound(error: CallError) at else in Frame {
   <title>"Not found"</title>

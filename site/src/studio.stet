@@ -7,6 +7,7 @@ import ./rules/catalog { Component, Feature }
 import ./rules/flows { derive }
 import ./rules/game { Game }
 import ./rules/questions { Question }
+import ./rules/release { Release }
 import ./rules/setup { Statement, Status }
 import ./sample { sample_game }
 
@@ -130,8 +131,14 @@ pub fn switch(game_id: Int, feature: Feature, audiences: [Audience], is_on: Bool
   _ = change(game_id, it => it.draft.setup.switch(feature, audiences, is_on))
 }
 
-pub fn set_statement(feature: Feature, statement: Statement?) {
-  _ = change(@open_id, it => it.draft.setup.set_statement(feature, statement))
+// Returns false if the record is no longer the one that was shown.
+pub fn replace_statement(
+  game_id: Int,
+  feature: Feature,
+  shown: Statement?,
+  statement: Statement?,
+) -> Bool {
+  change(game_id, it => it.draft.setup.replace_statement(feature, shown, statement)) else false
 }
 
 // Returns false if the answer is refused.
@@ -149,4 +156,4 @@ pub fn finish() -> Bool {
   change(@open_id, it => it.finish(today)) else false
 }
 
-pub fn withdraw(game_id: Int, version: Str) { _ = change(game_id, it => it.withdraw(version)) }
+pub fn withdraw(game_id: Int, shown: Release) { _ = change(game_id, it => it.withdraw(shown)) }

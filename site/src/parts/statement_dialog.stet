@@ -28,7 +28,7 @@ pub view StatementDialog(feature: Feature, on.close) {
       return
     }
 
-    studio.set_statement(feature, statement)
+    _ = studio.replace_statement(studio.open_id, feature, @saved, statement)
     on.close()
   }
 
@@ -39,7 +39,7 @@ pub view StatementDialog(feature: Feature, on.close) {
       accept: "Forget it",
       is_destructive: true,
     ) {
-      studio.set_statement(feature, none)
+      _ = studio.replace_statement(studio.open_id, feature, @saved, none)
       await on.close()
     }
   }

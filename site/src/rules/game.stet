@@ -69,31 +69,32 @@ pub fn Game.finish(edit self, date: time.Date) -> Bool {
   true
 }
 
-// Takes back the latest declaration, so that its version can be declared again. It's named, so that
-// asking twice can't take back two.
-pub fn Game.withdraw(edit self, version: Str) {
+// Takes back the latest declaration, so that its version can be declared again. It has to be the
+// one that was shown, since another tab may have withdrawn that, or declared its version anew.
+pub fn Game.withdraw(edit self, shown: Release) {
   spec before = old self
-  spec is_latest = before.releases.last() is some(latest) and latest.version == version
+  spec is_latest = before.releases.last() == shown
   claim if is_latest {
-    identical(@releases, before.releases[..before.releases.size - 1]) and @draft.version == version
+    identical(@releases, before.releases[..before.releases.size - 1])
+      and @draft.version == shown.version
   } else {
     identical(self, before)
   }
 
   claim keeps_the_work(before, self)
 
-  // No declaration is lost but the one that's named, and asking again finds nothing to take.
+  // No declaration is lost but the one that was shown, and asking again finds nothing to take.
   claim every at, release in before.releases {
-    release.version == version or (at < @releases.size and identical(@releases[at], release))
+    release == shown or (at < @releases.size and identical(@releases[at], release))
   }
 
   claim if is_latest {
-    every release in @releases { release.version != version }
+    every release in @releases { release.version != shown.version }
   }
 
-  if @releases.last()?.version != version { return }
+  if @releases.last()?.version != shown.version { return }
   @releases.pop()
-  @draft.version = version
+  @draft.version = shown.version
 }
 
 // The game has the same name, and its draft the same components and answers.

@@ -7,6 +7,12 @@ fn game_with_metrics() -> Game {
   game
 }
 
+fn release_of(version: Str) -> Release {
+  var game = game_with_metrics()
+  game.draft.version = version
+  Release.of(game.name, game.draft, today()) else panic("the draft is ready")
+}
+
 expect next_version("1.9") == "1.10"
 expect next_version("7") == "8"
 expect next_version("2027.01") == "2027.02"
@@ -41,16 +47,16 @@ test "an unknown component blocks a draft whose answers all agree" {
 test "a withdrawn version can be declared again" {
   var game = game_with_metrics()
   expect game.finish(today())
-  game.withdraw("1.0")
+  game.withdraw(copy game.releases[0])
   expect game == game_with_metrics()
 }
 
 test "only the latest release can be withdrawn" {
   var game = game_with_metrics()
-  game.withdraw("1.0")
+  game.withdraw(release_of("1.0"))
   expect game.finish(today()) and game.finish(today())
   before = copy game
-  game.withdraw(each("1.0", "1.2", ""))
+  game.withdraw(release_of(each("1.0", "1.2", "")))
   expect game == before
 }
 

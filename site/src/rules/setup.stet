@@ -168,6 +168,26 @@ pub fn Setup.set_statement(edit self, feature: Feature, statement: Statement?) {
   }
 }
 
+// A form stays open while other tabs save, so it says which record it has shown. Returns false if
+// that's no longer the one that's saved.
+pub fn Setup.replace_statement(
+  edit self,
+  feature: Feature,
+  shown: Statement?,
+  statement: Statement?,
+) -> Bool {
+  claim result == ((old @statements).get(feature) == shown)
+  claim if result { @statements.get(feature) == statement } else { identical(self, old self) }
+
+  // No record is lost but the one that was shown.
+  claim every other, before in old @statements {
+    (other == feature and shown == before) or @statements.get(other) == before
+  }
+
+  @set_statement(feature, statement)
+  true
+}
+
 // Every component but `changed` does just what it did before.
 pub spec fn leaves_others_alone(before: Setup, after: Setup, changed: Component) -> Bool {
   every feature: Feature, practice: Practice, audience: Audience {

@@ -4,20 +4,21 @@ import widgets/dialog
 import ../document { Subject }
 import ../frame { Frame, Heading }
 import ../parts/dossier { Dossier }
+import ../rules/release { Release }
 import ../studio
 
-action withdraw(version: Text) {
+action withdraw(shown: Release) {
   skip if running
 
   game_id = copy studio.open_id
   detail = "Its declaration is deleted, and the draft takes its version. The draft's components and answers stay as they are."
   if await dialog.confirm(
-    "Withdraw {version}?",
+    "Withdraw {shown.version}?",
     detail: detail,
     accept: "Withdraw it",
     is_destructive: true,
   ) {
-    studio.withdraw(game_id, version)
+    studio.withdraw(game_id, shown)
   }
 }
 
@@ -58,7 +59,7 @@ view Releases(edit version: Text = "") at "/releases" in Frame {
     if @position == @releases.size - 1 {
       <div class="row withdrawal">
         <span class="muted">"Finished by mistake?"</span>
-        <button class="small" on.click={withdraw(shown.version)}>"Withdraw {shown.version}"</button>
+        <button class="small" on.click={withdraw(shown)}>"Withdraw {shown.version}"</button>
       </div>
     }
   } else {
