@@ -5,6 +5,7 @@ import ../english
 import ../rules/catalog { Feature }
 import ../rules/practice { Kind, Purpose }
 import ../rules/statement_form { Line, Missing, Sharing, read_statement }
+import ../rules/setup { Statement }
 import ../studio
 
 fn explain(missing: Missing) -> Text {
@@ -16,11 +17,26 @@ fn explain(missing: Missing) -> Text {
   }
 }
 
+fn explain_conflict(newer: Statement?) -> Text {
+  change = newer.map(it => "changed this record to: {it.practices.map(english.usage).join("; ")}")
+  "Another tab has {change else "forgotten this record"}. Try again to go ahead anyway."
+}
+
 pub view StatementDialog(feature: Feature, on.close) {
   live saved = studio.build.statements.get(feature)
   var source = @saved?.source else ""
   var lines: List<Line> = @saved.map(it => it.practices.map(Line.of)) else [Line {}]
   var problem: Text? = none
+
+  // What the person has seen of the saved record, which another tab may change at any time.
+  var shown: Statement? = @saved
+
+  fn replace(game_id: Int, statement: Statement?) -> Bool {
+    if studio.replace_statement(game_id, feature, @shown, statement) { return true }
+    @shown = @saved
+    @problem = explain_conflict(@saved)
+    false
+  }
 
   fn save() {
     statement = read_statement(@source, @lines) catch missing {
@@ -28,20 +44,20 @@ pub view StatementDialog(feature: Feature, on.close) {
       return
     }
 
-    _ = studio.replace_statement(studio.open_id, feature, @saved, statement)
-    on.close()
+    if replace(studio.open_id, statement) { on.close() }
   }
 
   fn forget() {
-    if await dialog.confirm(
+    // Another game may be open by the time that this is answered.
+    game_id = copy studio.open_id
+    is_confirmed = await dialog.confirm(
       "Forget this record?",
       detail: "Its behavior will be unknown again.",
       accept: "Forget it",
       is_destructive: true,
-    ) {
-      _ = studio.replace_statement(studio.open_id, feature, @saved, none)
-      await on.close()
-    }
+    )
+
+    if is_confirmed and replace(game_id, none) { await on.close() }
   }
 
   <dialog.AlertDialog class="statement" aria-label="Record its behavior" on.close={on.close()}>

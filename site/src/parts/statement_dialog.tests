@@ -97,4 +97,18 @@ test "saving a record doesn't drop a line that another tab has added meanwhile" 
   tab.type("How you know", "A code review")
   tab.click("Save record")
   expect other.texts(css(".practices li")) == [email_line, phone_line]
+  expect tab.has_text(css("form [role=alert]"), "to: {email_line}; {phone_line}.")
+
+  tab.click("Save record")
+  expect other.texts(css(".practices li, .record p"))
+    == [email_line, "Recorded by the studio. Source: A code review"]
+}
+
+test "a record that another tab has added to isn't forgotten unseen" {
+  tab = editing_a_record()
+  tab.click("Forget this record")
+  other = add_phone_line_in_another_tab()
+  tab.click("Forget it")
+  expect other.texts(css(".practices li")) == [email_line, phone_line]
+  expect tab.has_text(css("form [role=alert]"), "Another tab has changed this record")
 }

@@ -92,7 +92,7 @@ pub fn Game.withdraw(edit self, shown: Release) {
     every release in @releases { release.version != shown.version }
   }
 
-  if @releases.last()?.version != shown.version { return }
+  if @releases.last() != shown { return }
   @releases.pop()
   @draft.version = shown.version
 }

@@ -184,6 +184,7 @@ pub fn Setup.replace_statement(
     (other == feature and shown == before) or @statements.get(other) == before
   }
 
+  if @statements.get(feature) != shown { return false }
   @set_statement(feature, statement)
   true
 }
