@@ -112,3 +112,12 @@ test "a record that another tab has added to isn't forgotten unseen" {
   expect other.texts(css(".practices li")) == [email_line, phone_line]
   expect tab.has_text(css("form [role=alert]"), "Another tab has changed this record")
 }
+
+test "Escape doesn't throw away a record that's being typed" {
+  tab = editing_a_record()
+  add_phone_line(tab)
+  tab.press("escape")
+  tab.click("Keep editing")
+  tab.click("Save record")
+  expect tab.texts(css(".practices li")) == [email_line, phone_line]
+}
