@@ -121,3 +121,29 @@ test "Escape doesn't throw away a record that's being typed" {
   tab.click("Save record")
   expect tab.texts(css(".practices li")) == [email_line, phone_line]
 }
+
+type Exit = escape | back | reload
+
+test "every way out of the form but its buttons asks first, just when something would be lost" {
+  set_time_limit(120s)
+  tab = open_tab("/")
+  tab.click("Record it or take it out")
+  tab.click("Record behavior of Session replays")
+  change = each("nothing", "source", "choice", "line")
+  match change {
+    "source" => tab.type("How you know", "Their email")
+    "choice" => tab.type("Sharing on line 1", "Shared abroad")
+    "line" => tab.click("Add a line")
+    else => {}
+  }
+
+  match each(Exit.all) {
+    :escape => tab.press("escape")
+    :back => tab.back()
+    :reload => tab.reload()
+  }
+
+  has_asked = tab.is_visible("Keep editing") or not tab.browser_messages().is_empty()
+  expect has_asked == (change != "nothing")
+  expect has_asked or not tab.is_visible("Save record")
+}
