@@ -1,5 +1,6 @@
 // Where the studio records what it has found out about a feature that the catalog doesn't know.
 import icons { Icon }
+import router
 import widgets/dialog
 import ../english
 import ../rules/catalog { Feature }
@@ -22,14 +23,37 @@ fn explain_conflict(newer: Statement?) -> Text {
   "Another tab has {change else "forgotten this record"}. Try again to go ahead anyway."
 }
 
+fn form_of(record: Statement?) -> (Text, List<Line>) {
+  record.map(it => (it.source, it.practices.map(Line.of))) else ("", [Line {}])
+}
+
 pub view StatementDialog(feature: Feature, on.close) {
   live saved = studio.build.statements.get(feature)
-  var source = @saved?.source else ""
-  var lines: List<Line> = @saved.map(it => it.practices.map(Line.of)) else [Line {}]
+  var source = form_of(@saved).0
+  var lines = form_of(@saved).1
   var problem: Text? = none
 
   // What the person has seen of the saved record, which another tab may change at any time.
   var shown: Statement? = @saved
+  live is_edited = (@source, @lines) != form_of(@shown)
+
+  task guard_edits {
+    run while @is_edited
+
+    await router.ask_before_leaving("Leave without saving this record?")
+  }
+
+  fn dismiss() {
+    may_close = not @is_edited
+      or await dialog.confirm(
+        "Discard what you've typed?",
+        accept: "Discard it",
+        decline: "Keep editing",
+        is_destructive: true,
+      )
+
+    if may_close { await on.close() }
+  }
 
   fn replace(game_id: Int, statement: Statement?) -> Bool {
     if studio.replace_statement(game_id, feature, @shown, statement) { return true }
@@ -60,7 +84,7 @@ pub view StatementDialog(feature: Feature, on.close) {
     if is_confirmed and replace(game_id, none) { await on.close() }
   }
 
-  <dialog.AlertDialog class="statement" aria-label="Record its behavior" on.close={on.close()}>
+  <dialog.AlertDialog class="statement" aria-label="Record its behavior" on.close={await dismiss()}>
     <form on.submit={save()} on.input={@problem = none}>
       <h2>"What does {english.feature_name(feature)} collect?"</h2>
       <p class="muted">

@@ -116,7 +116,7 @@ test "a record that another tab has added to isn't forgotten unseen" {
 test "Escape doesn't throw away a record that's being typed" {
   tab = editing_a_record()
   add_phone_line(tab)
-  tab.press("escape")
+  for _ in 0..each(1, 3) { tab.press("escape") }
   tab.click("Keep editing")
   tab.click("Save record")
   expect tab.texts(css(".practices li")) == [email_line, phone_line]
@@ -146,4 +146,14 @@ test "every way out of the form but its buttons asks first, just when something 
   has_asked = tab.is_visible("Keep editing") or not tab.browser_messages().is_empty()
   expect has_asked == (change != "nothing")
   expect has_asked or not tab.is_visible("Save record")
+}
+
+test "a record that's discarded isn't saved, and leaving no longer asks" {
+  tab = editing_a_record()
+  add_phone_line(tab)
+  tab.press("escape")
+  tab.click("Discard it")
+  expect tab.texts(css(".practices li")) == [email_line]
+  tab.click("Releases")
+  expect tab.address() == "/releases" and tab.browser_messages() == []
 }
