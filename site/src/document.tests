@@ -182,7 +182,14 @@ test "a release that an earlier edition saved has true lines, and keeps its date
 
 test "a company's name can't pass for Not shared, in either language" {
   set_time_limit(120s)
-  name = each("Not shared", "NOT SHARED", "Không chia sẻ", "KHÔNG CHIA SẺ")
+  name = each(
+    "Not shared",
+    "NOT SHARED",
+    "Không chia sẻ",
+    "KHÔNG CHIA SẺ",
+    "Not  shared",
+    "Not sh\u{200b}ared",
+  )
   tab = new_game_with(["Our own code"])
   tab.click("Options of Our own code")
   tab.click("Record behavior of The game itself")
@@ -193,8 +200,9 @@ test "a company's name can't pass for Not shared, in either language" {
   tab.type("Company on line 1", name)
   tab.click("Save record")
   tab.click("Declaration")
-  expect shown_lines(tab) == ["Player ID | Sign-in | A company named “{name}” | Everyone"]
+  drawn = name.replace("  ", " ")
+  expect shown_lines(tab) == ["Player ID | Sign-in | A company named “{drawn}” | Everyone"]
   tab.click("Tiếng Việt")
   expect shown_lines(tab)
-    == ["Mã người chơi | Đăng nhập | Công ty có tên “{name}” | Mọi người chơi"]
+    == ["Mã người chơi | Đăng nhập | Công ty có tên “{drawn}” | Mọi người chơi"]
 }

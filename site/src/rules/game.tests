@@ -68,3 +68,10 @@ test "a saved release whose answers were tampered with isn't loaded" {
   forged = saved.replace(`["collects_from_children",true]`, `["collects_from_children",false]`)
   expect json.try_decode<Game>(forged) is none
 }
+
+test "a version that's pasted with a no-break space is still the one that was declared" {
+  var game = game_with_metrics()
+  expect game.finish(today())
+  game.draft.version = "1.0\u{a0}"
+  expect game.version_problem() == VersionProblem.taken
+}

@@ -84,3 +84,8 @@ test "a statement that's opened and saved again is unchanged" (kind: Kind, is_ab
   practice = Practice { kind, purpose: :analytics, partner }
   expect read_statement("An email", [Line.of(practice), Line.of(practice)]).practices == [practice]
 }
+
+test "a company needs a name that can be seen" {
+  line = Line { kind: :email, purpose: :accounts, sharing: :at_home, company: "\u{200b}" }
+  expect read_statement("An email", [line]) fails :company(1)
+}
