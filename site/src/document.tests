@@ -1,5 +1,5 @@
 import test_tabs { BrowserTab, css, open_tab, wait }
-import ./helpers { add_game, open_backup, open_with_saved }
+import ./helpers { Disguise, add_game, open_backup, open_with_saved }
 
 with test_tabs
 
@@ -205,4 +205,13 @@ test "a company's name can't pass for Not shared, in either language" {
   tab.click("Tiếng Việt")
   expect shown_lines(tab)
     == ["Mã người chơi | Đăng nhập | Công ty có tên “{drawn}” | Mọi người chơi"]
+}
+
+test "a name that reads as Not shared is introduced as a company's, however it's typed" (
+  disguise: Disguise,
+) {
+  name = disguise.over(each("Not shared", "Không chia sẻ"))
+  company = Partner { name, is_abroad: false }
+  expect recipient(company, :en) == "A company named “{name}”"
+  expect recipient(company, :vi) == "Công ty có tên “{name}”"
 }

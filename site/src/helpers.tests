@@ -1,4 +1,5 @@
 import test_tabs { BrowserTab, css, open_blank_tab, open_tab }
+import unicode
 import ./rules/audience { Audience }
 
 // Opens the sample's declaration with nothing left to settle. Nearby offers are for adults only.
@@ -45,6 +46,38 @@ pub fn open_with_saved(text: Str, address: Str) -> BrowserTab {
 pub fn open_with_games(games: [Text], address: Str) -> BrowserTab {
   entries = List.filled_by(games.size, at => "[{at + 1},{games[at]}]").join(",")
   open_with_saved("\{\"next_id\":{games.size + 1},\"games\":[{entries}]}", address)
+}
+
+pub table Space | text: Str {
+  plain         | " "
+  doubled       | "  "
+  no_break      | "\u{a0}"
+  wide          | "\u{3000}"
+  tab           | "\t"
+}
+
+pub table Unseen | text: Str {
+  zero_width     | "\u{200b}"
+  soft_hyphen    | "\u{ad}"
+  joiner         | "\u{2060}"
+  left_to_right  | "\u{200e}"
+  order_mark     | "\u{feff}"
+}
+
+// What a keyboard or a paste can do to some words, without changing how they read.
+pub data Disguise {
+  space: Space,
+  is_padded: Bool,
+  has_loose_accents: Bool,
+  unseen: Map<u8, Unseen>,
+}
+
+pub fn Disguise.over(self, words: Str) -> Text {
+  padded = if @is_padded { " {words} " } else { "{words}" }
+  spelled = if @has_loose_accents { unicode.nfd(padded) } else { padded }
+  var pieces = spelled.chars.list().map(it => if it == ' ' { "{@space.text}" } else { "{it}" })
+  for at, mark in @unseen { pieces.insert(Int(at) % (pieces.size + 1), mark.text) }
+  pieces.join("")
 }
 
 pub fn every_set_of_audiences() -> List<List<Audience>> {

@@ -23,7 +23,7 @@ test "a new game needs a name, and can take another's components but not its ans
   tab = open_tab("/")
   tab.click("Games")
   tab.click("New game…")
-  tab.type("Name of the game", "  ")
+  tab.type("Name of the game", each("  ", "\u{200b}"))
   expect tab.is_disabled("Save")
   tab.type("Name of the game", "Kites")
   tab.click("Start with the components of Bánh Mì Dash")

@@ -1,3 +1,5 @@
+import ../helpers { Disguise }
+
 fn today() -> time.Date { time.Date.parse("2027-01-08") else panic("not a date") }
 
 fn game_with_metrics() -> Game {
@@ -74,4 +76,17 @@ test "a version that's pasted with a no-break space is still the one that was de
   expect game.finish(today())
   game.draft.version = "1.0\u{a0}"
   expect game.version_problem() == VersionProblem.taken
+}
+
+test "a version is blank, taken or new by how it reads" (first: Disguise, second: Disguise) {
+  var game = game_with_metrics()
+  game.draft.version = first.over("bản 1.2")
+  expect game.finish(today())
+
+  problems = ["", "bản 1.2", "bản 1.20", "bản 12", "bàn 1.2"].map(version => {
+    game.draft.version = second.over(version)
+    game.version_problem()
+  })
+
+  expect problems == [some(:blank), some(:taken), none, none, none]
 }

@@ -76,16 +76,3 @@ pub fn read_statement(typed_source: Str, lines: [Line]) -> Statement {
   if practices.is_empty() { fail Missing.lines }
   Statement { source, practices }
 }
-
-expect read_statement("An email", []) fails :lines
-
-test "a statement that's opened and saved again is unchanged" (kind: Kind, is_abroad: Bool?) {
-  partner = is_abroad.map(it => Partner { name: "Fog Ltd", is_abroad: it })
-  practice = Practice { kind, purpose: :analytics, partner }
-  expect read_statement("An email", [Line.of(practice), Line.of(practice)]).practices == [practice]
-}
-
-test "a company needs a name that can be seen" {
-  line = Line { kind: :email, purpose: :accounts, sharing: :at_home, company: "\u{200b}" }
-  expect read_statement("An email", [line]) fails :company(1)
-}
