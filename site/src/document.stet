@@ -5,6 +5,7 @@ import time
 import ./english
 import ./rules/flows { Disclosure, Flow, disclosures, kinds_in, kinds_not_in }
 import ./rules/practice { Kind, Partner, Practice }
+import ./rules/typed
 import ./vietnamese
 
 pub table Language | label: Str {
@@ -161,7 +162,9 @@ fn recipient(partner: Partner?, language: Language) -> Text {
 }
 
 // The search ignores case and accents. The proof rests on the exact match alone.
-fn reads_like(name: Str, words: Str) -> Bool { name == words or text_search.contains(name, words) }
+fn reads_like(name: Str, words: Str) -> Bool {
+  name == words or text_search.contains(typed.as_read(name), words)
+}
 
 fn not_shared(language: Language) -> Text { language.pick("Not shared", "Không chia sẻ") }
 

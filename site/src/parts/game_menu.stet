@@ -5,6 +5,7 @@ import unicode
 import widgets/dialog
 import widgets/menus
 import ../rules/game { Game }
+import ../rules/typed
 import ../sample { sample_game }
 import ../studio
 import ./backup { RestoreDialog, save_backup }
@@ -117,7 +118,7 @@ view NameDialog(title: Str, first_name: Text, children: view(), on.save: Text, o
       children()
       <footer>
         <button type="button" on.click={on.close()}>"Cancel"</button>
-        <button class="primary" disabled={@trimmed.is_empty()}>"Save"</button>
+        <button class="primary" disabled={typed.is_blank(@trimmed)}>"Save"</button>
       </footer>
     </form>
   </dialog.Dialog>

@@ -6,6 +6,7 @@ import ./draft { Draft }
 import ./flows { components_in, derive }
 import ./questions { Question }
 import ./release { Release, is_all_known, is_ready, is_truthful }
+import ./typed
 
 pub type Game { pub name: Text, pub draft: Draft, pub readonly releases: List<Release> }
   // No version is declared twice.
@@ -33,13 +34,19 @@ pub type VersionProblem = blank | taken
 
 pub fn Game.version_problem(self) -> VersionProblem? {
   spec wanted = @draft.version.trim()
-  claim (result == VersionProblem.blank) == wanted.is_empty()
+  claim (result == VersionProblem.blank) == typed.is_blank(wanted)
   claim (result is none)
-    == (not wanted.is_empty() and every release in @releases { release.version != wanted })
+    == (not typed.is_blank(wanted)
+      and every release in @releases { typed.as_read(release.version) != typed.as_read(wanted) })
 
-  version = @draft.version.trim()
-  if version.is_empty() { return :blank }
-  if @releases.any(release => release.version == version) { return :taken }
+  // However text is read, no release gets an empty version, or another's.
+  claim if result is none {
+    not wanted.is_empty() and every release in @releases { release.version != wanted }
+  }
+
+  if typed.is_blank(@draft.version.trim()) { return :blank }
+  version = typed.as_read(@draft.version.trim())
+  if @releases.any(release => typed.as_read(release.version) == version) { return :taken }
   none
 }
 

@@ -2,6 +2,7 @@
 import unicode
 import ./practice { Kind, Partner, Practice, Purpose }
 import ./setup { Statement }
+import ./typed
 
 pub table Sharing | label: Str {
   kept            | "Not shared"
@@ -46,7 +47,7 @@ fn Line.practice(self, line_number: Int) -> Practice {
   if sharing == :kept { return Practice { kind, purpose, partner: none } }
 
   name = unicode.trim(@company)
-  if name.is_empty() { fail Missing.company(line_number) }
+  if typed.is_blank(name) { fail Missing.company(line_number) }
   Practice { kind, purpose, partner: Partner { name, is_abroad: sharing == :abroad } }
 }
 
@@ -65,7 +66,7 @@ pub fn read_statement(typed_source: Str, lines: [Line]) -> Statement {
   }
 
   source = unicode.trim(typed_source)
-  if source.is_empty() { fail Missing.source }
+  if typed.is_blank(source) { fail Missing.source }
 
   var practices = List<Practice>()
   for index, line in lines {

@@ -1,0 +1,16 @@
+// Judges typed text by how it reads, since pasted text and Vietnamese keyboards vary in its bytes.
+import unicode
+
+// The words with single spaces, one spelling of each accent, and no characters that can't be seen.
+// It's for comparing, and what was typed is still what's saved.
+pub fn as_read(text: Str) -> Text {
+  var seen = ""
+  for character in text.chars {
+    if not unicode.is_default_ignorable(character) { seen.push_char(character) }
+  }
+
+  unicode.words(unicode.nfc(seen)).join(" ")
+}
+
+// The proofs rest on the first test alone.
+pub fn is_blank(text: Str) -> Bool { text.is_empty() or as_read(text).is_empty() }
