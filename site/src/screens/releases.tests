@@ -1,4 +1,5 @@
 import test_tabs { css, open_tab }
+import ../helpers { open_backup }
 
 with test_tabs
 
@@ -30,4 +31,24 @@ test "a release's changes are its own and not the draft's, and all of them are c
   copied = tab.copied() else ""
   lines = copied.replace("\n    ", " ").replace("\n  ", "\n").replace("\n\n", "\n")
   expect lines == tab.texts(css(".report .eyebrow, .group h2, .group li")).join("\n") + "\n"
+}
+
+test "a release that denies what the catalog records isn't shown as if nothing were wrong" {
+  set_time_limit(120s)
+  tab = open_tab("/releases")
+  expect tab.count(css("main [role=alert]")) == 0
+  for step in ["Games", "Save a backup"] { tab.click(step) }
+
+  // Đom Đóm Crashes is still on in 1.4, but its flows and the answers no longer have crash data.
+  edited = tab.downloads()[0]
+    .text()
+    .replace(`"kind":"crashes"`, `"kind":"device_id"`)
+    .replace(`[{"collects":"crashes"},true]`, `[{"collects":"crashes"},false]`)
+  open_backup(tab, edited)
+  expect tab.texts(css(".section p"))[0].ends_with("Crash data")
+  expect tab.texts(css("main [role=alert] li"))
+    == ["Đom Đóm Crashes: Crash data for analytics, not shared, for everyone"]
+
+  tab.click(css(".versions button:last-child"))
+  expect tab.count(css("main [role=alert]")) == 0
 }
