@@ -4,7 +4,7 @@ import time
 import ./audience { Audience }
 import ./catalog { Component, Feature }
 import ./draft { Draft, happens, true_answer_is_true }
-import ./flows { Flow, derive, disclosures, no_player_is_misled, tells_of, traces }
+import ./flows { Flow, derive, disclosures, no_player_is_misled, requires, tells_of, traces }
 import ./practice { Practice }
 import ./questions { Question, all_questions }
 import ./setup { Setup }
@@ -142,6 +142,23 @@ proof fn known_feature_has_a_flow(setup: Setup, feature: Feature) {
     prove setup.runs(feature, audience)
     prove traces(derive(setup), feature, setup.practices(feature)[0], audience)
   }
+}
+
+// What today's catalog records of this release's setup, and its declaration leaves out.
+pub fn Release.omissions(self) -> List<Flow> {
+  claim every feature: Feature, practice: Practice, audience: Audience {
+    traces(result, feature, practice, audience)
+      == (@setup.does(feature, practice, audience) and not requires(@flows, practice, audience))
+  }
+
+  // Wherever it came from, a release with no omissions tells every player all that's done.
+  claim every feature: Feature, practice: Practice, audience: Audience {
+    if result.is_empty() and @setup.does(feature, practice, audience) {
+      tells_of(disclosures(@flows), practice, audience)
+    }
+  }
+
+  []
 }
 
 // In the questionnaire's order.
