@@ -3,6 +3,7 @@ import json { Json }
 import time
 import ./audience { Audience }
 import ./catalog { Component, Feature }
+import ./changes { beyond }
 import ./draft { Draft, happens, true_answer_is_true }
 import ./flows { Flow, derive, disclosures, no_player_is_misled, requires, tells_of, traces }
 import ./practice { Practice }
@@ -158,7 +159,7 @@ pub fn Release.omissions(self) -> List<Flow> {
     }
   }
 
-  []
+  beyond(derive(@setup), @flows)
 }
 
 // In the questionnaire's order.

@@ -21,6 +21,9 @@
 
 .versions small { color: inherit }
 
+.omissions { display: block }
+.omissions :is(p, ul) { max-width: none; margin-block: 0.3rem }
+
 @media print {
-  .versions, .withdrawal { display: none }
+  .versions, .omissions, .withdrawal { display: none }
 }

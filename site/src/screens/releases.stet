@@ -2,8 +2,10 @@
 import locale
 import widgets/dialog
 import ../document { Subject }
+import ../english
 import ../frame { Frame, Heading }
 import ../parts/dossier { Dossier }
+import ../rules/flows { Flow }
 import ../rules/release { Release }
 import ../studio
 
@@ -44,6 +46,7 @@ view Releases(edit version: Text = "") at "/releases" in Frame {
         </button>
       }
     </div>
+    <Omissions flows={shown.omissions()}/>
     subject = Subject {
       game: shown.game_name,
       version: shown.version,
@@ -68,4 +71,23 @@ view Releases(edit version: Text = "") at "/releases" in Frame {
       <a class="button" href="/declaration">"See the draft"</a>
     </div>
   }
+}
+
+view Omissions(flows: List<Flow>) {
+  if flows.is_empty() { return }
+
+  <div class="alert warning omissions" role="alert">
+    <p>
+      <strong>"Check this declaration before you publish it. "</strong>
+      "The catalog has changed since it was finished, or its file was edited. It leaves out:"
+    </p>
+    <ul>
+      for index, flow in flows key index {
+        <li>
+          "{english.feature_name(flow.feature)}: {english.usage(flow.practice)}, "
+          {english.for_players(flow.audiences)}
+        </li>
+      }
+    </ul>
+  </div>
 }
