@@ -5,7 +5,7 @@ with test_tabs
 
 fn backup_of(tab: BrowserTab) -> Text {
   tab.click("Games")
-  tab.click("Save a backup")
+  tab.click("Save a backup of this game")
   tab.downloads()[0].text()
 }
 

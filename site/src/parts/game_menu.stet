@@ -48,7 +48,7 @@ pub view GameMenu() {
       <menus.MenuItem on.click={@is_restoring = true}>"Open a backup…"</menus.MenuItem>
       if not studio.games.is_empty() {
         <hr/>
-        <menus.MenuItem on.click={save_backup()}>"Save a backup"</menus.MenuItem>
+        <menus.MenuItem on.click={save_backup()}>"Save a backup of this game"</menus.MenuItem>
         <menus.MenuItem on.click={@renamed_id = studio.open_id}>"Rename this game…"</menus.MenuItem>
         <menus.MenuItem on.click={ask_to_delete(studio.open_id, studio.current.name)}>
           "Delete this game…"

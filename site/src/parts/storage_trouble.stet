@@ -19,7 +19,7 @@ action ask_to_delete(text: Text) {
 pub view StorageTrouble() {
   if studio.has_save_failed {
     <p class="alert danger" role="alert">
-      "This browser couldn't save your latest changes. Save a backup from the games menu before you leave."
+      "This browser couldn't save your latest changes. Before you leave, use the games menu to save a backup of each game that you've changed."
     </p>
   } else if studio.is_unreadable {
     <p class="alert danger" role="alert">

@@ -37,7 +37,7 @@ test "a release that denies what the catalog records isn't shown as if nothing w
   set_time_limit(120s)
   tab = open_tab("/releases")
   expect tab.count(css("main [role=alert]")) == 0
-  for step in ["Games", "Save a backup"] { tab.click(step) }
+  for step in ["Games", "Save a backup of this game"] { tab.click(step) }
 
   // Đom Đóm Crashes is still on in 1.4, but its flows and the answers no longer have crash data.
   edited = tab.downloads()[0]
