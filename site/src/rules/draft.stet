@@ -23,6 +23,10 @@ pub spec fn happens(question: Question, setup: Setup) -> Bool {
 
 pub proof fn true_answer_is_true(question: Question, setup: Setup) {
   claim question.true_answer(derive(setup)) == happens(question, setup)
+
+  prove every flow in derive(setup) {
+    every audience in flow.audiences { setup.does(flow.feature, flow.practice, audience) }
+  }
 }
 
 // Returns false if the answer is refused.
