@@ -178,6 +178,11 @@ pub fn Setup.replace_statement(
 ) -> Bool {
   claim result == ((old @statements).get(feature) == shown)
   claim if result { @statements.get(feature) == statement } else { identical(self, old self) }
+  claim identical(self, Setup { ..old self, statements: @statements })
+  claim leaves_others_alone(old self, self, feature.component)
+  claim every other: Feature {
+    other == feature or @statements.get(other) == (old @statements).get(other)
+  }
 
   // No record is lost but the one that was shown.
   claim every other, before in old @statements {
