@@ -23,6 +23,24 @@ pub fn add_game(tab: BrowserTab, name: Str) {
   tab.click("Save")
 }
 
+// The tab has to be on the Components screen.
+pub fn add_component(tab: BrowserTab, label: Str) {
+  for step in ["Add components", "Add {label}", "Done"] { tab.click(step) }
+}
+
+pub fn start_record(tab: BrowserTab, component: Str, feature: Str) {
+  add_component(tab, component)
+  tab.click("Options of {component}")
+  tab.click("Record behavior of {feature}")
+  tab.type("How you know", "Code review")
+}
+
+pub fn fill_first_line(tab: BrowserTab, kind: Str, purpose: Str, sharing: Str) {
+  tab.type("Data on line 1", kind)
+  tab.type("Purpose on line 1", purpose)
+  tab.type("Sharing on line 1", sharing)
+}
+
 pub fn open_backup(tab: BrowserTab, text: Str) {
   tab.click("Games")
   tab.click("Open a backup…")

@@ -1,5 +1,5 @@
-import test_tabs { css, open_tab }
-import ../helpers { add_game }
+import test_tabs { BrowserTab, css, open_tab }
+import ../helpers { add_component, add_game, fill_first_line, start_record }
 
 with test_tabs
 
@@ -30,6 +30,64 @@ test "a new game needs a name, and can take another's components but not its ans
   tab.click("Save")
   expect tab.count(css(".component")) == 7
   expect tab.texts(css("nav .count")) == ["1 to settle", "30 to settle"]
+}
+
+const own_record = "Gameplay activity for game features, not shared"
+const replay_record = "Gameplay activity for analytics, not shared"
+
+fn pho_run_with_two_records() -> BrowserTab {
+  tab = open_tab("/")
+  add_game(tab, "Phở Run")
+  start_record(tab, "Our own code", "The game itself")
+  fill_first_line(tab, "Gameplay activity", "Game features", "Not shared")
+  tab.click("Save record")
+  start_record(tab, "Sương Mù Replay", "Session replays")
+  fill_first_line(tab, "Gameplay activity", "Analytics", "Not shared")
+  tab.click("Save record")
+  tab
+}
+
+fn add_che_match_like_pho_run(tab: BrowserTab) {
+  for step in ["Games", "New game…", "Start with the components of Phở Run"] { tab.click(step) }
+  tab.type("Name of the game", "Chè Match")
+  tab.click("Save")
+}
+
+fn record_of(tab: BrowserTab, component: Str) -> List<Text> {
+  tab.visit("/components?open={component}")
+  tab.texts(css(".practices li"))
+}
+
+test "a new game takes another's records, but not that of its own code" {
+  set_time_limit(120s)
+  tab = pho_run_with_two_records()
+  add_che_match_like_pho_run(tab)
+  expect tab.texts(css(".component strong")) == ["Sương Mù Replay", "Our own code"]
+  expect tab.texts(css(".gap")) == ["Not known yet: Our own code"]
+  expect record_of(tab, "suong_mu") == [replay_record]
+  for step in ["Questionnaire", "Fill the blanks from the components", "Declaration"] {
+    tab.click(step)
+  }
+
+  expect tab.texts(css(".readiness span")) == ["1 unknown component to settle."]
+  expect tab.is_disabled("Finish declaration")
+
+  for step in ["Games", "Phở Run"] { tab.click(step) }
+  expect record_of(tab, "own_code") + record_of(tab, "suong_mu") == [own_record, replay_record]
+}
+
+test "a new game doesn't get the record of own code that was removed, either" {
+  set_time_limit(120s)
+  tab = pho_run_with_two_records()
+  tab.click("Remove Our own code")
+  add_che_match_like_pho_run(tab)
+  expect tab.texts(css(".component strong")) == ["Sương Mù Replay"]
+  add_component(tab, "Our own code")
+  expect tab.texts(css(".gap")) == ["Not known yet: Our own code"]
+
+  for step in ["Games", "Phở Run"] { tab.click(step) }
+  add_component(tab, "Our own code")
+  expect record_of(tab, "own_code") == [own_record]
 }
 
 test "Undo mends the game that it came from, and not the one that's open" {
