@@ -86,9 +86,7 @@ view NewGameDialog(on.close) {
   var copies_setup = false
 
   fn add(name: Str) {
-    var added = Game(name)
-    if @copies_setup { added.draft.setup = studio.build }
-    studio.add_game(added)
+    studio.add_game(if @copies_setup { Game(name, like: studio.build) } else { Game(name) })
     router.push("/components")
   }
 

@@ -1,11 +1,12 @@
 // A game: the releases that have been declared, oldest first, and the draft of the next.
 import json { Json }
 import time
-import ./catalog { Component }
+import ./catalog { Component, Feature }
 import ./draft { Draft }
 import ./flows { components_in, derive }
 import ./questions { Question }
 import ./release { Release, is_all_known, is_ready, is_truthful }
+import ./setup { Setup }
 import ./typed
 
 pub type Game { pub name: Text, pub draft: Draft, pub readonly releases: List<Release> }
@@ -18,7 +19,26 @@ pub type Game { pub name: Text, pub draft: Draft, pub readonly releases: List<Re
 // A game is also read by itself, from storage and from a backup, so upgrades have to apply there.
 pub Game is Json { is_saved = true }
 
-pub fn Game.new(name: Str) -> Game { Game { name, draft: Draft("1.0"), releases: [] } }
+// It starts with the components of `like`, which may be another game's.
+pub fn Game.new(name: Str, like: Setup = Setup {}) -> Game {
+  // Nobody has looked at a new game's own code, whether or not that's listed yet.
+  claim every feature: Feature {
+    if feature.component == :own_code { not result.draft.setup.is_known(feature) }
+  }
+
+  // Every other record is copied, and so are all the components and their settings.
+  claim identical(result.draft.setup, Setup { ..like, statements: result.draft.setup.statements })
+  claim every feature: Feature {
+    feature.component == :own_code
+      or result.draft.setup.statements.get(feature) == like.statements.get(feature)
+  }
+
+  claim result.name == name and result.draft.answers.is_empty() and result.releases.is_empty()
+
+  var draft = Draft("1.0")
+  draft.setup = like
+  Game { name, draft, releases: [] }
+}
 
 // Where a Yes that has lost its support came from: the previous release's components, and any that
 // have been turned off or removed.
