@@ -41,6 +41,13 @@ pub fn fill_first_line(tab: BrowserTab, kind: Str, purpose: Str, sharing: Str) {
   tab.type("Sharing on line 1", sharing)
 }
 
+// Leaves the tab on the Declaration screen.
+pub fn fill_the_blanks(tab: BrowserTab) {
+  tab.visit("/questionnaire")
+  tab.click("Fill the blanks from the components")
+  tab.click("Next: the declaration")
+}
+
 pub fn open_backup(tab: BrowserTab, text: Str) {
   tab.click("Games")
   tab.click("Open a backup…")

@@ -1,5 +1,5 @@
 import test_tabs { BrowserTab, css, open_tab }
-import ../helpers { add_component, add_game, fill_first_line, start_record }
+import ../helpers { add_component, add_game, fill_first_line, fill_the_blanks, start_record }
 
 with test_tabs
 
@@ -65,10 +65,7 @@ test "a new game takes another's records, but not that of its own code" {
   expect tab.texts(css(".component strong")) == ["Sương Mù Replay", "Our own code"]
   expect tab.texts(css(".gap")) == ["Not known yet: Our own code"]
   expect record_of(tab, "suong_mu") == [replay_record]
-  for step in ["Questionnaire", "Fill the blanks from the components", "Declaration"] {
-    tab.click(step)
-  }
-
+  fill_the_blanks(tab)
   expect tab.texts(css(".readiness span")) == ["1 unknown component to settle."]
   expect tab.is_disabled("Finish declaration")
 

@@ -37,6 +37,7 @@ pub fn Game.new(name: Str, like: Setup = Setup {}) -> Game {
 
   var draft = Draft("1.0")
   draft.setup = like
+  _ = draft.setup.statements.swap_remove(:own_code)
   Game { name, draft, releases: [] }
 }
 
