@@ -1,6 +1,6 @@
 import json
 import test_tabs { BrowserTab, css, open_tab }
-import ../helpers { open_with_games }
+import ../helpers { add_game, fill_first_line, open_with_games, start_record }
 import ../rules/game { Game }
 import ../rules/practice { Practice }
 import ../rules/setup { Statement }
@@ -46,6 +46,43 @@ test "removing a line keeps the others, and Cancel records nothing" {
   expect tab.value("Data on line 1") == "crashes"
   tab.click("Cancel")
   expect tab.is_visible("Unknown behavior")
+}
+
+fn sharing_gameplay_with(company: Str, sharing: Str) -> BrowserTab {
+  tab = open_tab("/")
+  add_game(tab, "Kites")
+  start_record(tab, "Our own code", "The game itself")
+  fill_first_line(tab, "Gameplay activity", "Game features", sharing)
+  tab.type("Company on line 1", company)
+  tab.click("Save record")
+  tab
+}
+
+test "a company that the catalog has abroad can only be recorded as abroad" {
+  tab = sharing_gameplay_with("carp  networks", "Shared in Vietnam")
+  expect tab.texts(css("form [role=alert]"))
+    == ["Line 1's company is abroad: the catalog has Carp Networks outside Vietnam."]
+  fields = ["Data", "Purpose", "Sharing", "Company"].map(it => tab.value("{it} on line 1"))
+  expect fields == ["gameplay", "features", "at_home", "carp  networks"]
+  expect tab.value("How you know") == "Code review" and tab.count(css(".gap")) == 1
+
+  tab.type("Sharing on line 1", "Shared abroad")
+  tab.click("Save record")
+  tab.click("Next: the questionnaire")
+  tab.click("Is data from players in Vietnam shared with a company abroad? No")
+  expect tab.has_text(css(".objection"), "“No” is refused")
+}
+
+test "a company that the catalog has in Vietnam can't be recorded as abroad" {
+  tab = sharing_gameplay_with("Bo Cau SMS", "Shared abroad")
+  expect tab.texts(css("form [role=alert]"))
+    == ["Line 1's company isn't abroad: the catalog has Bồ Câu SMS in Vietnam."]
+}
+
+test "a company that isn't in the catalog is taken as typed" {
+  (sharing, remark) = each(("Shared in Vietnam", ""), ("Shared abroad", " (outside Vietnam)"))
+  expect sharing_gameplay_with("Đèn Lồng", sharing).texts(css(".practices li"))
+    == ["Gameplay activity for game features, shared with Đèn Lồng{remark}"]
 }
 
 const own_code_address = "/components?open=own_code"

@@ -1,4 +1,5 @@
 import test_tabs { css, open_tab }
+import ../helpers { open_backup }
 
 with test_tabs
 
@@ -34,4 +35,49 @@ test "a double click doesn't also answer the question that moves up" {
   tab = open_tab("/")
   tab.double_click("Answer Yes: Is email address collected?")
   expect tab.count(css(".blocker")) == 5
+}
+
+// An earlier edition of the page wrote this file, so don't make it again. Its own code is recorded
+// as sharing with Carp Networks in Vietnam, in release 1.0 and in draft 1.1.
+const carp_in_vietnam: Str = embed "../golden/carp_in_vietnam.json"
+
+test "a saved record with a company in the wrong country blocks the draft until it's corrected" {
+  set_time_limit(120s)
+  tab = open_tab("/declaration")
+  open_backup(tab, carp_in_vietnam)
+  expect tab.is_disabled("Finish declaration")
+  expect tab.texts(css(".readiness span, nav .count"))
+    == ["1 to settle", "1 record with a company in the wrong country to settle."]
+
+  tab.click("See what to settle")
+  expect tab.texts(css(".blocker h3, .blocker p")) == [
+    "Our own code",
+    "Its record puts “Carp Networks” in Vietnam, but the catalog has Carp Networks outside Vietnam.",
+  ]
+
+  for step in ["Correct the record", "Edit record of The game itself"] { tab.click(step) }
+  tab.type("Sharing on line 1", "Shared abroad")
+  for step in ["Save record", "Overview"] { tab.click(step) }
+  question = "Is data from players in Vietnam shared with a company abroad?"
+  expect tab.texts(css(".blocker .eyebrow, .blocker h3"))
+    == ["Contradicted · you answered No", question]
+
+  for step in ["Answer Yes: {question}", "Review and finish", "Finish declaration"] {
+    tab.click(step)
+  }
+
+  expect tab.texts(css(".versions strong")) == ["1.1", "1.0"]
+  expect tab.texts(css("tbody td"))[2] == "Carp Networks (outside Vietnam)"
+}
+
+test "a release that put a company in the wrong country still reads as it was declared" {
+  tab = open_tab("/releases")
+  open_backup(tab, carp_in_vietnam)
+  expect tab.texts(css(".edition")) == ["Version 1.0 · Declared on 2027-03-01"]
+  expect tab.texts(css("tbody td"))
+    == ["Gameplay activity", "Game features", "Carp Networks", "Everyone"]
+  tab.click("Store answers")
+  expect tab.texts(css(".answers li")).last()
+    == "Is data from players in Vietnam shared with a company abroad? No"
+  expect tab.count(css("main [role=alert]")) == 0
 }
