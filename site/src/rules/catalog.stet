@@ -1,6 +1,7 @@
 // The catalog of components. Every product and company in it is made up.
 import json { Json }
 import ./practice { Kind, Partner, Practice, Purpose }
+import ./typed
 
 pub table Category | label: Str {
   advertising      | "Advertising"
@@ -108,6 +109,17 @@ pub fn Feature.record(self) -> List<Practice>? {
     :khach => [kept(:player_id, :accounts), kept(:device_id, :accounts)]
     :khach_cloud_saves => [kept(:gameplay, :features)]
     :cho_noi_open_bidding | :sao_la | :suong_mu | :own_code => none
+  }
+}
+
+// It shares with a company that some record in the catalog has in the other country.
+pub spec fn is_misplaced(practice: Practice) -> Bool {
+  practice.partner is some(named) and any feature: Feature {
+    feature.record() is some(practices) and any recorded in practices {
+      recorded.partner is some(known)
+        and typed.name_key(known.name) == typed.name_key(named.name)
+        and known.is_abroad != named.is_abroad
+    }
   }
 }
 

@@ -2,7 +2,7 @@
 import json { Json }
 import time
 import ./audience { Audience }
-import ./catalog { Component, Feature }
+import ./catalog { Component, Feature, is_misplaced }
 import ./changes { beyond }
 import ./draft { Draft, happens, true_answer_is_true }
 import ./flows { Flow, derive, disclosures, no_player_is_misled, requires, tells_of, traces }
@@ -109,6 +109,11 @@ pub fn Release.of(game_name: Str, draft: Draft, date: time.Date) -> Release? {
     if result is some(release) and draft.setup.does(feature, practice, audience) {
       tells_of(disclosures(release.flows), practice, audience)
     }
+  }
+
+  // No new release puts a catalog company in the wrong country. One that was saved earlier may.
+  claim if result is some(release) {
+    every flow in release.flows { not is_misplaced(flow.practice) }
   }
 
   if not is_ready(draft) { return none }

@@ -1,5 +1,6 @@
 // Turns a form that may be half filled into a statement, or says what it lacks.
 import unicode
+import ./catalog { is_misplaced }
 import ./practice { Kind, Partner, Practice, Purpose }
 import ./setup { Statement }
 import ./typed
@@ -63,6 +64,10 @@ pub fn read_statement(typed_source: Str, lines: [Line]) -> Statement {
     every practice in result.practices {
       any line in lines { line.says(practice) }
     }
+  }
+
+  claim if succeeds {
+    every practice in result.practices { not is_misplaced(practice) }
   }
 
   source = unicode.trim(typed_source)

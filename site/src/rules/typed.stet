@@ -1,4 +1,5 @@
 // Judges typed text by how it reads, since pasted text and Vietnamese keyboards vary in its bytes.
+import text_search
 import unicode
 
 // The words with single spaces, one spelling of each accent, and no characters that can't be seen.
@@ -11,6 +12,9 @@ pub fn as_read(text: Str) -> Text {
 
   unicode.words(unicode.nfc(seen)).join(" ")
 }
+
+// Two names have the same key if they read the same, apart from case and accents.
+pub fn name_key(name: Str) -> Text { as_read(text_search.fold(name)) }
 
 // The proofs rest on the first test alone.
 pub fn is_blank(text: Str) -> Bool { text.is_empty() or as_read(text).is_empty() }
