@@ -64,6 +64,10 @@ pub fn company(partner: Partner) -> Text {
   "{partner.name}{if partner.is_abroad { " (outside Vietnam)" } else { "" }}"
 }
 
+pub fn country(partner: Partner) -> Str {
+  if partner.is_abroad { "outside Vietnam" } else { "in Vietnam" }
+}
+
 pub fn usage(practice: Practice) -> Text {
   sharing = practice.partner.map(it => "shared with {company(it)}") else "not shared"
   "{practice.kind.label} for {mid_sentence(practice.purpose.label)}, {sharing}"

@@ -4,7 +4,7 @@ import locale
 import storage
 import ./rules/audience { Audience }
 import ./rules/catalog { Component, Feature }
-import ./rules/flows { derive }
+import ./rules/flows { derive, misplaced_in }
 import ./rules/game { Game }
 import ./rules/questions { Question }
 import ./rules/release { Release }
@@ -71,6 +71,11 @@ pub live current = @games.get(@open_id) else Game("")
 pub live build = @current.draft.setup
 pub live data_flows = derive(@build)
 pub live unknowns = @build.unknowns()
+pub live misplaced = misplaced_in(@data_flows)
+
+pub live misplaced_records =
+  Feature.all.filter(feature => @misplaced.any(it => it.feature == feature))
+
 pub live findings = @current.draft.findings()
 pub live unanswered = @findings.count(it => it.verdict == :unanswered)
 

@@ -1,6 +1,7 @@
 // What stands between the draft and its declaration.
 import icons { Icon }
 import ../english
+import ../rules/catalog { Feature, correction }
 import ../rules/draft { Finding }
 import ../studio
 import ./trace { NoSource, Trace }
@@ -13,6 +14,7 @@ pub live summary: List<Text> = [
     studio.build.listed().count(component => studio.unknowns.any(it => it.component == component)),
     "unknown component",
   ),
+  (studio.misplaced_records.size, "wrong-country record"),
 ]
   .filter(it => it.0 > 0)
   .map(((count, noun)) => count.with_noun(noun, "{noun}s"))
@@ -46,6 +48,7 @@ pub view BlockerList() {
         </a>
       </li>
     }
+    for feature in studio.misplaced_records { <WrongCountry feature={feature}/> }
     for index, finding in studio.findings key index {
       if finding.verdict is :contradicted | :unsupported { <WrongAnswer finding={finding}/> }
     }
@@ -57,6 +60,26 @@ pub view BlockerList() {
       </li>
     }
   </ul>
+}
+
+view WrongCountry(feature: Feature) {
+  // Several lines can name one company.
+  live mistakes = Set.of(studio.misplaced.filter(it => it.feature == feature).filter_map(flow => {
+    (named, known) = (try flow.practice.partner, try correction(flow.practice))
+    some(
+      "Its record puts “{named.name}” {english.country(named)}, "
+        + "but the catalog has {known.name} {english.country(known)}."
+    )
+  }))
+
+  <li class="card blocker">
+    <span class="eyebrow">"Company in the wrong country"</span>
+    <h3>{english.feature_name(feature)}</h3>
+    for mistake in @mistakes { <p>{mistake}</p> }
+    <a class="button small" href="/components?open={feature.component.name}">
+      "Correct the record"
+    </a>
+  </li>
 }
 
 view WrongAnswer(finding: Finding) {

@@ -5,16 +5,20 @@ import widgets/dialog
 import ../english
 import ../rules/catalog { Feature }
 import ../rules/practice { Kind, Purpose }
-import ../rules/statement_form { Line, Missing, Sharing, read_statement }
+import ../rules/statement_form { Line, Refusal, Sharing, read_statement }
 import ../rules/setup { Statement }
 import ../studio
 
-fn explain(missing: Missing) -> Text {
-  match missing {
+fn explain(refusal: Refusal) -> Text {
+  match refusal {
     :source => "Say how you know this."
     :lines => "List at least one thing that it collects."
     :choice(number) => "Line {number} needs its data, its purpose and whether it's shared."
     :company(number) => "Line {number} needs the name of the company that it's shared with."
+    :country(number, known) => {
+      verb = if known.is_abroad { "is" } else { "isn't" }
+      "Line {number}'s company {verb} abroad: the catalog has {known.name} {english.country(known)}."
+    }
   }
 }
 
@@ -63,8 +67,8 @@ pub view StatementDialog(feature: Feature, on.close) {
   }
 
   fn save() {
-    statement = read_statement(@source, @lines) catch missing {
-      @problem = explain(missing)
+    statement = read_statement(@source, @lines) catch refusal {
+      @problem = explain(refusal)
       return
     }
 

@@ -123,10 +123,28 @@ pub spec fn is_misplaced(practice: Practice) -> Bool {
   }
 }
 
+// The catalog's company of that name, if the practice has it in the wrong country.
+pub fn correction(practice: Practice) -> Partner? {
+  claim (result is not none) == is_misplaced(practice)
+
+  named = try practice.partner
+  key = typed.name_key(named.name)
+  companies().first_where(it => it.is_abroad != named.is_abroad and typed.name_key(it.name) == key)
+}
+
+fn companies() -> List<Partner> {
+  Feature.all.flat_map(feature => feature.record() else []).filter_map(it => it.partner)
+}
+
 test "a component's core is listed before its options" (component: Component) {
   expect component.features().first() == component.core
 }
 
 test "no record is empty, so a gap in the catalog can't pass for harmless" (feature: Feature) {
   if feature.record() is some(practices) { expect not practices.is_empty() }
+}
+
+// A record that did would block every draft that has its feature on.
+test "the catalog doesn't have one company in both countries" (feature: Feature) {
+  for practice in feature.record() else [] { expect correction(practice) is none }
 }

@@ -1,7 +1,7 @@
 // Derives what's collected, why, from whom and with whom it's shared.
 import json { Json }
 import ./audience { Audience }
-import ./catalog { Component, Feature }
+import ./catalog { Component, Feature, correction, is_misplaced }
 import ./practice { Kind, Practice, Purpose }
 import ./setup { Setup, leaves_others_alone }
 
@@ -70,6 +70,15 @@ pub fn requires(flows: [Flow], practice: Practice, audience: Audience) -> Bool {
 pub proof fn any_feature_can_require(flows: [Flow], practice: Practice, audience: Audience) {
   claim requires(flows, practice, audience)
     == any feature: Feature { traces(flows, feature, practice, audience) }
+}
+
+// The flows that have a catalog company in the wrong country.
+pub fn misplaced_in(flows: [Flow]) -> List<Flow> {
+  claim every flow: Flow {
+    result.has(flow) == (flows.has(flow) and is_misplaced(flow.practice))
+  }
+
+  flows.filter(flow => correction(flow.practice) is not none)
 }
 
 pub fn components_in(flows: [Flow]) -> List<Component> {

@@ -5,7 +5,7 @@ import ./catalog { Component, Feature }
 import ./draft { Draft }
 import ./flows { components_in, derive }
 import ./questions { Question }
-import ./release { Release, is_all_known, is_ready, is_truthful }
+import ./release { Release, is_all_known, is_ready, is_truthful, is_well_placed }
 import ./setup { Setup }
 import ./typed
 
@@ -73,7 +73,10 @@ pub fn Game.version_problem(self) -> VersionProblem? {
 
 pub fn Game.can_finish(self) -> Bool {
   claim result
-    == (@version_problem() is none and is_all_known(@draft.setup) and is_truthful(@draft))
+    == (@version_problem() is none
+      and is_all_known(@draft.setup)
+      and is_well_placed(@draft.setup)
+      and is_truthful(@draft))
 
   @version_problem() is none and is_ready(@draft)
 }
@@ -84,6 +87,7 @@ pub fn Game.finish(edit self, date: time.Date) -> Bool {
   claim result
     == (before.version_problem() is none
       and is_all_known(before.draft.setup)
+      and is_well_placed(before.draft.setup)
       and is_truthful(before.draft))
   claim if result { @releases.size == before.releases.size + 1 } else { identical(self, before) }
   claim @releases[..before.releases.size] == before.releases

@@ -1,4 +1,7 @@
 import ../helpers { Disguise }
+import ./audience { Audience }
+import ./practice { Partner, Practice }
+import ./setup { Statement, Status }
 
 fn today() -> time.Date { time.Date.parse("2027-01-08") else panic("not a date") }
 
@@ -44,6 +47,19 @@ test "an unknown component blocks a draft whose answers all agree" {
   game.draft.setup.set_status(:sao_la, :on)
   expect not game.can_finish()
   expect not game.finish(today())
+}
+
+test "a company in the wrong country blocks a draft just while its feature runs for anyone" {
+  partner = Partner { name: "sen media", is_abroad: true }
+  practices = [Practice { kind: :ad_id, purpose: :advertising, partner }]
+  var game = Game("Kites")
+  game.draft.setup.set_statement(:cho_noi_open_bidding, Statement { source: "Theirs", practices })
+
+  (status, players) = (each(Status.all), Audience.all[..each(0, 1, 12)])
+  game.draft.setup.set_status(:cho_noi, status)
+  game.draft.setup.switch(:cho_noi_open_bidding, players, true)
+  game.draft.answer_the_rest()
+  expect game.finish(today()) == (status != :on or players.is_empty())
 }
 
 test "a withdrawn version can be declared again" {

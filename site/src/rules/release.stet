@@ -5,7 +5,9 @@ import ./audience { Audience }
 import ./catalog { Component, Feature, is_misplaced }
 import ./changes { beyond }
 import ./draft { Draft, happens, true_answer_is_true }
-import ./flows { Flow, derive, disclosures, no_player_is_misled, requires, tells_of, traces }
+import ./flows {
+  Flow, derive, disclosures, misplaced_in, no_player_is_misled, requires, tells_of, traces,
+}
 import ./practice { Practice }
 import ./questions { Question, all_questions }
 import ./setup { Setup }
@@ -77,8 +79,15 @@ pub spec fn is_truthful(draft: Draft) -> Bool {
   }
 }
 
+// No feature that runs for anyone has a catalog company in the wrong country.
+pub spec fn is_well_placed(setup: Setup) -> Bool {
+  every feature: Feature, practice: Practice, audience: Audience {
+    if setup.does(feature, practice, audience) { not is_misplaced(practice) }
+  }
+}
+
 pub fn is_ready(draft: Draft) -> Bool {
-  claim result == (is_all_known(draft.setup) and is_truthful(draft))
+  claim result == (is_all_known(draft.setup) and is_well_placed(draft.setup) and is_truthful(draft))
 
   flows = derive(draft.setup)
   prove every question: Question {
@@ -88,6 +97,7 @@ pub fn is_ready(draft: Draft) -> Bool {
   }
 
   draft.setup.unknowns().is_empty()
+    and misplaced_in(flows).is_empty()
     and all_questions().all(question => draft.answers.get(question) == question.true_answer(flows))
 }
 

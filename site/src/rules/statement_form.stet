@@ -1,6 +1,6 @@
-// Turns a form that may be half filled into a statement, or says what it lacks.
+// Turns a form that may be half filled into a statement, or says what's wrong with it.
 import unicode
-import ./catalog { is_misplaced }
+import ./catalog { correction, is_misplaced }
 import ./practice { Kind, Partner, Practice, Purpose }
 import ./setup { Statement }
 import ./typed
@@ -19,7 +19,12 @@ pub data Line {
   company: Text = "",
 }
 
-pub type Missing = source | lines | choice(line_number: Int) | company(line_number: Int)
+pub type Refusal =
+  | source
+  | lines
+  | choice(line_number: Int)
+  | company(line_number: Int)
+  | country(line_number: Int, known: Partner)
 
 pub fn Line.of(practice: Practice) -> Line {
   sharing: Sharing = match practice.partner {
@@ -44,11 +49,11 @@ fn Line.practice(self, line_number: Int) -> Practice {
   claim if succeeds { @says(result) }
 
   (some(kind), some(purpose), some(sharing)) =
-    (@kind, @purpose, @sharing) else fail Missing.choice(line_number)
+    (@kind, @purpose, @sharing) else fail Refusal.choice(line_number)
   if sharing == :kept { return Practice { kind, purpose, partner: none } }
 
   name = unicode.trim(@company)
-  if typed.is_blank(name) { fail Missing.company(line_number) }
+  if typed.is_blank(name) { fail Refusal.company(line_number) }
   Practice { kind, purpose, partner: Partner { name, is_abroad: sharing == :abroad } }
 }
 
@@ -71,14 +76,15 @@ pub fn read_statement(typed_source: Str, lines: [Line]) -> Statement {
   }
 
   source = unicode.trim(typed_source)
-  if typed.is_blank(source) { fail Missing.source }
+  if typed.is_blank(source) { fail Refusal.source }
 
   var practices = List<Practice>()
   for index, line in lines {
     practice = line.practice(index + 1)
+    if correction(practice) is some(known) { fail Refusal.country(index + 1, known) }
     if not practices.has(practice) { practices.push(practice) }
   }
 
-  if practices.is_empty() { fail Missing.lines }
+  if practices.is_empty() { fail Refusal.lines }
   Statement { source, practices }
 }

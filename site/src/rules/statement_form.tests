@@ -20,3 +20,40 @@ test "a source or a company is missing exactly when it reads as nothing" (disgui
   expect read_statement(blank, [line]) fails :source
   expect read_statement(name, [Line { ..line, company: blank }]) fails :company(1)
 }
+
+const companies_abroad: List<Text> = [
+  "Carp Networks", "Floating Market", "Paper Kite Data", "Needle North",
+]
+
+const companies_at_home: List<Text> = ["Sen Media", "Tre Labs", "Bồ Câu SMS", "Bạn Bè Social"]
+
+fn sharing_with(company: Str, is_abroad: Bool) -> Line {
+  sharing: Sharing = if is_abroad { :abroad } else { :at_home }
+  Line { kind: :email, purpose: :accounts, sharing, company }
+}
+
+test "a catalog company is known by how its name reads, in any case" (disguise: Disguise) {
+  for name in companies_abroad + companies_at_home {
+    is_abroad = companies_abroad.has(name)
+    for spelled in [name, unicode.upper(name), unicode.lower(name)] {
+      company = disguise.over(spelled)
+      (right, wrong) = (sharing_with(company, is_abroad), sharing_with(company, not is_abroad))
+      expect read_statement("An email", [right]).practices.size == 1
+      expect read_statement("An email", [right, wrong]) fails Refusal.country(2, Partner {
+        name,
+        is_abroad,
+      })
+    }
+  }
+}
+
+test "a catalog company is known with its accents left out, or with others" {
+  line = sharing_with(each("ban be social", "Bán Bê Social", "Tré Labs", "Tre \u{301} Labs"), true)
+  expect read_statement("An email", [line]) fails :country(1, _)
+}
+
+test "only a whole name is a catalog company's" (is_abroad: Bool) {
+  name = each("Carp", "Carp Networks Ltd", "CarpNetworks", "Sen", "Sen Media Asia", "Đèn Lồng")
+  saved = read_statement("An email", [sharing_with(name, is_abroad)])
+  expect saved.practices.map(it => it.partner) == [some(Partner { name, is_abroad })]
+}

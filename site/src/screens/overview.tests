@@ -47,7 +47,7 @@ test "a saved record with a company in the wrong country blocks the draft until 
   open_backup(tab, carp_in_vietnam)
   expect tab.is_disabled("Finish declaration")
   expect tab.texts(css(".readiness span, nav .count"))
-    == ["1 to settle", "1 record with a company in the wrong country to settle."]
+    == ["1 to settle", "1 wrong-country record to settle."]
 
   tab.click("See what to settle")
   expect tab.texts(css(".blocker h3, .blocker p")) == [
