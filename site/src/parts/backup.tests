@@ -1,12 +1,20 @@
 import test_tabs { BrowserTab, css, open_tab }
-import ../helpers { hollow_game, open_backup, open_with_saved }
+import ../helpers { add_game, fill_the_blanks, hollow_game, open_backup, open_with_saved }
 
 with test_tabs
 
 fn backup_of(tab: BrowserTab) -> Text {
   tab.click("Games")
   tab.click("Save a backup of this game")
-  tab.downloads()[0].text()
+  tab.downloads().last()?.text() else panic("nothing was downloaded")
+}
+
+fn finish_che_match() -> BrowserTab {
+  tab = open_tab("/")
+  add_game(tab, "Chè Match")
+  fill_the_blanks(tab)
+  tab.click("Finish declaration")
+  tab
 }
 
 test "a backup opens in another browser, beside a game of the same name" {
@@ -19,6 +27,48 @@ test "a backup opens in another browser, beside a game of the same name" {
   expect other.texts(css(".versions strong")) == ["1.4", "1.3"]
   other.click("Games")
   expect other.texts(css("[role=menuitemradio]")) == ["Bánh Mì Dash", "Bánh Mì Dash (2)"]
+}
+
+test "a backup's number is on the page's controls, and in nothing that leaves the page" {
+  set_time_limit(120s)
+  tab = finish_che_match()
+  open_backup(tab, backup_of(tab))
+  for step in ["Declaration", "Finish declaration"] { tab.click(step) }
+  expect tab.texts(css(".versions strong, .paper h2")) == ["1.1", "1.0", "Chè Match"]
+  for part in ["For players", "Changes since 1.0", "Store answers"] {
+    tab.click(part)
+    tab.click("Download")
+  }
+
+  expect json.try_decode<Game>(backup_of(tab))?.name == "Chè Match"
+  expect tab.downloads().size == 5
+  for file in tab.downloads() {
+    for words in [file.name, file.text()] {
+      expect words.contains("Chè Match") and not words.contains("(2)")
+    }
+  }
+
+  expect tab.texts(css(".game-menu .opener")) == ["Chè Match (2)"]
+  tab.click("Games")
+  expect tab.texts(css("[role=menuitemradio]")) == ["Bánh Mì Dash", "Chè Match", "Chè Match (2)"]
+  tab.click("Delete this game…")
+  expect tab.is_visible("Delete Chè Match (2)?")
+}
+
+test "a game that's renamed to a name in use keeps it, and still has an entry of its own" {
+  set_time_limit(120s)
+  tab = finish_che_match()
+  open_backup(tab, backup_of(tab))
+  add_game(tab, "Kites")
+  for step in ["Games", "Rename this game…"] { tab.click(step) }
+  tab.type("Name of the game", "Chè Match")
+  for step in ["Save", "Declaration", "Games"] { tab.click(step) }
+  expect tab.texts(css("[role=menuitemradio]"))
+    == ["Bánh Mì Dash", "Chè Match", "Chè Match (2)", "Chè Match (3)"]
+  expect tab.texts(css(".paper h2")) == ["Chè Match"]
+
+  tab.click("Rename this game…")
+  expect tab.value("Name of the game") == "Chè Match"
 }
 
 test "a backup that's cut short, has a false answer or repeats a version is refused" {
