@@ -6,6 +6,7 @@ import ./rules/audience { Audience }
 import ./rules/catalog { Component, Feature }
 import ./rules/flows { derive, misplaced_in }
 import ./rules/game { Game }
+import ./rules/labels { labels_for }
 import ./rules/questions { Question }
 import ./rules/release { Release }
 import ./rules/setup { Statement, Status }
@@ -68,6 +69,12 @@ pub live open_id = if @games.has(@chosen_id.value) {
 }
 
 pub live current = @games.get(@open_id) else Game("")
+
+// What the games menu calls each game, in order. Everything else has the game's own name.
+live names = @games.map((_, it) => it.name)
+pub live labels = labels_for(@names)
+pub live open_label: Text? = @games.keys().find(@open_id).map(at => @labels[at])
+
 pub live build = @current.draft.setup
 pub live data_flows = derive(@build)
 pub live unknowns = @build.unknowns()
@@ -98,11 +105,9 @@ pub fn add_game(added: Game) { open_game(@store.change(saved => saved.add(added)
 
 // Returns the game's id. If its name is taken, it's numbered, so that the menu tells them apart.
 fn Saved.add(edit self, take added: Game) -> Int {
-  // A backup replaces nothing, and keeps its draft and its releases.
+  // A backup replaces nothing, and keeps its name, its draft and its releases.
   claim every id, other in old @games { id != result and identical(@games.get(id), some(other)) }
-  claim @games.get(result) is some(kept)
-    and identical(kept.draft, old added.draft)
-    and identical(kept.releases, old added.releases)
+  claim identical(@games.get(result), some(old added))
 
   wanted = copy added.name
   var number = 1

@@ -10,12 +10,12 @@ import ../sample { sample_game }
 import ../studio
 import ./backup { RestoreDialog, save_backup }
 
-action ask_to_delete(id: Int, name: Text) {
+action ask_to_delete(id: Int, label: Text) {
   skip if running
 
   detail = "Its draft and all of its declarations are deleted from this browser."
   if await dialog.confirm(
-    "Delete {name}?",
+    "Delete {label}?",
     detail: detail,
     accept: "Delete it",
     is_destructive: true,
@@ -33,24 +33,22 @@ pub view GameMenu() {
     <menus.Menu aria-label="Games" class="opener">
       view label() {
         <Icon name={icons.gamepad_2}/>
-        <span>
-          if studio.games.is_empty() { "Games" } else { {studio.current.name} }
-        </span>
+        <span>{studio.open_label else "Games"}</span>
         <Icon name={icons.chevrons_up_down}/>
       }
-      for id in studio.games.keys() {
+      for at, id in studio.games.keys() key id {
         <menus.RadioItem checked={id == studio.open_id} on.click={studio.open_game(id)}>
-          {studio.games.get(id)?.name else ""}
+          {studio.labels[at]}
         </menus.RadioItem>
       }
       <hr/>
       <menus.MenuItem on.click={@is_adding = true}>"New game…"</menus.MenuItem>
       <menus.MenuItem on.click={@is_restoring = true}>"Open a backup…"</menus.MenuItem>
-      if not studio.games.is_empty() {
+      if studio.open_label is some(open_label) {
         <hr/>
         <menus.MenuItem on.click={save_backup()}>"Save a backup of this game"</menus.MenuItem>
         <menus.MenuItem on.click={@renamed_id = studio.open_id}>"Rename this game…"</menus.MenuItem>
-        <menus.MenuItem on.click={ask_to_delete(studio.open_id, studio.current.name)}>
+        <menus.MenuItem on.click={ask_to_delete(studio.open_id, open_label)}>
           "Delete this game…"
         </menus.MenuItem>
       }
