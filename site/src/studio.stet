@@ -103,18 +103,11 @@ pub fn open_game(id: Int) { @chosen_id.set(id) }
 
 pub fn add_game(added: Game) { open_game(@store.change(saved => saved.add(added))) }
 
-// Returns the game's id. If its name is taken, it's numbered, so that the menu tells them apart.
+// Returns the game's id.
 fn Saved.add(edit self, take added: Game) -> Int {
   // A backup replaces nothing, and keeps its name, its draft and its releases.
   claim every id, other in old @games { id != result and identical(@games.get(id), some(other)) }
   claim identical(@games.get(result), some(old added))
-
-  wanted = copy added.name
-  var number = 1
-  while @games.any((_, other) => other.name == added.name) {
-    number += 1
-    added.name = "{wanted} ({number})"
-  }
 
   @games[@next_id] = added
   @next_id += 1

@@ -2,13 +2,8 @@
 .opener { width: 100%; color: #fff; background: #ffffff1c }
 .opener:hover { background: #ffffff2e }
 
-.opener span {
-  flex: 1;
-  overflow: hidden;
-  text-align: start;
-  text-overflow: ellipsis;
-  white-space: nowrap;
-}
+.label { display: flex; flex: 1; min-width: 0; white-space: pre }
+.name { overflow: hidden; text-overflow: ellipsis; white-space: nowrap }
 
 @media (width < 48rem) {
   .opener { max-width: 44vw }

@@ -33,7 +33,15 @@ pub view GameMenu() {
     <menus.Menu aria-label="Games" class="opener">
       view label() {
         <Icon name={icons.gamepad_2}/>
-        <span>{studio.open_label else "Games"}</span>
+        <span class="label">
+          if studio.open_label is some(open_label) {
+            // A long name is cut short, but never its number.
+            <span class="name">{studio.current.name}</span>
+            {open_label[studio.current.name.size..]}
+          } else {
+            "Games"
+          }
+        </span>
         <Icon name={icons.chevrons_up_down}/>
       }
       for at, id in studio.games.keys() key id {

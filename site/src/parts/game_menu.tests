@@ -1,5 +1,8 @@
+import json
 import test_tabs { BrowserTab, css, open_tab }
-import ../helpers { add_component, add_game, fill_first_line, fill_the_blanks, start_record }
+import ../helpers {
+  add_component, add_game, fill_first_line, fill_the_blanks, open_with_games, start_record,
+}
 
 with test_tabs
 
@@ -107,6 +110,18 @@ test "a finished declaration keeps the name that the game had" {
   expect tab.texts(css(".paper h2")) == ["Bánh Mì Dash"]
   tab.click("Declaration")
   expect tab.texts(css(".paper h2")) == ["Phở Dash"]
+}
+
+test "a saved name stays as it is, and deleting one of two namesakes leaves the other" {
+  var second = Game("Kites")
+  second.draft.version = "2.0"
+  tab = open_with_games([Game("Kites"), second, Game("Kites (2)")].map(it => json.encode(it)), "/")
+  for step in ["Games", "Kites (3)"] { tab.click(step) }
+  expect tab.texts(css("hgroup .eyebrow")) == ["Kites · draft 2.0"]
+
+  for step in ["Games", "Delete this game…", "Delete it", "Games"] { tab.click(step) }
+  expect tab.texts(css("[role=menuitemradio]")) == ["Kites", "Kites (2)"]
+  expect tab.texts(css("hgroup .eyebrow")) == ["Kites · draft 1.0"]
 }
 
 test "the last game can be deleted, and stays deleted" {
