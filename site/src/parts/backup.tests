@@ -1,5 +1,7 @@
 import test_tabs { BrowserTab, css, open_tab }
-import ../helpers { add_game, fill_the_blanks, hollow_game, open_backup, open_with_saved }
+import ../helpers {
+  add_game, fill_the_blanks, hollow_game, open_backup, open_with_games, open_with_saved,
+}
 
 with test_tabs
 
@@ -83,6 +85,17 @@ test "a backup that's cut short, has a false answer or repeats a version is refu
     ),
   )
   expect tab.is_visible("That file isn't a backup from this page, or it's damaged.")
+}
+
+test "a backup whose release has no version is refused, and in storage it's set aside" {
+  tab = open_tab("/releases")
+  edited = backup_of(tab).replace(`"version":"1.4"`, each(`"version":""`, `"version":" "`))
+  open_backup(tab, edited)
+  expect tab.is_visible("That file isn't a backup from this page, or it's damaged.")
+  expect tab.stored(:local, "studio") is none
+
+  reopened = open_with_games([edited], "/releases")
+  expect reopened.is_visible("No games yet") and reopened.count(css(".unreadable")) == 1
 }
 
 test "a release that could never have been finished is refused, in a backup or in storage" {
