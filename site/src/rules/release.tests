@@ -1,3 +1,4 @@
+import ../helpers { Space }
 import ./game { Game }
 import ./setup { Statement, Status }
 
@@ -39,6 +40,15 @@ fn ads_and_own_code() -> Setup {
 
 expect loads(file_of(Setup {}, []))
 expect loads(file_of(ads_and_own_code(), derive(ads_and_own_code())))
+
+test "a release is loaded exactly when its version is more than plain spaces" (gaps: List<Space>) {
+  words = each("", "1.0", "\u{200b}")
+  version = gaps.map(it => "{it.text}").join("") + words
+
+  // Earlier editions could finish a release whose version was only odd spaces or unseen marks.
+  could_be_finished = words != "" or gaps.any(it => it is :no_break | :wide)
+  expect loads(Unchecked { ..file_of(Setup {}, []), version }) == could_be_finished
+}
 
 test "a release isn't loaded if any one answer is missing or false" {
   var file = file_of(ads_and_own_code(), derive(ads_and_own_code()))
