@@ -34,6 +34,12 @@ test "finishing twice declares two versions, and never the same one again" {
   expect not game.finish(today())
 }
 
+test "no release can be made without a version" {
+  var game = game_with_metrics()
+  game.draft.version = each("", " ")
+  expect Release.of(game.name, game.draft, today()) is none
+}
+
 test "a game that collects nothing still has to say so" {
   var game = Game("Kites")
   expect not game.finish(today())
@@ -74,7 +80,7 @@ test "only the latest release can be withdrawn" {
   game.withdraw(release_of("1.0"))
   expect game.finish(today()) and game.finish(today())
   before = copy game
-  game.withdraw(release_of(each("1.0", "1.2", "")))
+  game.withdraw(release_of(each("1.0", "1.2", "1.10")))
   expect game == before
 }
 

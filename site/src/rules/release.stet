@@ -22,6 +22,8 @@ pub type Release {
   pub readonly answers: Map<Question, Bool>,
 }
   // These are also checked whenever a release is loaded from storage or from a file.
+  // Earlier editions could finish a version that only reads as blank, so those still open.
+  claim not @version.trim().is_empty()
   claim every question, is_yes in @answers { is_yes == question.true_answer(@flows) }
   claim every question in all_questions() { @answers.has(question) }
   claim @setup.unknowns().is_empty()
@@ -102,7 +104,7 @@ pub fn is_ready(draft: Draft) -> Bool {
 }
 
 pub fn Release.of(game_name: Str, draft: Draft, date: time.Date) -> Release? {
-  claim (result is not none) == is_ready(draft)
+  claim (result is not none) == (is_ready(draft) and not draft.version.trim().is_empty())
   claim if result is some(release) {
     release.flows == derive(draft.setup) and identical(release.answers, draft.answers)
   }
@@ -126,7 +128,7 @@ pub fn Release.of(game_name: Str, draft: Draft, date: time.Date) -> Release? {
     every flow in release.flows { not is_misplaced(flow.practice) }
   }
 
-  if not is_ready(draft) { return none }
+  if not is_ready(draft) or draft.version.trim().is_empty() { return none }
   prove every question, is_yes in draft.answers {
     is_yes == question.true_answer(derive(draft.setup))
   } by {
