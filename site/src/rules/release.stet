@@ -29,7 +29,9 @@ pub type Release {
   claim @setup.unknowns().is_empty()
   claim every flow in @flows { could_come_from(flow, @setup) }
   claim every feature in Feature.all {
-    @flows.any(flow => flow.feature == feature) or @setup.reach(feature).is_empty()
+    @flows.any(flow => flow.feature == feature)
+      or @setup.reach(feature).is_empty()
+      or @setup.collects_nothing(feature)
   }
   // allow(slow-guard): A record is typed in line by line, and drawing it compares as many pairs.
   claim every feature, statement in @setup.statements {
@@ -49,14 +51,17 @@ fn could_come_from(flow: Flow, setup: Setup) -> Bool {
     and (flow.feature.record() is not none or setup.practices(flow.feature).has(flow.practice))
 }
 
-// Wherever a release came from, a player for whom any of its features runs is on one of its lines.
+// Wherever a release came from, a player for whom any of its features runs is on one of its lines,
+// unless that feature is recorded as collecting nothing.
 pub proof fn no_release_is_hollow(release: Release, feature: Feature, audience: Audience) {
   require release.setup.runs(feature, audience)
   claim release.setup.is_known(feature)
-  claim any line in disclosures(release.flows) { line.audiences.has(audience) }
+  claim release.setup.collects_nothing(feature)
+    or any line in disclosures(release.flows) { line.audiences.has(audience) }
 
   prove release.setup.reach(feature).has(audience)
-  prove release.flows.any(flow => flow.feature == feature)
+  prove release.setup.collects_nothing(feature)
+    or release.flows.any(flow => flow.feature == feature)
 
   if release.flows.first_where(it => it.feature == feature) is some(found) {
     no_player_is_misled(release.flows, found.practice, audience)
@@ -138,6 +143,7 @@ pub fn Release.of(game_name: Str, draft: Draft, date: time.Date) -> Release? {
   prove every feature: Feature {
     derive(draft.setup).any(flow => flow.feature == feature)
       or draft.setup.reach(feature).is_empty()
+      or draft.setup.collects_nothing(feature)
   } by {
     known_feature_has_a_flow(draft.setup, feature)
   }
@@ -154,9 +160,11 @@ pub fn Release.of(game_name: Str, draft: Draft, date: time.Date) -> Release? {
 
 proof fn known_feature_has_a_flow(setup: Setup, feature: Feature) {
   require is_all_known(setup)
-  claim derive(setup).any(flow => flow.feature == feature) or setup.reach(feature).is_empty()
+  claim derive(setup).any(flow => flow.feature == feature)
+    or setup.reach(feature).is_empty()
+    or setup.collects_nothing(feature)
 
-  if setup.reach(feature).first() is some(audience) {
+  if not setup.collects_nothing(feature) and setup.reach(feature).first() is some(audience) {
     prove setup.runs(feature, audience)
     prove traces(derive(setup), feature, setup.practices(feature)[0], audience)
   }

@@ -78,6 +78,21 @@ test "a release isn't loaded if it's silent about a feature that runs" {
   expect not loads(file_of(setup, derive(setup).filter(it => it.feature != left_out)))
 }
 
+const nothing = Statement { source: "Code review", practices: [], collects_nothing: true }
+
+test "a record of collecting nothing lets a release be silent about that feature alone" {
+  var setup = ads_and_own_code()
+  old_flows = derive(setup)
+  setup.set_statement(:own_code, nothing)
+  expect loads(file_of(setup, derive(setup)))
+  expect not loads(file_of(setup, old_flows))
+  expect not loads(file_of(setup, []))
+
+  // The catalog has a record of Sen Ads, which the studio's can't overrule.
+  setup.set_statement(:sen, nothing)
+  expect not loads(file_of(setup, []))
+}
+
 test "a release isn't loaded if a flow has the wrong players" {
   setup = ads_and_own_code()
   var flows = derive(setup)

@@ -7,8 +7,9 @@ import ./practice { Practice }
 pub type Status = absent | off | on
 
 // What the studio has found out about a feature that the catalog has no record of.
-pub data Statement { source: Text, practices: List<Practice> }
-  where source.size > 0 and practices.size > 0
+// One that lists nothing has to say so, so that lost lines can't pass for harmless.
+pub data Statement { source: Text, practices: List<Practice>, collects_nothing: Bool = false }
+  where source.size > 0 and practices.is_empty() == collects_nothing
 
 // A component that's removed keeps its settings, so adding it again brings them back.
 pub data Setup {
@@ -65,10 +66,21 @@ pub fn Setup.reach(self, feature: Feature) -> List<Audience> {
 }
 
 pub fn Setup.is_known(self, feature: Feature) -> Bool {
-  // Nothing counts as known unless it gives the answers something to be checked against.
-  claim result == not @practices(feature).is_empty()
+  // A feature with no practices is unknown, unless a record says that it collects nothing.
+  claim result == (not @practices(feature).is_empty() or @collects_nothing(feature))
 
   feature.record() is not none or @statements.has(feature)
+}
+
+pub fn Setup.collects_nothing(self, feature: Feature) -> Bool {
+  // It takes the studio's word for it, and even that can't silence the catalog.
+  claim if result {
+    @statements.get(feature) is some(own) and own.collects_nothing
+  }
+
+  claim if result { @practices(feature).is_empty() }
+
+  feature.record() is none and @statements.get(feature)?.collects_nothing == true
 }
 
 pub fn Setup.practices(self, feature: Feature) -> List<Practice> {

@@ -47,3 +47,27 @@ test "an unknown option counts once it runs for a single audience" {
   setup.switch(:cho_noi_open_bidding, [:other_adult], true)
   expect setup.unknowns() == [:cho_noi_open_bidding]
 }
+
+test "a feature that's recorded as collecting nothing is known, until that's forgotten" {
+  var setup = Setup {}
+  setup.set_status(:suong_mu, each(Status.on, Status.off))
+  expect not setup.collects_nothing(:suong_mu)
+  setup.set_statement(:suong_mu, Statement {
+    source: "Ours",
+    practices: [],
+    collects_nothing: true,
+  })
+
+  expect setup.unknowns() == [] and setup.practices(:suong_mu) == []
+  setup.set_statement(:suong_mu, none)
+  expect setup.unknowns() == [:suong_mu]
+}
+
+test "a saved record has either lines or the words that it collects nothing" {
+  (lines, mark) = (
+    each("", json.encode(replays.practices[0])),
+    each("", `,"collects_nothing":false`, `,"collects_nothing":true`),
+  )
+  saved = `{"statements":[["suong_mu",{"source":"Ours","practices":[` + lines + "]" + mark + `}]]}`
+  expect (json.try_decode<Setup>(saved) is not none) == (lines.is_empty() == mark.ends_with("true"))
+}
