@@ -66,6 +66,7 @@ view FeatureRow(feature: Feature) {
         for index, practice in studio.build.practices(feature) key index {
           <li>{english.usage(practice)}</li>
         }
+        if studio.build.collects_nothing(feature) { <li>"It collects nothing"</li> }
       </ul>
       if feature.record() is none { <OwnRecord feature={feature}/> }
     </div>

@@ -12,7 +12,8 @@ import ../studio
 fn explain(refusal: Refusal) -> Text {
   match refusal {
     :source => "Say how you know this."
-    :lines => "List at least one thing that it collects."
+    :lines => "List at least one thing that it collects, or tick “It collects nothing”."
+    :filled(number) => "Line {number} is filled in. Remove it, or untick “It collects nothing”."
     :choice(number) => "Line {number} needs its data, its purpose and whether it's shared."
     :company(number) => "Line {number} needs the name of the company that it's shared with."
     :country(number, known) => {
@@ -22,24 +23,31 @@ fn explain(refusal: Refusal) -> Text {
   }
 }
 
+fn summarize(record: Statement) -> Text {
+  if record.collects_nothing { return "It collects nothing" }
+  record.practices.map(english.usage).join("; ")
+}
+
 fn explain_conflict(newer: Statement?) -> Text {
-  change = newer.map(it => "changed this record to: {it.practices.map(english.usage).join("; ")}")
+  change = newer.map(it => "changed this record to: {summarize(it)}")
   "Another tab has {change else "forgotten this record"}. Try again to go ahead anyway."
 }
 
-fn form_of(record: Statement?) -> (Text, List<Line>) {
-  record.map(it => (it.source, it.practices.map(Line.of))) else ("", [Line {}])
+fn form_of(record: Statement?) -> (Text, List<Line>, Bool) {
+  saved = record else return ("", [Line {}], false)
+  (saved.source, saved.practices.map(Line.of), saved.collects_nothing)
 }
 
 pub view StatementDialog(feature: Feature, on.close) {
   live saved = studio.build.statements.get(feature)
   var source = form_of(@saved).0
   var lines = form_of(@saved).1
+  var collects_nothing = form_of(@saved).2
   var problem: Text? = none
 
   // What the person has seen of the saved record, which another tab may change at any time.
   var shown: Statement? = @saved
-  live is_edited = (@source, @lines) != form_of(@shown)
+  live is_edited = (@source, @lines, @collects_nothing) != form_of(@shown)
 
   task guard_edits {
     run while @is_edited
@@ -67,7 +75,7 @@ pub view StatementDialog(feature: Feature, on.close) {
   }
 
   fn save() {
-    statement = read_statement(@source, @lines) catch refusal {
+    statement = read_statement(@source, @lines, collects_nothing: @collects_nothing) catch refusal {
       @problem = explain(refusal)
       return
     }
@@ -113,6 +121,7 @@ pub view StatementDialog(feature: Feature, on.close) {
           <Icon name={icons.plus}/>"Add a line"
         </button>
       </div>
+      <label><input type="checkbox" checked={edit @collects_nothing}/>"It collects nothing"</label>
       if @problem is some(problem) { <p class="alert danger" role="alert">{problem}</p> }
       <footer>
         if @saved is not none {

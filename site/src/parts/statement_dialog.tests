@@ -1,6 +1,8 @@
 import json
 import test_tabs { BrowserTab, css, open_tab }
-import ../helpers { add_game, fill_first_line, open_with_games, start_record }
+import ../helpers {
+  add_game, fill_first_line, fill_the_blanks, open_backup, open_with_games, start_record,
+}
 import ../rules/game { Game }
 import ../rules/practice { Practice }
 import ../rules/setup { Statement }
@@ -85,6 +87,61 @@ test "a company that isn't in the catalog is taken as typed" {
     == ["Gameplay activity for game features, shared with Đèn Lồng{remark}"]
 }
 
+test "a game whose own code collects nothing is declared, and its backup opens" {
+  set_time_limit(120s)
+  tab = open_tab("/")
+  add_game(tab, "Kites")
+  start_record(tab, "Our own code", "The game itself")
+  for step in ["It collects nothing", "Save record"] { tab.click(step) }
+  expect tab.texts(css(".practices li, .record p"))
+    == ["It collects nothing", "Recorded by the studio. Source: Code review"]
+
+  fill_the_blanks(tab)
+  for step in ["Finish declaration", "Games", "Save a backup of this game"] { tab.click(step) }
+  declared = tab.texts(css(".paper"))
+  expect tab.texts(css(".summary")) == ["This game collects no player data."]
+  tab.click("Store answers")
+  expect tab.texts(css(".answers strong")) == List.filled(30, "No")
+
+  other = open_tab("/releases", browser: "other")
+  open_backup(other, tab.downloads()[0].text())
+  expect other.texts(css(".paper")) == declared
+
+  tab.visit("/components?open=own_code")
+  tab.click("Edit record of The game itself")
+  expect tab.is_checked("It collects nothing")
+  for step in ["Forget this record", "Forget it", "Declaration"] { tab.click(step) }
+  expect tab.texts(css(".readiness span")) == ["1 unknown component to settle."]
+  expect tab.is_disabled("Finish declaration")
+  tab.click("Releases")
+  expect tab.texts(css(".paper")) == declared
+}
+
+test "collecting nothing has to be chosen, with a source and no line, and adds no line" {
+  set_time_limit(120s)
+  tab = open_tab("/components?open=suong_mu")
+  problem = css("form [role=alert]")
+  tab.click("Record behavior of Session replays")
+  expect not tab.is_checked("It collects nothing")
+  for step in ["It collects nothing", "Save record"] { tab.click(step) }
+  expect tab.texts(problem) == ["Say how you know this."]
+
+  tab.type("How you know", "Their email")
+  for step in ["It collects nothing", "Save record"] { tab.click(step) }
+  expect tab.texts(problem)
+    == ["List at least one thing that it collects, or tick “It collects nothing”."]
+
+  tab.type("Data on line 1", "Crash data")
+  for step in ["It collects nothing", "Save record"] { tab.click(step) }
+  expect tab.texts(problem) == ["Line 1 is filled in. Remove it, or untick “It collects nothing”."]
+
+  for step in ["Remove line 1", "Save record", "Declaration"] { tab.click(step) }
+  expect tab.texts(css(".readiness span")) == ["5 contradicted answers to settle."]
+  recorded = tab.texts(css(".paper"))
+  for step in ["Components", "Remove Sương Mù Replay", "Declaration"] { tab.click(step) }
+  expect tab.texts(css(".paper")) == recorded and tab.count(css("tbody tr")) == 11
+}
+
 const own_code_address = "/components?open=own_code"
 const email_line = "Email address for sign-in, not shared"
 const phone_line = "Phone number for sign-in, not shared"
@@ -141,6 +198,16 @@ test "saving a record doesn't drop a line that another tab has added meanwhile" 
     == [email_line, "Recorded by the studio. Source: A code review"]
 }
 
+test "a record that another tab has changed to collecting nothing isn't replaced unseen" {
+  tab = editing_a_record()
+  other = open_tab(own_code_address)
+  other.click("Edit record of The game itself")
+  for step in ["Remove line 1", "It collects nothing", "Save record"] { other.click(step) }
+  tab.click("Save record")
+  expect other.texts(css(".practices li")) == ["It collects nothing"]
+  expect tab.has_text(css("form [role=alert]"), "to: It collects nothing.")
+}
+
 test "a record that another tab has added to isn't forgotten unseen" {
   tab = editing_a_record()
   tab.click("Forget this record")
@@ -166,11 +233,12 @@ test "every way out of the form but its buttons asks first, just when something 
   tab = open_tab("/")
   tab.click("Record it or take it out")
   tab.click("Record behavior of Session replays")
-  change = each("nothing", "source", "choice", "line")
+  change = each("nothing", "source", "choice", "line", "tick")
   match change {
     "source" => tab.type("How you know", "Their email")
     "choice" => tab.type("Sharing on line 1", "Shared abroad")
     "line" => tab.click("Add a line")
+    "tick" => tab.click("It collects nothing")
     else => {}
   }
 

@@ -1,3 +1,5 @@
+import ./setup { Statement }
+
 fn verdict(draft: Draft, question: Question) -> Verdict? {
   draft.findings().first_where(it => it.question == question)?.verdict
 }
@@ -34,4 +36,13 @@ test "answering the rest leaves a wrong answer for the producer to look at" {
   draft.answer_the_rest()
   expect draft.findings().filter(it => it.verdict != :agrees).map(it => it.question)
     == [:collects(:email)]
+}
+
+test "a feature that collects nothing supports no Yes" (question: Question) {
+  var draft = Draft("1.0")
+  draft.setup.set_status(:own_code, :on)
+  nothing = Statement { source: "Code review", practices: [], collects_nothing: true }
+  draft.setup.set_statement(:own_code, nothing)
+  expect draft.answer(question, true)
+  expect verdict(draft, question) == :unsupported
 }

@@ -22,6 +22,7 @@ pub data Line {
 pub type Refusal =
   | source
   | lines
+  | filled(line_number: Int)
   | choice(line_number: Int)
   | company(line_number: Int)
   | country(line_number: Int, known: Partner)
@@ -34,6 +35,10 @@ pub fn Line.of(practice: Practice) -> Line {
 
   company = practice.partner?.name else ""
   Line { kind: practice.kind, purpose: practice.purpose, sharing, company }
+}
+
+fn Line.is_empty(self) -> Bool {
+  @kind is none and @purpose is none and @sharing is none and typed.is_blank(@company)
 }
 
 // The practice has each choice that was made on the line.
@@ -57,11 +62,16 @@ fn Line.practice(self, line_number: Int) -> Practice {
   Practice { kind, purpose, partner: Partner { name, is_abroad: sharing == :abroad } }
 }
 
-pub fn read_statement(typed_source: Str, lines: [Line]) -> Statement {
+pub fn read_statement(
+  typed_source: Str,
+  lines: [Line],
+  collects_nothing: Bool = false,
+) -> Statement {
   // No line that was typed is dropped from the record, and none is made up.
   claim if succeeds {
     every line in lines {
-      any practice in result.practices { line.says(practice) }
+      (collects_nothing and line.is_empty())
+        or any practice in result.practices { line.says(practice) }
     }
   }
 
@@ -75,8 +85,24 @@ pub fn read_statement(typed_source: Str, lines: [Line]) -> Statement {
     every practice in result.practices { not is_misplaced(practice) }
   }
 
+  // A record says that it collects nothing only if that was chosen, with a source and no choices.
+  claim if succeeds { result.collects_nothing == collects_nothing }
+  claim if succeeds { not typed.is_blank(result.source) }
+  claim if succeeds and collects_nothing {
+    every line in lines {
+      line.kind is none and line.purpose is none and line.sharing is none
+    }
+  }
+
   source = unicode.trim(typed_source)
   if typed.is_blank(source) { fail Refusal.source }
+
+  match (lines.find_where(it => not it.is_empty()), collects_nothing) {
+    (none, true) => return Statement { source, practices: [], collects_nothing }
+    (none, false) => fail Refusal.lines
+    (some(index), true) => fail Refusal.filled(index + 1)
+    (some(_), false) => {}
+  }
 
   var practices = List<Practice>()
   for index, line in lines {
@@ -85,6 +111,5 @@ pub fn read_statement(typed_source: Str, lines: [Line]) -> Statement {
     if not practices.has(practice) { practices.push(practice) }
   }
 
-  if practices.is_empty() { fail Refusal.lines }
   Statement { source, practices }
 }

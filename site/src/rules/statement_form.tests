@@ -57,3 +57,22 @@ test "only a whole name is a catalog company's" (is_abroad: Bool) {
   saved = read_statement("An email", [sharing_with(name, is_abroad)])
   expect saved.practices.map(it => it.partner) == [some(Partner { name, is_abroad })]
 }
+
+test "collecting nothing is refused beside a line that has anything filled in" {
+  line = each(
+    Line { kind: :crashes },
+    Line { purpose: :analytics },
+    Line { sharing: :kept },
+    Line { company: "Fog Ltd" },
+    sharing_with("Fog Ltd", true),
+  )
+  expect read_statement("An email", [Line {}, line], collects_nothing: true) fails :filled(2)
+}
+
+test "a form with nothing on its lines is a record only if it says so, and how we know" {
+  lines = List.filled(each(0, 1, 3), Line {})
+  expect read_statement("An email", lines) fails :lines
+  expect read_statement(" ", lines, collects_nothing: true) fails :source
+  expect read_statement("An email", lines, collects_nothing: true)
+    == Statement { source: "An email", practices: [], collects_nothing: true }
+}
