@@ -4,6 +4,7 @@
 
 .label { display: flex; flex: 1; min-width: 0; white-space: pre }
 .name { overflow: hidden; text-overflow: ellipsis; white-space: nowrap }
+.entry { padding-block: 0.3rem; white-space: normal; overflow-wrap: anywhere }
 
 @media (width < 48rem) {
   .opener { max-width: 44vw }

@@ -46,7 +46,7 @@ pub view GameMenu() {
       }
       for at, id in studio.games.keys() key id {
         <menus.RadioItem checked={id == studio.open_id} on.click={studio.open_game(id)}>
-          {studio.labels[at]}
+          <span class="entry">{studio.labels[at]}</span>
         </menus.RadioItem>
       }
       <hr/>

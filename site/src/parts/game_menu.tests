@@ -124,6 +124,14 @@ test "a saved name stays as it is, and deleting one of two namesakes leaves the 
   expect tab.texts(css("hgroup .eyebrow")) == ["Kites · draft 1.0"]
 }
 
+test "a phone's menu shows the end of a long name, where its number is" {
+  set_time_limit(120s)
+  tab = open_with_games(List.filled(2, json.encode(Game("Night Market ".repeat(6)))), "/")
+  tab.resize(360, 740)
+  tab.click("Games")
+  expect not tab.overflows_horizontally(css("[role=menu]"))
+}
+
 test "the last game can be deleted, and stays deleted" {
   tab = open_tab("/")
   tab.click("Games")
