@@ -10,6 +10,7 @@ import ./statement_dialog { StatementDialog }
 pub view ComponentCard(component: Component, is_open: Bool, on.toggle, on.remove) {
   live is_on = studio.build.status(component) == :on
   live is_unknown = studio.unknowns.any(it => it.component == component)
+  live is_misplaced = studio.misplaced_records.any(it => it.component == component)
 
   <li class="card component" id="component-{component.name}" class.off={not @is_on}>
     <div class="top">
@@ -25,6 +26,7 @@ pub view ComponentCard(component: Component, is_open: Bool, on.toggle, on.remove
           <span class="name">
             <strong>{component.label}</strong>
             if @is_unknown { <span class="badge warning">"Unknown behavior"</span> }
+            if @is_misplaced { <span class="badge danger">"Company in the wrong country"</span> }
           </span>
           <small class="muted reach">
             "{component.category.label} · "

@@ -55,7 +55,9 @@ test "a saved record with a company in the wrong country blocks the draft until 
     "Its record puts “Carp Networks” in Vietnam, but the catalog has Carp Networks outside Vietnam.",
   ]
 
-  for step in ["Correct the record", "Edit record of The game itself"] { tab.click(step) }
+  tab.click("Correct the record")
+  expect tab.texts(css("#component-own_code .badge")) == ["Company in the wrong country"]
+  tab.click("Edit record of The game itself")
   tab.type("Sharing on line 1", "Shared abroad")
   for step in ["Save record", "Overview"] { tab.click(step) }
   question = "Is data from players in Vietnam shared with a company abroad?"
