@@ -26,7 +26,9 @@ pub view ComponentCard(component: Component, is_open: Bool, on.toggle, on.remove
           <span class="name">
             <strong>{component.label}</strong>
             if @is_unknown { <span class="badge warning">"Unknown behavior"</span> }
-            if @is_misplaced { <span class="badge danger">"Company in the wrong country"</span> }
+            if @is_misplaced {
+              <span class="badge danger">"Company in the wrong country"</span>
+            }
           </span>
           <small class="muted reach">
             "{component.category.label} · "

@@ -103,9 +103,35 @@ pub fn is_ready(draft: Draft) -> Bool {
     true_answer_is_true(question, draft.setup)
   }
 
+  proof unknowns_are_exact(draft.setup)
+  proof misplaced_are_exact(draft.setup)
   draft.setup.unknowns().is_empty()
     and misplaced_in(flows).is_empty()
     and all_questions().all(question => draft.answers.get(question) == question.true_answer(flows))
+}
+
+proof fn unknowns_are_exact(setup: Setup) {
+  claim setup.unknowns().is_empty() == is_all_known(setup)
+
+  if setup.unknowns().first() is some(feature) {
+    prove setup.unknowns().has(feature)
+    prove not is_all_known(setup)
+  }
+}
+
+proof fn misplaced_are_exact(setup: Setup) {
+  claim misplaced_in(derive(setup)).is_empty() == is_well_placed(setup)
+
+  if misplaced_in(derive(setup)).first() is some(flow) {
+    prove derive(setup).has(flow) and is_misplaced(flow.practice)
+    prove traces(derive(setup), flow.feature, flow.practice, flow.audiences[0])
+  } else {
+    prove every flow in derive(setup) {
+      misplaced_in(derive(setup)).has(flow) == is_misplaced(flow.practice)
+    }
+
+    prove every flow in derive(setup) { not is_misplaced(flow.practice) }
+  }
 }
 
 pub fn Release.of(game_name: Str, draft: Draft, date: time.Date) -> Release? {
