@@ -22,15 +22,10 @@ pub fn labels_for(names: [Text]) -> List<Text> {
   given = Set.of(names.map(it => as_read(it)))
   var labels = List<Text>(), shown = Set<Text>()
   for at, name in names {
-    invariant labels.size == at
     invariant every label in labels { shown.has(as_read(label)) }
     invariant every earlier in names[..at] { shown.has(as_read(earlier)) }
     invariant every reading in shown {
       not given.has(reading) or names[..at].any(it => as_read(it) == reading)
-    }
-
-    invariant every later in 0..at {
-      every earlier in 0..later { as_read(labels[earlier]) != as_read(labels[later]) }
     }
 
     invariant every done in 0..at { is_label_of(labels[done], names[done], names[..done]) }

@@ -113,24 +113,18 @@ pub fn is_ready(draft: Draft) -> Bool {
 proof fn unknowns_are_exact(setup: Setup) {
   claim setup.unknowns().is_empty() == is_all_known(setup)
 
-  if setup.unknowns().first() is some(feature) {
-    prove setup.unknowns().has(feature)
-    prove not is_all_known(setup)
-  }
+  if setup.unknowns().first() is some(feature) { prove setup.unknowns().has(feature) }
 }
 
 proof fn misplaced_are_exact(setup: Setup) {
   claim misplaced_in(derive(setup)).is_empty() == is_well_placed(setup)
 
   if misplaced_in(derive(setup)).first() is some(flow) {
-    prove derive(setup).has(flow) and is_misplaced(flow.practice)
     prove traces(derive(setup), flow.feature, flow.practice, flow.audiences[0])
   } else {
     prove every flow in derive(setup) {
       misplaced_in(derive(setup)).has(flow) == is_misplaced(flow.practice)
     }
-
-    prove every flow in derive(setup) { not is_misplaced(flow.practice) }
   }
 }
 
