@@ -124,6 +124,15 @@ test "a saved name stays as it is, and deleting one of two namesakes leaves the 
   expect tab.texts(css("hgroup .eyebrow")) == ["Kites · draft 1.0"]
 }
 
+test "an open menu is numbered anew when another tab deletes a namesake" {
+  tab = open_with_games(List.filled(3, json.encode(Game("Kites"))), "/")
+  for step in ["Games", "Kites (3)", "Games"] { tab.click(step) }
+  other = open_tab("/")
+  for step in ["Games", "Delete this game…", "Delete it"] { other.click(step) }
+  expect tab.texts(css("[role=menuitemradio]")) == ["Kites", "Kites (2)"]
+  expect tab.texts(css(".game-menu .opener")) == ["Kites (2)"]
+}
+
 test "a phone's menu shows the end of a long name, where its number is" {
   set_time_limit(120s)
   tab = open_with_games(List.filled(2, json.encode(Game("Night Market ".repeat(6)))), "/")
