@@ -1,5 +1,5 @@
 import test_tabs { css, open_tab }
-import ../helpers { open_backup }
+import ../helpers { open_backup, open_with_games }
 
 with test_tabs
 
@@ -51,4 +51,27 @@ test "a release that denies what the catalog records isn't shown as if nothing w
 
   tab.click(css(".versions button:last-child"))
   expect tab.count(css("main [role=alert]")) == 0
+}
+
+// The page wrote these before a studio could add components, so don't make them again. They're a
+// backup, and the three downloads of each of its releases.
+const catalog_only_backup: Str = embed "../golden/catalog_only.json"
+const catalog_only_downloads: Str = embed "../golden/catalog_only.txt"
+
+test "a game from before components could be added opens, and its releases read as before" {
+  set_time_limit(120s)
+  is_backup = each(true, false)
+  tab = if is_backup { open_tab("/") } else { open_with_games([catalog_only_backup], "/") }
+  if is_backup { open_backup(tab, catalog_only_backup) }
+  expect tab.texts(css(".readiness strong")) == ["Ready to declare."]
+
+  for version in ["1.3", "1.4", "1.5"] {
+    tab.visit("/releases?version={version}")
+    for part in 1..=3 {
+      tab.click(css("[role=tab]:nth-child({part})"))
+      tab.click("Download")
+    }
+  }
+
+  expect tab.downloads().map(it => it.text()).join("") == catalog_only_downloads
 }
