@@ -21,6 +21,7 @@
 [data-category="advertising"] { --tint: light-dark(#93408f, #e3a0de) }
 [data-category="analytics"] { --tint: light-dark(#2363b0, #8fbdf5) }
 [data-category="sign_in"] { --tint: light-dark(#3d7420, #a0d382) }
+[data-category="other"] { --tint: light-dark(#0b6c80, #7fd0e0) }
 [data-category="studio"] { --tint: light-dark(#5c5a53, #c2bfb4) }
 
 @media screen {

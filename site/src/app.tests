@@ -2,7 +2,6 @@ import json
 import test_tabs { BrowserTab, css, open_tab }
 import ./helpers { open_with_saved, settled_sample }
 import ./rules/audience { Audience }
-import ./rules/catalog { Feature }
 import ./rules/game { Game }
 import ./rules/practice { Kind, Partner, Practice }
 import ./rules/setup { Statement }
@@ -12,12 +11,12 @@ with test_tabs
 // Everything is on for everyone, and each unknown feature shares all 13 kinds with its own company.
 fn largest_game() -> Game {
   var largest = Game("AVeryLongNameWithNoSpaces".repeat(3))
-  for feature in Feature.all {
-    largest.draft.setup.set_status(feature.component, :on)
+  for feature in largest.draft.setup.features() {
+    largest.draft.setup.set_status(feature.component(), :on)
     largest.draft.setup.switch(feature, Audience.all, true)
     if feature.record() is not none { continue }
 
-    partner = Partner { name: "{feature.name.repeat(5)} Ltd", is_abroad: true }
+    partner = Partner { name: "{feature.slug().repeat(5)} Ltd", is_abroad: true }
     practices = Kind.all.map(kind => Practice { kind, purpose: :targeting, partner })
     largest.draft.setup.set_statement(feature, Statement { source: "A test", practices })
   }

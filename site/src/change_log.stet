@@ -5,6 +5,7 @@ import ./rules/changes {
   holdovers,
 }
 import ./rules/flows { Flow }
+import ./rules/names { Names }
 import ./rules/questions { Question }
 import ./rules/release { Release }
 import ./rules/setup { Setup }
@@ -26,15 +27,16 @@ table heading(trend: Trend) -> Str {
 
 // A group with nothing in it is left out.
 pub fn since(previous: Release, setup: Setup, flows: [Flow]) -> List<Group> {
+  names = Names(setup, older: previous.setup)
   by_kind = data_changes(previous.flows, flows)
   trends = Trend.all.map(trend => Group {
     heading: heading(trend),
-    entries: by_kind.filter(it => it.trend == trend).flat_map(data_entries),
+    entries: by_kind.filter(it => it.trend == trend).flat_map(it => data_entries(it, names)),
   })
 
-  kept = holdovers(previous.flows, flows).map(holdover_entry)
+  kept = holdovers(previous.flows, flows).map(it => holdover_entry(it, names))
   answers = changed_questions(previous.flows, flows).map(it => answer_entry(it, flows))
-  features = feature_changes(previous.setup, setup).flat_map(feature_entries)
+  features = feature_changes(previous.setup, setup).flat_map(it => feature_entries(it, names))
   others = [
     Group { heading: "Still declared", entries: kept },
     Group { heading: "Answers to change in the store", entries: answers },
@@ -44,17 +46,19 @@ pub fn since(previous: Release, setup: Setup, flows: [Flow]) -> List<Group> {
   (trends + others).filter(group => not group.entries.is_empty())
 }
 
-fn data_entries(change: DataChange) -> List<Entry> {
-  change.gained.map(it => flow_entry(:added, it)) + change.lost.map(it => flow_entry(:removed, it))
+fn data_entries(change: DataChange, names: Names) -> List<Entry> {
+  change.gained.map(it => flow_entry(:added, it, names))
+    + change.lost.map(it => flow_entry(:removed, it, names))
 }
 
-fn flow_entry(mark: Mark, flow: Flow) -> Entry {
-  note = "{english.players(flow.audiences)} · {english.feature_name(flow.feature)}"
+fn flow_entry(mark: Mark, flow: Flow, names: Names) -> Entry {
+  note = "{english.players(flow.audiences)} · {names.in_full(flow.feature)}"
   Entry { mark, text: english.usage(flow.practice), note }
 }
 
-fn holdover_entry(holdover: Holdover) -> Entry {
-  (stopped, remaining) = (english.names(holdover.stopped), english.names(holdover.remaining))
+fn holdover_entry(holdover: Holdover, names: Names) -> Entry {
+  stopped = english.components(holdover.stopped, names)
+  remaining = english.components(holdover.remaining, names)
   note = "No longer collected by {stopped}, but collected by {remaining}"
   Entry { mark: :kept, text: holdover.kind.label, note }
 }
@@ -65,8 +69,8 @@ fn answer_entry(question: Question, flows: [Flow]) -> Entry {
   Entry { mark: :removed, text, note: "From Yes to No" }
 }
 
-fn feature_entries(change: FeatureChange) -> List<Entry> {
-  text = english.feature_name(change.feature)
+fn feature_entries(change: FeatureChange, names: Names) -> List<Entry> {
+  text = names.in_full(change.feature)
   var entries = List<Entry>()
   if not change.gained.is_empty() {
     entries.push(Entry {

@@ -1,6 +1,7 @@
 // Puts audiences, practices and questions into words.
 import ./rules/audience { Age, Audience, Region, bands }
-import ./rules/catalog { Component, Feature }
+import ./rules/component { Component }
+import ./rules/names { Names }
 import ./rules/practice { Partner, Practice }
 import ./rules/questions { Question }
 
@@ -51,12 +52,7 @@ pub fn players(audiences: [Audience]) -> Text {
 
 pub fn for_players(audiences: [Audience]) -> Text { "for {mid_sentence(players(audiences))}" }
 
-pub fn names(components: [Component]) -> Text { list(components.map(it => "{it.label}")) }
-
-pub fn feature_name(feature: Feature) -> Text {
-  if feature.is_core() { return feature.component.label }
-  "{feature.component.label} › {feature.label}"
-}
+pub fn components(all: [Component], names: Names) -> Text { list(all.map(it => names.of(it))) }
 
 pub fn company(partner: Partner) -> Text {
   claim result == if partner.is_abroad { partner.name + " (outside Vietnam)" } else { partner.name }

@@ -7,8 +7,8 @@ fn sample_export(language: Language) -> Text {
   kept = Practice { kind: :email, purpose: :accounts, partner: none }
   sent = Practice { ..kept, partner: Partner { name: "Fog Ltd", is_abroad: true } }
   flows = [
-    Flow { feature: :cong_lang, practice: kept, audiences: [:vn_teen, :us_adult] },
-    Flow { feature: :own_code, practice: sent, audiences: [:us_adult] },
+    Flow { feature: :catalog(:cong_lang), practice: kept, audiences: [:vn_teen, :us_adult] },
+    Flow { feature: :catalog(:own_code), practice: sent, audiences: [:us_adult] },
   ]
 
   day = time.Date.parse("2027-01-08") else panic("not a date")

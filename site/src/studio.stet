@@ -3,13 +3,14 @@ import json { Json, RawJson }
 import locale
 import storage
 import ./rules/audience { Audience }
-import ./rules/catalog { Component, Feature }
+import ./rules/component { Component, Feature }
 import ./rules/flows { derive, misplaced_in }
 import ./rules/game { Game }
 import ./rules/labels { labels_for }
+import ./rules/names { Names }
 import ./rules/questions { Question }
 import ./rules/release { Release }
-import ./rules/setup { Statement, Status }
+import ./rules/setup { Statement, Status, Topic }
 import ./sample { sample_game }
 
 // A game that can't be read is set aside as it was written, and is tried again at each visit.
@@ -71,17 +72,18 @@ pub live open_id = if @games.has(@chosen_id.value) {
 pub live current = @games.get(@open_id) else Game("")
 
 // What the games menu calls each game, in order. Everything else has the game's own name.
-live names = @games.map((_, it) => it.name)
-pub live labels = labels_for(@names)
+live game_names = @games.map((_, it) => it.name)
+pub live labels = labels_for(@game_names)
 pub live open_label: Text? = @games.keys().find(@open_id).map(at => @labels[at])
 
 pub live build = @current.draft.setup
+pub live names = Names(@build)
 pub live data_flows = derive(@build)
 pub live unknowns = @build.unknowns()
 pub live misplaced = misplaced_in(@data_flows)
 
 pub live misplaced_records =
-  Feature.all.filter(feature => @misplaced.any(it => it.feature == feature))
+  @build.features().filter(feature => @misplaced.any(it => it.feature == feature))
 
 pub live findings = @current.draft.findings()
 pub live unanswered = @findings.count(it => it.verdict == :unanswered)
@@ -134,14 +136,14 @@ pub fn switch(game_id: Int, feature: Feature, audiences: [Audience], is_on: Bool
   _ = change(game_id, it => it.draft.setup.switch(feature, audiences, is_on))
 }
 
-// Returns false if the record is no longer the one that was shown.
+// Returns false if the version or the record is no longer the one that was shown.
 pub fn replace_statement(
   game_id: Int,
-  feature: Feature,
+  topic: Topic,
   shown: Statement?,
   statement: Statement?,
 ) -> Bool {
-  change(game_id, it => it.draft.setup.replace_statement(feature, shown, statement)) else false
+  change(game_id, it => it.draft.setup.replace_statement(topic, shown, statement)) else false
 }
 
 // Returns false if the answer is refused.

@@ -1,12 +1,14 @@
 // The checkboxes that switch a feature on, by age group and region.
 import ../english
 import ../rules/audience { Age, Audience, Region }
-import ../rules/catalog { Feature }
+import ../rules/component { Feature }
 import ../studio
 
 pub view AudienceGrid(feature: Feature) {
+  live label = studio.names.label(feature)
+
   fn is_available(audience: Audience) -> Bool {
-    feature.is_core() or studio.build.is_set(feature.component.core, audience)
+    feature.is_core() or studio.build.is_set(feature.component().core(), audience)
   }
 
   // A heading ticks its whole line, or clears it if there's nothing left to tick.
@@ -19,14 +21,12 @@ pub view AudienceGrid(feature: Feature) {
     }
   }
 
-  <div class="grid" role="group" aria-label="Who gets {feature.label}">
-    <button class="plain" aria-label="{feature.label}: All" on.click={toggle(Audience.all)}>
-      "All"
-    </button>
+  <div class="grid" role="group" aria-label="Who gets {@label}">
+    <button class="plain" aria-label="{@label}: All" on.click={toggle(Audience.all)}>"All"</button>
     for region in Region.all {
       <button
         class="plain"
-        aria-label="{feature.label}: {region.label}"
+        aria-label="{@label}: {region.label}"
         on.click={toggle(region.audiences())}
       >
         {region.label}
@@ -36,7 +36,7 @@ pub view AudienceGrid(feature: Feature) {
       <button
         class="plain"
         title={age.years}
-        aria-label="{feature.label}: {age.label}"
+        aria-label="{@label}: {age.label}"
         on.click={toggle(age.audiences())}
       >
         {age.label}
@@ -45,7 +45,7 @@ pub view AudienceGrid(feature: Feature) {
         <label>
           <input
             type="checkbox"
-            aria-label="{feature.label}: {english.players([audience])}"
+            aria-label="{@label}: {english.players([audience])}"
             checked={is_available(audience) and studio.build.is_set(feature, audience)}
             disabled={not is_available(audience)}
             on.change={studio.switch(studio.open_id, feature, [audience], checked)}

@@ -1,7 +1,8 @@
 // What stands between the draft and its declaration.
 import icons { Icon }
 import ../english
-import ../rules/catalog { Feature, correction }
+import ../rules/catalog { correction }
+import ../rules/component { Feature }
 import ../rules/draft { Finding }
 import ../studio
 import ./trace { NoSource, Trace }
@@ -11,7 +12,8 @@ pub live summary: List<Text> = [
   (studio.findings.count(it => it.verdict == :unsupported), "unsupported answer"),
   (studio.unanswered, "unanswered question"),
   (
-    studio.build.listed().count(component => studio.unknowns.any(it => it.component == component)),
+    studio.build.listed()
+      .count(component => studio.unknowns.any(it => it.component() == component)),
     "unknown component",
   ),
   (studio.misplaced_records.size, "wrong-country record"),
@@ -38,17 +40,17 @@ pub view Readiness(children: view()) {
 
 pub view BlockerList() {
   <ul class="bare blockers" tabindex="-1">
-    for feature in studio.unknowns {
+    for feature in studio.unknowns key feature.slug() {
       <li class="card blocker mild">
         <span class="eyebrow">"Unknown behavior"</span>
-        <h3>{english.feature_name(feature)}</h3>
+        <h3>{studio.names.in_full(feature)}</h3>
         <p>"Nobody has recorded what it collects, so no answer can be checked against it."</p>
-        <a class="button small" href="/components?open={feature.component.name}">
+        <a class="button small" href="/components?open={feature.component().slug()}">
           "Record it or take it out"
         </a>
       </li>
     }
-    for feature in studio.misplaced_records { <WrongCountry feature={feature}/> }
+    for feature in studio.misplaced_records key feature.slug() { <WrongCountry feature={feature}/> }
     for index, finding in studio.findings key index {
       if finding.verdict is :contradicted | :unsupported { <WrongAnswer finding={finding}/> }
     }
@@ -74,9 +76,9 @@ view WrongCountry(feature: Feature) {
 
   <li class="card blocker">
     <span class="eyebrow">"Company in the wrong country"</span>
-    <h3>{english.feature_name(feature)}</h3>
+    <h3>{studio.names.in_full(feature)}</h3>
     for mistake in @mistakes { <p>{mistake}</p> }
-    <a class="button small" href="/components?open={feature.component.name}">
+    <a class="button small" href="/components?open={feature.component().slug()}">
       "Correct the record"
     </a>
   </li>

@@ -3,18 +3,18 @@ import icons { Icon }
 import text_search
 import widgets/dialog
 import ../english
-import ../rules/catalog { Category, Component }
+import ../rules/catalog { CatalogComponent, Category }
 import ../rules/practice { Kind }
 import ../studio
 import ./chips { Emblem }
 
 // All that a component is recorded as collecting, if every option is on.
-fn possible_kinds(component: Component) -> List<Kind> {
+fn possible_kinds(component: CatalogComponent) -> List<Kind> {
   practices = component.features().flat_map(feature => feature.record() else [])
   Kind.all.filter(kind => practices.any(it => it.kind == kind))
 }
 
-fn matches(component: Component, search: Str) -> Bool {
+fn matches(component: CatalogComponent, search: Str) -> Bool {
   words = [component.label, component.summary, component.category.label]
   words.any(it => text_search.contains(it, search))
     or possible_kinds(component).any(it => text_search.contains(it.label, search))
@@ -22,7 +22,7 @@ fn matches(component: Component, search: Str) -> Bool {
 
 pub view CatalogDialog(on.close) {
   var search = ""
-  live found = Component.all.filter(it => matches(it, @search.trim()))
+  live found = CatalogComponent.all.filter(it => matches(it, @search.trim()))
 
   <dialog.Sheet side={:right} class="catalog" aria-label="Catalog" on.close={on.close()}>
     <div class="stack">
@@ -50,7 +50,7 @@ pub view CatalogDialog(on.close) {
   </dialog.Sheet>
 }
 
-view Entry(component: Component) {
+view Entry(component: CatalogComponent) {
   live kinds = possible_kinds(component).map(it => english.mid_sentence(it.label))
 
   <li class="entry" tabindex="-1">
@@ -67,11 +67,11 @@ view Entry(component: Component) {
         }
       }
     </div>
-    if studio.build.status(component) == :absent {
+    if studio.build.status(:catalog(component)) == :absent {
       <button
         class="small"
         aria-label="Add {component.label}"
-        on.click={studio.set_status(studio.open_id, component, :on)}
+        on.click={studio.set_status(studio.open_id, :catalog(component), :on)}
       >
         <Icon name={icons.plus}/>"Add"
       </button>

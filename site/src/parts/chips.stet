@@ -1,11 +1,14 @@
 // The small marks that stand for a component.
 import icons { Drawing, Icon }
-import ../rules/catalog { Category, Component }
+import ../rules/catalog { Category }
+import ../rules/component { Component }
+import ../studio
 
 table icon_of(category: Category) -> Drawing {
   :advertising => icons.megaphone
   :analytics   => icons.chart_line
   :sign_in     => icons.key_round
+  :other       => icons.puzzle
   :studio      => icons.gamepad_2
 }
 
@@ -14,5 +17,7 @@ pub view Emblem(category: Category) {
 }
 
 pub view ComponentChip(component: Component) {
-  <span class="tag" data-category={component.category}>{component.label}</span>
+  <span class="tag" data-category={studio.build.category(component)}>
+    {studio.names.of(component)}
+  </span>
 }

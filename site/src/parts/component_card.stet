@@ -1,39 +1,41 @@
 // One of the game's components, which opens to show its features.
 import icons { Icon }
 import ../english
-import ../rules/catalog { Component, Feature }
+import ../rules/component { Component, Feature }
 import ../studio
 import ./audience_grid { AudienceGrid }
 import ./chips { Emblem }
 import ./statement_dialog { StatementDialog }
 
 pub view ComponentCard(component: Component, is_open: Bool, on.toggle, on.remove) {
+  live name = studio.names.of(component)
+  live category = studio.build.category(component)
   live is_on = studio.build.status(component) == :on
-  live is_unknown = studio.unknowns.any(it => it.component == component)
-  live is_misplaced = studio.misplaced_records.any(it => it.component == component)
+  live is_unknown = studio.unknowns.any(it => it.component() == component)
+  live is_misplaced = studio.misplaced_records.any(it => it.component() == component)
 
-  <li class="card component" id="component-{component.name}" class.off={not @is_on}>
+  <li class="card component" id="component-{component.slug()}" class.off={not @is_on}>
     <div class="top">
       <button
         class="plain opener"
-        aria-label="Options of {component.label}"
+        aria-label="Options of {@name}"
         aria-expanded={is_open}
         on.click={on.toggle()}
       >
         <Icon name={if is_open { icons.chevron_down } else { icons.chevron_right }}/>
-        <Emblem category={component.category}/>
+        <Emblem category={@category}/>
         <span class="words">
           <span class="name">
-            <strong>{component.label}</strong>
+            <strong>{@name}</strong>
             if @is_unknown { <span class="badge warning">"Unknown behavior"</span> }
             if @is_misplaced {
               <span class="badge danger">"Company in the wrong country"</span>
             }
           </span>
           <small class="muted reach">
-            "{component.category.label} · "
+            "{@category.label} · "
             if @is_on {
-              {english.players(studio.build.reach(component.core))}
+              {english.players(studio.build.reach(component.core()))}
             } else {
               "Turned off"
             }
@@ -43,11 +45,11 @@ pub view ComponentCard(component: Component, is_open: Bool, on.toggle, on.remove
       <input
         type="checkbox"
         role="switch"
-        aria-label="Enable {component.label}"
+        aria-label="Enable {@name}"
         checked={@is_on}
         on.change={studio.set_status(studio.open_id, component, if checked { :on } else { :off })}
       />
-      <button class="ghost icon" aria-label="Remove {component.label}" on.click={on.remove()}>
+      <button class="ghost icon" aria-label="Remove {@name}" on.click={on.remove()}>
         <Icon name={icons.trash_2}/>
       </button>
     </div>
@@ -55,16 +57,22 @@ pub view ComponentCard(component: Component, is_open: Bool, on.toggle, on.remove
       if not @is_on {
         <p class="paused muted">"These settings apply once it's turned on again."</p>
       }
-      for feature in component.features() { <FeatureRow feature={feature}/> }
+      for feature in studio.build.features()
+          if feature.component() == component
+          key feature.slug() {
+        <FeatureRow feature={feature}/>
+      }
     }
   </li>
 }
 
 view FeatureRow(feature: Feature) {
-  <div class="feature" data-feature={feature}>
+  <div class="feature" data-feature={feature.slug()}>
     <div class="about">
       <h3>
-        {feature.label} if not feature.is_core() { " " <span class="eyebrow">"Option"</span> }
+        {studio.names.label(feature)} if not feature.is_core() {
+          " " <span class="eyebrow">"Option"</span>
+        }
       </h3>
       <ul class="practices">
         for index, practice in studio.build.practices(feature) key index {
@@ -81,7 +89,7 @@ view FeatureRow(feature: Feature) {
 // What stands in for the catalog's record, where it has none.
 view OwnRecord(feature: Feature) {
   var is_editing = false
-  live statement = studio.build.statements.get(feature)
+  live statement = studio.build.statement(feature)
   live verb = if @statement is none { "Record behavior" } else { "Edit record" }
 
   <div class="record" class.unknown={@statement is none}>
@@ -94,7 +102,11 @@ view OwnRecord(feature: Feature) {
         "Nobody has recorded what this option collects. You can't finish while it's on for anyone."
       }
     </p>
-    <button class="small" aria-label="{@verb} of {feature.label}" on.click={@is_editing = true}>
+    <button
+      class="small"
+      aria-label="{@verb} of {studio.names.label(feature)}"
+      on.click={@is_editing = true}
+    >
       {@verb}
     </button>
   </div>

@@ -21,7 +21,7 @@ pub view Explorer() {
   live disputed =
     studio.findings.filter(it => it.verdict == :contradicted).flat_map(it => it.evidence)
   live map =
-    Graph(@shown, for_audiences(@disputed, @audiences), studio.unknowns.map(it => it.component))
+    Graph(@shown, for_audiences(@disputed, @audiences), studio.unknowns.map(it => it.component()))
 
   <div class="card stack">
     <div class="row">
@@ -58,7 +58,7 @@ pub Detail is fields.Fields
 
 view Details(title: Str, flows: List<Flow>) {
   live rows = flows.map(flow => Detail {
-    component: english.feature_name(flow.feature),
+    component: studio.names.in_full(flow.feature),
     practice: english.usage(flow.practice),
     players: english.players(flow.audiences),
   })

@@ -2,10 +2,11 @@
 import icons { Icon }
 import ../rules/catalog { Category }
 import ../rules/graph { Graph, Link, Node, joins }
+import ../studio
 
 pub fn name_of(node: Node) -> Text {
   match node {
-    :source(component) => component.label
+    :source(component) => studio.names.of(component)
     :collected(kind) => kind.label
     :unknown => "Unknown data"
     :partner(partner) => partner.name
@@ -15,7 +16,7 @@ pub fn name_of(node: Node) -> Text {
 
 fn category_of(node: Node) -> Category? {
   :source(component) = node else return none
-  component.category
+  studio.build.category(component)
 }
 
 pub view FlowMap(graph: Graph, chosen: Node?, on.choose: Node?) {

@@ -3,7 +3,7 @@ import icons { Icon }
 import router
 import widgets/dialog
 import ../english
-import ../rules/catalog { Feature }
+import ../rules/component { Feature }
 import ../rules/practice { Kind, Purpose }
 import ../rules/statement_form { Line, Refusal, Sharing, read_statement }
 import ../rules/setup { Statement }
@@ -39,7 +39,7 @@ fn form_of(record: Statement?) -> (Text, List<Line>, Bool) {
 }
 
 pub view StatementDialog(feature: Feature, on.close) {
-  live saved = studio.build.statements.get(feature)
+  live saved = studio.build.statement(feature)
   var source = form_of(@saved).0
   var lines = form_of(@saved).1
   var collects_nothing = form_of(@saved).2
@@ -68,7 +68,8 @@ pub view StatementDialog(feature: Feature, on.close) {
   }
 
   fn replace(game_id: Int, statement: Statement?) -> Bool {
-    if studio.replace_statement(game_id, feature, @shown, statement) { return true }
+    topic = studio.build.topic(feature) else return false
+    if studio.replace_statement(game_id, topic, @shown, statement) { return true }
     @shown = @saved
     @problem = explain_conflict(@saved)
     false
@@ -98,7 +99,7 @@ pub view StatementDialog(feature: Feature, on.close) {
 
   <dialog.AlertDialog class="statement" aria-label="Record its behavior" on.close={await dismiss()}>
     <form on.submit={save()} on.input={@problem = none}>
-      <h2>"What does {english.feature_name(feature)} collect?"</h2>
+      <h2>"What does {studio.names.in_full(feature)} collect?"</h2>
       <p class="muted">
         "List everything. Your answers will be checked against it, and it goes into the declaration."
       </p>

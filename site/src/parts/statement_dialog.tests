@@ -151,8 +151,8 @@ fn editing_a_record() -> BrowserTab {
   practices = [Practice { kind: :email, purpose: :accounts, partner: none }]
   saved = ["Kites", "Boats"].map(name => {
     var recorded = Game(name)
-    recorded.draft.setup.set_status(:own_code, :on)
-    recorded.draft.setup.set_statement(:own_code, Statement { source: "Ours", practices })
+    recorded.draft.setup.set_status(:catalog(:own_code), :on)
+    recorded.draft.setup.set_statement(:catalog(:own_code), Statement { source: "Ours", practices })
     json.encode(recorded)
   })
 

@@ -3,17 +3,19 @@ import icons { Icon }
 import widgets/toasts
 import ../english
 import ../rules/audience { Audience }
-import ../rules/catalog { Feature }
+import ../rules/component { Feature }
 import ../rules/flows { Flow }
+import ../rules/names { Names }
 import ../rules/questions { Question }
+import ../rules/setup { Setup }
 import ../studio
 
 action turn_off(feature: Feature, audiences: List<Audience>) {
   overlap if running
 
   game_id = copy studio.open_id
+  notice = "{studio.names.label(feature)} is now off {english.for_players(audiences)}."
   studio.switch(game_id, feature, audiences, false)
-  notice = "{feature.label} is now off {english.for_players(audiences)}."
   if await toasts.show_with_button(notice, "Undo") {
     studio.switch(game_id, feature, audiences, true)
   }
@@ -21,7 +23,9 @@ action turn_off(feature: Feature, audiences: List<Audience>) {
 
 pub view Trace(evidence: List<Flow>) {
   <ul class="bare trace">
-    for feature in Feature.all if evidence.any(it => it.feature == feature) {
+    for feature in studio.build.features()
+        if evidence.any(it => it.feature == feature)
+        key feature.slug() {
       <Cause feature={feature} flows={evidence.filter(it => it.feature == feature)}/>
     }
   </ul>
@@ -33,7 +37,7 @@ view Cause(feature: Feature, flows: List<Flow>) {
   <li class="cause">
     <Icon name={icons.corner_down_right}/>
     <div>
-      <a href="/components?open={feature.component.name}">{english.feature_name(feature)}</a>
+      <a href="/components?open={feature.component().slug()}">{studio.names.in_full(feature)}</a>
       for index, flow in flows key index { <span>{english.usage(flow.practice)}</span> }
       <small class="muted">{english.players(@audiences)}</small>
     </div>
@@ -46,10 +50,11 @@ view Cause(feature: Feature, flows: List<Flow>) {
 // For a Yes that no component supports.
 pub view NoSource(question: Question) {
   live former = studio.current.former_sources(question)
+  live names = Names(studio.build, older: studio.current.releases.last()?.setup else Setup())
 
   <p class="no-source">
     if not @former.is_empty() {
-      "It was true with {english.names(@former)}, but isn't any more. "
+      "It was true with {english.components(@former, @names)}, but isn't any more. "
     }
     "Answer No, or if the game does this by itself, add “Our own code” in "
     <a href="/components">"Components"</a>

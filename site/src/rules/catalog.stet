@@ -7,60 +7,61 @@ pub table Category | label: Str {
   advertising      | "Advertising"
   analytics        | "Analytics"
   sign_in          | "Sign-in"
+  other            | "Other"
   studio           | "Studio"
 }
 
-// A component's core is what it does before any of its options is turned on.
-pub table Component | label: Str           | category: Category | core: Feature | summary: Str {
-  sen               | "Sen Ads"            | :advertising       | :sen          | "Banners, and ads between levels"
-  ca_chep           | "Cá Chép Video"      | :advertising       | :ca_chep      | "Videos that players watch for a reward"
-  cho_noi           | "Chợ Nổi Exchange"   | :advertising       | :cho_noi      | "Auctions each ad slot to the top bidder"
-  sao_la            | "Sao La Playables"   | :advertising       | :sao_la       | "Playable previews of other games"
-  tre               | "Tre Metrics"        | :analytics         | :tre          | "Retention, funnels and level difficulty"
-  dom_dom           | "Đom Đóm Crashes"    | :analytics         | :dom_dom      | "Crash reports from players' phones"
-  la_ban            | "La Bàn Attribution" | :analytics         | :la_ban       | "Finds which campaign led to an install"
-  suong_mu          | "Sương Mù Replay"    | :analytics         | :suong_mu     | "Replays of players' sessions"
-  cong_lang         | "Cổng Làng ID"       | :sign_in           | :cong_lang    | "Accounts by email or phone"
-  ban_be            | "Bạn Bè Connect"     | :sign_in           | :ban_be       | "Sign-in through a social network"
-  khach             | "Khách Pass"         | :sign_in           | :khach        | "Guest accounts, with nothing to type"
-  own_code          | "Our own code"       | :studio            | :own_code     | "Whatever the game collects by itself"
+pub Category is Json
+
+pub table CatalogComponent | label: Str           | category: Category | core: CatalogFeature | summary: Str {
+  sen                      | "Sen Ads"            | :advertising       | :sen                 | "Banners, and ads between levels"
+  ca_chep                  | "Cá Chép Video"      | :advertising       | :ca_chep             | "Videos that players watch for a reward"
+  cho_noi                  | "Chợ Nổi Exchange"   | :advertising       | :cho_noi             | "Auctions each ad slot to the top bidder"
+  sao_la                   | "Sao La Playables"   | :advertising       | :sao_la              | "Playable previews of other games"
+  tre                      | "Tre Metrics"        | :analytics         | :tre                 | "Retention, funnels and level difficulty"
+  dom_dom                  | "Đom Đóm Crashes"    | :analytics         | :dom_dom             | "Crash reports from players' phones"
+  la_ban                   | "La Bàn Attribution" | :analytics         | :la_ban              | "Finds which campaign led to an install"
+  suong_mu                 | "Sương Mù Replay"    | :analytics         | :suong_mu            | "Replays of players' sessions"
+  cong_lang                | "Cổng Làng ID"       | :sign_in           | :cong_lang           | "Accounts by email or phone"
+  ban_be                   | "Bạn Bè Connect"     | :sign_in           | :ban_be              | "Sign-in through a social network"
+  khach                    | "Khách Pass"         | :sign_in           | :khach               | "Guest accounts, with nothing to type"
+  own_code                 | "Our own code"       | :studio            | :own_code            | "Whatever the game collects by itself"
 }
 
-// A part of a component that's switched on audience by audience: its core, or an option.
-pub table Feature      | component: Component | label: Str {
-  sen                  | :sen                 | "Showing ads"
-  sen_personalized     | :sen                 | "Personalized ads"
-  ca_chep              | :ca_chep             | "Rewarded videos"
-  ca_chep_spenders     | :ca_chep             | "Offers for spenders"
-  cho_noi              | :cho_noi             | "Ad auctions"
-  cho_noi_nearby       | :cho_noi             | "Nearby offers"
-  cho_noi_open_bidding | :cho_noi             | "Open bidding"
-  sao_la               | :sao_la              | "Playable ads"
-  tre                  | :tre                 | "Play statistics"
-  tre_revenue          | :tre                 | "Revenue reports"
-  tre_benchmarks       | :tre                 | "Industry benchmarks"
-  dom_dom              | :dom_dom             | "Crash reports"
-  dom_dom_accounts     | :dom_dom             | "Crashes by account"
-  la_ban               | :la_ban              | "Install tracking"
-  la_ban_lookalikes    | :la_ban              | "Lookalike campaigns"
-  suong_mu             | :suong_mu            | "Session replays"
-  cong_lang            | :cong_lang           | "Email sign-in"
-  cong_lang_sms        | :cong_lang           | "Sign-in by SMS"
-  ban_be               | :ban_be              | "Social sign-in"
-  ban_be_leaderboard   | :ban_be              | "Friends leaderboard"
-  khach                | :khach               | "Guest accounts"
-  khach_cloud_saves    | :khach               | "Cloud saves"
-  own_code             | :own_code            | "The game itself"
+pub table CatalogFeature | component: CatalogComponent | label: Str {
+  sen                    | :sen                        | "Showing ads"
+  sen_personalized       | :sen                        | "Personalized ads"
+  ca_chep                | :ca_chep                    | "Rewarded videos"
+  ca_chep_spenders       | :ca_chep                    | "Offers for spenders"
+  cho_noi                | :cho_noi                    | "Ad auctions"
+  cho_noi_nearby         | :cho_noi                    | "Nearby offers"
+  cho_noi_open_bidding   | :cho_noi                    | "Open bidding"
+  sao_la                 | :sao_la                     | "Playable ads"
+  tre                    | :tre                        | "Play statistics"
+  tre_revenue            | :tre                        | "Revenue reports"
+  tre_benchmarks         | :tre                        | "Industry benchmarks"
+  dom_dom                | :dom_dom                    | "Crash reports"
+  dom_dom_accounts       | :dom_dom                    | "Crashes by account"
+  la_ban                 | :la_ban                     | "Install tracking"
+  la_ban_lookalikes      | :la_ban                     | "Lookalike campaigns"
+  suong_mu               | :suong_mu                   | "Session replays"
+  cong_lang              | :cong_lang                  | "Email sign-in"
+  cong_lang_sms          | :cong_lang                  | "Sign-in by SMS"
+  ban_be                 | :ban_be                     | "Social sign-in"
+  ban_be_leaderboard     | :ban_be                     | "Friends leaderboard"
+  khach                  | :khach                      | "Guest accounts"
+  khach_cloud_saves      | :khach                      | "Cloud saves"
+  own_code               | :own_code                   | "The game itself"
 }
 
-pub Component is Json
-pub Feature is Json
+pub CatalogComponent is Json
+pub CatalogFeature is Json
 
-claim every component: Component { component.core.component == component }
+claim every component: CatalogComponent { component.core.component == component }
 
-pub fn Feature.is_core(self) -> Bool { @component.core == self }
-
-pub fn Component.features(self) -> List<Feature> { Feature.all.filter(it => it.component == self) }
+pub fn CatalogComponent.features(self) -> List<CatalogFeature> {
+  CatalogFeature.all.filter(it => it.component == self)
+}
 
 const sen_media = Partner { name: "Sen Media", is_abroad: false }
 const tre_labs = Partner { name: "Tre Labs", is_abroad: false }
@@ -78,7 +79,7 @@ fn shared(kind: Kind, purpose: Purpose, partner: Partner) -> Practice {
 }
 
 // What a feature is recorded as doing. None means that nobody knows, and not that it does nothing.
-pub fn Feature.record(self) -> List<Practice>? {
+pub fn CatalogFeature.record(self) -> List<Practice>? {
   claim if result is some(practices) { not practices.is_empty() }
 
   match self {
@@ -114,7 +115,7 @@ pub fn Feature.record(self) -> List<Practice>? {
 
 // It shares with a company that some record in the catalog has in the other country.
 pub spec fn is_misplaced(practice: Practice) -> Bool {
-  practice.partner is some(named) and any feature: Feature {
+  practice.partner is some(named) and any feature: CatalogFeature {
     feature.record() is some(practices) and any recorded in practices {
       recorded.partner is some(known)
         and typed.name_key(known.name) == typed.name_key(named.name)
@@ -133,18 +134,20 @@ pub fn correction(practice: Practice) -> Partner? {
 }
 
 fn companies() -> List<Partner> {
-  Feature.all.flat_map(feature => feature.record() else []).filter_map(it => it.partner)
+  CatalogFeature.all.flat_map(feature => feature.record() else []).filter_map(it => it.partner)
 }
 
-test "a component's core is listed before its options" (component: Component) {
+test "a component's core is listed before its options" (component: CatalogComponent) {
   expect component.features().first() == component.core
 }
 
-test "no record is empty, so a gap in the catalog can't pass for harmless" (feature: Feature) {
+test "no record is empty, so a gap in the catalog can't pass for harmless" (
+  feature: CatalogFeature,
+) {
   if feature.record() is some(practices) { expect not practices.is_empty() }
 }
 
 // A record that did would block every draft that has its feature on.
-test "the catalog doesn't have one company in both countries" (feature: Feature) {
+test "the catalog doesn't have one company in both countries" (feature: CatalogFeature) {
   for practice in feature.record() else [] { expect correction(practice) is none }
 }

@@ -1,6 +1,6 @@
 // What has changed from one release to the next.
 import ./audience { Audience }
-import ./catalog { Component, Feature }
+import ./component { Component, Feature }
 import ./flows { Flow, components_in, of_kind, of_kind_is_exact, requires, traces }
 import ./practice { Kind, Practice }
 import ./questions { Question, all_questions }
@@ -110,19 +110,12 @@ pub fn feature_changes(before: Setup, after: Setup) -> List<FeatureChange> {
     }
   }
 
-  compared = Feature.all.map(feature => FeatureChange {
+  features = after.features() + before.features().filter(it => not after.has(it))
+  compared = features.map(feature => FeatureChange {
     feature,
     gained: reached_only_in(after, before, feature),
     lost: reached_only_in(before, after, feature),
   })
-
-  prove every feature: Feature, audience: Audience {
-    change = compared[Int(feature)]
-    (ran, runs) = (before.runs(feature, audience), after.runs(feature, audience))
-    change.feature == feature
-      and change.gained.has(audience) == (runs and not ran)
-      and change.lost.has(audience) == (ran and not runs)
-  }
 
   compared.filter(change => not change.gained.is_empty() or not change.lost.is_empty())
 }

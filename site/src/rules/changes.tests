@@ -1,15 +1,16 @@
 import ./audience { Age }
+import ./catalog { CatalogComponent }
 import ./flows { derive }
 
-fn setup_of(components: [Component]) -> Setup {
-  var setup = Setup {}
-  for component in components { setup.set_status(component, :on) }
+fn setup_of(components: [CatalogComponent]) -> Setup {
+  var setup = Setup()
+  for component in components { setup.set_status(:catalog(component), :on) }
   setup
 }
 
-fn flows_with(components: [Component]) -> List<Flow> { derive(setup_of(components)) }
+fn flows_with(components: [CatalogComponent]) -> List<Flow> { derive(setup_of(components)) }
 
-test "a release doesn't differ from itself" (components: List<Component>) {
+test "a release doesn't differ from itself" (components: List<CatalogComponent>) {
   same = flows_with(components)
   expect data_changes(same, same) == []
   expect holdovers(same, same) == []
@@ -21,7 +22,7 @@ test "swapping one analytics component for another keeps what both collect" {
   trends = data_changes(before, after).map(it => (it.kind, it.trend))
   expect trends == [(:crashes, :started), (:gameplay, :stopped)]
   expect holdovers(before, after)
-    == [Holdover { kind: :device_id, stopped: [:tre], remaining: [:dom_dom] }]
+    == [Holdover { kind: :device_id, stopped: [:catalog(:tre)], remaining: [:catalog(:dom_dom)] }]
   expect changed_questions(before, after) == [:collects(:gameplay), :collects(:crashes)]
 }
 
@@ -29,16 +30,19 @@ test "leaving out an age group is a change, and not the end of collection" {
   before = setup_of([:tre])
   var after = copy before
   children = Age.child.audiences()
-  after.switch(:tre, children, false)
+  after.switch(:catalog(:tre), children, false)
 
   found = data_changes(derive(before), derive(after))
   expect found.map(it => (it.kind, it.trend)) == [(:device_id, :changed), (:gameplay, :changed)]
   expect found[0].gained == [] and found[0].lost.map(it => it.audiences) == [children]
   expect feature_changes(before, after)
-    == [FeatureChange { feature: :tre, gained: [], lost: children }]
+    == [FeatureChange { feature: :catalog(:tre), gained: [], lost: children }]
 }
 
-test "grouping by kind loses no change" (first: List<Component>, second: List<Component>) {
+test "grouping by kind loses no change" (
+  first: List<CatalogComponent>,
+  second: List<CatalogComponent>,
+) {
   (before, after) = (flows_with(first), flows_with(second))
   found = data_changes(before, after)
   expect Set.of(found.flat_map(it => it.gained)) == Set.of(beyond(after, before))

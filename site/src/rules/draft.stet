@@ -1,7 +1,7 @@
 // A release that's being prepared: its components, and the studio's answers about them.
 import json { Json }
 import ./audience { Audience }
-import ./catalog { Feature }
+import ./component { Feature }
 import ./flows { Flow, derive }
 import ./practice { Practice }
 import ./questions { Question, all_questions }
@@ -12,7 +12,7 @@ pub type Draft { pub version: Text, pub setup: Setup, pub readonly answers: Map<
 
 pub Draft is Json
 
-pub fn Draft.new(version: Str) -> Draft { Draft { version, setup: Setup {}, answers: Map() } }
+pub fn Draft.new(version: Str) -> Draft { Draft { version, setup: Setup(), answers: Map() } }
 
 // Some feature does what the question asks about, to some audience.
 pub spec fn happens(question: Question, setup: Setup) -> Bool {

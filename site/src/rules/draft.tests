@@ -6,12 +6,12 @@ fn verdict(draft: Draft, question: Question) -> Verdict? {
 
 test "a No is refused when a single audience has it collected" (audience: Audience) {
   var draft = Draft("1.0")
-  draft.setup.set_status(:cho_noi, :on)
-  draft.setup.switch(:cho_noi_nearby, [audience], true)
+  draft.setup.set_status(:catalog(:cho_noi), :on)
+  draft.setup.switch(:catalog(:cho_noi_nearby), [audience], true)
   expect not draft.answer(:collects(:precise_location), false)
   expect verdict(draft, :collects(:precise_location)) == :unanswered
 
-  draft.setup.set_status(:cho_noi, :off)
+  draft.setup.set_status(:catalog(:cho_noi), :off)
   expect draft.answer(:collects(:precise_location), false)
 }
 
@@ -20,19 +20,19 @@ test "an answer is judged again when the components change" {
   expect draft.answer(:collects(:email), false)
   expect verdict(draft, :collects(:email)) == :agrees
 
-  draft.setup.set_status(:cong_lang, :on)
+  draft.setup.set_status(:catalog(:cong_lang), :on)
   expect verdict(draft, :collects(:email)) == :contradicted
   expect draft.answer(:collects(:email), true)
   expect verdict(draft, :collects(:email)) == :agrees
 
-  draft.setup.set_status(:cong_lang, :absent)
+  draft.setup.set_status(:catalog(:cong_lang), :absent)
   expect verdict(draft, :collects(:email)) == :unsupported
 }
 
 test "answering the rest leaves a wrong answer for the producer to look at" {
   var draft = Draft("1.0")
   expect draft.answer(:collects(:email), false)
-  draft.setup.set_status(:cong_lang, :on)
+  draft.setup.set_status(:catalog(:cong_lang), :on)
   draft.answer_the_rest()
   expect draft.findings().filter(it => it.verdict != :agrees).map(it => it.question)
     == [:collects(:email)]
@@ -40,9 +40,9 @@ test "answering the rest leaves a wrong answer for the producer to look at" {
 
 test "a feature that collects nothing supports no Yes" (question: Question) {
   var draft = Draft("1.0")
-  draft.setup.set_status(:own_code, :on)
+  draft.setup.set_status(:catalog(:own_code), :on)
   nothing = Statement { source: "Code review", practices: [], collects_nothing: true }
-  draft.setup.set_statement(:own_code, nothing)
+  draft.setup.set_statement(:catalog(:own_code), nothing)
   expect draft.answer(question, true)
   expect verdict(draft, question) == :unsupported
 }

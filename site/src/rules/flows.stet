@@ -1,14 +1,26 @@
 // Derives what's collected, why, from whom and with whom it's shared.
 import json { Json }
 import ./audience { Audience }
-import ./catalog { Component, Feature, correction, is_misplaced }
+import ./catalog { CatalogFeature, correction, is_misplaced }
+import ./component { Component, Feature, in_order }
 import ./practice { Kind, Practice, Purpose }
 import ./setup { Setup, leaves_others_alone }
 
 // One thing that one feature does, and the players that it does it to.
 pub data Flow { feature: Feature, practice: Practice, audiences: List<Audience> }
 
-pub Flow is Json
+pub Flow is Json {
+  version = 2
+
+  fn upgrade(take old: FlowV1) -> Flow {
+    Flow { feature: :catalog(old.feature), practice: old.practice, audiences: old.audiences }
+  }
+}
+
+// A flow as it was saved before components could be added.
+data FlowV1 { feature: CatalogFeature, practice: Practice, audiences: List<Audience> }
+
+pub FlowV1 is Json
 
 pub spec fn traces(
   flows: [Flow],
@@ -35,17 +47,7 @@ pub fn derive(setup: Setup) -> List<Flow> {
   claim every flow in result { not flow.audiences.is_empty() }
   claim every flow in result { is_whole_flow(flow, setup) }
 
-  var flows = List<Flow>()
-  for at, next in Feature.all {
-    invariant every feature: Feature, practice: Practice, audience: Audience {
-      traces(flows, feature, practice, audience)
-        == (Int(feature) < at and setup.does(feature, practice, audience))
-    }
-
-    flows.append(flows_of(setup, next))
-  }
-
-  flows
+  setup.features().flat_map(feature => flows_of(setup, feature))
 }
 
 fn flows_of(setup: Setup, feature: Feature) -> List<Flow> {
@@ -82,7 +84,7 @@ pub fn misplaced_in(flows: [Flow]) -> List<Flow> {
 }
 
 pub fn components_in(flows: [Flow]) -> List<Component> {
-  Component.all.filter(component => flows.any(flow => flow.feature.component == component))
+  in_order(flows.map(flow => flow.feature.component()))
 }
 
 pub fn kinds_in(flows: [Flow]) -> List<Kind> {
@@ -214,14 +216,14 @@ pub proof fn no_player_is_misled(flows: [Flow], done: Practice, audience: Audien
 pub proof fn other_disclosures_stay(before: Setup, after: Setup, changed: Component) {
   require leaves_others_alone(before, after, changed)
   claim every feature: Feature, practice: Practice, audience: Audience {
-    if feature.component != changed and before.does(feature, practice, audience) {
+    if feature.component() != changed and before.does(feature, practice, audience) {
       tells_of(disclosures(derive(after)), practice, audience)
     }
   }
 
   // Only new sharing can take a "Not shared" away, and a component that's off shares nothing.
   claim every feature: Feature, practice: Practice, audience: Audience {
-    is_still_done = feature.component != changed and before.does(feature, practice, audience)
+    is_still_done = feature.component() != changed and before.does(feature, practice, audience)
     was_declared = discloses(disclosures(derive(before)), practice, audience)
     if after.status(changed) != :on and is_still_done and was_declared {
       discloses(disclosures(derive(after)), practice, audience)
@@ -235,7 +237,7 @@ pub proof fn other_disclosures_stay(before: Setup, after: Setup, changed: Compon
   }
 
   prove every feature: Feature, practice: Practice, audience: Audience {
-    if feature.component != changed and before.does(feature, practice, audience) {
+    if feature.component() != changed and before.does(feature, practice, audience) {
       requires(derive(after), practice, audience)
     }
   }

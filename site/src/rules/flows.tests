@@ -1,33 +1,33 @@
-import ./audience { Age, Region }
+import ./audience { Age }
 
 fn location_lines(setup: Setup) -> List<List<Audience>> {
   disclosures(of_kind(derive(setup), :rough_location)).map(line => line.audiences)
 }
 
-expect derive(Setup {}) == []
+expect derive(Setup()) == []
 
 test "two components that do the same thing share a line, until both are off" {
-  var setup = Setup {}
-  setup.set_status(:sen, :on)
-  setup.set_status(:cho_noi, :on)
-  setup.audiences[:sen] = Region.vietnam.audiences()
-  setup.audiences[:cho_noi] = Age.adult.audiences()
+  var setup = Setup()
+  setup.set_status(:catalog(:sen), :on)
+  setup.set_status(:catalog(:cho_noi), :on)
+  setup.switch(:catalog(:sen), Audience.all.filter(it => it.region != :vietnam), false)
+  setup.switch(:catalog(:cho_noi), Audience.all.filter(it => it.age != :adult), false)
   expect location_lines(setup)
     == [[:vn_child, :vn_teen, :vn_adult, :eu_adult, :us_adult, :other_adult]]
 
-  setup.set_status(:sen, :off)
+  setup.set_status(:catalog(:sen), :off)
   expect location_lines(setup) == [Age.adult.audiences()]
 
-  setup.set_status(:cho_noi, :off)
+  setup.set_status(:catalog(:cho_noi), :off)
   expect location_lines(setup) == []
 }
 
 test "a component that's on for nobody collects nothing" {
-  var setup = Setup {}
-  setup.set_status(:tre, :on)
-  setup.switch(:tre_revenue, Audience.all, true)
+  var setup = Setup()
+  setup.set_status(:catalog(:tre), :on)
+  setup.switch(:catalog(:tre_revenue), Audience.all, true)
   expect kinds_in(derive(setup)) == [:device_id, :gameplay, :purchases]
-  expect components_in(derive(setup)) == [:tre]
-  setup.switch(:tre, Audience.all, false)
+  expect components_in(derive(setup)) == [:catalog(:tre)]
+  setup.switch(:catalog(:tre), Audience.all, false)
   expect derive(setup) == []
 }

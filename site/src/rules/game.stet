@@ -1,12 +1,12 @@
 // A game: the releases that have been declared, oldest first, and the draft of the next.
 import json { Json }
 import time
-import ./catalog { Component, Feature }
+import ./component { Component, Feature }
 import ./draft { Draft }
 import ./flows { components_in, derive }
 import ./questions { Question }
 import ./release { Release, is_all_known, is_ready, is_truthful, is_well_placed }
-import ./setup { Setup }
+import ./setup { Setup, Topic, differs_only_in_records }
 import ./typed
 
 pub type Game { pub name: Text, pub draft: Draft, pub readonly releases: List<Release> }
@@ -20,24 +20,24 @@ pub type Game { pub name: Text, pub draft: Draft, pub readonly releases: List<Re
 pub Game is Json { is_saved = true }
 
 // It starts with the components of `like`, which may be another game's.
-pub fn Game.new(name: Str, like: Setup = Setup {}) -> Game {
+pub fn Game.new(name: Str, like: Setup = Setup()) -> Game {
   // Nobody has looked at a new game's own code, whether or not that's listed yet.
   claim every feature: Feature {
-    if feature.component == :own_code { not result.draft.setup.is_known(feature) }
+    if feature.component() == :catalog(:own_code) { not result.draft.setup.is_known(feature) }
   }
 
   // Every other record is copied, and so are all the components and their settings.
-  claim identical(result.draft.setup, Setup { ..like, statements: result.draft.setup.statements })
-  claim every feature: Feature {
-    feature.component == :own_code
-      or result.draft.setup.statements.get(feature) == like.statements.get(feature)
+  claim differs_only_in_records(like, result.draft.setup)
+  claim every topic: Topic {
+    topic.feature().component() == :catalog(:own_code)
+      or result.draft.setup.statements.get(topic) == like.statements.get(topic)
   }
 
   claim result.name == name and result.draft.answers.is_empty() and result.releases.is_empty()
 
   var draft = Draft("1.0")
   draft.setup = like
-  _ = draft.setup.statements.swap_remove(:own_code)
+  _ = draft.setup.replace_statement(:catalog(:own_code), like.statement(:catalog(:own_code)), none)
   Game { name, draft, releases: [] }
 }
 

@@ -7,7 +7,7 @@ fn today() -> time.Date { time.Date.parse("2027-01-08") else panic("not a date")
 
 fn game_with_metrics() -> Game {
   var game = Game("Kites")
-  game.draft.setup.set_status(:tre, :on)
+  game.draft.setup.set_status(:catalog(:tre), :on)
   game.draft.answer_the_rest()
   game
 }
@@ -50,7 +50,7 @@ test "a game that collects nothing still has to say so" {
 test "an unknown component blocks a draft whose answers all agree" {
   var game = game_with_metrics()
   expect game.can_finish()
-  game.draft.setup.set_status(:sao_la, :on)
+  game.draft.setup.set_status(:catalog(:sao_la), :on)
   expect not game.can_finish()
   expect not game.finish(today())
 }
@@ -59,11 +59,14 @@ test "a company in the wrong country blocks a draft just while its feature runs 
   partner = Partner { name: "sen media", is_abroad: true }
   practices = [Practice { kind: :ad_id, purpose: :advertising, partner }]
   var game = Game("Kites")
-  game.draft.setup.set_statement(:cho_noi_open_bidding, Statement { source: "Theirs", practices })
+  game.draft.setup.set_statement(:catalog(:cho_noi_open_bidding), Statement {
+    source: "Theirs",
+    practices,
+  })
 
   (status, players) = (each(Status.all), Audience.all[..each(0, 1, 12)])
-  game.draft.setup.set_status(:cho_noi, status)
-  game.draft.setup.switch(:cho_noi_open_bidding, players, true)
+  game.draft.setup.set_status(:catalog(:cho_noi), status)
+  game.draft.setup.switch(:catalog(:cho_noi_open_bidding), players, true)
   game.draft.answer_the_rest()
   expect game.finish(today()) == (status != :on or players.is_empty())
 }

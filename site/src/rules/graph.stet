@@ -1,6 +1,6 @@
 // Arranges flows as a map in three columns: components, kinds of data, and where the data goes.
 import ./audience { Audience }
-import ./catalog { Component }
+import ./component { Component, in_order }
 import ./flows { Flow, components_in, kinds_in }
 import ./practice { Kind, Partner }
 
@@ -9,7 +9,7 @@ pub type Node = source(Component) | collected(Kind) | unknown | partner(Partner)
 // The nodes that a flow passes through, from left to right.
 pub fn route(flow: Flow) -> List<Node> {
   end = flow.practice.partner.map(it => Node.partner(it)) else Node.not_shared
-  [:source(flow.feature.component), :collected(flow.practice.kind), end]
+  [:source(flow.feature.component()), :collected(flow.practice.kind), end]
 }
 
 pub fn for_audiences(flows: [Flow], audiences: [Audience]) -> List<Flow> {
@@ -21,7 +21,7 @@ pub data Graph { columns: List<List<Node>>, routes: List<List<Node>>, disputed: 
 
 pub fn Graph.new(flows: [Flow], disputed: [Flow], unknown: [Component]) -> Graph {
   routes = flows.map(route) + unknown.map(unknown_route)
-  sources = Component.all.filter(it => components_in(flows).has(it) or unknown.has(it))
+  sources = in_order(components_in(flows) + unknown)
   var middle = kinds_in(flows).map(it => Node.collected(it))
   if not unknown.is_empty() { middle.push(:unknown) }
 

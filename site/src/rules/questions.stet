@@ -1,7 +1,7 @@
 // The sample store's questionnaire. Each question asks whether something happens to any player.
 import json { Json }
 import ./audience { Audience }
-import ./catalog { Feature }
+import ./component { Feature }
 import ./flows { Flow, traces }
 import ./practice { Kind, Practice }
 

@@ -6,7 +6,7 @@ const foreign = Partner { name: "Foreign", is_abroad: true }
 // The questions whose answer is Yes, for a game that does one thing with one audience's email.
 fn yeses(purpose: Purpose, partner: Partner?, audience: Audience) -> List<Question> {
   practice = Practice { kind: :email, purpose, partner }
-  flow = Flow { feature: :own_code, practice, audiences: [audience] }
+  flow = Flow { feature: :catalog(:own_code), practice, audiences: [audience] }
   all_questions().filter(question => question.true_answer([flow]))
 }
 
@@ -27,8 +27,8 @@ expect yeses(:accounts, foreign, :vn_adult) == [:collects(:email), :shares(:emai
 test "evidence names only the audiences that were asked about" {
   practice = Practice { kind: :ad_id, purpose: :targeting, partner: none }
   flows = [
-    Flow { feature: :sen_personalized, practice, audiences: [:vn_teen, :vn_adult] },
-    Flow { feature: :own_code, practice, audiences: [:vn_adult] },
+    Flow { feature: :catalog(:sen_personalized), practice, audiences: [:vn_teen, :vn_adult] },
+    Flow { feature: :catalog(:own_code), practice, audiences: [:vn_adult] },
   ]
   expect Question.targets_minors.evidence(flows) == [Flow { ..flows[0], audiences: [:vn_teen] }]
 }

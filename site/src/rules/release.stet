@@ -2,7 +2,8 @@
 import json { Json }
 import time
 import ./audience { Audience }
-import ./catalog { Component, Feature, is_misplaced }
+import ./catalog { is_misplaced }
+import ./component { Component, Feature }
 import ./changes { beyond }
 import ./draft { Draft, happens, true_answer_is_true }
 import ./flows {
@@ -28,15 +29,15 @@ pub type Release {
   claim every question in all_questions() { @answers.has(question) }
   claim @setup.unknowns().is_empty()
   claim every flow in @flows { could_come_from(flow, @setup) }
-  claim every feature in Feature.all {
+  claim every feature in @setup.features() {
     @flows.any(flow => flow.feature == feature)
       or @setup.reach(feature).is_empty()
       or @setup.collects_nothing(feature)
   }
   // allow(slow-guard): A record is typed in line by line, and drawing it compares as many pairs.
-  claim every feature, statement in @setup.statements {
+  claim every feature in @setup.features() {
     if feature.record() is none and not @setup.reach(feature).is_empty() {
-      every practice in statement.practices {
+      every practice in @setup.practices(feature) {
         @flows.any(flow => flow.feature == feature and flow.practice == practice)
       }
     }
@@ -70,7 +71,7 @@ pub proof fn no_release_is_hollow(release: Release, feature: Feature, audience: 
 
 pub spec fn is_all_known(setup: Setup) -> Bool {
   components = every component: Component {
-    setup.status(component) == :absent or setup.is_known(component.core)
+    setup.status(component) == :absent or setup.is_known(component.core())
   }
 
   options = every feature: Feature, audience: Audience {

@@ -30,15 +30,19 @@ fn file_of(setup: Setup, flows: [Flow]) -> Unchecked {
 }
 
 fn ads_and_own_code() -> Setup {
-  var setup = Setup {}
-  setup.set_status(:sen, :on)
-  setup.switch(:sen, [:eu_child], false)
-  setup.set_status(:own_code, :on)
-  setup.set_statement(:own_code, Statement { source: "Ours", practices: [kept_email, kept_phone] })
+  var setup = Setup()
+  setup.set_status(:catalog(:sen), :on)
+  setup.switch(:catalog(:sen), [:eu_child], false)
+  setup.set_status(:catalog(:own_code), :on)
+  setup.set_statement(:catalog(:own_code), Statement {
+    source: "Ours",
+    practices: [kept_email, kept_phone],
+  })
+
   setup
 }
 
-expect loads(file_of(Setup {}, []))
+expect loads(file_of(Setup(), []))
 expect loads(file_of(ads_and_own_code(), derive(ads_and_own_code())))
 
 test "a release is loaded exactly when its version is more than plain spaces" (gaps: List<Space>) {
@@ -47,7 +51,7 @@ test "a release is loaded exactly when its version is more than plain spaces" (g
 
   // Earlier editions could finish a release whose version was only odd spaces or unseen marks.
   could_be_finished = words != "" or gaps.any(it => it is :no_break | :wide)
-  expect loads(Unchecked { ..file_of(Setup {}, []), version }) == could_be_finished
+  expect loads(Unchecked { ..file_of(Setup(), []), version }) == could_be_finished
 }
 
 test "a release isn't loaded if any one answer is missing or false" {
@@ -60,21 +64,21 @@ test "a release isn't loaded if any one answer is missing or false" {
 
 test "a release isn't loaded with an unknown component, on or off" {
   var setup = ads_and_own_code()
-  setup.set_status(:sao_la, each(Status.on, Status.off))
+  setup.set_status(:catalog(:sao_la), each(Status.on, Status.off))
   expect not loads(file_of(setup, derive(setup)))
 }
 
 test "a release isn't loaded with an unknown option that runs" {
-  var setup = Setup {}
-  setup.set_status(:cho_noi, :on)
+  var setup = Setup()
+  setup.set_status(:catalog(:cho_noi), :on)
   expect loads(file_of(setup, derive(setup)))
-  setup.switch(:cho_noi_open_bidding, [:us_adult], true)
+  setup.switch(:catalog(:cho_noi_open_bidding), [:us_adult], true)
   expect not loads(file_of(setup, derive(setup)))
 }
 
 test "a release isn't loaded if it's silent about a feature that runs" {
   setup = ads_and_own_code()
-  left_out = each(Feature.sen, Feature.own_code)
+  left_out = each(Feature.catalog(:sen), Feature.catalog(:own_code))
   expect not loads(file_of(setup, derive(setup).filter(it => it.feature != left_out)))
 }
 
@@ -83,13 +87,13 @@ const nothing = Statement { source: "Code review", practices: [], collects_nothi
 test "a record of collecting nothing lets a release be silent about that feature alone" {
   var setup = ads_and_own_code()
   old_flows = derive(setup)
-  setup.set_statement(:own_code, nothing)
+  setup.set_statement(:catalog(:own_code), nothing)
   expect loads(file_of(setup, derive(setup)))
   expect not loads(file_of(setup, old_flows))
   expect not loads(file_of(setup, []))
 
   // The catalog has a record of Sen Ads, which the studio's can't overrule.
-  setup.set_statement(:sen, nothing)
+  setup.set_statement(:catalog(:sen), nothing)
   expect not loads(file_of(setup, []))
 }
 
@@ -101,8 +105,13 @@ test "a release isn't loaded if a flow has the wrong players" {
 }
 
 test "a release isn't loaded with a flow of a feature that doesn't run" {
-  stray = Flow { feature: :cong_lang, practice: kept_email, audiences: Audience.all[..each(0, 12)] }
-  expect not loads(file_of(Setup {}, [stray]))
+  stray = Flow {
+    feature: :catalog(:cong_lang),
+    practice: kept_email,
+    audiences: Audience.all[..each(0, 12)],
+  }
+
+  expect not loads(file_of(Setup(), [stray]))
 }
 
 test "a release isn't loaded if it says less or more than the studio's own record" {
@@ -110,7 +119,7 @@ test "a release isn't loaded if it says less or more than the studio's own recor
   expect not loads(file_of(setup, derive(setup).filter(it => it.practice != kept_phone)))
 
   practice = Practice { ..kept_email, kind: :friends }
-  extra = Flow { feature: :own_code, practice, audiences: Audience.all }
+  extra = Flow { feature: :catalog(:own_code), practice, audiences: Audience.all }
   expect not loads(file_of(setup, derive(setup) + [extra]))
 }
 

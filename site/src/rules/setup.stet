@@ -1,8 +1,11 @@
 // Which components are in a build, and for whom each of their features is switched on.
 import json { Json }
+import ./added { Added }
 import ./audience { Audience }
-import ./catalog { Component, Feature }
+import ./catalog { CatalogComponent, CatalogFeature, Category }
+import ./component { AddedFeature, Component, Feature }
 import ./practice { Practice }
+import ./typed
 
 pub type Status = absent | off | on
 
@@ -11,14 +14,114 @@ pub type Status = absent | off | on
 pub data Statement { source: Text, practices: List<Practice>, collects_nothing: Bool = false }
   where source.size > 0 and practices.is_empty() == collects_nothing
 
-// A component that's removed keeps its settings, so adding it again brings them back.
-pub data Setup {
-  statuses: Map<Component, Status> = Map(),
-  audiences: Map<Feature, List<Audience>> = Map(),
-  statements: Map<Feature, Statement> = Map(),
+// What a record is about. For an added component, that's one feature in one version.
+pub type Topic = catalog(CatalogFeature) | added(Versioned)
+
+// The version is given as it reads.
+pub data Versioned { feature: AddedFeature, version: Text }
+
+pub Topic is Json { tag = :untagged }
+
+pub fn Topic.feature(self) -> Feature {
+  match self {
+    :catalog(listed) => :catalog(listed)
+    :added(own) => :added(own.feature)
+  }
 }
 
-pub Setup is Json
+// A component that's removed keeps its settings, so adding it again brings them back.
+pub type Setup {
+  pub readonly statuses: Map<Component, Status> = Map(),
+  pub readonly audiences: Map<Feature, List<Audience>> = Map(),
+  pub readonly statements: Map<Topic, Statement> = Map(),
+  pub readonly added: Map<Int, Added> = Map(),
+  next_id: Int = 1,
+}
+  // No id is used again, and nothing is kept for one that isn't in use.
+  claim every id, _ in @added { id < @next_id }
+  claim every component, _ in @statuses { exists(component.core(), @added) }
+  claim every feature, _ in @audiences { exists(feature, @added) }
+  claim every topic, _ in @statements { exists(topic.feature(), @added) }
+
+pub Setup is Json {
+  version = 2
+
+  fn upgrade(take old: SetupV1) -> Setup {
+    Setup {
+      statuses: Map.of(old.statuses.keys(), it => (Component.catalog(it), old.statuses[it])),
+      audiences: Map.of(old.audiences.keys(), it => (Feature.catalog(it), old.audiences[it])),
+      statements: Map.of(old.statements.keys(), it => (Topic.catalog(it), old.statements[it])),
+    }
+  }
+}
+
+// A setup as it was saved before components could be added.
+data SetupV1 {
+  statuses: Map<CatalogComponent, Status> = Map(),
+  audiences: Map<CatalogFeature, List<Audience>> = Map(),
+  statements: Map<CatalogFeature, Statement> = Map(),
+}
+
+pub SetupV1 is Json
+
+pub fn Setup.new() -> Setup { Setup {} }
+
+fn exists(feature: Feature, added: Map<Int, Added>) -> Bool {
+  :added(own) = feature else return true
+  found = added.get(own.component) else return false
+  option = own.option else return true
+  found.options.has(option)
+}
+
+// It's in the catalog, or was added to this game and hasn't been deleted.
+pub fn Setup.has(self, feature: Feature) -> Bool { exists(feature, @added) }
+
+// All that this game can list.
+pub fn Setup.components(self) -> List<Component> {
+  CatalogComponent.all.map(it => Component.catalog(it))
+    + @added.keys().map(it => Component.added(it))
+}
+
+// A core comes before its options.
+pub fn Setup.features(self) -> List<Feature> {
+  claim every feature: Feature { result.has(feature) == @has(feature) }
+
+  CatalogFeature.all.map(it => Feature.catalog(it))
+    + @added.keys().flat_map(id => added_features(id, @added[id]))
+}
+
+fn added_features(component: Int, added: Added) -> List<Feature> {
+  [Component.added(component).core()]
+    + added.options.keys().map(option => Feature.added(AddedFeature { component, option }))
+}
+
+pub fn Setup.category(self, component: Component) -> Category {
+  match component {
+    :catalog(listed) => listed.category
+    :added(id) => @added[id].category
+  }
+}
+
+// The catalog's components have none.
+pub fn Setup.version(self, component: Component) -> Text? {
+  :added(id) = component else return none
+  @added.get(id)?.version
+}
+
+// What a record has to be about, to count for this feature now. A deleted feature has none.
+pub fn Setup.topic(self, feature: Feature) -> Topic? {
+  if not @has(feature) { return none }
+  match feature {
+    :catalog(listed) => Topic.catalog(listed)
+    :added(own) =>
+      Topic.added(Versioned { feature: own, version: typed.as_read(@added[own.component].version) })
+  }
+}
+
+// The studio's record of a feature, under the version that it has now.
+pub fn Setup.statement(self, feature: Feature) -> Statement? {
+  @statements.get(try @topic(feature))
+}
 
 pub fn Setup.status(self, component: Component) -> Status {
   claim if @statuses.get(component) is some(given) { result == given } else { result == :absent }
@@ -26,13 +129,13 @@ pub fn Setup.status(self, component: Component) -> Status {
   @statuses.get(component) else :absent
 }
 
-pub fn Setup.listed(self) -> List<Component> { Component.all.filter(it => @status(it) != :absent) }
+pub fn Setup.listed(self) -> List<Component> { @components().filter(it => @status(it) != :absent) }
 
 // Until it's set, a core is switched on for everyone, and an option for nobody.
 pub fn Setup.is_set(self, feature: Feature, audience: Audience) -> Bool {
   claim if @audiences.get(feature) is some(ticked) { result == ticked.has(audience) }
   claim if not @audiences.has(feature) {
-    result == any owner: Component { owner.core == feature }
+    result == any owner: Component { owner.core() == feature }
   }
 
   chosen = @audiences.get(feature) else return feature.is_core()
@@ -44,19 +147,19 @@ pub fn Setup.runs(self, feature: Feature, audience: Audience) -> Bool {
   // Only three switches can stop a feature: its component's, its core's and its own.
   claim every owner: Component {
     is_stopped = @statuses.get(owner) != Status.on
-      or not @is_set(owner.core, audience)
+      or not @is_set(owner.core(), audience)
       or not @is_set(feature, audience)
-    if feature.component == owner { result == not is_stopped }
+    if feature.component() == owner { result == not is_stopped }
   }
 
   // A component that was enabled and left alone can't escape the checks, for any player.
   claim every owner: Component {
-    is_untouched = @statuses.get(owner) == Status.on and not @audiences.has(owner.core)
-    if is_untouched and feature == owner.core { result }
+    is_untouched = @statuses.get(owner) == Status.on and not @audiences.has(owner.core())
+    if is_untouched and feature == owner.core() { result }
   }
 
-  component = feature.component
-  @status(component) == :on and @is_set(component.core, audience) and @is_set(feature, audience)
+  component = feature.component()
+  @status(component) == :on and @is_set(component.core(), audience) and @is_set(feature, audience)
 }
 
 pub fn Setup.reach(self, feature: Feature) -> List<Audience> {
@@ -69,28 +172,26 @@ pub fn Setup.is_known(self, feature: Feature) -> Bool {
   // A feature with no practices is unknown, unless a record says that it collects nothing.
   claim result == (not @practices(feature).is_empty() or @collects_nothing(feature))
 
-  feature.record() is not none or @statements.has(feature)
+  feature.record() is not none or @statement(feature) is not none
 }
 
 pub fn Setup.collects_nothing(self, feature: Feature) -> Bool {
   // It takes the studio's word for it, and even that can't silence the catalog.
-  claim if result {
-    @statements.get(feature) is some(own) and own.collects_nothing
-  }
+  claim if result { @statement(feature) is some(own) and own.collects_nothing }
 
   claim if result { @practices(feature).is_empty() }
 
-  feature.record() is none and @statements.get(feature)?.collects_nothing == true
+  feature.record() is none and @statement(feature)?.collects_nothing == true
 }
 
 pub fn Setup.practices(self, feature: Feature) -> List<Practice> {
   // A statement can fill a gap in the catalog, but can never overrule it.
   claim if feature.record() is some(recorded) { result == recorded }
   claim if feature.record() is none {
-    if @statements.get(feature) is some(own) { result == own.practices } else { result.is_empty() }
+    if @statement(feature) is some(own) { result == own.practices } else { result.is_empty() }
   }
 
-  feature.record() else @statements.get(feature)?.practices else []
+  feature.record() else @statement(feature)?.practices else []
 }
 
 // What really happens in this build. The other rules are all claimed against this.
@@ -102,7 +203,8 @@ pub spec fn Setup.does(self, feature: Feature, practice: Practice, audience: Aud
 // An unknown option counts while it runs for anyone.
 pub fn Setup.unknowns(self) -> List<Feature> {
   claim every component: Component {
-    result.has(component.core) == (@status(component) != :absent and not @is_known(component.core))
+    result.has(component.core())
+      == (@status(component) != :absent and not @is_known(component.core()))
   }
 
   claim every feature: Feature, audience: Audience {
@@ -110,20 +212,26 @@ pub fn Setup.unknowns(self) -> List<Feature> {
   }
 
   claim every option in result {
-    option == option.component.core
+    option == option.component().core()
       or (not @is_known(option) and any audience: Audience { @runs(option, audience) })
   }
 
-  Feature.all.filter(feature => not @is_known(feature) and @may_run(feature))
+  @features().filter(feature => not @is_known(feature) and @may_run(feature))
 }
 
 fn Setup.may_run(self, feature: Feature) -> Bool {
-  if feature.is_core() { return @status(feature.component) != :absent }
+  if feature.is_core() { return @status(feature.component()) != :absent }
   Audience.all.any(audience => @runs(feature, audience))
 }
 
+// An Undo can come after its component was deleted, and then does nothing.
 pub fn Setup.set_status(edit self, component: Component, status: Status) {
-  claim @status(component) == status
+  claim if @has(component.core()) {
+    @status(component) == status
+  } else {
+    identical(self, old self)
+  }
+
   claim leaves_others_alone(old self, self, component)
 
   // No other component is listed or dropped, and this one keeps its settings and its records.
@@ -133,17 +241,21 @@ pub fn Setup.set_status(edit self, component: Component, status: Status) {
 
   claim identical(self, Setup { ..old self, statuses: @statuses })
 
-  @statuses[component] = status
+  if @has(component.core()) { @statuses[component] = status }
 }
 
 // Switches a feature on or off for some audiences, and leaves it as it was for the rest.
 pub fn Setup.switch(edit self, feature: Feature, audiences: [Audience], is_on: Bool) {
   claim every audience: Audience {
     @is_set(feature, audience)
-      == if audiences.has(audience) { is_on } else { (old self).is_set(feature, audience) }
+      == if audiences.has(audience) and @has(feature) {
+        is_on
+      } else {
+        (old self).is_set(feature, audience)
+      }
   }
 
-  claim leaves_others_alone(old self, self, feature.component)
+  claim leaves_others_alone(old self, self, feature.component())
 
   // Every other switch stays as it was, even in the same component.
   claim identical(self, Setup { ..old self, audiences: @audiences })
@@ -153,64 +265,72 @@ pub fn Setup.switch(edit self, feature: Feature, audiences: [Audience], is_on: B
 
   // So only a core's switch can start or stop another feature, and only one of its own options.
   claim every other: Feature, audience: Audience {
-    if feature != other and feature != other.component.core {
+    if feature != other and feature != other.component().core() {
       @runs(other, audience) == (old self).runs(other, audience)
     }
   }
 
+  if not @has(feature) { return }
   chosen = Audience.all.filter(it => if audiences.has(it) { is_on } else { @is_set(feature, it) })
   @audiences[feature] = chosen
 }
 
 pub fn Setup.set_statement(edit self, feature: Feature, statement: Statement?) {
-  claim @statements.get(feature) == statement
-  claim identical(self, Setup { ..old self, statements: @statements })
+  require @has(feature)
+  claim @statement(feature) == statement
+  claim differs_only_in_records(old self, self)
   claim every other: Feature {
-    other == feature or @statements.get(other) == (old @statements).get(other)
+    other == feature or @statement(other) == (old self).statement(other)
   }
 
-  claim leaves_others_alone(old self, self, feature.component)
+  claim leaves_others_alone(old self, self, feature.component())
 
   // Forgetting a record makes the feature unknown again, and not harmless.
   claim if feature.record() is none { @is_known(feature) == (statement is not none) }
 
+  topic = @topic(feature) else panic("a feature that exists has a topic")
   match statement {
-    some(given) => @statements[feature] = given
-    none => _ = @statements.swap_remove(feature)
+    some(given) => @statements[topic] = given
+    none => _ = @statements.swap_remove(topic)
   }
 }
 
-// A form stays open while other tabs save, so it says which record it has shown. Returns false if
-// that's no longer the one that's saved.
+// A form stays open while other tabs save, so it says which version and which record it has shown.
+// Returns false if those are no longer the ones that are saved.
 pub fn Setup.replace_statement(
   edit self,
-  feature: Feature,
+  topic: Topic,
   shown: Statement?,
   statement: Statement?,
 ) -> Bool {
-  claim result == ((old @statements).get(feature) == shown)
-  claim if result { @statements.get(feature) == statement } else { identical(self, old self) }
-  claim identical(self, Setup { ..old self, statements: @statements })
-  claim leaves_others_alone(old self, self, feature.component)
+  spec feature = topic.feature()
+  claim result == ((old self).topic(feature) == topic and (old self).statement(feature) == shown)
+  claim if result { @statement(feature) == statement } else { identical(self, old self) }
+  claim differs_only_in_records(old self, self)
+  claim leaves_others_alone(old self, self, feature.component())
   claim every other: Feature {
-    other == feature or @statements.get(other) == (old @statements).get(other)
+    other == feature or @statement(other) == (old self).statement(other)
   }
 
   // No record is lost but the one that was shown.
   claim every other, before in old @statements {
-    (other == feature and shown == before) or @statements.get(other) == before
+    (other == topic and shown == before) or @statements.get(other) == before
   }
 
-  if @statements.get(feature) != shown { return false }
-  @set_statement(feature, statement)
+  if @topic(topic.feature()) != topic or @statements.get(topic) != shown { return false }
+  @set_statement(topic.feature(), statement)
   true
 }
 
 // Every component but `changed` does just what it did before.
 pub spec fn leaves_others_alone(before: Setup, after: Setup, changed: Component) -> Bool {
   every feature: Feature, practice: Practice, audience: Audience {
-    if feature.component != changed {
+    if feature.component() != changed {
       after.does(feature, practice, audience) == before.does(feature, practice, audience)
     }
   }
+}
+
+pub spec fn differs_only_in_records(before: Setup, after: Setup) -> Bool {
+  identical(after, Setup { ..before, statements: after.statements })
 }

@@ -6,61 +6,61 @@ const replays = Statement {
 }
 
 test "a new component runs for everyone, with its options off" {
-  var setup = Setup {}
-  expect setup.reach(:sen) == []
-  setup.set_status(:sen, :on)
-  expect setup.reach(:sen).size == 12
-  expect setup.reach(:sen_personalized) == []
+  var setup = Setup()
+  expect setup.reach(:catalog(:sen)) == []
+  setup.set_status(:catalog(:sen), :on)
+  expect setup.reach(:catalog(:sen)).size == 12
+  expect setup.reach(:catalog(:sen_personalized)) == []
 }
 
 test "an option runs only where its core does" {
-  var setup = Setup {}
-  setup.set_status(:sen, :on)
-  setup.switch(:sen_personalized, Age.adult.audiences(), true)
-  setup.switch(:sen, Region.europe.audiences(), false)
-  expect setup.reach(:sen_personalized) == [:vn_adult, :us_adult, :other_adult]
+  var setup = Setup()
+  setup.set_status(:catalog(:sen), :on)
+  setup.switch(:catalog(:sen_personalized), Age.adult.audiences(), true)
+  setup.switch(:catalog(:sen), Region.europe.audiences(), false)
+  expect setup.reach(:catalog(:sen_personalized)) == [:vn_adult, :us_adult, :other_adult]
 }
 
 test "a component that comes back has the settings that it had" {
-  var setup = Setup {}
-  setup.switch(:sen_personalized, [:vn_teen], true)
-  setup.set_status(:sen, each(Status.off, Status.absent))
-  expect setup.reach(:sen_personalized) == []
-  setup.set_status(:sen, :on)
-  expect setup.reach(:sen_personalized) == [:vn_teen]
+  var setup = Setup()
+  setup.switch(:catalog(:sen_personalized), [:vn_teen], true)
+  setup.set_status(:catalog(:sen), each(Status.off, Status.absent))
+  expect setup.reach(:catalog(:sen_personalized)) == []
+  setup.set_status(:catalog(:sen), :on)
+  expect setup.reach(:catalog(:sen_personalized)) == [:vn_teen]
 }
 
 test "an unknown component counts, on or off, until it's recorded" {
-  var setup = Setup {}
+  var setup = Setup()
   expect setup.unknowns() == []
-  setup.set_status(:suong_mu, each(Status.on, Status.off))
-  expect setup.unknowns() == [:suong_mu]
-  setup.statements[:suong_mu] = replays
+  setup.set_status(:catalog(:suong_mu), each(Status.on, Status.off))
+  expect setup.unknowns() == [:catalog(:suong_mu)]
+  setup.set_statement(:catalog(:suong_mu), replays)
   expect setup.unknowns() == []
-  expect setup.practices(:suong_mu) == replays.practices
+  expect setup.practices(:catalog(:suong_mu)) == replays.practices
 }
 
 test "an unknown option counts once it runs for a single audience" {
-  var setup = Setup {}
-  setup.set_status(:cho_noi, :on)
+  var setup = Setup()
+  setup.set_status(:catalog(:cho_noi), :on)
   expect setup.unknowns() == []
-  setup.switch(:cho_noi_open_bidding, [:other_adult], true)
-  expect setup.unknowns() == [:cho_noi_open_bidding]
+  setup.switch(:catalog(:cho_noi_open_bidding), [:other_adult], true)
+  expect setup.unknowns() == [:catalog(:cho_noi_open_bidding)]
 }
 
 test "a feature that's recorded as collecting nothing is known, until that's forgotten" {
-  var setup = Setup {}
-  setup.set_status(:suong_mu, each(Status.on, Status.off))
-  expect not setup.collects_nothing(:suong_mu)
-  setup.set_statement(:suong_mu, Statement {
+  var setup = Setup()
+  setup.set_status(:catalog(:suong_mu), each(Status.on, Status.off))
+  expect not setup.collects_nothing(:catalog(:suong_mu))
+  setup.set_statement(:catalog(:suong_mu), Statement {
     source: "Ours",
     practices: [],
     collects_nothing: true,
   })
 
-  expect setup.unknowns() == [] and setup.practices(:suong_mu) == []
-  setup.set_statement(:suong_mu, none)
-  expect setup.unknowns() == [:suong_mu]
+  expect setup.unknowns() == [] and setup.practices(:catalog(:suong_mu)) == []
+  setup.set_statement(:catalog(:suong_mu), none)
+  expect setup.unknowns() == [:catalog(:suong_mu)]
 }
 
 test "a saved record has either lines or the words that it collects nothing" {
@@ -70,4 +70,21 @@ test "a saved record has either lines or the words that it collects nothing" {
   )
   saved = `{"statements":[["suong_mu",{"source":"Ours","practices":[` + lines + "]" + mark + `}]]}`
   expect (json.try_decode<Setup>(saved) is not none) == (lines.is_empty() == mark.ends_with("true"))
+}
+
+test "a saved setup has nothing for a component or an option that it lacks" {
+  (option, component) = (each(1, 2), each(1, 2))
+  feature = `{"component":` + "{component}" + `,"option":` + "{option}" + "}"
+  saved = `{"next_id":3,"added":[[1,{"name":"Gió Ads","version":"4.1",`
+    + `"category":"advertising","options":[[1,"Retargeting"]],"next_option":3}]],`
+  record = `{"source":"Ours","practices":[],"collects_nothing":true}`
+  (part, is_sound) = each(
+    (`"statuses":[[` + "{component}" + `,"on"]]`, component == 1),
+    (`"audiences":[[` + feature + `,[]]]`, component == 1 and option == 1),
+    (
+      `"statements":[[{"feature":` + feature + `,"version":"4.1"},` + record + "]]",
+      component == 1 and option == 1,
+    ),
+  )
+  expect (json.try_decode<Setup>(saved + part + "}") is not none) == is_sound
 }

@@ -6,7 +6,7 @@ import ../frame { Frame, Heading, NextStep }
 import ../parts/catalog_dialog { CatalogDialog }
 import ../parts/chips { ComponentChip }
 import ../parts/component_card { ComponentCard }
-import ../rules/catalog { Component }
+import ../rules/component { Component }
 import ../rules/flows { components_in, kinds_in, of_kind }
 import ../rules/questions { Question }
 import ../studio
@@ -17,18 +17,18 @@ action remove(component: Component) {
   // Another game may be open by the time that Undo is pressed.
   (game_id, status) = (studio.open_id, studio.build.status(component))
   studio.set_status(game_id, component, :absent)
-  if await toasts.show_with_button("Removed {component.label}.", "Undo") {
+  if await toasts.show_with_button("Removed {studio.names.of(component)}.", "Undo") {
     studio.set_status(game_id, component, status)
   }
 }
 
-view Components(edit open: Component? = none) at "/components" in Frame {
+view Components(edit open: Text? = none) at "/components" in Frame {
   var is_browsing = false
 
   task show_open_card {
     restart on @open
 
-    if @open is some(component) { Window.scroll_into_view("component-{component.name}") }
+    if @open is some(slug) { Window.scroll_into_view("component-{slug}") }
   }
 
   <Heading title="Components" lead="List what's in the build, and set who gets each part of it.">
@@ -39,11 +39,11 @@ view Components(edit open: Component? = none) at "/components" in Frame {
   if @is_browsing { <CatalogDialog on.close={@is_browsing = false}/> }
   <div class="beside">
     <ul class="bare cards" tabindex="-1" aria-label="Components in the build">
-      for component in studio.build.listed() {
+      for component in studio.build.listed() key component.slug() {
         <ComponentCard
           component={component}
-          is_open={@open == component}
-          on.toggle={@open = if @open == component { none } else { component }}
+          is_open={@open == component.slug()}
+          on.toggle={@open = if @open == component.slug() { none } else { component.slug() }}
           on.remove={remove(component)}
         />
       }
@@ -69,7 +69,7 @@ view Collected() {
             <span class="eyebrow">"Shared"</span>
           }
           <div class="sources">
-            for component in components_in(of_kind(studio.data_flows, kind)) {
+            for component in components_in(of_kind(studio.data_flows, kind)) key component.slug() {
               <ComponentChip component={component}/>
             }
           </div>
@@ -77,8 +77,8 @@ view Collected() {
       }
     </ul>
     if studio.data_flows.is_empty() { <p class="muted">"Nothing is recorded as collected."</p> }
-    for feature in studio.unknowns {
-      <p class="gap">"Not known yet: {english.feature_name(feature)}"</p>
+    for feature in studio.unknowns key feature.slug() {
+      <p class="gap">"Not known yet: {studio.names.in_full(feature)}"</p>
     }
   </aside>
 }

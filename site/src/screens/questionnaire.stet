@@ -27,8 +27,9 @@ view Questionnaire() at "/questionnaire" in Frame {
     <span>"{@agreed} of {@total} answers agree with the components"</span>
   </div>
   if not studio.unknowns.is_empty() {
+    names = studio.unknowns.map(it => studio.names.in_full(it))
     <p class="alert warning">
-      "No answer can be checked against {english.list(studio.unknowns.map(english.feature_name), conjunction: "or")} yet, so a No may still turn out to be wrong."
+      "No answer can be checked against {english.list(names, conjunction: "or")} yet, so a No may still turn out to be wrong."
     </p>
   }
   <div class="card part">

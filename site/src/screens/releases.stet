@@ -6,6 +6,7 @@ import ../english
 import ../frame { Frame, Heading }
 import ../parts/dossier { Dossier }
 import ../rules/flows { Flow }
+import ../rules/names { Names }
 import ../rules/release { Release }
 import ../studio
 
@@ -46,7 +47,7 @@ view Releases(edit version: Text = "") at "/releases" in Frame {
         </button>
       }
     </div>
-    <Omissions flows={shown.omissions()}/>
+    <Omissions flows={shown.omissions()} names={Names(shown.setup)}/>
     subject = Subject {
       game: shown.game_name,
       version: shown.version,
@@ -73,7 +74,7 @@ view Releases(edit version: Text = "") at "/releases" in Frame {
   }
 }
 
-view Omissions(flows: List<Flow>) {
+view Omissions(flows: List<Flow>, names: Names) {
   if flows.is_empty() { return }
 
   <div class="alert warning omissions" role="alert">
@@ -84,7 +85,7 @@ view Omissions(flows: List<Flow>) {
     <ul>
       for index, flow in flows key index {
         <li>
-          "{english.feature_name(flow.feature)}: {english.usage(flow.practice)}, "
+          "{names.in_full(flow.feature)}: {english.usage(flow.practice)}, "
           {english.for_players(flow.audiences)}
         </li>
       }
