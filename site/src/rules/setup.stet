@@ -1,6 +1,6 @@
 // Which components are in a build, and for whom each of their features is switched on.
 import json { Json }
-import ./added { Added }
+import ./added { Added, Edits, Problem, Sound }
 import ./audience { Audience }
 import ./catalog { CatalogComponent, CatalogFeature, Category }
 import ./component { AddedFeature, Component, Feature }
@@ -34,7 +34,7 @@ pub type Setup {
   pub readonly statuses: Map<Component, Status> = Map(),
   pub readonly audiences: Map<Feature, List<Audience>> = Map(),
   pub readonly statements: Map<Topic, Statement> = Map(),
-  pub readonly added: Map<Int, Added> = Map(),
+  pub readonly added: Map<Int, Sound> = Map(),
   next_id: Int = 1,
 }
   // No id is used again, and nothing is kept for one that isn't in use.
@@ -48,9 +48,9 @@ pub Setup is Json {
 
   fn upgrade(take old: SetupV1) -> Setup {
     Setup {
-      statuses: Map.of(old.statuses.keys(), it => (Component.catalog(it), old.statuses[it])),
-      audiences: Map.of(old.audiences.keys(), it => (Feature.catalog(it), old.audiences[it])),
-      statements: Map.of(old.statements.keys(), it => (Topic.catalog(it), old.statements[it])),
+      statuses: Map.of_pairs(old.statuses.map((key, it) => (Component.catalog(key), it))),
+      audiences: Map.of_pairs(old.audiences.map((key, it) => (Feature.catalog(key), it))),
+      statements: Map.of_pairs(old.statements.map((key, it) => (Topic.catalog(key), it))),
     }
   }
 }
@@ -66,7 +66,7 @@ pub SetupV1 is Json
 
 pub fn Setup.new() -> Setup { Setup {} }
 
-fn exists(feature: Feature, added: Map<Int, Added>) -> Bool {
+fn exists(feature: Feature, added: Map<Int, Sound>) -> Bool {
   :added(own) = feature else return true
   found = added.get(own.component) else return false
   option = own.option else return true
@@ -320,6 +320,50 @@ pub fn Setup.replace_statement(
   if @topic(topic.feature()) != topic or @statements.get(topic) != shown { return false }
   @set_statement(topic.feature(), statement)
   true
+}
+
+// The names that an added component can't have: the catalog's, and its game's other components'.
+fn Setup.names_besides(self, id: Int) -> List<Text> {
+  claim every name: Text {
+    result.has(name)
+      == ((any listed: CatalogComponent { listed.label == name })
+        or any other, own in @added { other != id and own.name == name })
+  }
+
+  CatalogComponent.all.map(it => "{it.label}")
+    + @added.filter_map((other, own) => if other != id { some(own.name) } else { none })
+}
+
+// Adds a component that isn't in the catalog, or returns why it's refused.
+pub fn Setup.add(edit self, edits: Edits) -> Problem? {
+  spec before = old self
+  spec new = Component.added(before.next_id)
+  claim (result is none)
+    == Added {}.edited(edits).is_acceptable(before.names_besides(before.next_id))
+  claim if result is none {
+    @added.get(before.next_id) == Added {}.edited(edits)
+  } else {
+    identical(self, before)
+  }
+
+  // It starts unknown, on for everyone, with its options off.
+  claim every feature: Feature, audience: Audience {
+    if result is none and feature.component() == new {
+      not before.has(feature)
+        and not @is_known(feature)
+        and @runs(feature, audience) == feature.is_core()
+    }
+  }
+
+  claim leaves_others_alone(before, self, new)
+  claim identical(@audiences, before.audiences) and identical(@statements, before.statements)
+
+  added = Added {}.edited(edits)
+  if added.problem(@names_besides(@next_id)) is some(problem) { return problem }
+  @added[@next_id] = added
+  @statuses[:added(@next_id)] = :on
+  @next_id += 1
+  none
 }
 
 // Every component but `changed` does just what it did before.

@@ -88,3 +88,32 @@ test "a saved setup has nothing for a component or an option that it lacks" {
   )
   expect (json.try_decode<Setup>(saved + part + "}") is not none) == is_sound
 }
+
+const gio_ads = Edits { name: "Gió Ads", version: "4.1", new_options: ["Retargeting"] }
+const gio = Component.added(1)
+const retargeting = Feature.added(AddedFeature { component: 1, option: 1 })
+
+fn with_gio_ads() -> Setup {
+  var setup = Setup()
+  expect setup.add(gio_ads) is none
+  setup
+}
+
+test "added components come after the catalog's, in the order of adding, and start unknown" {
+  var setup = with_gio_ads()
+  expect setup.add(Edits { name: "Ao Push", version: "1" }) is none
+  setup.set_status(:catalog(:tre), :on)
+  expect setup.listed() == [:catalog(:tre), gio, :added(2)]
+  expect setup.unknowns() == [gio.core(), Component.added(2).core()]
+  expect setup.reach(gio.core()).size == 12 and setup.reach(retargeting) == []
+}
+
+test "an added component can't have the name of any other, listed or not" {
+  var setup = with_gio_ads()
+  setup.set_status(gio, each(Status.all))
+  for name in CatalogComponent.all.map(it => "{it.label}") + ["Gió Ads"] {
+    expect setup.add(Edits { ..gio_ads, name: name.upper_ascii() }) == Problem.taken_name(name)
+  }
+
+  expect setup.added.size == 1
+}
