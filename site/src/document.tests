@@ -1,5 +1,5 @@
 import test_tabs { BrowserTab, css, open_tab, wait }
-import ./helpers { Disguise, add_game, open_backup, open_with_saved }
+import ./helpers { Disguise, add_game, open_backup, open_with_saved, shown_lines }
 
 with test_tabs
 
@@ -37,10 +37,6 @@ fn finish(tab: BrowserTab) {
   tab.click("Fill the blanks from the components")
   tab.click("Declaration")
   tab.click("Finish declaration")
-}
-
-fn shown_lines(tab: BrowserTab) -> List<Text> {
-  tab.texts(css("tbody td")).chunks(4).map(it => it.join(" | "))
 }
 
 fn lines_about(tab: BrowserTab, kind: Str) -> List<Text> {

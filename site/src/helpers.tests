@@ -1,6 +1,13 @@
+import json
 import test_tabs { BrowserTab, css, open_blank_tab, open_tab }
+import time
 import unicode
-import ./rules/audience { Audience }
+import ./rules/added { Edits }
+import ./rules/audience { Age, Audience }
+import ./rules/component { AddedFeature, Component, Feature }
+import ./rules/game { Game }
+import ./rules/practice { Partner, Practice }
+import ./rules/setup { Statement }
 
 // Opens the sample's declaration with nothing left to settle. Nearby offers are for adults only.
 pub fn settled_sample() -> BrowserTab {
@@ -46,6 +53,66 @@ pub fn fill_the_blanks(tab: BrowserTab) {
   tab.visit("/questionnaire")
   tab.click("Fill the blanks from the components")
   tab.click("Next: the declaration")
+}
+
+// Fills in the form and saves it. The tab has to be on the Components screen.
+pub fn add_unlisted(tab: BrowserTab, name: Str, version: Str, category: Str, options: [Text]) {
+  for step in ["Add components", "Add one that isn't listed"] { tab.click(step) }
+  tab.type("Name", name)
+  tab.type("Version", version)
+  tab.type("Category", category)
+  for at, option in options {
+    tab.click("Add an option")
+    tab.type("Name of option {at + 1}", option)
+  }
+
+  tab.click("Save component")
+}
+
+pub fn share_with_fog(tab: BrowserTab, line: Int, kind: Str, purpose: Str) {
+  tab.type("Data on line {line}", kind)
+  tab.type("Purpose on line {line}", purpose)
+  tab.type("Sharing on line {line}", "Shared abroad")
+  tab.type("Company on line {line}", "Fog Ltd")
+}
+
+pub const gio_ads_card = "/components?open=added-1"
+
+// Phở Run has finished 1.0 with its own code and Gió Ads 4.1, whose option Retargeting is on.
+pub fn pho_run() -> Game {
+  var game = Game("Phở Run")
+  _ = game.draft.setup.add(Edits { name: "Gió Ads", version: "4.1", new_options: ["Retargeting"] })
+  (core, option) = (Component.added(1).core(), AddedFeature { component: 1, option: 1 })
+  game.draft.setup.set_status(:catalog(:own_code), :on)
+  game.draft.setup.switch(core, Age.child.audiences(), false)
+  game.draft.setup.switch(:added(option), [:vn_adult, :us_adult, :other_adult], true)
+
+  fog = Partner { name: "Fog Ltd", is_abroad: true }
+  records: List<(Feature, Text, Practice)> = [
+    (:catalog(:own_code), "Code review", Practice { kind: :gameplay, purpose: :features, partner: none }),
+    (core, "Their guide", Practice { kind: :ad_activity, purpose: :advertising, partner: fog }),
+    (:added(option), "Their guide", Practice { kind: :ad_id, purpose: :targeting, partner: fog }),
+  ]
+
+  for (feature, source, practice) in records {
+    game.draft.setup.set_statement(feature, Statement { source, practices: [practice] })
+  }
+
+  game.draft.answer_the_rest()
+  expect game.finish(time.Date.parse("2027-03-01") else panic("not a date"))
+  game
+}
+
+pub fn open_pho_run(address: Str) -> BrowserTab { open_with_games([json.encode(pho_run())], address) }
+
+pub fn backup_of(tab: BrowserTab) -> Text {
+  tab.click("Games")
+  tab.click("Save a backup of this game")
+  tab.downloads().last()?.text() else panic("nothing was downloaded")
+}
+
+pub fn shown_lines(tab: BrowserTab) -> List<Text> {
+  tab.texts(css("tbody td")).chunks(4).map(it => it.join(" | "))
 }
 
 pub fn open_backup(tab: BrowserTab, text: Str) {

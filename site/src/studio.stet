@@ -2,6 +2,7 @@
 import json { Json, RawJson }
 import locale
 import storage
+import ./rules/added { Edits, Problem }
 import ./rules/audience { Audience }
 import ./rules/component { Component, Feature }
 import ./rules/flows { derive, misplaced_in }
@@ -144,6 +145,10 @@ pub fn replace_statement(
   statement: Statement?,
 ) -> Bool {
   change(game_id, it => it.draft.setup.replace_statement(topic, shown, statement)) else false
+}
+
+pub fn add_component(edits: Edits) -> Problem? {
+  try change(@open_id, it => it.draft.setup.add(edits))
 }
 
 // Returns false if the answer is refused.

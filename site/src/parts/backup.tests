@@ -1,15 +1,9 @@
 import test_tabs { BrowserTab, css, open_tab }
 import ../helpers {
-  add_game, fill_the_blanks, hollow_game, open_backup, open_with_games, open_with_saved,
+  add_game, backup_of, fill_the_blanks, hollow_game, open_backup, open_with_games, open_with_saved,
 }
 
 with test_tabs
-
-fn backup_of(tab: BrowserTab) -> Text {
-  tab.click("Games")
-  tab.click("Save a backup of this game")
-  tab.downloads().last()?.text() else panic("nothing was downloaded")
-}
 
 fn finish_che_match() -> BrowserTab {
   tab = open_tab("/")

@@ -3,9 +3,12 @@ import icons { Icon }
 import text_search
 import widgets/dialog
 import ../english
+import ../rules/added { Added }
 import ../rules/catalog { CatalogComponent, Category }
+import ../rules/component { Component }
 import ../rules/practice { Kind }
 import ../studio
+import ./added_dialog { AddedDialog }
 import ./chips { Emblem }
 
 // All that a component is recorded as collecting, if every option is on.
@@ -20,9 +23,19 @@ fn matches(component: CatalogComponent, search: Str) -> Bool {
     or possible_kinds(component).any(it => text_search.contains(it.label, search))
 }
 
-pub view CatalogDialog(on.close) {
+fn matches_added(id: Int, added: Added, search: Str) -> Bool {
+  features = studio.build.features().filter(it => it.component() == :added(id))
+  kinds = features.flat_map(it => studio.build.practices(it)).map(it => it.kind)
+  [added.name, added.category.label].any(it => text_search.contains(it, search))
+    or kinds.any(it => text_search.contains(it.label, search))
+}
+
+// `on.add` says that the studio has added one of its own.
+pub view CatalogDialog(on.add, on.close) {
   var search = ""
+  var is_adding = false
   live found = CatalogComponent.all.filter(it => matches(it, @search.trim()))
+  live found_added = studio.build.added.filter((id, it) => matches_added(id, it, @search.trim()))
 
   <dialog.Sheet side={:right} class="catalog" aria-label="Catalog" on.close={on.close()}>
     <div class="stack">
@@ -37,6 +50,11 @@ pub view CatalogDialog(on.close) {
         autofocus
         value={edit @search}
       />
+      <div>
+        <button on.click={@is_adding = true}>
+          <Icon name={icons.plus}/>"Add one that isn't listed"
+        </button>
+      </div>
       for category in Category.all if @found.any(it => it.category == category) {
         <h3 class="eyebrow">{category.label}</h3>
         <ul class="bare stack">
@@ -45,9 +63,19 @@ pub view CatalogDialog(on.close) {
           }
         </ul>
       }
-      if @found.is_empty() { <p class="empty">"Nothing in the catalog matches that."</p> }
+      if not @found_added.is_empty() {
+        <h3 class="eyebrow">"Added to this game"</h3>
+        <ul class="bare stack">
+          for id, added in @found_added key id { <AddedEntry id={id} added={added}/> }
+        </ul>
+      } else if @found.is_empty() {
+        <p class="empty">"Nothing in the catalog matches that."</p>
+      }
     </div>
   </dialog.Sheet>
+  if @is_adding {
+    <AddedDialog on.add={on.add()} on.close={@is_adding = false}/>
+  }
 }
 
 view Entry(component: CatalogComponent) {
@@ -67,16 +95,31 @@ view Entry(component: CatalogComponent) {
         }
       }
     </div>
-    if studio.build.status(:catalog(component)) == :absent {
-      <button
-        class="small"
-        aria-label="Add {component.label}"
-        on.click={studio.set_status(studio.open_id, :catalog(component), :on)}
-      >
-        <Icon name={icons.plus}/>"Add"
-      </button>
-    } else {
-      <span class="badge success">"Added"</span>
-    }
+    <AddButton component={:catalog(component)}/>
   </li>
+}
+
+view AddedEntry(id: Int, added: Added) {
+  <li class="entry" tabindex="-1">
+    <Emblem category={added.category}/>
+    <div>
+      <strong>{added.name}</strong>
+      <span>"{added.category.label} · Version {added.version}"</span>
+    </div>
+    <AddButton component={:added(id)}/>
+  </li>
+}
+
+view AddButton(component: Component) {
+  if studio.build.status(component) == :absent {
+    <button
+      class="small"
+      aria-label="Add {studio.names.of(component)}"
+      on.click={studio.set_status(studio.open_id, component, :on)}
+    >
+      <Icon name={icons.plus}/>"Add"
+    </button>
+  } else {
+    <span class="badge success">"Added"</span>
+  }
 }

@@ -34,6 +34,7 @@ pub view ComponentCard(component: Component, is_open: Bool, on.toggle, on.remove
           </span>
           <small class="muted reach">
             "{@category.label} · "
+            if studio.build.version(component) is some(version) { "Version {version} · " }
             if @is_on {
               {english.players(studio.build.reach(component.core()))}
             } else {

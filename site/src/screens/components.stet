@@ -31,12 +31,18 @@ view Components(edit open: Text? = none) at "/components" in Frame {
     if @open is some(slug) { Window.scroll_into_view("component-{slug}") }
   }
 
+  // It's unknown, so its card is where the work goes on.
+  fn show_newest() {
+    @is_browsing = false
+    @open = studio.build.listed().last()?.slug()
+  }
+
   <Heading title="Components" lead="List what's in the build, and set who gets each part of it.">
     <button class="primary" on.click={@is_browsing = true}>
       <Icon name={icons.plus}/>"Add components"
     </button>
   </Heading>
-  if @is_browsing { <CatalogDialog on.close={@is_browsing = false}/> }
+  if @is_browsing { <CatalogDialog on.add={show_newest()} on.close={@is_browsing = false}/> }
   <div class="beside">
     <ul class="bare cards" tabindex="-1" aria-label="Components in the build">
       for component in studio.build.listed() key component.slug() {
