@@ -69,6 +69,13 @@ pub fn add_unlisted(tab: BrowserTab, name: Str, version: Str, category: Str, opt
   tab.click("Save component")
 }
 
+// The component's card has to be open.
+pub fn edit_added(tab: BrowserTab, name: Str, field: Str, text: Str) {
+  tab.click("Update or edit {name}")
+  tab.type(field, text)
+  tab.click("Save component")
+}
+
 pub fn share_with_fog(tab: BrowserTab, line: Int, kind: Str, purpose: Str) {
   tab.type("Data on line {line}", kind)
   tab.type("Purpose on line {line}", purpose)

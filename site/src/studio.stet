@@ -151,6 +151,10 @@ pub fn add_component(edits: Edits) -> Problem? {
   try change(@open_id, it => it.draft.setup.add(edits))
 }
 
+pub fn revise_component(id: Int, edits: Edits) -> Problem? {
+  try change(@open_id, it => it.revise(id, edits))
+}
+
 // Returns false if the answer is refused.
 pub fn answer(question: Question, is_yes: Bool) -> Bool {
   change(@open_id, it => it.draft.answer(question, is_yes)) else false

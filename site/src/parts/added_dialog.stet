@@ -15,19 +15,26 @@ fn explain(problem: Problem) -> Text {
   }
 }
 
-pub view AddedDialog(on.add, on.close) {
+// With no id, it adds a new one.
+pub view AddedDialog(id: Int? = none, on.save, on.close) {
   var edits = Edits {}
   var problem: Problem? = none
-  live saved = Added {}
+  live saved = if id is some(own) { studio.build.added[own] } else { Added {} }
 
   fn save() {
-    @problem = studio.add_component(@edits)
-    if @problem is none { on.add() }
+    @problem = match id {
+      some(own) => studio.revise_component(own, @edits)
+      none => studio.add_component(@edits)
+    }
+
+    if @problem is none { on.save() }
   }
 
   <dialog.AlertDialog class="added" aria-label="Describe the component" on.close={on.close()}>
     <form on.submit={save()} on.input={@problem = none}>
-      <h2>"Add one that isn't listed"</h2>
+      <h2>
+        if id is none { "Add one that isn't listed" } else { "Update or edit {@saved.name}" }
+      </h2>
       <label>
         "Name"
         <input autofocus value={@edits.name else @saved.name} on.input={@edits.name = value}/>
@@ -36,6 +43,7 @@ pub view AddedDialog(on.add, on.close) {
         "Version"
         <input value={@edits.version else @saved.version} on.input={@edits.version = value}/>
       </label>
+      <small class="muted">"A record speaks for one version, so each version needs its own."</small>
       <label>
         "Category"
         <select value={@edits.category else @saved.category} on.change={@edits.category = value}>
@@ -47,6 +55,13 @@ pub view AddedDialog(on.add, on.close) {
       <fieldset>
         <legend>"Options"</legend>
         <small class="muted">"An option has its own players, and its own record."</small>
+        for index, option in @saved.options.keys() key option {
+          <input
+            aria-label="Name of option {index + 1}"
+            value={@edits.renamed.get(option) else @saved.options[option]}
+            on.input={@edits.renamed[option] = value}
+          />
+        }
         for index, _ in @edits.new_options key index {
           number = @saved.options.size + index + 1
           <div class="option">

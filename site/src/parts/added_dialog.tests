@@ -1,8 +1,8 @@
 import json
 import test_tabs { css, open_tab }
 import ../helpers {
-  add_component, add_game, add_unlisted, backup_of, fill_first_line, fill_the_blanks, gio_ads_card,
-  open_pho_run, pho_run, share_with_fog, shown_lines, start_record,
+  add_component, add_game, add_unlisted, backup_of, edit_added, fill_first_line, fill_the_blanks,
+  gio_ads_card, open_pho_run, pho_run, share_with_fog, shown_lines, start_record,
 }
 import ../rules/game { Game }
 
@@ -141,4 +141,80 @@ test "two tabs can each add a component, but not the same one" {
   tab.type("Name", "Ao Push")
   tab.click("Save component")
   expect tab.texts(css(".component strong")) == ["Our own code", "Gió Ads", "Mây Push", "Ao Push"]
+}
+
+test "a new version makes each feature unknown, and leaves the grids and the answers" {
+  set_time_limit(120s)
+  tab = open_pho_run(gio_ads_card)
+  edit_added(tab, "Gió Ads", "Version", "4.2")
+  expect tab.texts(css("#component-added-1 .reach"))
+    == ["Advertising · Version 4.2 · Teens and adults everywhere"]
+  expect tab.count(css(".practices li")) == 0 and tab.is_checked("Retargeting: Adults in Vietnam")
+
+  tab.click("Overview")
+  needed = "Nobody has recorded what version 4.2 collects, so no answer can be checked against it."
+  expect tab.texts(css(".blocker :is(h3, p)"))[..4]
+    == ["Gió Ads", needed, "Gió Ads › Retargeting", needed]
+  expect tab.texts(css(".readiness span"))
+    == ["5 unsupported answers and 1 unknown component to settle."]
+
+  tab.click("Declaration")
+  expect tab.has_text(css(".summary"), "This list is incomplete")
+    and tab.is_disabled("Finish declaration")
+  expect shown_lines(tab) == ["Gameplay activity | Game features | Not shared | Everyone"]
+}
+
+test "a rename keeps the records and settings, and is no change since the release" {
+  set_time_limit(120s)
+  tab = open_pho_run(gio_ads_card)
+  tab.click("Update or edit Gió Ads")
+  tab.type("Name", each("Gió Network", "GIÓ ADS"))
+  name = tab.value("Name")
+  tab.type("Category", "Other")
+  tab.type("Name of option 1", "Win-back")
+  tab.click("Save component")
+  expect tab.texts(css(".feature h3")) == [name, "Win-back Option"]
+  expect tab.has_text(css("#component-added-1 .reach"), "Other · Version 4.1")
+
+  for step in ["Declaration", "Changes since 1.0"] { tab.click(step) }
+  expect tab.has_text(css(".report"), "Nothing has changed.")
+  expect not tab.is_disabled("Finish declaration")
+}
+
+test "an edit is refused as an addition is" {
+  set_time_limit(120s)
+  tab = open_pho_run(gio_ads_card)
+  before = tab.stored(:local, "studio")
+  (field, text, reason) = each(
+    ("Name", "tre metrics", is_taken("Tre Metrics")),
+    ("Name", "", "Give it a name."),
+    ("Version", " ", "Give it a version."),
+    ("Name of option 1", " ", "Option 1 needs a name."),
+    ("Name of option 2", "RETARGETING", "Options 1 and 2 have the same name."),
+  )
+
+  for step in ["Update or edit Gió Ads", "Add an option"] { tab.click(step) }
+  tab.type("Name of option 2", "Offers")
+  tab.type(field, text)
+  tab.click("Save component")
+  expect tab.texts(css("form [role=alert]")) == [reason] and tab.value(field) == text
+  expect tab.stored(:local, "studio") == before
+}
+
+test "saving an edit keeps the version and the option that another tab has saved meanwhile" {
+  set_time_limit(120s)
+  (tab, other) = (open_pho_run(gio_ads_card), open_tab(gio_ads_card))
+  for each_tab in [tab, other] {
+    for step in ["Update or edit Gió Ads", "Add an option"] { each_tab.click(step) }
+  }
+
+  tab.type("Name", "Gió Network")
+  tab.type("Name of option 2", "Offers")
+  other.type("Version", "4.2")
+  other.type("Name of option 2", "Videos")
+  other.click("Save component")
+  tab.click("Save component")
+  expect other.texts(css(".feature h3"))
+    == ["Gió Network", "Retargeting Option", "Videos Option", "Offers Option"]
+  expect other.is_visible("Only the records for version 4.2 count.")
 }

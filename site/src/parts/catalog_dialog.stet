@@ -74,7 +74,7 @@ pub view CatalogDialog(on.add, on.close) {
     </div>
   </dialog.Sheet>
   if @is_adding {
-    <AddedDialog on.add={on.add()} on.close={@is_adding = false}/>
+    <AddedDialog on.save={on.add()} on.close={@is_adding = false}/>
   }
 }
 

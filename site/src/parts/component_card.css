@@ -19,6 +19,17 @@
 .off { background: none; border-style: dashed }
 .paused { padding: 0 1.1rem 0.8rem; margin: 0 }
 
+.version {
+  display: flex;
+  flex-wrap: wrap;
+  justify-content: space-between;
+  align-items: center;
+  gap: 0.5rem;
+  padding: 0 1.1rem 0.8rem;
+}
+
+.version p { margin: 0 }
+
 .feature {
   display: flex;
   flex-wrap: wrap;

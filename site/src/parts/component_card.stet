@@ -3,6 +3,7 @@ import icons { Icon }
 import ../english
 import ../rules/component { Component, Feature }
 import ../studio
+import ./added_dialog { AddedDialog }
 import ./audience_grid { AudienceGrid }
 import ./chips { Emblem }
 import ./statement_dialog { StatementDialog }
@@ -58,6 +59,7 @@ pub view ComponentCard(component: Component, is_open: Bool, on.toggle, on.remove
       if not @is_on {
         <p class="paused muted">"These settings apply once it's turned on again."</p>
       }
+      if component is :added(id) { <VersionRow id={id}/> }
       for feature in studio.build.features()
           if feature.component() == component
           key feature.slug() {
@@ -65,6 +67,21 @@ pub view ComponentCard(component: Component, is_open: Bool, on.toggle, on.remove
       }
     }
   </li>
+}
+
+view VersionRow(id: Int) {
+  var is_editing = false
+  live added = studio.build.added[id]
+
+  <div class="version">
+    <p>"Only the records for version {@added.version} count."</p>
+    <button class="small" aria-label="Update or edit {@added.name}" on.click={@is_editing = true}>
+      <Icon name={icons.pencil}/>"Update or edit"
+    </button>
+  </div>
+  if @is_editing {
+    <AddedDialog id={id} on.save={@is_editing = false} on.close={@is_editing = false}/>
+  }
 }
 
 view FeatureRow(feature: Feature) {

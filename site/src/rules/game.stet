@@ -1,6 +1,7 @@
 // A game: the releases that have been declared, oldest first, and the draft of the next.
 import json { Json }
 import time
+import ./added { Edits, Problem }
 import ./component { Component, Feature }
 import ./draft { Draft }
 import ./flows { components_in, derive }
@@ -49,6 +50,20 @@ pub fn Game.former_sources(self, question: Question) -> List<Component> {
 
   released = @releases.last()?.flows else []
   components_in(question.evidence(released + derive(all_on)))
+}
+
+pub fn Game.revise(edit self, id: Int, edits: Edits) -> Problem? {
+  claim differs_only_in_setup(old self, self)
+
+  @draft.setup.revise(id, edits)
+}
+
+// Its releases are as they were, and so are the draft's answers.
+pub spec fn differs_only_in_setup(before: Game, after: Game) -> Bool {
+  after.name == before.name
+    and identical(after.releases, before.releases)
+    and after.draft.version == before.draft.version
+    and identical(after.draft.answers, before.draft.answers)
 }
 
 pub type VersionProblem = blank | taken

@@ -366,6 +366,46 @@ pub fn Setup.add(edit self, edits: Edits) -> Problem? {
   none
 }
 
+// Changes an added component's name, version, category or options, or returns why that's refused.
+pub fn Setup.revise(edit self, id: Int, edits: Edits) -> Problem? {
+  spec before = old self
+  claim if before.added.get(id) is some(saved) {
+    (result is none) == saved.edited(edits).is_acceptable(before.names_besides(id))
+      and if result is none {
+        @added.get(id) == saved.edited(edits)
+      } else {
+        identical(self, before)
+      }
+  } else {
+    identical(self, before)
+  }
+
+  // Every switch stays as it was, and so does every record of every version.
+  claim identical(self, Setup { ..before, added: @added })
+  claim every other: Int {
+    other == id or identical(@added.get(other), before.added.get(other))
+  }
+
+  claim leaves_others_alone(before, self, :added(id))
+
+  // A rename changes nothing that's collected, so it's no change between releases.
+  claim every feature: Feature {
+    if edits.version is none { @statement(feature) == before.statement(feature) }
+  }
+
+  // A new option is unknown, and off for everyone.
+  claim every feature: Feature, audience: Audience {
+    if @has(feature) and not before.has(feature) {
+      not @is_known(feature) and not @is_set(feature, audience)
+    }
+  }
+
+  revised = (try @added.get(id)).edited(edits)
+  if revised.problem(@names_besides(id)) is some(problem) { return problem }
+  @added[id] = revised
+  none
+}
+
 // Every component but `changed` does just what it did before.
 pub spec fn leaves_others_alone(before: Setup, after: Setup, changed: Component) -> Bool {
   every feature: Feature, practice: Practice, audience: Audience {

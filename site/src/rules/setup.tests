@@ -1,3 +1,4 @@
+import ../helpers { Disguise }
 import ./audience { Age, Region }
 
 const replays = Statement {
@@ -116,4 +117,21 @@ test "an added component can't have the name of any other, listed or not" {
   }
 
   expect setup.added.size == 1
+}
+
+fn update(edit setup: Setup, version: Text) { expect setup.revise(1, Edits { version }) is none }
+
+test "a record counts under just the versions that read as its own" (
+  first: Disguise,
+  second: Disguise,
+) {
+  var setup = with_gio_ads()
+  update(edit setup, first.over("bản 4.2"))
+  setup.set_statement(gio.core(), replays)
+  known = ["bản 4.20", "Bản 4.2", "ban 4.2", "bản 4.2"].map(version => {
+    update(edit setup, second.over(version))
+    (setup.is_known(gio.core()), setup.is_known(retargeting))
+  })
+
+  expect known == [(false, false), (false, false), (false, false), (true, false)]
 }
