@@ -88,7 +88,8 @@ pub const gio_ads_card = "/components?open=added-1"
 // Phở Run has finished 1.0 with its own code and Gió Ads 4.1, whose option Retargeting is on.
 pub fn pho_run() -> Game {
   var game = Game("Phở Run")
-  _ = game.draft.setup.add(Edits { name: "Gió Ads", version: "4.1", new_options: ["Retargeting"] })
+  gio_ads = Edits { name: "Gió Ads", version: "4.1", new_options: ["Retargeting"] }
+  expect game.draft.setup.add(gio_ads) is none
   (core, option) = (Component.added(1).core(), AddedFeature { component: 1, option: 1 })
   game.draft.setup.set_status(:catalog(:own_code), :on)
   game.draft.setup.switch(core, Age.child.audiences(), false)
@@ -110,7 +111,23 @@ pub fn pho_run() -> Game {
   game
 }
 
-pub fn open_pho_run(address: Str) -> BrowserTab { open_with_games([json.encode(pho_run())], address) }
+// The same game, once it has finished 1.1 with Gió Ads 4.2, whose option adds precise location.
+pub fn pho_run_updated() -> Game {
+  var game = pho_run()
+  (core, option) = (Component.added(1).core(), Feature.added(AddedFeature { component: 1, option: 1 }))
+  (ads, targeting) = (game.draft.setup.practices(core), game.draft.setup.practices(option))
+  expect game.revise(1, Edits { version: "4.2" }) is none
+  game.draft.setup.set_statement(core, Statement { source: "Their notes", practices: ads })
+  practices = targeting + [Practice { ..targeting[0], kind: :precise_location }]
+  game.draft.setup.set_statement(option, Statement { source: "Their notes", practices })
+
+  expect game.draft.answer(:collects(:precise_location), true)
+  expect game.draft.answer(:shares(:precise_location), true)
+  expect game.finish(copy game.releases[0].date)
+  game
+}
+
+pub fn open_game(game: Game, address: Str) -> BrowserTab { open_with_games([json.encode(game)], address) }
 
 pub fn backup_of(tab: BrowserTab) -> Text {
   tab.click("Games")

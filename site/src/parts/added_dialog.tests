@@ -2,7 +2,7 @@ import json
 import test_tabs { css, open_tab }
 import ../helpers {
   add_component, add_game, add_unlisted, backup_of, edit_added, fill_first_line, fill_the_blanks,
-  gio_ads_card, open_pho_run, pho_run, share_with_fog, shown_lines, start_record,
+  gio_ads_card, open_game, pho_run, share_with_fog, shown_lines, start_record,
 }
 import ../rules/game { Game }
 
@@ -66,7 +66,7 @@ test "an added component is unknown until it's recorded, and is declared for its
 
 test "a false No is traced to an added option, and stays refused while another collects it" {
   set_time_limit(120s)
-  tab = open_pho_run("/questionnaire")
+  tab = open_game(pho_run(), "/questionnaire")
   tab.click("Is advertising ID collected? No")
   expect tab.texts(css("[role=alert] .cause :is(a, small)"))
     == ["Gió Ads › Retargeting", "Adults outside Europe"]
@@ -93,7 +93,7 @@ fn is_taken(name: Str) -> Text {
 
 test "a component is refused with the reason, and its form keeps what was typed" {
   set_time_limit(120s)
-  tab = open_pho_run("/components")
+  tab = open_game(pho_run(), "/components")
   if each(false, true) { tab.click("Remove Gió Ads") }
   before = tab.stored(:local, "studio")
   (name, version, option, reason) = each(
@@ -115,7 +115,7 @@ test "a component is refused with the reason, and its form keeps what was typed"
 
 test "a removed component waits under Add components, in its own game alone" {
   set_time_limit(120s)
-  tab = open_pho_run(gio_ads_card)
+  tab = open_game(pho_run(), gio_ads_card)
   before = tab.texts(css(".component"))
   for step in ["Remove Gió Ads", "Add components"] { tab.click(step) }
   expect tab.texts(css(".entry strong"))[11..] == ["Our own code", "Gió Ads"]
@@ -130,7 +130,7 @@ test "a removed component waits under Add components, in its own game alone" {
 
 test "two tabs can each add a component, but not the same one" {
   set_time_limit(120s)
-  tab = open_pho_run("/components")
+  tab = open_game(pho_run(), "/components")
   for step in ["Add components", "Add one that isn't listed"] { tab.click(step) }
   tab.type("Name", "Mây Push")
   tab.type("Version", "2")
@@ -145,7 +145,7 @@ test "two tabs can each add a component, but not the same one" {
 
 test "a new version makes each feature unknown, and leaves the grids and the answers" {
   set_time_limit(120s)
-  tab = open_pho_run(gio_ads_card)
+  tab = open_game(pho_run(), gio_ads_card)
   edit_added(tab, "Gió Ads", "Version", "4.2")
   expect tab.texts(css("#component-added-1 .reach"))
     == ["Advertising · Version 4.2 · Teens and adults everywhere"]
@@ -166,7 +166,7 @@ test "a new version makes each feature unknown, and leaves the grids and the ans
 
 test "a rename keeps the records and settings, and is no change since the release" {
   set_time_limit(120s)
-  tab = open_pho_run(gio_ads_card)
+  tab = open_game(pho_run(), gio_ads_card)
   tab.click("Update or edit Gió Ads")
   tab.type("Name", each("Gió Network", "GIÓ ADS"))
   name = tab.value("Name")
@@ -183,7 +183,7 @@ test "a rename keeps the records and settings, and is no change since the releas
 
 test "an edit is refused as an addition is" {
   set_time_limit(120s)
-  tab = open_pho_run(gio_ads_card)
+  tab = open_game(pho_run(), gio_ads_card)
   before = tab.stored(:local, "studio")
   (field, text, reason) = each(
     ("Name", "tre metrics", is_taken("Tre Metrics")),
@@ -203,7 +203,7 @@ test "an edit is refused as an addition is" {
 
 test "saving an edit keeps the version and the option that another tab has saved meanwhile" {
   set_time_limit(120s)
-  (tab, other) = (open_pho_run(gio_ads_card), open_tab(gio_ads_card))
+  (tab, other) = (open_game(pho_run(), gio_ads_card), open_tab(gio_ads_card))
   for each_tab in [tab, other] {
     for step in ["Update or edit Gió Ads", "Add an option"] { each_tab.click(step) }
   }

@@ -6,7 +6,7 @@ import ../english
 import ../rules/component { Feature }
 import ../rules/practice { Kind, Purpose }
 import ../rules/statement_form { Line, Refusal, Sharing, read_statement }
-import ../rules/setup { Statement }
+import ../rules/setup { Precedent, Statement, Topic }
 import ../studio
 
 fn explain(refusal: Refusal) -> Text {
@@ -33,21 +33,48 @@ fn explain_conflict(newer: Statement?) -> Text {
   "Another tab has {change else "forgotten this record"}. Try again to go ahead anyway."
 }
 
-fn form_of(record: Statement?) -> (Text, List<Line>, Bool) {
-  saved = record else return ("", [Line {}], false)
-  (saved.source, saved.practices.map(Line.of), saved.collects_nothing)
+fn explain_update(version: Str, record: Statement?) -> Text {
+  recorded = record.map(it => " Its record has: {summarize(it)}.") else ""
+  "Another tab has changed the version, which is now {version}.{recorded} "
+    + "Try again to go ahead for {version}."
+}
+
+fn explain_precedent(precedent: Precedent) -> Text {
+  if precedent.practices.is_empty() {
+    return "Version {precedent.version} was recorded as collecting nothing, which doesn't carry over."
+  }
+
+  "These lines are from version {precedent.version}. Check them, since nothing counts until you save."
+}
+
+// Only the lines of another version's record are offered, so that someone has to vouch for them
+// anew.
+fn form_of(record: Statement?, precedent: Precedent?) -> (Text, List<Line>, Bool) {
+  if record is some(saved) {
+    return (saved.source, saved.practices.map(Line.of), saved.collects_nothing)
+  }
+
+  lines = precedent?.practices.map(Line.of) else []
+  ("", if lines.is_empty() { [Line {}] } else { lines }, false)
 }
 
 pub view StatementDialog(feature: Feature, on.close) {
+  live topic = studio.build.topic(feature)
+  live version = studio.build.version(feature.component())
   live saved = studio.build.statement(feature)
-  var source = form_of(@saved).0
-  var lines = form_of(@saved).1
-  var collects_nothing = form_of(@saved).2
+  var precedent: Precedent? = if @saved is none { studio.build.precedent(feature) } else { none }
+  var source = form_of(@saved, @precedent).0
+  var lines = form_of(@saved, @precedent).1
+  var collects_nothing = form_of(@saved, @precedent).2
   var problem: Text? = none
 
-  // What the person has seen of the saved record, which another tab may change at any time.
+  // What the person has seen of the version and its record, which another tab may change at any
+  // time.
+  var shown_topic: Topic? = @topic
+  var shown_version: Text? = @version
   var shown: Statement? = @saved
-  live is_edited = (@source, @lines, @collects_nothing) != form_of(@shown)
+  live in_version = @shown_version.map(it => " in version {it}") else ""
+  live is_edited = (@source, @lines, @collects_nothing) != form_of(@shown, @precedent)
 
   task guard_edits {
     run while @is_edited
@@ -68,10 +95,17 @@ pub view StatementDialog(feature: Feature, on.close) {
   }
 
   fn replace(game_id: Int, statement: Statement?) -> Bool {
-    topic = studio.build.topic(feature) else return false
-    if studio.replace_statement(game_id, topic, @shown, statement) { return true }
+    about = @shown_topic else return false
+    if studio.replace_statement(game_id, about, @shown, statement) { return true }
+
+    @problem = match @version {
+      some(now) if @topic != about => explain_update(now, @saved)
+      else => explain_conflict(@saved)
+    }
+
+    @shown_topic = @topic
+    @shown_version = @version
     @shown = @saved
-    @problem = explain_conflict(@saved)
     false
   }
 
@@ -89,7 +123,7 @@ pub view StatementDialog(feature: Feature, on.close) {
     game_id = copy studio.open_id
     is_confirmed = await dialog.confirm(
       "Forget this record?",
-      detail: "Its behavior will be unknown again.",
+      detail: "Its behavior{@in_version} will be unknown again.",
       accept: "Forget it",
       is_destructive: true,
     )
@@ -99,7 +133,7 @@ pub view StatementDialog(feature: Feature, on.close) {
 
   <dialog.AlertDialog class="statement" aria-label="Record its behavior" on.close={await dismiss()}>
     <form on.submit={save()} on.input={@problem = none}>
-      <h2>"What does {studio.names.in_full(feature)} collect?"</h2>
+      <h2>"What does {studio.names.in_full(feature)} collect{@in_version}?"</h2>
       <p class="muted">
         "List everything. Your answers will be checked against it, and it goes into the declaration."
       </p>
@@ -110,6 +144,9 @@ pub view StatementDialog(feature: Feature, on.close) {
           placeholder="The vendor's email of 6 January, or a code review"
         />
       </label>
+      if @precedent is some(precedent) {
+        <p class="alert warning precedent">{explain_precedent(precedent)}</p>
+      }
       for index, _ in @lines key index {
         <LineFields
           number={index + 1}

@@ -1,7 +1,9 @@
 import json
 import test_tabs { BrowserTab, css, open_tab }
 import ../helpers {
-  add_game, fill_first_line, fill_the_blanks, open_backup, open_with_games, start_record,
+  add_game, add_unlisted, backup_of, edit_added, fill_first_line, fill_the_blanks, gio_ads_card,
+  open_backup, open_game, open_with_games, pho_run, pho_run_updated, share_with_fog, shown_lines,
+  start_record,
 }
 import ../rules/game { Game }
 import ../rules/practice { Practice }
@@ -261,4 +263,141 @@ test "a record that's discarded isn't saved, and leaving no longer asks" {
   expect tab.texts(css(".practices li")) == [email_line]
   tab.click("Releases")
   expect tab.address() == "/releases" and tab.browser_messages() == []
+}
+
+const ad_activity = "Ad activity for advertising, shared with Fog Ltd (outside Vietnam)"
+const ad_id = "Advertising ID for ad targeting, shared with Fog Ltd (outside Vietnam)"
+const both_unknown: List<Text> = ["Not known yet: Gió Ads", "Not known yet: Gió Ads › Retargeting"]
+
+fn set_version(tab: BrowserTab, version: Str) { edit_added(tab, "Gió Ads", "Version", version) }
+
+fn lines_from(version: Str) -> List<Text> {
+  ["These lines are from version {version}. Check them, since nothing counts until you save."]
+}
+
+test "a new version's form starts with the old lines, which count only once they're saved" {
+  set_time_limit(120s)
+  tab = open_game(pho_run(), gio_ads_card)
+  set_version(tab, "4.2")
+  tab.click("Record behavior of Gió Ads")
+  expect tab.texts(css("form h2")) == ["What does Gió Ads collect in version 4.2?"]
+  expect tab.texts(css(".precedent")) == lines_from("4.1") and tab.value("How you know") == ""
+  fields = ["Data", "Purpose", "Sharing", "Company"].map(it => tab.value("{it} on line 1"))
+  expect fields == ["ad_activity", "advertising", "abroad", "Fog Ltd"]
+  if each(false, true) { tab.press("escape") } else { tab.click("Cancel") }
+  expect tab.texts(css(".gap")) == both_unknown
+
+  for step in ["Record behavior of Gió Ads", "Save record"] { tab.click(step) }
+  expect tab.texts(css("form [role=alert]")) == ["Say how you know this."]
+  tab.type("How you know", "Their notes")
+  tab.click("Save record")
+  expect tab.texts(css(".gap")) == both_unknown[1..]
+
+  for step in ["Record behavior of Retargeting", "Add a line"] { tab.click(step) }
+  tab.type("How you know", "Their notes")
+  share_with_fog(tab, 2, "Precise location", "Ad targeting")
+  for step in ["Save record", "Overview"] { tab.click(step) }
+  questions: List<Text> = ["Is precise location collected?", "Is precise location shared?"]
+  expect tab.texts(css(".blocker h3")) == questions
+  expect tab.texts(css(".readiness span")) == ["2 contradicted answers to settle."]
+  for question in questions { tab.click("Answer Yes: {question}") }
+  for step in ["Review and finish", "Finish declaration"] { tab.click(step) }
+
+  // The other tests start from here.
+  expect json.try_decode<Game>(backup_of(tab)) == pho_run_updated()
+}
+
+test "going back to a version brings back its records, and forgetting takes only one version's" {
+  set_time_limit(120s)
+  tab = open_game(pho_run_updated(), gio_ads_card)
+  overview = open_tab("/")
+  set_version(tab, "4.1")
+  expect tab.texts(css(".practices li")) == [ad_activity, ad_id]
+  expect tab.count(css(".gap, [data-kind=precise_location]")) == 0
+  expect overview.texts(css(".readiness span")) == ["2 unsupported answers to settle."]
+
+  set_version(tab, "4.20")
+  expect tab.texts(css(".gap")) == both_unknown
+  set_version(tab, " 4.2 ")
+  expect overview.texts(css(".readiness strong")) == ["Ready to declare."]
+
+  tab.click("Edit record of Retargeting")
+  expect tab.count(css(".precedent")) == 0
+  for step in ["Forget this record", "Forget it"] { tab.click(step) }
+  expect tab.texts(css(".gap")) == both_unknown[1..]
+  set_version(tab, "4.1")
+  expect tab.texts(css(".practices li")) == [ad_activity, ad_id] and tab.count(css(".gap")) == 0
+}
+
+test "the old lines are from the record that was saved last, even if it was saved unchanged" {
+  set_time_limit(120s)
+  tab = open_game(pho_run_updated(), gio_ads_card)
+  set_version(tab, "4.1")
+  for step in ["Edit record of Retargeting", "Save record"] { tab.click(step) }
+  tab.reload()
+  set_version(tab, "5")
+  for (feature, version) in [("Gió Ads", "4.2"), ("Retargeting", "4.1")] {
+    tab.click("Record behavior of {feature}")
+    expect tab.texts(css(".precedent")) == lines_from(version) and tab.count(css("form .line")) == 1
+    tab.click("Cancel")
+  }
+}
+
+test "collecting nothing adds no line, and has to be chosen again for the next version" {
+  set_time_limit(120s)
+  tab = open_game(pho_run(), "/components")
+  declaration = open_tab("/declaration")
+  before = shown_lines(declaration)
+  add_unlisted(tab, "Mây Push", "1", "Other", [])
+  tab.click("Record behavior of Mây Push")
+  tab.type("How you know", "Their email")
+  for step in ["It collects nothing", "Save record"] { tab.click(step) }
+  expect shown_lines(declaration) == before and not declaration.is_disabled("Finish declaration")
+
+  edit_added(tab, "Mây Push", "Version", "2")
+  expect tab.texts(css(".gap")) == ["Not known yet: Mây Push"]
+  tab.click("Record behavior of Mây Push")
+  expect not tab.is_checked("It collects nothing") and tab.value("Data on line 1") == ""
+  expect tab.texts(css(".precedent"))
+    == ["Version 1 was recorded as collecting nothing, which doesn't carry over."]
+}
+
+test "a record isn't saved unseen for a version that another tab has set meanwhile" {
+  set_time_limit(120s)
+  (tab, other) = (open_game(pho_run(), gio_ads_card), open_tab(gio_ads_card))
+  tab.click("Edit record of Gió Ads")
+  tab.type("How you know", "A call")
+  set_version(other, "4.2")
+  tab.click("Save record")
+  expect tab.texts(css("form [role=alert]"))
+    == ["Another tab has changed the version, which is now 4.2. Try again to go ahead for 4.2."]
+  expect tab.value("How you know") == "A call" and tab.value("Company on line 1") == "Fog Ltd"
+  expect other.texts(css(".gap")) == both_unknown
+
+  if each(false, true) {
+    tab.click("Save record")
+    expect other.texts(css(".record p"))[0] == "Recorded by the studio. Source: A call"
+  }
+
+  set_version(other, "4.1")
+  expect other.texts(css(".record p"))[0] == "Recorded by the studio. Source: Their guide"
+}
+
+test "two versions aren't mixed up when their records are alike, or both missing" {
+  set_time_limit(120s)
+  (tab, other) = (open_game(pho_run(), gio_ads_card), open_tab(gio_ads_card))
+  set_version(tab, "4.2")
+  tab.click("Record behavior of Gió Ads")
+  tab.type("How you know", "Their guide")
+  set_version(other, "4.3")
+  tab.click("Save record")
+  expect tab.has_text(css("form [role=alert]"), "which is now 4.3.")
+  for step in ["Save record", "Edit record of Gió Ads", "Forget this record"] { tab.click(step) }
+
+  set_version(other, "4.1")
+  tab.click("Forget it")
+  expect tab.has_text(css("form [role=alert]"), "which is now 4.1. Its record has: {ad_activity}.")
+  expect other.count(css(".gap")) == 0
+  set_version(other, "4.3")
+  expect other.texts(css(".gap")) == both_unknown[1..]
 }

@@ -33,6 +33,7 @@ pub fn Topic.feature(self) -> Feature {
 pub type Setup {
   pub readonly statuses: Map<Component, Status> = Map(),
   pub readonly audiences: Map<Feature, List<Audience>> = Map(),
+  // In the order in which they were last saved.
   pub readonly statements: Map<Topic, Statement> = Map(),
   pub readonly added: Map<Int, Sound> = Map(),
   next_id: Int = 1,
@@ -121,6 +122,15 @@ pub fn Setup.topic(self, feature: Feature) -> Topic? {
 // The studio's record of a feature, under the version that it has now.
 pub fn Setup.statement(self, feature: Feature) -> Statement? {
   @statements.get(try @topic(feature))
+}
+
+pub data Precedent { version: Text, practices: List<Practice> }
+
+// The lines of an added feature's most recently saved record, whichever version that's for.
+pub fn Setup.precedent(self, feature: Feature) -> Precedent? {
+  topic = try @statements.keys().last_where(it => it.feature() == feature)
+  :added(own) = topic else return none
+  Precedent { version: own.version, practices: @statements[topic].practices }
 }
 
 pub fn Setup.status(self, component: Component) -> Status {
@@ -283,16 +293,19 @@ pub fn Setup.set_statement(edit self, feature: Feature, statement: Statement?) {
     other == feature or @statement(other) == (old self).statement(other)
   }
 
+  // Its other versions keep their records too.
+  claim every other: Topic {
+    other == @topic(feature) or @statements.get(other) == (old @statements).get(other)
+  }
+
   claim leaves_others_alone(old self, self, feature.component())
 
   // Forgetting a record makes the feature unknown again, and not harmless.
   claim if feature.record() is none { @is_known(feature) == (statement is not none) }
 
   topic = @topic(feature) else panic("a feature that exists has a topic")
-  match statement {
-    some(given) => @statements[topic] = given
-    none => _ = @statements.swap_remove(topic)
-  }
+  @statements.retain((other, _) => other != topic)
+  if statement is some(given) { @statements[topic] = given }
 }
 
 // A form stays open while other tabs save, so it says which version and which record it has shown.
@@ -312,7 +325,8 @@ pub fn Setup.replace_statement(
     other == feature or @statement(other) == (old self).statement(other)
   }
 
-  // No record is lost but the one that was shown.
+  // No other version gains a record, and none is lost but the one that was shown.
+  claim every other: Topic { other == topic or @statements.get(other) == (old @statements).get(other) }
   claim every other, before in old @statements {
     (other == topic and shown == before) or @statements.get(other) == before
   }
