@@ -1,9 +1,10 @@
 // The words of the list of changes. The screen and the downloaded file are both made from these.
 import ./english
 import ./rules/changes {
-  DataChange, FeatureChange, Holdover, Trend, changed_questions, data_changes, feature_changes,
-  holdovers,
+  DataChange, FeatureChange, Holdover, Trend, Update, changed_questions, data_changes, feature_changes,
+  holdovers, updates,
 }
+import ./rules/component { in_order }
 import ./rules/flows { Flow }
 import ./rules/names { Names }
 import ./rules/questions { Question }
@@ -14,6 +15,7 @@ pub table Mark | sign: Str {
   added        | "+"
   removed      | "−"
   kept         | "="
+  updated      | "~"
 }
 
 pub data Entry { mark: Mark, text: Text, note: Text }
@@ -36,7 +38,7 @@ pub fn since(previous: Release, setup: Setup, flows: [Flow]) -> List<Group> {
 
   kept = holdovers(previous.flows, flows).map(it => holdover_entry(it, names))
   answers = changed_questions(previous.flows, flows).map(it => answer_entry(it, flows))
-  features = feature_changes(previous.setup, setup).flat_map(it => feature_entries(it, names))
+  features = component_entries(previous.setup, setup, names)
   others = [
     Group { heading: "Still declared", entries: kept },
     Group { heading: "Answers to change in the store", entries: answers },
@@ -67,6 +69,22 @@ fn answer_entry(question: Question, flows: [Flow]) -> Entry {
   text = english.ask(question)
   if question.true_answer(flows) { return Entry { mark: :added, text, note: "From No to Yes" } }
   Entry { mark: :removed, text, note: "From Yes to No" }
+}
+
+// Each component's update comes before its switches.
+fn component_entries(before: Setup, after: Setup, names: Names) -> List<Entry> {
+  (updated, switched) = (updates(before, after), feature_changes(before, after))
+  changed = updated.map(it => it.component) + switched.map(it => it.feature.component())
+  in_order(changed).flat_map(component => {
+    own = switched.filter(it => it.feature.component() == component)
+    updated.filter(it => it.component == component).map(it => update_entry(it, names))
+      + own.flat_map(it => feature_entries(it, names))
+  })
+}
+
+fn update_entry(update: Update, names: Names) -> Entry {
+  note = "Updated from {update.from} to {update.to}"
+  Entry { mark: :updated, text: names.of(update.component), note }
 }
 
 fn feature_entries(change: FeatureChange, names: Names) -> List<Entry> {

@@ -1,5 +1,7 @@
 import test_tabs { css, open_tab }
-import ../helpers { settled_sample }
+import ../helpers {
+  add_component, edit_added, gio_ads_card, open_game, pho_run, pho_run_updated, settled_sample,
+}
 
 with test_tabs
 
@@ -102,4 +104,44 @@ test "a copy is of the version and the language that are picked" {
   copied = tab.copied() else ""
   expect copied.starts_with("Bản kê khai quyền riêng tư: Bánh Mì Dash\nPhiên bản 1.3")
   expect copied.contains("thu thập 4 loại dữ liệu người chơi và chia sẻ 2 loại")
+}
+
+test "an update is among a release's changes, with what it has brought" {
+  tab = open_game(pho_run_updated(), "/releases")
+  for step in ["Changes since 1.0", "Copy"] { tab.click(step) }
+  expect tab.texts(css(".group h2, .group li")) == [
+    "Newly collected",
+    "+ Precise location for ad targeting, shared with Fog Ltd (outside Vietnam) Adults outside Europe · Gió Ads › Retargeting",
+    "Answers to change in the store",
+    "+ Is precise location collected? From No to Yes",
+    "+ Is precise location shared? From No to Yes",
+    "Components and options",
+    "~ Gió Ads Updated from 4.1 to 4.2",
+  ]
+  expect (tab.copied() else "").ends_with("  ~ Gió Ads\n    Updated from 4.1 to 4.2\n")
+}
+
+test "an update is a change even if nothing else is, and goes by the newer name" {
+  set_time_limit(120s)
+  (tab, changes) = (open_game(pho_run(), gio_ads_card), open_tab("/declaration"))
+  edit_added(tab, "Gió Ads", "Version", "4.2")
+  edit_added(tab, "Gió Ads", "Name", "Gió Network")
+  for feature in ["Gió Network", "Retargeting"] {
+    tab.click("Record behavior of {feature}")
+    tab.type("How you know", "Their notes")
+    tab.click("Save record")
+  }
+
+  changes.click("Changes since 1.0")
+  updated = "~ Gió Network Updated from 4.1 to 4.2"
+  expect changes.texts(css(".report > p, .group h2, .group li"))[1..]
+    == ["Components and options", updated]
+
+  tab.click("Retargeting: Adults in the USA")
+  add_component(tab, "Khách Pass")
+  expect changes.texts(css(".group:last-child li")) == [
+    "+ Khách Pass Turned on for everyone",
+    updated,
+    "− Gió Network › Retargeting Turned off for adults in the USA",
+  ]
 }

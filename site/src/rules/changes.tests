@@ -1,6 +1,8 @@
+import ./added { Edits }
 import ./audience { Age }
 import ./catalog { CatalogComponent }
 import ./flows { derive }
+import ./setup { Status }
 
 fn setup_of(components: [CatalogComponent]) -> Setup {
   var setup = Setup()
@@ -47,4 +49,18 @@ test "grouping by kind loses no change" (
   found = data_changes(before, after)
   expect Set.of(found.flat_map(it => it.gained)) == Set.of(beyond(after, before))
   expect Set.of(found.flat_map(it => it.lost)) == Set.of(beyond(before, after))
+}
+
+test "a component is updated only if both sides list it, with versions that read differently" {
+  var before = Setup()
+  expect before.add(Edits { name: "Gió Ads", version: "bản 4.1" }) is none
+  var after = copy before
+  (was, is_now, to) = (each(Status.all), each(Status.all), each("bản  4.1", "bản 4.10"))
+  before.set_status(:added(1), was)
+  after.set_status(:added(1), is_now)
+  expect after.revise(1, Edits { version: to }) is none
+
+  is_updated = was != :absent and is_now != :absent and to == "bản 4.10"
+  expected: List<Update> = [Update { component: :added(1), from: "bản 4.1", to }]
+  expect updates(before, after) == if is_updated { expected } else { [] }
 }
