@@ -17,6 +17,10 @@ claim before studio.delete_unreadable(_) { dialog.confirm returned true }
 claim before studio.withdraw(_, _) { dialog.confirm returned true }
 claim never uses Game.withdraw except [studio.withdraw]
 
+// Nor is a component or an option that the studio has added.
+claim before studio.delete_added(_, _) { dialog.confirm returned true }
+claim never uses Setup.delete except [studio.delete_added]
+
 // No screen can change a record without saying which one it has shown.
 claim never uses Setup.set_statement except [Setup.replace_statement]
 

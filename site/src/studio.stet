@@ -4,7 +4,7 @@ import locale
 import storage
 import ./rules/added { Edits, Problem }
 import ./rules/audience { Audience }
-import ./rules/component { Component, Feature }
+import ./rules/component { AddedFeature, Component, Feature }
 import ./rules/flows { derive, misplaced_in }
 import ./rules/game { Game }
 import ./rules/labels { labels_for }
@@ -153,6 +153,11 @@ pub fn add_component(edits: Edits) -> Problem? {
 
 pub fn revise_component(id: Int, edits: Edits) -> Problem? {
   try change(@open_id, it => it.revise(id, edits))
+}
+
+// Returns false if it's a component that's back in the build.
+pub fn delete_added(game_id: Int, deleted: AddedFeature) -> Bool {
+  change(game_id, it => it.delete(deleted)) != false
 }
 
 // Returns false if the answer is refused.

@@ -5,11 +5,12 @@ import widgets/dialog
 import ../english
 import ../rules/added { Added }
 import ../rules/catalog { CatalogComponent, Category }
-import ../rules/component { Component }
+import ../rules/component { AddedFeature, Component }
 import ../rules/practice { Kind }
 import ../studio
 import ./added_dialog { AddedDialog }
 import ./chips { Emblem }
+import ./delete_button { DeleteButton }
 
 // All that a component is recorded as collecting, if every option is on.
 fn possible_kinds(component: CatalogComponent) -> List<Kind> {
@@ -106,6 +107,9 @@ view AddedEntry(id: Int, added: Added) {
       <strong>{added.name}</strong>
       <span>"{added.category.label} · Version {added.version}"</span>
     </div>
+    if studio.build.status(:added(id)) == :absent {
+      <DeleteButton feature={AddedFeature { component: id }}/>
+    }
     <AddButton component={:added(id)}/>
   </li>
 }

@@ -6,6 +6,7 @@ import ../studio
 import ./added_dialog { AddedDialog }
 import ./audience_grid { AudienceGrid }
 import ./chips { Emblem }
+import ./delete_button { DeleteButton }
 import ./statement_dialog { StatementDialog }
 
 pub view ComponentCard(component: Component, is_open: Bool, on.toggle, on.remove) {
@@ -99,6 +100,9 @@ view FeatureRow(feature: Feature) {
         if studio.build.collects_nothing(feature) { <li>"It collects nothing"</li> }
       </ul>
       if feature.record() is none { <OwnRecord feature={feature}/> }
+      if feature is :added(own) and not feature.is_core() {
+        <div><DeleteButton feature={own}/></div>
+      }
     </div>
     <AudienceGrid feature={feature}/>
   </div>

@@ -2,7 +2,7 @@
 import json { Json }
 import time
 import ./added { Edits, Problem }
-import ./component { Component, Feature }
+import ./component { AddedFeature, Component, Feature }
 import ./draft { Draft }
 import ./flows { components_in, derive }
 import ./questions { Question }
@@ -56,6 +56,12 @@ pub fn Game.revise(edit self, id: Int, edits: Edits) -> Problem? {
   claim differs_only_in_setup(old self, self)
 
   @draft.setup.revise(id, edits)
+}
+
+pub fn Game.delete(edit self, deleted: AddedFeature) -> Bool {
+  claim differs_only_in_setup(old self, self)
+
+  @draft.setup.delete(deleted)
 }
 
 // Its releases are as they were, and so are the draft's answers.

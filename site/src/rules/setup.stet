@@ -420,6 +420,54 @@ pub fn Setup.revise(edit self, id: Int, edits: Edits) -> Problem? {
   none
 }
 
+// An option goes by itself, and a core takes its component's options with it.
+pub fn goes_with(feature: Feature, deleted: AddedFeature) -> Bool {
+  :added(own) = feature else return false
+  own.component == deleted.component and (deleted.option is none or own.option == deleted.option)
+}
+
+// Deletes an option for good, or for a core its whole component. Returns false if that component
+// is in the build, as when another tab has just added it again.
+pub fn Setup.delete(edit self, deleted: AddedFeature) -> Bool {
+  spec before = old self
+  claim result == (deleted.option is not none or before.status(:added(deleted.component)) == :absent)
+  claim result or identical(self, before)
+  claim every feature: Feature {
+    if result { @has(feature) == (before.has(feature) and not goes_with(feature, deleted)) }
+  }
+
+  // Nothing else stops running or loses a record, under any version.
+  claim every feature: Feature, audience: Audience {
+    goes_with(feature, deleted)
+      or (@runs(feature, audience) == before.runs(feature, audience)
+        and @statement(feature) == before.statement(feature))
+  }
+
+  claim every topic: Topic {
+    goes_with(topic.feature(), deleted) or @statements.get(topic) == before.statements.get(topic)
+  }
+
+  claim leaves_others_alone(before, self, :added(deleted.component))
+
+  // Its id stays used up.
+  claim @next_id == before.next_id
+  claim every id, added in @added { added.next_option == before.added.get(id)?.next_option }
+
+  if deleted.option is none and @status(:added(deleted.component)) != :absent { return false }
+  @statuses.retain((component, _) => not goes_with(component.core(), deleted))
+  @audiences.retain((feature, _) => not goes_with(feature, deleted))
+  @statements.retain((topic, _) => not goes_with(topic.feature(), deleted))
+  match deleted.option {
+    none => @added.retain((id, _) => id != deleted.component)
+    some(option) => if @added.get(deleted.component) is some(added) {
+      options = added.options.filter((id, _) => id != option)
+      @added[deleted.component] = Added { ..added, options }
+    }
+  }
+
+  true
+}
+
 // Every component but `changed` does just what it did before.
 pub spec fn leaves_others_alone(before: Setup, after: Setup, changed: Component) -> Bool {
   every feature: Feature, practice: Practice, audience: Audience {
