@@ -1,4 +1,4 @@
-import ../helpers { Disguise }
+import ../helpers { Disguise, pho_run_updated }
 import ./audience { Audience }
 import ./practice { Partner, Practice }
 import ./setup { Statement, Status }
@@ -114,4 +114,11 @@ test "a version is blank, taken or new by how it reads" (first: Disguise, second
   })
 
   expect problems == [some(:blank), some(:taken), none, none, none]
+}
+
+test "a release has only its own versions' records, and the draft has them all" {
+  game = pho_run_updated()
+  expect game.releases.map(it => it.setup.statements.size) == [3, 3]
+  expect game.draft.setup.statements.size == 5
+  expect game.releases.map(it => it.setup.version(:added(1))) == [some("4.1"), some("4.2")]
 }

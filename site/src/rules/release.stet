@@ -136,7 +136,7 @@ pub fn Release.of(game_name: Str, draft: Draft, date: time.Date) -> Release? {
   }
 
   claim if result is some(release) {
-    identical(release.setup, draft.setup)
+    identical(release.setup, draft.setup.without_other_versions())
       and release.game_name == game_name
       and release.version == draft.version.trim()
       and release.date == date
@@ -173,7 +173,7 @@ pub fn Release.of(game_name: Str, draft: Draft, date: time.Date) -> Release? {
     game_name,
     version: draft.version.trim(),
     date,
-    setup: draft.setup,
+    setup: draft.setup.without_other_versions(),
     flows: derive(draft.setup),
     answers: draft.answers,
   }

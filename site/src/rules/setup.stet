@@ -420,6 +420,16 @@ pub fn Setup.revise(edit self, id: Int, edits: Edits) -> Problem? {
   none
 }
 
+// What a release keeps. Otherwise each would repeat the records of all the versions before it, and
+// a component that's updated often would fill the browser's storage.
+pub fn Setup.without_other_versions(self) -> Setup {
+  claim differs_only_in_records(self, result)
+  claim every feature: Feature { result.statement(feature) == @statement(feature) }
+  claim every topic, _ in result.statements { @topic(topic.feature()) == topic }
+
+  Setup { ..self, statements: @statements.filter((topic, _) => @topic(topic.feature()) == topic) }
+}
+
 // An option goes by itself, and a core takes its component's options with it.
 pub fn goes_with(feature: Feature, deleted: AddedFeature) -> Bool {
   :added(own) = feature else return false
