@@ -1,6 +1,7 @@
 import test_tabs { BrowserTab, css, open_tab }
 import ../helpers {
-  add_game, backup_of, fill_the_blanks, hollow_game, open_backup, open_with_games, open_with_saved,
+  add_game, backup_of, edit_added, fill_the_blanks, gio_ads_card, hollow_game, open_backup,
+  open_game, open_with_games, open_with_saved, pho_run_updated,
 }
 
 with test_tabs
@@ -101,4 +102,36 @@ test "a release that could never have been finished is refused, in a backup or i
   reopened = open_with_saved(`{"next_id":2,"games":[[1,` + hollow_game + `]]}`, "/releases")
   expect reopened.has_text(css("main [role=alert]"), "couldn't be read")
   expect reopened.is_visible("No games yet") and reopened.count(css(".paper")) == 0
+}
+
+test "a backup has an added component's records for every version" {
+  set_time_limit(120s)
+  other = open_tab("/", browser: "other")
+  open_backup(other, backup_of(open_game(pho_run_updated(), "/")))
+  other.visit(gio_ads_card)
+  expect other.count(css(".practices li")) == 3
+  edit_added(other, "Gió Ads", "Version", "4.1")
+  expect other.count(css(".practices li")) == 2 and other.count(css(".gap")) == 0
+}
+
+test "a backup is refused if a release doesn't agree with its added component" {
+  set_time_limit(120s)
+  text = json.encode(pho_run_updated())
+  (start, some(latest)) = text.cut_text(`"version":"1.1"`) else panic("1.1 was finished")
+  disclosure = `{"stet_version":2,"feature":{"component":1,"option":1},"practice":{"kind":"ad_id",`
+    + `"purpose":"targeting","partner":{"name":"Fog Ltd","is_abroad":true}},`
+    + `"audiences":["vn_adult","us_adult","other_adult"]},`
+  without_ad_id = latest.replace(disclosure, "")
+  damaged = each(
+    without_ad_id,
+    without_ad_id.replace(`"ad_id"},true]`, `"ad_id"},false]`),
+    latest.replace(`"version":"4.2","category"`, `"version":"4.1","category"`),
+    latest.replace(`"name":"Gió Ads"`, `"name":" "`),
+    latest.replace(`[1,"Retargeting"]`, ""),
+    latest.replace(`"next_id":2`, `"next_id":1`),
+  )
+
+  tab = open_tab("/")
+  open_backup(tab, start + `"version":"1.1"` + damaged)
+  expect tab.is_visible("That file isn't a backup from this page, or it's damaged.")
 }

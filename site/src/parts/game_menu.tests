@@ -1,7 +1,8 @@
 import json
 import test_tabs { BrowserTab, css, open_tab }
 import ../helpers {
-  add_component, add_game, fill_first_line, fill_the_blanks, open_with_games, start_record,
+  add_component, add_game, edit_added, fill_first_line, fill_the_blanks, gio_ads_card, open_game,
+  open_with_games, pho_run, pho_run_updated, start_record,
 }
 
 with test_tabs
@@ -88,6 +89,37 @@ test "a new game doesn't get the record of own code that was removed, either" {
   for step in ["Games", "Phở Run"] { tab.click(step) }
   add_component(tab, "Our own code")
   expect record_of(tab, "own_code") == [own_record]
+}
+
+test "a new game takes another's added components, and then goes its own way" {
+  set_time_limit(120s)
+  tab = open_game(pho_run(), gio_ads_card)
+  card = css("#component-added-1")
+  original = tab.texts(card)
+  add_che_match_like_pho_run(tab)
+  tab.visit(gio_ads_card)
+  expect tab.texts(card) == original and tab.is_checked("Retargeting: Adults in Vietnam")
+  expect tab.texts(css(".gap")) == ["Not known yet: Our own code"]
+
+  edit_added(tab, "Gió Ads", "Version", "4.2")
+  expect tab.count(css(".gap")) == 3
+  for step in ["Games", "Phở Run"] { tab.click(step) }
+  expect tab.texts(card) == original
+  tab.click("Overview")
+  expect tab.texts(css(".readiness strong")) == ["Ready to declare."]
+}
+
+test "a new game takes every version's records, and knows which were saved last" {
+  set_time_limit(120s)
+  tab = open_game(pho_run_updated(), "/")
+  add_che_match_like_pho_run(tab)
+  tab.visit(gio_ads_card)
+  edit_added(tab, "Gió Ads", "Version", "4.1")
+  expect tab.texts(css(".record p"))
+    == List.filled(2, "Recorded by the studio. Source: Their guide")
+  edit_added(tab, "Gió Ads", "Version", "5")
+  tab.click("Record behavior of Retargeting")
+  expect tab.has_text(css(".precedent"), "from version 4.2.")
 }
 
 test "Undo mends the game that it came from, and not the one that's open" {

@@ -265,6 +265,15 @@ test "a record that's discarded isn't saved, and leaving no longer asks" {
   expect tab.address() == "/releases" and tab.browser_messages() == []
 }
 
+test "an added component can't put a catalog company in the wrong country either" {
+  set_time_limit(120s)
+  tab = open_game(pho_run(), gio_ads_card)
+  tab.click("Edit record of Retargeting")
+  tab.type("Company on line 1", "Sen Media")
+  tab.click("Save record")
+  expect tab.has_text(css("form [role=alert]"), "the catalog has Sen Media in Vietnam")
+}
+
 const ad_activity = "Ad activity for advertising, shared with Fog Ltd (outside Vietnam)"
 const ad_id = "Advertising ID for ad targeting, shared with Fog Ltd (outside Vietnam)"
 const both_unknown: List<Text> = ["Not known yet: Gió Ads", "Not known yet: Gió Ads › Retargeting"]
