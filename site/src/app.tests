@@ -1,6 +1,9 @@
 import json
 import test_tabs { BrowserTab, css, open_tab }
-import ./helpers { open_with_saved, settled_sample }
+import ./helpers {
+  gio_ads_card, open_game, open_with_saved, pho_run, pho_run_updated, settled_sample,
+}
+import ./rules/added { Edits }
 import ./rules/audience { Audience }
 import ./rules/game { Game }
 import ./rules/practice { Kind, Partner, Practice }
@@ -50,6 +53,29 @@ test "every screen fits a small phone" {
   }
 }
 
+test "an added component's long names fit a small phone" {
+  set_time_limit(120s)
+  var game = pho_run()
+  long = "AVeryLongNameWithNoSpaces".repeat(3)
+  expect game.revise(1, Edits { name: long, renamed: Map.of_pairs([(1, long)]) }) is none
+  expect game.draft.setup.add(Edits { name: "Mây {long}", version: long }) is none
+
+  tab = open_game(game, "/")
+  tab.resize(360, 740)
+  (address, steps, box) = each<(Text, List<Text>, Text)>(
+    ("/", [], "html"),
+    ("/questionnaire", ["Is advertising ID collected? No"], "html"),
+    (gio_ads_card, [], "html"),
+    (gio_ads_card, ["Add components"], "dialog[open]"),
+    (gio_ads_card, ["Update or edit {long}"], "dialog[open]"),
+    ("/components?open=added-2", ["Record behavior of Mây {long}"], "dialog[open]"),
+  )
+
+  tab.visit(address)
+  for step in steps { tab.click(step) }
+  expect not tab.overflows_horizontally(css(box))
+}
+
 test "saved games that can't be read are reported, and aren't written over" {
   tab = open_with_saved("\{ damaged", "/components")
   expect tab.has_text(css("main [role=alert]"), "couldn't be read")
@@ -78,4 +104,9 @@ test "a declaration that couldn't be saved says so" {
 test "nothing that's pressed or typed breaks the page" {
   set_time_limit(120s)
   open_tab(each("/", "/components?open=suong_mu", "/releases")).run_random_steps(40)
+}
+
+test "nothing that's pressed or typed on an added component breaks the page" {
+  set_time_limit(120s)
+  open_game(pho_run_updated(), gio_ads_card).run_random_steps(40)
 }

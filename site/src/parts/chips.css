@@ -10,4 +10,4 @@
   font-size: 1.15rem;
 }
 
-.tag { padding: 0.05rem 0.45rem; border-radius: 0.35rem; font-size: 0.78rem; white-space: nowrap }
+.tag { padding: 0.05rem 0.45rem; border-radius: 0.35rem; font-size: 0.78rem; overflow-wrap: anywhere }

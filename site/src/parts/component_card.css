@@ -13,7 +13,7 @@
   white-space: normal;
 }
 
-.words { display: grid }
+.words { display: grid; overflow-wrap: anywhere }
 .name { display: flex; flex-wrap: wrap; align-items: center; gap: 0 0.5rem }
 .off .opener { filter: grayscale(1); color: var(--muted-foreground) }
 .off { background: none; border-style: dashed }

@@ -25,6 +25,6 @@ pub view DeleteButton(feature: AddedFeature) {
   live name = studio.names.in_full(:added(feature))
 
   <button class="small ghost" aria-label="Delete {@name}" on.click={ask_to_delete(feature, @name)}>
-    "Delete…"
+    if feature.option is none { "Delete…" } else { "Delete this option…" }
   </button>
 }

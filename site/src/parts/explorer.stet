@@ -53,11 +53,13 @@ pub view Explorer() {
   </div>
 }
 
-data Detail { component: Text, practice: Text, players: Text }
+// Two features can have the same full name, since the studio may put a "›" in one.
+data Detail { feature: Text, component: Text, practice: Text, players: Text }
 pub Detail is fields.Fields
 
 view Details(title: Str, flows: List<Flow>) {
   live rows = flows.map(flow => Detail {
+    feature: flow.feature.slug(),
     component: studio.names.in_full(flow.feature),
     practice: english.usage(flow.practice),
     players: english.players(flow.audiences),
@@ -69,7 +71,7 @@ view Details(title: Str, flows: List<Flow>) {
     data_table.column("players", "From", cell_class: "wrap"),
   ]
   live table =
-    data_table.table(@rows, row => "{row.component}: {row.practice}", @columns, is_paged: false)
+    data_table.table(@rows, row => "{row.feature}: {row.practice}", @columns, is_paged: false)
 
   <data_table.Table table={@table} label={title}/>
 }

@@ -1,4 +1,7 @@
 import test_tabs { css, open_tab }
+import ../helpers { open_game, pho_run }
+import ../rules/added { Edits }
+import ../rules/component { AddedFeature, Component }
 
 with test_tabs
 
@@ -40,4 +43,15 @@ test "a line is red only for the audiences that make an answer false" {
   expect tab.attribute(red_line, "d") == "M 0 25.00 C 50 25.00 50 35.00 100 35.00"
   tab.type("Age group", "Adults (18 and over)")
   expect tab.count(red_line) == 0 and tab.is_visible("Precise location")
+}
+
+test "a component that's named like another's option has a row of its own" {
+  var game = pho_run()
+  record = game.draft.setup.statement(:added(AddedFeature { component: 1, option: 1 }))
+  expect game.draft.setup.add(Edits { name: "Gió Ads › Retargeting", version: "1" }) is none
+  game.draft.setup.set_statement(Component.added(2).core(), record)
+
+  tab = open_game(game, "/")
+  tab.click(css(".node", text: "Advertising ID"))
+  expect tab.texts(css("tbody td:last-child")) == ["Adults outside Europe", "Everyone"]
 }
