@@ -1,8 +1,8 @@
 // The words of the list of changes. The screen and the downloaded file are both made from these.
 import ./english
 import ./rules/changes {
-  DataChange, FeatureChange, Holdover, Trend, Update, changed_questions, data_changes, feature_changes,
-  holdovers, updates,
+  DataChange, FeatureChange, Holdover, Trend, Update, changed_questions, data_changes,
+  feature_changes, holdovers, updates,
 }
 import ./rules/component { in_order }
 import ./rules/flows { Flow }

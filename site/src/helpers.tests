@@ -97,7 +97,11 @@ pub fn pho_run() -> Game {
 
   fog = Partner { name: "Fog Ltd", is_abroad: true }
   records: List<(Feature, Text, Practice)> = [
-    (:catalog(:own_code), "Code review", Practice { kind: :gameplay, purpose: :features, partner: none }),
+    (
+      :catalog(:own_code),
+      "Code review",
+      Practice { kind: :gameplay, purpose: :features, partner: none },
+    ),
     (core, "Their guide", Practice { kind: :ad_activity, purpose: :advertising, partner: fog }),
     (:added(option), "Their guide", Practice { kind: :ad_id, purpose: :targeting, partner: fog }),
   ]
@@ -114,7 +118,8 @@ pub fn pho_run() -> Game {
 // The same game, once it has finished 1.1 with Gió Ads 4.2, whose option adds precise location.
 pub fn pho_run_updated() -> Game {
   var game = pho_run()
-  (core, option) = (Component.added(1).core(), Feature.added(AddedFeature { component: 1, option: 1 }))
+  (core, option) =
+    (Component.added(1).core(), Feature.added(AddedFeature { component: 1, option: 1 }))
   (ads, targeting) = (game.draft.setup.practices(core), game.draft.setup.practices(option))
   expect game.revise(1, Edits { version: "4.2" }) is none
   game.draft.setup.set_statement(core, Statement { source: "Their notes", practices: ads })
@@ -127,7 +132,9 @@ pub fn pho_run_updated() -> Game {
   game
 }
 
-pub fn open_game(game: Game, address: Str) -> BrowserTab { open_with_games([json.encode(game)], address) }
+pub fn open_game(game: Game, address: Str) -> BrowserTab {
+  open_with_games([json.encode(game)], address)
+}
 
 pub fn backup_of(tab: BrowserTab) -> Text {
   tab.click("Games")

@@ -54,7 +54,9 @@ pub view AddedDialog(id: Int? = none, on.save, on.close) {
       </label>
       <fieldset>
         <legend>"Options"</legend>
-        <small class="muted">"Each has its own players and its own record. Once saved, it can be deleted on the card."</small>
+        <small class="muted">
+          "Each has its own players and its own record. Once saved, it can be deleted on the card."
+        </small>
         for index, option in @saved.options.keys() key option {
           <input
             aria-label="Name of option {index + 1}"

@@ -45,7 +45,9 @@ pub view BlockerList() {
         <span class="eyebrow">"Unknown behavior"</span>
         <h3>{studio.names.in_full(feature)}</h3>
         subject = studio.build.version(feature.component()).map(it => "version {it}") else "it"
-        <p>"Nobody has recorded what {subject} collects, so no answer can be checked against it."</p>
+        <p>
+          "Nobody has recorded what {subject} collects, so no answer can be checked against it."
+        </p>
         <a class="button small" href="/components?open={feature.component().slug()}">
           "Record it or take it out"
         </a>

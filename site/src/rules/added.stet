@@ -2,11 +2,12 @@
 import json { Json }
 import unicode
 import ./catalog { Category }
-import ./typed { is_blank, name_key }
+import ./typed { as_read, is_blank, name_key }
 
 // An option's id is never used again, so nothing of a deleted one can pass to a later one.
 pub data Added {
   name: Text = "",
+  // It's kept as it reads, so that versions are the same exactly when they're equal.
   version: Text = "",
   category: Category = :advertising,
   options: Map<Int, Text> = Map(),
@@ -42,11 +43,11 @@ pub fn Added.edited(self, edits: Edits) -> Added {
   }
 
   claim result.next_option >= @next_option
-  claim if edits.version is none { result.version == @version }
+  claim result.version == if edits.version is some(given) { as_read(given) } else { @version }
 
   var added = copy self
   if edits.name is some(name) { added.name = unicode.trim(name) }
-  if edits.version is some(version) { added.version = unicode.trim(version) }
+  if edits.version is some(version) { added.version = as_read(version) }
   if edits.category is some(category) { added.category = category }
   for id, name in edits.renamed {
     if @options.has(id) { added.options[id] = unicode.trim(name) }

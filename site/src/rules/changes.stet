@@ -5,7 +5,6 @@ import ./flows { Flow, components_in, of_kind, of_kind_is_exact, requires, trace
 import ./practice { Kind, Practice }
 import ./questions { Question, all_questions }
 import ./setup { Setup }
-import ./typed
 
 // The part of `flows` that `others` doesn't require. Which component requires it makes no
 // difference, so swapping one component for another that does the same is no change.
@@ -131,13 +130,13 @@ fn reached_only_in(setup: Setup, other: Setup, feature: Feature) -> List<Audienc
 
 pub data Update { component: Component, from: Text, to: Text }
 
-// Both sides list the component, with these versions, and those don't read the same.
+// Both sides list the component, with these versions, and those differ.
 pub spec fn is_update(update: Update, before: Setup, after: Setup) -> Bool {
   before.status(update.component) != :absent
     and after.status(update.component) != :absent
     and before.version(update.component) == update.from
     and after.version(update.component) == update.to
-    and typed.as_read(update.from) != typed.as_read(update.to)
+    and update.from != update.to
 }
 
 pub fn updates(before: Setup, after: Setup) -> List<Update> {
@@ -145,8 +144,7 @@ pub fn updates(before: Setup, after: Setup) -> List<Update> {
 
   after.listed().filter_map(component => {
     (from, to) = (try before.version(component), try after.version(component))
-    is_same = typed.as_read(from) == typed.as_read(to)
-    if is_same or before.status(component) == :absent { return none }
+    if from == to or before.status(component) == :absent { return none }
     some(Update { component, from, to })
   })
 }

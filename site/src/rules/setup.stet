@@ -5,7 +5,6 @@ import ./audience { Audience }
 import ./catalog { CatalogComponent, CatalogFeature, Category }
 import ./component { AddedFeature, Component, Feature }
 import ./practice { Practice }
-import ./typed
 
 pub type Status = absent | off | on
 
@@ -17,7 +16,6 @@ pub data Statement { source: Text, practices: List<Practice>, collects_nothing: 
 // What a record is about. For an added component, that's one feature in one version.
 pub type Topic = catalog(CatalogFeature) | added(Versioned)
 
-// The version is given as it reads.
 pub data Versioned { feature: AddedFeature, version: Text }
 
 pub Topic is Json { tag = :untagged }
@@ -114,8 +112,7 @@ pub fn Setup.topic(self, feature: Feature) -> Topic? {
   if not @has(feature) { return none }
   match feature {
     :catalog(listed) => Topic.catalog(listed)
-    :added(own) =>
-      Topic.added(Versioned { feature: own, version: typed.as_read(@added[own.component].version) })
+    :added(own) => Topic.added(Versioned { feature: own, version: @added[own.component].version })
   }
 }
 
@@ -326,7 +323,10 @@ pub fn Setup.replace_statement(
   }
 
   // No other version gains a record, and none is lost but the one that was shown.
-  claim every other: Topic { other == topic or @statements.get(other) == (old @statements).get(other) }
+  claim every other: Topic {
+    other == topic or @statements.get(other) == (old @statements).get(other)
+  }
+
   claim every other, before in old @statements {
     (other == topic and shown == before) or @statements.get(other) == before
   }
@@ -440,10 +440,13 @@ pub fn goes_with(feature: Feature, deleted: AddedFeature) -> Bool {
 // is in the build, as when another tab has just added it again.
 pub fn Setup.delete(edit self, deleted: AddedFeature) -> Bool {
   spec before = old self
-  claim result == (deleted.option is not none or before.status(:added(deleted.component)) == :absent)
+  claim result
+    == (deleted.option is not none or before.status(:added(deleted.component)) == :absent)
   claim result or identical(self, before)
   claim every feature: Feature {
-    if result { @has(feature) == (before.has(feature) and not goes_with(feature, deleted)) }
+    if result {
+      @has(feature) == (before.has(feature) and not goes_with(feature, deleted))
+    }
   }
 
   // Nothing else stops running or loses a record, under any version.

@@ -3,7 +3,7 @@ import text_search
 import unicode
 
 // The words with single spaces, one spelling of each accent, and no characters that can't be seen.
-// It's for comparing, and what was typed is still what's saved.
+// It's for comparing, and what was typed is still what's saved, except for a component's version.
 pub fn as_read(text: Str) -> Text {
   var seen = ""
   for character in text.chars {

@@ -42,7 +42,9 @@ view Components(edit open: Text? = none) at "/components" in Frame {
       <Icon name={icons.plus}/>"Add components"
     </button>
   </Heading>
-  if @is_browsing { <CatalogDialog on.add={show_newest()} on.close={@is_browsing = false}/> }
+  if @is_browsing {
+    <CatalogDialog on.add={show_newest()} on.close={@is_browsing = false}/>
+  }
   <div class="beside">
     <ul class="bare cards" tabindex="-1" aria-label="Components in the build">
       for component in studio.build.listed() key component.slug() {
