@@ -56,10 +56,14 @@ fn could_come_from(flow: Flow, setup: Setup) -> Bool {
 // unless that feature is recorded as collecting nothing.
 pub proof fn no_release_is_hollow(release: Release, feature: Feature, audience: Audience) {
   require release.setup.runs(feature, audience)
+
+  // Loading or finishing a release makes this list, which could only fail by filling the memory.
+  require release.setup.unknowns() returns _
   claim release.setup.is_known(feature)
   claim release.setup.collects_nothing(feature)
     or any line in disclosures(release.flows) { line.audiences.has(audience) }
 
+  prove release.setup.features().has(feature)
   prove release.setup.reach(feature).has(audience)
   prove release.setup.collects_nothing(feature)
     or release.flows.any(flow => flow.feature == feature)
@@ -169,13 +173,35 @@ pub fn Release.of(game_name: Str, draft: Draft, date: time.Date) -> Release? {
     known_feature_has_a_flow(draft.setup, feature)
   }
 
+  setup = draft.setup.without_other_versions()
+  proof unknowns_are_exact(setup)
+  prove every feature in setup.features() {
+    every practice in setup.practices(feature) {
+      setup.reach(feature).is_empty()
+        or derive(draft.setup).any(flow => flow.feature == feature and flow.practice == practice)
+    }
+  } by {
+    practice_has_a_flow(draft.setup, feature, practice)
+  }
+
   Release {
     game_name,
     version: draft.version.trim(),
     date,
-    setup: draft.setup.without_other_versions(),
+    setup,
     flows: derive(draft.setup),
     answers: draft.answers,
+  }
+}
+
+proof fn practice_has_a_flow(setup: Setup, feature: Feature, practice: Practice) {
+  require setup.practices(feature).has(practice)
+  claim setup.reach(feature).is_empty()
+    or derive(setup).any(flow => flow.feature == feature and flow.practice == practice)
+
+  if setup.reach(feature).first() is some(audience) {
+    prove setup.runs(feature, audience)
+    prove traces(derive(setup), feature, practice, audience)
   }
 }
 

@@ -77,6 +77,8 @@ pub fn Setup.has(self, feature: Feature) -> Bool { exists(feature, @added) }
 
 // All that this game can list.
 pub fn Setup.components(self) -> List<Component> {
+  claim every component: Component { result.has(component) == @has(component.core()) }
+
   CatalogComponent.all.map(it => Component.catalog(it))
     + @added.keys().map(it => Component.added(it))
 }
@@ -90,6 +92,13 @@ pub fn Setup.features(self) -> List<Feature> {
 }
 
 fn added_features(component: Int, added: Added) -> List<Feature> {
+  claim every feature: Feature {
+    result.has(feature)
+      == (feature is :added(own)
+        and own.component == component
+        and if own.option is some(option) { added.options.has(option) })
+  }
+
   [Component.added(component).core()]
     + added.options.keys().map(option => Feature.added(AddedFeature { component, option }))
 }
@@ -109,6 +118,10 @@ pub fn Setup.version(self, component: Component) -> Text? {
 
 // What a record has to be about, to count for this feature now. A deleted feature has none.
 pub fn Setup.topic(self, feature: Feature) -> Topic? {
+  claim (result is none) == not @has(feature)
+  claim if result is some(topic) { topic.feature() == feature }
+  claim if result is some(:added(own)) { @version(feature.component()) == own.version }
+
   if not @has(feature) { return none }
   match feature {
     :catalog(listed) => Topic.catalog(listed)
@@ -118,7 +131,21 @@ pub fn Setup.topic(self, feature: Feature) -> Topic? {
 
 // The studio's record of a feature, under the version that it has now.
 pub fn Setup.statement(self, feature: Feature) -> Statement? {
+  // A record counts for just the component, option and version that it was made for.
+  claim every record: Statement {
+    (result == record)
+      == any topic, saved in @statements { saved == record and is_made_for(topic, feature, self) }
+  }
+
   @statements.get(try @topic(feature))
+}
+
+spec fn is_made_for(topic: Topic, feature: Feature, setup: Setup) -> Bool {
+  match topic {
+    :catalog(listed) => feature == :catalog(listed)
+    :added(own) => feature == :added(own.feature)
+      and setup.added.get(own.feature.component)?.version == own.version
+  }
 }
 
 pub data Precedent { version: Text, practices: List<Practice> }
@@ -136,7 +163,11 @@ pub fn Setup.status(self, component: Component) -> Status {
   @statuses.get(component) else :absent
 }
 
-pub fn Setup.listed(self) -> List<Component> { @components().filter(it => @status(it) != :absent) }
+pub fn Setup.listed(self) -> List<Component> {
+  claim every component: Component { result.has(component) == (@status(component) != :absent) }
+
+  @components().filter(it => @status(it) != :absent)
+}
 
 // Until it's set, a core is switched on for everyone, and an option for nobody.
 pub fn Setup.is_set(self, feature: Feature, audience: Audience) -> Bool {
@@ -370,6 +401,7 @@ pub fn Setup.add(edit self, edits: Edits) -> Problem? {
   }
 
   claim leaves_others_alone(before, self, new)
+  claim keeps_others_listed(before, self, before.next_id)
   claim identical(@audiences, before.audiences) and identical(@statements, before.statements)
 
   added = Added {}.edited(edits)
@@ -432,6 +464,8 @@ pub fn Setup.without_other_versions(self) -> Setup {
 
 // An option goes by itself, and a core takes its component's options with it.
 pub fn goes_with(feature: Feature, deleted: AddedFeature) -> Bool {
+  claim result == (feature == :added(deleted) or feature.component().core() == :added(deleted))
+
   :added(own) = feature else return false
   own.component == deleted.component and (deleted.option is none or own.option == deleted.option)
 }
@@ -461,6 +495,9 @@ pub fn Setup.delete(edit self, deleted: AddedFeature) -> Bool {
   }
 
   claim leaves_others_alone(before, self, :added(deleted.component))
+  claim keeps_others_listed(before, self, deleted.component)
+  claim deleted.option is none
+    or @status(:added(deleted.component)) == before.status(:added(deleted.component))
 
   // Its id stays used up.
   claim @next_id == before.next_id
@@ -487,6 +524,17 @@ pub spec fn leaves_others_alone(before: Setup, after: Setup, changed: Component)
     if feature.component() != changed {
       after.does(feature, practice, audience) == before.does(feature, practice, audience)
     }
+  }
+}
+
+// Every component but the added one of that id has the same status, name, version and options.
+pub spec fn keeps_others_listed(before: Setup, after: Setup, id: Int) -> Bool {
+  statuses = every other: Component {
+    other == :added(id) or after.status(other) == before.status(other)
+  }
+
+  statuses and every other: Int {
+    other == id or identical(after.added.get(other), before.added.get(other))
   }
 }
 
