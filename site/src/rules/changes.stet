@@ -57,6 +57,7 @@ pub fn data_changes(before: [Flow], after: [Flow]) -> List<DataChange> {
       found.any(change => change.kind == practice.kind)
     }
   } by {
+    // On each side, the flows of its kind are all that can require a practice.
     of_kind_is_exact(before, practice.kind, practice, audience)
     of_kind_is_exact(after, practice.kind, practice, audience)
     prove Kind.all[Int(practice.kind)] == practice.kind

@@ -64,9 +64,6 @@ pub proof fn no_release_is_hollow(release: Release, feature: Feature, audience: 
     or any line in disclosures(release.flows) { line.audiences.has(audience) }
 
   prove release.setup.features().has(feature)
-  prove release.setup.reach(feature).has(audience)
-  prove release.setup.collects_nothing(feature)
-    or release.flows.any(flow => flow.feature == feature)
 
   if release.flows.first_where(it => it.feature == feature) is some(found) {
     no_player_is_misled(release.flows, found.practice, audience)
@@ -126,10 +123,6 @@ proof fn misplaced_are_exact(setup: Setup) {
 
   if misplaced_in(derive(setup)).first() is some(flow) {
     prove traces(derive(setup), flow.feature, flow.practice, flow.audiences[0])
-  } else {
-    prove every flow in derive(setup) {
-      misplaced_in(derive(setup)).has(flow) == is_misplaced(flow.practice)
-    }
   }
 }
 
@@ -200,7 +193,6 @@ proof fn practice_has_a_flow(setup: Setup, feature: Feature, practice: Practice)
     or derive(setup).any(flow => flow.feature == feature and flow.practice == practice)
 
   if setup.reach(feature).first() is some(audience) {
-    prove setup.runs(feature, audience)
     prove traces(derive(setup), feature, practice, audience)
   }
 }

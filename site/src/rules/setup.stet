@@ -428,10 +428,7 @@ pub fn Setup.revise(edit self, id: Int, edits: Edits) -> Problem? {
 
   // Every switch stays as it was, and so does every record of every version.
   claim identical(self, Setup { ..before, added: @added })
-  claim every other: Int {
-    other == id or identical(@added.get(other), before.added.get(other))
-  }
-
+  claim keeps_others_listed(before, self, id)
   claim leaves_others_alone(before, self, :added(id))
 
   // A rename changes nothing that's collected, so it's no change between releases.
