@@ -105,6 +105,9 @@ pub fn is_ready(draft: Draft) -> Bool {
     true_answer_is_true(question, draft.setup)
   }
 
+  prove is_truthful(draft)
+    == all_questions().all(question => draft.answers.get(question) == question.true_answer(flows))
+
   proof unknowns_are_exact(draft.setup)
   proof misplaced_are_exact(draft.setup)
   draft.setup.unknowns().is_empty()
