@@ -1,8 +1,7 @@
 // The words of the list of changes. The screen and the downloaded file are both made from these.
 import ./english
 import ./rules/changes {
-  DataChange, FeatureChange, Holdover, Trend, Update, changed_questions, data_changes,
-  feature_changes, holdovers, updates,
+  DataChange, FeatureChange, Holdover, Trend, Update, compare, feature_changes, updates,
 }
 import ./rules/component { in_order }
 import ./rules/flows { Flow }
@@ -30,14 +29,14 @@ table heading(trend: Trend) -> Str {
 // A group with nothing in it is left out.
 pub fn since(previous: Release, setup: Setup, flows: [Flow]) -> List<Group> {
   names = Names(setup, older: previous.setup)
-  by_kind = data_changes(previous.flows, flows)
+  found = compare(previous.flows, setup, flows)
   trends = Trend.all.map(trend => Group {
     heading: heading(trend),
-    entries: by_kind.filter(it => it.trend == trend).flat_map(it => data_entries(it, names)),
+    entries: found.by_kind.filter(it => it.trend == trend).flat_map(it => data_entries(it, names)),
   })
 
-  kept = holdovers(previous.flows, flows).map(it => holdover_entry(it, names))
-  answers = changed_questions(previous.flows, flows).map(it => answer_entry(it, flows))
+  kept = found.holdovers.map(it => holdover_entry(it, names))
+  answers = found.questions.map(it => answer_entry(it, flows))
   features = component_entries(previous.setup, setup, names)
   others = [
     Group { heading: "Still declared", entries: kept },

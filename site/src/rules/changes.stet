@@ -6,6 +6,58 @@ import ./practice { Kind, Practice }
 import ./questions { Question, all_questions }
 import ./setup { Setup }
 
+// What has become of a release's disclosures, in a draft or in the next release.
+pub data Comparison {
+  doubts: List<Flow> = [],
+  by_kind: List<DataChange>,
+  holdovers: List<Holdover>,
+  questions: List<Question>,
+}
+
+// `after` has the flows of `setup`, which say nothing of its unknown features.
+pub fn compare(before: [Flow], setup: Setup, after: [Flow]) -> Comparison {
+  claim every flow: Flow {
+    result.doubts.has(flow) == (before.has(flow) and setup.is_in_doubt(flow.feature))
+  }
+
+  // Nothing that's in doubt is said to have stopped, in any part of the list.
+  claim every flow in before {
+    if setup.is_in_doubt(flow.feature) { never_says_stopped(result, flow) }
+  }
+
+  // Every other change is still there, and doubt makes up none.
+  claim every practice: Practice, audience: Audience {
+    (was, is_now) = (requires(before, practice, audience), requires(after, practice, audience))
+    result.by_kind.any(it => requires(it.gained, practice, audience)) == (is_now and not was)
+      and result.by_kind.any(it => requires(it.lost, practice, audience))
+        == (was and not is_now and not requires(result.doubts, practice, audience))
+  }
+
+  claim every question: Question {
+    result.questions.has(question)
+      == (question.true_answer(before) != question.true_answer(after)
+        and not question.true_answer(result.doubts))
+  }
+
+  claim if result.doubts.is_empty() { result.by_kind == data_changes(before, after) }
+
+  Comparison {
+    by_kind: data_changes(before, after),
+    holdovers: holdovers(before, after),
+    questions: changed_questions(before, after),
+  }
+}
+
+spec fn never_says_stopped(found: Comparison, flow: Flow) -> Bool {
+  (kind, component) = (flow.practice.kind, flow.feature.component())
+  is_kind_ended = found.by_kind.any(it => it.kind == kind and it.trend == :stopped)
+  is_held_over = found.holdovers.any(it => it.kind == kind and it.stopped.has(component))
+  not is_kind_ended and not is_held_over and every audience in flow.audiences {
+    not found.by_kind.any(it => requires(it.lost, flow.practice, audience))
+      and not found.questions.any(it => it.covers(flow.practice, audience))
+  }
+}
+
 // The part of `flows` that `others` doesn't require. Which component requires it makes no
 // difference, so swapping one component for another that does the same is no change.
 pub fn beyond(flows: [Flow], others: [Flow]) -> List<Flow> {
@@ -42,7 +94,7 @@ pub spec fn is_exact(change: DataChange, before: [Flow], after: [Flow]) -> Bool 
     and (change.trend == :started) == was.is_empty()
 }
 
-pub fn data_changes(before: [Flow], after: [Flow]) -> List<DataChange> {
+fn data_changes(before: [Flow], after: [Flow]) -> List<DataChange> {
   claim every change in result { is_exact(change, before, after) }
   claim every practice: Practice, audience: Audience {
     if requires(before, practice, audience) != requires(after, practice, audience) {
@@ -85,7 +137,7 @@ fn data_change(kind: Kind, before: [Flow], after: [Flow]) -> DataChange? {
 // Data that a component has stopped collecting, and that stays declared because of others.
 pub data Holdover { kind: Kind, stopped: List<Component>, remaining: List<Component> }
 
-pub fn holdovers(before: [Flow], after: [Flow]) -> List<Holdover> {
+fn holdovers(before: [Flow], after: [Flow]) -> List<Holdover> {
   Kind.all.filter_map(kind => {
     remaining = components_in(of_kind(after, kind))
     stopped = components_in(of_kind(before, kind)).filter(it => not remaining.has(it))
@@ -151,7 +203,7 @@ pub fn updates(before: Setup, after: Setup) -> List<Update> {
 }
 
 // The questions that the store needs a different answer to.
-pub fn changed_questions(before: [Flow], after: [Flow]) -> List<Question> {
+fn changed_questions(before: [Flow], after: [Flow]) -> List<Question> {
   claim every question: Question {
     result.has(question) == (question.true_answer(before) != question.true_answer(after))
   }

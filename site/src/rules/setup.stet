@@ -257,6 +257,14 @@ pub fn Setup.unknowns(self) -> List<Feature> {
   @features().filter(feature => not @is_known(feature) and @may_run(feature))
 }
 
+// It's unknown, and either it or its component blocks finishing for being so. A feature that has
+// been deleted isn't unknown, but gone.
+pub spec fn Setup.is_in_doubt(self, feature: Feature) -> Bool {
+  @has(feature)
+    and not @is_known(feature)
+    and (@unknowns().has(feature) or @unknowns().has(feature.component().core()))
+}
+
 fn Setup.may_run(self, feature: Feature) -> Bool {
   if feature.is_core() { return @status(feature.component()) != :absent }
   Audience.all.any(audience => @runs(feature, audience))
