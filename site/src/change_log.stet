@@ -15,6 +15,7 @@ pub table Mark | sign: Str {
   removed      | "−"
   kept         | "="
   updated      | "~"
+  in_doubt     | "?"
 }
 
 pub data Entry { mark: Mark, text: Text, note: Text }
@@ -30,6 +31,11 @@ table heading(trend: Trend) -> Str {
 pub fn since(previous: Release, setup: Setup, flows: [Flow]) -> List<Group> {
   names = Names(setup, older: previous.setup)
   found = compare(previous.flows, setup, flows)
+  doubts = Group {
+    heading: "Not known yet",
+    entries: found.doubts.map(it => flow_entry(:in_doubt, it, names)),
+  }
+
   trends = Trend.all.map(trend => Group {
     heading: heading(trend),
     entries: found.by_kind.filter(it => it.trend == trend).flat_map(it => data_entries(it, names)),
@@ -44,7 +50,7 @@ pub fn since(previous: Release, setup: Setup, flows: [Flow]) -> List<Group> {
     Group { heading: "Components and options", entries: features },
   ]
 
-  (trends + others).filter(group => not group.entries.is_empty())
+  ([doubts] + trends + others).filter(group => not group.entries.is_empty())
 }
 
 fn data_entries(change: DataChange, names: Names) -> List<Entry> {

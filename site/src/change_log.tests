@@ -99,3 +99,24 @@ test "whatever is done to a draft, its changes never say that what's in doubt ha
     }
   }
 }
+
+test "a line that two features had isn't lost while one of them is in doubt" {
+  release = crowded_game().releases[1]
+  var setup = copy release.setup
+  setup.set_statement(feature_of(:own_code), none)
+  setup.switch(feature_of(:cloud_saves), Audience.all, false)
+  expect since(release, setup, derive(setup)).map(it => it.heading)
+    == ["Not known yet", "Components and options"]
+}
+
+test "an unknown option that's off is in doubt only while its component is unknown" {
+  release = pho_run().releases[0]
+  var setup = copy release.setup
+  expect setup.revise(1, Edits { version: "4.2" }) is none
+  setup.switch(feature_of(:retargeting), Audience.all, false)
+  expect under(since(release, setup, derive(setup)), "Not known yet").size == 2
+
+  apply(edit setup, :record(:gio_ads, like: Part.gio_ads), release.setup)
+  expect since(release, setup, derive(setup)).map(it => it.heading)
+    == ["No longer collected", "Answers to change in the store", "Components and options"]
+}

@@ -27,6 +27,7 @@
 
 [data-mark="added"] .sign { color: var(--unsure); background: var(--unsure-wash) }
 [data-mark="removed"] .sign { color: var(--good); background: var(--good-wash) }
+[data-mark="in_doubt"] .sign { color: var(--unsure); outline: 1px dashed; outline-offset: -1px }
 .answers { columns: 22rem; column-gap: 3rem }
 
 .answers li {

@@ -1,14 +1,14 @@
 // What has changed from one release to the next.
 import ./audience { Audience }
 import ./component { Component, Feature }
-import ./flows { Flow, components_in, of_kind, of_kind_is_exact, requires, traces }
+import ./flows { Flow, components_in, doubts_in, of_kind, of_kind_is_exact, requires, traces }
 import ./practice { Kind, Practice }
 import ./questions { Question, all_questions }
 import ./setup { Setup }
 
 // What has become of a release's disclosures, in a draft or in the next release.
 pub data Comparison {
-  doubts: List<Flow> = [],
+  doubts: List<Flow>,
   by_kind: List<DataChange>,
   holdovers: List<Holdover>,
   questions: List<Question>,
@@ -21,8 +21,23 @@ pub fn compare(before: [Flow], setup: Setup, after: [Flow]) -> Comparison {
   }
 
   // Nothing that's in doubt is said to have stopped, in any part of the list.
-  claim every flow in before {
-    if setup.is_in_doubt(flow.feature) { never_says_stopped(result, flow) }
+  claim every flow in result.doubts {
+    every change in result.by_kind {
+      change.kind != flow.practice.kind or change.trend != :stopped
+    }
+  }
+
+  claim every flow in result.doubts {
+    every holdover in result.holdovers {
+      holdover.kind != flow.practice.kind or not holdover.stopped.has(flow.feature.component())
+    }
+  }
+
+  claim every flow in result.doubts {
+    every audience in flow.audiences {
+      not result.by_kind.any(it => requires(it.lost, flow.practice, audience))
+        and not result.questions.any(it => it.covers(flow.practice, audience))
+    }
   }
 
   // Every other change is still there, and doubt makes up none.
@@ -41,20 +56,43 @@ pub fn compare(before: [Flow], setup: Setup, after: [Flow]) -> Comparison {
 
   claim if result.doubts.is_empty() { result.by_kind == data_changes(before, after) }
 
-  Comparison {
-    by_kind: data_changes(before, after),
-    holdovers: holdovers(before, after),
-    questions: changed_questions(before, after),
+  // What's in doubt is on both sides, so it's neither lost nor gained.
+  doubts = doubts_in(before, setup)
+  possible = after + doubts
+  prove every practice: Practice, audience: Audience {
+    requires(possible, practice, audience)
+      == (requires(after, practice, audience) or requires(doubts, practice, audience))
   }
-}
 
-spec fn never_says_stopped(found: Comparison, flow: Flow) -> Bool {
-  (kind, component) = (flow.practice.kind, flow.feature.component())
-  is_kind_ended = found.by_kind.any(it => it.kind == kind and it.trend == :stopped)
-  is_held_over = found.holdovers.any(it => it.kind == kind and it.stopped.has(component))
-  not is_kind_ended and not is_held_over and every audience in flow.audiences {
-    not found.by_kind.any(it => requires(it.lost, flow.practice, audience))
-      and not found.questions.any(it => it.covers(flow.practice, audience))
+  prove every practice: Practice, audience: Audience {
+    if requires(doubts, practice, audience) { requires(before, practice, audience) }
+  }
+
+  prove every question: Question {
+    question.true_answer(possible) == (question.true_answer(after) or question.true_answer(doubts))
+  }
+
+  prove every question: Question {
+    if question.true_answer(doubts) { question.true_answer(before) }
+  }
+
+  prove every practice: Practice, audience: Audience {
+    (was, may_be) = (requires(before, practice, audience), requires(possible, practice, audience))
+    data_changes(before, possible).any(it => requires(it.gained, practice, audience))
+        == (may_be and not was)
+      and data_changes(before, possible).any(it => requires(it.lost, practice, audience))
+        == (was and not may_be)
+  } by {
+    grouping_is_exact(before, possible, practice, audience)
+  }
+
+  prove every flow in doubts { not of_kind(possible, flow.practice.kind).is_empty() }
+
+  Comparison {
+    doubts,
+    by_kind: data_changes(before, possible),
+    holdovers: holdovers(before, after, doubts),
+    questions: changed_questions(before, possible),
   }
 }
 
@@ -120,6 +158,24 @@ fn data_changes(before: [Flow], after: [Flow]) -> List<DataChange> {
   found.sorted_by(change => Int(change.trend))
 }
 
+proof fn grouping_is_exact(before: [Flow], after: [Flow], practice: Practice, audience: Audience) {
+  spec found = data_changes(before, after)
+  spec was = requires(before, practice, audience)
+  spec is_now = requires(after, practice, audience)
+  claim found.any(it => requires(it.gained, practice, audience)) == (is_now and not was)
+  claim found.any(it => requires(it.lost, practice, audience)) == (was and not is_now)
+
+  prove every change in found {
+    requires(change.gained, practice, audience)
+        == (change.kind == practice.kind and is_now and not was)
+      and requires(change.lost, practice, audience)
+        == (change.kind == practice.kind and was and not is_now)
+  } by {
+    of_kind_is_exact(before, change.kind, practice, audience)
+    of_kind_is_exact(after, change.kind, practice, audience)
+  }
+}
+
 fn data_change(kind: Kind, before: [Flow], after: [Flow]) -> DataChange? {
   (gained, lost) = (beyond(after, before), beyond(before, after))
   if gained.is_empty() and lost.is_empty() { return none }
@@ -137,10 +193,18 @@ fn data_change(kind: Kind, before: [Flow], after: [Flow]) -> DataChange? {
 // Data that a component has stopped collecting, and that stays declared because of others.
 pub data Holdover { kind: Kind, stopped: List<Component>, remaining: List<Component> }
 
-fn holdovers(before: [Flow], after: [Flow]) -> List<Holdover> {
+fn holdovers(before: [Flow], after: [Flow], doubts: [Flow]) -> List<Holdover> {
+  claim every holdover in result {
+    every flow in doubts {
+      if flow.practice.kind == holdover.kind { not holdover.stopped.has(flow.feature.component()) }
+    }
+  }
+
   Kind.all.filter_map(kind => {
     remaining = components_in(of_kind(after, kind))
-    stopped = components_in(of_kind(before, kind)).filter(it => not remaining.has(it))
+    unsure = of_kind(doubts, kind).map(it => it.feature.component())
+    stopped = components_in(of_kind(before, kind))
+      .filter(it => not remaining.has(it) and not unsure.has(it))
     if stopped.is_empty() or remaining.is_empty() { return none }
     some(Holdover { kind, stopped, remaining })
   })

@@ -15,7 +15,7 @@ fn flows_with(components: [CatalogComponent]) -> List<Flow> { derive(setup_of(co
 test "a release doesn't differ from itself" (components: List<CatalogComponent>) {
   same = flows_with(components)
   expect data_changes(same, same) == []
-  expect holdovers(same, same) == []
+  expect holdovers(same, same, []) == []
   expect changed_questions(same, same) == []
 }
 
@@ -23,7 +23,7 @@ test "swapping one analytics component for another keeps what both collect" {
   (before, after) = (flows_with([:tre]), flows_with([:dom_dom]))
   trends = data_changes(before, after).map(it => (it.kind, it.trend))
   expect trends == [(:crashes, :started), (:gameplay, :stopped)]
-  expect holdovers(before, after)
+  expect holdovers(before, after, [])
     == [Holdover { kind: :device_id, stopped: [:catalog(:tre)], remaining: [:catalog(:dom_dom)] }]
   expect changed_questions(before, after) == [:collects(:gameplay), :collects(:crashes)]
 }

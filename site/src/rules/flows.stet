@@ -83,6 +83,15 @@ pub fn misplaced_in(flows: [Flow]) -> List<Flow> {
   flows.filter(flow => correction(flow.practice) is not none)
 }
 
+// The flows of a release that may or may not go on in this setup. They count as neither.
+pub fn doubts_in(released: [Flow], setup: Setup) -> List<Flow> {
+  claim every flow: Flow {
+    result.has(flow) == (released.has(flow) and setup.is_in_doubt(flow.feature))
+  }
+
+  released.filter(flow => setup.is_in_doubt(flow.feature))
+}
+
 pub fn components_in(flows: [Flow]) -> List<Component> {
   in_order(flows.map(flow => flow.feature.component()))
 }

@@ -259,10 +259,13 @@ pub fn Setup.unknowns(self) -> List<Feature> {
 
 // It's unknown, and either it or its component blocks finishing for being so. A feature that has
 // been deleted isn't unknown, but gone.
-pub spec fn Setup.is_in_doubt(self, feature: Feature) -> Bool {
-  @has(feature)
-    and not @is_known(feature)
-    and (@unknowns().has(feature) or @unknowns().has(feature.component().core()))
+pub fn Setup.is_in_doubt(self, feature: Feature) -> Bool {
+  spec is_blocking = @unknowns().has(feature) or @unknowns().has(feature.component().core())
+  claim result == (@has(feature) and not @is_known(feature) and is_blocking)
+
+  if not @has(feature) or @is_known(feature) { return false }
+  core = feature.component().core()
+  @may_run(feature) or (not @is_known(core) and @may_run(core))
 }
 
 fn Setup.may_run(self, feature: Feature) -> Bool {
