@@ -28,6 +28,27 @@ const ad_id_stopped: List<Text> = [
   "− Is advertising ID shared? From Yes to No",
 ]
 
+const abroad = "Is data from players in Vietnam shared with a company abroad?"
+
+const ad_id_waits: List<Text> = [
+  "Is advertising ID collected? Your “Yes” is waiting for the record of Gió Ads › Retargeting.",
+  "Is advertising ID shared? Your “Yes” is waiting for the record of Gió Ads › Retargeting.",
+]
+
+const ad_activity_waits: List<Text> = [
+  "Is ad activity collected? Your “Yes” is waiting for the record of Gió Ads.",
+  "Is ad activity shared? Your “Yes” is waiting for the record of Gió Ads.",
+]
+
+const five_wait: List<Text> = ad_id_waits
+  + ad_activity_waits
+  + ["{abroad} Your “Yes” is waiting for the records of Gió Ads and Gió Ads › Retargeting."]
+
+const ad_id_unsupported: List<Text> = [
+  "Is advertising ID collected? No component supports your “Yes”.",
+  "Is advertising ID shared? No component supports your “Yes”.",
+]
+
 fn set_version(tab: BrowserTab, version: Str) {
   tab.visit(gio_ads_card)
   edit_added(tab, "Gió Ads", "Version", version)
@@ -54,6 +75,29 @@ fn changes(tab: BrowserTab, screen: Str = "Declaration") -> List<Text> {
   tab.texts(css(".group h2, .group li"))
 }
 
+fn objections(tab: BrowserTab) -> List<Text> {
+  tab.visit("/questionnaire")
+  tab.texts(css(".objection > strong"))
+}
+
+fn to_settle(tab: BrowserTab) -> List<Text> {
+  tab.visit("/")
+  tab.texts(css(".readiness span, .blocker h3"))
+}
+
+test "after an update, the Yeses that it made true wait, and no No is advised" {
+  set_time_limit(120s)
+  tab = open_at_4_2()
+  expect to_settle(tab) == ["1 unknown component to settle.", "Gió Ads", "Gió Ads › Retargeting"]
+  expect objections(tab) == five_wait
+  expect not tab.screen().contains("Answer No") and not tab.screen().contains("any more")
+  expect tab.texts(css(".tally span")) == ["25 of 30 answers agree with the components"]
+  expect tab.texts(css("nav a:has(.count)")) == ["Components 2 to settle"]
+
+  set_version(tab, "4.1")
+  expect objections(tab) == [] and to_settle(tab) == ["Every answer agrees with the components."]
+}
+
 test "after an update, nothing is said to have stopped, and going back changes nothing" {
   set_time_limit(120s)
   tab = open_at_4_2()
@@ -73,9 +117,11 @@ test "each record settles its own disclosure, and a later update leaves the rele
   tab = open_at_4_2()
   record(tab, "Gió Ads")
   expect changes(tab) == ["Not known yet", "? {ad_id}"] + updated
+  expect objections(tab) == ad_id_waits
 
   record(tab, "Retargeting", steps: ["Remove line 1", "It collects nothing"])
   expect changes(tab) == ad_id_stopped + updated
+  expect objections(tab) == ad_id_unsupported
 
   tab.click("Overview")
   for verb in ["collected", "shared"] { tab.click("Answer No: Is advertising ID {verb}?") }
@@ -93,6 +139,7 @@ test "an old record supports no Yes and refuses no No" {
   expect tab.is_visible("Is crash data collected? No component supports your “Yes”.")
   tab.click("Is advertising ID collected? No")
   expect tab.attribute("Is advertising ID collected? No", "aria-pressed") == "true"
+  expect to_settle(tab)[0] == "1 unsupported answer and 1 unknown component to settle."
   expect changes(tab) == both_in_doubt + updated
 
   record(tab, "Retargeting")
@@ -105,9 +152,11 @@ test "turning an unknown component off settles nothing, and removing it does" {
   tab = open_at_4_2()
   tab.click("Enable Gió Ads")
   expect changes(tab) == both_in_doubt + updated + both_off
+  expect objections(tab) == five_wait
 
   tab.visit("/components")
   tab.click("Remove Gió Ads")
+  expect to_settle(tab)[0] == "5 unsupported answers to settle."
   expect changes(tab)
     == [
       "No longer collected",
@@ -129,6 +178,10 @@ test "a deleted option has stopped, though its component is unknown" {
   for step in ["Delete Gió Ads › Retargeting", "Delete it"] { tab.click(step) }
   expect changes(tab)
     == ["Not known yet", "? {ad_activity}"] + ad_id_stopped + updated + [retargeting_off]
+  expect objections(tab)
+    == ad_id_unsupported
+      + ad_activity_waits
+      + ["{abroad} Your “Yes” is waiting for the record of Gió Ads."]
 }
 
 test "another component's loss doesn't end a kind of data that's in doubt" {
@@ -138,9 +191,11 @@ test "another component's loss doesn't end a kind of data that's in doubt" {
   for step in ["Declaration", "Finish declaration"] { tab.click(step) }
   set_version(tab, "4.2")
   expect changes(tab) == both_in_doubt + updated
+  expect objections(tab) == []
 
   tab.visit("/components")
   tab.click("Remove Cá Chép Video")
+  expect objections(tab) == five_wait
   expect changes(tab)
     == both_in_doubt + [
       "Collected differently",
@@ -163,10 +218,18 @@ test "a forgotten record puts its disclosures in doubt too" {
     "Not known yet",
     "? Gameplay activity for game features, not shared Everyone · Our own code",
   ]
+
+  waits = "Your “Yes” is waiting for the record of Our own code."
+  expect objections(tab) == [
+    "Is gameplay activity collected? {waits}",
+    "Is any data collected from children under 13? {waits}",
+  ]
+  expect tab.texts(css(".tally span")) == ["28 of 30 answers agree with the components"]
 }
 
 test "an unknown component that's in no release puts nothing in doubt" {
   tab = open_tab("/")
+  expect to_settle(tab)[0] == "5 contradicted answers and 1 unknown component to settle."
   expect changes(tab).filter(it => not it.contains(" · ")) == [
     "Newly collected",
     "Collected differently",

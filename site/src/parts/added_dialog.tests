@@ -153,10 +153,9 @@ test "a new version makes each feature unknown, and leaves the grids and the ans
 
   tab.click("Overview")
   needed = "Nobody has recorded what version 4.2 collects, so no answer can be checked against it."
-  expect tab.texts(css(".blocker :is(h3, p)"))[..4]
+  expect tab.texts(css(".blocker :is(h3, p)"))
     == ["Gió Ads", needed, "Gió Ads › Retargeting", needed]
-  expect tab.texts(css(".readiness span"))
-    == ["5 unsupported answers and 1 unknown component to settle."]
+  expect tab.texts(css(".readiness span")) == ["1 unknown component to settle."]
 
   tab.click("Declaration")
   expect tab.has_text(css(".summary"), "This list is incomplete")
