@@ -2,6 +2,7 @@
 import calls { CallError }
 import widgets/dialog
 import ./frame { Frame }
+import ./rules/draft { Draft }
 import ./rules/game { Game }
 import ./rules/setup { Setup }
 import ./screens/components
@@ -23,6 +24,9 @@ claim never uses Setup.delete except [studio.delete_added]
 
 // No screen can change a record without saying which one it has shown.
 claim never uses Setup.set_statement except [Setup.replace_statement]
+
+// No screen judges an answer without the latest release, which says what's in doubt.
+claim never uses Draft.findings except [Game.findings]
 
 view NotFound(error: CallError) at else in Frame {
   <title>"Not found"</title>

@@ -27,7 +27,7 @@ pub fn sample_game() -> Game {
 }
 
 fn declare(edit game: Game, date: Str) {
-  for finding in game.draft.findings() {
+  for finding in game.findings() {
     _ = game.draft.answer(finding.question, not finding.evidence.is_empty())
   }
 

@@ -86,7 +86,7 @@ pub live misplaced = misplaced_in(@data_flows)
 pub live misplaced_records =
   @build.features().filter(feature => @misplaced.any(it => it.feature == feature))
 
-pub live findings = @current.draft.findings()
+pub live findings = @current.findings()
 pub live unanswered = @findings.count(it => it.verdict == :unanswered)
 
 fn first_visit() -> Saved {

@@ -76,7 +76,8 @@ pub fn Draft.answer_the_rest(edit self) {
 }
 
 // An answer that was accepted can still go wrong, when the components change afterward.
-pub type Verdict = unanswered | agrees | contradicted | unsupported
+// A Yes is waiting if nothing known supports it, but a disclosure in doubt made it true.
+pub type Verdict = unanswered | agrees | contradicted | unsupported | waiting
 
 table judge(given: Bool?, true_answer: Bool) -> Verdict {
   none        | _     => :unanswered

@@ -3,7 +3,7 @@ import json { Json }
 import time
 import ./added { Edits, Problem }
 import ./component { AddedFeature, Component, Feature }
-import ./draft { Draft }
+import ./draft { Draft, Finding }
 import ./flows { components_in, derive }
 import ./questions { Question }
 import ./release { Release, is_all_known, is_ready, is_truthful, is_well_placed }
@@ -40,6 +40,24 @@ pub fn Game.new(name: Str, like: Setup = Setup()) -> Game {
   draft.setup = like
   _ = draft.setup.replace_statement(:catalog(:own_code), like.statement(:catalog(:own_code)), none)
   Game { name, draft, releases: [] }
+}
+
+// How the draft's answers stand.
+pub fn Game.findings(self) -> List<Finding> {
+  // The page advises a No to just the Yeses that nothing supports, and nothing in doubt made true.
+  claim every finding in result {
+    is_in_doubt = @releases.last() is some(latest) and any flow in latest.flows {
+      @draft.setup.is_in_doubt(flow.feature)
+        and any audience in flow.audiences { finding.question.covers(flow.practice, audience) }
+    }
+
+    is_bare_yes = @draft.answers.get(finding.question) == true
+      and not finding.question.true_answer(derive(@draft.setup))
+    (finding.verdict == :unsupported) == (is_bare_yes and not is_in_doubt)
+      and (finding.verdict == :waiting) == (is_bare_yes and is_in_doubt)
+  }
+
+  @draft.findings()
 }
 
 // Where a Yes that has lost its support came from: the previous release's components, and any that
