@@ -76,6 +76,20 @@ test "an added component's long names fit a small phone" {
   expect not tab.overflows_horizontally(css(box))
 }
 
+test "a long name that's in doubt fits a small phone" {
+  set_time_limit(120s)
+  var game = pho_run()
+  expect game.revise(1, Edits { name: "AVeryLongNameWithNoSpaces".repeat(3), version: "4.2" })
+    is none
+
+  tab = open_game(game, "/")
+  tab.resize(360, 740)
+  for step in ["Questionnaire", "Declaration", "Changes since 1.0"] {
+    tab.click(step)
+    expect (step, tab.overflows_horizontally(css("html"))) == (step, false)
+  }
+}
+
 test "saved games that can't be read are reported, and aren't written over" {
   tab = open_with_saved("\{ damaged", "/components")
   expect tab.has_text(css("main [role=alert]"), "couldn't be read")

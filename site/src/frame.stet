@@ -23,7 +23,7 @@ pub view Frame(children: view()) {
           to="/questionnaire"
           label="Questionnaire"
           icon={icons.list_checks}
-          problems={studio.findings.count(it => it.verdict != :agrees)}
+          problems={studio.findings.count(it => it.verdict is not :agrees | :waiting)}
         />
         <Step to="/declaration" label="Declaration" icon={icons.file_text}/>
         <Step to="/releases" label="Releases" icon={icons.archive}/>

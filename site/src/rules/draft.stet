@@ -79,17 +79,25 @@ pub fn Draft.answer_the_rest(edit self) {
 // A Yes is waiting if nothing known supports it, but a disclosure in doubt made it true.
 pub type Verdict = unanswered | agrees | contradicted | unsupported | waiting
 
-table judge(given: Bool?, true_answer: Bool) -> Verdict {
-  none        | _     => :unanswered
-  some(false) | true  => :contradicted
-  some(true)  | false => :unsupported
-  _           | _     => :agrees
+table judge(given: Bool?, true_answer: Bool, is_in_doubt: Bool) -> Verdict {
+  none        | _     | _     => :unanswered
+  some(false) | true  | _     => :contradicted
+  some(true)  | false | true  => :waiting
+  some(true)  | false | false => :unsupported
+  _           | _     | _     => :agrees
 }
 
-// One question, with how its answer stands and the flows that decide it.
-pub data Finding { question: Question, answer: Bool?, verdict: Verdict, evidence: List<Flow> }
+// One question, with how its answer stands and the flows that decide it. `doubted` has the features
+// whose disclosures in doubt made it true.
+pub data Finding {
+  question: Question,
+  answer: Bool?,
+  verdict: Verdict,
+  evidence: List<Flow>,
+  doubted: List<Feature>,
+}
 
-pub fn Draft.findings(self) -> List<Finding> {
+pub fn Draft.findings(self, doubts: [Flow]) -> List<Finding> {
   claim result.map(it => it.question) == all_questions()
   claim every finding in result {
     finding.evidence == finding.question.evidence(derive(@setup))
@@ -113,7 +121,12 @@ pub fn Draft.findings(self) -> List<Finding> {
   all_questions().map(question => Finding {
     question,
     answer: @answers.get(question),
-    verdict: judge(@answers.get(question), question.true_answer(flows)),
+    verdict: judge(
+      @answers.get(question),
+      question.true_answer(flows),
+      question.true_answer(doubts),
+    ),
     evidence: question.evidence(flows),
+    doubted: question.features_behind(doubts),
   })
 }

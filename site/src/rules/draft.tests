@@ -1,7 +1,7 @@
 import ./setup { Statement }
 
 fn verdict(draft: Draft, question: Question) -> Verdict? {
-  draft.findings().first_where(it => it.question == question)?.verdict
+  draft.findings([]).first_where(it => it.question == question)?.verdict
 }
 
 test "a No is refused when a single audience has it collected" (audience: Audience) {
@@ -34,7 +34,7 @@ test "answering the rest leaves a wrong answer for the producer to look at" {
   expect draft.answer(:collects(:email), false)
   draft.setup.set_status(:catalog(:cong_lang), :on)
   draft.answer_the_rest()
-  expect draft.findings().filter(it => it.verdict != :agrees).map(it => it.question)
+  expect draft.findings([]).filter(it => it.verdict != :agrees).map(it => it.question)
     == [:collects(:email)]
 }
 

@@ -4,7 +4,7 @@ import time
 import ./added { Edits, Problem }
 import ./component { AddedFeature, Component, Feature }
 import ./draft { Draft, Finding }
-import ./flows { components_in, derive }
+import ./flows { components_in, derive, doubts_in }
 import ./questions { Question }
 import ./release { Release, is_all_known, is_ready, is_truthful, is_well_placed }
 import ./setup { Setup, Topic, differs_only_in_records }
@@ -57,7 +57,16 @@ pub fn Game.findings(self) -> List<Finding> {
       and (finding.verdict == :waiting) == (is_bare_yes and is_in_doubt)
   }
 
-  @draft.findings()
+  // A Yes waits for just the features whose disclosures in doubt made it true.
+  claim every finding in result {
+    every feature: Feature {
+      was_behind = @releases.last() is some(latest)
+        and any flow in latest.flows { flow.feature == feature and finding.question.true_answer([flow]) }
+      finding.doubted.has(feature) == (was_behind and @draft.setup.is_in_doubt(feature))
+    }
+  }
+
+  @draft.findings(doubts_in(@releases.last()?.flows else [], @draft.setup))
 }
 
 // Where a Yes that has lost its support came from: the previous release's components, and any that

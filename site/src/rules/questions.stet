@@ -79,3 +79,12 @@ pub fn Question.evidence(self, flows: [Flow]) -> List<Flow> {
 
   narrowed.filter(flow => not flow.audiences.is_empty())
 }
+
+// The features that make the true answer Yes, each of them once.
+pub fn Question.features_behind(self, flows: [Flow]) -> List<Feature> {
+  claim every feature: Feature {
+    result.has(feature) == any flow in flows { flow.feature == feature and @true_answer([flow]) }
+  }
+
+  Set.of(flows.filter(flow => @true_answer([flow])).map(flow => flow.feature)).keys()
+}

@@ -16,7 +16,7 @@ h2 { margin: 0; padding: 1rem 1.25rem 0.75rem }
 .asked { display: grid; flex: 1 1 17rem }
 .choice { display: flex; align-items: center; gap: 0.2rem 0.6rem; --mark: var(--good) }
 .choice[data-verdict="contradicted"] { --mark: var(--bad) }
-.choice[data-verdict="unsupported"] { --mark: var(--unsure) }
+.choice:is([data-verdict="unsupported"], [data-verdict="waiting"]) { --mark: var(--unsure) }
 .choice button { min-width: 3.2rem }
 .choice button[aria-pressed="true"] { color: var(--paper); background: var(--mark) }
 
@@ -28,6 +28,7 @@ h2 { margin: 0; padding: 1rem 1.25rem 0.75rem }
   border-radius: 0.5rem;
   color: var(--bad);
   background: var(--bad-wash);
+  overflow-wrap: anywhere;
 }
 
 .mild { color: var(--unsure); background: var(--unsure-wash) }

@@ -110,5 +110,11 @@ view Objection(finding: Finding, was_refused: Bool) {
       <strong>"{question} No component supports your “Yes”."</strong>
       <NoSource question={finding.question}/>
     </div>
+  } else if finding.verdict == :waiting {
+    records = if finding.doubted.size == 1 { "record" } else { "records" }
+    features = english.list(finding.doubted.map(it => studio.names.in_full(it)))
+    <div class="objection mild">
+      <strong>"{question} Your “Yes” is waiting for the {records} of {features}."</strong>
+    </div>
   }
 }
