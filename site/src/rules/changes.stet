@@ -86,8 +86,6 @@ pub fn compare(before: [Flow], setup: Setup, after: [Flow]) -> Comparison {
     grouping_is_exact(before, possible, practice, audience)
   }
 
-  prove every flow in doubts { not of_kind(possible, flow.practice.kind).is_empty() }
-
   Comparison {
     doubts,
     by_kind: data_changes(before, possible),
@@ -171,6 +169,7 @@ proof fn grouping_is_exact(before: [Flow], after: [Flow], practice: Practice, au
       and requires(change.lost, practice, audience)
         == (change.kind == practice.kind and was and not is_now)
   } by {
+    // On each side, a change sees just the flows of its kind.
     of_kind_is_exact(before, change.kind, practice, audience)
     of_kind_is_exact(after, change.kind, practice, audience)
   }

@@ -60,8 +60,10 @@ pub fn Game.findings(self) -> List<Finding> {
   // A Yes waits for just the features whose disclosures in doubt made it true.
   claim every finding in result {
     every feature: Feature {
-      was_behind = @releases.last() is some(latest)
-        and any flow in latest.flows { flow.feature == feature and finding.question.true_answer([flow]) }
+      was_behind = @releases.last() is some(latest) and any flow in latest.flows {
+        flow.feature == feature and finding.question.true_answer([flow])
+      }
+
       finding.doubted.has(feature) == (was_behind and @draft.setup.is_in_doubt(feature))
     }
   }
