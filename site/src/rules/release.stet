@@ -70,6 +70,13 @@ pub proof fn no_release_is_hollow(release: Release, feature: Feature, audience: 
   }
 }
 
+// So a finished release's changes have nothing under "Not known yet", wherever it came from.
+pub proof fn no_release_is_in_doubt(release: Release, feature: Feature) {
+  // Loading or finishing a release makes this list, as above.
+  require release.setup.unknowns() returns _
+  claim not release.setup.is_in_doubt(feature)
+}
+
 pub spec fn is_all_known(setup: Setup) -> Bool {
   components = every component: Component {
     setup.status(component) == :absent or setup.is_known(component.core())
