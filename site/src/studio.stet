@@ -9,6 +9,7 @@ import ./rules/flows { derive, misplaced_in }
 import ./rules/game { Game }
 import ./rules/labels { labels_for }
 import ./rules/names { Names }
+import ./rules/offers { Offer }
 import ./rules/questions { Question }
 import ./rules/release { Release }
 import ./rules/setup { Statement, Status, Topic }
@@ -146,6 +147,9 @@ pub fn replace_statement(
 ) -> Bool {
   change(game_id, it => it.draft.setup.replace_statement(topic, shown, statement)) else false
 }
+
+// Returns false if another tab has just recorded the feature, changed its version or deleted it.
+pub fn take_offer(offer: Offer) -> Bool { change(@open_id, it => offer.save_in(edit it)) else false }
 
 pub fn add_component(edits: Edits) -> Problem? {
   try change(@open_id, it => it.draft.setup.add(edits))

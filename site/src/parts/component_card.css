@@ -42,7 +42,7 @@
 h3 { font: 600 1rem var(--font-sans); margin: 0 }
 h3 .eyebrow { margin-inline-start: 0.3rem }
 
-.practices {
+.practices, .lines {
   list-style: disc;
   margin: 0;
   padding-inline-start: 1.1rem;
@@ -58,7 +58,21 @@ h3 .eyebrow { margin-inline-start: 0.3rem }
   border-radius: 0.5rem;
   font-size: 0.87rem;
   background: var(--desk);
+  outline: none;
 }
 
 .record p { margin: 0 }
 .unknown { color: var(--unsure); background: var(--unsure-wash) }
+
+.offer {
+  display: grid;
+  justify-self: stretch;
+  justify-items: start;
+  gap: 0.4rem;
+  padding: 0.6rem 0.75rem;
+  border-radius: 0.4rem;
+  color: var(--foreground);
+  background: var(--paper);
+}
+
+.offer button { height: auto; white-space: normal; overflow-wrap: anywhere; text-align: start }

@@ -1,7 +1,9 @@
 // One of the game's components, which opens to show its features.
 import icons { Icon }
+import widgets/toasts
 import ../english
 import ../rules/component { Component, Feature }
+import ../rules/offers { Offer, offers_for }
 import ../studio
 import ./added_dialog { AddedDialog }
 import ./audience_grid { AudienceGrid }
@@ -113,8 +115,10 @@ view OwnRecord(feature: Feature) {
   var is_editing = false
   live statement = studio.build.statement(feature)
   live verb = if @statement is none { "Record behavior" } else { "Edit record" }
+  live offers = offers_for(feature, studio.open_id, studio.games)
 
-  <div class="record" class.unknown={@statement is none}>
+  // It gets the focus once an offer is taken, since that offer's button goes.
+  <div class="record" class.unknown={@statement is none} tabindex="-1">
     <p>
       if @statement is some(statement) {
         "Recorded by the studio. Source: {statement.source}"
@@ -131,8 +135,33 @@ view OwnRecord(feature: Feature) {
     >
       {@verb}
     </button>
+    for index, offer in @offers key index { <OfferedRecord offer={offer}/> }
   </div>
   if @is_editing {
     <StatementDialog feature={feature} on.close={@is_editing = false}/>
   }
+}
+
+view OfferedRecord(offer: Offer) {
+  live label = "Use the record from {studio.labels[offer.giver]}"
+
+  fn take_it() {
+    if studio.take_offer(offer) { return }
+    toasts.show("Another tab has just changed this, so the record wasn't used.", kind: :error)
+  }
+
+  <div class="offer">
+    <p>"Recorded for another game. Source: {offer.record.source}"</p>
+    <ul class="lines">
+      for index, practice in offer.record.practices key index { <li>{english.usage(practice)}</li> }
+      if offer.record.collects_nothing { <li>"It collects nothing"</li> }
+    </ul>
+    <button
+      class="small"
+      aria-label="{@label} for {studio.names.label(offer.topic.feature())}"
+      on.click={take_it()}
+    >
+      {@label}
+    </button>
+  </div>
 }

@@ -33,6 +33,11 @@ pub fn offers_for(feature: Feature, game_id: Int, games: Map<Int, Game>) -> List
   offers
 }
 
+// Returns false if the game has a record by now, or the feature has gone or has another version.
+pub fn Offer.save_in(self, edit game: Game) -> Bool {
+  game.draft.setup.replace_statement(@topic, none, copy @record)
+}
+
 // What `other` has recorded about a topic of `setup`'s, whichever version `other` is on now.
 fn records_of(topic: Topic, setup: Setup, other: Setup) -> List<Statement> {
   theirs: List<Topic> = match topic {

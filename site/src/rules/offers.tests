@@ -119,3 +119,28 @@ test "if a backup was edited to use a name twice, both records are offered, to o
   expect offered(core, [edited, with_added("Gió Ads", "4.1")]) == [(0, "Notes 2"), (0, "Notes 3")]
   expect offered(core, [edited]) == []
 }
+
+type Meanwhile = nothing | recorded | updated | deleted
+
+test "an offer is saved only if its feature is still unknown, and in the version that was shown" {
+  var giver = with_added("Gió Ads", "4.1", options: ["Retargeting"])
+  giver.draft.setup.set_statement(option(1), record("Notes"))
+  var taker = with_added("Gió Ads", "4.1", options: ["Offers", "Retargeting"])
+  offer = offers_for(option(2), 2, Map.of_pairs([(1, giver), (2, taker)]))[0]
+
+  meanwhile = each(Meanwhile.all)
+  match meanwhile {
+    :nothing => {}
+    :recorded => taker.draft.setup.set_statement(option(2), record("Ours", kinds: []))
+    :updated => expect taker.revise(1, Edits { version: "4.2" }) is none
+    :deleted => expect taker.delete(AddedFeature { component: 1, option: 2 })
+  }
+
+  var expected = copy taker
+  if meanwhile == :nothing {
+    expected.draft.setup.set_statement(option(2), record("Notes"))
+  }
+
+  expect offer.save_in(edit taker) == (meanwhile == :nothing)
+  expect json.encode(taker) == json.encode(expected)
+}
