@@ -2,8 +2,8 @@
 import json
 import test_tabs { BrowserTab, css, open_tab }
 import ./helpers {
-  add_component, add_game, add_unlisted, backup_of, fill_first_line, fill_the_blanks, gio_ads_card,
-  open_with_games, shown_lines,
+  add_component, add_game, add_unlisted, backup_of, edit_added, fill_first_line, fill_the_blanks,
+  open_with_games, pho_run, shown_lines,
 }
 import ./rules/added { Edits }
 import ./rules/component { AddedFeature, Component, Feature }
@@ -178,4 +178,173 @@ test "a record that's forgotten is offered again, and taking it ends the doubt" 
   for step in ["Declaration", "Changes since 1.0"] { tab.click(step) }
   expect tab.has_text(css(".report"), "Nothing has changed.")
   expect not tab.is_disabled("Finish declaration")
+}
+
+test "an added component and its option are offered by name, and each is taken by itself" {
+  set_time_limit(120s)
+  tab = open_after([giver()])
+  add_unlisted(tab, "GIO ADS", "4.1", "Advertising", ["Offers", "retargeting"])
+  tab.click("GIO ADS: Children")
+  ad_activity = "Ad activity for advertising, {with_fog}"
+  nothing = offer("Phở Run", "Our traffic test", "It collects nothing")
+  expect offers(tab) == offer("Phở Run", "Their notes", ad_activity) + nothing
+  expect tab.count(css("[data-feature=added-1-1] .offer")) == 0
+
+  tab.click("Use the record from Phở Run for GIO ADS")
+  core: List<Text> = [ad_activity, "Recorded by the studio. Source: Their notes"]
+  expect offers(tab) == nothing and records(tab) == core
+  expect tab.texts(css(".name strong")) == ["GIO ADS"]
+  expect tab.texts(css(".feature:has(.unknown) h3")) == ["Offers Option", "retargeting Option"]
+  ticked = css("[data-feature^=added-1-] input:checked")
+  expect tab.count(ticked) == 0 and tab.count(css(".feature input:checked")) == 8
+
+  tab.click("Use the record from Phở Run for retargeting")
+  expect records(tab)
+    == core + ["It collects nothing", "Recorded by the studio. Source: Our traffic test"]
+  expect offers(tab) == [] and tab.count(ticked) == 0
+  expect declared(tab)
+    == ["Ad activity | Advertising | Fog Ltd (outside Vietnam) | Teens and adults everywhere"]
+}
+
+test "nothing is offered for another component, even for an option of the same name" {
+  set_time_limit(120s)
+  tab = open_after([giver()])
+  add_component(tab, "Sao La Playables")
+  tab.click("Options of Sao La Playables")
+  expect tab.count(css(".unknown")) == 1 and offers(tab) == []
+  add_unlisted(tab, "Mây Push", "4.1", "Other", ["Retargeting"])
+  expect tab.count(css(".unknown")) == 2 and offers(tab) == []
+}
+
+test "several games' records are offered in the menu's order, and a copy only once" {
+  set_time_limit(120s)
+  tab = open_after([giver()])
+  add_game(tab, "Xôi Jump")
+  add_replay(tab)
+  tab.click("Record behavior of Session replays")
+  tab.type("How you know", "A call with them")
+  fill_first_line(tab, "Device ID", "Analytics", "Not shared")
+  tab.click("Save record")
+  switch_to(tab, "Phở Run")
+  for step in ["Games", "New game…", "Start with the components of Phở Run"] { tab.click(step) }
+  tab.type("Name of the game", "Bún Drop")
+  tab.click("Save")
+
+  switch_to(tab, "Chè Match")
+  add_replay(tab)
+  by_hand = offer("Xôi Jump", "A call with them", "Device ID for analytics, not shared")
+  expect offers(tab) == replay_offer("Phở Run") + by_hand
+
+  // Another tab deletes it, so the offers change while they're shown.
+  other = open_tab("/components")
+  switch_to(other, "Phở Run")
+  delete_open_game(other)
+  expect offers(tab) == by_hand + replay_offer("Bún Drop")
+  tab.click("Use the record from Xôi Jump for Session replays")
+  expect declared(tab) == ["Device ID | Analytics | Not shared | Everyone"]
+}
+
+test "a removed component's record is offered, but not one that only a release has" {
+  set_time_limit(120s)
+  tab = open_after([giver()])
+  switch_to(tab, "Phở Run")
+  tab.click("Remove Sương Mù Replay")
+  switch_to(tab, "Chè Match")
+  add_replay(tab)
+  expect offers(tab) == replay_offer("Phở Run")
+
+  switch_to(tab, "Phở Run")
+  add_replay(tab)
+  fill_the_blanks(tab)
+  tab.click("Finish declaration")
+  expect tab.texts(css(".versions strong")) == ["1.0"]
+  forget_replay(tab)
+  for game in ["Phở Run", "Chè Match"] {
+    switch_to(tab, game)
+    expect tab.is_visible("Record behavior of Session replays") and offers(tab) == []
+  }
+}
+
+test "the sample alone has no offer" {
+  tab = open_tab(replay_card)
+  expect tab.texts(css(".record > *")) == [
+    "Nobody has recorded what this collects, or whether turning it off stops that. Record it or remove it before you finish.",
+    "Record behavior",
+  ]
+}
+
+test "another game's own code isn't offered, and nor is its record of another version" {
+  set_time_limit(120s)
+  tab = open_after([pho_run()])
+  add_component(tab, "Our own code")
+  tab.click("Options of Our own code")
+  expect tab.is_visible("Record behavior of The game itself") and offers(tab) == []
+
+  add_unlisted(tab, "Gió Ads", "4.2", "Advertising", [])
+  expect tab.is_visible("Record behavior of Gió Ads") and offers(tab) == []
+  edit_added(tab, "Gió Ads", "Version", "4.1")
+  expect offers(tab) == offer("Phở Run", "Their guide", "Ad activity for advertising, {with_fog}")
+}
+
+test "an offer has its game's label, and follows what another tab does to either game" {
+  set_time_limit(120s)
+  tab = open_after([Game("Phở Run"), giver()])
+  add_replay(tab)
+  expect offers(tab) == replay_offer("Phở Run (2)")
+
+  other = open_tab(replay_card)
+  switch_to(other, "Phở Run (2)")
+  other.click("Edit record of Session replays")
+  other.type("Data on line 1", "Crash data")
+  other.click("Save record")
+  crashes = "Crash data for analytics, {with_fog}"
+  expect offers(tab) == offer("Phở Run (2)", "Their email of 6 January", crashes)
+
+  // A form that was opened before the record was taken doesn't replace it unseen.
+  switch_to(other, "Chè Match")
+  other.click("Record behavior of Session replays")
+  other.type("How you know", "A guess")
+  other.click("It collects nothing")
+  tab.double_click("Use the record from Phở Run (2) for Session replays")
+  other.click("Save record")
+  expect other.has_text(css("form [role=alert]"), "changed this record to: {crashes}.")
+  expect records(tab) == [crashes, taken[1]] and tab.count(css("dialog[open], .toast")) == 0
+}
+
+test "an offer goes when another tab deletes the last game in the menu, which had it" {
+  tab = open_with_games([json.encode(Game("Chè Match")), json.encode(giver())], "/components")
+  add_replay(tab)
+  expect offers(tab) == replay_offer("Phở Run")
+  other = open_tab("/components")
+  switch_to(other, "Phở Run")
+  delete_open_game(other)
+  expect tab.is_visible("Record behavior of Session replays") and offers(tab) == []
+}
+
+test "a record with a company in the wrong country blocks finishing in the game that takes it" {
+  set_time_limit(120s)
+  var game = Game("Phở Run")
+  partner = Partner { name: "Carp Networks", is_abroad: false }
+  practices = [Practice { kind: :gameplay, purpose: :analytics, partner }]
+  game.draft.setup.set_statement(:catalog(:suong_mu), Statement { source: "Old notes", practices })
+  tab = open_after([game])
+  add_replay(tab)
+  tab.click(take_replay)
+  expect tab.texts(css(".badge")) == ["Company in the wrong country"]
+  fill_the_blanks(tab)
+  expect tab.is_disabled("Finish declaration")
+}
+
+test "an offer with long names fits a small phone" {
+  set_time_limit(120s)
+  long = "AVeryLongNameWithNoSpaces".repeat(3)
+  var game = Game(long)
+  partner = Partner { name: long, is_abroad: true }
+  practices = [Practice { kind: :gameplay, purpose: :analytics, partner }]
+  game.draft.setup.set_statement(:catalog(:suong_mu), Statement { source: long, practices })
+  tab = open_after([game])
+  add_replay(tab)
+  tab.resize(360, 740)
+  expect tab.count(css(".offer")) == 1 and not tab.overflows_horizontally(css("html"))
+  expect not tab.overflows_horizontally(css(".offer"))
 }
