@@ -311,6 +311,31 @@ test "an offer has its game's label, and follows what another tab does to either
   expect records(tab) == [crashes, taken[1]] and tab.count(css("dialog[open], .toast")) == 0
 }
 
+// Another tab saves these games, and this one hasn't heard of it yet.
+fn save_unheard(tab: BrowserTab, games: [Game]) {
+  entries = List.filled_by(games.size, at => "[{at + 1},{json.encode(games[at])}]").join(",")
+  tab.store(:local, "studio", "\{\"next_id\":3,\"games\":[{entries}]}", is_heard: false)
+}
+
+test "a press saves the record that was shown, and never over one that another tab has just saved" {
+  set_time_limit(120s)
+  tab = open_after([giver()])
+  add_replay(tab)
+  var games = [giver(), json.decode<Game>(backup_of(tab))]
+  is_recorded_here = each(false, true)
+  newer = Statement { source: "A newer test", practices: [], collects_nothing: true }
+  games[if is_recorded_here { 1 } else { 0 }].draft.setup.set_statement(:catalog(:suong_mu), newer)
+  save_unheard(tab, games)
+
+  tab.click(take_replay)
+  expect tab.is_visible("Another tab has just changed this, so the record wasn't used.")
+    == is_recorded_here
+  kept: List<Text> = ["It collects nothing", "Recorded by the studio. Source: A newer test"]
+  expect records(tab) == if is_recorded_here { kept } else { taken }
+  switch_to(tab, "Phở Run")
+  expect records(tab) == if is_recorded_here { taken } else { kept }
+}
+
 test "an offer goes when another tab deletes the last game in the menu, which had it" {
   tab = open_with_games([json.encode(Game("Chè Match")), json.encode(giver())], "/components")
   add_replay(tab)
