@@ -149,7 +149,9 @@ pub fn replace_statement(
 }
 
 // Returns false if another tab has just recorded the feature, changed its version or deleted it.
-pub fn take_offer(offer: Offer) -> Bool { change(@open_id, it => offer.save_in(edit it)) else false }
+pub fn take_offer(offer: Offer) -> Bool {
+  change(@open_id, it => offer.save_in(edit it)) else false
+}
 
 pub fn add_component(edits: Edits) -> Problem? {
   try change(@open_id, it => it.draft.setup.add(edits))

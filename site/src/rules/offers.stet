@@ -1,7 +1,9 @@
 // Finds the records that the studio's other games have of a feature that's unknown in one of them.
+import ./added { Added }
 import ./component { AddedFeature, Feature }
-import ./game { Game }
-import ./setup { Setup, Statement, Topic, Versioned }
+import ./game { Game, differs_only_in_setup }
+import ./practice { Practice }
+import ./setup { Setup, Statement, Topic, Versioned, differs_only_in_records }
 import ./typed { as_read, name_key }
 
 // `giver` is the game that has the record, by its place in the games menu. `topic` is what the
@@ -12,34 +14,199 @@ pub type Offer {
   pub readonly record: Statement,
 }
 
+// Two games' topics are one feature of the catalog's, or added features of one name and version.
+spec fn is_same_topic(ours: Topic, setup: Setup, theirs: Topic, other: Setup) -> Bool {
+  (:added(a), :added(b)) = (ours, theirs) else return ours == theirs
+  a.version == b.version and are_namesakes(a.feature, setup, b.feature, other)
+}
+
+// Their components have the same name, and they're both cores, or options of the same name.
+spec fn are_namesakes(
+  ours: AddedFeature,
+  setup: Setup,
+  theirs: AddedFeature,
+  other: Setup,
+) -> Bool {
+  here = setup.added.get(ours.component) else return false
+  there = other.added.get(theirs.component) else return false
+  name_key(here.name) == name_key(there.name) and match (ours.option, theirs.option) {
+    (none, none) => true
+    (some(x), some(y)) => here.options.get(x) is some(our_name)
+      and there.options.get(y) is some(their_name)
+      and name_key(our_name) == name_key(their_name)
+    else => false
+  }
+}
+
+spec fn has_record(other: Setup, record: Statement, topic: Topic, setup: Setup) -> Bool {
+  any theirs, saved in other.statements {
+    saved == record and is_same_topic(topic, setup, theirs, other)
+  }
+}
+
 // `games` are in the order of the games menu.
 pub fn offers_for(feature: Feature, game_id: Int, games: Map<Int, Game>) -> List<Offer> {
+  spec ids = games.keys()
+
+  // An offer is for an unknown feature as it is now, and has a record that another game's draft
+  // has.
+  claim every offer in result {
+    games.get(game_id) is some(game)
+      and not game.draft.setup.is_known(feature)
+      and game.draft.setup.topic(feature) == offer.topic
+      and 0 <= offer.giver < ids.size
+      and ids[offer.giver] != game_id
+      and has_record(
+        games[ids[offer.giver]].draft.setup,
+        offer.record,
+        offer.topic,
+        game.draft.setup,
+      )
+  }
+
+  // What's been found out about one game's own code is never passed off as another's.
+  claim if feature.component() == :catalog(:own_code) { result.is_empty() }
+
+  // Every other such record is offered, under the first game that has it, and only once.
+  claim if games.get(game_id) is some(game) and game.draft.setup.topic(feature) is some(wanted) {
+    game.draft.setup.is_known(feature)
+      or feature.component() == :catalog(:own_code)
+      or every at, id in ids {
+        every record: Statement {
+          if id != game_id and has_record(games[id].draft.setup, record, wanted, game.draft.setup) {
+            any offer in result { offer.giver <= at and are_alike(offer.record, record) }
+          }
+        }
+      }
+  }
+
+  claim is_in_order(result) and has_no_repeats(result)
+
   setup = games.get(game_id)?.draft.setup else return []
   topic = setup.topic(feature) else return []
 
   // Every game lists its own code under one name, but no two games have the same code.
   if setup.is_known(feature) or feature.component() == :catalog(:own_code) { return [] }
 
-  var offers = List<Offer>()
-  for giver, id in games.keys() {
-    if id == game_id { continue }
-    for record in records_of(topic, setup, games[id].draft.setup) {
-      if not offers.any(it => are_alike(it.record, record)) {
-        offers.push(Offer { giver, topic, record })
+  all = all_offers(topic, game_id, games)
+  prove every at, id in ids {
+    every record: Statement {
+      if id != game_id and has_record(games[id].draft.setup, record, topic, setup) {
+        all.has(Offer { giver: at, topic, record })
       }
     }
+  }
+
+  without_repeats(all)
+}
+
+fn all_offers(topic: Topic, game_id: Int, games: Map<Int, Game>) -> List<Offer> {
+  require games.has(game_id) and games[game_id].draft.setup.has(topic.feature())
+  spec ids = games.keys()
+  claim every offer: Offer {
+    result.has(offer) == (0 <= offer.giver < ids.size and is_on_hand(offer, topic, game_id, games))
+  }
+
+  claim is_in_order(result)
+
+  var offers = List<Offer>()
+  for giver, id in games.keys() {
+    invariant every offer: Offer {
+      offers.has(offer) == (0 <= offer.giver < giver and is_on_hand(offer, topic, game_id, games))
+    }
+
+    invariant is_in_order(offers)
+
+    if id == game_id { continue }
+    records = records_of(topic, games[game_id].draft.setup, games[id].draft.setup)
+    offers += records.map(record => Offer { giver, topic, record })
   }
 
   offers
 }
 
+spec fn is_on_hand(offer: Offer, topic: Topic, game_id: Int, games: Map<Int, Game>) -> Bool {
+  id = games.keys().get(offer.giver) else return false
+  offer.topic == topic
+    and id != game_id
+    and games.get(game_id) is some(game)
+    and has_record(games[id].draft.setup, offer.record, topic, game.draft.setup)
+}
+
+spec fn is_in_order(offers: [Offer]) -> Bool {
+  every later in 0..offers.size {
+    every earlier in 0..later { offers[earlier].giver <= offers[later].giver }
+  }
+}
+
+spec fn has_no_repeats(offers: [Offer]) -> Bool {
+  every later in 0..offers.size {
+    every earlier in 0..later { not are_alike(offers[earlier].record, offers[later].record) }
+  }
+}
+
+fn without_repeats(offers: [Offer]) -> List<Offer> {
+  proved require is_in_order(offers)
+  claim is_in_order(result) and has_no_repeats(result)
+  claim every kept in result { offers.has(kept) }
+  claim every offer in offers {
+    any kept in result {
+      kept.giver <= offer.giver and are_alike(kept.record, offer.record)
+    }
+  }
+
+  var firsts = List<Offer>()
+  for at, offer in offers {
+    invariant is_in_order(firsts) and has_no_repeats(firsts)
+    invariant every kept in firsts { offers[..at].has(kept) }
+    invariant every seen in offers[..at] {
+      any kept in firsts {
+        kept.giver <= seen.giver and are_alike(kept.record, seen.record)
+      }
+    }
+
+    if not firsts.any(it => are_alike(it.record, offer.record)) { firsts.push(offer) }
+  }
+
+  firsts
+}
+
 // Returns false if the game has a record by now, or the feature has gone or has another version.
 pub fn Offer.save_in(self, edit game: Game) -> Bool {
+  spec before = old game
+  spec feature = @topic.feature()
+  claim result
+    == (before.draft.setup.topic(feature) == @topic
+      and before.draft.setup.statement(feature) is none)
+  claim if result {
+    game.draft.setup.statement(feature) == @record
+  } else {
+    identical(game, before)
+  }
+
+  // No record that the game has is replaced, under any version, and it gains no other.
+  claim every topic, record in before.draft.setup.statements {
+    game.draft.setup.statements.get(topic) == record
+  }
+
+  claim every topic, _ in game.draft.setup.statements {
+    topic == @topic or before.draft.setup.statements.has(topic)
+  }
+
+  // Nor does any name, grid, answer or release change.
+  claim differs_only_in_records(before.draft.setup, game.draft.setup)
+  claim differs_only_in_setup(before, game)
+
   game.draft.setup.replace_statement(@topic, none, copy @record)
 }
 
 // What `other` has recorded about a topic of `setup`'s, whichever version `other` is on now.
 fn records_of(topic: Topic, setup: Setup, other: Setup) -> List<Statement> {
+  require setup.has(topic.feature())
+  claim every record: Statement {
+    result.has(record) == has_record(other, record, topic, setup)
+  }
+
   theirs: List<Topic> = match topic {
     :catalog(_) => [topic]
     :added(own) => namesakes(own.feature, setup, other)
@@ -51,22 +218,54 @@ fn records_of(topic: Topic, setup: Setup, other: Setup) -> List<Statement> {
 
 // There's at most one, unless a backup was edited by hand.
 fn namesakes(feature: AddedFeature, setup: Setup, other: Setup) -> List<AddedFeature> {
+  require setup.has(:added(feature))
+  claim every theirs: AddedFeature {
+    result.has(theirs) == are_namesakes(feature, setup, theirs, other)
+  }
+
   ours = setup.added[feature.component]
   key = name_key(ours.name)
   components = other.added.keys().filter(id => name_key(other.added[id].name) == key)
   option = feature.option else return components.map(component => AddedFeature { component })
 
   option_key = name_key(ours.options[option])
-  components.flat_map(component => {
-    options = other.added[component].options
-    options.keys()
-      .filter(id => name_key(options[id]) == option_key)
-      .map(id => AddedFeature { component, option: id })
-  })
+  found = components.flat_map(id => options_named(option_key, id, other.added[id]))
+  prove every theirs in found {
+    components.has(theirs.component)
+      and options_named(option_key, theirs.component, other.added[theirs.component]).has(theirs)
+  }
+
+  prove every theirs: AddedFeature {
+    if are_namesakes(feature, setup, theirs, other) {
+      components.has(theirs.component)
+        and options_named(option_key, theirs.component, other.added[theirs.component]).has(theirs)
+    }
+  }
+
+  found
+}
+
+fn options_named(key: Str, component: Int, added: Added) -> List<AddedFeature> {
+  claim every feature: AddedFeature {
+    result.has(feature)
+      == (feature.component == component
+        and feature.option is some(id)
+        and added.options.get(id) is some(name)
+        and name_key(name) == key)
+  }
+
+  added.options.keys()
+    .filter(id => name_key(added.options[id]) == key)
+    .map(id => AddedFeature { component, option: id })
 }
 
 fn are_alike(a: Statement, b: Statement) -> Bool {
+  // No offer is hidden behind one that would declare anything more or less.
+  claim result
+    == (as_read(a.source) == as_read(b.source)
+      and every line: Practice { a.practices.has(line) == b.practices.has(line) })
+
   a.practices.all(it => b.practices.has(it))
     and b.practices.all(it => a.practices.has(it))
-    and as_read(a.source) == as_read(b.source)
+    and (a.source == b.source or as_read(a.source) == as_read(b.source))
 }

@@ -2,7 +2,7 @@ import json
 import ../helpers { Disguise }
 import ./added { Edits }
 import ./component { Component }
-import ./practice { Kind, Practice }
+import ./practice { Kind }
 import ./setup { Status }
 
 const replays = Feature.catalog(:suong_mu)
