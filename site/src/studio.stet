@@ -96,11 +96,19 @@ fn first_visit() -> Saved {
 
 // Returns none if the game has gone, as when another tab has just deleted it.
 fn change<R: Owned>(id: Int, make_change: pure fn(edit Game) -> R) -> R? {
-  @store.change(saved => if edit saved.games.get(id) is some(found) {
-    some(make_change(edit found))
-  } else {
-    none
-  })
+  @store.change(saved => saved.change(id, make_change))
+}
+
+fn Saved.change<R: Owned>(edit self, id: Int, make_change: pure fn(edit Game) -> R) -> R? {
+  claim keeps_other_games(old self, self, id)
+
+  if edit @games.get(id) is some(found) { some(make_change(edit found)) } else { none }
+}
+
+spec fn keeps_other_games(before: Saved, after: Saved, id: Int) -> Bool {
+  every other: Int {
+    other == id or identical(after.games.get(other), before.games.get(other))
+  }
 }
 
 pub fn open_game(id: Int) { @chosen_id.set(id) }
@@ -120,8 +128,12 @@ fn Saved.add(edit self, take added: Game) -> Int {
 
 pub fn rename_game(id: Int, name: Str) { _ = change(id, it => it.name = name) }
 
-pub fn delete_game(id: Int) {
-  @store.change(saved => saved.games.retain((other, _) => other != id))
+pub fn delete_game(id: Int) { @store.change(saved => saved.delete(id)) }
+
+fn Saved.delete(edit self, id: Int) {
+  claim not @games.has(id) and keeps_other_games(old self, self, id)
+
+  @games.retain((other, _) => other != id)
 }
 
 pub fn delete_unreadable(text: Str) {
