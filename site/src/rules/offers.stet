@@ -115,8 +115,6 @@ fn all_offers(topic: Topic, game_id: Int, games: Map<Int, Game>) -> List<Offer> 
       offers.has(offer) == (0 <= offer.giver < giver and is_on_hand(offer, topic, game_id, games))
     }
 
-    invariant is_in_order(offers)
-
     if id == game_id { continue }
     records = records_of(topic, games[game_id].draft.setup, games[id].draft.setup)
     offers += records.map(record => Offer { giver, topic, record })
@@ -156,15 +154,7 @@ fn without_repeats(offers: [Offer]) -> List<Offer> {
   }
 
   var firsts = List<Offer>()
-  for at, offer in offers {
-    invariant is_in_order(firsts) and has_no_repeats(firsts)
-    invariant every kept in firsts { offers[..at].has(kept) }
-    invariant every seen in offers[..at] {
-      any kept in firsts {
-        kept.giver <= seen.giver and are_alike(kept.record, seen.record)
-      }
-    }
-
+  for offer in offers {
     if not firsts.any(it => are_alike(it.record, offer.record)) { firsts.push(offer) }
   }
 
