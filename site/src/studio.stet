@@ -73,7 +73,7 @@ pub live open_id = if @games.has(@chosen_id.value) {
 
 pub live current = @games.get(@open_id) else Game("")
 
-// What the games menu calls each game, in order. Everything else has the game's own name.
+// What the games menu and the offers call each game, in order. Everything else has its own name.
 live game_names = @games.map((_, it) => it.name)
 pub live labels = labels_for(@game_names)
 pub live open_label: Text? = @games.keys().find(@open_id).map(at => @labels[at])
