@@ -70,3 +70,63 @@ first.
    in a second tab doesn't, and the first tab goes on failing to save.
 8. **Should a record's form outlast a change in another tab?** If that tab removes the component, the form
    closes and what was typed is gone, even after Undo.
+
+## 8 January 2027, a second review, at 472f5a8
+
+One small bug, in the advice on an answer. No declaration was false, and no proved rule broke. The code hasn't
+changed since the review above, so its bugs and questions are still open.
+
+### What I tried
+
+I looked where that review didn't. All of it was on the built page, in Chromium.
+
+- 18 random histories of *added* components, some 790 steps in all, made with the page's own controls: records,
+  grids, updates, renames, deletions, finishing, withdrawing and reloads. After each step, a separate model
+  checked the rows, every part of the changes, each answer's verdict and whether it can be finished. At the
+  end, 69 releases still read as they did when they were finished. All agreed.
+- Printing to PDF, with a declaration of three pages, its changes, and a web address in a company's name.
+- Back and repeated Escape on a half-filled record, and removing a line or an option that isn't the last.
+- A second tab deleting the component or the game while the first has a form, a question or an Undo open. Also
+  a frozen tab, one that's returned to by Back, and storage that's blocked.
+- Three time zones, composing Vietnamese in the version field, and odd versions in addresses and file names.
+- A menu of 40 games, in windows down to 320 pixels wide or 325 high.
+- 40 added components with 1,600 recorded lines. The slowest press took 1.5 seconds.
+
+### Bugs
+
+**1. The page says that an answer "was true with" a component that the game has never had.**
+
+- Input: in the sample, remove Cổng Làng ID and Sương Mù Replay. Make a new game, Chè Match, starting with the
+  sample's components. Answer Yes to "Is email address collected?".
+- Right answer: the Yes is unsupported, and no component is named. Chè Match has no releases, has never listed
+  Cổng Làng ID, and has never collected an email address.
+- What it did: the questionnaire and the overview both say "It was true with Cổng Làng ID, but isn't any more.
+  Answer No, or…". So a producer who answered Yes because the game's own code asks for an email is given a false
+  reason to answer No.
+- It also happens without a copy. In a new game, add Bạn Bè Connect, turn it off, tick its Friends leaderboard,
+  and answer Yes to "Is friends list collected?". It "was true with Bạn Bè Connect", though that option never ran.
+
+### For the owner to decide
+
+I saw each one, and the worst are first. The numbers go on from the list above.
+
+9. **Should an option that looks off for children come on for them by itself?** In Sen Ads, tick Personalized ads
+   for all, and untick the children of Showing ads. Untick every box of Personalized ads that's left, so that it
+   has no ticks. Later, tick the children of Showing ads again: Personalized ads is now on, for children alone.
+   "Turn off for these players" leaves the same hidden ticks. An earlier No is then contradicted, as it should be.
+10. **Should a company's name be allowed to end in "(outside Vietnam)"?** Cards and declarations show companies that
+    way, so it can get pasted. "Fog Ltd (outside Vietnam)", shared in Vietnam, is finished with a row that reads
+    just like one for a company abroad, and with a No to "shared with a company abroad".
+11. **Should a draft's changes say that they're a draft when printed?** A draft has no Print button, but the
+    browser's own printing works. Its declaration then says "Draft, not for publication". Its changes are headed
+    like a finished release's, and never say "draft", even while answers are contradicted.
+12. **Should dropping several backups open them all?** A backup has one game, so a studio that's restoring has
+    many. Drop three on "Open a backup", and it says "Opened Game A." and closes, with no word of the other two.
+13. **How should a company be recorded whose name differs from a catalog company's only in its accents?** "Sến
+    Media", shared abroad, is refused because "the catalog has Sen Media in Vietnam". It can be saved only with
+    the wrong country, or under an altered name.
+14. **Should a component that was off come back on?** Turn Sen Ads off, remove it and add it again, and it's on
+    for everyone. README.md says that it "has its old settings", which is so only of its grids and records.
+15. **Does it matter that two tabs which save at the same moment lose one change, without a warning?** That's so
+    even in different games. With 1.5 million characters stored, presses 150 ms apart lost a change, and presses
+    300 ms apart didn't. I needed a script for that. At a person's pace nothing was lost, even with 3.5 million.
