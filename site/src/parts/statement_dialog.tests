@@ -89,6 +89,37 @@ test "a company that isn't in the catalog is taken as typed" {
     == ["Gameplay activity for game features, shared with Đèn Lồng{remark}"]
 }
 
+test "a company whose name says that it's outside Vietnam is refused, here or abroad" {
+  set_time_limit(120s)
+  (company, sharing) = each(
+    ("Fog Ltd (outside Vietnam)", "Shared in Vietnam"),
+    ("Carp Networks (outside Vietnam)", "Shared in Vietnam"),
+    ("Fog Ltd (NGOAI VIET NAM)", "Shared in Vietnam"),
+    ("Fog Ltd, outside  Vietnam", "Shared in Vietnam"),
+    ("Fog Ltd (outside Vietnam)", "Shared abroad"),
+  )
+
+  tab = sharing_gameplay_with(company, sharing)
+  expect tab.texts(css("form [role=alert]")) == [
+    "Leave “outside Vietnam” and “ngoài Việt Nam” out of line 1's company. "
+      + "The declaration adds them if it's shared abroad.",
+  ]
+  expect tab.value("Company on line 1") == company and tab.value("How you know") == "Code review"
+  expect tab.count(css(".gap")) == 1
+}
+
+test "a name without those very words is saved, and marked only if it's shared abroad" {
+  set_time_limit(120s)
+  (company, sharing, shown) = each(
+    ("Outside Games Vietnam", "Shared in Vietnam", "Outside Games Vietnam"),
+    ("Fog Ltd", "Shared abroad", "Fog Ltd (outside Vietnam)"),
+  )
+
+  tab = sharing_gameplay_with(company, sharing)
+  tab.click("Declaration")
+  expect shown_lines(tab) == ["Gameplay activity | Game features | {shown} | Everyone"]
+}
+
 test "a game whose own code collects nothing is declared, and its backup opens" {
   set_time_limit(120s)
   tab = open_tab("/")

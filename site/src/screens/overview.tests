@@ -1,5 +1,5 @@
 import test_tabs { css, open_tab }
-import ../helpers { open_backup }
+import ../helpers { open_backup, shown_lines }
 
 with test_tabs
 
@@ -82,4 +82,38 @@ test "a release that put a company in the wrong country still reads as it was de
   expect tab.texts(css(".answers li")).last()
     == "Is data from players in Vietnam shared with a company abroad? No"
   expect tab.count(css("main [role=alert]")) == 0
+}
+
+// An earlier edition of the page wrote this file, so don't make it again. Its own code is recorded
+// as sharing with "Fog Ltd (outside Vietnam)" in Vietnam, in release 1.0 and in draft 1.1.
+const fog_in_vietnam: Str = embed "../golden/fog_in_vietnam.json"
+
+test "a saved company in Vietnam whose name says otherwise blocks the draft, and not its release" {
+  set_time_limit(120s)
+  tab = open_tab("/releases")
+  open_backup(tab, fog_in_vietnam)
+  declared: List<Text> = ["Ad activity | Advertising | Fog Ltd (outside Vietnam) | Everyone"]
+  expect shown_lines(tab) == declared and tab.count(css("main [role=alert]")) == 0
+  tab.click("Store answers")
+  answers = tab.texts(css(".answers li"))
+
+  tab.click("Declaration")
+  expect tab.is_disabled("Finish declaration")
+  tab.click("See what to settle")
+  expect tab.texts(css(".readiness span, .blocker h3, .blocker p")) == [
+    "1 wrong-country record to settle.",
+    "Our own code",
+    "Its record puts “Fog Ltd (outside Vietnam)” in Vietnam, but that name says it's abroad. "
+      + "Leave those words out, and check where it's shared.",
+  ]
+
+  for step in ["Correct the record", "Edit record of The game itself"] { tab.click(step) }
+  tab.type("Company on line 1", "Fog Ltd")
+  for step in ["Save record", "Declaration", "Finish declaration"] { tab.click(step) }
+  expect shown_lines(tab) == ["Ad activity | Advertising | Fog Ltd | Everyone"]
+  tab.click("Store answers")
+  expect tab.texts(css(".versions strong")) == ["1.1", "1.0"]
+  expect tab.texts(css(".answers li")) == answers
+  tab.visit("/releases?version=1.0")
+  expect shown_lines(tab) == declared
 }
