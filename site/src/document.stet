@@ -3,8 +3,11 @@ import fields
 import text_search
 import time
 import ./english
+import ./rules/draft { Draft }
 import ./rules/flows { Disclosure, Flow, disclosures, kinds_in, kinds_not_in }
 import ./rules/practice { Kind, Partner, Practice }
+import ./rules/questions { Question }
+import ./rules/release { Release }
 import ./rules/typed
 import ./vietnamese
 
@@ -92,6 +95,22 @@ pub fn Document.of(subject: Subject, language: Language) -> Document {
     headings: headings(language),
     rows: disclosures(subject.flows).map(line => row(line, language)),
     sections: not_collected(subject, language) + [terms],
+  }
+}
+
+spec fn is_marked_abroad(words: Str) -> Bool {
+  words.contains("outside Vietnam") or words.contains("ngoài Việt Nam")
+}
+
+// In a new release, a company is marked as outside Vietnam exactly when the answers count it as
+// abroad, whatever it's called.
+pub proof fn marks_agree_with_answers(game: Str, draft: Draft, date: time.Date, line: Disclosure) {
+  require Release.of(game, draft, date) is some(release) and disclosures(release.flows).has(line)
+
+  spec is_counted = Question.leaves_vietnam.covers(line.practice, :vn_adult)
+  claim if line.practice.partner is some(company) {
+    is_marked_abroad(english.company(company)) == is_counted
+      and is_marked_abroad(vietnamese.company(company)) == is_counted
   }
 }
 
