@@ -3,6 +3,7 @@ import fields
 import text_search
 import time
 import ./english
+import ./rules/catalog { is_misplaced }
 import ./rules/draft { Draft }
 import ./rules/flows { Disclosure, Flow, disclosures, kinds_in, kinds_not_in }
 import ./rules/practice { Kind, Partner, Practice }
@@ -111,6 +112,13 @@ pub proof fn marks_agree_with_answers(game: Str, draft: Draft, date: time.Date, 
   claim if line.practice.partner is some(company) {
     is_marked_abroad(english.company(company)) == is_counted
       and is_marked_abroad(vietnamese.company(company)) == is_counted
+  }
+
+  prove not is_misplaced(line.practice)
+  if line.practice.partner is some(company) {
+    prove company.is_abroad or not is_marked_abroad(company.name)
+    prove (company.name + " (outside Vietnam)").contains("outside Vietnam")
+    prove (company.name + " (ngoài Việt Nam)").contains("ngoài Việt Nam")
   }
 }
 

@@ -70,11 +70,13 @@ pub view BlockerList() {
 view WrongCountry(feature: Feature) {
   // Several lines can name one company.
   live mistakes = Set.of(studio.misplaced.filter(it => it.feature == feature).filter_map(flow => {
-    (named, known) = (try flow.practice.partner, try correction(flow.practice))
-    some(
-      "Its record puts “{named.name}” {english.country(named)}, "
-        + "but the catalog has {known.name} {english.country(known)}."
-    )
+    named = try flow.practice.partner
+    objection = match correction(flow.practice) {
+      some(known) => "the catalog has {known.name} {english.country(known)}."
+      none => "that name says it's abroad. Leave those words out, and check where it's shared."
+    }
+
+    some("Its record puts “{named.name}” {english.country(named)}, but {objection}")
   }))
 
   <li class="card blocker">

@@ -16,6 +16,9 @@ fn explain(refusal: Refusal) -> Text {
     :filled(number) => "Line {number} is filled in. Remove it, or untick “It collects nothing”."
     :choice(number) => "Line {number} needs its data, its purpose and whether it's shared."
     :company(number) => "Line {number} needs the name of the company that it's shared with."
+    :marked(number) =>
+      "Leave “outside Vietnam” and “ngoài Việt Nam” out of line {number}'s company. "
+        + "The declaration adds them if it's shared abroad."
     :country(number, known) => {
       verb = if known.is_abroad { "is" } else { "isn't" }
       "Line {number}'s company {verb} abroad: the catalog has {known.name} {english.country(known)}."

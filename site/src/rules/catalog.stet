@@ -1,6 +1,6 @@
 // The catalog of components. Every product and company in it is made up.
 import json { Json }
-import ./practice { Kind, Partner, Practice, Purpose }
+import ./practice { Kind, Partner, Practice, Purpose, says_abroad }
 import ./typed
 
 pub table Category | label: Str {
@@ -113,8 +113,14 @@ pub fn CatalogFeature.record(self) -> List<Practice>? {
   }
 }
 
+// It has a company in the wrong country, going by the catalog or by that company's own name.
+pub fn is_misplaced(practice: Practice) -> Bool {
+  named = practice.partner else return false
+  correction(practice) is not none or (not named.is_abroad and says_abroad(named.name))
+}
+
 // It shares with a company that some record in the catalog has in the other country.
-pub spec fn is_misplaced(practice: Practice) -> Bool {
+spec fn contradicts_catalog(practice: Practice) -> Bool {
   practice.partner is some(named) and any feature: CatalogFeature {
     feature.record() is some(practices) and any recorded in practices {
       recorded.partner is some(known)
@@ -126,7 +132,7 @@ pub spec fn is_misplaced(practice: Practice) -> Bool {
 
 // The catalog's company of that name, if the practice has it in the wrong country.
 pub fn correction(practice: Practice) -> Partner? {
-  claim (result is not none) == is_misplaced(practice)
+  claim (result is not none) == contradicts_catalog(practice)
 
   named = try practice.partner
   key = typed.name_key(named.name)
@@ -149,5 +155,5 @@ test "no record is empty, so a gap in the catalog can't pass for harmless" (
 
 // A record that did would block every draft that has its feature on.
 test "the catalog doesn't have one company in both countries" (feature: CatalogFeature) {
-  for practice in feature.record() else [] { expect correction(practice) is none }
+  for practice in feature.record() else [] { expect not is_misplaced(practice) }
 }

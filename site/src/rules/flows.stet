@@ -1,7 +1,7 @@
 // Derives what's collected, why, from whom and with whom it's shared.
 import json { Json }
 import ./audience { Audience }
-import ./catalog { CatalogFeature, correction, is_misplaced }
+import ./catalog { CatalogFeature, is_misplaced }
 import ./component { Component, Feature, in_order }
 import ./practice { Kind, Practice, Purpose }
 import ./setup { Setup, leaves_others_alone }
@@ -74,13 +74,13 @@ pub proof fn any_feature_can_require(flows: [Flow], practice: Practice, audience
     == any feature: Feature { traces(flows, feature, practice, audience) }
 }
 
-// The flows that have a catalog company in the wrong country.
+// The flows that have a company in the wrong country.
 pub fn misplaced_in(flows: [Flow]) -> List<Flow> {
   claim every flow: Flow {
     result.has(flow) == (flows.has(flow) and is_misplaced(flow.practice))
   }
 
-  flows.filter(flow => correction(flow.practice) is not none)
+  flows.filter(flow => is_misplaced(flow.practice))
 }
 
 // The flows of a release that may or may not go on in this setup. They count as neither.
@@ -169,6 +169,9 @@ pub fn disclosures(flows: [Flow]) -> List<Disclosure> {
 
   claim every line in result { not line.audiences.is_empty() }
 
+  // A company is named just as some record names it.
+  claim every line in result { any flow in flows { flow.practice == line.practice } }
+
   lines = practices_in(flows).map(practice => Disclosure {
     practice,
     audiences: Audience.all.filter(audience => is_declared(flows, practice, audience)),
@@ -197,6 +200,7 @@ fn shares(flows: [Flow], kind: Kind, purpose: Purpose, audience: Audience) -> Bo
 
 fn practices_in(flows: [Flow]) -> List<Practice> {
   claim every flow in flows { result.has(flow.practice) }
+  claim every practice in result { any flow in flows { flow.practice == practice } }
 
   var practices = List<Practice>()
   for flow in flows {

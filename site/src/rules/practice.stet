@@ -1,5 +1,6 @@
 // The words in which a component's behavior is recorded.
 import json { Json }
+import ./typed
 
 pub table Kind     | label: Str             | hint: Str {
   real_name        | "Name"                 | "A real name, or a profile name"
@@ -28,6 +29,11 @@ pub table Purpose | label: Str {
 
 // A company that gets data for its own use. `is_abroad` means that it's outside Vietnam.
 pub data Partner { name: Text, is_abroad: Bool }
+
+// The name has the words with which a declaration marks a company abroad.
+pub fn says_abroad(name: Str) -> Bool {
+  typed.has_words(name, "outside Vietnam") or typed.has_words(name, "ngoài Việt Nam")
+}
 
 // One kind of data, collected for one purpose. With no partner, the feature that collects it
 // doesn't share it, though another may.

@@ -95,7 +95,7 @@ pub spec fn is_truthful(draft: Draft) -> Bool {
   }
 }
 
-// No feature that runs for anyone has a catalog company in the wrong country.
+// No feature that runs for anyone has a company in the wrong country.
 pub spec fn is_well_placed(setup: Setup) -> Bool {
   every feature: Feature, practice: Practice, audience: Audience {
     if setup.does(feature, practice, audience) { not is_misplaced(practice) }
@@ -156,7 +156,7 @@ pub fn Release.of(game_name: Str, draft: Draft, date: time.Date) -> Release? {
     }
   }
 
-  // No new release puts a catalog company in the wrong country. One that was saved earlier may.
+  // No new release puts a company in the wrong country. One that was saved earlier may.
   claim if result is some(release) {
     every flow in release.flows { not is_misplaced(flow.practice) }
   }

@@ -1,7 +1,7 @@
 // Turns a form that may be half filled into a statement, or says what's wrong with it.
 import unicode
 import ./catalog { correction, is_misplaced }
-import ./practice { Kind, Partner, Practice, Purpose }
+import ./practice { Kind, Partner, Practice, Purpose, says_abroad }
 import ./setup { Statement }
 import ./typed
 
@@ -25,6 +25,7 @@ pub type Refusal =
   | filled(line_number: Int)
   | choice(line_number: Int)
   | company(line_number: Int)
+  | marked(line_number: Int)
   | country(line_number: Int, known: Partner)
 
 pub fn Line.of(practice: Practice) -> Line {
@@ -59,6 +60,7 @@ fn Line.practice(self, line_number: Int) -> Practice {
 
   name = unicode.trim(@company)
   if typed.is_blank(name) { fail Refusal.company(line_number) }
+  if says_abroad(name) { fail Refusal.marked(line_number) }
   Practice { kind, purpose, partner: Partner { name, is_abroad: sharing == :abroad } }
 }
 
@@ -83,6 +85,13 @@ pub fn read_statement(
 
   claim if succeeds {
     every practice in result.practices { not is_misplaced(practice) }
+  }
+
+  // Only the choice of sharing says where a company is, and never its name.
+  claim if succeeds {
+    every practice in result.practices {
+      if practice.partner is some(company) { not says_abroad(company.name) }
+    }
   }
 
   // A record says that it collects nothing only if that was chosen, with a source and no choices.

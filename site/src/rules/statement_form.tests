@@ -52,6 +52,21 @@ test "a catalog company is known with its accents left out, or with others" {
   expect read_statement("An email", [line]) fails :country(1, _)
 }
 
+test "the words that mark a company abroad are refused in a name, however they're typed" (
+  disguise: Disguise,
+  is_abroad: Bool,
+) {
+  name =
+    each("outside Vietnam", "Fog Ltd (Ngoài Việt Nam)", "NGOAI VIET NAM Fog", "Fog/OUTSIDE VIETNAM")
+  lines = [sharing_with("Fog Ltd", is_abroad), sharing_with(disguise.over(name), is_abroad)]
+  expect read_statement("An email", lines) fails :marked(2)
+}
+
+test "a line that isn't shared is saved, whatever was left in its hidden company field" {
+  line = Line { ..sharing_with("Fog Ltd (outside Vietnam)", false), sharing: :kept }
+  expect read_statement("An email", [line]).practices.map(it => it.partner) == [none]
+}
+
 test "only a whole name is a catalog company's" (is_abroad: Bool) {
   name = each("Carp", "Carp Networks Ltd", "CarpNetworks", "Sen", "Sen Media Asia", "Đèn Lồng")
   saved = read_statement("An email", [sharing_with(name, is_abroad)])

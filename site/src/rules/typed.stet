@@ -16,5 +16,12 @@ pub fn as_read(text: Str) -> Text {
 // Two names have the same key if they read the same, apart from case and accents.
 pub fn name_key(name: Str) -> Text { as_read(text_search.fold(name)) }
 
+// Compares as `name_key` does. The proofs rest on the exact match alone.
+pub fn has_words(name: Str, words: Str) -> Bool {
+  claim if name.contains(words) { result }
+
+  name.contains(words) or name_key(name).contains(name_key(words))
+}
+
 // The proofs rest on the first test alone.
 pub fn is_blank(text: Str) -> Bool { text.is_empty() or as_read(text).is_empty() }
