@@ -1,4 +1,6 @@
-import test_tabs { css, open_tab }
+import test_tabs { BrowserTab, css, open_tab }
+import ../helpers { add_component, add_game, shown_lines }
+import ../rules/audience { Age, Audience }
 
 with test_tabs
 
@@ -38,6 +40,68 @@ test "a heading switches its whole line, and an option can't outrun its core" {
   tab.click("Play statistics: All")
   expect tab.is_checked("Revenue reports: Teens in Vietnam")
   expect not tab.is_checked("Revenue reports: Children in Vietnam")
+}
+
+fn ads_box(audience: Audience) -> Text { "Personalized ads: {english.players([audience])}" }
+
+fn ticked_boxes(tab: BrowserTab) -> List<Audience> {
+  Audience.all.filter(it => tab.is_checked(ads_box(it)))
+}
+
+// Who is told that their advertising ID is used.
+fn targeted() -> List<Text> {
+  tab = open_tab("/declaration")
+  for step in ["Games", "Kites"] { tab.click(step) }
+  lines = shown_lines(tab)
+  tab.close()
+  lines.filter_map(line => {
+    players = try line.strip_prefix("Advertising ID | Ad targeting | Sen Media | ")
+    some("{players}")
+  })
+}
+
+fn with_dimmed_children() -> BrowserTab {
+  tab = open_tab("/components")
+  add_game(tab, "Kites")
+  add_component(tab, "Sen Ads")
+  for step in ["Options of Sen Ads", "Personalized ads: All", "Showing ads: Children"] {
+    tab.click(step)
+  }
+
+  tab
+}
+
+test "an option shows the ticks that it keeps for players whom its component leaves out" {
+  set_time_limit(120s)
+  tab = with_dimmed_children()
+  expect ticked_boxes(tab) == Audience.all and tab.count(css(".dimmed :checked")) == 4
+  expect targeted() == ["Teens and adults everywhere"]
+
+  for step in ["Personalized ads: Teens", "Personalized ads: Adults"] { tab.click(step) }
+  expect ticked_boxes(tab) == Age.child.audiences() and targeted() == []
+
+  tab.click(ads_box(:vn_child))
+  expect tab.is_disabled(ads_box(:vn_child)) and not tab.is_checked(ads_box(:vn_child))
+  tab.click("Showing ads: Children")
+  expect targeted() == ["Children outside Vietnam"] and tab.count(css(".dimmed")) == 0
+}
+
+test "the ticks that a trace doesn't turn off are shown, and can be cleared" {
+  set_time_limit(120s)
+  tab = with_dimmed_children()
+  denial = "Is advertising ID collected? No"
+  for step in ["Next: the questionnaire", denial, "Turn off for these players"] { tab.click(step) }
+  tab.visit("/components?open=sen")
+  expect ticked_boxes(tab) == Age.child.audiences() and tab.count(css(".dimmed :checked")) == 4
+
+  if each(false, true) {
+    tab.click("Personalized ads: Children")
+  } else {
+    for audience in Age.child.audiences() { tab.click(ads_box(audience)) }
+  }
+
+  for step in ["Showing ads: Children", "Next: the questionnaire", denial] { tab.click(step) }
+  expect tab.attribute(denial, "aria-pressed") == "true" and targeted() == []
 }
 
 test "each box in a grid is under its own region, and beside its own age group" {
