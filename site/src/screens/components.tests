@@ -1,6 +1,8 @@
+import json
 import test_tabs { BrowserTab, css, open_tab }
-import ../helpers { add_component, add_game, shown_lines }
-import ../rules/audience { Age, Audience }
+import ../helpers { add_component, add_game, backup_of, open_game, shown_lines }
+import ../rules/audience { Age, Audience, Region }
+import ../rules/game { Game }
 
 with test_tabs
 
@@ -102,6 +104,52 @@ test "the ticks that a trace doesn't turn off are shown, and can be cleared" {
 
   for step in ["Showing ads: Children", "Next: the questionnaire", denial] { tab.click(step) }
   expect tab.attribute(denial, "aria-pressed") == "true" and targeted() == []
+}
+
+type Control = box(Audience) | age(Age) | region(Region) | all
+data Press { is_on_option: Bool, control: Control }
+type Presses = List<Press> where it.size <= 6
+
+fn Press.target(self) -> Text {
+  place = match @control {
+    :box(audience) => english.players([audience])
+    :age(age) => "{age.label}"
+    :region(region) => "{region.label}"
+    :all => "All"
+  }
+
+  "{if @is_on_option { "Personalized ads" } else { "Showing ads" }}: {place}"
+}
+
+test "whatever is pressed, an option runs only for players whose box showed a tick" (
+  left_out: Set<Audience>,
+  ticked: Set<Audience>,
+  presses: Presses,
+) {
+  set_time_limit(120s)
+  var game = Game("Kites")
+  game.draft.setup.set_status(:catalog(:sen), :on)
+  game.draft.setup.switch(:catalog(:sen), left_out.keys(), false)
+  game.draft.setup.switch(:catalog(:sen_personalized), ticked.keys(), true)
+  tab = open_game(game, "/components?open=sen")
+
+  var shown = ticked_boxes(tab)
+  for press in presses {
+    if tab.is_disabled(press.target()) { continue }
+    tab.click(press.target())
+
+    // A box gets a tick only from a press on its own grid, and only where its component's has one.
+    now = ticked_boxes(tab)
+    for audience in now.filter(it => not shown.has(it)) {
+      expect press.is_on_option and tab.is_checked("Showing ads: {english.players([audience])}")
+    }
+
+    shown = now
+  }
+
+  if tab.count(css("[data-feature=sen] :checked")) < 12 { tab.click("Showing ads: All") }
+  saved = json.try_decode<Game>(backup_of(tab)) else panic("a backup can be read")
+  expect saved.draft.setup.reach(:catalog(:sen_personalized)) == shown
 }
 
 test "each box in a grid is under its own region, and beside its own age group" {
