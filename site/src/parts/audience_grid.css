@@ -29,9 +29,11 @@ label {
 
 label:has(:checked) { background: var(--good-wash) }
 
-label:has(:disabled) {
+label:has(:disabled), label.dimmed {
   background: repeating-linear-gradient(135deg, var(--line) 0 1px, transparent 1px 6px);
-  cursor: not-allowed;
 }
+
+label:has(:disabled) { cursor: not-allowed }
+.dimmed input { opacity: 0.5 }
 
 input { margin: 0 }

@@ -6,6 +6,7 @@ import ../studio
 
 pub view AudienceGrid(feature: Feature) {
   live label = studio.names.label(feature)
+  live core_label = studio.names.label(feature.component().core())
 
   fn is_available(audience: Audience) -> Bool {
     feature.is_core() or studio.build.is_set(feature.component().core(), audience)
@@ -42,12 +43,15 @@ pub view AudienceGrid(feature: Feature) {
         {age.label}
       </button>
       for audience in age.audiences() {
-        <label>
+        is_ticked = studio.build.is_set(feature, audience)
+        is_dimmed = is_ticked and not is_available(audience)
+        <label class.dimmed={is_dimmed}>
           <input
             type="checkbox"
             aria-label="{@label}: {english.players([audience])}"
-            checked={is_available(audience) and studio.build.is_set(feature, audience)}
-            disabled={not is_available(audience)}
+            title={if is_dimmed { "This counts for nothing until {@core_label} is ticked here too." }}
+            checked={is_ticked}
+            disabled={not is_ticked and not is_available(audience)}
             on.change={studio.switch(studio.open_id, feature, [audience], checked)}
           />
         </label>

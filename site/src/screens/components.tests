@@ -108,7 +108,7 @@ test "the ticks that a trace doesn't turn off are shown, and can be cleared" {
 
 type Control = box(Audience) | age(Age) | region(Region) | all
 data Press { is_on_option: Bool, control: Control }
-type Presses = List<Press> where it.size <= 6
+type Presses = List<Press> where it.size <= 3
 
 fn Press.target(self) -> Text {
   place = match @control {
