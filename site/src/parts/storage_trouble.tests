@@ -1,6 +1,6 @@
 import json
-import test_tabs { BrowserTab, css }
-import ../helpers { open_backup, open_with_saved }
+import test_tabs { BrowserTab, css, open_tab }
+import ../helpers { add_game, open_backup, open_with_games, open_with_saved }
 import ../rules/game { Game }
 
 with test_tabs
@@ -53,4 +53,90 @@ test "a backup that couldn't be saved beside unreadable text is saved once that'
   expect tab.count(warnings) == 0
   tab.reload()
   expect open_game_name(tab) == ["Kites"] and tab.stored_keys(:local) == ["studio"]
+}
+
+// What the damage has taken: all the games, one of them, or all of them at an earlier visit.
+type Place = everything | one_game | earlier
+
+// Chromium's limit, in characters of keys and values.
+const room = 5 * 1024 * 1024
+
+fn open_damaged(place: Place, damaged: Str) -> BrowserTab {
+  if place == :everything { return open_with_saved(damaged, "/releases") }
+
+  kites = json.encode(Game("Kites"))
+  tab = open_with_games(if place == :one_game { [kites, damaged] } else { [kites] }, "/releases")
+  if place == :earlier { tab.store(:local, "studio.unread", damaged) }
+  tab
+}
+
+fn fill_storage(tab: BrowserTab) {
+  used = tab.stored_keys(:local).sum(key => key.size + (tab.stored(:local, key)?.size else 0))
+  tab.store(:local, "filler", "y".repeat(room - used - "filler".size))
+}
+
+// It looks under every key, since the library makes copies of its own.
+fn is_stored(tab: BrowserTab, text: Str) -> Bool {
+  tab.stored_keys(:local).any(key => tab.stored(:local, key)?.contains(text) == true)
+}
+
+test "unreadable text can be downloaded while it's stored, and is stored nowhere once deleted" {
+  set_time_limit(120s)
+  (place, is_large) = (each(Place.all), each(false, true))
+  damaged = json.encode("damaged" + "x".repeat(if is_large { 2_700_000 } else { 0 }))
+  tab = open_damaged(place, damaged)
+  if each(false, true) { fill_storage(tab) }
+  tab.reload()
+  if each(false, true) { add_game(tab, "Boats") }
+
+  tab.click("Download unreadable item 1")
+  is_exact = tab.downloads()[0].text() == damaged
+  expect is_exact
+  delete_first(tab)
+  expect not is_stored(tab, "damaged") and tab.count(css(".unreadable")) == 0
+
+  // No later save brings it back, and no game that could be read has gone with it.
+  tab.store(:local, "filler", none)
+  add_game(tab, "Lanterns")
+  expect not is_stored(tab, "damaged")
+  tab.reload()
+  expect tab.count(warnings) == 0 and is_stored(tab, "Kites") == (place != :everything)
+}
+
+test "a damaged game that the browser won't let go of is still there to download" {
+  tab = open_damaged(:one_game, "77777")
+  if each(false, true) { add_game(tab, "Boats") }
+  tab.set_storage_full(true)
+  if each(false, true) { add_game(tab, "Lanterns") }
+  delete_first(tab)
+  expect is_stored(tab, "77777") and tab.count(css(".unreadable")) == 1
+}
+
+test "deleting one unreadable text leaves another as it was" {
+  tab = open_with_saved("newer damage", "/releases")
+  tab.store(:local, "studio.unread", "older damage")
+  (number, left) = each((1, "older damage"), (2, "newer damage"))
+  for step in ["Delete unreadable item {number}", "Delete it"] { tab.click(step) }
+  tab.click("Download unreadable item 1")
+  expect tab.downloads()[0].text() == left and tab.count(css(".unreadable")) == 1
+}
+
+test "games that another tab saves in place of unreadable text aren't deleted with it" {
+  set_time_limit(120s)
+  tab = open_with_saved("x".repeat(each(10, 2_700_000)), "/releases")
+  has_failed = each(false, true)
+  if has_failed {
+    tab.set_storage_full(true)
+    add_game(tab, "Boats")
+    tab.set_storage_full(false)
+  }
+
+  tab.click("Delete unreadable item 1")
+  other = open_tab("/releases")
+  if each(false, true) { delete_first(other) }
+  add_game(other, "Kites")
+  is_saved = is_stored(other, "Kites")
+  tab.click("Delete it")
+  expect is_stored(tab, "Kites") == is_saved
+  expect not is_stored(tab, "xxxxxxxxxx") and tab.count(css(".unreadable")) == 0
 }
