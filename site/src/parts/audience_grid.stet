@@ -49,7 +49,11 @@ pub view AudienceGrid(feature: Feature) {
           <input
             type="checkbox"
             aria-label="{@label}: {english.players([audience])}"
-            title={if is_dimmed { "This counts for nothing until {@core_label} is ticked here too." }}
+            title={
+              if is_dimmed {
+                "This counts for nothing until {@core_label} is ticked here too."
+              }
+            }
             checked={is_ticked}
             disabled={not is_ticked and not is_available(audience)}
             on.change={studio.switch(studio.open_id, feature, [audience], checked)}

@@ -170,7 +170,9 @@ pub fn disclosures(flows: [Flow]) -> List<Disclosure> {
   claim every line in result { not line.audiences.is_empty() }
 
   // A company is named just as some record names it.
-  claim every line in result { any flow in flows { flow.practice == line.practice } }
+  claim every line in result {
+    any flow in flows { flow.practice == line.practice }
+  }
 
   lines = practices_in(flows).map(practice => Disclosure {
     practice,
@@ -200,7 +202,9 @@ fn shares(flows: [Flow], kind: Kind, purpose: Purpose, audience: Audience) -> Bo
 
 fn practices_in(flows: [Flow]) -> List<Practice> {
   claim every flow in flows { result.has(flow.practice) }
-  claim every practice in result { any flow in flows { flow.practice == practice } }
+  claim every practice in result {
+    any flow in flows { flow.practice == practice }
+  }
 
   var practices = List<Practice>()
   for flow in flows {
