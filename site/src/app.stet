@@ -15,6 +15,7 @@ import ./studio
 // Nothing that has been declared is deleted without asking.
 claim before studio.delete_game(_) { dialog.confirm returned true }
 claim before studio.delete_unreadable(_) { dialog.confirm returned true }
+claim never uses studio.erase except [studio.delete_unreadable]
 claim before studio.withdraw(_, _) { dialog.confirm returned true }
 claim never uses Game.withdraw except [studio.withdraw]
 

@@ -21,8 +21,8 @@ type Saved { games: Map<Int, Game>, set_aside: Map<Int, RawJson> = Map(), next_i
 
 Saved is Json { is_saved = true }
 
-// What's saved, before any of its games is read.
-data Unread { games: Map<Int, RawJson>, set_aside: Map<Int, RawJson> = Map(), next_id: Int }
+// What's saved, before any of its games is read. It's written back no longer than it was.
+data Unread { games: Map<Int, RawJson>, set_aside: Map<Int, RawJson>? = none, next_id: Int }
 
 Unread is Json
 
@@ -32,7 +32,7 @@ fn read_saved(text: Str) -> Saved? {
   // Each game is read by itself, so that one that's damaged takes no other with it.
   unread = try json.try_decode<Unread>(text)
   var saved = Saved { games: Map(), next_id: unread.next_id }
-  for entries in [unread.games, unread.set_aside] {
+  for entries in [unread.games, unread.set_aside else Map()] {
     for id, written in entries {
       if id >= saved.next_id or saved.games.has(id) or saved.set_aside.has(id) { return none }
       match json.try_decode<Game>(written.text()) {
@@ -45,10 +45,43 @@ fn read_saved(text: Str) -> Saved? {
   saved
 }
 
-live store = storage.slot("studio", first_visit(), from_text: read_saved, shows_notice: false)
+fn Saved.set_aside_texts(self) -> List<Text> { @set_aside.values().map(it => "{it.text()}") }
 
-// If the text as a whole can't be read, the slot above moves it here at the next save.
-live rescued = storage.slot("studio.unread", "", from_text: as_found, to_text: as_is)
+// The stored text without a game that can't be read, or none if it has no such game. The others
+// stay as they were written, so it needs no more room.
+fn without_damaged(stored: Str, damaged: Str) -> Text? {
+  if read_saved(stored)?.set_aside_texts().has(damaged) != true { return none }
+
+  var unread = try json.try_decode<Unread>(stored)
+  unread.games.retain((_, written) => written.text() != damaged)
+  if edit unread.set_aside is some(set_aside) {
+    set_aside.retain((_, written) => written.text() != damaged)
+  }
+
+  json.encode(unread)
+}
+
+const games_key = "studio"
+
+// If the text as a whole can't be read, the slot copies it here at the next save, or fails to save.
+const rescued_key = "studio.unread"
+
+// The slot also copies the text here when a save drops or moves a damaged game, if there's room.
+const replaced_key = "studio.replaced"
+
+live store = storage.slot(games_key, first_visit(), from_text: read_saved, shows_notice: false)
+live rescued = storage.slot(rescued_key, "", from_text: as_found, to_text: as_is)
+
+live store_text =
+  storage.slot(games_key, "", from_text: as_found, to_text: as_is, on.outside_change: follow_text())
+
+// After a failed save the slot stops following storage. If that no longer has this text, another
+// tab has saved since, and this one mustn't write over it.
+var last_followed: Text? = Storage.get(:local, games_key)
+
+fn follow_text() {
+  if not @has_save_failed { @last_followed = Storage.get(:local, games_key) }
+}
 
 fn as_found(text: Str) -> Text? { text }
 
@@ -61,9 +94,15 @@ pub live is_unreadable = @store.is_unreadable
 pub live has_save_failed = @store.has_failed
 pub live games = @store.value.games
 
-pub live unreadable: List<Text> = (
-  @store.value.set_aside.values().map(it => "{it.text()}") + [@rescued.value]
-).filter(it => it != "")
+// The slot's value is what's stored, unless that can't be read or a save has failed.
+live unreadable_games: List<Text> = match @store_text.found {
+  some(text) if @is_unreadable or @has_save_failed =>
+    read_saved(text)?.set_aside_texts() else [text]
+  else => @store.value.set_aside_texts()
+}
+
+pub live unreadable: List<Text> =
+  @unreadable_games + [@rescued.value].filter(it => it != "" and not @unreadable_games.has(it))
 
 pub live open_id = if @games.has(@chosen_id.value) {
   @chosen_id.value
@@ -136,10 +175,29 @@ fn Saved.delete(edit self, id: Int) {
   @games.retain((other, _) => other != id)
 }
 
+// It goes around the slot, whose saves can need room, and make copies of what they replace.
 pub fn delete_unreadable(text: Str) {
-  @store.change(saved => saved.set_aside.retain((_, written) => written.text() != text))
-  if @rescued.value == text { @rescued.set("") }
+  stored = Storage.get(:local, games_key)
+  has_changes_to_save = @has_save_failed and stored == @last_followed
+
+  if Storage.get(:local, rescued_key) == text { erase(rescued_key) }
+  if Storage.get(:local, replaced_key)?.contains(text) == true { erase(replaced_key) }
+  if stored == text and read_saved(text) is none {
+    erase(games_key)
+  } else if without_damaged(stored else "", text) is some(rest) {
+    _ = Storage.set(:local, games_key, rest)
+  }
+
+  // Only `set` makes the slot forget the text that it last read, which it would otherwise put back.
+  if has_changes_to_save {
+    var unsaved = copy @store.value
+    unsaved.set_aside.retain((_, written) => written.text() != text)
+    @store.set(unsaved)
+    @last_followed = Storage.get(:local, games_key)
+  }
 }
+
+fn erase(key: Str) { _ = Storage.set(:local, key, none) }
 
 // A function takes a game if it can be called after a wait, when another game may be open.
 pub fn set_status(game_id: Int, component: Component, status: Status) {

@@ -20,10 +20,7 @@ pub view StorageTrouble() {
   if studio.has_save_failed {
     <p class="alert danger" role="alert">
       "This browser couldn't save your latest changes. Before you leave, use the games menu to save a backup of each game that you've changed."
-    </p>
-  } else if studio.is_unreadable {
-    <p class="alert danger" role="alert">
-      "The games saved in this browser couldn't be read, so this is the sample. Open a backup from the games menu."
+      if not studio.unreadable.is_empty() { " Deleting what couldn't be read may make room." }
     </p>
   }
   for index, text in studio.unreadable key index { <Unreadable number={index + 1} text={text}/> }
@@ -32,7 +29,11 @@ pub view StorageTrouble() {
 view Unreadable(number: Int, text: Text) {
   <div class="alert danger unreadable" role="alert">
     <p>
-      "Something saved in this browser couldn't be read, so a game may be missing. It has been kept."
+      if number == 1 and studio.is_unreadable and not studio.has_save_failed {
+        "The games saved in this browser couldn't be read, so this is the sample. Their text has been kept. Open a backup from the games menu."
+      } else {
+        "Something saved in this browser couldn't be read, so a game may be missing. It has been kept."
+      }
     </p>
     <div class="row">
       <button

@@ -112,9 +112,31 @@ test "a damaged game that the browser won't let go of is still there to download
   expect is_stored(tab, "77777") and tab.count(css(".unreadable")) == 1
 }
 
+fn fail_to_add(tab: BrowserTab, name: Str) {
+  tab.set_storage_full(true)
+  add_game(tab, name)
+  tab.set_storage_full(false)
+}
+
+test "deleting a damaged game saves a tab's unsaved changes, but never over another tab's" {
+  set_time_limit(120s)
+  tab = open_damaged(:one_game, "77777")
+  if each(false, true) { add_game(tab, "Drums") }
+  fail_to_add(tab, "Boats")
+  has_other_saved = each(false, true)
+  if has_other_saved { add_game(open_tab("/releases"), "Lanterns") }
+
+  delete_first(tab)
+  expect not is_stored(tab, "77777") and is_stored(tab, "Kites")
+  expect (is_stored(tab, "Boats"), is_stored(tab, "Lanterns"))
+    == (not has_other_saved, has_other_saved)
+  expect tab.count(warnings) == if has_other_saved { 1 } else { 0 }
+}
+
 test "deleting one unreadable text leaves another as it was" {
   tab = open_with_saved("newer damage", "/releases")
   tab.store(:local, "studio.unread", "older damage")
+  if each(false, true) { fail_to_add(tab, "Boats") }
   (number, left) = each((1, "older damage"), (2, "newer damage"))
   for step in ["Delete unreadable item {number}", "Delete it"] { tab.click(step) }
   tab.click("Download unreadable item 1")
@@ -124,12 +146,7 @@ test "deleting one unreadable text leaves another as it was" {
 test "games that another tab saves in place of unreadable text aren't deleted with it" {
   set_time_limit(120s)
   tab = open_with_saved("x".repeat(each(10, 2_700_000)), "/releases")
-  has_failed = each(false, true)
-  if has_failed {
-    tab.set_storage_full(true)
-    add_game(tab, "Boats")
-    tab.set_storage_full(false)
-  }
+  if each(false, true) { fail_to_add(tab, "Boats") }
 
   tab.click("Delete unreadable item 1")
   other = open_tab("/releases")
@@ -139,4 +156,13 @@ test "games that another tab saves in place of unreadable text aren't deleted wi
   tab.click("Delete it")
   expect is_stored(tab, "Kites") == is_saved
   expect not is_stored(tab, "xxxxxxxxxx") and tab.count(css(".unreadable")) == 0
+}
+
+test "a backup that was stored in place of the games is deleted without the game that it opened as" {
+  backup = json.encode(Game("Kites"))
+  tab = open_with_saved(backup, "/releases")
+  open_backup(tab, backup)
+  delete_first(tab)
+  tab.reload()
+  expect open_game_name(tab) == ["Kites"] and tab.count(warnings) == 0
 }
