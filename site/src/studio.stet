@@ -72,6 +72,8 @@ const replaced_key = "studio.replaced"
 live store = storage.slot(games_key, first_visit(), from_text: read_saved, shows_notice: false)
 live rescued = storage.slot(rescued_key, "", from_text: as_found, to_text: as_is)
 
+live replaced = storage.slot(replaced_key, "", from_text: as_found, to_text: as_is)
+
 live store_text =
   storage.slot(games_key, "", from_text: as_found, to_text: as_is, on.outside_change: follow_text())
 
@@ -101,8 +103,10 @@ live unreadable_games: List<Text> = match @store_text.found {
   else => @store.value.set_aside_texts()
 }
 
+live unreadable_copies = [@rescued.value] + (read_saved(@replaced.value)?.set_aside_texts() else [])
+
 pub live unreadable: List<Text> =
-  @unreadable_games + [@rescued.value].filter(it => it != "" and not @unreadable_games.has(it))
+  @unreadable_games + @unreadable_copies.filter(it => it != "" and not @unreadable_games.has(it))
 
 pub live open_id = if @games.has(@chosen_id.value) {
   @chosen_id.value

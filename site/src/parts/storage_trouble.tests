@@ -166,3 +166,16 @@ test "a backup that was stored in place of the games is deleted without the game
   tab.reload()
   expect open_game_name(tab) == ["Kites"] and tab.count(warnings) == 0
 }
+
+// An earlier edition's "Delete" left such a copy, and so can a tab that's failing to save.
+test "a copy of a damaged game that has outlasted it can be downloaded and deleted" {
+  tab = open_damaged(:one_game, "77777")
+  before = tab.stored(:local, "studio")
+  delete_first(tab)
+  tab.store(:local, "studio.replaced", before)
+  tab.reload()
+  tab.click("Download unreadable item 1")
+  expect tab.downloads()[0].text() == "77777"
+  delete_first(tab)
+  expect not is_stored(tab, "77777") and is_stored(tab, "Kites") and tab.count(warnings) == 0
+}
