@@ -1,10 +1,21 @@
+import json
 import test_tabs { BrowserTab, css, open_tab }
+import time
 import unicode
+import ./change_log
+import ./document { Document, Subject }
 import ./helpers {
-  add_component, add_game, fill_first_line, fill_the_blanks, open_backup, shown_lines, start_record,
+  Disguise, add_component, add_game, fill_first_line, fill_the_blanks, open_backup, shown_lines,
+  start_record,
 }
-
-with test_tabs
+import ./rules/audience { Age }
+import ./rules/component { Feature }
+import ./rules/flows { derive }
+import ./rules/game { Game }
+import ./rules/graph { Graph }
+import ./rules/practice { Partner, Practice }
+import ./rules/setup { Setup, Statement }
+import ./rules/typed
 
 fn share_ad_activity(tab: BrowserTab, component: Str, feature: Str, company: Str) {
   start_record(tab, component, feature)
@@ -29,7 +40,7 @@ fn companies_on_map(tab: BrowserTab) -> List<Text> {
   tab.texts(css(".column:last-child span"))
 }
 
-test "a company that's retyped in another encoding or spacing is the same company" {
+test "a company that's retyped in another encoding or spacing is the same company" with test_tabs {
   set_time_limit(120s)
   tab = open_tab("/components")
   add_game(tab, "Kites")
@@ -61,7 +72,7 @@ test "a company that's retyped in another encoding or spacing is the same compan
   expect companies_on_map(tab).sorted() == ["Công ty Giò", "Công ty Gió"]
 }
 
-test "a catalog company that's typed with a doubled space has no second row" {
+test "a catalog company that's typed with a doubled space has no second row" with test_tabs {
   set_time_limit(120s)
   tab = open_tab("/components")
   add_game(tab, "Kites")
@@ -75,7 +86,7 @@ test "a catalog company that's typed with a doubled space has no second row" {
 // activity with Sen Ads' "Sen Media", and with its own code's "Sen  Media".
 const two_sen_medias: Str = embed "golden/two_sen_medias.json"
 
-test "a release that was finished with one company in two rows opens, and has one" {
+test "a release that was finished with one company in two rows opens, and has one" with test_tabs {
   tab = open_tab("/releases")
   open_backup(tab, two_sen_medias)
   tab.reload()
@@ -85,7 +96,8 @@ test "a release that was finished with one company in two rows opens, and has on
   expect tab.downloads()[0].text().lines().count(it => it == "Ad activity") == 1
 }
 
-test "one record with a company in two spellings has one entry on the map and in the changes" {
+test "one record with a company in two spellings has one entry on the map and in the changes"
+    with test_tabs {
   set_time_limit(120s)
   tab = open_tab("/components")
   add_game(tab, "Kites")
@@ -104,4 +116,73 @@ test "one record with a company in two spellings has one entry on the map and in
   expect companies_on_map(tab) == ["Fog Ltd"]
   tab.click(css(".node", text: "Fog Ltd"))
   expect tab.count(css("tbody tr")) == 1
+}
+
+// Each differs from another in just its case, its accents or its country.
+table Company | label: Str    | is_abroad: Bool {
+  gio         | "Công ty Gió" | false
+  gio_abroad  | "Công ty Gió" | true
+  gio_grave   | "Công ty Giò" | false
+  gio_lower   | "công ty gió" | false
+  sen         | "Sen Media"   | false
+}
+
+data Typed { company: Company, disguise: Disguise }
+data Recorded { lines: List<Typed>, age: Age } where 1 <= lines.size <= 3
+
+// Sen Ads is on for everyone, and two other features share its ad activity, each for one age group.
+fn setup_of(records: (Recorded, Recorded), is_disguised: Bool) -> Setup {
+  var setup = Setup()
+  setup.set_status(:catalog(:sen), :on)
+  features: List<Feature> = [:catalog(:sao_la), :catalog(:own_code)]
+  for at, record in [records.0, records.1] {
+    practices = record.lines.map(line => {
+      Typed { company, disguise } = line
+      name = if is_disguised { disguise.over(company.label) } else { "{company.label}" }
+      partner = Partner { name, is_abroad: company.is_abroad }
+      Practice { kind: :ad_activity, purpose: :advertising, partner }
+    })
+
+    setup.set_status(features[at].component(), :on)
+    setup.set_statement(features[at], Statement {
+      source: "Ours",
+      practices: Set.of(practices).keys(),
+    })
+
+    for age in Age.all {
+      setup.switch(features[at], age.audiences(), age == record.age)
+    }
+  }
+
+  setup
+}
+
+// The draft's rows, the size of each column of its map, and its changes since a saved release.
+fn all_that_is_read(released: Setup, drafted: Setup) -> (List<Text>, List<Size>, List<Text>) {
+  var game = Game("Kites")
+  game.draft.setup = released
+  game.draft.answer_the_rest()
+  expect game.finish(time.Date.parse("2027-01-08") else panic("not a date"))
+  saved = json.try_decode<Game>(json.encode(game)) else panic("a finished game opens")
+
+  flows = derive(drafted)
+  rows = Document.of(Subject { game: "Kites", version: "1.1", stage: :draft, flows }, :en).rows
+  entries = change_log.since(saved.releases[0], drafted, flows).flat_map(it => it.entries)
+  (
+    rows.map(it => typed.as_read("{it.kind} {it.partner} {it.players}")),
+    Graph(flows, [], []).columns.map(it => it.size),
+    entries.map(it => typed.as_read("{it.mark.sign} {it.text} {it.note}")),
+  )
+}
+
+test "how companies are typed makes no difference to the declaration, the map or the changes" (
+  before: (Recorded, Recorded),
+  after: (Recorded, Recorded),
+) {
+  plain = all_that_is_read(setup_of(before, false), setup_of(after, false))
+  expect all_that_is_read(setup_of(before, true), setup_of(after, true)) == plain
+
+  // Sen Ads also has two other rows, one of which isn't shared.
+  companies = Set.of((after.0.lines + after.1.lines).map(it => it.company) + [Company.sen])
+  expect plain.0.size == companies.size + 2 and plain.1[2] == companies.size + 1
 }

@@ -2,7 +2,7 @@
 import ./audience { Audience }
 import ./component { Component, Feature }
 import ./flows { Flow, components_in, doubts_in, of_kind, of_kind_is_exact, requires, traces }
-import ./practice { Kind, Practice }
+import ./practice { Kind, Practice, reads_as }
 import ./questions { Question, all_questions }
 import ./setup { Setup }
 
@@ -106,6 +106,15 @@ pub fn beyond(flows: [Flow], others: [Flow]) -> List<Flow> {
   claim every feature: Feature, practice: Practice, audience: Audience {
     traces(result, feature, practice, audience)
       == (traces(flows, feature, practice, audience) and not requires(others, practice, audience))
+  }
+
+  // Nothing is gained or lost that the other side has too, however its company was typed.
+  claim every flow in result {
+    every other in others {
+      every audience in flow.audiences {
+        not (reads_as(flow.practice, other.practice) and other.audiences.has(audience))
+      }
+    }
   }
 
   narrowed = flows.map(flow => Flow {

@@ -3,7 +3,7 @@ import json { Json }
 import ./audience { Audience }
 import ./catalog { CatalogFeature, is_misplaced }
 import ./component { Component, Feature, in_order }
-import ./practice { Kind, Practice, Purpose }
+import ./practice { Kind, Practice, Purpose, reads_as }
 import ./setup { Setup, leaves_others_alone }
 
 // One thing that one feature does, and the players that it does it to.
@@ -168,6 +168,11 @@ pub fn disclosures(flows: [Flow]) -> List<Disclosure> {
   }
 
   claim every line in result { not line.audiences.is_empty() }
+
+  // No line is declared twice, however its company was typed.
+  claim every later in 0..result.size {
+    every earlier in 0..later { not reads_as(result[earlier].practice, result[later].practice) }
+  }
 
   // A company is named just as some record names it.
   claim every line in result {

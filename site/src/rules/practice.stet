@@ -40,3 +40,14 @@ pub fn says_abroad(name: Str) -> Bool {
 pub data Practice { kind: Kind, purpose: Purpose, partner: Partner? }
 
 pub Practice is Json
+
+// A reader takes them for one: the same data and purpose, and no company, or companies in the same
+// country whose names read the same.
+pub spec fn reads_as(one: Practice, other: Practice) -> Bool {
+  one.kind == other.kind and one.purpose == other.purpose and match (one.partner, other.partner) {
+    (none, none) => true
+    (some(a), some(b)) =>
+      a.is_abroad == b.is_abroad and typed.as_read(a.name) == typed.as_read(b.name)
+    else => false
+  }
+}
