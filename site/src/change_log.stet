@@ -4,7 +4,7 @@ import ./rules/changes {
   DataChange, FeatureChange, Holdover, Trend, Update, compare, feature_changes, updates,
 }
 import ./rules/component { in_order }
-import ./rules/flows { Flow }
+import ./rules/flows { Flow, without_repeats }
 import ./rules/names { Names }
 import ./rules/questions { Question }
 import ./rules/release { Release }
@@ -31,11 +31,7 @@ table heading(trend: Trend) -> Str {
 pub fn since(previous: Release, setup: Setup, flows: [Flow]) -> List<Group> {
   names = Names(setup, older: previous.setup)
   found = compare(previous.flows, setup, flows)
-  doubts = Group {
-    heading: "Not known yet",
-    entries: found.doubts.map(it => flow_entry(:in_doubt, it, names)),
-  }
-
+  doubts = Group { heading: "Not known yet", entries: flow_entries(:in_doubt, found.doubts, names) }
   trends = Trend.all.map(trend => Group {
     heading: heading(trend),
     entries: found.by_kind.filter(it => it.trend == trend).flat_map(it => data_entries(it, names)),
@@ -54,13 +50,14 @@ pub fn since(previous: Release, setup: Setup, flows: [Flow]) -> List<Group> {
 }
 
 fn data_entries(change: DataChange, names: Names) -> List<Entry> {
-  change.gained.map(it => flow_entry(:added, it, names))
-    + change.lost.map(it => flow_entry(:removed, it, names))
+  flow_entries(:added, change.gained, names) + flow_entries(:removed, change.lost, names)
 }
 
-fn flow_entry(mark: Mark, flow: Flow, names: Names) -> Entry {
-  note = "{english.players(flow.audiences)} · {names.in_full(flow.feature)}"
-  Entry { mark, text: english.usage(flow.practice), note }
+fn flow_entries(mark: Mark, flows: [Flow], names: Names) -> List<Entry> {
+  without_repeats(flows).map(flow => {
+    note = "{english.players(flow.audiences)} · {names.in_full(flow.feature)}"
+    Entry { mark, text: english.usage(flow.practice), note }
+  })
 }
 
 fn holdover_entry(holdover: Holdover, names: Names) -> Entry {

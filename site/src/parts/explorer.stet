@@ -4,7 +4,7 @@ import icons { Icon }
 import extra/data_table
 import ../english
 import ../rules/audience { Age, Audience, Region }
-import ../rules/flows { Flow }
+import ../rules/flows { Flow, without_repeats }
 import ../rules/graph { Graph, Node, for_audiences, route }
 import ../studio
 import ./flow_map { FlowMap, name_of }
@@ -58,7 +58,7 @@ data Detail { feature: Text, component: Text, practice: Text, players: Text }
 pub Detail is fields.Fields
 
 view Details(title: Str, flows: List<Flow>) {
-  live rows = flows.map(flow => Detail {
+  live rows = without_repeats(flows).map(flow => Detail {
     feature: flow.feature.slug(),
     component: studio.names.in_full(flow.feature),
     practice: english.usage(flow.practice),

@@ -1,7 +1,9 @@
 // What has changed from one release to the next.
 import ./audience { Audience }
 import ./component { Component, Feature }
-import ./flows { Flow, components_in, doubts_in, of_kind, of_kind_is_exact, requires, traces }
+import ./flows {
+  Flow, Required, components_in, doubts_in, of_kind, of_kind_is_exact, requires, traces,
+}
 import ./practice { Kind, Practice, reads_as }
 import ./questions { Question, all_questions }
 import ./setup { Setup }
@@ -76,19 +78,24 @@ pub fn compare(before: [Flow], setup: Setup, after: [Flow]) -> Comparison {
     if question.true_answer(doubts) { question.true_answer(before) }
   }
 
+  prove every flow in doubts {
+    every audience in flow.audiences { requires(doubts, flow.practice, audience) }
+  }
+
+  prove every flow in doubts { of_kind(possible, flow.practice.kind).has(flow) }
+
+  by_kind = data_changes(before, possible)
   prove every practice: Practice, audience: Audience {
     (was, may_be) = (requires(before, practice, audience), requires(possible, practice, audience))
-    data_changes(before, possible).any(it => requires(it.gained, practice, audience))
-        == (may_be and not was)
-      and data_changes(before, possible).any(it => requires(it.lost, practice, audience))
-        == (was and not may_be)
+    by_kind.any(it => requires(it.gained, practice, audience)) == (may_be and not was)
+      and by_kind.any(it => requires(it.lost, practice, audience)) == (was and not may_be)
   } by {
-    grouping_is_exact(before, possible, practice, audience)
+    grouping_is_exact(by_kind, before, possible, practice, audience)
   }
 
   Comparison {
     doubts,
-    by_kind: data_changes(before, possible),
+    by_kind,
     holdovers: holdovers(before, after, doubts),
     questions: changed_questions(before, possible),
   }
@@ -117,9 +124,10 @@ pub fn beyond(flows: [Flow], others: [Flow]) -> List<Flow> {
     }
   }
 
-  narrowed = flows.map(flow => Flow {
-    ..flow,
-    audiences: flow.audiences.filter(audience => not requires(others, flow.practice, audience)),
+  required = Required(others)
+  narrowed = flows.map(flow => {
+    covered = required.players(flow.practice)
+    Flow { ..flow, audiences: flow.audiences.filter(audience => not covered.has(audience)) }
   })
 
   narrowed.filter(flow => not flow.audiences.is_empty())
@@ -139,6 +147,16 @@ pub spec fn is_exact(change: DataChange, before: [Flow], after: [Flow]) -> Bool 
     and (change.trend == :started) == was.is_empty()
 }
 
+spec fn has_its_kinds_lines(change: DataChange, before: [Flow], after: [Flow]) -> Bool {
+  every practice: Practice, audience: Audience {
+    (was, is_now) = (requires(before, practice, audience), requires(after, practice, audience))
+    requires(change.gained, practice, audience)
+        == (change.kind == practice.kind and is_now and not was)
+      and requires(change.lost, practice, audience)
+        == (change.kind == practice.kind and was and not is_now)
+  }
+}
+
 fn data_changes(before: [Flow], after: [Flow]) -> List<DataChange> {
   claim every change in result { is_exact(change, before, after) }
   claim every practice: Practice, audience: Audience {
@@ -147,28 +165,34 @@ fn data_changes(before: [Flow], after: [Flow]) -> List<DataChange> {
     }
   }
 
-  found =
-    Kind.all.filter_map(kind => data_change(kind, of_kind(before, kind), of_kind(after, kind)))
+  claim every change in result { has_its_kinds_lines(change, before, after) }
+
+  found = Kind.all.filter_map(kind => data_change(kind, before, after))
   prove every practice: Practice, audience: Audience {
     if requires(before, practice, audience) != requires(after, practice, audience) {
       found.any(change => change.kind == practice.kind)
     }
   } by {
-    // On each side, the flows of its kind are all that can require a practice.
-    of_kind_is_exact(before, practice.kind, practice, audience)
-    of_kind_is_exact(after, practice.kind, practice, audience)
     prove Kind.all[Int(practice.kind)] == practice.kind
-    prove data_change(practice.kind, of_kind(before, practice.kind), of_kind(after, practice.kind))
-      is not none
+    prove data_change(practice.kind, before, after) is not none
   }
 
   found.sorted_by(change => Int(change.trend))
 }
 
-proof fn grouping_is_exact(before: [Flow], after: [Flow], practice: Practice, audience: Audience) {
-  spec found = data_changes(before, after)
+proof fn grouping_is_exact(
+  found: [DataChange],
+  before: [Flow],
+  after: [Flow],
+  practice: Practice,
+  audience: Audience,
+) {
   spec was = requires(before, practice, audience)
   spec is_now = requires(after, practice, audience)
+
+  require every change in found { has_its_kinds_lines(change, before, after) }
+  require was == is_now or found.any(change => change.kind == practice.kind)
+
   claim found.any(it => requires(it.gained, practice, audience)) == (is_now and not was)
   claim found.any(it => requires(it.lost, practice, audience)) == (was and not is_now)
 
@@ -177,19 +201,36 @@ proof fn grouping_is_exact(before: [Flow], after: [Flow], practice: Practice, au
         == (change.kind == practice.kind and is_now and not was)
       and requires(change.lost, practice, audience)
         == (change.kind == practice.kind and was and not is_now)
-  } by {
-    // On each side, a change sees just the flows of its kind.
-    of_kind_is_exact(before, change.kind, practice, audience)
-    of_kind_is_exact(after, change.kind, practice, audience)
   }
 }
 
 fn data_change(kind: Kind, before: [Flow], after: [Flow]) -> DataChange? {
-  (gained, lost) = (beyond(after, before), beyond(before, after))
+  claim if result is some(change) { change.kind == kind and is_exact(change, before, after) }
+  claim if result is some(change) { has_its_kinds_lines(change, before, after) }
+  claim every practice: Practice, audience: Audience {
+    if result is none and practice.kind == kind {
+      requires(before, practice, audience) == requires(after, practice, audience)
+    }
+  }
+
+  (earlier, later) = (of_kind(before, kind), of_kind(after, kind))
+
+  // On each side, the flows of its kind are all that can require a practice.
+  prove every practice: Practice, audience: Audience {
+    requires(earlier, practice, audience)
+        == (practice.kind == kind and requires(before, practice, audience))
+      and requires(later, practice, audience)
+        == (practice.kind == kind and requires(after, practice, audience))
+  } by {
+    of_kind_is_exact(before, kind, practice, audience)
+    of_kind_is_exact(after, kind, practice, audience)
+  }
+
+  (gained, lost) = (beyond(later, earlier), beyond(earlier, later))
   if gained.is_empty() and lost.is_empty() { return none }
-  trend: Trend = if before.is_empty() {
+  trend: Trend = if earlier.is_empty() {
     :started
-  } else if after.is_empty() {
+  } else if later.is_empty() {
     :stopped
   } else {
     :changed

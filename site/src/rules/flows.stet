@@ -3,7 +3,7 @@ import json { Json }
 import ./audience { Audience }
 import ./catalog { CatalogFeature, is_misplaced }
 import ./component { Component, Feature, in_order }
-import ./practice { Kind, Practice, Purpose, reads_as }
+import ./practice { Kind, Practice, Purpose, Reading, reads_as }
 import ./setup { Setup, leaves_others_alone }
 
 // One thing that one feature does, and the players that it does it to.
@@ -63,15 +63,62 @@ fn flows_of(setup: Setup, feature: Feature) -> List<Flow> {
   setup.practices(feature).map(practice => Flow { feature, practice, audiences })
 }
 
-// Whether the declaration has to tell an audience of a practice, whichever component is behind it.
-pub fn requires(flows: [Flow], practice: Practice, audience: Audience) -> Bool {
-  flows.any(flow => flow.practice == practice and flow.audiences.has(audience))
+// Whether the declaration has to tell an audience of a practice, whichever component is behind it,
+// and however its company was typed.
+pub spec fn requires(flows: [Flow], practice: Practice, audience: Audience) -> Bool {
+  any flow in flows {
+    reads_as(flow.practice, practice) and flow.audiences.has(audience)
+  }
 }
 
-// The claims below share `requires` with the code, so this says what it has to mean.
 pub proof fn any_feature_can_require(flows: [Flow], practice: Practice, audience: Audience) {
-  claim requires(flows, practice, audience)
-    == any feature: Feature { traces(flows, feature, practice, audience) }
+  claim requires(flows, practice, audience) == has_a_source(flows, practice, audience)
+
+  if flows.first_where(it => reads_as(it.practice, practice) and it.audiences.has(audience))
+      is some(found) {
+    prove traces(flows, found.feature, found.practice, audience)
+  }
+}
+
+spec fn has_a_source(flows: [Flow], practice: Practice, audience: Audience) -> Bool {
+  any feature: Feature, spelled: Practice {
+    reads_as(spelled, practice) and traces(flows, feature, spelled, audience)
+  }
+}
+
+// What some flows require, with each of their companies read just once.
+pub type Required { lines: List<(Reading, List<Audience>)> }
+
+pub fn Required.new(flows: [Flow]) -> Required {
+  claim every practice: Practice, audience: Audience {
+    result.covers(practice, audience) == requires(flows, practice, audience)
+  }
+
+  Required { lines: flows.map(flow => (Reading(flow.practice), flow.audiences)) }
+}
+
+pub spec fn Required.covers(self, practice: Practice, audience: Audience) -> Bool {
+  any (reading, audiences) in @lines {
+    reads_as(reading.practice, practice) and audiences.has(audience)
+  }
+}
+
+pub fn Required.players(self, practice: Practice) -> List<Audience> {
+  claim every audience: Audience { result.has(audience) == @covers(practice, audience) }
+
+  wanted = Reading(practice)
+  alike = @lines.filter(line => line.0.matches(wanted))
+  Audience.all.filter(audience => alike.any(line => line.1.has(audience)))
+}
+
+// One record can have a line in two spellings, and a list shows just the first.
+pub fn without_repeats(flows: [Flow]) -> List<Flow> {
+  flows
+    .group_by(flow => Flow {
+      ..flow,
+      practice: Practice { ..flow.practice, partner: flow.practice.company_as_read() },
+    })
+    .map((_, alike) => alike[0])
 }
 
 // The flows that have a company in the wrong country.
@@ -126,7 +173,9 @@ pub proof fn of_kind_is_exact(flows: [Flow], kind: Kind, practice: Practice, aud
 pub data Disclosure { practice: Practice, audiences: List<Audience> }
 
 pub spec fn discloses(lines: [Disclosure], practice: Practice, audience: Audience) -> Bool {
-  any line in lines { line.practice == practice and line.audiences.has(audience) }
+  any line in lines {
+    reads_as(line.practice, practice) and line.audiences.has(audience)
+  }
 }
 
 // Some line tells these players that this data is collected for this purpose. If the practice
@@ -167,35 +216,71 @@ pub fn disclosures(flows: [Flow]) -> List<Disclosure> {
     }
   }
 
+  // Sharing is all that can keep a practice out of the declaration.
+  claim every practice: Practice, audience: Audience {
+    discloses(result, practice, audience)
+      == (requires(flows, practice, audience) and not is_overruled(flows, practice, audience))
+  }
+
   claim every line in result { not line.audiences.is_empty() }
 
   // No line is declared twice, however its company was typed.
-  claim every later in 0..result.size {
-    every earlier in 0..later { not reads_as(result[earlier].practice, result[later].practice) }
-  }
+  claim has_no_repeats(result)
 
   // A company is named just as some record names it.
   claim every line in result {
     any flow in flows { flow.practice == line.practice }
   }
 
-  lines = practices_in(flows).map(practice => Disclosure {
-    practice,
-    audiences: Audience.all.filter(audience => is_declared(flows, practice, audience)),
-  })
-
-  prove every practice: Practice, audience: Audience {
-    discloses(lines, practice, audience) == is_declared(flows, practice, audience)
+  lines = all_lines(flows)
+  prove every flow in flows {
+    every audience in flow.audiences { requires(flows, flow.practice, audience) }
   }
 
   lines.filter(line => not line.audiences.is_empty())
 }
 
+spec fn has_no_repeats(lines: [Disclosure]) -> Bool {
+  every later in 0..lines.size {
+    every earlier in 0..later { not reads_as(lines[earlier].practice, lines[later].practice) }
+  }
+}
+
+// A "Not shared" among them may cover nobody.
+fn all_lines(flows: [Flow]) -> List<Disclosure> {
+  claim every practice: Practice, audience: Audience {
+    discloses(result, practice, audience)
+      == (requires(flows, practice, audience) and not is_overruled(flows, practice, audience))
+  }
+
+  claim has_no_repeats(result)
+  claim every line in result {
+    any flow in flows { flow.practice == line.practice }
+  }
+
+  required = Required(flows)
+  lines = practices_in(flows).map(practice => line_for(practice, flows, required))
+  prove every flow in flows {
+    any line in lines { reads_as(line.practice, flow.practice) }
+  }
+
+  lines
+}
+
+fn line_for(practice: Practice, flows: [Flow], required: Required) -> Disclosure {
+  claim result.practice == practice
+  claim every audience: Audience {
+    result.audiences.has(audience)
+      == (required.covers(practice, audience) and not is_overruled(flows, practice, audience))
+  }
+
+  players = required.players(practice)
+  Disclosure { practice, audiences: players.filter(it => not is_overruled(flows, practice, it)) }
+}
+
 // A practice with no partner speaks for one feature, but "Not shared" speaks for the whole game.
-fn is_declared(flows: [Flow], practice: Practice, audience: Audience) -> Bool {
-  requires(flows, practice, audience)
-    and (practice.partner is not none
-      or not shares(flows, practice.kind, practice.purpose, audience))
+fn is_overruled(flows: [Flow], practice: Practice, audience: Audience) -> Bool {
+  practice.partner is none and shares(flows, practice.kind, practice.purpose, audience)
 }
 
 fn shares(flows: [Flow], kind: Kind, purpose: Purpose, audience: Audience) -> Bool {
@@ -205,18 +290,42 @@ fn shares(flows: [Flow], kind: Kind, purpose: Purpose, audience: Audience) -> Bo
   })
 }
 
+// Each of them once, as its first flow spells it.
 fn practices_in(flows: [Flow]) -> List<Practice> {
-  claim every flow in flows { result.has(flow.practice) }
+  claim every flow in flows {
+    any practice in result { reads_as(practice, flow.practice) }
+  }
+
   claim every practice in result {
     any flow in flows { flow.practice == practice }
   }
 
-  var practices = List<Practice>()
-  for flow in flows {
-    if not practices.has(flow.practice) { practices.push(flow.practice) }
+  claim every later in 0..result.size {
+    every earlier in 0..later { not reads_as(result[earlier], result[later]) }
   }
 
-  practices.sorted_by(practice => (Int(practice.kind), Int(practice.purpose)))
+  var firsts = List<Reading>()
+  sorted = flows.sorted_by(it => (Int(it.practice.kind), Int(it.practice.purpose)))
+  for at, flow in sorted {
+    invariant every done in sorted[..at] {
+      any first in firsts { reads_as(first.practice, done.practice) }
+    }
+
+    invariant every first in firsts {
+      any origin in flows { origin.practice == first.practice }
+    }
+
+    invariant every later in 0..firsts.size {
+      every earlier in 0..later {
+        not reads_as(firsts[earlier].practice, firsts[later].practice)
+      }
+    }
+
+    reading = Reading(flow.practice)
+    if not firsts.any(it => it.matches(reading)) { firsts.push(reading) }
+  }
+
+  firsts.map(it => it.practice)
 }
 
 // No player is told "Not shared" of data that any component shares for that purpose, and nothing
@@ -261,6 +370,21 @@ pub proof fn other_disclosures_stay(before: Setup, after: Setup, changed: Compon
   prove every feature: Feature, practice: Practice, audience: Audience {
     if feature.component() != changed and before.does(feature, practice, audience) {
       requires(derive(after), practice, audience)
+    }
+  }
+
+  prove every kept: Practice, audience: Audience {
+    if after.status(changed) != :on and is_overruled(derive(after), kept, audience) {
+      is_overruled(derive(before), kept, audience)
+    }
+  } by {
+    if derive(after).first_where(
+      it => is_same_use(it.practice, kept)
+        and it.practice.partner is not none
+        and it.audiences.has(audience)
+    ) is some(found) {
+      prove traces(derive(after), found.feature, found.practice, audience)
+      prove traces(derive(before), found.feature, found.practice, audience)
     }
   }
 }

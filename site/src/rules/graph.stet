@@ -8,7 +8,7 @@ pub type Node = source(Component) | collected(Kind) | unknown | partner(Partner)
 
 // The nodes that a flow passes through, from left to right.
 pub fn route(flow: Flow) -> List<Node> {
-  end = flow.practice.partner.map(it => Node.partner(it)) else Node.not_shared
+  end = flow.practice.company_as_read().map(it => Node.partner(it)) else Node.not_shared
   [:source(flow.feature.component()), :collected(flow.practice.kind), end]
 }
 
