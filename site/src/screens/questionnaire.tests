@@ -1,4 +1,5 @@
-import test_tabs { css, open_tab }
+import test_tabs { BrowserTab, css, open_tab }
+import ../helpers { add_component, add_game }
 
 with test_tabs
 
@@ -43,4 +44,49 @@ test "a Yes that nothing supports is kept, and flagged" {
   expect tab.is_visible("Is phone number collected? No component supports your “Yes”.")
   expect tab.has_text(css(".no-source"), "An unknown component may also account for it")
   expect tab.texts(css("nav .count")) == ["1 to settle", "6 to settle"]
+}
+
+const advice = "Answer No, or if the game does this by itself, add “Our own code” in Components and record it there."
+
+// On the questionnaire, and then on the overview.
+fn advice_on_yes(tab: BrowserTab, question: Str) -> List<Text> {
+  tab.visit("/questionnaire")
+  tab.click("{question} Yes")
+  expect tab.is_visible("{question} No component supports your “Yes”.")
+  beside_the_answer = tab.texts(css(".no-source"))
+  tab.visit("/")
+  beside_the_answer + tab.texts(css(".no-source"))
+}
+
+test "a Yes isn't said to have been true with a component that only the copied game had" {
+  set_time_limit(120s)
+  tab = open_tab("/components")
+  for step in ["Remove Cổng Làng ID", "Remove Sương Mù Replay", "Games", "New game…"] {
+    tab.click(step)
+  }
+
+  tab.type("Name of the game", "Chè Match")
+  tab.click("Start with the components of Bánh Mì Dash")
+  tab.click("Save")
+  expect advice_on_yes(tab, "Is email address collected?") == [advice, advice]
+}
+
+test "a Yes isn't said to have been true with an option that never ran" {
+  set_time_limit(120s)
+  tab = open_tab("/components")
+  add_game(tab, "Kites")
+  add_component(tab, "Bạn Bè Connect")
+  for step in ["Enable Bạn Bè Connect", "Options of Bạn Bè Connect", "Friends leaderboard: All"] {
+    tab.click(step)
+  }
+
+  expect advice_on_yes(tab, "Is friends list collected?") == [advice, advice]
+}
+
+test "a Yes is said to have been true with the component that made it so in the latest release" {
+  set_time_limit(120s)
+  tab = open_tab("/components")
+  for step in ["Remove Sương Mù Replay", "Enable Tre Metrics"] { tab.click(step) }
+  expected = "It was true with Tre Metrics, but isn't any more. {advice}"
+  expect advice_on_yes(tab, "Is gameplay activity collected?") == [expected, expected]
 }
