@@ -74,6 +74,14 @@ pub fn Game.findings(self) -> List<Finding> {
 // Where a Yes that has lost its support came from: the previous release's components, and any that
 // have been turned off or removed.
 pub fn Game.former_sources(self, question: Question) -> List<Component> {
+  // It names just the components that made the answer true in this game's latest release.
+  claim every component: Component {
+    result.has(component)
+      == (@releases.last() is some(latest) and any flow in latest.flows {
+        flow.feature.component() == component and question.true_answer([flow])
+      })
+  }
+
   var all_on = copy @draft.setup
   for component, _ in @draft.setup.statuses { all_on.set_status(component, :on) }
 
