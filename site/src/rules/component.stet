@@ -44,6 +44,8 @@ pub fn Feature.record(self) -> List<Practice>? {
 
 // Each of them once: the catalog's first, and then the studio's in the order of adding.
 pub fn in_order(components: [Component]) -> List<Component> {
+  claim every component: Component { result.has(component) == components.has(component) }
+
   Set.of(components).keys().sorted_by(component => match component {
     :catalog(listed) => (0, Int(listed))
     :added(id) => (1, id)

@@ -140,6 +140,10 @@ pub fn doubts_in(released: [Flow], setup: Setup) -> List<Flow> {
 }
 
 pub fn components_in(flows: [Flow]) -> List<Component> {
+  claim every component: Component {
+    result.has(component) == any flow in flows { flow.feature.component() == component }
+  }
+
   in_order(flows.map(flow => flow.feature.component()))
 }
 

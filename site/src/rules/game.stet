@@ -71,8 +71,7 @@ pub fn Game.findings(self) -> List<Finding> {
   @draft.findings(doubts_in(@releases.last()?.flows else [], @draft.setup))
 }
 
-// Where a Yes that has lost its support came from: the previous release's components, and any that
-// have been turned off or removed.
+// Where a Yes that has lost its support came from.
 pub fn Game.former_sources(self, question: Question) -> List<Component> {
   // It names just the components that made the answer true in this game's latest release.
   claim every component: Component {
@@ -82,11 +81,8 @@ pub fn Game.former_sources(self, question: Question) -> List<Component> {
       })
   }
 
-  var all_on = copy @draft.setup
-  for component, _ in @draft.setup.statuses { all_on.set_status(component, :on) }
-
-  released = @releases.last()?.flows else []
-  components_in(question.evidence(released + derive(all_on)))
+  released = @releases.last() else return []
+  components_in(released.flows.filter(flow => question.true_answer([flow])))
 }
 
 pub fn Game.revise(edit self, id: Int, edits: Edits) -> Problem? {

@@ -22,7 +22,11 @@ test "the blockers are counted down as they're settled" {
   tab.click("Enable Cổng Làng ID")
   tab.visit("/")
   expect tab.texts(summary) == ["3 contradicted answers and 1 unsupported answer to settle."]
-  expect tab.has_text(css(".no-source"), "It was true with Cổng Làng ID")
+
+  // Cổng Làng ID was never in a release, so no component is named.
+  expect tab.texts(css(".no-source")) == [
+    "Answer No, or if the game does this by itself, add “Our own code” in Components and record it there.",
+  ]
 
   tab.click("Answer No: Is email address collected?")
   tab.click(css(".blocker:last-child .cause button"))
