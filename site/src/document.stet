@@ -117,6 +117,8 @@ pub proof fn marks_agree_with_answers(game: Str, draft: Draft, date: time.Date, 
   prove not is_misplaced(line.practice)
   if line.practice.partner is some(company) {
     prove company.is_abroad or not is_marked_abroad(company.name)
+
+    // A company abroad gets its mark in both languages.
     prove (company.name + " (outside Vietnam)").contains("outside Vietnam")
     prove (company.name + " (ngoài Việt Nam)").contains("ngoài Việt Nam")
   }

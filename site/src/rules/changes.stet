@@ -89,8 +89,6 @@ pub fn compare(before: [Flow], setup: Setup, after: [Flow]) -> Comparison {
     (was, may_be) = (requires(before, practice, audience), requires(possible, practice, audience))
     by_kind.any(it => requires(it.gained, practice, audience)) == (may_be and not was)
       and by_kind.any(it => requires(it.lost, practice, audience)) == (was and not may_be)
-  } by {
-    grouping_is_exact(by_kind, before, possible, practice, audience)
   }
 
   Comparison {
@@ -174,34 +172,9 @@ fn data_changes(before: [Flow], after: [Flow]) -> List<DataChange> {
     }
   } by {
     prove Kind.all[Int(practice.kind)] == practice.kind
-    prove data_change(practice.kind, before, after) is not none
   }
 
   found.sorted_by(change => Int(change.trend))
-}
-
-proof fn grouping_is_exact(
-  found: [DataChange],
-  before: [Flow],
-  after: [Flow],
-  practice: Practice,
-  audience: Audience,
-) {
-  spec was = requires(before, practice, audience)
-  spec is_now = requires(after, practice, audience)
-
-  require every change in found { has_its_kinds_lines(change, before, after) }
-  require was == is_now or found.any(change => change.kind == practice.kind)
-
-  claim found.any(it => requires(it.gained, practice, audience)) == (is_now and not was)
-  claim found.any(it => requires(it.lost, practice, audience)) == (was and not is_now)
-
-  prove every change in found {
-    requires(change.gained, practice, audience)
-        == (change.kind == practice.kind and is_now and not was)
-      and requires(change.lost, practice, audience)
-        == (change.kind == practice.kind and was and not is_now)
-  }
 }
 
 fn data_change(kind: Kind, before: [Flow], after: [Flow]) -> DataChange? {
@@ -221,9 +194,6 @@ fn data_change(kind: Kind, before: [Flow], after: [Flow]) -> DataChange? {
         == (practice.kind == kind and requires(before, practice, audience))
       and requires(later, practice, audience)
         == (practice.kind == kind and requires(after, practice, audience))
-  } by {
-    of_kind_is_exact(before, kind, practice, audience)
-    of_kind_is_exact(after, kind, practice, audience)
   }
 
   (gained, lost) = (beyond(later, earlier), beyond(earlier, later))

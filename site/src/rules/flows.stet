@@ -365,12 +365,6 @@ pub proof fn other_disclosures_stay(before: Setup, after: Setup, changed: Compon
     }
   }
 
-  prove every practice: Practice, audience: Audience {
-    if after.status(changed) != :on and requires(derive(after), practice, audience) {
-      requires(derive(before), practice, audience)
-    }
-  }
-
   prove every feature: Feature, practice: Practice, audience: Audience {
     if feature.component() != changed and before.does(feature, practice, audience) {
       requires(derive(after), practice, audience)
@@ -387,7 +381,6 @@ pub proof fn other_disclosures_stay(before: Setup, after: Setup, changed: Compon
         and it.practice.partner is not none
         and it.audiences.has(audience)
     ) is some(found) {
-      prove traces(derive(after), found.feature, found.practice, audience)
       prove traces(derive(before), found.feature, found.practice, audience)
     }
   }
