@@ -115,6 +115,11 @@ pub fn CatalogFeature.record(self) -> List<Practice>? {
 
 // It has a company in the wrong country, going by the catalog or by that company's own name.
 pub fn is_misplaced(practice: Practice) -> Bool {
+  spec is_at_home = practice.partner?.is_abroad == false
+  claim result
+    == (contradicts_catalog(practice)
+      or (is_at_home and says_abroad(practice.partner?.name else "")))
+
   named = practice.partner else return false
   correction(practice) is not none or (not named.is_abroad and says_abroad(named.name))
 }
