@@ -74,15 +74,16 @@ live rescued = storage.slot(rescued_key, "", from_text: as_found, to_text: as_is
 
 live replaced = storage.slot(replaced_key, "", from_text: as_found, to_text: as_is)
 
+// The games as they're stored, whether or not they can be read.
 live store_text =
   storage.slot(games_key, "", from_text: as_found, to_text: as_is, on.outside_change: follow_text())
 
-// After a failed save the slot stops following storage. If that no longer has this text, another
+// After a failed save, `store` stops following storage. If that no longer has this text, another
 // tab has saved since, and this one mustn't write over it.
 var last_followed: Text? = Storage.get(:local, games_key)
 
 fn follow_text() {
-  if not @has_save_failed { @last_followed = Storage.get(:local, games_key) }
+  if not @has_save_failed { @last_followed = @store_text.found }
 }
 
 fn as_found(text: Str) -> Text? { text }
