@@ -1,13 +1,13 @@
 import json
 import test_tabs { BrowserTab, css, open_tab }
-import ./helpers {
-  gio_ads_card, open_game, open_with_saved, pho_run, pho_run_updated, settled_sample,
-}
 import ./rules/added { Edits }
 import ./rules/audience { Audience }
 import ./rules/game { Game }
 import ./rules/practice { Kind, Partner, Practice }
 import ./rules/setup { Statement }
+import ./testing/page_steps { settled_sample }
+import ./testing/sample_games { gio_ads_card, pho_run, pho_run_updated }
+import ./testing/stored_games { open_game, open_with_saved }
 
 with test_tabs
 

@@ -1,4 +1,3 @@
-import ./helpers { pho_run }
 import ./rules/added { Edits }
 import ./rules/audience { Age, Audience }
 import ./rules/component { AddedFeature, Feature }
@@ -6,6 +5,7 @@ import ./rules/flows { derive }
 import ./rules/game { Game }
 import ./rules/questions { all_questions }
 import ./rules/setup { Statement, Status }
+import ./testing/sample_games { pho_run }
 
 const retargeting = AddedFeature { component: 1, option: 1 }
 

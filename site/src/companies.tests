@@ -4,10 +4,6 @@ import time
 import unicode
 import ./change_log
 import ./document { Document, Subject }
-import ./helpers {
-  Disguise, add_component, add_game, fill_first_line, fill_the_blanks, open_backup, shown_lines,
-  start_record,
-}
 import ./rules/audience { Age }
 import ./rules/component { Feature }
 import ./rules/flows { derive }
@@ -16,6 +12,10 @@ import ./rules/graph { Graph }
 import ./rules/practice { Partner, Practice }
 import ./rules/setup { Setup, Statement }
 import ./rules/typed
+import ./testing/disguises { Disguise }
+import ./testing/page_steps {
+  add_component, add_game, fill_first_line, fill_the_blanks, open_backup, shown_lines, start_record,
+}
 
 fn share_ad_activity(tab: BrowserTab, component: Str, feature: Str, company: Str) {
   start_record(tab, component, feature)

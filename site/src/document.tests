@@ -1,8 +1,10 @@
 import test_tabs { BrowserTab, css, open_tab, wait }
 import unicode
-import ./helpers { Disguise, add_game, open_backup, open_with_saved, shown_lines }
 import ./rules/game { Game }
 import ./rules/setup { Statement }
+import ./testing/disguises { Disguise }
+import ./testing/page_steps { add_game, open_backup, shown_lines }
+import ./testing/stored_games { open_with_saved }
 
 with test_tabs
 

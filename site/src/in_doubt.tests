@@ -1,6 +1,8 @@
 // What the screens say of a released disclosure once its feature has become unknown.
 import test_tabs { BrowserTab, css, open_tab }
-import ./helpers { add_component, edit_added, gio_ads_card, open_game, pho_run, shown_lines }
+import ./testing/page_steps { add_component, edit_added, shown_lines }
+import ./testing/sample_games { gio_ads_card, pho_run }
+import ./testing/stored_games { open_game }
 
 with test_tabs
 

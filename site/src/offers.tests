@@ -1,15 +1,17 @@
 // Using the record that another game has.
 import json
 import test_tabs { BrowserTab, css, open_tab }
-import ./helpers {
-  add_component, add_game, add_unlisted, backup_of, edit_added, fill_first_line, fill_the_blanks,
-  open_with_games, pho_run, shown_lines,
-}
 import ./rules/added { Edits }
 import ./rules/component { AddedFeature, Component, Feature }
 import ./rules/game { Game }
 import ./rules/practice { Partner, Practice }
 import ./rules/setup { Statement }
+import ./testing/page_steps {
+  add_component, add_game, add_unlisted, backup_of, edit_added, fill_first_line, fill_the_blanks,
+  shown_lines,
+}
+import ./testing/sample_games { pho_run }
+import ./testing/stored_games { open_with_games }
 
 with test_tabs
 

@@ -1,5 +1,7 @@
 import test_tabs { BrowserTab, css }
-import ./helpers { hollow_game, open_with_games, open_with_saved }
+import ./testing/page_steps
+import ./testing/sample_games { hollow_game }
+import ./testing/stored_games { open_with_games, open_with_saved }
 
 with test_tabs
 
@@ -33,7 +35,7 @@ test "every saved game is either in the menu or there to download, even after mo
   set_time_limit(120s)
   saved = [("Kites", each(Damage.all)), ("Boats", each(Damage.all))]
   tab = open_with_games(saved.map(((name, damage)) => saved_game(name, damage)), "/releases")
-  helpers.add_game(tab, "Lanterns")
+  page_steps.add_game(tab, "Lanterns")
   tab.reload()
 
   damaged = saved.filter(it => it.1 != :intact).map(((name, damage)) => saved_game(name, damage))
@@ -46,7 +48,7 @@ test "every saved game is either in the menu or there to download, even after mo
 test "saved text that has no games to be read is there to download, even after more is saved" {
   damaged = each("\{ damaged", "[]", `{"next_id":1,"games":[[1,` + hollow_game + `]]}`)
   tab = open_with_saved(damaged, "/releases")
-  helpers.add_game(tab, "Lanterns")
+  page_steps.add_game(tab, "Lanterns")
   tab.reload()
   expect download_unreadable(tab) == [damaged]
 }

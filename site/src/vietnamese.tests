@@ -1,4 +1,4 @@
-import ./helpers { Glossary, every_set_of_audiences }
+import ./testing/glossaries { Glossary, every_set_of_audiences }
 
 const glossary = Glossary {
   everyone: "Mọi người chơi",

@@ -1,10 +1,12 @@
 import json
 import test_tabs { css, open_tab }
-import ../helpers {
-  add_component, add_game, add_unlisted, backup_of, edit_added, fill_first_line, fill_the_blanks,
-  gio_ads_card, open_game, pho_run, share_with_fog, shown_lines, start_record,
-}
 import ../rules/game { Game }
+import ../testing/page_steps {
+  add_component, add_game, add_unlisted, backup_of, edit_added, fill_first_line, fill_the_blanks,
+  share_with_fog, shown_lines, start_record,
+}
+import ../testing/sample_games { gio_ads_card, pho_run }
+import ../testing/stored_games { open_game }
 
 with test_tabs
 

@@ -1,8 +1,7 @@
 import test_tabs { BrowserTab, css, open_tab }
-import ../helpers {
-  add_game, backup_of, edit_added, fill_the_blanks, gio_ads_card, hollow_game, open_backup,
-  open_game, open_with_games, open_with_saved, pho_run_updated,
-}
+import ../testing/page_steps { add_game, backup_of, edit_added, fill_the_blanks, open_backup }
+import ../testing/sample_games { gio_ads_card, hollow_game, pho_run_updated }
+import ../testing/stored_games { open_game, open_with_games, open_with_saved }
 
 with test_tabs
 

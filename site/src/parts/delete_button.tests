@@ -1,7 +1,7 @@
 import test_tabs { BrowserTab, css, open_tab }
-import ../helpers {
-  add_component, add_unlisted, edit_added, gio_ads_card, open_game, pho_run, pho_run_updated,
-}
+import ../testing/page_steps { add_component, add_unlisted, edit_added }
+import ../testing/sample_games { gio_ads_card, pho_run, pho_run_updated }
+import ../testing/stored_games { open_game }
 
 with test_tabs
 

@@ -1,7 +1,7 @@
 import test_tabs { css, open_tab }
-import ../helpers {
-  add_component, edit_added, gio_ads_card, open_game, pho_run, pho_run_updated, settled_sample,
-}
+import ../testing/page_steps { add_component, edit_added, settled_sample }
+import ../testing/sample_games { gio_ads_card, pho_run, pho_run_updated }
+import ../testing/stored_games { open_game }
 
 with test_tabs
 

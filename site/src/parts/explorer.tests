@@ -1,7 +1,8 @@
 import test_tabs { css, open_tab }
-import ../helpers { open_game, pho_run }
 import ../rules/added { Edits }
 import ../rules/component { AddedFeature, Component }
+import ../testing/sample_games { pho_run }
+import ../testing/stored_games { open_game }
 
 with test_tabs
 

@@ -1,9 +1,10 @@
 import json
 import test_tabs { BrowserTab, css, open_tab }
-import ../helpers {
-  add_component, add_game, edit_added, fill_first_line, fill_the_blanks, gio_ads_card, open_game,
-  open_with_games, pho_run, pho_run_updated, start_record,
+import ../testing/page_steps {
+  add_component, add_game, edit_added, fill_first_line, fill_the_blanks, start_record,
 }
+import ../testing/sample_games { gio_ads_card, pho_run, pho_run_updated }
+import ../testing/stored_games { open_game, open_with_games }
 
 with test_tabs
 

@@ -1,13 +1,14 @@
 import json
 import test_tabs { BrowserTab, css, open_tab }
-import ../helpers {
-  add_game, add_unlisted, backup_of, edit_added, fill_first_line, fill_the_blanks, gio_ads_card,
-  open_backup, open_game, open_with_games, pho_run, pho_run_updated, share_with_fog, shown_lines,
-  start_record,
-}
 import ../rules/game { Game }
 import ../rules/practice { Practice }
 import ../rules/setup { Statement }
+import ../testing/page_steps {
+  add_game, add_unlisted, backup_of, edit_added, fill_first_line, fill_the_blanks, open_backup,
+  share_with_fog, shown_lines, start_record,
+}
+import ../testing/sample_games { gio_ads_card, pho_run, pho_run_updated }
+import ../testing/stored_games { open_game, open_with_games }
 
 with test_tabs
 

@@ -1,7 +1,8 @@
 import json
 import test_tabs { BrowserTab, css, open_tab }
-import ../helpers { add_game, open_backup, open_with_games, open_with_saved }
 import ../rules/game { Game }
+import ../testing/page_steps { add_game, open_backup }
+import ../testing/stored_games { open_with_games, open_with_saved }
 
 with test_tabs
 

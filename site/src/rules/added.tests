@@ -1,4 +1,4 @@
-import ../helpers { Disguise }
+import ../testing/disguises { Disguise }
 
 const gio_ads = Added { name: "Gió Ads", version: "4.1" }
 

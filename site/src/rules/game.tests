@@ -1,4 +1,5 @@
-import ../helpers { Disguise, pho_run_updated }
+import ../testing/disguises { Disguise }
+import ../testing/sample_games { pho_run_updated }
 import ./audience { Audience }
 import ./practice { Partner, Practice }
 import ./setup { Statement, Status }

@@ -1,4 +1,4 @@
-import ../helpers { Disguise }
+import ../testing/disguises { Disguise }
 
 expect labels_for([]) == []
 

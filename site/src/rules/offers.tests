@@ -1,5 +1,5 @@
 import json
-import ../helpers { Disguise }
+import ../testing/disguises { Disguise }
 import ./added { Edits }
 import ./component { Component }
 import ./practice { Kind }

@@ -1,4 +1,4 @@
-import ../helpers { Space }
+import ../testing/disguises { Space }
 import ./game { Game }
 import ./setup { Statement, Status }
 

@@ -1,4 +1,4 @@
-import ../helpers { Disguise }
+import ../testing/disguises { Disguise }
 import ./audience { Age, Region }
 
 const replays = Statement {

@@ -1,4 +1,4 @@
-import ../helpers { Disguise }
+import ../testing/disguises { Disguise }
 
 expect read_statement("An email", []) fails :lines
 

@@ -1,8 +1,9 @@
 import json
 import test_tabs { BrowserTab, css, open_tab }
-import ../helpers { add_component, add_game, backup_of, open_game, shown_lines }
 import ../rules/audience { Age, Audience, Region }
 import ../rules/game { Game }
+import ../testing/page_steps { add_component, add_game, backup_of, shown_lines }
+import ../testing/stored_games { open_game }
 
 with test_tabs
 

@@ -1,5 +1,5 @@
 import test_tabs { css, open_tab }
-import ../helpers { settled_sample }
+import ../testing/page_steps { settled_sample }
 
 with test_tabs
 

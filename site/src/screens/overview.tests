@@ -1,5 +1,5 @@
 import test_tabs { css, open_tab }
-import ../helpers { open_backup, shown_lines }
+import ../testing/page_steps { open_backup, shown_lines }
 
 with test_tabs
 

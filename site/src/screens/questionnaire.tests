@@ -1,5 +1,5 @@
 import test_tabs { BrowserTab, css, open_tab }
-import ../helpers { add_component, add_game }
+import ../testing/page_steps { add_component, add_game }
 
 with test_tabs
 

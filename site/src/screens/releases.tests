@@ -1,5 +1,6 @@
 import test_tabs { css, open_tab }
-import ../helpers { open_backup, open_with_games }
+import ../testing/page_steps { open_backup }
+import ../testing/stored_games { open_with_games }
 
 with test_tabs
 
