@@ -1,5 +1,5 @@
 import json
-import test_tabs { BrowserTab, css, open_tab }
+import test_tabs { css, open_tab }
 import ./rules/added { Edits }
 import ./rules/audience { Audience }
 import ./rules/game { Game }
@@ -7,7 +7,7 @@ import ./rules/practice { Kind, Partner, Practice }
 import ./rules/setup { Statement }
 import ./testing/page_steps { settled_sample }
 import ./testing/sample_games { gio_ads_card, pho_run, pho_run_updated }
-import ./testing/stored_games { open_game, open_with_saved }
+import ./testing/stored_games { open_game, open_with_saved, stored_text }
 
 with test_tabs
 
@@ -28,13 +28,9 @@ fn largest_game() -> Game {
   largest
 }
 
-fn open_largest(address: Str) -> BrowserTab {
-  open_with_saved(`{"next_id":2,"games":[[1,` + json.encode(largest_game()) + `]]}`, address)
-}
-
 test "the longest declaration shows every one of its lines" {
   set_time_limit(120s)
-  tab = open_largest("/declaration")
+  tab = open_game(largest_game(), "/declaration")
 
   // The catalog records 30 practices, of which 4 repeat another's. Another 3 keep what's shared
   // elsewhere: player ID for sign-in, and gameplay activity for analytics and for game features.
@@ -44,7 +40,7 @@ test "the longest declaration shows every one of its lines" {
 
 test "every screen fits a small phone" {
   set_time_limit(120s)
-  tab = open_largest("/components?open=cho_noi")
+  tab = open_game(largest_game(), "/components?open=cho_noi")
   tab.resize(360, 740)
   expect not tab.overflows_horizontally(css("html"))
   for step in ["Overview", "Questionnaire", "Declaration", "Finish declaration", "Store answers"] {
@@ -98,10 +94,7 @@ test "saved games that can't be read are reported, and aren't written over" {
 }
 
 test "saved games aren't loaded if the next one added would replace one of them" {
-  tab = open_with_saved(
-    `{"next_id":1,"games":[[1,` + json.encode(Game("Kites")) + `]]}`,
-    "/releases",
-  )
+  tab = open_with_saved(stored_text([json.encode(Game("Kites"))], next_id: 1), "/releases")
   expect tab.has_text(css("main [role=alert]"), "couldn't be read")
 }
 

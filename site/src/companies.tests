@@ -1,6 +1,5 @@
 import json
 import test_tabs { BrowserTab, css, open_tab }
-import time
 import unicode
 import ./change_log
 import ./document { Document, Subject }
@@ -14,13 +13,14 @@ import ./rules/setup { Setup, Statement }
 import ./rules/typed
 import ./testing/disguises { Disguise }
 import ./testing/page_steps {
-  add_component, add_game, fill_first_line, fill_the_blanks, open_backup, shown_lines, start_record,
+  add_component, add_game, add_line, fill_line, fill_the_blanks, open_backup, shown_lines,
+  start_record,
 }
+import ./testing/sample_games { date }
 
 fn share_ad_activity(tab: BrowserTab, component: Str, feature: Str, company: Str) {
   start_record(tab, component, feature)
-  fill_first_line(tab, "Ad activity", "Advertising", "Shared in Vietnam")
-  tab.type("Company on line 1", company)
+  fill_line(tab, "Ad activity", "Advertising", "Shared in Vietnam", company: company)
   tab.click("Save record")
 }
 
@@ -104,11 +104,8 @@ test "one record with a company in two spellings has one entry on the map and in
   fill_the_blanks(tab)
   for step in ["Finish declaration", "Components"] { tab.click(step) }
   share_ad_activity(tab, "Our own code", "The game itself", "Fog Ltd")
-  for step in ["Edit record of The game itself", "Add a line"] { tab.click(step) }
-  tab.type("Data on line 2", "Ad activity")
-  tab.type("Purpose on line 2", "Advertising")
-  tab.type("Sharing on line 2", "Shared in Vietnam")
-  tab.type("Company on line 2", "Fog\u{a0}Ltd")
+  tab.click("Edit record of The game itself")
+  add_line(tab, "Ad activity", "Advertising", "Shared in Vietnam", company: "Fog\u{a0}Ltd")
   for step in ["Save record", "Declaration", "Changes since 1.0"] { tab.click(step) }
   expect tab.texts(css(".report li")).filter(it => it.contains("Fog"))
     == ["+ Ad activity for advertising, shared with Fog Ltd Everyone · Our own code"]
@@ -162,7 +159,7 @@ fn all_that_is_read(released: Setup, drafted: Setup) -> (List<Text>, List<Size>,
   var game = Game("Kites")
   game.draft.setup = released
   game.draft.answer_the_rest()
-  expect game.finish(time.Date.parse("2027-01-08") else panic("not a date"))
+  expect game.finish(date("2027-01-08"))
   saved = json.try_decode<Game>(json.encode(game)) else panic("a finished game opens")
 
   flows = derive(drafted)

@@ -3,8 +3,11 @@ import unicode
 import ./rules/game { Game }
 import ./rules/setup { Statement }
 import ./testing/disguises { Disguise }
-import ./testing/page_steps { add_game, open_backup, shown_lines }
-import ./testing/stored_games { open_with_saved }
+import ./testing/page_steps {
+  add_component, add_game, fill_line, fill_the_blanks, open_backup, shown_lines,
+}
+import ./testing/sample_games { date }
+import ./testing/stored_games { open_with_games }
 
 with test_tabs
 
@@ -38,9 +41,7 @@ fn social_sign_in_for_adults() -> BrowserTab {
 }
 
 fn finish(tab: BrowserTab) {
-  tab.visit("/questionnaire")
-  tab.click("Fill the blanks from the components")
-  tab.click("Declaration")
+  fill_the_blanks(tab)
   tab.click("Finish declaration")
 }
 
@@ -103,18 +104,13 @@ test "a release has its draft's lines on screen, and when it's copied, downloade
 test "sharing that the studio has recorded counts as the catalog's does" {
   set_time_limit(120s)
   tab = social_sign_in_for_adults()
-  tab.click("Add components")
-  tab.click("Add Our own code")
-  tab.click("Done")
+  add_component(tab, "Our own code")
   tab.click("Options of Our own code")
   tab.click("The game itself: Children")
   tab.click("The game itself: Adults")
   tab.click("Record behavior of The game itself")
   tab.type("How you know", "We wrote it")
-  tab.type("Data on line 1", "Player ID")
-  tab.type("Purpose on line 1", "Sign-in")
-  tab.type("Sharing on line 1", "Shared abroad")
-  tab.type("Company on line 1", "Fog Ltd")
+  fill_line(tab, "Player ID", "Sign-in", "Shared abroad", company: "Fog Ltd")
   tab.click("Save record")
   tab.click("Declaration")
   expect lines_about(tab, "Player ID").sorted() == [
@@ -160,7 +156,7 @@ test "a release that an earlier edition saved has true lines, and keeps its date
   tab = if is_backup {
     open_tab("/components")
   } else {
-    open_with_saved(`{"next_id":2,"games":[[1,` + old_backup + `]]}`, "/components")
+    open_with_games([old_backup], "/components")
   }
 
   wait(48h)  // A test starts on the day of that release.
@@ -195,10 +191,7 @@ test "a company's name can't pass for Not shared, in either language" {
   tab.click("Options of Our own code")
   tab.click("Record behavior of The game itself")
   tab.type("How you know", "We wrote it")
-  tab.type("Data on line 1", "Player ID")
-  tab.type("Purpose on line 1", "Sign-in")
-  tab.type("Sharing on line 1", "Shared in Vietnam")
-  tab.type("Company on line 1", name)
+  fill_line(tab, "Player ID", "Sign-in", "Shared in Vietnam", company: name)
   tab.click("Save record")
   tab.click("Declaration")
   drawn = name.replace("  ", " ")
@@ -244,7 +237,7 @@ test "a new release's row reads as abroad exactly when its answer says so" (
   })
 
   game.draft.answer_the_rest()
-  day = time.Date.parse("2027-01-08") else panic("not a date")
+  day = date("2027-01-08")
   expect game.finish(day) == (is_abroad or not remark.says_abroad)
 
   for release in game.releases {

@@ -1,6 +1,6 @@
 // What the screens say of a released disclosure once its feature has become unknown.
 import test_tabs { BrowserTab, css, open_tab }
-import ./testing/page_steps { add_component, edit_added, shown_lines }
+import ./testing/page_steps { add_component, set_version, shown_lines }
 import ./testing/sample_games { gio_ads_card, pho_run }
 import ./testing/stored_games { open_game }
 
@@ -51,14 +51,9 @@ const ad_id_unsupported: List<Text> = [
   "Is advertising ID shared? No component supports your “Yes”.",
 ]
 
-fn set_version(tab: BrowserTab, version: Str) {
-  tab.visit(gio_ads_card)
-  edit_added(tab, "Gió Ads", "Version", version)
-}
-
 fn open_at_4_2() -> BrowserTab {
   tab = open_game(pho_run(), gio_ads_card)
-  edit_added(tab, "Gió Ads", "Version", "4.2")
+  set_version(tab, "4.2")
   tab
 }
 

@@ -7,11 +7,11 @@ import ./rules/game { Game }
 import ./rules/practice { Partner, Practice }
 import ./rules/setup { Statement }
 import ./testing/page_steps {
-  add_component, add_game, add_unlisted, backup_of, edit_added, fill_first_line, fill_the_blanks,
-  shown_lines,
+  add_component, add_game, add_unlisted, backup_of, delete_open_game, fill_line, fill_the_blanks,
+  set_version, shown_lines,
 }
 import ./testing/sample_games { pho_run }
-import ./testing/stored_games { open_with_games }
+import ./testing/stored_games { open_with_games, stored_text }
 
 with test_tabs
 
@@ -72,10 +72,6 @@ fn add_replay(tab: BrowserTab) {
 fn switch_to(tab: BrowserTab, game: Str) {
   tab.click("Games")
   tab.click(css("[role=menuitemradio]", text: game))
-}
-
-fn delete_open_game(tab: BrowserTab) {
-  for step in ["Games", "Delete this game…", "Delete it"] { tab.click(step) }
 }
 
 fn forget_replay(tab: BrowserTab) {
@@ -225,7 +221,7 @@ test "several games' records are offered in the menu's order, and a copy only on
   add_replay(tab)
   tab.click("Record behavior of Session replays")
   tab.type("How you know", "A call with them")
-  fill_first_line(tab, "Device ID", "Analytics", "Not shared")
+  fill_line(tab, "Device ID", "Analytics", "Not shared")
   tab.click("Save record")
   switch_to(tab, "Phở Run")
   for step in ["Games", "New game…", "Start with the components of Phở Run"] { tab.click(step) }
@@ -284,7 +280,7 @@ test "another game's own code isn't offered, and nor is its record of another ve
 
   add_unlisted(tab, "Gió Ads", "4.2", "Advertising", [])
   expect tab.is_visible("Record behavior of Gió Ads") and offers(tab) == []
-  edit_added(tab, "Gió Ads", "Version", "4.1")
+  set_version(tab, "4.1")
   expect offers(tab) == offer("Phở Run", "Their guide", "Ad activity for advertising, {with_fog}")
 }
 
@@ -313,12 +309,6 @@ test "an offer has its game's label, and follows what another tab does to either
   expect records(tab) == [crashes, taken[1]] and tab.count(css("dialog[open], .toast")) == 0
 }
 
-// Another tab saves these games, and this one hasn't heard of it yet.
-fn save_unheard(tab: BrowserTab, games: [Game]) {
-  entries = List.filled_by(games.size, at => "[{at + 1},{json.encode(games[at])}]").join(",")
-  tab.store(:local, "studio", "\{\"next_id\":3,\"games\":[{entries}]}", is_heard: false)
-}
-
 test "a press saves the record that was shown, and never over one that another tab has just saved" {
   set_time_limit(120s)
   tab = open_after([giver()])
@@ -327,7 +317,9 @@ test "a press saves the record that was shown, and never over one that another t
   is_recorded_here = each(false, true)
   newer = Statement { source: "A newer test", practices: [], collects_nothing: true }
   games[if is_recorded_here { 1 } else { 0 }].draft.setup.set_statement(:catalog(:suong_mu), newer)
-  save_unheard(tab, games)
+
+  // Another tab saves these games, and this one hasn't heard of it yet.
+  tab.store(:local, "studio", stored_text(games.map(it => json.encode(it))), is_heard: false)
 
   tab.click(take_replay)
   expect tab.is_visible("Another tab has just changed this, so the record wasn't used.")

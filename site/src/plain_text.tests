@@ -1,6 +1,6 @@
-import time
 import ./rules/flows { Flow }
 import ./rules/practice { Partner, Practice }
+import ./testing/sample_games { date }
 
 // The claims say what an export has to have. These show that it has nothing else.
 fn sample_export(language: Language) -> Text {
@@ -11,7 +11,7 @@ fn sample_export(language: Language) -> Text {
     Flow { feature: :catalog(:own_code), practice: sent, audiences: [:us_adult] },
   ]
 
-  day = time.Date.parse("2027-01-08") else panic("not a date")
+  day = date("2027-01-08")
   subject = Subject { game: "Kites", version: "2.0", stage: :declared(day), flows }
   of_document(Document.of(subject, language), subject.game)
 }

@@ -1,7 +1,7 @@
 import test_tabs { BrowserTab, css }
 import ./testing/page_steps
 import ./testing/sample_games { hollow_game }
-import ./testing/stored_games { open_with_games, open_with_saved }
+import ./testing/stored_games { open_with_games, open_with_saved, stored_text }
 
 with test_tabs
 
@@ -46,7 +46,7 @@ test "every saved game is either in the menu or there to download, even after mo
 }
 
 test "saved text that has no games to be read is there to download, even after more is saved" {
-  damaged = each("\{ damaged", "[]", `{"next_id":1,"games":[[1,` + hollow_game + `]]}`)
+  damaged = each("\{ damaged", "[]", stored_text([hollow_game], next_id: 1))
   tab = open_with_saved(damaged, "/releases")
   page_steps.add_game(tab, "Lanterns")
   tab.reload()

@@ -2,8 +2,8 @@ import json
 import test_tabs { css, open_tab }
 import ../rules/game { Game }
 import ../testing/page_steps {
-  add_component, add_game, add_unlisted, backup_of, edit_added, fill_first_line, fill_the_blanks,
-  share_with_fog, shown_lines, start_record,
+  add_component, add_game, add_unlisted, backup_of, fill_line, fill_the_blanks, set_version,
+  shown_lines, start_record,
 }
 import ../testing/sample_games { gio_ads_card, pho_run }
 import ../testing/stored_games { open_game }
@@ -15,7 +15,7 @@ test "an added component is unknown until it's recorded, and is declared for its
   tab = open_tab("/")
   add_game(tab, "Phở Run")
   start_record(tab, "Our own code", "The game itself")
-  fill_first_line(tab, "Gameplay activity", "Game features", "Not shared")
+  fill_line(tab, "Gameplay activity", "Game features", "Not shared")
   tab.click("Save record")
 
   add_unlisted(tab, "Gió Ads", "4.1", "Advertising", ["Retargeting"])
@@ -27,7 +27,7 @@ test "an added component is unknown until it's recorded, and is declared for its
 
   for step in ["Gió Ads: Children", "Record behavior of Gió Ads"] { tab.click(step) }
   tab.type("How you know", "Their guide")
-  share_with_fog(tab, 1, "Ad activity", "Advertising")
+  fill_line(tab, "Ad activity", "Advertising", "Shared abroad", company: "Fog Ltd")
   tab.click("Save record")
   expect tab.count(css(".gap")) == 0
 
@@ -35,7 +35,7 @@ test "an added component is unknown until it's recorded, and is declared for its
   expect tab.texts(css(".gap")) == ["Not known yet: Gió Ads › Retargeting"]
   tab.click("Record behavior of Retargeting")
   tab.type("How you know", "Their guide")
-  share_with_fog(tab, 1, "Advertising ID", "Ad targeting")
+  fill_line(tab, "Advertising ID", "Ad targeting", "Shared abroad", company: "Fog Ltd")
   tab.click("Save record")
 
   fill_the_blanks(tab)
@@ -148,7 +148,7 @@ test "two tabs can each add a component, but not the same one" {
 test "a new version makes each feature unknown, and leaves the grids and the answers" {
   set_time_limit(120s)
   tab = open_game(pho_run(), gio_ads_card)
-  edit_added(tab, "Gió Ads", "Version", "4.2")
+  set_version(tab, "4.2")
   expect tab.texts(css("#component-added-1 .reach"))
     == ["Advertising · Version 4.2 · Teens and adults everywhere"]
   expect tab.count(css(".practices li")) == 0 and tab.is_checked("Retargeting: Adults in Vietnam")

@@ -1,7 +1,7 @@
 import test_tabs { BrowserTab, css, open_tab }
-import ../testing/page_steps { add_game, backup_of, edit_added, fill_the_blanks, open_backup }
+import ../testing/page_steps { add_game, backup_of, fill_the_blanks, open_backup, set_version }
 import ../testing/sample_games { gio_ads_card, hollow_game, pho_run_updated }
-import ../testing/stored_games { open_game, open_with_games, open_with_saved }
+import ../testing/stored_games { open_game, open_with_games }
 
 with test_tabs
 
@@ -98,7 +98,7 @@ test "a release that could never have been finished is refused, in a backup or i
   expect tab.is_visible("That file isn't a backup from this page, or it's damaged.")
   expect tab.stored(:local, "studio") is none
 
-  reopened = open_with_saved(`{"next_id":2,"games":[[1,` + hollow_game + `]]}`, "/releases")
+  reopened = open_with_games([hollow_game], "/releases")
   expect reopened.has_text(css("main [role=alert]"), "couldn't be read")
   expect reopened.is_visible("No games yet") and reopened.count(css(".paper")) == 0
 }
@@ -109,7 +109,7 @@ test "a backup has an added component's records for every version" {
   open_backup(other, backup_of(open_game(pho_run_updated(), "/")))
   other.visit(gio_ads_card)
   expect other.count(css(".practices li")) == 3
-  edit_added(other, "Gió Ads", "Version", "4.1")
+  set_version(other, "4.1")
   expect other.count(css(".practices li")) == 2 and other.count(css(".gap")) == 0
 }
 

@@ -1,5 +1,5 @@
 import test_tabs { BrowserTab, css, open_tab }
-import ../testing/page_steps { add_component, add_unlisted, edit_added }
+import ../testing/page_steps { add_component, add_unlisted, edit_added, set_version }
 import ../testing/sample_games { gio_ads_card, pho_run, pho_run_updated }
 import ../testing/stored_games { open_game }
 
@@ -66,7 +66,7 @@ test "no edit, update or deletion changes a finished release or its changes" {
   if each(false, true) {
     delete_gio_ads(tab)
   } else {
-    edit_added(tab, "Gió Ads", "Version", "4.1")
+    set_version(tab, "4.1")
     edit_added(tab, "Gió Ads", "Name of option 1", "Win-back")
     edit_added(tab, "Gió Ads", "Name", "Gió Network")
   }

@@ -1,5 +1,5 @@
 import test_tabs { css, open_tab }
-import ../testing/page_steps { add_component, edit_added, settled_sample }
+import ../testing/page_steps { add_component, edit_added, set_version, settled_sample, shown_lines }
 import ../testing/sample_games { gio_ads_card, pho_run, pho_run_updated }
 import ../testing/stored_games { open_game }
 
@@ -64,7 +64,7 @@ test "the declaration says the same in Vietnamese" {
   expect tab.texts(css(".edition")) == ["Phiên bản 1.4 · Kê khai ngày 3/12/2026"]
   expect tab.has_text(css(".summary"), "thu thập 6 loại dữ liệu người chơi và chia sẻ 3 loại")
   expect tab.texts(css("th")) == ["Dữ liệu", "Mục đích", "Chia sẻ với", "Thu thập từ"]
-  rows = tab.texts(css("tbody td")).chunks(4).map(it => it.join(" | "))
+  rows = shown_lines(tab)
   expect rows.size == 9
   expect rows[2] == "Mã quảng cáo | Cá nhân hóa quảng cáo | Sen Media | Người lớn ở ngoài châu Âu"
 }
@@ -124,7 +124,7 @@ test "an update is among a release's changes, with what it has brought" {
 test "an update is a change even if nothing else is, and goes by the newer name" {
   set_time_limit(120s)
   (tab, changes) = (open_game(pho_run(), gio_ads_card), open_tab("/declaration"))
-  edit_added(tab, "Gió Ads", "Version", "4.2")
+  set_version(tab, "4.2")
   edit_added(tab, "Gió Ads", "Name", "Gió Network")
   for feature in ["Gió Network", "Retargeting"] {
     tab.click("Record behavior of {feature}")

@@ -1,7 +1,7 @@
 import json
 import test_tabs { BrowserTab, css, open_tab }
 import ../testing/page_steps {
-  add_component, add_game, edit_added, fill_first_line, fill_the_blanks, start_record,
+  add_component, add_game, delete_open_game, fill_line, fill_the_blanks, set_version, start_record,
 }
 import ../testing/sample_games { gio_ads_card, pho_run, pho_run_updated }
 import ../testing/stored_games { open_game, open_with_games }
@@ -44,10 +44,10 @@ fn pho_run_with_two_records() -> BrowserTab {
   tab = open_tab("/")
   add_game(tab, "Phở Run")
   start_record(tab, "Our own code", "The game itself")
-  fill_first_line(tab, "Gameplay activity", "Game features", "Not shared")
+  fill_line(tab, "Gameplay activity", "Game features", "Not shared")
   tab.click("Save record")
   start_record(tab, "Sương Mù Replay", "Session replays")
-  fill_first_line(tab, "Gameplay activity", "Analytics", "Not shared")
+  fill_line(tab, "Gameplay activity", "Analytics", "Not shared")
   tab.click("Save record")
   tab
 }
@@ -102,7 +102,7 @@ test "a new game takes another's added components, and then goes its own way" {
   expect tab.texts(card) == original and tab.is_checked("Retargeting: Adults in Vietnam")
   expect tab.texts(css(".gap")) == ["Not known yet: Our own code"]
 
-  edit_added(tab, "Gió Ads", "Version", "4.2")
+  set_version(tab, "4.2")
   expect tab.count(css(".gap")) == 3
   for step in ["Games", "Phở Run"] { tab.click(step) }
   expect tab.texts(card) == original
@@ -115,10 +115,10 @@ test "a new game takes every version's records, and knows which were saved last"
   tab = open_game(pho_run_updated(), "/")
   add_che_match_like_pho_run(tab)
   tab.visit(gio_ads_card)
-  edit_added(tab, "Gió Ads", "Version", "4.1")
+  set_version(tab, "4.1")
   expect tab.texts(css(".record p"))
     == List.filled(2, "Recorded by the studio. Source: Their guide")
-  edit_added(tab, "Gió Ads", "Version", "5")
+  set_version(tab, "5")
   tab.click("Record behavior of Retargeting")
   expect tab.has_text(css(".precedent"), "from version 4.2.")
 }
@@ -161,7 +161,7 @@ test "an open menu is numbered anew when another tab deletes a namesake" {
   tab = open_with_games(List.filled(3, json.encode(Game("Kites"))), "/")
   for step in ["Games", "Kites (3)", "Games"] { tab.click(step) }
   other = open_tab("/")
-  for step in ["Games", "Delete this game…", "Delete it"] { other.click(step) }
+  delete_open_game(other)
   expect tab.texts(css("[role=menuitemradio]")) == ["Kites", "Kites (2)"]
   expect tab.texts(css(".game-menu .opener")) == ["Kites (2)"]
 }
@@ -176,9 +176,7 @@ test "a phone's menu shows the end of a long name, where its number is" {
 
 test "the last game can be deleted, and stays deleted" {
   tab = open_tab("/")
-  tab.click("Games")
-  tab.click("Delete this game…")
-  tab.click("Delete it")
+  delete_open_game(tab)
   tab.reload()
   expect tab.is_visible("No games yet")
   tab.click("Open the sample")

@@ -4,8 +4,8 @@ import ../rules/game { Game }
 import ../rules/practice { Practice }
 import ../rules/setup { Statement }
 import ../testing/page_steps {
-  add_game, add_unlisted, backup_of, edit_added, fill_first_line, fill_the_blanks, open_backup,
-  share_with_fog, shown_lines, start_record,
+  add_game, add_line, add_unlisted, backup_of, delete_open_game, edit_added, fill_line,
+  fill_the_blanks, open_backup, set_version, shown_lines, start_record,
 }
 import ../testing/sample_games { gio_ads_card, pho_run, pho_run_updated }
 import ../testing/stored_games { open_game, open_with_games }
@@ -57,8 +57,7 @@ fn sharing_gameplay_with(company: Str, sharing: Str) -> BrowserTab {
   tab = open_tab("/")
   add_game(tab, "Kites")
   start_record(tab, "Our own code", "The game itself")
-  fill_first_line(tab, "Gameplay activity", "Game features", sharing)
-  tab.type("Company on line 1", company)
+  fill_line(tab, "Gameplay activity", "Game features", sharing, company: company)
   tab.click("Save record")
   tab
 }
@@ -195,17 +194,10 @@ fn editing_a_record() -> BrowserTab {
   tab
 }
 
-fn add_phone_line(tab: BrowserTab) {
-  tab.click("Add a line")
-  tab.type("Data on line 2", "Phone number")
-  tab.type("Purpose on line 2", "Sign-in")
-  tab.type("Sharing on line 2", "Not shared")
-}
-
 fn add_phone_line_in_another_tab() -> BrowserTab {
   other = open_tab(own_code_address)
   other.click("Edit record of The game itself")
-  add_phone_line(other)
+  add_line(other, "Phone number", "Sign-in", "Not shared")
   other.click("Save record")
   other
 }
@@ -214,7 +206,7 @@ test "forgetting a record of a game that has been deleted meanwhile leaves the n
   tab = editing_a_record()
   tab.click("Forget this record")
   other = open_tab(own_code_address)
-  for step in ["Games", "Delete this game…", "Delete it"] { other.click(step) }
+  delete_open_game(other)
   tab.click("Forget it")
   expect other.texts(css("hgroup .eyebrow, .practices li")) == ["Boats · draft 1.0", email_line]
 }
@@ -253,7 +245,7 @@ test "a record that another tab has added to isn't forgotten unseen" {
 
 test "Escape doesn't throw away a record that's being typed" {
   tab = editing_a_record()
-  add_phone_line(tab)
+  add_line(tab, "Phone number", "Sign-in", "Not shared")
   for _ in 0..each(1, 3) { tab.press("escape") }
   tab.click("Keep editing")
   tab.click("Save record")
@@ -289,7 +281,7 @@ test "every way out of the form but its buttons asks first, just when something 
 
 test "a record that's discarded isn't saved, and leaving no longer asks" {
   tab = editing_a_record()
-  add_phone_line(tab)
+  add_line(tab, "Phone number", "Sign-in", "Not shared")
   tab.press("escape")
   tab.click("Discard it")
   expect tab.texts(css(".practices li")) == [email_line]
@@ -309,8 +301,6 @@ test "an added component can't put a catalog company in the wrong country either
 const ad_activity = "Ad activity for advertising, shared with Fog Ltd (outside Vietnam)"
 const ad_id = "Advertising ID for ad targeting, shared with Fog Ltd (outside Vietnam)"
 const both_unknown: List<Text> = ["Not known yet: Gió Ads", "Not known yet: Gió Ads › Retargeting"]
-
-fn set_version(tab: BrowserTab, version: Str) { edit_added(tab, "Gió Ads", "Version", version) }
 
 fn lines_from(version: Str) -> List<Text> {
   ["These lines are from version {version}. Check them, since nothing counts until you save."]
@@ -334,9 +324,9 @@ test "a new version's form starts with the old lines, which count only once they
   tab.click("Save record")
   expect tab.texts(css(".gap")) == both_unknown[1..]
 
-  for step in ["Record behavior of Retargeting", "Add a line"] { tab.click(step) }
+  tab.click("Record behavior of Retargeting")
   tab.type("How you know", "Their notes")
-  share_with_fog(tab, 2, "Precise location", "Ad targeting")
+  add_line(tab, "Precise location", "Ad targeting", "Shared abroad", company: "Fog Ltd")
   for step in ["Save record", "Overview"] { tab.click(step) }
   questions: List<Text> = ["Is precise location collected?", "Is precise location shared?"]
   expect tab.texts(css(".blocker h3")) == questions

@@ -1,10 +1,10 @@
 import ../testing/disguises { Disguise }
-import ../testing/sample_games { pho_run_updated }
+import ../testing/sample_games { date, pho_run_updated }
 import ./audience { Audience }
 import ./practice { Partner, Practice }
 import ./setup { Statement, Status }
 
-fn today() -> time.Date { time.Date.parse("2027-01-08") else panic("not a date") }
+fn today() -> time.Date { date("2027-01-08") }
 
 fn game_with_metrics() -> Game {
   var game = Game("Kites")

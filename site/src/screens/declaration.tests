@@ -1,5 +1,5 @@
 import test_tabs { css, open_tab }
-import ../testing/page_steps { settled_sample }
+import ../testing/page_steps { add_component, settled_sample, shown_lines }
 
 with test_tabs
 
@@ -10,9 +10,7 @@ test "an unknown component blocks finishing, even while it's off and every answe
   expect tab.is_visible("Not collected")
 
   tab.visit("/components")
-  tab.click("Add components")
-  tab.click("Add Sao La Playables")
-  tab.click("Done")
+  add_component(tab, "Sao La Playables")
   if each(true, false) { tab.click("Enable Sao La Playables") }
   tab.visit("/declaration")
   expect tab.texts(css(".readiness span")) == ["1 unknown component to settle."]
@@ -74,7 +72,7 @@ test "finishing produces the declaration once, and later changes leave it alone"
   expect tab.texts(css(".summary"))
     == ["This game collects 9 kinds of player data, and shares 4 with other companies."]
   expect tab.texts(css(".section p"))[0] == "Name · Phone number · Friends list · Purchase history"
-  expect tab.texts(css("tbody td")).chunks(4).map(it => it.join(" | ")) == [
+  expect shown_lines(tab) == [
     "Email address | Sign-in | Not shared | Everyone",
     "Player ID | Sign-in | Not shared | Everyone",
     "Approximate location | Advertising | Sen Media | Teens and adults everywhere",

@@ -1,5 +1,6 @@
 // What a person does on the page, and reads from it.
 import test_tabs { BrowserTab, css, open_tab }
+import ./sample_games { gio_ads_card }
 
 // Opens the sample's declaration with nothing left to settle. Nearby offers are for adults only.
 pub fn settled_sample() -> BrowserTab {
@@ -22,6 +23,10 @@ pub fn add_game(tab: BrowserTab, name: Str) {
   tab.click("Save")
 }
 
+pub fn delete_open_game(tab: BrowserTab) {
+  for step in ["Games", "Delete this game…", "Delete it"] { tab.click(step) }
+}
+
 // The tab has to be on the Components screen.
 pub fn add_component(tab: BrowserTab, label: Str) {
   for step in ["Add components", "Add {label}", "Done"] { tab.click(step) }
@@ -34,10 +39,18 @@ pub fn start_record(tab: BrowserTab, component: Str, feature: Str) {
   tab.type("How you know", "Code review")
 }
 
-pub fn fill_first_line(tab: BrowserTab, kind: Str, purpose: Str, sharing: Str) {
-  tab.type("Data on line 1", kind)
-  tab.type("Purpose on line 1", purpose)
-  tab.type("Sharing on line 1", sharing)
+// Fills in the last line of a record's form.
+pub fn fill_line(tab: BrowserTab, kind: Str, purpose: Str, sharing: Str, company: Str? = none) {
+  number = tab.count(css("form .line"))
+  tab.type("Data on line {number}", kind)
+  tab.type("Purpose on line {number}", purpose)
+  tab.type("Sharing on line {number}", sharing)
+  if company is some(name) { tab.type("Company on line {number}", name) }
+}
+
+pub fn add_line(tab: BrowserTab, kind: Str, purpose: Str, sharing: Str, company: Str? = none) {
+  tab.click("Add a line")
+  fill_line(tab, kind, purpose, sharing, company: company)
 }
 
 // Leaves the tab on the Declaration screen.
@@ -68,11 +81,10 @@ pub fn edit_added(tab: BrowserTab, name: Str, field: Str, text: Str) {
   tab.click("Save component")
 }
 
-pub fn share_with_fog(tab: BrowserTab, line: Int, kind: Str, purpose: Str) {
-  tab.type("Data on line {line}", kind)
-  tab.type("Purpose on line {line}", purpose)
-  tab.type("Sharing on line {line}", "Shared abroad")
-  tab.type("Company on line {line}", "Fog Ltd")
+// Updates Gió Ads. A tab that's already on its card isn't reloaded.
+pub fn set_version(tab: BrowserTab, version: Str) {
+  if tab.address() != gio_ads_card { tab.visit(gio_ads_card) }
+  edit_added(tab, "Gió Ads", "Version", version)
 }
 
 pub fn backup_of(tab: BrowserTab) -> Text {
@@ -81,6 +93,7 @@ pub fn backup_of(tab: BrowserTab) -> Text {
   tab.downloads().last()?.text() else panic("nothing was downloaded")
 }
 
+// The rows of the declaration that's on screen.
 pub fn shown_lines(tab: BrowserTab) -> List<Text> {
   tab.texts(css("tbody td")).chunks(4).map(it => it.join(" | "))
 }

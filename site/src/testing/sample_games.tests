@@ -7,6 +7,8 @@ import ../rules/game { Game }
 import ../rules/practice { Partner, Practice }
 import ../rules/setup { Statement }
 
+pub fn date(text: Str) -> time.Date { time.Date.parse(text) else panic("not a date") }
+
 pub const gio_ads_card = "/components?open=added-1"
 
 // Phở Run has finished 1.0 with its own code and Gió Ads 4.1, whose option Retargeting is on.
@@ -35,7 +37,7 @@ pub fn pho_run() -> Game {
   }
 
   game.draft.answer_the_rest()
-  expect game.finish(time.Date.parse("2027-03-01") else panic("not a date"))
+  expect game.finish(date("2027-03-01"))
   game
 }
 

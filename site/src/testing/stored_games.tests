@@ -3,6 +3,13 @@ import json
 import test_tabs { BrowserTab, open_blank_tab }
 import ../rules/game { Game }
 
+// The text that storage has for these games. Each is given as its backup would have it, and their
+// ids count from 1.
+pub fn stored_text(games: [Text], next_id: Int? = none) -> Text {
+  entries = List.filled_by(games.size, at => "[{at + 1},{games[at]}]").join(",")
+  "\{\"next_id\":{next_id else (games.size + 1)},\"games\":[{entries}]}"
+}
+
 pub fn open_with_saved(text: Str, address: Str) -> BrowserTab {
   tab = open_blank_tab()
   tab.store(:local, "studio", text)
@@ -10,10 +17,8 @@ pub fn open_with_saved(text: Str, address: Str) -> BrowserTab {
   tab
 }
 
-// Each game is given as its backup would have it. Their ids count from 1.
 pub fn open_with_games(games: [Text], address: Str) -> BrowserTab {
-  entries = List.filled_by(games.size, at => "[{at + 1},{games[at]}]").join(",")
-  open_with_saved("\{\"next_id\":{games.size + 1},\"games\":[{entries}]}", address)
+  open_with_saved(stored_text(games), address)
 }
 
 pub fn open_game(game: Game, address: Str) -> BrowserTab {
