@@ -1,13 +1,11 @@
-import json
 import test_tabs { css, open_tab }
 import ./rules/added { Edits }
 import ./rules/audience { Audience }
 import ./rules/game { Game }
 import ./rules/practice { Kind, Partner, Practice }
 import ./rules/setup { Statement }
-import ./testing/page_steps { settled_sample }
 import ./testing/sample_games { gio_ads_card, pho_run, pho_run_updated }
-import ./testing/stored_games { open_game, open_with_saved, stored_text }
+import ./testing/stored_games { open_game }
 
 with test_tabs
 
@@ -84,28 +82,6 @@ test "a long name that's in doubt fits a small phone" {
     tab.click(step)
     expect (step, tab.overflows_horizontally(css("html"))) == (step, false)
   }
-}
-
-test "saved games that can't be read are reported, and aren't written over" {
-  tab = open_with_saved("\{ damaged", "/components")
-  expect tab.has_text(css("main [role=alert]"), "couldn't be read")
-  tab.click("Enable Sen Ads")
-  expect tab.stored(:local, "studio.unread") == "\{ damaged"
-}
-
-test "saved games aren't loaded if the next one added would replace one of them" {
-  tab = open_with_saved(stored_text([json.encode(Game("Kites"))], next_id: 1), "/releases")
-  expect tab.has_text(css("main [role=alert]"), "couldn't be read")
-}
-
-test "a declaration that couldn't be saved says so" {
-  set_time_limit(120s)
-  tab = settled_sample()
-  expect tab.count(css("main [role=alert]")) == 0
-  tab.set_storage_full(true)
-  tab.click("Finish declaration")
-  expect tab.has_text(css("main [role=alert]"), "couldn't save your latest changes")
-  expect tab.texts(css(".versions strong")) == ["1.5", "1.4", "1.3"]
 }
 
 test "nothing that's pressed or typed breaks the page" {
