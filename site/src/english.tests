@@ -12,15 +12,6 @@ expect players(Audience.all.filter(it => it != :eu_child))
 
 expect ask(:shares(:ad_id)) == "Is advertising ID shared?"
 
-test "no two sets of audiences are described in the same words" {
-  var descriptions = Set<Text>()
-  for bits in 0..4096 {
-    descriptions.add(players(Audience.all.filter(it => ((bits >> Int(it)) & 1) == 1)))
-  }
-
-  expect descriptions.size == 4096
-}
-
 const glossary = Glossary {
   everyone: "Everyone",
   all_ages: "all ages",

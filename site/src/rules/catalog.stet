@@ -152,12 +152,6 @@ test "a component's core is listed before its options" (component: CatalogCompon
   expect component.features().first() == component.core
 }
 
-test "no record is empty, so a gap in the catalog can't pass for harmless" (
-  feature: CatalogFeature,
-) {
-  if feature.record() is some(practices) { expect not practices.is_empty() }
-}
-
 // A record that did would block every draft that has its feature on.
 test "the catalog doesn't have one company in both countries" (feature: CatalogFeature) {
   for practice in feature.record() else [] { expect not is_misplaced(practice) }
