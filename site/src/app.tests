@@ -84,6 +84,13 @@ test "a long name that's in doubt fits a small phone" {
   }
 }
 
+test "an address that has no screen says so, and leads to the overview" {
+  tab = open_tab("/nowhere")
+  expect tab.texts(css("h1")) == ["There's nothing at this address."]
+  tab.click("Go to the overview")
+  expect tab.address() == "/"
+}
+
 test "nothing that's pressed or typed breaks the page" {
   set_time_limit(120s)
   open_tab(each("/", "/components?open=suong_mu", "/releases")).run_random_steps(40)

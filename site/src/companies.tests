@@ -115,6 +115,20 @@ test "one record with a company in two spellings has one entry on the map and in
   expect tab.count(css("tbody tr")) == 1
 }
 
+test "a record with one line in two spacings lists both, and is declared in one row"
+    with test_tabs {
+  tab = open_tab("/")
+  add_game(tab, "Kites")
+  start_record(tab, "Sương Mù Replay", "Session replays")
+  fill_line(tab, "Ad activity", "Advertising", "Shared in Vietnam", company: "Fog Ltd")
+  add_line(tab, "Ad activity", "Advertising", "Shared in Vietnam", company: "Fog  Ltd")
+  tab.click("Save record")
+  expect tab.texts(css(".practices li"))
+    == List.filled(2, "Ad activity for advertising, shared with Fog Ltd")
+  tab.click("Declaration")
+  expect shown_lines(tab) == ["Ad activity | Advertising | Fog Ltd | Everyone"]
+}
+
 // Each differs from another in just its case, its accents or its country.
 table Company | label: Str    | is_abroad: Bool {
   gio         | "Công ty Gió" | false

@@ -367,3 +367,18 @@ test "an offer with long names fits a small phone" {
   expect tab.count(css(".offer")) == 1 and not tab.overflows_horizontally(css("html"))
   expect not tab.overflows_horizontally(css(".offer"))
 }
+
+fn sharing_replays(name: Str, company: Text) -> Game {
+  partner = Partner { name: company, is_abroad: false }
+  practices = [Practice { kind: :ad_activity, purpose: :advertising, partner }]
+  var game = Game(name)
+  game.draft.setup.set_statement(:catalog(:suong_mu), Statement { source: "Notes", practices })
+  game
+}
+
+test "records whose company differs only in its spacing are each offered" {
+  tab = open_after([sharing_replays("Kites", "Fog Ltd"), sharing_replays("Boats", "Fog  Ltd")])
+  add_replay(tab)
+  line = "Ad activity for advertising, shared with Fog Ltd"
+  expect offers(tab) == offer("Kites", "Notes", line) + offer("Boats", "Notes", line)
+}

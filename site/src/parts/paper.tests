@@ -1,7 +1,8 @@
 // The rows of a declaration, as the screens show and export them.
 import test_tabs { BrowserTab, css, open_tab, wait }
 import ../testing/page_steps {
-  add_component, add_game, fill_line, fill_the_blanks, open_backup, shown_lines,
+  add_component, add_game, add_line, fill_line, fill_the_blanks, open_backup, shown_lines,
+  start_record,
 }
 import ../testing/stored_games { open_with_games }
 
@@ -195,4 +196,21 @@ test "a company's name can't pass for Not shared, in either language" {
   tab.click("Tiếng Việt")
   expect shown_lines(tab)
     == ["Mã người chơi | Đăng nhập | Công ty có tên “{drawn}” | Mọi người chơi"]
+}
+
+test "a name is introduced as a company's if it has Not shared anywhere in it, in that order" {
+  tab = open_tab("/")
+  add_game(tab, "Kites")
+  start_record(tab, "Our own code", "The game itself")
+  fill_line(tab, "Ad activity", "Advertising", "Shared in Vietnam", company: "Knot Shared Ltd")
+  for company in ["Shared Notes Ltd", "Vietnam Outside Ltd"] {
+    add_line(tab, "Ad activity", "Advertising", "Shared in Vietnam", company: company)
+  }
+
+  for step in ["Save record", "Declaration"] { tab.click(step) }
+  expect shown_lines(tab) == [
+    "Ad activity | Advertising | A company named “Knot Shared Ltd” | Everyone",
+    "Ad activity | Advertising | Shared Notes Ltd | Everyone",
+    "Ad activity | Advertising | Vietnam Outside Ltd | Everyone",
+  ]
 }

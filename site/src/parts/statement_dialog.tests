@@ -108,6 +108,23 @@ test "a company whose name says that it's outside Vietnam is refused, here or ab
   expect tab.count(css(".gap")) == 1
 }
 
+test "the first line with a company in the wrong country is refused, whichever its reason" {
+  tab = open_tab("/components?open=suong_mu")
+  problem = css("form [role=alert]")
+  tab.click("Record behavior of Session replays")
+  tab.type("How you know", "Their email")
+  fill_line(tab, "Ad activity", "Advertising", "Shared abroad", company: "Sen Media")
+  add_line(tab, "Ad activity", "Advertising", "Shared in Vietnam", company: "Fog (outside Vietnam)")
+  tab.click("Save record")
+  expect tab.texts(problem)
+    == ["Line 1's company isn't abroad: the catalog has Sen Media in Vietnam."]
+
+  tab.type("Sharing on line 1", "Shared in Vietnam")
+  tab.click("Save record")
+  expect tab.texts(problem)[0]
+    .starts_with("Leave “outside Vietnam” and “ngoài Việt Nam” out of line 2's company.")
+}
+
 test "a name without those very words is saved, and marked only if it's shared abroad" {
   set_time_limit(120s)
   (company, sharing, shown) = each(

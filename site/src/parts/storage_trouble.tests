@@ -277,3 +277,28 @@ test "a copy of a damaged game that has outlasted it can be downloaded and delet
   delete_first(tab)
   expect not is_stored(tab, "77777") and is_stored(tab, "Kites") and tab.count(warnings) == 0
 }
+
+test "a change that's saved over unreadable text leaves one warning, and outlasts that text" {
+  tab = open_with_saved("0123456789", "/components")
+  expect tab.texts(warnings)[0].starts_with("The games saved in this browser couldn't be read")
+  tab.click("Enable Sen Ads")
+  tab.reload()
+  [warning] = tab.texts(warnings) else panic("there's one warning")
+  expect warning.starts_with(
+    "Something saved in this browser couldn't be read, so a game may be missing."
+  )
+
+  delete_first(tab)
+  tab.reload()
+  expect tab.count(warnings) == 0 and not tab.is_checked("Enable Sen Ads")
+}
+
+test "only the text that the sample stands in for says so, and only until a save fails" {
+  tab = open_with_saved("newer damage", "/releases")
+  tab.store(:local, "studio.unread", "older damage")
+  expect tab.texts(css(".unreadable p")).map(it => it.contains("this is the sample"))
+    == [true, false]
+  fail_to_add(tab, "Boats")
+  expect tab.texts(css(".unreadable p")).map(it => it.contains("this is the sample"))
+    == [false, false]
+}

@@ -189,3 +189,12 @@ test "a double click doesn't also remove the component that moves up" {
   tab.double_click("Remove Sen Ads")
   expect tab.count(css(".component")) == 6
 }
+
+test "a component that was off is on when it's added again, for the players that it had" {
+  tab = open_tab("/components")
+  reach = css("#component-ca_chep .reach")
+  expect tab.texts(reach) == ["Advertising · Turned off"]
+  tab.click("Remove Cá Chép Video")
+  add_component(tab, "Cá Chép Video")
+  expect tab.texts(reach) == ["Advertising · Teens and adults everywhere"]
+}

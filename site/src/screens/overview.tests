@@ -1,5 +1,8 @@
-import test_tabs { css, open_tab }
-import ../testing/page_steps { open_backup, shown_lines }
+import test_tabs { BrowserTab, css, open_tab }
+import ../testing/page_steps {
+  add_game, add_unlisted, edit_added, fill_line, fill_the_blanks, open_backup, shown_lines,
+}
+import ../testing/sample_games { gio_ads_card }
 
 with test_tabs
 
@@ -120,4 +123,56 @@ test "a saved company in Vietnam whose name says otherwise blocks the draft, and
   expect tab.texts(css(".answers li")) == answers
   tab.visit("/releases?version=1.0")
   expect shown_lines(tab) == declared
+}
+
+// Each unsupported question, with the sentence that says what its Yes was true with, if any.
+fn former_sources(tab: BrowserTab) -> List<(Text, Text)> {
+  tab.visit("/")
+  questions = tab.texts(css(".blocker:has(.no-source) h3"))
+  sentences = tab.texts(css(".no-source")).map(it => "{it.cut_text("Answer No").0.trim()}")
+  List.filled_by(questions.size, at => (copy questions[at], copy sentences[at]))
+}
+
+fn was_true_with(names: Str) -> Text { "It was true with {names}, but isn't any more." }
+
+test "once a release is withdrawn, a Yes was true with the components of the one before" {
+  tab = open_tab("/components")
+  for name in ["Sen Ads", "Tre Metrics", "Đom Đóm Crashes"] { tab.click("Enable {name}") }
+  (device_id, crashes) = ("Is device ID collected?", "Is crash data collected?")
+  before = Map.of_pairs(former_sources(tab))
+  expect before.get(device_id) == was_true_with("Sen Ads, Tre Metrics and Đom Đóm Crashes")
+  expect before.get(crashes) == was_true_with("Đom Đóm Crashes")
+
+  for step in ["Releases", "Withdraw 1.4", "Withdraw it"] { tab.click(step) }
+  after = Map.of_pairs(former_sources(tab))
+  expect after.get(device_id) == was_true_with("Sen Ads and Tre Metrics")
+  expect after.get(crashes) == ""
+}
+
+test "a Yes was true with a component under its new name, or its released one once it's deleted" {
+  tab = open_tab("/")
+  add_game(tab, "Kites")
+  add_unlisted(tab, "Gió Ads", "4.1", "Advertising", [])
+  tab.click("Record behavior of Gió Ads")
+  tab.type("How you know", "Their guide")
+  fill_line(tab, "Crash data", "Analytics", "Not shared")
+  tab.click("Save record")
+  fill_the_blanks(tab)
+  tab.click("Finish declaration")
+
+  tab.visit(gio_ads_card)
+  edit_added(tab, "Gió Ads", "Name", "Gió Network")
+  tab.click("Enable Gió Network")
+  questions: List<Text> = [
+    "Is crash data collected?",
+    "Is any data collected from children under 13?",
+  ]
+  expect former_sources(tab) == questions.map(it => (it, was_true_with("Gió Network")))
+
+  tab.visit("/components")
+  for step in ["Remove Gió Network", "Add components", "Delete Gió Network", "Delete it"] {
+    tab.click(step)
+  }
+
+  expect former_sources(tab) == questions.map(it => (it, was_true_with("Gió Ads")))
 }

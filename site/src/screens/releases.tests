@@ -19,6 +19,22 @@ test "an earlier release has its own answers, and can't be withdrawn" {
   expect tab.count(css(".withdrawal")) == 0
 }
 
+test "a version that was never declared shows the latest, whose downloads are named for it" {
+  tab = open_tab("/releases?version=9.9")
+  expect tab.texts(css(".versions [aria-pressed=true] strong")) == ["1.4"]
+  tab.click("Tiếng Việt")
+  for part in ["For players", "Changes since 1.3", "Store answers"] {
+    tab.click(part)
+    tab.click("Download")
+  }
+
+  expect tab.downloads().map(it => it.name) == [
+    "Bánh Mì Dash 1.4 – For players (vi).txt",
+    "Bánh Mì Dash 1.4 – Changes since 1.3.txt",
+    "Bánh Mì Dash 1.4 – Store answers.txt",
+  ]
+}
+
 test "a release's changes are its own and not the draft's, and all of them are copied" {
   tab = open_tab("/releases")
   tab.click("Changes since 1.3")
