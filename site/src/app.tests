@@ -27,7 +27,6 @@ fn largest_game() -> Game {
 }
 
 test "the longest declaration shows every one of its lines" {
-  set_time_limit(120s)
   tab = open_game(largest_game(), "/declaration")
 
   // The catalog records 30 practices, of which 4 repeat another's. Another 3 keep what's shared
@@ -37,7 +36,6 @@ test "the longest declaration shows every one of its lines" {
 }
 
 test "every screen fits a small phone" {
-  set_time_limit(120s)
   tab = open_game(largest_game(), "/components?open=cho_noi")
   tab.resize(360, 740)
   expect not tab.overflows_horizontally(css("html"))
@@ -48,7 +46,6 @@ test "every screen fits a small phone" {
 }
 
 test "an added component's long names fit a small phone" {
-  set_time_limit(120s)
   var game = pho_run()
   long = "AVeryLongNameWithNoSpaces".repeat(3)
   expect game.revise(1, Edits { name: long, renamed: Map.of_pairs([(1, long)]) }) is none
@@ -71,7 +68,6 @@ test "an added component's long names fit a small phone" {
 }
 
 test "a long name that's in doubt fits a small phone" {
-  set_time_limit(120s)
   var game = pho_run()
   expect game.revise(1, Edits { name: "AVeryLongNameWithNoSpaces".repeat(3), version: "4.2" })
     is none
@@ -92,11 +88,11 @@ test "an address that has no screen says so, and leads to the overview" {
 }
 
 test "nothing that's pressed or typed breaks the page" {
-  set_time_limit(120s)
+  set_time_limit(120s)  // Its 40 steps run in Chromium, and take seconds.
   open_tab(each("/", "/components?open=suong_mu", "/releases")).run_random_steps(40)
 }
 
 test "nothing that's pressed or typed on an added component breaks the page" {
-  set_time_limit(120s)
+  set_time_limit(120s)  // Its 40 steps run in Chromium, and take seconds.
   open_game(pho_run_updated(), gio_ads_card).run_random_steps(40)
 }

@@ -41,7 +41,7 @@ fn companies_on_map(tab: BrowserTab) -> List<Text> {
 }
 
 test "a company that's retyped in another encoding or spacing is the same company" with test_tabs {
-  set_time_limit(120s)
+  set_time_limit(120s)  // It's a long story, and the map makes it run in Chromium.
   tab = open_tab("/components")
   add_game(tab, "Kites")
   share_ad_activity(tab, "Our own code", "The game itself", "Công ty Gió")
@@ -73,7 +73,6 @@ test "a company that's retyped in another encoding or spacing is the same compan
 }
 
 test "a catalog company that's typed with a doubled space has no second row" with test_tabs {
-  set_time_limit(120s)
   tab = open_tab("/components")
   add_game(tab, "Kites")
   add_component(tab, "Sen Ads")
@@ -98,7 +97,7 @@ test "a release that was finished with one company in two rows opens, and has on
 
 test "one record with a company in two spellings has one entry on the map and in the changes"
     with test_tabs {
-  set_time_limit(120s)
+  set_time_limit(120s)  // The map makes it run in Chromium, which takes seconds.
   tab = open_tab("/components")
   add_game(tab, "Kites")
   fill_the_blanks(tab)

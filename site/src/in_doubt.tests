@@ -83,7 +83,6 @@ fn to_settle(tab: BrowserTab) -> List<Text> {
 }
 
 test "after an update, the Yeses that it made true wait, and no No is advised" {
-  set_time_limit(120s)
   tab = open_at_4_2()
   expect to_settle(tab) == ["1 unknown component to settle.", "Gió Ads", "Gió Ads › Retargeting"]
   expect objections(tab) == five_wait
@@ -96,7 +95,6 @@ test "after an update, the Yeses that it made true wait, and no No is advised" {
 }
 
 test "after an update, nothing is said to have stopped, and going back changes nothing" {
-  set_time_limit(120s)
   tab = open_at_4_2()
   expect changes(tab) == both_in_doubt + updated
   tab.click("For players")
@@ -110,7 +108,6 @@ test "after an update, nothing is said to have stopped, and going back changes n
 }
 
 test "each record settles its own disclosure, and a later update leaves the release alone" {
-  set_time_limit(120s)
   tab = open_at_4_2()
   record(tab, "Gió Ads")
   expect changes(tab) == ["Not known yet", "? {ad_id}"] + updated
@@ -129,7 +126,6 @@ test "each record settles its own disclosure, and a later update leaves the rele
 }
 
 test "an old record supports no Yes and refuses no No" {
-  set_time_limit(120s)
   tab = open_at_4_2()
   tab.visit("/questionnaire")
   tab.click("Is crash data collected? Yes")
@@ -145,7 +141,6 @@ test "an old record supports no Yes and refuses no No" {
 }
 
 test "turning an unknown component off settles nothing, and removing it does" {
-  set_time_limit(120s)
   tab = open_at_4_2()
   tab.click("Enable Gió Ads")
   expect changes(tab) == both_in_doubt + updated + both_off
@@ -170,7 +165,6 @@ test "turning an unknown component off settles nothing, and removing it does" {
 }
 
 test "a deleted option has stopped, though its component is unknown" {
-  set_time_limit(120s)
   tab = open_at_4_2()
   for step in ["Delete Gió Ads › Retargeting", "Delete it"] { tab.click(step) }
   expect changes(tab)
@@ -182,7 +176,6 @@ test "a deleted option has stopped, though its component is unknown" {
 }
 
 test "another component's loss doesn't end a kind of data that's in doubt" {
-  set_time_limit(120s)
   tab = open_game(pho_run(), "/components")
   add_component(tab, "Cá Chép Video")
   for step in ["Declaration", "Finish declaration"] { tab.click(step) }
@@ -205,7 +198,6 @@ test "another component's loss doesn't end a kind of data that's in doubt" {
 }
 
 test "a forgotten record puts its disclosures in doubt too" {
-  set_time_limit(120s)
   tab = open_game(pho_run(), "/components?open=own_code")
   for step in ["Edit record of The game itself", "Forget this record", "Forget it"] {
     tab.click(step)

@@ -95,7 +95,6 @@ fn declared(tab: BrowserTab, screen: Str = "Declaration") -> List<Text> {
 }
 
 test "an offer counts for nothing until it's taken, and then counts as any record does" {
-  set_time_limit(120s)
   tab = open_after([giver()])
   add_replay(tab)
   expect offers(tab) == replay_offer("Phở Run") and records(tab) == []
@@ -130,7 +129,7 @@ fn released_with_replay() -> BrowserTab {
 }
 
 test "a record that's taken stays as it is when its first game changes it, or is deleted" {
-  set_time_limit(120s)
+  set_time_limit(120s)  // Each run makes a whole release first, which takes seconds.
   tab = released_with_replay()
   before = backup_of(tab)
   switch_to(tab, "Phở Run")
@@ -152,7 +151,7 @@ test "a record that's taken stays as it is when its first game changes it, or is
 }
 
 test "a record that's forgotten is offered again, and taking it ends the doubt" {
-  set_time_limit(120s)
+  set_time_limit(120s)  // It makes a whole release first, which takes seconds.
   tab = released_with_replay()
   forget_replay(tab)
   switch_to(tab, "Phở Run")
@@ -179,7 +178,6 @@ test "a record that's forgotten is offered again, and taking it ends the doubt" 
 }
 
 test "an added component and its option are offered by name, and each is taken by itself" {
-  set_time_limit(120s)
   tab = open_after([giver()])
   add_unlisted(tab, "GIO ADS", "4.1", "Advertising", ["Offers", "retargeting"])
   tab.click("GIO ADS: Children")
@@ -205,7 +203,6 @@ test "an added component and its option are offered by name, and each is taken b
 }
 
 test "nothing is offered for another component, even for an option of the same name" {
-  set_time_limit(120s)
   tab = open_after([giver()])
   add_component(tab, "Sao La Playables")
   tab.click("Options of Sao La Playables")
@@ -215,7 +212,6 @@ test "nothing is offered for another component, even for an option of the same n
 }
 
 test "several games' records are offered in the menu's order, and a copy only once" {
-  set_time_limit(120s)
   tab = open_after([giver()])
   add_game(tab, "Xôi Jump")
   add_replay(tab)
@@ -243,7 +239,6 @@ test "several games' records are offered in the menu's order, and a copy only on
 }
 
 test "a removed component's record is offered, but not one that only a release has" {
-  set_time_limit(120s)
   tab = open_after([giver()])
   switch_to(tab, "Phở Run")
   tab.click("Remove Sương Mù Replay")
@@ -272,7 +267,6 @@ test "the sample alone has no offer" {
 }
 
 test "another game's own code isn't offered, and nor is its record of another version" {
-  set_time_limit(120s)
   tab = open_after([pho_run()])
   add_component(tab, "Our own code")
   tab.click("Options of Our own code")
@@ -285,7 +279,7 @@ test "another game's own code isn't offered, and nor is its record of another ve
 }
 
 test "an offer has its game's label, and follows what another tab does to either game" {
-  set_time_limit(120s)
+  set_time_limit(120s)  // The double click makes it run in Chromium, which takes seconds.
   tab = open_after([Game("Phở Run"), giver()])
   add_replay(tab)
   expect offers(tab) == replay_offer("Phở Run (2)")
@@ -310,7 +304,6 @@ test "an offer has its game's label, and follows what another tab does to either
 }
 
 test "a press saves the record that was shown, and never over one that another tab has just saved" {
-  set_time_limit(120s)
   tab = open_after([giver()])
   add_replay(tab)
   var games = [giver(), json.decode<Game>(backup_of(tab))]
@@ -341,7 +334,6 @@ test "an offer goes when another tab deletes the last game in the menu, which ha
 }
 
 test "a record with a company in the wrong country blocks finishing in the game that takes it" {
-  set_time_limit(120s)
   var game = Game("Phở Run")
   partner = Partner { name: "Carp Networks", is_abroad: false }
   practices = [Practice { kind: :gameplay, purpose: :analytics, partner }]
@@ -355,7 +347,6 @@ test "a record with a company in the wrong country blocks finishing in the game 
 }
 
 test "an offer with long names fits a small phone" {
-  set_time_limit(120s)
   long = "AVeryLongNameWithNoSpaces".repeat(3)
   var game = Game(long)
   partner = Partner { name: long, is_abroad: true }

@@ -11,7 +11,6 @@ import ../testing/stored_games { open_game }
 with test_tabs
 
 test "an added component is unknown until it's recorded, and is declared for its own players" {
-  set_time_limit(120s)
   tab = open_tab("/")
   add_game(tab, "Phở Run")
   start_record(tab, "Our own code", "The game itself")
@@ -67,7 +66,6 @@ test "an added component is unknown until it's recorded, and is declared for its
 }
 
 test "a false No is traced to an added option, and stays refused while another collects it" {
-  set_time_limit(120s)
   tab = open_game(pho_run(), "/questionnaire")
   tab.click("Is advertising ID collected? No")
   expect tab.texts(css("[role=alert] .cause :is(a, small)"))
@@ -94,7 +92,6 @@ fn is_taken(name: Str) -> Text {
 }
 
 test "a component is refused with the reason, and its form keeps what was typed" {
-  set_time_limit(120s)
   tab = open_game(pho_run(), "/components")
   if each(false, true) { tab.click("Remove Gió Ads") }
   before = tab.stored(:local, "studio")
@@ -116,7 +113,6 @@ test "a component is refused with the reason, and its form keeps what was typed"
 }
 
 test "a removed component waits under Add components, in its own game alone" {
-  set_time_limit(120s)
   tab = open_game(pho_run(), gio_ads_card)
   before = tab.texts(css(".component"))
   for step in ["Remove Gió Ads", "Add components"] { tab.click(step) }
@@ -131,7 +127,6 @@ test "a removed component waits under Add components, in its own game alone" {
 }
 
 test "two tabs can each add a component, but not the same one" {
-  set_time_limit(120s)
   tab = open_game(pho_run(), "/components")
   for step in ["Add components", "Add one that isn't listed"] { tab.click(step) }
   tab.type("Name", "Mây Push")
@@ -146,7 +141,6 @@ test "two tabs can each add a component, but not the same one" {
 }
 
 test "a new version makes each feature unknown, and leaves the grids and the answers" {
-  set_time_limit(120s)
   tab = open_game(pho_run(), gio_ads_card)
   set_version(tab, "4.2")
   expect tab.texts(css("#component-added-1 .reach"))
@@ -166,7 +160,6 @@ test "a new version makes each feature unknown, and leaves the grids and the ans
 }
 
 test "a rename keeps the records and settings, and is no change since the release" {
-  set_time_limit(120s)
   tab = open_game(pho_run(), gio_ads_card)
   tab.click("Update or edit Gió Ads")
   tab.type("Name", each("Gió Network", "GIÓ ADS"))
@@ -183,7 +176,6 @@ test "a rename keeps the records and settings, and is no change since the releas
 }
 
 test "an edit is refused as an addition is" {
-  set_time_limit(120s)
   tab = open_game(pho_run(), gio_ads_card)
   before = tab.stored(:local, "studio")
   (field, text, reason) = each(
@@ -203,7 +195,6 @@ test "an edit is refused as an addition is" {
 }
 
 test "saving an edit keeps the version and the option that another tab has saved meanwhile" {
-  set_time_limit(120s)
   (tab, other) = (open_game(pho_run(), gio_ads_card), open_tab(gio_ads_card))
   for each_tab in [tab, other] {
     for step in ["Update or edit Gió Ads", "Add an option"] { each_tab.click(step) }

@@ -26,7 +26,6 @@ test "a backup opens in another browser, beside a game of the same name" {
 }
 
 test "a backup's number is on the page's controls, and in nothing that leaves the page" {
-  set_time_limit(120s)
   tab = finish_che_match()
   open_backup(tab, backup_of(tab))
   for step in ["Declaration", "Finish declaration"] { tab.click(step) }
@@ -52,7 +51,6 @@ test "a backup's number is on the page's controls, and in nothing that leaves th
 }
 
 test "a game that's renamed to a name in use keeps it, and still has an entry of its own" {
-  set_time_limit(120s)
   tab = finish_che_match()
   open_backup(tab, backup_of(tab))
   add_game(tab, "Kites")
@@ -104,7 +102,6 @@ test "a release that could never have been finished is refused, in a backup or i
 }
 
 test "a backup has an added component's records for every version" {
-  set_time_limit(120s)
   other = open_tab("/", browser: "other")
   open_backup(other, backup_of(open_game(pho_run_updated(), "/")))
   other.visit(gio_ads_card)
@@ -114,7 +111,6 @@ test "a backup has an added component's records for every version" {
 }
 
 test "a backup is refused if a release doesn't agree with its added component" {
-  set_time_limit(120s)
   text = json.encode(pho_run_updated())
   (start, some(latest)) = text.cut_text(`"version":"1.1"`) else panic("1.1 was finished")
   disclosure = `{"stet_version":2,"feature":{"component":1,"option":1},"practice":{"kind":"ad_id",`

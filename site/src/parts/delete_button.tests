@@ -6,7 +6,6 @@ import ../testing/stored_games { open_game }
 with test_tabs
 
 test "a deleted option is gone with its records, and one that's added under its name is new" {
-  set_time_limit(120s)
   (tab, overview) = (open_game(pho_run(), gio_ads_card), open_tab("/"))
   edit_added(tab, "Gió Ads", "Name", "Gió Network")
   for step in ["Delete Gió Network › Retargeting", "Cancel"] { tab.click(step) }
@@ -57,7 +56,7 @@ fn delete_gio_ads(tab: BrowserTab) {
 }
 
 test "no edit, update or deletion changes a finished release or its changes" {
-  set_time_limit(120s)
+  set_time_limit(120s)  // Each run reads every part of two releases twice, which takes seconds.
   tab = open_game(pho_run_updated(), "/")
   before = read_releases(tab)
   expect before.size == 6 and before[4].contains("Gió Ads › Retargeting")
@@ -76,7 +75,6 @@ test "no edit, update or deletion changes a finished release or its changes" {
 }
 
 test "a deleted component is named as the last release had it, and its namesake is new" {
-  set_time_limit(120s)
   tab = open_game(pho_run(), "/components")
   delete_gio_ads(tab)
   tab.click("Undo")
@@ -99,7 +97,6 @@ test "a deleted component is named as the last release had it, and its namesake 
 }
 
 test "a component that another tab has put back in the build isn't deleted" {
-  set_time_limit(120s)
   tab = open_game(pho_run(), "/components")
   tab.click("Add components")
   expect not tab.is_visible("Delete Gió Ads")
@@ -111,7 +108,7 @@ test "a component that another tab has put back in the build isn't deleted" {
 }
 
 test "every screen and form lets go of what another tab deletes" {
-  set_time_limit(120s)
+  set_time_limit(120s)  // It has five tabs open in Chromium, which takes seconds.
   tab = open_game(pho_run(), gio_ads_card)
   others = [gio_ads_card, gio_ads_card, "/", "/questionnaire"].map(it => open_tab(it))
   others[0].click("Edit record of Retargeting")

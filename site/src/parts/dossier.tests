@@ -6,7 +6,6 @@ import ../testing/stored_games { open_game }
 with test_tabs
 
 test "the changes say what's new, what has gone, and what another component keeps declared" {
-  set_time_limit(120s)
   tab = settled_sample()
   if each(false, true) { tab.click("Finish declaration") }
   tab.click("Changes since 1.4")
@@ -122,7 +121,6 @@ test "an update is among a release's changes, with what it has brought" {
 }
 
 test "an update is a change even if nothing else is, and goes by the newer name" {
-  set_time_limit(120s)
   (tab, changes) = (open_game(pho_run(), gio_ads_card), open_tab("/declaration"))
   set_version(tab, "4.2")
   edit_added(tab, "Gió Ads", "Name", "Gió Network")

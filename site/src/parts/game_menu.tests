@@ -64,7 +64,6 @@ fn record_of(tab: BrowserTab, component: Str) -> List<Text> {
 }
 
 test "a new game takes another's records, but not that of its own code" {
-  set_time_limit(120s)
   tab = pho_run_with_two_records()
   add_che_match_like_pho_run(tab)
   expect tab.texts(css(".component strong")) == ["Sương Mù Replay", "Our own code"]
@@ -79,7 +78,6 @@ test "a new game takes another's records, but not that of its own code" {
 }
 
 test "a new game doesn't get the record of own code that was removed, either" {
-  set_time_limit(120s)
   tab = pho_run_with_two_records()
   tab.click("Remove Our own code")
   add_che_match_like_pho_run(tab)
@@ -93,7 +91,6 @@ test "a new game doesn't get the record of own code that was removed, either" {
 }
 
 test "a new game takes another's added components, and then goes its own way" {
-  set_time_limit(120s)
   tab = open_game(pho_run(), gio_ads_card)
   card = css("#component-added-1")
   original = tab.texts(card)
@@ -111,7 +108,6 @@ test "a new game takes another's added components, and then goes its own way" {
 }
 
 test "a new game takes every version's records, and knows which were saved last" {
-  set_time_limit(120s)
   tab = open_game(pho_run_updated(), "/")
   add_che_match_like_pho_run(tab)
   tab.visit(gio_ads_card)
@@ -167,7 +163,6 @@ test "an open menu is numbered anew when another tab deletes a namesake" {
 }
 
 test "a phone's menu shows the end of a long name, where its number is" {
-  set_time_limit(120s)
   tab = open_with_games(List.filled(2, json.encode(Game("Night Market ".repeat(6)))), "/")
   tab.resize(360, 740)
   tab.click("Games")

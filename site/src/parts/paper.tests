@@ -79,7 +79,6 @@ test "Not shared covers just the players whose data isn't shared, in both langua
 }
 
 test "a release has its draft's lines on screen, and when it's copied, downloaded or printed" {
-  set_time_limit(120s)
   language = each(Language.en, Language.vi)
   tab = social_sign_in_for_adults()
   tab.click("Declaration")
@@ -99,7 +98,6 @@ test "a release has its draft's lines on screen, and when it's copied, downloade
 }
 
 test "sharing that the studio has recorded counts as the catalog's does" {
-  set_time_limit(120s)
   tab = social_sign_in_for_adults()
   add_component(tab, "Our own code")
   tab.click("Options of Our own code")
@@ -148,7 +146,6 @@ test "sharing for another purpose leaves Not shared alone" {
 }
 
 test "a release that an earlier edition saved has true lines, and keeps its date and answers" {
-  set_time_limit(120s)
   is_backup = each(true, false)
   tab = if is_backup {
     open_tab("/components")
@@ -175,7 +172,6 @@ test "a release that an earlier edition saved has true lines, and keeps its date
 }
 
 test "a company's name can't pass for Not shared, in either language" {
-  set_time_limit(120s)
   name = each(
     "Not shared",
     "NOT SHARED",

@@ -90,7 +90,6 @@ test "a company that isn't in the catalog is taken as typed" {
 }
 
 test "a company whose name says that it's outside Vietnam is refused, here or abroad" {
-  set_time_limit(120s)
   (company, sharing) = each(
     ("Fog Ltd (outside Vietnam)", "Shared in Vietnam"),
     ("Carp Networks (outside Vietnam)", "Shared in Vietnam"),
@@ -126,7 +125,6 @@ test "the first line with a company in the wrong country is refused, whichever i
 }
 
 test "a name without those very words is saved, and marked only if it's shared abroad" {
-  set_time_limit(120s)
   (company, sharing, shown) = each(
     ("Outside Games Vietnam", "Shared in Vietnam", "Outside Games Vietnam"),
     ("Fog Ltd", "Shared abroad", "Fog Ltd (outside Vietnam)"),
@@ -138,7 +136,6 @@ test "a name without those very words is saved, and marked only if it's shared a
 }
 
 test "a game whose own code collects nothing is declared, and its backup opens" {
-  set_time_limit(120s)
   tab = open_tab("/")
   add_game(tab, "Kites")
   start_record(tab, "Our own code", "The game itself")
@@ -168,7 +165,6 @@ test "a game whose own code collects nothing is declared, and its backup opens" 
 }
 
 test "collecting nothing has to be chosen, with a source and no line, and adds no line" {
-  set_time_limit(120s)
   tab = open_tab("/components?open=suong_mu")
   problem = css("form [role=alert]")
   tab.click("Record behavior of Session replays")
@@ -272,7 +268,6 @@ test "Escape doesn't throw away a record that's being typed" {
 type Exit = escape | back | reload
 
 test "every way out of the form but its buttons asks first, just when something would be lost" {
-  set_time_limit(120s)
   tab = open_tab("/")
   tab.click("Record it or take it out")
   tab.click("Record behavior of Session replays")
@@ -307,7 +302,6 @@ test "a record that's discarded isn't saved, and leaving no longer asks" {
 }
 
 test "an added component can't put a catalog company in the wrong country either" {
-  set_time_limit(120s)
   tab = open_game(pho_run(), gio_ads_card)
   tab.click("Edit record of Retargeting")
   tab.type("Company on line 1", "Sen Media")
@@ -324,7 +318,6 @@ fn lines_from(version: Str) -> List<Text> {
 }
 
 test "a new version's form starts with the old lines, which count only once they're saved" {
-  set_time_limit(120s)
   tab = open_game(pho_run(), gio_ads_card)
   set_version(tab, "4.2")
   tab.click("Record behavior of Gió Ads")
@@ -356,7 +349,6 @@ test "a new version's form starts with the old lines, which count only once they
 }
 
 test "going back to a version brings back its records, and forgetting takes only one version's" {
-  set_time_limit(120s)
   tab = open_game(pho_run_updated(), gio_ads_card)
   overview = open_tab("/")
   set_version(tab, "4.1")
@@ -378,7 +370,6 @@ test "going back to a version brings back its records, and forgetting takes only
 }
 
 test "the old lines are from the record that was saved last, even if it was saved unchanged" {
-  set_time_limit(120s)
   tab = open_game(pho_run_updated(), gio_ads_card)
   set_version(tab, "4.1")
   for step in ["Edit record of Retargeting", "Save record"] { tab.click(step) }
@@ -392,7 +383,6 @@ test "the old lines are from the record that was saved last, even if it was save
 }
 
 test "collecting nothing adds no line, and has to be chosen again for the next version" {
-  set_time_limit(120s)
   tab = open_game(pho_run(), "/components")
   declaration = open_tab("/declaration")
   before = shown_lines(declaration)
@@ -411,7 +401,6 @@ test "collecting nothing adds no line, and has to be chosen again for the next v
 }
 
 test "a record isn't saved unseen for a version that another tab has set meanwhile" {
-  set_time_limit(120s)
   (tab, other) = (open_game(pho_run(), gio_ads_card), open_tab(gio_ads_card))
   tab.click("Edit record of Gió Ads")
   tab.type("How you know", "A call")
@@ -432,7 +421,6 @@ test "a record isn't saved unseen for a version that another tab has set meanwhi
 }
 
 test "two versions aren't mixed up when their records are alike, or both missing" {
-  set_time_limit(120s)
   (tab, other) = (open_game(pho_run(), gio_ads_card), open_tab(gio_ads_card))
   set_version(tab, "4.2")
   tab.click("Record behavior of Gió Ads")

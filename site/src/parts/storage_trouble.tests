@@ -18,7 +18,6 @@ fn delete_first(tab: BrowserTab) {
 fn open_game_name(tab: BrowserTab) -> List<Text> { tab.texts(css(".game-menu .opener")) }
 
 test "a declaration that couldn't be saved says so" {
-  set_time_limit(120s)
   tab = settled_sample()
   expect tab.count(warnings) == 0
   tab.set_storage_full(true)
@@ -66,7 +65,6 @@ fn download_unreadable(tab: BrowserTab) -> List<Text> {
 }
 
 test "every saved game is either in the menu or there to download, even after more is saved" {
-  set_time_limit(120s)
   saved = [("Kites", each(Damage.all)), ("Boats", each(Damage.all))]
   tab = open_with_games(saved.map(((name, damage)) => saved_game(name, damage)), "/releases")
   add_game(tab, "Lanterns")
@@ -112,7 +110,7 @@ test "what can't be read is deleted one item at a time, and only after asking" {
 }
 
 test "more unreadable text than there's room to copy can be downloaded and deleted at once" {
-  set_time_limit(120s)
+  set_time_limit(120s)  // Storing millions of characters takes seconds.
   damaged = "\{\"Phở\": " + "x".repeat(3_100_000)
   tab = open_with_saved(damaged, "/releases")
   expect tab.texts(css("main [role=alert] button")) == ["Download", "Delete"]
@@ -143,7 +141,7 @@ test "a little unreadable text can be downloaded and deleted at once, though sto
 }
 
 test "a backup that couldn't be saved beside unreadable text is saved once that's deleted" {
-  set_time_limit(120s)
+  set_time_limit(120s)  // Storing millions of characters takes seconds.
   tab = open_with_saved("x".repeat(3_100_000), "/releases")
   open_backup(tab, json.encode(Game("Kites")))
   expect tab.texts(warnings)[0].contains("couldn't save your latest changes")
@@ -179,7 +177,7 @@ fn is_stored(tab: BrowserTab, text: Str) -> Bool {
 }
 
 test "unreadable text can be downloaded while it's stored, and is stored nowhere once deleted" {
-  set_time_limit(120s)
+  set_time_limit(120s)  // Storing millions of characters takes seconds.
   (place, is_large) = (each(Place.all), each(false, true))
   damaged = json.encode("damaged" + "x".repeat(if is_large { 2_700_000 } else { 0 }))
   tab = open_damaged(place, damaged)
@@ -217,7 +215,6 @@ fn fail_to_add(tab: BrowserTab, name: Str) {
 }
 
 test "deleting a damaged game saves a tab's unsaved changes, but never over another tab's" {
-  set_time_limit(120s)
   tab = open_damaged(:one_game, "77777")
   if each(false, true) { add_game(tab, "Drums") }
   fail_to_add(tab, "Boats")
@@ -242,7 +239,7 @@ test "deleting one unreadable text leaves another as it was" {
 }
 
 test "games that another tab saves in place of unreadable text aren't deleted with it" {
-  set_time_limit(120s)
+  set_time_limit(120s)  // Storing millions of characters takes seconds.
   tab = open_with_saved("x".repeat(each(10, 2_700_000)), "/releases")
   if each(false, true) { fail_to_add(tab, "Boats") }
 

@@ -75,7 +75,6 @@ fn with_dimmed_children() -> BrowserTab {
 }
 
 test "an option shows the ticks that it keeps for players whom its component leaves out" {
-  set_time_limit(120s)
   tab = with_dimmed_children()
   expect ticked_boxes(tab) == Audience.all and tab.count(css(".dimmed :checked")) == 4
   expect targeted() == ["Teens and adults everywhere"]
@@ -90,7 +89,6 @@ test "an option shows the ticks that it keeps for players whom its component lea
 }
 
 test "the ticks that a trace doesn't turn off are shown, and can be cleared" {
-  set_time_limit(120s)
   tab = with_dimmed_children()
   denial = "Is advertising ID collected? No"
   for step in ["Next: the questionnaire", denial, "Turn off for these players"] { tab.click(step) }
@@ -127,7 +125,7 @@ test "whatever is pressed, an option runs only for players whose box showed a ti
   ticked: Set<Audience>,
   presses: Presses,
 ) {
-  set_time_limit(120s)
+  set_time_limit(120s)  // Reading the whole grid after each press takes seconds.
   var game = Game("Kites")
   game.draft.setup.set_status(:catalog(:sen), :on)
   game.draft.setup.switch(:catalog(:sen), left_out.keys(), false)

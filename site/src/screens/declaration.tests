@@ -4,7 +4,6 @@ import ../testing/page_steps { add_component, settled_sample, shown_lines }
 with test_tabs
 
 test "an unknown component blocks finishing, even while it's off and every answer agrees" {
-  set_time_limit(120s)
   tab = settled_sample()
   expect not tab.is_disabled("Finish declaration")
   expect tab.is_visible("Not collected")
@@ -21,7 +20,6 @@ test "an unknown component blocks finishing, even while it's off and every answe
 }
 
 test "an unknown option makes the draft incomplete, until it's off again" {
-  set_time_limit(120s)
   tab = settled_sample()
   options = open_tab("/components?open=cho_noi")
   options.click("Open bidding: Adults in the USA")
@@ -37,7 +35,6 @@ test "an unknown option makes the draft incomplete, until it's off again" {
 }
 
 test "even a draft that's ready is marked as one, and can't be exported until it's finished" {
-  set_time_limit(120s)
   tab = settled_sample()
   exports = ["Copy", "Print", "Download", "Store answers"]
   expect tab.texts(css(".edition")) == ["Version 1.5 · Draft, not for publication"]
@@ -61,7 +58,7 @@ test "a version has to be given, and new" {
 }
 
 test "finishing produces the declaration once, and later changes leave it alone" {
-  set_time_limit(120s)
+  set_time_limit(120s)  // The double click makes it run in Chromium, which takes seconds.
   tab = settled_sample()
   tab.double_click("Finish declaration")
   expect tab.texts(css(".versions strong")) == ["1.5", "1.4", "1.3"]
@@ -99,7 +96,6 @@ test "two tabs that withdraw the same release withdraw only that one" {
 }
 
 test "a withdrawal that was left waiting doesn't take the release that has corrected it" {
-  set_time_limit(120s)
   tab = settled_sample()
   tab.click("Finish declaration")
   waiting = open_tab("/releases")

@@ -49,7 +49,6 @@ test "a double click doesn't also answer the question that moves up" {
 const carp_in_vietnam: Str = embed "../golden/carp_in_vietnam.json"
 
 test "a saved record with a company in the wrong country blocks the draft until it's corrected" {
-  set_time_limit(120s)
   tab = open_tab("/declaration")
   open_backup(tab, carp_in_vietnam)
   expect tab.is_disabled("Finish declaration")
@@ -96,7 +95,6 @@ test "a release that put a company in the wrong country still reads as it was de
 const fog_in_vietnam: Str = embed "../golden/fog_in_vietnam.json"
 
 test "a saved company in Vietnam whose name says otherwise blocks the draft, and not its release" {
-  set_time_limit(120s)
   tab = open_tab("/releases")
   open_backup(tab, fog_in_vietnam)
   declared: List<Text> = ["Ad activity | Advertising | Fog Ltd (outside Vietnam) | Everyone"]

@@ -59,7 +59,6 @@ fn advice_on_yes(tab: BrowserTab, question: Str) -> List<Text> {
 }
 
 test "a Yes isn't said to have been true with a component that only the copied game had" {
-  set_time_limit(120s)
   tab = open_tab("/components")
   for step in ["Remove Cổng Làng ID", "Remove Sương Mù Replay", "Games", "New game…"] {
     tab.click(step)
@@ -72,7 +71,6 @@ test "a Yes isn't said to have been true with a component that only the copied g
 }
 
 test "a Yes isn't said to have been true with an option that never ran" {
-  set_time_limit(120s)
   tab = open_tab("/components")
   add_game(tab, "Kites")
   add_component(tab, "Bạn Bè Connect")
@@ -84,7 +82,6 @@ test "a Yes isn't said to have been true with an option that never ran" {
 }
 
 test "a Yes is said to have been true with the component that made it so in the latest release" {
-  set_time_limit(120s)
   tab = open_tab("/components")
   for step in ["Remove Sương Mù Replay", "Enable Tre Metrics"] { tab.click(step) }
   expected = "It was true with Tre Metrics, but isn't any more. {advice}"

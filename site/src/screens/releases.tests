@@ -51,7 +51,6 @@ test "a release's changes are its own and not the draft's, and all of them are c
 }
 
 test "a release that denies what the catalog records isn't shown as if nothing were wrong" {
-  set_time_limit(120s)
   tab = open_tab("/releases")
   expect tab.count(css("main [role=alert]")) == 0
   for step in ["Games", "Save a backup of this game"] { tab.click(step) }
@@ -76,7 +75,6 @@ const catalog_only_backup: Str = embed "../golden/catalog_only.json"
 const catalog_only_downloads: Str = embed "../golden/catalog_only.txt"
 
 test "a game from before components could be added opens, and its releases read as before" {
-  set_time_limit(120s)
   is_backup = each(true, false)
   tab = if is_backup { open_tab("/") } else { open_with_games([catalog_only_backup], "/") }
   if is_backup { open_backup(tab, catalog_only_backup) }
