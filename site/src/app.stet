@@ -5,6 +5,8 @@ import ./frame { Frame }
 import ./rules/draft { Draft }
 import ./rules/game { Game }
 import ./rules/setup { Setup }
+import ./saving/saved_games { Saved }
+import ./saving/unreadable
 import ./screens/components
 import ./screens/declaration
 import ./screens/overview
@@ -14,8 +16,10 @@ import ./studio
 
 // Nothing that has been declared is deleted without asking.
 claim before studio.delete_game(_) { dialog.confirm returned true }
-claim before studio.delete_unreadable(_) { dialog.confirm returned true }
-claim never uses studio.erase except [studio.delete_unreadable]
+claim never uses Saved.delete except [studio.delete_game]
+claim before unreadable.delete(_) { dialog.confirm returned true }
+claim never uses unreadable.erase except [unreadable.delete]
+claim never uses Saved.drop_unreadable except [unreadable.delete]
 claim before studio.withdraw(_, _) { dialog.confirm returned true }
 claim never uses Game.withdraw except [studio.withdraw]
 

@@ -79,7 +79,7 @@ test "a backup that's cut short, has a false answer or repeats a version is refu
   expect tab.is_visible("That file isn't a backup from this page, or it's damaged.")
 }
 
-test "a backup whose release has no version is refused, and in storage it's set aside" {
+test "a backup whose release has no version is refused, and in storage it's kept as unreadable" {
   tab = open_tab("/releases")
   edited = backup_of(tab).replace(`"version":"1.4"`, each(`"version":""`, `"version":" "`))
   open_backup(tab, edited)

@@ -85,7 +85,7 @@ test "saved text that has no games to be read is there to download, even after m
   expect download_unreadable(tab) == [damaged]
 }
 
-test "a game that was set aside comes back once it can be read" {
+test "a game that was kept as unreadable comes back once it can be read" {
   saved = `{"next_id":3,"games":[],"set_aside":[[2,` + json.encode(Game("Kites")) + `]]}`
   tab = open_with_saved(saved, "/components")
   expect tab.texts(css("hgroup .eyebrow")) == ["Kites · draft 1.0"]
@@ -157,7 +157,7 @@ type Place = everything | one_game | earlier
 // Chromium's limit, in characters of keys and values.
 const room = 5 * 1024 * 1024
 
-fn open_damaged(place: Place, damaged: Str) -> BrowserTab {
+fn open_unreadable(place: Place, damaged: Str) -> BrowserTab {
   if place == :everything { return open_with_saved(damaged, "/releases") }
 
   kites = json.encode(Game("Kites"))
@@ -180,7 +180,7 @@ test "unreadable text can be downloaded while it's stored, and is stored nowhere
   set_time_limit(120s)  // Storing millions of characters takes seconds.
   (place, is_large) = (each(Place.all), each(false, true))
   damaged = json.encode("damaged" + "x".repeat(if is_large { 2_700_000 } else { 0 }))
-  tab = open_damaged(place, damaged)
+  tab = open_unreadable(place, damaged)
   if each(false, true) { fill_storage(tab) }
   tab.reload()
   if each(false, true) { add_game(tab, "Boats") }
@@ -199,8 +199,8 @@ test "unreadable text can be downloaded while it's stored, and is stored nowhere
   expect tab.count(warnings) == 0 and is_stored(tab, "Kites") == (place != :everything)
 }
 
-test "a damaged game that the browser won't let go of is still there to download" {
-  tab = open_damaged(:one_game, "77777")
+test "an unreadable game that the browser won't let go of is still there to download" {
+  tab = open_unreadable(:one_game, "77777")
   if each(false, true) { add_game(tab, "Boats") }
   tab.set_storage_full(true)
   if each(false, true) { add_game(tab, "Lanterns") }
@@ -214,8 +214,8 @@ fn fail_to_add(tab: BrowserTab, name: Str) {
   tab.set_storage_full(false)
 }
 
-test "deleting a damaged game saves a tab's unsaved changes, but never over another tab's" {
-  tab = open_damaged(:one_game, "77777")
+test "deleting an unreadable game saves a tab's unsaved changes, but never over another tab's" {
+  tab = open_unreadable(:one_game, "77777")
   if each(false, true) { add_game(tab, "Drums") }
   fail_to_add(tab, "Boats")
   has_other_saved = each(false, true)
@@ -263,8 +263,8 @@ test "a backup that was stored in place of the games is deleted without the game
 }
 
 // An earlier edition's "Delete" left such a copy, and so can a tab that's failing to save.
-test "a copy of a damaged game that has outlasted it can be downloaded and deleted" {
-  tab = open_damaged(:one_game, "77777")
+test "a copy of an unreadable game that has outlasted it can be downloaded and deleted" {
+  tab = open_unreadable(:one_game, "77777")
   before = tab.stored(:local, "studio")
   delete_first(tab)
   tab.store(:local, "studio.replaced", before)
