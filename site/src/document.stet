@@ -3,7 +3,7 @@ import fields
 import text_search
 import time
 import ./english
-import ./rules/catalog { is_misplaced }
+import ./rules/country { is_in_wrong_country }
 import ./rules/draft { Draft }
 import ./rules/flows { Disclosure, Flow, disclosures, kinds_in, kinds_not_in }
 import ./rules/practice { Kind, Partner, Practice }
@@ -114,7 +114,7 @@ pub proof fn marks_agree_with_answers(game: Str, draft: Draft, date: time.Date, 
       and is_marked_abroad(vietnamese.company(company)) == is_counted
   }
 
-  prove not is_misplaced(line.practice)
+  prove not is_in_wrong_country(line.practice)
   if line.practice.partner is some(company) {
     prove company.is_abroad or not is_marked_abroad(company.name)
 

@@ -17,7 +17,7 @@ pub view Frame(children: view()) {
           to="/components"
           label="Components"
           icon={icons.blocks}
-          problems={studio.unknowns.size + studio.misplaced_records.size}
+          problems={studio.unknowns.size + studio.wrong_country_features.size}
         />
         <Step
           to="/questionnaire"

@@ -5,7 +5,8 @@ import storage
 import ./rules/added { Edits, Problem }
 import ./rules/audience { Audience }
 import ./rules/component { AddedFeature, Component, Feature }
-import ./rules/flows { derive, misplaced_in }
+import ./rules/country { with_wrong_country }
+import ./rules/flows { derive }
 import ./rules/game { Game }
 import ./rules/labels { labels_for }
 import ./rules/names { Names }
@@ -37,10 +38,10 @@ pub live build = @current.draft.setup
 pub live names = Names(@build)
 pub live data_flows = derive(@build)
 pub live unknowns = @build.unknowns()
-pub live misplaced = misplaced_in(@data_flows)
+pub live wrong_country_flows = with_wrong_country(@data_flows)
 
-pub live misplaced_records =
-  @build.features().filter(feature => @misplaced.any(it => it.feature == feature))
+pub live wrong_country_features =
+  @build.features().filter(feature => @wrong_country_flows.any(it => it.feature == feature))
 
 pub live findings = @current.findings()
 pub live unanswered = @findings.count(it => it.verdict == :unanswered)

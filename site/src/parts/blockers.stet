@@ -1,8 +1,8 @@
 // What stands between the draft and its declaration.
 import icons { Icon }
 import ../english
-import ../rules/catalog { correction }
 import ../rules/component { Feature }
+import ../rules/country { country_problem }
 import ../rules/draft { Finding }
 import ../studio
 import ./trace { NoSource, Trace }
@@ -16,7 +16,7 @@ pub live summary: List<Text> = [
       .count(component => studio.unknowns.any(it => it.component() == component)),
     "unknown component",
   ),
-  (studio.misplaced_records.size, "wrong-country record"),
+  (studio.wrong_country_features.size, "wrong-country record"),
 ]
   .filter(it => it.0 > 0)
   .map(((count, noun)) => count.with_noun(noun, "{noun}s"))
@@ -53,7 +53,9 @@ pub view BlockerList() {
         </a>
       </li>
     }
-    for feature in studio.misplaced_records key feature.slug() { <WrongCountry feature={feature}/> }
+    for feature in studio.wrong_country_features key feature.slug() {
+      <WrongCountry feature={feature}/>
+    }
     for index, finding in studio.findings key index {
       if finding.verdict is :contradicted | :unsupported { <WrongAnswer finding={finding}/> }
     }
@@ -69,15 +71,18 @@ pub view BlockerList() {
 
 view WrongCountry(feature: Feature) {
   // Several lines can name one company.
-  live mistakes = Set.of(studio.misplaced.filter(it => it.feature == feature).filter_map(flow => {
-    named = try flow.practice.partner
-    objection = match correction(flow.practice) {
-      some(known) => "the catalog has {known.name} {english.country(known)}."
-      none => "that name says it's abroad. Leave those words out, and check where it's shared."
-    }
+  live mistakes = Set.of(
+    studio.wrong_country_flows.filter(it => it.feature == feature).filter_map(flow => {
+      named = try flow.practice.partner
+      objection = match try country_problem(flow.practice) {
+        :catalog_has(known) => "the catalog has {known.name} {english.country(known)}."
+        :name_says_abroad =>
+          "that name says it's abroad. Leave those words out, and check where it's shared."
+      }
 
-    some("Its record puts “{named.name}” {english.country(named)}, but {objection}")
-  }))
+      some("Its record puts “{named.name}” {english.country(named)}, but {objection}")
+    })
+  )
 
   <li class="card blocker">
     <span class="eyebrow">"Company in the wrong country"</span>
@@ -91,7 +96,7 @@ view WrongCountry(feature: Feature) {
 
 view WrongAnswer(finding: Finding) {
   is_contradicted = finding.verdict == :contradicted
-  correction = english.yes_or_no(is_contradicted)
+  true_answer = english.yes_or_no(is_contradicted)
 
   <li class="card blocker" class.mild={not is_contradicted}>
     <span class="eyebrow">
@@ -109,10 +114,10 @@ view WrongAnswer(finding: Finding) {
     }
     <button
       class="small"
-      aria-label="Answer {correction}: {english.ask(finding.question)}"
+      aria-label="Answer {true_answer}: {english.ask(finding.question)}"
       on.click={_ = studio.answer(finding.question, is_contradicted)}
     >
-      "Answer {correction}"
+      "Answer {true_answer}"
     </button>
   </li>
 }

@@ -16,7 +16,7 @@ pub view ComponentCard(component: Component, is_open: Bool, on.toggle, on.remove
   live category = studio.build.category(component)
   live is_on = studio.build.status(component) == :on
   live is_unknown = studio.unknowns.any(it => it.component() == component)
-  live is_misplaced = studio.misplaced_records.any(it => it.component() == component)
+  live has_wrong_country = studio.wrong_country_features.any(it => it.component() == component)
 
   <li class="card component" id="component-{component.slug()}" class.off={not @is_on}>
     <div class="top">
@@ -32,7 +32,7 @@ pub view ComponentCard(component: Component, is_open: Bool, on.toggle, on.remove
           <span class="name">
             <strong>{@name}</strong>
             if @is_unknown { <span class="badge warning">"Unknown behavior"</span> }
-            if @is_misplaced {
+            if @has_wrong_country {
               <span class="badge danger">"Company in the wrong country"</span>
             }
           </span>

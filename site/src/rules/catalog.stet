@@ -1,7 +1,6 @@
 // The catalog of components. Every product and company in it is made up.
 import json { Json }
-import ./practice { Kind, Partner, Practice, Purpose, says_abroad }
-import ./typed
+import ./practice { Kind, Partner, Practice, Purpose }
 
 pub table Category | label: Str {
   advertising      | "Advertising"
@@ -113,46 +112,11 @@ pub fn CatalogFeature.record(self) -> List<Practice>? {
   }
 }
 
-// It has a company in the wrong country, going by the catalog or by that company's own name.
-pub fn is_misplaced(practice: Practice) -> Bool {
-  spec is_at_home = practice.partner?.is_abroad == false
-  claim result
-    == (contradicts_catalog(practice)
-      or (is_at_home and says_abroad(practice.partner?.name else "")))
-
-  named = practice.partner else return false
-  correction(practice) is not none or (not named.is_abroad and says_abroad(named.name))
-}
-
-// It shares with a company that some record in the catalog has in the other country.
-spec fn contradicts_catalog(practice: Practice) -> Bool {
-  practice.partner is some(named) and any feature: CatalogFeature {
-    feature.record() is some(practices) and any recorded in practices {
-      recorded.partner is some(known)
-        and typed.name_key(known.name) == typed.name_key(named.name)
-        and known.is_abroad != named.is_abroad
-    }
-  }
-}
-
-// The catalog's company of that name, if the practice has it in the wrong country.
-pub fn correction(practice: Practice) -> Partner? {
-  claim (result is not none) == contradicts_catalog(practice)
-
-  named = try practice.partner
-  key = typed.name_key(named.name)
-  companies().first_where(it => it.is_abroad != named.is_abroad and typed.name_key(it.name) == key)
-}
-
-fn companies() -> List<Partner> {
+// Those that its records share with.
+pub fn companies() -> List<Partner> {
   CatalogFeature.all.flat_map(feature => feature.record() else []).filter_map(it => it.partner)
 }
 
 test "a component's core is listed before its options" (component: CatalogComponent) {
   expect component.features().first() == component.core
-}
-
-// A record that did would block every draft that has its feature on.
-test "the catalog doesn't have one company in both countries" (feature: CatalogFeature) {
-  for practice in feature.record() else [] { expect not is_misplaced(practice) }
 }

@@ -1,7 +1,7 @@
 // Derives what's collected, why, from whom and with whom it's shared.
 import json { Json }
 import ./audience { Audience }
-import ./catalog { CatalogFeature, is_misplaced }
+import ./catalog { CatalogFeature }
 import ./component { Component, Feature, in_order }
 import ./practice { Kind, Practice, Purpose, Reading, reads_as }
 import ./setup { Setup, leaves_others_alone }
@@ -119,15 +119,6 @@ pub fn without_repeats(flows: [Flow]) -> List<Flow> {
       practice: Practice { ..flow.practice, partner: flow.practice.company_as_read() },
     })
     .map((_, alike) => alike[0])
-}
-
-// The flows that have a company in the wrong country.
-pub fn misplaced_in(flows: [Flow]) -> List<Flow> {
-  claim every flow: Flow {
-    result.has(flow) == (flows.has(flow) and is_misplaced(flow.practice))
-  }
-
-  flows.filter(flow => is_misplaced(flow.practice))
 }
 
 // The flows of a release that may or may not go on in this setup. They count as neither.

@@ -6,7 +6,7 @@ import ./component { AddedFeature, Component, Feature }
 import ./draft { Draft, Finding }
 import ./flows { components_in, derive, doubts_in }
 import ./questions { Question }
-import ./release { Release, is_all_known, is_ready, is_truthful, is_well_placed }
+import ./release { Release, is_all_known, is_ready, is_truthful, has_right_countries }
 import ./setup { Setup, Topic, differs_only_in_records }
 import ./typed
 
@@ -129,7 +129,7 @@ pub fn Game.can_finish(self) -> Bool {
   claim result
     == (@version_problem() is none
       and is_all_known(@draft.setup)
-      and is_well_placed(@draft.setup)
+      and has_right_countries(@draft.setup)
       and is_truthful(@draft))
 
   @version_problem() is none and is_ready(@draft)
@@ -141,7 +141,7 @@ pub fn Game.finish(edit self, date: time.Date) -> Bool {
   claim result
     == (before.version_problem() is none
       and is_all_known(before.draft.setup)
-      and is_well_placed(before.draft.setup)
+      and has_right_countries(before.draft.setup)
       and is_truthful(before.draft))
   claim if result { @releases.size == before.releases.size + 1 } else { identical(self, before) }
   claim @releases[..before.releases.size] == before.releases

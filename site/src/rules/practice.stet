@@ -30,11 +30,6 @@ pub table Purpose | label: Str {
 // A company that gets data for its own use. `is_abroad` means that it's outside Vietnam.
 pub data Partner { name: Text, is_abroad: Bool }
 
-// The name has the words with which a declaration marks a company abroad.
-pub fn says_abroad(name: Str) -> Bool {
-  typed.has_words(name, "outside Vietnam") or typed.has_words(name, "ngoài Việt Nam")
-}
-
 // One kind of data, collected for one purpose. With no partner, the feature that collects it
 // doesn't share it, though another may.
 pub data Practice { kind: Kind, purpose: Purpose, partner: Partner? }

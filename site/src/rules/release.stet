@@ -2,13 +2,11 @@
 import json { Json }
 import time
 import ./audience { Audience }
-import ./catalog { is_misplaced }
-import ./component { Component, Feature }
 import ./changes { beyond }
+import ./component { Component, Feature }
+import ./country { is_in_wrong_country, with_wrong_country }
 import ./draft { Draft, happens, true_answer_is_true }
-import ./flows {
-  Flow, derive, disclosures, misplaced_in, no_player_is_misled, requires, tells_of, traces,
-}
+import ./flows { Flow, derive, disclosures, no_player_is_misled, requires, tells_of, traces }
 import ./practice { Practice }
 import ./questions { Question, all_questions }
 import ./setup { Setup }
@@ -96,14 +94,15 @@ pub spec fn is_truthful(draft: Draft) -> Bool {
 }
 
 // No feature that runs for anyone has a company in the wrong country.
-pub spec fn is_well_placed(setup: Setup) -> Bool {
+pub spec fn has_right_countries(setup: Setup) -> Bool {
   every feature: Feature, practice: Practice, audience: Audience {
-    if setup.does(feature, practice, audience) { not is_misplaced(practice) }
+    if setup.does(feature, practice, audience) { not is_in_wrong_country(practice) }
   }
 }
 
 pub fn is_ready(draft: Draft) -> Bool {
-  claim result == (is_all_known(draft.setup) and is_well_placed(draft.setup) and is_truthful(draft))
+  claim result
+    == (is_all_known(draft.setup) and has_right_countries(draft.setup) and is_truthful(draft))
 
   flows = derive(draft.setup)
   prove every question: Question {
@@ -116,9 +115,9 @@ pub fn is_ready(draft: Draft) -> Bool {
     == all_questions().all(question => draft.answers.get(question) == question.true_answer(flows))
 
   proof unknowns_are_exact(draft.setup)
-  proof misplaced_are_exact(draft.setup)
+  proof wrong_countries_are_exact(draft.setup)
   draft.setup.unknowns().is_empty()
-    and misplaced_in(flows).is_empty()
+    and with_wrong_country(flows).is_empty()
     and all_questions().all(question => draft.answers.get(question) == question.true_answer(flows))
 }
 
@@ -128,10 +127,10 @@ proof fn unknowns_are_exact(setup: Setup) {
   if setup.unknowns().first() is some(feature) { prove setup.unknowns().has(feature) }
 }
 
-proof fn misplaced_are_exact(setup: Setup) {
-  claim misplaced_in(derive(setup)).is_empty() == is_well_placed(setup)
+proof fn wrong_countries_are_exact(setup: Setup) {
+  claim with_wrong_country(derive(setup)).is_empty() == has_right_countries(setup)
 
-  if misplaced_in(derive(setup)).first() is some(flow) {
+  if with_wrong_country(derive(setup)).first() is some(flow) {
     prove traces(derive(setup), flow.feature, flow.practice, flow.audiences[0])
   }
 }
@@ -158,7 +157,7 @@ pub fn Release.of(game_name: Str, draft: Draft, date: time.Date) -> Release? {
 
   // No new release puts a company in the wrong country. One that was saved earlier may.
   claim if result is some(release) {
-    every flow in release.flows { not is_misplaced(flow.practice) }
+    every flow in release.flows { not is_in_wrong_country(flow.practice) }
   }
 
   if not is_ready(draft) or draft.version.trim().is_empty() { return none }

@@ -1,7 +1,7 @@
 // Turns a form that may be half filled into a statement, or says what's wrong with it.
 import unicode
-import ./catalog { correction, is_misplaced }
-import ./practice { Kind, Partner, Practice, Purpose, says_abroad }
+import ./country { country_problem, is_in_wrong_country, says_abroad }
+import ./practice { Kind, Partner, Practice, Purpose }
 import ./setup { Statement }
 import ./typed
 
@@ -60,8 +60,15 @@ fn Line.practice(self, line_number: Int) -> Practice {
 
   name = unicode.trim(@company)
   if typed.is_blank(name) { fail Refusal.company(line_number) }
-  if says_abroad(name) { fail Refusal.marked(line_number) }
-  Practice { kind, purpose, partner: Partner { name, is_abroad: sharing == :abroad } }
+  practice = Practice { kind, purpose, partner: Partner { name, is_abroad: sharing == :abroad } }
+  match country_problem(practice) {
+    some(:catalog_has(known)) => fail Refusal.country(line_number, known)
+    some(:name_says_abroad) => fail Refusal.marked(line_number)
+
+    // Such a company is in the right country, but its row would say so twice.
+    none if sharing == :abroad and says_abroad(name) => fail Refusal.marked(line_number)
+    none => practice
+  }
 }
 
 pub fn read_statement(
@@ -84,7 +91,7 @@ pub fn read_statement(
   }
 
   claim if succeeds {
-    every practice in result.practices { not is_misplaced(practice) }
+    every practice in result.practices { not is_in_wrong_country(practice) }
   }
 
   // Only the choice of sharing says where a company is, and never its name.
@@ -116,7 +123,6 @@ pub fn read_statement(
   var practices = List<Practice>()
   for index, line in lines {
     practice = line.practice(index + 1)
-    if correction(practice) is some(known) { fail Refusal.country(index + 1, known) }
     if not practices.has(practice) { practices.push(practice) }
   }
 
