@@ -4,10 +4,11 @@ import ./rules/changes {
   DataChange, FeatureChange, Holdover, Trend, Update, compare, feature_changes, updates,
 }
 import ./rules/component { in_order }
-import ./rules/flows { Flow, without_repeats }
+import ./rules/flows { Flow }
 import ./rules/names { Names }
 import ./rules/questions { Question }
 import ./rules/release { Release }
+import ./rules/same_line { without_repeats }
 import ./rules/setup { Setup }
 
 pub table Mark | sign: Str {

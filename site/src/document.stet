@@ -4,8 +4,10 @@ import text_search
 import time
 import ./english
 import ./rules/country { is_in_wrong_country }
+import ./rules/declaration { Disclosure, disclosures }
 import ./rules/draft { Draft }
-import ./rules/flows { Disclosure, Flow, disclosures, kinds_in, kinds_not_in }
+import ./rules/flow_queries { kinds_in, kinds_not_in }
+import ./rules/flows { Flow }
 import ./rules/practice { Kind, Partner, Practice }
 import ./rules/questions { Question }
 import ./rules/release { Release }

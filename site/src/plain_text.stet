@@ -2,7 +2,7 @@
 import ./change_log { Group }
 import ./document { Document, Language, Row, Section, Subject, gives }
 import ./english
-import ./rules/flows { disclosures }
+import ./rules/declaration { disclosures }
 import ./rules/questions { Question }
 
 pub fn of_document(text: Document, game: Str) -> Text {

@@ -4,8 +4,9 @@ import icons { Icon }
 import extra/data_table
 import ../english
 import ../rules/audience { Age, Audience, Region }
-import ../rules/flows { Flow, without_repeats }
+import ../rules/flows { Flow }
 import ../rules/graph { Graph, Node, for_audiences, route }
+import ../rules/same_line { without_repeats }
 import ../studio
 import ./flow_map { FlowMap, name_of }
 

@@ -1,11 +1,11 @@
 // What has changed from one release to the next.
 import ./audience { Audience }
 import ./component { Component, Feature }
-import ./flows {
-  Flow, Required, components_in, doubts_in, of_kind, of_kind_is_exact, requires, traces,
-}
-import ./practice { Kind, Practice, reads_as }
+import ./flow_queries { components_in, doubts_in, of_kind, of_kind_is_exact }
+import ./flows { Flow, traces }
+import ./practice { Kind, Practice }
 import ./questions { Question, all_questions }
+import ./same_line { Required, reads_as, requires }
 import ./setup { Setup }
 
 // What has become of a release's disclosures, in a draft or in the next release.

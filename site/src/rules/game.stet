@@ -4,7 +4,8 @@ import time
 import ./added { Edits, Problem }
 import ./component { AddedFeature, Component, Feature }
 import ./draft { Draft, Finding }
-import ./flows { components_in, derive, doubts_in }
+import ./flow_queries { components_in, doubts_in }
+import ./flows { derive }
 import ./questions { Question }
 import ./release { Release, is_all_known, is_ready, is_truthful, has_right_countries }
 import ./setup { Setup, Topic, differs_only_in_records }

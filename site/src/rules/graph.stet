@@ -1,7 +1,8 @@
 // Arranges flows as a map in three columns: components, kinds of data, and where the data goes.
 import ./audience { Audience }
 import ./component { Component, in_order }
-import ./flows { Flow, components_in, kinds_in }
+import ./flow_queries { components_in, kinds_in }
+import ./flows { Flow }
 import ./practice { Kind, Partner }
 
 pub type Node = source(Component) | collected(Kind) | unknown | partner(Partner) | not_shared

@@ -41,31 +41,3 @@ pub fn Practice.company_as_read(self) -> Partner? {
   partner = try @partner
   Partner { ..partner, name: typed.as_read(partner.name) }
 }
-
-// A reader takes them for one: the same data and purpose, and no company, or companies in the same
-// country whose names read the same.
-pub spec fn reads_as(one: Practice, other: Practice) -> Bool {
-  one.kind == other.kind
-    and one.purpose == other.purpose
-    and one.partner?.is_abroad == other.partner?.is_abroad
-    and one.company_as_read() == other.company_as_read()
-}
-
-// A practice whose company has been read, which is too slow to do at each comparison.
-pub type Reading { pub readonly practice: Practice, company: Partner? }
-  claim @company == @practice.company_as_read()
-
-pub fn Reading.new(practice: Practice) -> Reading {
-  claim result.practice == practice
-
-  Reading { practice, company: practice.company_as_read() }
-}
-
-pub fn Reading.matches(self, other: Reading) -> Bool {
-  claim result == reads_as(@practice, other.practice)
-
-  @practice.kind == other.practice.kind
-    and @practice.purpose == other.practice.purpose
-    and @practice.partner?.is_abroad == other.practice.partner?.is_abroad
-    and @company == other.company
-}

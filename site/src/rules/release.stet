@@ -5,10 +5,13 @@ import ./audience { Audience }
 import ./changes { beyond }
 import ./component { Component, Feature }
 import ./country { is_in_wrong_country, with_wrong_country }
+import ./declaration { disclosures, tells_of }
+import ./declaration_proofs { no_player_is_misled }
 import ./draft { Draft, happens, true_answer_is_true }
-import ./flows { Flow, derive, disclosures, no_player_is_misled, requires, tells_of, traces }
+import ./flows { Flow, derive, traces }
 import ./practice { Practice }
 import ./questions { Question, all_questions }
+import ./same_line { requires }
 import ./setup { Setup }
 
 // It keeps its own flows, so a later edition of the catalog can't rewrite what was declared.

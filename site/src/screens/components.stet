@@ -7,7 +7,7 @@ import ../parts/catalog_dialog { CatalogDialog }
 import ../parts/chips { ComponentChip }
 import ../parts/component_card { ComponentCard }
 import ../rules/component { Component }
-import ../rules/flows { components_in, kinds_in, of_kind }
+import ../rules/flow_queries { components_in, kinds_in, of_kind }
 import ../rules/questions { Question }
 import ../studio
 
