@@ -8,7 +8,7 @@ import ./rules/flows { Flow }
 import ./rules/names { Names }
 import ./rules/questions { Question }
 import ./rules/release { Release }
-import ./rules/same_line { without_repeats }
+import ./rules/same_line { each_line_once }
 import ./rules/setup { Setup }
 
 pub table Mark | sign: Str {
@@ -55,7 +55,7 @@ fn data_entries(change: DataChange, names: Names) -> List<Entry> {
 }
 
 fn flow_entries(mark: Mark, flows: [Flow], names: Names) -> List<Entry> {
-  without_repeats(flows).map(flow => {
+  each_line_once(flows).map(flow => {
     note = "{english.players(flow.audiences)} · {names.in_full(flow.feature)}"
     Entry { mark, text: english.usage(flow.practice), note }
   })

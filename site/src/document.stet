@@ -1,6 +1,5 @@
 // The words of a declaration. The screen and the downloaded file are both made from these.
 import fields
-import text_search
 import time
 import ./english
 import ./rules/country { is_in_wrong_country }
@@ -185,16 +184,11 @@ fn recipient(partner: Partner?, language: Language) -> Text {
   name = language.pick(english.company(company), vietnamese.company(company))
 
   // The studio types its own companies' names, and none may pass for a denial.
-  if Language.all.any(it => reads_like(name, not_shared(it))) {
+  if Language.all.any(it => typed.shows_words(name, not_shared(it))) {
     return language.pick("A company named “{name}”", "Công ty có tên “{name}”")
   }
 
   name
-}
-
-// The search ignores case and accents. The proof rests on the exact match alone.
-fn reads_like(name: Str, words: Str) -> Bool {
-  name == words or text_search.contains(typed.as_read(name), words)
 }
 
 fn not_shared(language: Language) -> Text { language.pick("Not shared", "Không chia sẻ") }

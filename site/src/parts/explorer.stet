@@ -6,7 +6,7 @@ import ../english
 import ../rules/audience { Age, Audience, Region }
 import ../rules/flows { Flow }
 import ../rules/graph { Graph, Node, for_audiences, route }
-import ../rules/same_line { without_repeats }
+import ../rules/same_line { each_line_once }
 import ../studio
 import ./flow_map { FlowMap, name_of }
 
@@ -59,7 +59,7 @@ data Detail { feature: Text, component: Text, practice: Text, players: Text }
 pub Detail is fields.Fields
 
 view Details(title: Str, flows: List<Flow>) {
-  live rows = without_repeats(flows).map(flow => Detail {
+  live rows = each_line_once(flows).map(flow => Detail {
     feature: flow.feature.slug(),
     component: studio.names.in_full(flow.feature),
     practice: english.usage(flow.practice),

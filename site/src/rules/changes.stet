@@ -1,7 +1,7 @@
 // What has changed from one release to the next.
 import ./audience { Audience }
 import ./component { Component, Feature }
-import ./flow_queries { components_in, doubts_in, of_kind, of_kind_is_exact }
+import ./flow_queries { components_in, doubts_in, of_kind }
 import ./flows { Flow, traces }
 import ./practice { Kind, Practice }
 import ./questions { Question, all_questions }

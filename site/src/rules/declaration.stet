@@ -60,7 +60,7 @@ pub fn disclosures(flows: [Flow]) -> List<Disclosure> {
   claim every line in result { not line.audiences.is_empty() }
 
   // No line is declared twice, however its company was typed.
-  claim has_no_repeats(result)
+  claim has_each_line_once(result)
 
   // A company is named just as some record names it.
   claim every line in result {
@@ -75,7 +75,7 @@ pub fn disclosures(flows: [Flow]) -> List<Disclosure> {
   lines.filter(line => not line.audiences.is_empty())
 }
 
-spec fn has_no_repeats(lines: [Disclosure]) -> Bool {
+spec fn has_each_line_once(lines: [Disclosure]) -> Bool {
   every later in 0..lines.size {
     every earlier in 0..later { not reads_as(lines[earlier].practice, lines[later].practice) }
   }
@@ -88,7 +88,7 @@ fn all_lines(flows: [Flow]) -> List<Disclosure> {
       == (requires(flows, practice, audience) and not is_overruled(flows, practice, audience))
   }
 
-  claim has_no_repeats(result)
+  claim has_each_line_once(result)
   claim every line in result {
     any flow in flows { flow.practice == line.practice }
   }

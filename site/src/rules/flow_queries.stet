@@ -44,6 +44,8 @@ pub fn of_kind(flows: [Flow], kind: Kind) -> List<Flow> {
   flows.filter(flow => flow.practice.kind == kind)
 }
 
+// No proof needs this. It checks `of_kind` itself, which the list of changes shares with its
+// claims.
 pub proof fn of_kind_is_exact(flows: [Flow], kind: Kind, practice: Practice, audience: Audience) {
   claim requires(of_kind(flows, kind), practice, audience)
     == (practice.kind == kind and requires(flows, practice, audience))

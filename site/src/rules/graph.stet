@@ -4,12 +4,13 @@ import ./component { Component, in_order }
 import ./flow_queries { components_in, kinds_in }
 import ./flows { Flow }
 import ./practice { Kind, Partner }
+import ./same_line { line_key }
 
 pub type Node = source(Component) | collected(Kind) | unknown | partner(Partner) | not_shared
 
 // The nodes that a flow passes through, from left to right.
 pub fn route(flow: Flow) -> List<Node> {
-  end = flow.practice.company_as_read().map(it => Node.partner(it)) else Node.not_shared
+  end = line_key(flow.practice).partner.map(it => Node.partner(it)) else Node.not_shared
   [:source(flow.feature.component()), :collected(flow.practice.kind), end]
 }
 

@@ -74,13 +74,13 @@ pub fn offers_for(feature: Feature, game_id: Int, games: Map<Int, Game>) -> List
       or every at, id in ids {
         every record: Statement {
           if id != game_id and has_record(games[id].draft.setup, record, wanted, game.draft.setup) {
-            any offer in result { offer.giver <= at and are_alike(offer.record, record) }
+            any offer in result { offer.giver <= at and is_same_record(offer.record, record) }
           }
         }
       }
   }
 
-  claim is_in_order(result) and has_no_repeats(result)
+  claim is_in_order(result) and has_each_record_once(result)
 
   setup = games.get(game_id)?.draft.setup else return []
   topic = setup.topic(feature) else return []
@@ -97,7 +97,7 @@ pub fn offers_for(feature: Feature, game_id: Int, games: Map<Int, Game>) -> List
     }
   }
 
-  without_repeats(all)
+  each_record_once(all)
 }
 
 fn all_offers(topic: Topic, game_id: Int, games: Map<Int, Game>) -> List<Offer> {
@@ -137,25 +137,27 @@ spec fn is_in_order(offers: [Offer]) -> Bool {
   }
 }
 
-spec fn has_no_repeats(offers: [Offer]) -> Bool {
+spec fn has_each_record_once(offers: [Offer]) -> Bool {
   every later in 0..offers.size {
-    every earlier in 0..later { not are_alike(offers[earlier].record, offers[later].record) }
+    every earlier in 0..later {
+      not is_same_record(offers[earlier].record, offers[later].record)
+    }
   }
 }
 
-fn without_repeats(offers: [Offer]) -> List<Offer> {
+fn each_record_once(offers: [Offer]) -> List<Offer> {
   proved require is_in_order(offers)
-  claim is_in_order(result) and has_no_repeats(result)
+  claim is_in_order(result) and has_each_record_once(result)
   claim every kept in result { offers.has(kept) }
   claim every offer in offers {
     any kept in result {
-      kept.giver <= offer.giver and are_alike(kept.record, offer.record)
+      kept.giver <= offer.giver and is_same_record(kept.record, offer.record)
     }
   }
 
   var firsts = List<Offer>()
   for offer in offers {
-    if not firsts.any(it => are_alike(it.record, offer.record)) { firsts.push(offer) }
+    if not firsts.any(it => is_same_record(it.record, offer.record)) { firsts.push(offer) }
   }
 
   firsts
@@ -249,7 +251,9 @@ fn options_named(key: Str, component: Int, added: Added) -> List<AddedFeature> {
     .map(id => AddedFeature { component, option: id })
 }
 
-fn are_alike(a: Statement, b: Statement) -> Bool {
+// Their lines have to be spelled alike, and not just read alike as in same_line.stet, since a game
+// that takes an offer gets its very spelling.
+fn is_same_record(a: Statement, b: Statement) -> Bool {
   // No offer is hidden behind one that would declare anything more or less.
   claim result
     == (as_read(a.source) == as_read(b.source)

@@ -1,6 +1,5 @@
 // The words in which a component's behavior is recorded.
 import json { Json }
-import ./typed
 
 pub table Kind     | label: Str             | hint: Str {
   real_name        | "Name"                 | "A real name, or a profile name"
@@ -35,9 +34,3 @@ pub data Partner { name: Text, is_abroad: Bool }
 pub data Practice { kind: Kind, purpose: Purpose, partner: Partner? }
 
 pub Practice is Json
-
-// It's for comparing, and a record keeps the name that was typed.
-pub fn Practice.company_as_read(self) -> Partner? {
-  partner = try @partner
-  Partner { ..partner, name: typed.as_read(partner.name) }
-}

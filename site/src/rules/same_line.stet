@@ -3,6 +3,7 @@ import ./audience { Audience }
 import ./component { Feature }
 import ./flows { Flow, traces }
 import ./practice { Partner, Practice }
+import ./typed
 
 // A reader takes them for one: the same data and purpose, and no company, or companies in the same
 // country whose names read the same.
@@ -10,35 +11,37 @@ pub spec fn reads_as(one: Practice, other: Practice) -> Bool {
   one.kind == other.kind
     and one.purpose == other.purpose
     and one.partner?.is_abroad == other.partner?.is_abroad
-    and one.company_as_read() == other.company_as_read()
+    and (one.partner is none
+      or typed.as_read(one.partner?.name else "") == typed.as_read(other.partner?.name else ""))
 }
 
-// A practice whose company has been read, which is too slow to do at each comparison.
-pub type Reading { pub readonly practice: Practice, company: Partner? }
-  claim @company == @practice.company_as_read()
+// Two practices are the same line exactly when their keys are equal, as `Reading.matches` claims.
+// The declaration, the changes and the map all go by this. A record keeps the name that was typed.
+pub fn line_key(practice: Practice) -> Practice {
+  partner = practice.partner.map(it => Partner { ..it, name: typed.as_read(it.name) })
+  Practice { ..practice, partner }
+}
+
+// A practice with its key, which is too slow to work out at each comparison.
+pub type Reading { pub readonly practice: Practice, line_key: Practice }
+  claim @line_key == line_key(@practice)
 
 pub fn Reading.new(practice: Practice) -> Reading {
   claim result.practice == practice
 
-  Reading { practice, company: practice.company_as_read() }
+  Reading { practice, line_key: line_key(practice) }
 }
 
 pub fn Reading.matches(self, other: Reading) -> Bool {
   claim result == reads_as(@practice, other.practice)
 
-  @practice.kind == other.practice.kind
-    and @practice.purpose == other.practice.purpose
-    and @practice.partner?.is_abroad == other.practice.partner?.is_abroad
-    and @company == other.company
+  @line_key == other.line_key
 }
 
 // One record can have a line in two spellings, and a list shows just the first.
-pub fn without_repeats(flows: [Flow]) -> List<Flow> {
+pub fn each_line_once(flows: [Flow]) -> List<Flow> {
   flows
-    .group_by(flow => Flow {
-      ..flow,
-      practice: Practice { ..flow.practice, partner: flow.practice.company_as_read() },
-    })
+    .group_by(flow => Flow { ..flow, practice: line_key(flow.practice) })
     .map((_, alike) => alike[0])
 }
 
@@ -50,6 +53,8 @@ pub spec fn requires(flows: [Flow], practice: Practice, audience: Audience) -> B
   }
 }
 
+// No proof needs this. It checks `requires` itself, which so many claims are stated in: a line is
+// required whichever feature is behind it.
 pub proof fn any_feature_can_require(flows: [Flow], practice: Practice, audience: Audience) {
   claim requires(flows, practice, audience) == has_a_source(flows, practice, audience)
 

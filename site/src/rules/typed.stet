@@ -23,5 +23,11 @@ pub fn has_words(name: Str, words: Str) -> Bool {
   name.contains(words) or name_key(name).contains(name_key(words))
 }
 
+// It's `has_words`, except that an accent that stands alone between two words keeps them apart.
+// Declarations are worded by this, so using that in its place could reword a finished release.
+pub fn shows_words(name: Str, words: Str) -> Bool {
+  name == words or text_search.contains(as_read(name), words)
+}
+
 // The proofs rest on the first test alone.
 pub fn is_blank(text: Str) -> Bool { text.is_empty() or as_read(text).is_empty() }
