@@ -28,7 +28,7 @@ claim before studio.delete_added(_, _) { dialog.confirm returned true }
 claim never uses Setup.delete except [studio.delete_added]
 
 // No screen can change a record without saying which one it has shown.
-claim never uses Setup.set_statement except [Setup.replace_statement]
+claim never uses Setup.set_record except [Setup.replace_record]
 
 // No screen judges an answer without the latest release, which says what's in doubt.
 claim never uses Draft.findings except [Game.findings]

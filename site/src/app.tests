@@ -3,7 +3,7 @@ import ./rules/added { Edits }
 import ./rules/audience { Audience }
 import ./rules/game { Game }
 import ./rules/practice { Kind, Partner, Practice }
-import ./rules/setup { Statement }
+import ./rules/setup { Record }
 import ./testing/sample_games { gio_ads_card, pho_run, pho_run_updated }
 import ./testing/stored_games { open_game }
 
@@ -15,11 +15,11 @@ fn largest_game() -> Game {
   for feature in largest.draft.setup.features() {
     largest.draft.setup.set_status(feature.component(), :on)
     largest.draft.setup.switch(feature, Audience.all, true)
-    if feature.record() is not none { continue }
+    if feature.catalog_record() is not none { continue }
 
     partner = Partner { name: "{feature.slug().repeat(5)} Ltd", is_abroad: true }
     practices = Kind.all.map(kind => Practice { kind, purpose: :targeting, partner })
-    largest.draft.setup.set_statement(feature, Statement { source: "A test", practices })
+    largest.draft.setup.set_record(feature, Record { source: "A test", practices })
   }
 
   largest.draft.answer_the_rest()

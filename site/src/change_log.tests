@@ -4,7 +4,7 @@ import ./rules/component { AddedFeature, Feature }
 import ./rules/flows { derive }
 import ./rules/game { Game }
 import ./rules/questions { all_questions }
-import ./rules/setup { Statement, Status }
+import ./rules/setup { Record, Status }
 import ./testing/sample_games { pho_run }
 
 const retargeting = AddedFeature { component: 1, option: 1 }
@@ -44,11 +44,11 @@ fn crowded_game() -> Game {
 fn apply(edit setup: Setup, step: Step, released: Setup) {
   match step {
     :update(is_new) => _ = setup.revise(1, Edits { version: if is_new { "4.2" } else { "4.1" } })
-    :forget(part) => if setup.has(feature_of(part)) { setup.set_statement(feature_of(part), none) }
+    :forget(part) => if setup.has(feature_of(part)) { setup.set_record(feature_of(part), none) }
     :record(part, like) => if setup.has(feature_of(part)) {
       practices = like.map(it => released.practices(feature_of(it))) else []
-      record = Statement { source: "A test", practices, collects_nothing: like is none }
-      setup.set_statement(feature_of(part), record)
+      record = Record { source: "A test", practices, collects_nothing: like is none }
+      setup.set_record(feature_of(part), record)
     }
     :set_status(part, status) => setup.set_status(feature_of(part).component(), status)
     :switch(part, age, is_on) => setup.switch(feature_of(part), age.audiences(), is_on)
@@ -103,7 +103,7 @@ test "whatever is done to a draft, its changes never say that what's in doubt ha
 test "a line that two features had isn't lost while one of them is in doubt" {
   release = crowded_game().releases[1]
   var setup = copy release.setup
-  setup.set_statement(feature_of(:own_code), none)
+  setup.set_record(feature_of(:own_code), none)
   setup.switch(feature_of(:cloud_saves), Audience.all, false)
   expect since(release, setup, derive(setup)).map(it => it.heading)
     == ["Not known yet", "Components and options"]

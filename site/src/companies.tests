@@ -9,7 +9,7 @@ import ./rules/flows { derive }
 import ./rules/game { Game }
 import ./rules/graph { Graph }
 import ./rules/practice { Partner, Practice }
-import ./rules/setup { Setup, Statement }
+import ./rules/setup { Record, Setup }
 import ./rules/typed
 import ./testing/disguises { Disguise }
 import ./testing/page_steps {
@@ -154,10 +154,7 @@ fn setup_of(records: (Recorded, Recorded), is_disguised: Bool) -> Setup {
     })
 
     setup.set_status(features[at].component(), :on)
-    setup.set_statement(features[at], Statement {
-      source: "Ours",
-      practices: Set.of(practices).keys(),
-    })
+    setup.set_record(features[at], Record { source: "Ours", practices: Set.of(practices).keys() })
 
     for age in Age.all {
       setup.switch(features[at], age.audiences(), age == record.age)

@@ -1,6 +1,6 @@
 import unicode
 import ./rules/game { Game }
-import ./rules/setup { Statement }
+import ./rules/setup { Record }
 import ./testing/disguises { Disguise }
 import ./testing/sample_games { date }
 
@@ -34,10 +34,7 @@ test "a new release's row reads as abroad exactly when its answer says so" (
   practice = Practice { kind: :email, purpose: :accounts, partner: Partner { name, is_abroad } }
   var game = Game("Kites")
   game.draft.setup.set_status(:catalog(:own_code), :on)
-  game.draft.setup.set_statement(:catalog(:own_code), Statement {
-    source: "Ours",
-    practices: [practice],
-  })
+  game.draft.setup.set_record(:catalog(:own_code), Record { source: "Ours", practices: [practice] })
 
   game.draft.answer_the_rest()
   day = date("2027-01-08")

@@ -5,7 +5,7 @@ import ./rules/added { Edits }
 import ./rules/component { AddedFeature, Component, Feature }
 import ./rules/game { Game }
 import ./rules/practice { Partner, Practice }
-import ./rules/setup { Statement }
+import ./rules/setup { Record }
 import ./testing/page_steps {
   add_component, add_game, add_unlisted, backup_of, delete_open_game, fill_line, fill_the_blanks,
   set_version, shown_lines,
@@ -50,8 +50,8 @@ fn giver() -> Game {
   ]
 
   for (feature, source, practices) in records {
-    record = Statement { source, practices, collects_nothing: practices.is_empty() }
-    game.draft.setup.set_statement(feature, record)
+    record = Record { source, practices, collects_nothing: practices.is_empty() }
+    game.draft.setup.set_record(feature, record)
   }
 
   game
@@ -308,8 +308,8 @@ test "a press saves the record that was shown, and never over one that another t
   add_replay(tab)
   var games = [giver(), json.decode<Game>(backup_of(tab))]
   is_recorded_here = each(false, true)
-  newer = Statement { source: "A newer test", practices: [], collects_nothing: true }
-  games[if is_recorded_here { 1 } else { 0 }].draft.setup.set_statement(:catalog(:suong_mu), newer)
+  newer = Record { source: "A newer test", practices: [], collects_nothing: true }
+  games[if is_recorded_here { 1 } else { 0 }].draft.setup.set_record(:catalog(:suong_mu), newer)
 
   // Another tab saves these games, and this one hasn't heard of it yet.
   tab.store(:local, "studio", stored_text(games.map(it => json.encode(it))), is_heard: false)
@@ -337,7 +337,7 @@ test "a record with a company in the wrong country blocks finishing in the game 
   var game = Game("Phở Run")
   partner = Partner { name: "Carp Networks", is_abroad: false }
   practices = [Practice { kind: :gameplay, purpose: :analytics, partner }]
-  game.draft.setup.set_statement(:catalog(:suong_mu), Statement { source: "Old notes", practices })
+  game.draft.setup.set_record(:catalog(:suong_mu), Record { source: "Old notes", practices })
   tab = open_after([game])
   add_replay(tab)
   tab.click(take_replay)
@@ -351,7 +351,7 @@ test "an offer with long names fits a small phone" {
   var game = Game(long)
   partner = Partner { name: long, is_abroad: true }
   practices = [Practice { kind: :gameplay, purpose: :analytics, partner }]
-  game.draft.setup.set_statement(:catalog(:suong_mu), Statement { source: long, practices })
+  game.draft.setup.set_record(:catalog(:suong_mu), Record { source: long, practices })
   tab = open_after([game])
   add_replay(tab)
   tab.resize(360, 740)
@@ -363,7 +363,7 @@ fn sharing_replays(name: Str, company: Text) -> Game {
   partner = Partner { name: company, is_abroad: false }
   practices = [Practice { kind: :ad_activity, purpose: :advertising, partner }]
   var game = Game(name)
-  game.draft.setup.set_statement(:catalog(:suong_mu), Statement { source: "Notes", practices })
+  game.draft.setup.set_record(:catalog(:suong_mu), Record { source: "Notes", practices })
   game
 }
 

@@ -13,7 +13,7 @@ import ./rules/names { Names }
 import ./rules/offers { Offer }
 import ./rules/questions { Question }
 import ./rules/release { Release }
-import ./rules/setup { Statement, Status, Topic }
+import ./rules/setup { Record, RecordKey, Status }
 import ./saving/store
 
 // Each tab has its own game open.
@@ -69,13 +69,8 @@ pub fn switch(game_id: Int, feature: Feature, audiences: [Audience], is_on: Bool
 }
 
 // Returns false if the version or the record is no longer the one that was shown.
-pub fn replace_statement(
-  game_id: Int,
-  topic: Topic,
-  shown: Statement?,
-  statement: Statement?,
-) -> Bool {
-  change(game_id, it => it.draft.setup.replace_statement(topic, shown, statement)) else false
+pub fn replace_record(game_id: Int, key: RecordKey, shown: Record?, record: Record?) -> Bool {
+  change(game_id, it => it.draft.setup.replace_record(key, shown, record)) else false
 }
 
 // Returns false if another tab has just recorded the feature, changed its version or deleted it.

@@ -14,7 +14,7 @@ import ./delete_button { DeleteButton }
 
 // All that a component is recorded as collecting, if every option is on.
 fn possible_kinds(component: CatalogComponent) -> List<Kind> {
-  practices = component.features().flat_map(feature => feature.record() else [])
+  practices = component.features().flat_map(feature => feature.catalog_record() else [])
   Kind.all.filter(kind => practices.any(it => it.kind == kind))
 }
 
@@ -87,11 +87,11 @@ view Entry(component: CatalogComponent) {
     <div>
       <strong>{component.label}</strong>
       <span>{component.summary}</span>
-      if component.core.record() is none {
+      if component.core.catalog_record() is none {
         <small class="warning">"Not on record. You'll have to say what it collects."</small>
       } else {
         <small class="muted">"Can collect {english.list(@kinds)}."</small>
-        for option in component.features() if option.record() is none {
+        for option in component.features() if option.catalog_record() is none {
           <small class="warning">"Its option “{option.label}” isn't on record."</small>
         }
       }

@@ -9,7 +9,7 @@ import ./added_dialog { AddedDialog }
 import ./audience_grid { AudienceGrid }
 import ./chips { Emblem }
 import ./delete_button { DeleteButton }
-import ./statement_dialog { StatementDialog }
+import ./record_dialog { RecordDialog }
 
 pub view ComponentCard(component: Component, is_open: Bool, on.toggle, on.remove) {
   live name = studio.names.of(component)
@@ -101,7 +101,7 @@ view FeatureRow(feature: Feature) {
         }
         if studio.build.collects_nothing(feature) { <li>"It collects nothing"</li> }
       </ul>
-      if feature.record() is none { <OwnRecord feature={feature}/> }
+      if feature.catalog_record() is none { <StudioRecord feature={feature}/> }
       if feature is :added(own) and not feature.is_core() {
         <div><DeleteButton feature={own}/></div>
       }
@@ -111,17 +111,17 @@ view FeatureRow(feature: Feature) {
 }
 
 // What stands in for the catalog's record, where it has none.
-view OwnRecord(feature: Feature) {
+view StudioRecord(feature: Feature) {
   var is_editing = false
-  live statement = studio.build.statement(feature)
-  live verb = if @statement is none { "Record behavior" } else { "Edit record" }
+  live record = studio.build.studio_record(feature)
+  live verb = if @record is none { "Record behavior" } else { "Edit record" }
   live offers = offers_for(feature, studio.open_id, studio.games)
 
   // It gets the focus once an offer is taken, since that offer's button goes.
-  <div class="record" class.unknown={@statement is none} tabindex="-1">
+  <div class="record" class.unknown={@record is none} tabindex="-1">
     <p>
-      if @statement is some(statement) {
-        "Recorded by the studio. Source: {statement.source}"
+      if @record is some(record) {
+        "Recorded by the studio. Source: {record.source}"
       } else if feature.is_core() {
         "Nobody has recorded what this collects, or whether turning it off stops that. Record it or remove it before you finish."
       } else {
@@ -138,7 +138,7 @@ view OwnRecord(feature: Feature) {
     for index, offer in @offers key index { <OfferedRecord offer={offer}/> }
   </div>
   if @is_editing {
-    <StatementDialog feature={feature} on.close={@is_editing = false}/>
+    <RecordDialog feature={feature} on.close={@is_editing = false}/>
   }
 }
 
@@ -158,7 +158,7 @@ view OfferedRecord(offer: Offer) {
     </ul>
     <button
       class="small"
-      aria-label="{@label} for {studio.names.label(offer.topic.feature())}"
+      aria-label="{@label} for {studio.names.label(offer.key.feature())}"
       on.click={take_it()}
     >
       {@label}

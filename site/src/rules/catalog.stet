@@ -78,7 +78,7 @@ fn shared(kind: Kind, purpose: Purpose, partner: Partner) -> Practice {
 }
 
 // What a feature is recorded as doing. None means that nobody knows, and not that it does nothing.
-pub fn CatalogFeature.record(self) -> List<Practice>? {
+pub fn CatalogFeature.catalog_record(self) -> List<Practice>? {
   claim if result is some(practices) { not practices.is_empty() }
 
   match self {
@@ -114,7 +114,9 @@ pub fn CatalogFeature.record(self) -> List<Practice>? {
 
 // Those that its records share with.
 pub fn companies() -> List<Partner> {
-  CatalogFeature.all.flat_map(feature => feature.record() else []).filter_map(it => it.partner)
+  CatalogFeature.all
+    .flat_map(feature => feature.catalog_record() else [])
+    .filter_map(it => it.partner)
 }
 
 test "a component's core is listed before its options" (component: CatalogComponent) {

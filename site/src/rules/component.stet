@@ -35,11 +35,11 @@ pub fn Feature.component(self) -> Component {
 pub fn Feature.is_core(self) -> Bool { @component().core() == self }
 
 // What the catalog records it as doing.
-pub fn Feature.record(self) -> List<Practice>? {
-  claim if self is :catalog(listed) { result == listed.record() } else { result is none }
+pub fn Feature.catalog_record(self) -> List<Practice>? {
+  claim if self is :catalog(listed) { result == listed.catalog_record() } else { result is none }
 
   :catalog(listed) = self else return none
-  listed.record()
+  listed.catalog_record()
 }
 
 // Each of them once: the catalog's first, and then the studio's in the order of adding.

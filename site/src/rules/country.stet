@@ -39,7 +39,7 @@ pub fn says_abroad(name: Str) -> Bool {
 // It shares with a company that some record in the catalog has in the other country.
 spec fn contradicts_catalog(practice: Practice) -> Bool {
   practice.partner is some(named) and any feature: CatalogFeature {
-    feature.record() is some(practices) and any recorded in practices {
+    feature.catalog_record() is some(practices) and any recorded in practices {
       recorded.partner is some(known)
         and typed.name_key(known.name) == typed.name_key(named.name)
         and known.is_abroad != named.is_abroad
@@ -54,5 +54,5 @@ fn namesake_in_other_country(named: Partner) -> Partner? {
 
 // A record that did would block every draft that has its feature on.
 test "the catalog doesn't have one company in both countries" (feature: CatalogFeature) {
-  for practice in feature.record() else [] { expect not is_in_wrong_country(practice) }
+  for practice in feature.catalog_record() else [] { expect not is_in_wrong_country(practice) }
 }

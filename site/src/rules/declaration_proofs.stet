@@ -22,7 +22,7 @@ pub proof fn no_player_is_misled(flows: [Flow], done: Practice, audience: Audien
 
 // Turning off or removing one component never removes a disclosure that another still requires.
 // Changing its audiences or its record leaves what the others do declared too, since `set_status`,
-// `switch` and `replace_statement` all claim what's required here.
+// `switch` and `replace_record` all claim what's required here.
 pub proof fn other_disclosures_stay(before: Setup, after: Setup, changed: Component) {
   require leaves_others_alone(before, after, changed)
   claim every feature: Feature, practice: Practice, audience: Audience {

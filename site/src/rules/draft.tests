@@ -1,4 +1,4 @@
-import ./setup { Statement }
+import ./setup { Record }
 
 fn verdict(draft: Draft, question: Question) -> Verdict? {
   draft.findings([]).first_where(it => it.question == question)?.verdict
@@ -41,8 +41,8 @@ test "answering the rest leaves a wrong answer for the producer to look at" {
 test "a feature that collects nothing supports no Yes" (question: Question) {
   var draft = Draft("1.0")
   draft.setup.set_status(:catalog(:own_code), :on)
-  nothing = Statement { source: "Code review", practices: [], collects_nothing: true }
-  draft.setup.set_statement(:catalog(:own_code), nothing)
+  nothing = Record { source: "Code review", practices: [], collects_nothing: true }
+  draft.setup.set_record(:catalog(:own_code), nothing)
   expect draft.answer(question, true)
   expect verdict(draft, question) == :unsupported
 }

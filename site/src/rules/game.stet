@@ -7,8 +7,8 @@ import ./draft { Draft, Finding }
 import ./flow_queries { components_in, doubts_in }
 import ./flows { derive }
 import ./questions { Question }
-import ./release { Release, is_all_known, is_ready, is_truthful, has_right_countries }
-import ./setup { Setup, Topic, differs_only_in_records }
+import ./release { Release, has_right_countries, is_all_known, is_ready, is_truthful }
+import ./setup { RecordKey, Setup, differs_only_in_records }
 import ./typed
 
 pub type Game { pub name: Text, pub draft: Draft, pub readonly releases: List<Release> }
@@ -30,16 +30,16 @@ pub fn Game.new(name: Str, like: Setup = Setup()) -> Game {
 
   // Every other record is copied, and so are all the components and their settings.
   claim differs_only_in_records(like, result.draft.setup)
-  claim every topic: Topic {
-    topic.feature().component() == :catalog(:own_code)
-      or result.draft.setup.statements.get(topic) == like.statements.get(topic)
+  claim every key: RecordKey {
+    key.feature().component() == :catalog(:own_code)
+      or result.draft.setup.records.get(key) == like.records.get(key)
   }
 
   claim result.name == name and result.draft.answers.is_empty() and result.releases.is_empty()
 
   var draft = Draft("1.0")
   draft.setup = like
-  _ = draft.setup.replace_statement(:catalog(:own_code), like.statement(:catalog(:own_code)), none)
+  _ = draft.setup.replace_record(:catalog(:own_code), like.studio_record(:catalog(:own_code)), none)
   Game { name, draft, releases: [] }
 }
 

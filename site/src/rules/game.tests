@@ -2,7 +2,7 @@ import ../testing/disguises { Disguise }
 import ../testing/sample_games { date, pho_run_updated }
 import ./audience { Audience }
 import ./practice { Partner, Practice }
-import ./setup { Statement, Status }
+import ./setup { Record, Status }
 
 fn today() -> time.Date { date("2027-01-08") }
 
@@ -60,7 +60,7 @@ test "a company in the wrong country blocks a draft just while its feature runs 
   partner = Partner { name: "sen media", is_abroad: true }
   practices = [Practice { kind: :ad_id, purpose: :advertising, partner }]
   var game = Game("Kites")
-  game.draft.setup.set_statement(:catalog(:cho_noi_open_bidding), Statement {
+  game.draft.setup.set_record(:catalog(:cho_noi_open_bidding), Record {
     source: "Theirs",
     practices,
   })
@@ -119,7 +119,7 @@ test "a version is blank, taken or new by how it reads" (first: Disguise, second
 
 test "a release has only its own versions' records, and the draft has them all" {
   game = pho_run_updated()
-  expect game.releases.map(it => it.setup.statements.size) == [3, 3]
-  expect game.draft.setup.statements.size == 5
+  expect game.releases.map(it => it.setup.records.size) == [3, 3]
+  expect game.draft.setup.records.size == 5
   expect game.releases.map(it => it.setup.version(:added(1))) == [some("4.1"), some("4.2")]
 }

@@ -3,19 +3,16 @@ import ./added { Added }
 import ./component { AddedFeature, Feature }
 import ./game { Game, differs_only_in_setup }
 import ./practice { Practice }
-import ./setup { Setup, Statement, Topic, Versioned, differs_only_in_records }
+import ./setup { Record, RecordKey, Setup, Versioned, differs_only_in_records }
 import ./typed { as_read, name_key }
 
-// `giver` is the game that has the record, by its place in the games menu. `topic` is what the
+// `giver` is the game that has the record, by its place in the games menu. `key` is what the
 // record would be about in the game that it's offered to.
-pub type Offer {
-  pub readonly giver: Int,
-  pub readonly topic: Topic,
-  pub readonly record: Statement,
-}
+pub type Offer { pub readonly giver: Int, pub readonly key: RecordKey, pub readonly record: Record }
 
-// Two games' topics are one feature of the catalog's, or added features of one name and version.
-spec fn is_same_topic(ours: Topic, setup: Setup, theirs: Topic, other: Setup) -> Bool {
+// Two games' keys are about one feature of the catalog's, or added features of one name and
+// version.
+spec fn is_same_subject(ours: RecordKey, setup: Setup, theirs: RecordKey, other: Setup) -> Bool {
   (:added(a), :added(b)) = (ours, theirs) else return ours == theirs
   a.version == b.version and are_namesakes(a.feature, setup, b.feature, other)
 }
@@ -38,9 +35,9 @@ spec fn are_namesakes(
   }
 }
 
-spec fn has_record(other: Setup, record: Statement, topic: Topic, setup: Setup) -> Bool {
-  any theirs, saved in other.statements {
-    saved == record and is_same_topic(topic, setup, theirs, other)
+spec fn has_record(other: Setup, record: Record, key: RecordKey, setup: Setup) -> Bool {
+  any theirs, saved in other.records {
+    saved == record and is_same_subject(key, setup, theirs, other)
   }
 }
 
@@ -53,26 +50,22 @@ pub fn offers_for(feature: Feature, game_id: Int, games: Map<Int, Game>) -> List
   claim every offer in result {
     games.get(game_id) is some(game)
       and not game.draft.setup.is_known(feature)
-      and game.draft.setup.topic(feature) == offer.topic
+      and game.draft.setup.record_key(feature) == offer.key
       and 0 <= offer.giver < ids.size
       and ids[offer.giver] != game_id
-      and has_record(
-        games[ids[offer.giver]].draft.setup,
-        offer.record,
-        offer.topic,
-        game.draft.setup,
-      )
+      and has_record(games[ids[offer.giver]].draft.setup, offer.record, offer.key, game.draft.setup)
   }
 
   // What's been found out about one game's own code is never passed off as another's.
   claim if feature.component() == :catalog(:own_code) { result.is_empty() }
 
   // Every other such record is offered, under the first game that has it, and only once.
-  claim if games.get(game_id) is some(game) and game.draft.setup.topic(feature) is some(wanted) {
+  claim if games.get(game_id) is some(game)
+      and game.draft.setup.record_key(feature) is some(wanted) {
     game.draft.setup.is_known(feature)
       or feature.component() == :catalog(:own_code)
       or every at, id in ids {
-        every record: Statement {
+        every record: Record {
           if id != game_id and has_record(games[id].draft.setup, record, wanted, game.draft.setup) {
             any offer in result { offer.giver <= at and is_same_record(offer.record, record) }
           }
@@ -83,16 +76,16 @@ pub fn offers_for(feature: Feature, game_id: Int, games: Map<Int, Game>) -> List
   claim is_in_order(result) and has_each_record_once(result)
 
   setup = games.get(game_id)?.draft.setup else return []
-  topic = setup.topic(feature) else return []
+  key = setup.record_key(feature) else return []
 
   // Every game lists its own code under one name, but no two games have the same code.
   if setup.is_known(feature) or feature.component() == :catalog(:own_code) { return [] }
 
-  all = all_offers(topic, game_id, games)
+  all = all_offers(key, game_id, games)
   prove every at, id in ids {
-    every record: Statement {
-      if id != game_id and has_record(games[id].draft.setup, record, topic, setup) {
-        all.has(Offer { giver: at, topic, record })
+    every record: Record {
+      if id != game_id and has_record(games[id].draft.setup, record, key, setup) {
+        all.has(Offer { giver: at, key, record })
       }
     }
   }
@@ -100,11 +93,11 @@ pub fn offers_for(feature: Feature, game_id: Int, games: Map<Int, Game>) -> List
   each_record_once(all)
 }
 
-fn all_offers(topic: Topic, game_id: Int, games: Map<Int, Game>) -> List<Offer> {
-  require games.has(game_id) and games[game_id].draft.setup.has(topic.feature())
+fn all_offers(key: RecordKey, game_id: Int, games: Map<Int, Game>) -> List<Offer> {
+  require games.has(game_id) and games[game_id].draft.setup.has(key.feature())
   spec ids = games.keys()
   claim every offer: Offer {
-    result.has(offer) == (0 <= offer.giver < ids.size and is_on_hand(offer, topic, game_id, games))
+    result.has(offer) == (0 <= offer.giver < ids.size and is_on_hand(offer, key, game_id, games))
   }
 
   claim is_in_order(result)
@@ -112,23 +105,23 @@ fn all_offers(topic: Topic, game_id: Int, games: Map<Int, Game>) -> List<Offer> 
   var offers = List<Offer>()
   for giver, id in games.keys() {
     invariant every offer: Offer {
-      offers.has(offer) == (0 <= offer.giver < giver and is_on_hand(offer, topic, game_id, games))
+      offers.has(offer) == (0 <= offer.giver < giver and is_on_hand(offer, key, game_id, games))
     }
 
     if id == game_id { continue }
-    records = records_of(topic, games[game_id].draft.setup, games[id].draft.setup)
-    offers += records.map(record => Offer { giver, topic, record })
+    records = records_of(key, games[game_id].draft.setup, games[id].draft.setup)
+    offers += records.map(record => Offer { giver, key, record })
   }
 
   offers
 }
 
-spec fn is_on_hand(offer: Offer, topic: Topic, game_id: Int, games: Map<Int, Game>) -> Bool {
+spec fn is_on_hand(offer: Offer, key: RecordKey, game_id: Int, games: Map<Int, Game>) -> Bool {
   id = games.keys().get(offer.giver) else return false
-  offer.topic == topic
+  offer.key == key
     and id != game_id
     and games.get(game_id) is some(game)
-    and has_record(games[id].draft.setup, offer.record, topic, game.draft.setup)
+    and has_record(games[id].draft.setup, offer.record, key, game.draft.setup)
 }
 
 spec fn is_in_order(offers: [Offer]) -> Bool {
@@ -166,46 +159,45 @@ fn each_record_once(offers: [Offer]) -> List<Offer> {
 // Returns false if the game has a record by now, or the feature has gone or has another version.
 pub fn Offer.save_in(self, edit game: Game) -> Bool {
   spec before = old game
-  spec feature = @topic.feature()
+  spec feature = @key.feature()
   claim result
-    == (before.draft.setup.topic(feature) == @topic
-      and before.draft.setup.statement(feature) is none)
+    == (before.draft.setup.record_key(feature) == @key
+      and before.draft.setup.studio_record(feature) is none)
   claim if result {
-    game.draft.setup.statement(feature) == @record
+    game.draft.setup.studio_record(feature) == @record
   } else {
     identical(game, before)
   }
 
   // No record that the game has is replaced, under any version, and it gains no other.
-  claim every topic, record in before.draft.setup.statements {
-    game.draft.setup.statements.get(topic) == record
+  claim every key, record in before.draft.setup.records {
+    game.draft.setup.records.get(key) == record
   }
 
-  claim every topic, _ in game.draft.setup.statements {
-    topic == @topic or before.draft.setup.statements.has(topic)
+  claim every key, _ in game.draft.setup.records {
+    key == @key or before.draft.setup.records.has(key)
   }
 
   // Nor does any name, grid, answer or release change.
   claim differs_only_in_records(before.draft.setup, game.draft.setup)
   claim differs_only_in_setup(before, game)
 
-  game.draft.setup.replace_statement(@topic, none, copy @record)
+  game.draft.setup.replace_record(@key, none, copy @record)
 }
 
-// What `other` has recorded about a topic of `setup`'s, whichever version `other` is on now.
-fn records_of(topic: Topic, setup: Setup, other: Setup) -> List<Statement> {
-  require setup.has(topic.feature())
-  claim every record: Statement {
-    result.has(record) == has_record(other, record, topic, setup)
-  }
+// What `other` has recorded about the subject of `setup`'s key, whichever version `other` is on
+// now.
+fn records_of(key: RecordKey, setup: Setup, other: Setup) -> List<Record> {
+  require setup.has(key.feature())
+  claim every record: Record { result.has(record) == has_record(other, record, key, setup) }
 
-  theirs: List<Topic> = match topic {
-    :catalog(_) => [topic]
+  theirs: List<RecordKey> = match key {
+    :catalog(_) => [key]
     :added(own) => namesakes(own.feature, setup, other)
-      .map(feature => Topic.added(Versioned { feature, version: own.version }))
+      .map(feature => RecordKey.added(Versioned { feature, version: own.version }))
   }
 
-  theirs.filter_map(it => other.statements.get(it))
+  theirs.filter_map(it => other.records.get(it))
 }
 
 // There's at most one, unless a backup was edited by hand.
@@ -253,7 +245,7 @@ fn options_named(key: Str, component: Int, added: Added) -> List<AddedFeature> {
 
 // Their lines have to be spelled alike, and not just read alike as in same_line.stet, since a game
 // that takes an offer gets its very spelling.
-fn is_same_record(a: Statement, b: Statement) -> Bool {
+fn is_same_record(a: Record, b: Record) -> Bool {
   // No offer is hidden behind one that would declare anything more or less.
   claim result
     == (as_read(a.source) == as_read(b.source)

@@ -10,14 +10,14 @@ const core = Component.added(1).core()
 
 fn option(id: Int) -> Feature { :added(AddedFeature { component: 1, option: id }) }
 
-fn record(source: Str, kinds: [Kind] = [:gameplay]) -> Statement {
+fn record(source: Str, kinds: [Kind] = [:gameplay]) -> Record {
   practices = kinds.map(kind => Practice { kind, purpose: :analytics, partner: none })
-  Statement { source, practices, collects_nothing: kinds.is_empty() }
+  Record { source, practices, collects_nothing: kinds.is_empty() }
 }
 
-fn recording(feature: Feature, statement: Statement) -> Game {
+fn recording(feature: Feature, record: Record) -> Game {
   var game = Game("Kites")
-  game.draft.setup.set_statement(feature, statement)
+  game.draft.setup.set_record(feature, record)
   game
 }
 
@@ -53,7 +53,7 @@ test "a game's own code has no offer" {
 
 test "a game or a feature that has gone has no offer" {
   var giver = with_added("Gió Ads", "4.1")
-  giver.draft.setup.set_statement(core, record("Notes"))
+  giver.draft.setup.set_record(core, record("Notes"))
   expect offered(core, [giver, Game("Boats")]) == []
   expect offers_for(core, 2, Map.of_pairs([(1, giver)])) == []
 }
@@ -82,7 +82,7 @@ test "added components and their options are matched by name, and never by id" (
   gio_ads = Edits { name: "Gió Ads", version: "4.1", new_options: ["Retargeting"] }
   expect giver.draft.setup.add(gio_ads) is none
   for feature in giver.draft.setup.features() {
-    giver.draft.setup.set_statement(feature, record(feature.slug()))
+    giver.draft.setup.set_record(feature, record(feature.slug()))
   }
 
   options = ["Offers", disguise.over("retargeting"), "Gió Ads"]
@@ -96,7 +96,7 @@ test "a record is offered for just the version that it was made for, wherever it
   var giver = with_added("Gió Ads", "4.1", options: ["Retargeting"])
   for version in ["4.1", "4.2"] {
     expect giver.revise(1, Edits { version }) is none
-    giver.draft.setup.set_statement(feature, record("Notes on {version}"))
+    giver.draft.setup.set_record(feature, record("Notes on {version}"))
   }
 
   expect giver.revise(1, Edits { version: each("4.1", "4.2", "4.3") }) is none
@@ -111,7 +111,7 @@ test "if a backup was edited to use a name twice, both records are offered, to o
   var game = with_added("Gió Ads", "4.1")
   for id in [2, 3] {
     expect game.draft.setup.add(Edits { name: "Twin {id}", version: "4.1" }) is none
-    game.draft.setup.set_statement(Component.added(id).core(), record("Notes {id}"))
+    game.draft.setup.set_record(Component.added(id).core(), record("Notes {id}"))
   }
 
   text = json.encode(game).replace("Twin 2", "gio ads").replace("Twin 3", "GIO ADS")
@@ -124,22 +124,20 @@ type Meanwhile = nothing | recorded | updated | deleted
 
 test "an offer is saved only if its feature is still unknown, and in the version that was shown" {
   var giver = with_added("Gió Ads", "4.1", options: ["Retargeting"])
-  giver.draft.setup.set_statement(option(1), record("Notes"))
+  giver.draft.setup.set_record(option(1), record("Notes"))
   var taker = with_added("Gió Ads", "4.1", options: ["Offers", "Retargeting"])
   offer = offers_for(option(2), 2, Map.of_pairs([(1, giver), (2, taker)]))[0]
 
   meanwhile = each(Meanwhile.all)
   match meanwhile {
     :nothing => {}
-    :recorded => taker.draft.setup.set_statement(option(2), record("Ours", kinds: []))
+    :recorded => taker.draft.setup.set_record(option(2), record("Ours", kinds: []))
     :updated => expect taker.revise(1, Edits { version: "4.2" }) is none
     :deleted => expect taker.delete(AddedFeature { component: 1, option: 2 })
   }
 
   var expected = copy taker
-  if meanwhile == :nothing {
-    expected.draft.setup.set_statement(option(2), record("Notes"))
-  }
+  if meanwhile == :nothing { expected.draft.setup.set_record(option(2), record("Notes")) }
 
   expect offer.save_in(edit taker) == (meanwhile == :nothing)
   expect json.encode(taker) == json.encode(expected)

@@ -37,7 +37,7 @@ pub type Release {
   }
   // allow(slow-guard): A record is typed in line by line, and drawing it compares as many pairs.
   claim every feature in @setup.features() {
-    if feature.record() is none and not @setup.reach(feature).is_empty() {
+    if feature.catalog_record() is none and not @setup.reach(feature).is_empty() {
       every practice in @setup.practices(feature) {
         @flows.any(flow => flow.feature == feature and flow.practice == practice)
       }
@@ -50,7 +50,8 @@ pub Release is Json
 fn could_come_from(flow: Flow, setup: Setup) -> Bool {
   not flow.audiences.is_empty()
     and flow.audiences == setup.reach(flow.feature)
-    and (flow.feature.record() is not none or setup.practices(flow.feature).has(flow.practice))
+    and (flow.feature.catalog_record() is not none
+      or setup.practices(flow.feature).has(flow.practice))
 }
 
 // Wherever a release came from, a player for whom any of its features runs is on one of its lines,

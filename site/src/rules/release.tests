@@ -1,6 +1,6 @@
 import ../testing/disguises { Space }
 import ./game { Game }
-import ./setup { Statement, Status }
+import ./setup { Record, Status }
 
 // An earlier edition of the page wrote this file, so don't make it again. Its one release has every
 // feature on, for teens in Vietnam.
@@ -34,7 +34,7 @@ fn ads_and_own_code() -> Setup {
   setup.set_status(:catalog(:sen), :on)
   setup.switch(:catalog(:sen), [:eu_child], false)
   setup.set_status(:catalog(:own_code), :on)
-  setup.set_statement(:catalog(:own_code), Statement {
+  setup.set_record(:catalog(:own_code), Record {
     source: "Ours",
     practices: [kept_email, kept_phone],
   })
@@ -82,18 +82,18 @@ test "a release isn't loaded if it's silent about a feature that runs" {
   expect not loads(file_of(setup, derive(setup).filter(it => it.feature != left_out)))
 }
 
-const nothing = Statement { source: "Code review", practices: [], collects_nothing: true }
+const nothing = Record { source: "Code review", practices: [], collects_nothing: true }
 
 test "a record of collecting nothing lets a release be silent about that feature alone" {
   var setup = ads_and_own_code()
   old_flows = derive(setup)
-  setup.set_statement(:catalog(:own_code), nothing)
+  setup.set_record(:catalog(:own_code), nothing)
   expect loads(file_of(setup, derive(setup)))
   expect not loads(file_of(setup, old_flows))
   expect not loads(file_of(setup, []))
 
   // The catalog has a record of Sen Ads, which the studio's can't overrule.
-  setup.set_statement(:catalog(:sen), nothing)
+  setup.set_record(:catalog(:sen), nothing)
   expect not loads(file_of(setup, []))
 }
 

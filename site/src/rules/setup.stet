@@ -10,17 +10,17 @@ pub type Status = absent | off | on
 
 // What the studio has found out about a feature that the catalog has no record of.
 // One that lists nothing has to say so, so that lost lines can't pass for harmless.
-pub data Statement { source: Text, practices: List<Practice>, collects_nothing: Bool = false }
+pub data Record { source: Text, practices: List<Practice>, collects_nothing: Bool = false }
   where source.size > 0 and practices.is_empty() == collects_nothing
 
 // What a record is about. For an added component, that's one feature in one version.
-pub type Topic = catalog(CatalogFeature) | added(Versioned)
+pub type RecordKey = catalog(CatalogFeature) | added(Versioned)
 
 pub data Versioned { feature: AddedFeature, version: Text }
 
-pub Topic is Json { tag = :untagged }
+pub RecordKey is Json { tag = :untagged }
 
-pub fn Topic.feature(self) -> Feature {
+pub fn RecordKey.feature(self) -> Feature {
   match self {
     :catalog(listed) => :catalog(listed)
     :added(own) => :added(own.feature)
@@ -32,7 +32,7 @@ pub type Setup {
   pub readonly statuses: Map<Component, Status> = Map(),
   pub readonly audiences: Map<Feature, List<Audience>> = Map(),
   // In the order in which they were last saved.
-  pub readonly statements: Map<Topic, Statement> = Map(),
+  pub readonly records: Map<RecordKey, Record> = Map(),
   pub readonly added: Map<Int, Sound> = Map(),
   next_id: Int = 1,
 }
@@ -40,16 +40,17 @@ pub type Setup {
   claim every id, _ in @added { id < @next_id }
   claim every component, _ in @statuses { exists(component.core(), @added) }
   claim every feature, _ in @audiences { exists(feature, @added) }
-  claim every topic, _ in @statements { exists(topic.feature(), @added) }
+  claim every key, _ in @records { exists(key.feature(), @added) }
 
 pub Setup is Json {
   version = 2
+  records as "statements"  // Stored games and backups have this name.
 
   fn upgrade(take old: SetupV1) -> Setup {
     Setup {
       statuses: Map.of_pairs(old.statuses.map((key, it) => (Component.catalog(key), it))),
       audiences: Map.of_pairs(old.audiences.map((key, it) => (Feature.catalog(key), it))),
-      statements: Map.of_pairs(old.statements.map((key, it) => (Topic.catalog(key), it))),
+      records: Map.of_pairs(old.records.map((key, it) => (RecordKey.catalog(key), it))),
     }
   }
 }
@@ -58,10 +59,10 @@ pub Setup is Json {
 data SetupV1 {
   statuses: Map<CatalogComponent, Status> = Map(),
   audiences: Map<CatalogFeature, List<Audience>> = Map(),
-  statements: Map<CatalogFeature, Statement> = Map(),
+  records: Map<CatalogFeature, Record> = Map(),
 }
 
-pub SetupV1 is Json
+pub SetupV1 is Json { records as "statements" }
 
 pub fn Setup.new() -> Setup { Setup {} }
 
@@ -117,31 +118,32 @@ pub fn Setup.version(self, component: Component) -> Text? {
 }
 
 // What a record has to be about, to count for this feature now. A deleted feature has none.
-pub fn Setup.topic(self, feature: Feature) -> Topic? {
+pub fn Setup.record_key(self, feature: Feature) -> RecordKey? {
   claim (result is none) == not @has(feature)
-  claim if result is some(topic) { topic.feature() == feature }
+  claim if result is some(key) { key.feature() == feature }
   claim if result is some(:added(own)) { @version(feature.component()) == own.version }
 
   if not @has(feature) { return none }
   match feature {
-    :catalog(listed) => Topic.catalog(listed)
-    :added(own) => Topic.added(Versioned { feature: own, version: @added[own.component].version })
+    :catalog(listed) => RecordKey.catalog(listed)
+    :added(own) =>
+      RecordKey.added(Versioned { feature: own, version: @added[own.component].version })
   }
 }
 
 // The studio's record of a feature, under the version that it has now.
-pub fn Setup.statement(self, feature: Feature) -> Statement? {
+pub fn Setup.studio_record(self, feature: Feature) -> Record? {
   // A record counts for just the component, option and version that it was made for.
-  claim every record: Statement {
+  claim every record: Record {
     (result == record)
-      == any topic, saved in @statements { saved == record and is_made_for(topic, feature, self) }
+      == any key, saved in @records { saved == record and is_made_for(key, feature, self) }
   }
 
-  @statements.get(try @topic(feature))
+  @records.get(try @record_key(feature))
 }
 
-spec fn is_made_for(topic: Topic, feature: Feature, setup: Setup) -> Bool {
-  match topic {
+spec fn is_made_for(key: RecordKey, feature: Feature, setup: Setup) -> Bool {
+  match key {
     :catalog(listed) => feature == :catalog(listed)
     :added(own) => feature == :added(own.feature)
       and setup.added.get(own.feature.component)?.version == own.version
@@ -152,9 +154,9 @@ pub data Precedent { version: Text, practices: List<Practice> }
 
 // The lines of an added feature's most recently saved record, whichever version that's for.
 pub fn Setup.precedent(self, feature: Feature) -> Precedent? {
-  topic = try @statements.keys().last_where(it => it.feature() == feature)
-  :added(own) = topic else return none
-  Precedent { version: own.version, practices: @statements[topic].practices }
+  key = try @records.keys().last_where(it => it.feature() == feature)
+  :added(own) = key else return none
+  Precedent { version: own.version, practices: @records[key].practices }
 }
 
 pub fn Setup.status(self, component: Component) -> Status {
@@ -210,26 +212,28 @@ pub fn Setup.is_known(self, feature: Feature) -> Bool {
   // A feature with no practices is unknown, unless a record says that it collects nothing.
   claim result == (not @practices(feature).is_empty() or @collects_nothing(feature))
 
-  feature.record() is not none or @statement(feature) is not none
+  feature.catalog_record() is not none or @studio_record(feature) is not none
 }
 
 pub fn Setup.collects_nothing(self, feature: Feature) -> Bool {
   // It takes the studio's word for it, and even that can't silence the catalog.
-  claim if result { @statement(feature) is some(own) and own.collects_nothing }
+  claim if result {
+    @studio_record(feature) is some(own) and own.collects_nothing
+  }
 
   claim if result { @practices(feature).is_empty() }
 
-  feature.record() is none and @statement(feature)?.collects_nothing == true
+  feature.catalog_record() is none and @studio_record(feature)?.collects_nothing == true
 }
 
 pub fn Setup.practices(self, feature: Feature) -> List<Practice> {
-  // A statement can fill a gap in the catalog, but can never overrule it.
-  claim if feature.record() is some(recorded) { result == recorded }
-  claim if feature.record() is none {
-    if @statement(feature) is some(own) { result == own.practices } else { result.is_empty() }
+  // The studio's record can fill a gap in the catalog, but can never overrule it.
+  claim if feature.catalog_record() is some(recorded) { result == recorded }
+  claim if feature.catalog_record() is none {
+    if @studio_record(feature) is some(own) { result == own.practices } else { result.is_empty() }
   }
 
-  feature.record() else @statement(feature)?.practices else []
+  feature.catalog_record() else @studio_record(feature)?.practices else []
 }
 
 // What really happens in this build. The other rules are all claimed against this.
@@ -324,57 +328,53 @@ pub fn Setup.switch(edit self, feature: Feature, audiences: [Audience], is_on: B
   @audiences[feature] = chosen
 }
 
-pub fn Setup.set_statement(edit self, feature: Feature, statement: Statement?) {
+pub fn Setup.set_record(edit self, feature: Feature, record: Record?) {
   require @has(feature)
-  claim @statement(feature) == statement
+  claim @studio_record(feature) == record
   claim differs_only_in_records(old self, self)
   claim every other: Feature {
-    other == feature or @statement(other) == (old self).statement(other)
+    other == feature or @studio_record(other) == (old self).studio_record(other)
   }
 
   // Its other versions keep their records too.
-  claim every other: Topic {
-    other == @topic(feature) or @statements.get(other) == (old @statements).get(other)
+  claim every other: RecordKey {
+    other == @record_key(feature) or @records.get(other) == (old @records).get(other)
   }
 
   claim leaves_others_alone(old self, self, feature.component())
 
   // Forgetting a record makes the feature unknown again, and not harmless.
-  claim if feature.record() is none { @is_known(feature) == (statement is not none) }
+  claim if feature.catalog_record() is none { @is_known(feature) == (record is not none) }
 
-  topic = @topic(feature) else panic("a feature that exists has a topic")
-  @statements.retain((other, _) => other != topic)
-  if statement is some(given) { @statements[topic] = given }
+  key = @record_key(feature) else panic("a feature that exists has a key")
+  @records.retain((other, _) => other != key)
+  if record is some(given) { @records[key] = given }
 }
 
 // A form stays open while other tabs save, so it says which version and which record it has shown.
 // Returns false if those are no longer the ones that are saved.
-pub fn Setup.replace_statement(
-  edit self,
-  topic: Topic,
-  shown: Statement?,
-  statement: Statement?,
-) -> Bool {
-  spec feature = topic.feature()
-  claim result == ((old self).topic(feature) == topic and (old self).statement(feature) == shown)
-  claim if result { @statement(feature) == statement } else { identical(self, old self) }
+pub fn Setup.replace_record(edit self, key: RecordKey, shown: Record?, record: Record?) -> Bool {
+  spec feature = key.feature()
+  claim result
+    == ((old self).record_key(feature) == key and (old self).studio_record(feature) == shown)
+  claim if result { @studio_record(feature) == record } else { identical(self, old self) }
   claim differs_only_in_records(old self, self)
   claim leaves_others_alone(old self, self, feature.component())
   claim every other: Feature {
-    other == feature or @statement(other) == (old self).statement(other)
+    other == feature or @studio_record(other) == (old self).studio_record(other)
   }
 
   // No other version gains a record, and none is lost but the one that was shown.
-  claim every other: Topic {
-    other == topic or @statements.get(other) == (old @statements).get(other)
+  claim every other: RecordKey {
+    other == key or @records.get(other) == (old @records).get(other)
   }
 
-  claim every other, before in old @statements {
-    (other == topic and shown == before) or @statements.get(other) == before
+  claim every other, before in old @records {
+    (other == key and shown == before) or @records.get(other) == before
   }
 
-  if @topic(topic.feature()) != topic or @statements.get(topic) != shown { return false }
-  @set_statement(topic.feature(), statement)
+  if @record_key(key.feature()) != key or @records.get(key) != shown { return false }
+  @set_record(key.feature(), record)
   true
 }
 
@@ -413,7 +413,7 @@ pub fn Setup.add(edit self, edits: Edits) -> Problem? {
 
   claim leaves_others_alone(before, self, new)
   claim keeps_others_listed(before, self, before.next_id)
-  claim identical(@audiences, before.audiences) and identical(@statements, before.statements)
+  claim identical(@audiences, before.audiences) and identical(@records, before.records)
 
   added = Added {}.edited(edits)
   if added.problem(@names_besides(@next_id)) is some(problem) { return problem }
@@ -444,7 +444,7 @@ pub fn Setup.revise(edit self, id: Int, edits: Edits) -> Problem? {
 
   // A rename changes nothing that's collected, so it's no change between releases.
   claim every feature: Feature {
-    if edits.version is none { @statement(feature) == before.statement(feature) }
+    if edits.version is none { @studio_record(feature) == before.studio_record(feature) }
   }
 
   // A new option is unknown, and off for everyone.
@@ -464,10 +464,10 @@ pub fn Setup.revise(edit self, id: Int, edits: Edits) -> Problem? {
 // a component that's updated often would fill the browser's storage.
 pub fn Setup.without_other_versions(self) -> Setup {
   claim differs_only_in_records(self, result)
-  claim every feature: Feature { result.statement(feature) == @statement(feature) }
-  claim every topic, _ in result.statements { @topic(topic.feature()) == topic }
+  claim every feature: Feature { result.studio_record(feature) == @studio_record(feature) }
+  claim every key, _ in result.records { @record_key(key.feature()) == key }
 
-  Setup { ..self, statements: @statements.filter((topic, _) => @topic(topic.feature()) == topic) }
+  Setup { ..self, records: @records.filter((key, _) => @record_key(key.feature()) == key) }
 }
 
 // An option goes by itself, and a core takes its component's options with it.
@@ -495,11 +495,11 @@ pub fn Setup.delete(edit self, deleted: AddedFeature) -> Bool {
   claim every feature: Feature, audience: Audience {
     goes_with(feature, deleted)
       or (@runs(feature, audience) == before.runs(feature, audience)
-        and @statement(feature) == before.statement(feature))
+        and @studio_record(feature) == before.studio_record(feature))
   }
 
-  claim every topic: Topic {
-    goes_with(topic.feature(), deleted) or @statements.get(topic) == before.statements.get(topic)
+  claim every key: RecordKey {
+    goes_with(key.feature(), deleted) or @records.get(key) == before.records.get(key)
   }
 
   claim leaves_others_alone(before, self, :added(deleted.component))
@@ -514,7 +514,7 @@ pub fn Setup.delete(edit self, deleted: AddedFeature) -> Bool {
   if deleted.option is none and @status(:added(deleted.component)) != :absent { return false }
   @statuses.retain((component, _) => not goes_with(component.core(), deleted))
   @audiences.retain((feature, _) => not goes_with(feature, deleted))
-  @statements.retain((topic, _) => not goes_with(topic.feature(), deleted))
+  @records.retain((key, _) => not goes_with(key.feature(), deleted))
   match deleted.option {
     none => @added.retain((id, _) => id != deleted.component)
     some(option) => if @added.get(deleted.component) is some(added) {
@@ -547,5 +547,5 @@ pub spec fn keeps_others_listed(before: Setup, after: Setup, id: Int) -> Bool {
 }
 
 pub spec fn differs_only_in_records(before: Setup, after: Setup) -> Bool {
-  identical(after, Setup { ..before, statements: after.statements })
+  identical(after, Setup { ..before, records: after.records })
 }

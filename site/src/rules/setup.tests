@@ -1,7 +1,7 @@
 import ../testing/disguises { Disguise }
 import ./audience { Age, Region }
 
-const replays = Statement {
+const replays = Record {
   source: "An email from the vendor",
   practices: [Practice { kind: :gameplay, purpose: :analytics, partner: none }],
 }
@@ -36,7 +36,7 @@ test "an unknown component counts, on or off, until it's recorded" {
   expect setup.unknowns() == []
   setup.set_status(:catalog(:suong_mu), each(Status.on, Status.off))
   expect setup.unknowns() == [:catalog(:suong_mu)]
-  setup.set_statement(:catalog(:suong_mu), replays)
+  setup.set_record(:catalog(:suong_mu), replays)
   expect setup.unknowns() == []
   expect setup.practices(:catalog(:suong_mu)) == replays.practices
 }
@@ -53,14 +53,14 @@ test "a feature that's recorded as collecting nothing is known, until that's for
   var setup = Setup()
   setup.set_status(:catalog(:suong_mu), each(Status.on, Status.off))
   expect not setup.collects_nothing(:catalog(:suong_mu))
-  setup.set_statement(:catalog(:suong_mu), Statement {
+  setup.set_record(:catalog(:suong_mu), Record {
     source: "Ours",
     practices: [],
     collects_nothing: true,
   })
 
   expect setup.unknowns() == [] and setup.practices(:catalog(:suong_mu)) == []
-  setup.set_statement(:catalog(:suong_mu), none)
+  setup.set_record(:catalog(:suong_mu), none)
   expect setup.unknowns() == [:catalog(:suong_mu)]
 }
 
@@ -127,7 +127,7 @@ test "a record counts under just the versions that read as its own" (
 ) {
   var setup = with_gio_ads()
   update(edit setup, first.over("bản 4.2"))
-  setup.set_statement(gio.core(), replays)
+  setup.set_record(gio.core(), replays)
   known = ["bản 4.20", "Bản 4.2", "ban 4.2", "bản 4.2"].map(version => {
     update(edit setup, second.over(version))
     (setup.is_known(gio.core()), setup.is_known(retargeting))

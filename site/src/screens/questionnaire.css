@@ -3,7 +3,7 @@
 .part { padding: 0 }
 h2 { margin: 0; padding: 1rem 1.25rem 0.75rem }
 
-.topic {
+.question-row {
   display: flex;
   flex-wrap: wrap;
   align-items: center;

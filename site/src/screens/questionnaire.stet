@@ -35,19 +35,23 @@ view Questionnaire() at "/questionnaire" in Frame {
   <div class="card part">
     <h2>"Data"</h2>
     for kind in Kind.all {
-      <Topic title={kind.label} hint={kind.hint} questions={[:collects(kind), :shares(kind)]}/>
+      <QuestionRow
+        title={kind.label}
+        hint={kind.hint}
+        questions={[:collects(kind), :shares(kind)]}
+      />
     }
   </div>
   <div class="card part">
     <h2>"Players"</h2>
     for index, question in audience_questions key index {
-      <Topic title={english.ask(question)} questions={[question]}/>
+      <QuestionRow title={english.ask(question)} questions={[question]}/>
     }
   </div>
   <NextStep to="/declaration" label="the declaration"/>
 }
 
-view Topic(title: Str, hint: Str = "", questions: List<Question>) {
+view QuestionRow(title: Str, hint: Str = "", questions: List<Question>) {
   var refused: Question? = none
   live findings = studio.findings.filter(it => questions.has(it.question))
 
@@ -55,7 +59,7 @@ view Topic(title: Str, hint: Str = "", questions: List<Question>) {
     @refused = if studio.answer(question, is_yes) { none } else { question }
   }
 
-  <div class="topic" tabindex="-1">
+  <div class="question-row" tabindex="-1">
     <div class="asked">
       <strong>{title}</strong>
       <small class="muted">{hint}</small>

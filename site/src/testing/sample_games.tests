@@ -5,7 +5,7 @@ import ../rules/audience { Age }
 import ../rules/component { AddedFeature, Component, Feature }
 import ../rules/game { Game }
 import ../rules/practice { Partner, Practice }
-import ../rules/setup { Statement }
+import ../rules/setup { Record }
 
 pub fn date(text: Str) -> time.Date { time.Date.parse(text) else panic("not a date") }
 
@@ -33,7 +33,7 @@ pub fn pho_run() -> Game {
   ]
 
   for (feature, source, practice) in records {
-    game.draft.setup.set_statement(feature, Statement { source, practices: [practice] })
+    game.draft.setup.set_record(feature, Record { source, practices: [practice] })
   }
 
   game.draft.answer_the_rest()
@@ -48,9 +48,9 @@ pub fn pho_run_updated() -> Game {
     (Component.added(1).core(), Feature.added(AddedFeature { component: 1, option: 1 }))
   (ads, targeting) = (game.draft.setup.practices(core), game.draft.setup.practices(option))
   expect game.revise(1, Edits { version: "4.2" }) is none
-  game.draft.setup.set_statement(core, Statement { source: "Their notes", practices: ads })
+  game.draft.setup.set_record(core, Record { source: "Their notes", practices: ads })
   practices = targeting + [Practice { ..targeting[0], kind: :precise_location }]
-  game.draft.setup.set_statement(option, Statement { source: "Their notes", practices })
+  game.draft.setup.set_record(option, Record { source: "Their notes", practices })
 
   expect game.draft.answer(:collects(:precise_location), true)
   expect game.draft.answer(:shares(:precise_location), true)

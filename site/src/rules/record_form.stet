@@ -1,8 +1,8 @@
-// Turns a form that may be half filled into a statement, or says what's wrong with it.
+// Turns a form that may be half filled into a record, or says what's wrong with it.
 import unicode
 import ./country { country_problem, is_in_wrong_country, says_abroad }
 import ./practice { Kind, Partner, Practice, Purpose }
-import ./setup { Statement }
+import ./setup { Record }
 import ./typed
 
 pub table Sharing | label: Str {
@@ -71,11 +71,7 @@ fn Line.practice(self, line_number: Int) -> Practice {
   }
 }
 
-pub fn read_statement(
-  typed_source: Str,
-  lines: [Line],
-  collects_nothing: Bool = false,
-) -> Statement {
+pub fn read_record(typed_source: Str, lines: [Line], collects_nothing: Bool = false) -> Record {
   // No line that was typed is dropped from the record, and none is made up.
   claim if succeeds {
     every line in lines {
@@ -114,7 +110,7 @@ pub fn read_statement(
   if typed.is_blank(source) { fail Refusal.source }
 
   match (lines.find_where(it => not it.is_empty()), collects_nothing) {
-    (none, true) => return Statement { source, practices: [], collects_nothing }
+    (none, true) => return Record { source, practices: [], collects_nothing }
     (none, false) => fail Refusal.lines
     (some(index), true) => fail Refusal.filled(index + 1)
     (some(_), false) => {}
@@ -126,5 +122,5 @@ pub fn read_statement(
     if not practices.has(practice) { practices.push(practice) }
   }
 
-  Statement { source, practices }
+  Record { source, practices }
 }

@@ -5,8 +5,8 @@ import widgets/dialog
 import ../english
 import ../rules/component { Feature }
 import ../rules/practice { Kind, Purpose }
-import ../rules/statement_form { Line, Refusal, Sharing, read_statement }
-import ../rules/setup { Precedent, Statement, Topic }
+import ../rules/record_form { Line, Refusal, Sharing, read_record }
+import ../rules/setup { Precedent, Record, RecordKey }
 import ../studio
 
 fn explain(refusal: Refusal) -> Text {
@@ -26,17 +26,17 @@ fn explain(refusal: Refusal) -> Text {
   }
 }
 
-fn summarize(record: Statement) -> Text {
+fn summarize(record: Record) -> Text {
   if record.collects_nothing { return "It collects nothing" }
   record.practices.map(english.usage).join("; ")
 }
 
-fn explain_conflict(newer: Statement?) -> Text {
+fn explain_conflict(newer: Record?) -> Text {
   change = newer.map(it => "changed this record to: {summarize(it)}")
   "Another tab has {change else "forgotten this record"}. Try again to go ahead anyway."
 }
 
-fn explain_update(version: Str, record: Statement?) -> Text {
+fn explain_update(version: Str, record: Record?) -> Text {
   recorded = record.map(it => " Its record has: {summarize(it)}.") else ""
   "Another tab has changed the version, which is now {version}.{recorded} "
     + "Try again to go ahead for {version}."
@@ -52,7 +52,7 @@ fn explain_precedent(precedent: Precedent) -> Text {
 
 // Only the lines of another version's record are offered, so that someone has to vouch for them
 // anew.
-fn form_of(record: Statement?, precedent: Precedent?) -> (Text, List<Line>, Bool) {
+fn form_of(record: Record?, precedent: Precedent?) -> (Text, List<Line>, Bool) {
   if record is some(saved) {
     return (saved.source, saved.practices.map(Line.of), saved.collects_nothing)
   }
@@ -61,10 +61,10 @@ fn form_of(record: Statement?, precedent: Precedent?) -> (Text, List<Line>, Bool
   ("", if lines.is_empty() { [Line {}] } else { lines }, false)
 }
 
-pub view StatementDialog(feature: Feature, on.close) {
-  live topic = studio.build.topic(feature)
+pub view RecordDialog(feature: Feature, on.close) {
+  live key = studio.build.record_key(feature)
   live version = studio.build.version(feature.component())
-  live saved = studio.build.statement(feature)
+  live saved = studio.build.studio_record(feature)
   var precedent: Precedent? = if @saved is none { studio.build.precedent(feature) } else { none }
   var source = form_of(@saved, @precedent).0
   var lines = form_of(@saved, @precedent).1
@@ -73,9 +73,9 @@ pub view StatementDialog(feature: Feature, on.close) {
 
   // What the person has seen of the version and its record, which another tab may change at any
   // time.
-  var shown_topic: Topic? = @topic
+  var shown_key: RecordKey? = @key
   var shown_version: Text? = @version
-  var shown: Statement? = @saved
+  var shown: Record? = @saved
   live in_version = @shown_version.map(it => " in version {it}") else ""
   live is_edited = (@source, @lines, @collects_nothing) != form_of(@shown, @precedent)
 
@@ -97,28 +97,28 @@ pub view StatementDialog(feature: Feature, on.close) {
     if may_close { await on.close() }
   }
 
-  fn replace(game_id: Int, statement: Statement?) -> Bool {
-    about = @shown_topic else return false
-    if studio.replace_statement(game_id, about, @shown, statement) { return true }
+  fn replace(game_id: Int, record: Record?) -> Bool {
+    about = @shown_key else return false
+    if studio.replace_record(game_id, about, @shown, record) { return true }
 
     @problem = match @version {
-      some(now) if @topic != about => explain_update(now, @saved)
+      some(now) if @key != about => explain_update(now, @saved)
       else => explain_conflict(@saved)
     }
 
-    @shown_topic = @topic
+    @shown_key = @key
     @shown_version = @version
     @shown = @saved
     false
   }
 
   fn save() {
-    statement = read_statement(@source, @lines, collects_nothing: @collects_nothing) catch refusal {
+    record = read_record(@source, @lines, collects_nothing: @collects_nothing) catch refusal {
       @problem = explain(refusal)
       return
     }
 
-    if replace(studio.open_id, statement) { on.close() }
+    if replace(studio.open_id, record) { on.close() }
   }
 
   fn forget() {
@@ -134,7 +134,11 @@ pub view StatementDialog(feature: Feature, on.close) {
     if is_confirmed and replace(game_id, none) { await on.close() }
   }
 
-  <dialog.AlertDialog class="statement" aria-label="Record its behavior" on.close={await dismiss()}>
+  <dialog.AlertDialog
+    class="record-dialog"
+    aria-label="Record its behavior"
+    on.close={await dismiss()}
+  >
     <form on.submit={save()} on.input={@problem = none}>
       <h2>"What does {studio.names.in_full(feature)} collect{@in_version}?"</h2>
       <p class="muted">

@@ -2,7 +2,7 @@ import json
 import test_tabs { BrowserTab, css, open_tab }
 import ../rules/game { Game }
 import ../rules/practice { Practice }
-import ../rules/setup { Statement }
+import ../rules/setup { Record }
 import ../testing/page_steps {
   add_game, add_line, add_unlisted, backup_of, delete_open_game, edit_added, fill_line,
   fill_the_blanks, open_backup, set_version, shown_lines, start_record,
@@ -198,7 +198,7 @@ fn editing_a_record() -> BrowserTab {
   saved = ["Kites", "Boats"].map(name => {
     var recorded = Game(name)
     recorded.draft.setup.set_status(:catalog(:own_code), :on)
-    recorded.draft.setup.set_statement(:catalog(:own_code), Statement { source: "Ours", practices })
+    recorded.draft.setup.set_record(:catalog(:own_code), Record { source: "Ours", practices })
     json.encode(recorded)
   })
 

@@ -1,4 +1,4 @@
-.statement { width: min(44rem, 100vw); max-width: none }
+.record-dialog { width: min(44rem, 100vw); max-width: none }
 form { max-width: none }
 
 .line {
