@@ -25,7 +25,7 @@ claim never uses Game.withdraw except [studio.withdraw]
 
 // Nor is a component or an option that the studio has added.
 claim before studio.delete_added(_, _) { dialog.confirm returned true }
-claim never uses Setup.delete except [studio.delete_added]
+claim never uses Setup.delete_added except [studio.delete_added]
 
 // No screen can change a record without saying which one it has shown.
 claim never uses Setup.set_record except [Setup.replace_record]

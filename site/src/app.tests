@@ -48,8 +48,8 @@ test "every screen fits a small phone" {
 test "an added component's long names fit a small phone" {
   var game = pho_run()
   long = "AVeryLongNameWithNoSpaces".repeat(3)
-  expect game.revise(1, Edits { name: long, renamed: Map.of_pairs([(1, long)]) }) is none
-  expect game.draft.setup.add(Edits { name: "Mây {long}", version: long }) is none
+  expect game.revise_component(1, Edits { name: long, renamed: Map.of_pairs([(1, long)]) }) is none
+  expect game.draft.setup.add_component(Edits { name: "Mây {long}", version: long }) is none
 
   tab = open_game(game, "/")
   tab.resize(360, 740)
@@ -69,8 +69,10 @@ test "an added component's long names fit a small phone" {
 
 test "a long name that's in doubt fits a small phone" {
   var game = pho_run()
-  expect game.revise(1, Edits { name: "AVeryLongNameWithNoSpaces".repeat(3), version: "4.2" })
-    is none
+  expect game.revise_component(1, Edits {
+    name: "AVeryLongNameWithNoSpaces".repeat(3),
+    version: "4.2",
+  }) is none
 
   tab = open_game(game, "/")
   tab.resize(360, 740)

@@ -43,7 +43,8 @@ fn crowded_game() -> Game {
 
 fn apply(edit setup: Setup, step: Step, released: Setup) {
   match step {
-    :update(is_new) => _ = setup.revise(1, Edits { version: if is_new { "4.2" } else { "4.1" } })
+    :update(is_new) =>
+      _ = setup.revise_component(1, Edits { version: if is_new { "4.2" } else { "4.1" } })
     :forget(part) => if setup.has(feature_of(part)) { setup.set_record(feature_of(part), none) }
     :record(part, like) => if setup.has(feature_of(part)) {
       practices = like.map(it => released.practices(feature_of(it))) else []
@@ -52,7 +53,7 @@ fn apply(edit setup: Setup, step: Step, released: Setup) {
     }
     :set_status(part, status) => setup.set_status(feature_of(part).component(), status)
     :switch(part, age, is_on) => setup.switch(feature_of(part), age.audiences(), is_on)
-    :delete_option => _ = setup.delete(retargeting)
+    :delete_option => _ = setup.delete_added(retargeting)
   }
 }
 
@@ -112,7 +113,7 @@ test "a line that two features had isn't lost while one of them is in doubt" {
 test "an unknown option that's off is in doubt only while its component is unknown" {
   release = pho_run().releases[0]
   var setup = copy release.setup
-  expect setup.revise(1, Edits { version: "4.2" }) is none
+  expect setup.revise_component(1, Edits { version: "4.2" }) is none
   setup.switch(feature_of(:retargeting), Audience.all, false)
   expect under(since(release, setup, derive(setup)), "Not known yet").size == 2
 

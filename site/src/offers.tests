@@ -32,7 +32,7 @@ fn giver() -> Game {
   var game = Game("Phở Run")
   game.draft.setup.set_status(:catalog(:suong_mu), :on)
   gio_ads = Edits { name: "Gió Ads", version: "4.1", new_options: ["Retargeting"] }
-  expect game.draft.setup.add(gio_ads) is none
+  expect game.draft.setup.add_component(gio_ads) is none
 
   partner = Partner { name: "Fog Ltd", is_abroad: true }
   records: List<(Feature, Text, List<Practice>)> = [

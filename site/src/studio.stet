@@ -34,14 +34,14 @@ live game_names = @games.map((_, it) => it.name)
 pub live labels = labels_for(@game_names)
 pub live open_label: Text? = @games.keys().find(@open_id).map(at => @labels[at])
 
-pub live build = @current.draft.setup
-pub live names = Names(@build)
-pub live data_flows = derive(@build)
-pub live unknowns = @build.unknowns()
+pub live setup = @current.draft.setup
+pub live names = Names(@setup)
+pub live data_flows = derive(@setup)
+pub live unknowns = @setup.unknowns()
 pub live wrong_country_flows = with_wrong_country(@data_flows)
 
 pub live wrong_country_features =
-  @build.features().filter(feature => @wrong_country_flows.any(it => it.feature == feature))
+  @setup.features().filter(feature => @wrong_country_flows.any(it => it.feature == feature))
 
 pub live findings = @current.findings()
 pub live unanswered = @findings.count(it => it.verdict == :unanswered)
@@ -79,16 +79,16 @@ pub fn take_offer(offer: Offer) -> Bool {
 }
 
 pub fn add_component(edits: Edits) -> Problem? {
-  try change(@open_id, it => it.draft.setup.add(edits))
+  try change(@open_id, it => it.draft.setup.add_component(edits))
 }
 
 pub fn revise_component(id: Int, edits: Edits) -> Problem? {
-  try change(@open_id, it => it.revise(id, edits))
+  try change(@open_id, it => it.revise_component(id, edits))
 }
 
 // Returns false if it's a component that's back in the build.
 pub fn delete_added(game_id: Int, deleted: AddedFeature) -> Bool {
-  change(game_id, it => it.delete(deleted)) != false
+  change(game_id, it => it.delete_added(deleted)) != false
 }
 
 // Returns false if the answer is refused.

@@ -19,7 +19,7 @@ fn explain(problem: Problem) -> Text {
 pub view AddedDialog(id: Int? = none, on.save, on.close) {
   var edits = Edits {}
   var problem: Problem? = none
-  live saved = if id is some(own) { studio.build.added[own] } else { Added {} }
+  live saved = if id is some(own) { studio.setup.added[own] } else { Added {} }
 
   fn save() {
     @problem = match id {

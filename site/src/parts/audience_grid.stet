@@ -9,12 +9,12 @@ pub view AudienceGrid(feature: Feature) {
   live core_label = studio.names.label(feature.component().core())
 
   fn is_available(audience: Audience) -> Bool {
-    feature.is_core() or studio.build.is_set(feature.component().core(), audience)
+    feature.is_core() or studio.setup.is_set(feature.component().core(), audience)
   }
 
   // A heading ticks its whole line, or clears it if there's nothing left to tick.
   fn toggle(audiences: [Audience]) {
-    unticked = audiences.filter(it => is_available(it) and not studio.build.is_set(feature, it))
+    unticked = audiences.filter(it => is_available(it) and not studio.setup.is_set(feature, it))
     if unticked.is_empty() {
       studio.switch(studio.open_id, feature, audiences, false)
     } else {
@@ -43,7 +43,7 @@ pub view AudienceGrid(feature: Feature) {
         {age.label}
       </button>
       for audience in age.audiences() {
-        is_ticked = studio.build.is_set(feature, audience)
+        is_ticked = studio.setup.is_set(feature, audience)
         is_dimmed = is_ticked and not is_available(audience)
         <label class.dimmed={is_dimmed}>
           <input

@@ -12,7 +12,7 @@ pub live summary: List<Text> = [
   (studio.findings.count(it => it.verdict == :unsupported), "unsupported answer"),
   (studio.unanswered, "unanswered question"),
   (
-    studio.build.listed()
+    studio.setup.listed()
       .count(component => studio.unknowns.any(it => it.component() == component)),
     "unknown component",
   ),
@@ -44,7 +44,7 @@ pub view BlockerList() {
       <li class="card blocker mild">
         <span class="eyebrow">"Unknown behavior"</span>
         <h3>{studio.names.in_full(feature)}</h3>
-        subject = studio.build.version(feature.component()).map(it => "version {it}") else "it"
+        subject = studio.setup.version(feature.component()).map(it => "version {it}") else "it"
         <p>
           "Nobody has recorded what {subject} collects, so no answer can be checked against it."
         </p>

@@ -25,8 +25,8 @@ fn matches(component: CatalogComponent, search: Str) -> Bool {
 }
 
 fn matches_added(id: Int, added: Added, search: Str) -> Bool {
-  features = studio.build.features().filter(it => it.component() == :added(id))
-  kinds = features.flat_map(it => studio.build.practices(it)).map(it => it.kind)
+  features = studio.setup.features().filter(it => it.component() == :added(id))
+  kinds = features.flat_map(it => studio.setup.practices(it)).map(it => it.kind)
   [added.name, added.category.label].any(it => text_search.contains(it, search))
     or kinds.any(it => text_search.contains(it.label, search))
 }
@@ -36,7 +36,7 @@ pub view CatalogDialog(on.add, on.close) {
   var search = ""
   var is_adding = false
   live found = CatalogComponent.all.filter(it => matches(it, @search.trim()))
-  live found_added = studio.build.added.filter((id, it) => matches_added(id, it, @search.trim()))
+  live found_added = studio.setup.added.filter((id, it) => matches_added(id, it, @search.trim()))
 
   <dialog.Sheet side={:right} class="catalog" aria-label="Catalog" on.close={on.close()}>
     <div class="stack">
@@ -107,7 +107,7 @@ view AddedEntry(id: Int, added: Added) {
       <strong>{added.name}</strong>
       <span>"{added.category.label} · Version {added.version}"</span>
     </div>
-    if studio.build.status(:added(id)) == :absent {
+    if studio.setup.status(:added(id)) == :absent {
       <DeleteButton feature={AddedFeature { component: id }}/>
     }
     <AddButton component={:added(id)}/>
@@ -115,7 +115,7 @@ view AddedEntry(id: Int, added: Added) {
 }
 
 view AddButton(component: Component) {
-  if studio.build.status(component) == :absent {
+  if studio.setup.status(component) == :absent {
     <button
       class="small"
       aria-label="Add {studio.names.of(component)}"

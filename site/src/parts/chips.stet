@@ -17,7 +17,7 @@ pub view Emblem(category: Category) {
 }
 
 pub view ComponentChip(component: Component) {
-  <span class="tag" data-category={studio.build.category(component)}>
+  <span class="tag" data-category={studio.setup.category(component)}>
     {studio.names.of(component)}
   </span>
 }

@@ -13,8 +13,8 @@ import ./record_dialog { RecordDialog }
 
 pub view ComponentCard(component: Component, is_open: Bool, on.toggle, on.remove) {
   live name = studio.names.of(component)
-  live category = studio.build.category(component)
-  live is_on = studio.build.status(component) == :on
+  live category = studio.setup.category(component)
+  live is_on = studio.setup.status(component) == :on
   live is_unknown = studio.unknowns.any(it => it.component() == component)
   live has_wrong_country = studio.wrong_country_features.any(it => it.component() == component)
 
@@ -38,9 +38,9 @@ pub view ComponentCard(component: Component, is_open: Bool, on.toggle, on.remove
           </span>
           <small class="muted reach">
             "{@category.label} · "
-            if studio.build.version(component) is some(version) { "Version {version} · " }
+            if studio.setup.version(component) is some(version) { "Version {version} · " }
             if @is_on {
-              {english.players(studio.build.reach(component.core()))}
+              {english.players(studio.setup.reach(component.core()))}
             } else {
               "Turned off"
             }
@@ -63,7 +63,7 @@ pub view ComponentCard(component: Component, is_open: Bool, on.toggle, on.remove
         <p class="paused muted">"These settings apply once it's turned on again."</p>
       }
       if component is :added(id) { <VersionRow id={id}/> }
-      for feature in studio.build.features()
+      for feature in studio.setup.features()
           if feature.component() == component
           key feature.slug() {
         <FeatureRow feature={feature}/>
@@ -74,7 +74,7 @@ pub view ComponentCard(component: Component, is_open: Bool, on.toggle, on.remove
 
 view VersionRow(id: Int) {
   var is_editing = false
-  live added = studio.build.added[id]
+  live added = studio.setup.added[id]
 
   <div class="version">
     <p>"Only the records for version {@added.version} count."</p>
@@ -96,10 +96,10 @@ view FeatureRow(feature: Feature) {
         }
       </h3>
       <ul class="practices">
-        for index, practice in studio.build.practices(feature) key index {
+        for index, practice in studio.setup.practices(feature) key index {
           <li>{english.usage(practice)}</li>
         }
-        if studio.build.collects_nothing(feature) { <li>"It collects nothing"</li> }
+        if studio.setup.collects_nothing(feature) { <li>"It collects nothing"</li> }
       </ul>
       if feature.catalog_record() is none { <StudioRecord feature={feature}/> }
       if feature is :added(own) and not feature.is_core() {
@@ -113,7 +113,7 @@ view FeatureRow(feature: Feature) {
 // What stands in for the catalog's record, where it has none.
 view StudioRecord(feature: Feature) {
   var is_editing = false
-  live record = studio.build.studio_record(feature)
+  live record = studio.setup.studio_record(feature)
   live verb = if @record is none { "Record behavior" } else { "Edit record" }
   live offers = offers_for(feature, studio.open_id, studio.games)
 

@@ -49,7 +49,8 @@ test "a line is red only for the audiences that make an answer false" {
 test "a component that's named like another's option has a row of its own" {
   var game = pho_run()
   record = game.draft.setup.studio_record(:added(AddedFeature { component: 1, option: 1 }))
-  expect game.draft.setup.add(Edits { name: "Gió Ads › Retargeting", version: "1" }) is none
+  expect game.draft.setup.add_component(Edits { name: "Gió Ads › Retargeting", version: "1" })
+    is none
   game.draft.setup.set_record(Component.added(2).core(), record)
 
   tab = open_game(game, "/")

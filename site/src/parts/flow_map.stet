@@ -16,7 +16,7 @@ pub fn name_of(node: Node) -> Text {
 
 fn category_of(node: Node) -> Category? {
   :source(component) = node else return none
-  studio.build.category(component)
+  studio.setup.category(component)
 }
 
 pub view FlowMap(graph: Graph, chosen: Node?, on.choose: Node?) {

@@ -92,12 +92,12 @@ view NewGameDialog(on.close) {
   var copies_setup = false
 
   fn add(name: Str) {
-    studio.add_game(if @copies_setup { Game(name, like: studio.build) } else { Game(name) })
+    studio.add_game(if @copies_setup { Game(name, like: studio.setup) } else { Game(name) })
     router.push("/components")
   }
 
   <NameDialog title="New game" first_name="" on.save={add(value)} on.close={on.close()}>
-    if not studio.build.listed().is_empty() {
+    if not studio.setup.listed().is_empty() {
       <label>
         <input type="checkbox" checked={edit @copies_setup}/>
         "Start with the components of {studio.current.name}"

@@ -62,10 +62,10 @@ fn form_of(record: Record?, precedent: Precedent?) -> (Text, List<Line>, Bool) {
 }
 
 pub view RecordDialog(feature: Feature, on.close) {
-  live key = studio.build.record_key(feature)
-  live version = studio.build.version(feature.component())
-  live saved = studio.build.studio_record(feature)
-  var precedent: Precedent? = if @saved is none { studio.build.precedent(feature) } else { none }
+  live key = studio.setup.record_key(feature)
+  live version = studio.setup.version(feature.component())
+  live saved = studio.setup.studio_record(feature)
+  var precedent: Precedent? = if @saved is none { studio.setup.precedent(feature) } else { none }
   var source = form_of(@saved, @precedent).0
   var lines = form_of(@saved, @precedent).1
   var collects_nothing = form_of(@saved, @precedent).2

@@ -23,7 +23,7 @@ action turn_off(feature: Feature, audiences: List<Audience>) {
 
 pub view Trace(evidence: List<Flow>) {
   <ul class="bare trace">
-    for feature in studio.build.features()
+    for feature in studio.setup.features()
         if evidence.any(it => it.feature == feature)
         key feature.slug() {
       <Cause feature={feature} flows={evidence.filter(it => it.feature == feature)}/>
@@ -50,7 +50,7 @@ view Cause(feature: Feature, flows: List<Flow>) {
 // For a Yes that no component supports.
 pub view NoSource(question: Question) {
   live former = studio.current.former_sources(question)
-  live names = Names(studio.build, older: studio.current.releases.last()?.setup else Setup())
+  live names = Names(studio.setup, older: studio.current.releases.last()?.setup else Setup())
 
   <p class="no-source">
     if not @former.is_empty() {

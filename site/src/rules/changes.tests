@@ -53,12 +53,12 @@ test "grouping by kind loses no change" (
 
 test "a component is updated only if both sides list it, with versions that read differently" {
   var before = Setup()
-  expect before.add(Edits { name: "Gió Ads", version: "bản 4.1" }) is none
+  expect before.add_component(Edits { name: "Gió Ads", version: "bản 4.1" }) is none
   var after = copy before
   (was, is_now, to) = (each(Status.all), each(Status.all), each("bản  4.1", "bản 4.10"))
   before.set_status(:added(1), was)
   after.set_status(:added(1), is_now)
-  expect after.revise(1, Edits { version: to }) is none
+  expect after.revise_component(1, Edits { version: to }) is none
 
   is_updated = was != :absent and is_now != :absent and to == "bản 4.10"
   expected: List<Update> = [Update { component: :added(1), from: "bản 4.1", to }]

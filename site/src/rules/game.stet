@@ -86,16 +86,16 @@ pub fn Game.former_sources(self, question: Question) -> List<Component> {
   components_in(released.flows.filter(flow => question.true_answer([flow])))
 }
 
-pub fn Game.revise(edit self, id: Int, edits: Edits) -> Problem? {
+pub fn Game.revise_component(edit self, id: Int, edits: Edits) -> Problem? {
   claim differs_only_in_setup(old self, self)
 
-  @draft.setup.revise(id, edits)
+  @draft.setup.revise_component(id, edits)
 }
 
-pub fn Game.delete(edit self, deleted: AddedFeature) -> Bool {
+pub fn Game.delete_added(edit self, deleted: AddedFeature) -> Bool {
   claim differs_only_in_setup(old self, self)
 
-  @draft.setup.delete(deleted)
+  @draft.setup.delete_added(deleted)
 }
 
 // Its releases are as they were, and so are the draft's answers.

@@ -23,7 +23,7 @@ fn recording(feature: Feature, record: Record) -> Game {
 
 fn with_added(name: Str, version: Str, options: [Text] = []) -> Game {
   var game = Game("Kites")
-  expect game.draft.setup.add(Edits { name, version, new_options: options }) is none
+  expect game.draft.setup.add_component(Edits { name, version, new_options: options }) is none
   game
 }
 
@@ -80,7 +80,7 @@ test "added components and their options are matched by name, and never by id" (
 ) {
   var giver = with_added("Mây Push", "4.1", options: ["Retargeting", "Offers"])
   gio_ads = Edits { name: "Gió Ads", version: "4.1", new_options: ["Retargeting"] }
-  expect giver.draft.setup.add(gio_ads) is none
+  expect giver.draft.setup.add_component(gio_ads) is none
   for feature in giver.draft.setup.features() {
     giver.draft.setup.set_record(feature, record(feature.slug()))
   }
@@ -95,11 +95,11 @@ test "a record is offered for just the version that it was made for, wherever it
   feature = each(core, option(1))
   var giver = with_added("Gió Ads", "4.1", options: ["Retargeting"])
   for version in ["4.1", "4.2"] {
-    expect giver.revise(1, Edits { version }) is none
+    expect giver.revise_component(1, Edits { version }) is none
     giver.draft.setup.set_record(feature, record("Notes on {version}"))
   }
 
-  expect giver.revise(1, Edits { version: each("4.1", "4.2", "4.3") }) is none
+  expect giver.revise_component(1, Edits { version: each("4.1", "4.2", "4.3") }) is none
   sources = ["4.1", " 4.2 ", "4.3", "4.10"].map(version => {
     offered(feature, [giver, with_added("Gió Ads", version, options: ["Retargeting"])])
   })
@@ -110,7 +110,7 @@ test "a record is offered for just the version that it was made for, wherever it
 test "if a backup was edited to use a name twice, both records are offered, to other games" {
   var game = with_added("Gió Ads", "4.1")
   for id in [2, 3] {
-    expect game.draft.setup.add(Edits { name: "Twin {id}", version: "4.1" }) is none
+    expect game.draft.setup.add_component(Edits { name: "Twin {id}", version: "4.1" }) is none
     game.draft.setup.set_record(Component.added(id).core(), record("Notes {id}"))
   }
 
@@ -132,8 +132,8 @@ test "an offer is saved only if its feature is still unknown, and in the version
   match meanwhile {
     :nothing => {}
     :recorded => taker.draft.setup.set_record(option(2), record("Ours", kinds: []))
-    :updated => expect taker.revise(1, Edits { version: "4.2" }) is none
-    :deleted => expect taker.delete(AddedFeature { component: 1, option: 2 })
+    :updated => expect taker.revise_component(1, Edits { version: "4.2" }) is none
+    :deleted => expect taker.delete_added(AddedFeature { component: 1, option: 2 })
   }
 
   var expected = copy taker

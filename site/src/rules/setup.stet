@@ -391,7 +391,7 @@ fn Setup.names_besides(self, id: Int) -> List<Text> {
 }
 
 // Adds a component that isn't in the catalog, or returns why it's refused.
-pub fn Setup.add(edit self, edits: Edits) -> Problem? {
+pub fn Setup.add_component(edit self, edits: Edits) -> Problem? {
   spec before = old self
   spec new = Component.added(before.next_id)
   claim (result is none)
@@ -424,7 +424,7 @@ pub fn Setup.add(edit self, edits: Edits) -> Problem? {
 }
 
 // Changes an added component's name, version, category or options, or returns why that's refused.
-pub fn Setup.revise(edit self, id: Int, edits: Edits) -> Problem? {
+pub fn Setup.revise_component(edit self, id: Int, edits: Edits) -> Problem? {
   spec before = old self
   claim if before.added.get(id) is some(saved) {
     (result is none) == saved.edited(edits).is_acceptable(before.names_besides(id))
@@ -480,7 +480,7 @@ pub fn goes_with(feature: Feature, deleted: AddedFeature) -> Bool {
 
 // Deletes an option for good, or for a core its whole component. Returns false if that component
 // is in the build, as when another tab has just added it again.
-pub fn Setup.delete(edit self, deleted: AddedFeature) -> Bool {
+pub fn Setup.delete_added(edit self, deleted: AddedFeature) -> Bool {
   spec before = old self
   claim result
     == (deleted.option is not none or before.status(:added(deleted.component)) == :absent)

@@ -96,13 +96,13 @@ const retargeting = Feature.added(AddedFeature { component: 1, option: 1 })
 
 fn with_gio_ads() -> Setup {
   var setup = Setup()
-  expect setup.add(gio_ads) is none
+  expect setup.add_component(gio_ads) is none
   setup
 }
 
 test "added components come after the catalog's, in the order of adding, and start unknown" {
   var setup = with_gio_ads()
-  expect setup.add(Edits { name: "Ao Push", version: "1" }) is none
+  expect setup.add_component(Edits { name: "Ao Push", version: "1" }) is none
   setup.set_status(:catalog(:tre), :on)
   expect setup.listed() == [:catalog(:tre), gio, :added(2)]
   expect setup.unknowns() == [gio.core(), Component.added(2).core()]
@@ -113,13 +113,16 @@ test "an added component can't have the name of any other, listed or not" {
   var setup = with_gio_ads()
   setup.set_status(gio, each(Status.all))
   for name in CatalogComponent.all.map(it => "{it.label}") + ["Gió Ads"] {
-    expect setup.add(Edits { ..gio_ads, name: name.upper_ascii() }) == Problem.taken_name(name)
+    expect setup.add_component(Edits { ..gio_ads, name: name.upper_ascii() })
+      == Problem.taken_name(name)
   }
 
   expect setup.added.size == 1
 }
 
-fn update(edit setup: Setup, version: Text) { expect setup.revise(1, Edits { version }) is none }
+fn update(edit setup: Setup, version: Text) {
+  expect setup.revise_component(1, Edits { version }) is none
+}
 
 test "a record counts under just the versions that read as its own" (
   first: Disguise,

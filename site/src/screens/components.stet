@@ -15,7 +15,7 @@ action remove(component: Component) {
   overlap if running
 
   // Another game may be open by the time that Undo is pressed.
-  (game_id, status) = (studio.open_id, studio.build.status(component))
+  (game_id, status) = (studio.open_id, studio.setup.status(component))
   studio.set_status(game_id, component, :absent)
   if await toasts.show_with_button("Removed {studio.names.of(component)}.", "Undo") {
     studio.set_status(game_id, component, status)
@@ -34,7 +34,7 @@ view Components(edit open: Text? = none) at "/components" in Frame {
   // It's unknown, so its card is where the work goes on.
   fn show_newest() {
     @is_browsing = false
-    @open = studio.build.listed().last()?.slug()
+    @open = studio.setup.listed().last()?.slug()
   }
 
   <Heading title="Components" lead="List what's in the build, and set who gets each part of it.">
@@ -47,7 +47,7 @@ view Components(edit open: Text? = none) at "/components" in Frame {
   }
   <div class="beside">
     <ul class="bare cards" tabindex="-1" aria-label="Components in the build">
-      for component in studio.build.listed() key component.slug() {
+      for component in studio.setup.listed() key component.slug() {
         <ComponentCard
           component={component}
           is_open={@open == component.slug()}
@@ -55,7 +55,7 @@ view Components(edit open: Text? = none) at "/components" in Frame {
           on.remove={remove(component)}
         />
       }
-      if studio.build.listed().is_empty() {
+      if studio.setup.listed().is_empty() {
         <li class="empty">
           "No components yet. Add each advertising, analytics and sign-in component that the game ships with."
         </li>

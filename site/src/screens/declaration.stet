@@ -23,7 +23,7 @@ view Declaration() at "/declaration" in Frame {
     if not blockers.summary.is_empty() { <a href="/#to-settle">"See what to settle"</a> }
     <FinishForm/>
   </Readiness>
-  <Dossier subject={@subject} setup={studio.build} previous={studio.current.releases.last()}/>
+  <Dossier subject={@subject} setup={studio.setup} previous={studio.current.releases.last()}/>
 }
 
 view FinishForm() {

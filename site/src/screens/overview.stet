@@ -12,7 +12,7 @@ view Overview() at "/" in Frame {
   <Readiness>
     if blockers.summary.is_empty() {
       <a class="button primary" href="/declaration">"Review and finish"</a>
-    } else if studio.build.listed().is_empty() and studio.unanswered > 0 {
+    } else if studio.setup.listed().is_empty() and studio.unanswered > 0 {
       <a class="button primary" href="/components">"Start with the components"</a>
     } else {
       <button class="primary" on.click={Window.scroll_to("to-settle")}>"See what to settle"</button>

@@ -15,7 +15,7 @@ pub const gio_ads_card = "/components?open=added-1"
 pub fn pho_run() -> Game {
   var game = Game("Phở Run")
   gio_ads = Edits { name: "Gió Ads", version: "4.1", new_options: ["Retargeting"] }
-  expect game.draft.setup.add(gio_ads) is none
+  expect game.draft.setup.add_component(gio_ads) is none
   (core, option) = (Component.added(1).core(), AddedFeature { component: 1, option: 1 })
   game.draft.setup.set_status(:catalog(:own_code), :on)
   game.draft.setup.switch(core, Age.child.audiences(), false)
@@ -47,7 +47,7 @@ pub fn pho_run_updated() -> Game {
   (core, option) =
     (Component.added(1).core(), Feature.added(AddedFeature { component: 1, option: 1 }))
   (ads, targeting) = (game.draft.setup.practices(core), game.draft.setup.practices(option))
-  expect game.revise(1, Edits { version: "4.2" }) is none
+  expect game.revise_component(1, Edits { version: "4.2" }) is none
   game.draft.setup.set_record(core, Record { source: "Their notes", practices: ads })
   practices = targeting + [Practice { ..targeting[0], kind: :precise_location }]
   game.draft.setup.set_record(option, Record { source: "Their notes", practices })
