@@ -69,6 +69,11 @@ pub fn usage(practice: Practice) -> Text {
   "{practice.kind.label} for {mid_sentence(practice.purpose.label)}, {sharing}"
 }
 
+// What a feature is recorded as doing, a line at a time. An unknown one has no lines.
+pub fn behavior(practices: [Practice], collects_nothing: Bool) -> List<Text> {
+  if collects_nothing { ["It collects nothing"] } else { practices.map(usage) }
+}
+
 pub fn ask(question: Question) -> Text {
   match question {
     :collects(kind) => "Is {mid_sentence(kind.label)} collected?"

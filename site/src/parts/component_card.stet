@@ -88,6 +88,9 @@ view VersionRow(id: Int) {
 }
 
 view FeatureRow(feature: Feature) {
+  live lines =
+    english.behavior(studio.setup.practices(feature), studio.setup.collects_nothing(feature))
+
   <div class="feature" data-feature={feature.slug()}>
     <div class="about">
       <h3>
@@ -96,10 +99,7 @@ view FeatureRow(feature: Feature) {
         }
       </h3>
       <ul class="practices">
-        for index, practice in studio.setup.practices(feature) key index {
-          <li>{english.usage(practice)}</li>
-        }
-        if studio.setup.collects_nothing(feature) { <li>"It collects nothing"</li> }
+        for index, line in @lines key index { <li>{line}</li> }
       </ul>
       if feature.catalog_record() is none { <StudioRecord feature={feature}/> }
       if feature is :added(own) and not feature.is_core() {
@@ -144,6 +144,7 @@ view StudioRecord(feature: Feature) {
 
 view OfferedRecord(offer: Offer) {
   live label = "Use the record from {studio.labels[offer.giver]}"
+  live lines = english.behavior(offer.record.practices, offer.record.collects_nothing)
 
   fn take_it() {
     if studio.take_offer(offer) { return }
@@ -153,8 +154,7 @@ view OfferedRecord(offer: Offer) {
   <div class="offer">
     <p>"Recorded for another game. Source: {offer.record.source}"</p>
     <ul class="lines">
-      for index, practice in offer.record.practices key index { <li>{english.usage(practice)}</li> }
-      if offer.record.collects_nothing { <li>"It collects nothing"</li> }
+      for index, line in @lines key index { <li>{line}</li> }
     </ul>
     <button
       class="small"

@@ -5,7 +5,7 @@ import widgets/dialog
 import ../english
 import ../rules/component { Feature }
 import ../rules/practice { Kind, Purpose }
-import ../rules/record_form { Line, Refusal, Sharing, read_record }
+import ../rules/record_form { Form, Line, Refusal, Sharing }
 import ../rules/setup { Precedent, Record, RecordKey }
 import ../studio
 
@@ -26,20 +26,19 @@ fn explain(refusal: Refusal) -> Text {
   }
 }
 
-fn summarize(record: Record) -> Text {
-  if record.collects_nothing { return "It collects nothing" }
-  record.practices.map(english.usage).join("; ")
-}
+// A feature's version and its record at one moment, since another tab can change either.
+data Snapshot { key: RecordKey?, record: Record? }
 
-fn explain_conflict(newer: Record?) -> Text {
-  change = newer.map(it => "changed this record to: {summarize(it)}")
-  "Another tab has {change else "forgotten this record"}. Try again to go ahead anyway."
-}
+fn explain_conflict(shown: Snapshot, saved: Snapshot) -> Text {
+  lines = saved.record.map(it => english.behavior(it.practices, it.collects_nothing).join("; "))
+  if saved.key != shown.key and saved.key?.version() is some(version) {
+    recorded = lines.map(it => " Its record has: {it}.") else ""
+    return "Another tab has changed the version, which is now {version}.{recorded} "
+      + "Try again to go ahead for {version}."
+  }
 
-fn explain_update(version: Str, record: Record?) -> Text {
-  recorded = record.map(it => " Its record has: {summarize(it)}.") else ""
-  "Another tab has changed the version, which is now {version}.{recorded} "
-    + "Try again to go ahead for {version}."
+  change = lines.map(it => "changed this record to: {it}") else "forgotten this record"
+  "Another tab has {change}. Try again to go ahead anyway."
 }
 
 fn explain_precedent(precedent: Precedent) -> Text {
@@ -50,34 +49,24 @@ fn explain_precedent(precedent: Precedent) -> Text {
   "These lines are from version {precedent.version}. Check them, since nothing counts until you save."
 }
 
-// Only the lines of another version's record are offered, so that someone has to vouch for them
-// anew.
-fn form_of(record: Record?, precedent: Precedent?) -> (Text, List<Line>, Bool) {
-  if record is some(saved) {
-    return (saved.source, saved.practices.map(Line.of), saved.collects_nothing)
+pub view RecordDialog(feature: Feature, on.close) {
+  live saved = Snapshot {
+    key: studio.setup.record_key(feature),
+    record: studio.setup.studio_record(feature),
   }
 
-  lines = precedent?.practices.map(Line.of) else []
-  ("", if lines.is_empty() { [Line {}] } else { lines }, false)
-}
+  // What the person has seen, which is all that they may replace.
+  var shown: Snapshot = @saved
+  var precedent: Precedent? = if @saved.record is none {
+    studio.setup.precedent(feature)
+  } else {
+    none
+  }
 
-pub view RecordDialog(feature: Feature, on.close) {
-  live key = studio.setup.record_key(feature)
-  live version = studio.setup.version(feature.component())
-  live saved = studio.setup.studio_record(feature)
-  var precedent: Precedent? = if @saved is none { studio.setup.precedent(feature) } else { none }
-  var source = form_of(@saved, @precedent).0
-  var lines = form_of(@saved, @precedent).1
-  var collects_nothing = form_of(@saved, @precedent).2
+  var form = Form.of(@saved.record, @precedent)
   var problem: Text? = none
-
-  // What the person has seen of the version and its record, which another tab may change at any
-  // time.
-  var shown_key: RecordKey? = @key
-  var shown_version: Text? = @version
-  var shown: Record? = @saved
-  live in_version = @shown_version.map(it => " in version {it}") else ""
-  live is_edited = (@source, @lines, @collects_nothing) != form_of(@shown, @precedent)
+  live in_version = @shown.key?.version().map(it => " in version {it}") else ""
+  live is_edited = @form != Form.of(@shown.record, @precedent)
 
   task guard_edits {
     run while @is_edited
@@ -98,22 +87,16 @@ pub view RecordDialog(feature: Feature, on.close) {
   }
 
   fn replace(game_id: Int, record: Record?) -> Bool {
-    about = @shown_key else return false
-    if studio.replace_record(game_id, about, @shown, record) { return true }
+    key = @shown.key else return false
+    if studio.replace_record(game_id, key, @shown.record, record) { return true }
 
-    @problem = match @version {
-      some(now) if @key != about => explain_update(now, @saved)
-      else => explain_conflict(@saved)
-    }
-
-    @shown_key = @key
-    @shown_version = @version
+    @problem = explain_conflict(@shown, @saved)
     @shown = @saved
     false
   }
 
   fn save() {
-    record = read_record(@source, @lines, collects_nothing: @collects_nothing) catch refusal {
+    record = @form.read() catch refusal {
       @problem = explain(refusal)
       return
     }
@@ -147,29 +130,31 @@ pub view RecordDialog(feature: Feature, on.close) {
       <label>
         "How you know"
         <input
-          value={edit @source}
+          value={edit @form.source}
           placeholder="The vendor's email of 6 January, or a code review"
         />
       </label>
       if @precedent is some(precedent) {
         <p class="alert warning precedent">{explain_precedent(precedent)}</p>
       }
-      for index, _ in @lines key index {
+      for index, _ in @form.lines key index {
         <LineFields
           number={index + 1}
-          line={edit @lines[index]}
-          on.remove={_ = @lines.remove(index)}
+          line={edit @form.lines[index]}
+          on.remove={_ = @form.lines.remove(index)}
         />
       }
       <div>
-        <button type="button" class="small" on.click={@lines.push(Line {})}>
+        <button type="button" class="small" on.click={@form.lines.push(Line {})}>
           <Icon name={icons.plus}/>"Add a line"
         </button>
       </div>
-      <label><input type="checkbox" checked={edit @collects_nothing}/>"It collects nothing"</label>
+      <label>
+        <input type="checkbox" checked={edit @form.collects_nothing}/>"It collects nothing"
+      </label>
       if @problem is some(problem) { <p class="alert danger" role="alert">{problem}</p> }
       <footer>
-        if @saved is not none {
+        if @saved.record is not none {
           <button type="button" class="ghost" on.click={await forget()}>
             "Forget this record"
           </button>

@@ -247,6 +247,21 @@ test "a record that another tab has changed to collecting nothing isn't replaced
   expect tab.has_text(css("form [role=alert]"), "to: It collects nothing.")
 }
 
+test "a record that another tab has forgotten is saved again only at the second try" {
+  tab = editing_a_record()
+  other = open_tab(own_code_address)
+  for step in ["Edit record of The game itself", "Forget this record", "Forget it"] {
+    other.click(step)
+  }
+
+  tab.click("Save record")
+  expect tab.texts(css("form [role=alert]"))
+    == ["Another tab has forgotten this record. Try again to go ahead anyway."]
+  expect other.texts(css(".practices li")) == []
+  tab.click("Save record")
+  expect other.texts(css(".practices li")) == [email_line]
+}
+
 test "a record that another tab has added to isn't forgotten unseen" {
   tab = editing_a_record()
   tab.click("Forget this record")

@@ -2,7 +2,7 @@
 import unicode
 import ./country { country_problem, is_in_wrong_country, says_abroad }
 import ./practice { Kind, Partner, Practice, Purpose }
-import ./setup { Record }
+import ./setup { Precedent, Record }
 import ./typed
 
 pub table Sharing | label: Str {
@@ -10,6 +10,8 @@ pub table Sharing | label: Str {
   at_home         | "Shared in Vietnam"
   abroad          | "Shared abroad"
 }
+
+pub data Form { source: Text, lines: List<Line>, collects_nothing: Bool = false }
 
 // No choice has a default, since a default would be a guess that ends up in a declaration.
 pub data Line {
@@ -28,7 +30,18 @@ pub type Refusal =
   | marked(line_number: Int)
   | country(line_number: Int, known: Partner)
 
-pub fn Line.of(practice: Practice) -> Line {
+// Of another version's record it takes only the lines, so that someone has to vouch for them anew.
+pub fn Form.of(record: Record?, precedent: Precedent?) -> Form {
+  if record is some(saved) {
+    lines = saved.practices.map(Line.of)
+    return Form { source: saved.source, lines, collects_nothing: saved.collects_nothing }
+  }
+
+  old_lines = precedent?.practices.map(Line.of) else []
+  Form { source: "", lines: if old_lines.is_empty() { [Line {}] } else { old_lines } }
+}
+
+fn Line.of(practice: Practice) -> Line {
   sharing: Sharing = match practice.partner {
     none => :kept
     some(partner) => if partner.is_abroad { :abroad } else { :at_home }
@@ -71,18 +84,18 @@ fn Line.practice(self, line_number: Int) -> Practice {
   }
 }
 
-pub fn read_record(typed_source: Str, lines: [Line], collects_nothing: Bool = false) -> Record {
+pub fn Form.read(self) -> Record {
   // No line that was typed is dropped from the record, and none is made up.
   claim if succeeds {
-    every line in lines {
-      (collects_nothing and line.is_empty())
+    every line in @lines {
+      (@collects_nothing and line.is_empty())
         or any practice in result.practices { line.says(practice) }
     }
   }
 
   claim if succeeds {
     every practice in result.practices {
-      any line in lines { line.says(practice) }
+      any line in @lines { line.says(practice) }
     }
   }
 
@@ -98,26 +111,26 @@ pub fn read_record(typed_source: Str, lines: [Line], collects_nothing: Bool = fa
   }
 
   // A record says that it collects nothing only if that was chosen, with a source and no choices.
-  claim if succeeds { result.collects_nothing == collects_nothing }
+  claim if succeeds { result.collects_nothing == @collects_nothing }
   claim if succeeds { not typed.is_blank(result.source) }
-  claim if succeeds and collects_nothing {
-    every line in lines {
+  claim if succeeds and @collects_nothing {
+    every line in @lines {
       line.kind is none and line.purpose is none and line.sharing is none
     }
   }
 
-  source = unicode.trim(typed_source)
+  source = unicode.trim(@source)
   if typed.is_blank(source) { fail Refusal.source }
 
-  match (lines.find_where(it => not it.is_empty()), collects_nothing) {
-    (none, true) => return Record { source, practices: [], collects_nothing }
+  match (@lines.find_where(it => not it.is_empty()), @collects_nothing) {
+    (none, true) => return Record { source, practices: [], collects_nothing: true }
     (none, false) => fail Refusal.lines
     (some(index), true) => fail Refusal.filled(index + 1)
     (some(_), false) => {}
   }
 
   var practices = List<Practice>()
-  for index, line in lines {
+  for index, line in @lines {
     practice = line.practice(index + 1)
     if not practices.has(practice) { practices.push(practice) }
   }

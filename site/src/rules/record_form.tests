@@ -1,5 +1,9 @@
 import ../testing/disguises { Disguise }
 
+fn read_record(source: Str, lines: [Line], collects_nothing: Bool = false) -> Record {
+  Form { source, lines, collects_nothing }.read()
+}
+
 expect read_record("An email", []) fails :lines
 
 test "a record that's opened and saved again is unchanged" (kind: Kind, is_abroad: Bool?) {

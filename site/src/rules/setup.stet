@@ -27,6 +27,11 @@ pub fn RecordKey.feature(self) -> Feature {
   }
 }
 
+pub fn RecordKey.version(self) -> Text? {
+  :added(own) = self else return none
+  own.version
+}
+
 // A component that's removed keeps its settings, so adding it again brings them back.
 pub type Setup {
   pub readonly statuses: Map<Component, Status> = Map(),
