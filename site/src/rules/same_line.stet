@@ -11,20 +11,33 @@ pub spec fn reads_as(one: Practice, other: Practice) -> Bool {
   one.kind == other.kind
     and one.purpose == other.purpose
     and one.partner?.is_abroad == other.partner?.is_abroad
-    and (one.partner is none
-      or typed.as_read(one.partner?.name else "") == typed.as_read(other.partner?.name else ""))
+    and company_as_read(one) == company_as_read(other)
+}
+
+spec fn company_as_read(practice: Practice) -> Text? {
+  company = try practice.partner
+  typed.as_read(company.name)
 }
 
 // Two practices are the same line exactly when their keys are equal, as `Reading.matches` claims.
 // The declaration, the changes and the map all go by this. A record keeps the name that was typed.
 pub fn line_key(practice: Practice) -> Practice {
+  claim is_key_of(result, practice)
+
   partner = practice.partner.map(it => Partner { ..it, name: typed.as_read(it.name) })
   Practice { ..practice, partner }
 }
 
+pub spec fn is_key_of(key: Practice, practice: Practice) -> Bool {
+  key.kind == practice.kind
+    and key.purpose == practice.purpose
+    and key.partner?.is_abroad == practice.partner?.is_abroad
+    and key.partner?.name == company_as_read(practice)
+}
+
 // A practice with its key, which is too slow to work out at each comparison.
 pub type Reading { pub readonly practice: Practice, line_key: Practice }
-  claim @line_key == line_key(@practice)
+  claim is_key_of(@line_key, @practice)
 
 pub fn Reading.new(practice: Practice) -> Reading {
   claim result.practice == practice
