@@ -4,10 +4,39 @@ import ./rules/audience { Audience }
 import ./rules/game { Game }
 import ./rules/practice { Kind, Partner, Practice }
 import ./rules/setup { Record }
+import ./testing/page_steps { fill_line }
 import ./testing/sample_games { gio_ads_card, pho_run, pho_run_updated }
 import ./testing/stored_games { open_game }
 
 with test_tabs
+
+test "the README's example runs as it's shown" {
+  tab = open_tab("/")
+  expect tab.is_visible("5 contradicted answers and 1 unknown component to settle.")
+  for step in ["Record it or take it out", "Record behavior of Session replays"] { tab.click(step) }
+  tab.type("How you know", "Their email")
+  fill_line(tab, "Gameplay activity", "Analytics", "Not shared")
+  for step in ["Save record", "Overview"] { tab.click(step) }
+
+  for kind in ["email address", "player ID", "precise location"] {
+    tab.click("Answer Yes: Is {kind} collected?")
+  }
+
+  tab.click("Answer Yes: Is precise location shared?")
+  expect tab.texts(css(".blocker h3, .cause :is(a, small)")) == [
+    "Is data from anyone under 18 used to target ads?",
+    "Chợ Nổi Exchange › Nearby offers",
+    "Teens in Vietnam",
+  ]
+  tab.click("Turn off for these players")
+  expect tab.texts(css(".readiness strong")) == ["Ready to declare."]
+
+  for step in ["Review and finish", "Finish declaration", "Download"] { tab.click(step) }
+  expect tab.is_visible(
+    "This game collects 9 kinds of player data, and shares 4 with other companies."
+  )
+  expect tab.downloads().map(it => it.name) == ["Bánh Mì Dash 1.5 – For players (en).txt"]
+}
 
 // Everything is on for everyone, and each unknown feature shares all 13 kinds with its own company.
 fn largest_game() -> Game {
